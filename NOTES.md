@@ -1,0 +1,22 @@
+# Notes
+
+## Open questions
+- **Does a copy that lost power count as a deleted file?** I decided that it does, though it can't
+  be restored. Otherwise its space could never be recovered. So a squeeze may start at its sector.
+- **How can a deletion be undone, if a bit can't be set without an erase?** A restore clears one
+  more bit of the header. When a header's bits run out, the restore appends a fresh copy.
+- **Must every moved sector pass through the spare?** I decided that only a sector which holds some
+  of its own new contents does. The others are just as safe without it, and cost one erase less.
+- **Does an interrupted squeeze resume by itself?** No: `squeeze` resumes it. Until then, commands
+  that need the files refuse and say so, so that a listing never erases anything.
+
+## Rules that must always hold
+1. I never lose a live file, wherever the power fails, and however often. Running the squeeze again
+   finishes it.
+2. A sector that lies wholly before my first deleted file is never erased.
+3. Each of my files is in one piece, and a squeeze leaves them end to end in the same order.
+4. The preview is true: a squeeze recovers exactly the bytes that it said, with the erases that it
+   said if it isn't interrupted.
+5. Deleting clears a single bit, and I can get the file back until the next squeeze.
+6. Only a squeeze erases. Everything else just clears bits, and a half-copied file never looks whole.
+7. Damaged flash is reported. I'm never handed wrong bytes as my file.
