@@ -1,0 +1,53 @@
+import system { FakeDisk }
+
+with Fs, Disk, FileInfo, FileControl = FakeDisk.new()
+
+const small = Geometry { sector_size: 64, sector_count: 3 }
+
+fn new_image() -> Image {
+  create("flash.img", small)
+  open_to_change("flash.img")
+}
+
+test "a new chip is erased, and programming only clears bits" {
+  with Flash = new_image() {
+    for area in Area.all {
+      expect flash.is_erased(Flash.read(area, 0, small.size_of(area)))
+    }
+
+    Flash.program(:files, 63, [0x0F, 0x3C])
+    Flash.program(:files, 63, [0xF5, 0xFF])
+    expect Flash.read(:files, 62, 4) == [0xFF, 0x05, 0x3C, 0xFF]
+  }
+}
+
+test "an erase sets every bit of its block, and no other" {
+  blocks: List<Block> = [:sector(0), :sector(1), :sector(2), :spare, :log, :flag]
+  sizes = [64, 64, 64, 64, 43, 4]
+  chosen = each(0..6)
+  with Flash = new_image() {
+    for area in Area.all {
+      Flash.program(area, 0, List.filled(small.size_of(area), u8(0)))
+    }
+
+    Flash.erase(blocks[chosen])
+  }
+
+  var expected = List<u8>()
+  for index, size in sizes {
+    expected.grow_by(size, if index == chosen { 0xFF } else { 0 })
+  }
+
+  expect io.read("flash.img")[label_size..] == expected
+}
+
+test "a file with a damaged label or the wrong size isn't an image" {
+  create("flash.img", small)
+  good = io.read("flash.img")
+  var flipped = copy good
+  flipped[each(0..busy_at)] ^= 1
+  for contents in [flipped, copy good[..good.size - 1], good + [0xFF], []] {
+    io.save("bad.img", contents)
+    expect open_to_read("bad.img") fails NotAnImage {}
+  }
+}
