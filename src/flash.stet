@@ -7,6 +7,7 @@ import io
 
 pub const erased_byte: u8 = 0xFF
 pub const max_capacity = 1 << 31  // Headers and the squeeze log hold addresses in 32 bits.
+const max_sectors = 1 << 16
 
 // The log has a fixed part, and room for one step for each sector.
 pub const log_header_size = 16
@@ -14,7 +15,8 @@ pub const log_step_size = 9
 const flag_size = 4
 
 pub type SectorSize = Int where 64 <= it <= 1 << 24
-pub type SectorCount = Int where 1 <= it <= 1 << 16
+pub type SectorCount = Int where 1 <= it <= max_sectors
+pub type SectorNumber = Int where 0 <= it < max_sectors
 
 // A position in an area, or a number of its bytes.
 pub type Address = Int where 0 <= it <= max_capacity
@@ -27,7 +29,7 @@ pub data Geometry { sector_size: SectorSize, sector_count: SectorCount }
 pub type Area = files | spare | log | flag
 
 // What can be erased: one sector of the files' area, or the whole of another area.
-pub type Block = sector(Size) | spare | log | flag
+pub type Block = sector(SectorNumber) | spare | log | flag
 
 pub type Fault = image_failed(io.Error)
 

@@ -1,0 +1,94 @@
+// The header that comes before each file's name and contents. Its numbers are little-endian.
+//
+//      0  marks (4)          a count, kept as the number of low bits that are clear
+//      4  name size (1)
+//      5  contents size (4)
+//      9  body checksum (4)  CRC-32 of the name and the contents
+//     13  checksum (4)       CRC-32 of bytes 4 to 12
+//
+// Every change to a file's state clears one more mark. That's a single bit, so it either happens or
+// doesn't, whenever the power fails.
+//
+//     0 marks       the other fields may be half written, and nothing follows them
+//     1 mark        the fields are whole, but the name and the contents may not be
+//     2, 4, … 30    the file is live
+//     3, 5, … 31    the file is deleted
+must not panic
+
+import crc
+import ./flash
+
+pub const size = 17
+pub const max_name_size = 255
+pub const last_mark = 31  // This is odd, so a live file can always be deleted.
+
+const name_size_at = 4
+const contents_size_at = 5
+const body_checksum_at = 9
+const checksum_at = 13
+
+pub type Marks = Int where 0 <= it <= last_mark
+pub type State = incomplete | live | deleted
+
+pub data Header { marks: Marks, name_size: u8, contents_size: u32, body_checksum: u32 }
+
+pub type Decoded = erased | header(Header) | damaged
+
+// What a header with no marks counts as, whatever its other bytes say.
+const unsealed = Header { marks: 0, name_size: 0, contents_size: 0, body_checksum: 0 }
+
+pub fn state_after(marks: Marks) -> State {
+  if marks < 2 { :incomplete } else if marks % 2 == 0 { :live } else { :deleted }
+}
+
+pub fn Header.state(self) -> State { state_after(@marks) }
+
+// The bytes that the header and its file take up together.
+pub fn Header.span(self) -> Size { size + Int(@name_size) + Int(@contents_size) }
+
+fn marks_word(marks: Marks) -> u32 { u32.max_value() <<% marks }
+
+// The first bytes of a header that has this many marks.
+pub fn encode_marks(marks: Marks) -> [u8; 4] { marks_word(marks).le_bytes() }
+
+pub fn Header.encode(self) -> [u8; size] {
+  var bytes = [flash.erased_byte; size]
+  bytes.store_le32(0, marks_word(@marks))
+  bytes[name_size_at] = @name_size
+  bytes.store_le32(contents_size_at, @contents_size)
+  bytes.store_le32(body_checksum_at, @body_checksum)
+  bytes.store_le32(checksum_at, crc.crc32(0, bytes[name_size_at..checksum_at]))
+  bytes
+}
+
+pub fn decode(bytes: [u8]) -> Decoded {
+  require bytes.size == size
+
+  if flash.is_erased(bytes) { return :erased }
+  word = bytes.load_le32(0)
+  marks = Marks.of(word.trailing_zeros()) else return :damaged
+  if word != marks_word(marks) { return :damaged }
+  if marks == 0 { return :header(unsealed) }
+  if bytes.load_le32(checksum_at) != crc.crc32(0, bytes[name_size_at..checksum_at]) {
+    return :damaged
+  }
+
+  :header(Header {
+    marks,
+    name_size: bytes[name_size_at],
+    contents_size: bytes.load_le32(contents_size_at),
+    body_checksum: bytes.load_le32(body_checksum_at),
+  })
+}
+
+pub proof fn each_mark_clears_one_bit(marks: Marks) {
+  require marks < last_mark
+
+  claim marks_word(marks + 1) & ~marks_word(marks) == 0
+  claim (marks_word(marks + 1) ^ marks_word(marks)).count_ones() == 1
+}
+
+pub proof fn marks_alternate(marks: Marks) {
+  claim if state_after(marks) is :live { marks < last_mark and state_after(marks + 1) is :deleted }
+  claim if state_after(marks) is :deleted and marks < last_mark { state_after(marks + 1) is :live }
+}
