@@ -31,7 +31,7 @@ pub type Area = files | spare | log | flag
 // What can be erased: one sector of the files' area, or the whole of another area.
 pub type Block = sector(SectorNumber) | spare | log | flag
 
-pub type Fault = image_failed(io.Error)
+pub type Fault = power_lost | image_failed(io.Error)
 
 pub port Flash {
   read(area: Area, at: Size, size: Size) readonly -> List<u8> fails Fault

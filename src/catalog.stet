@@ -1,0 +1,106 @@
+// The files on the flash. They lie end to end from address 0, each behind its header, and the rest
+// is erased.
+import crc
+import ./flash { Address, Flash, Geometry }
+import ./header { Header, Marks }
+
+pub type Name = Text where 1 <= it.size <= header.max_name_size
+
+// An incomplete entry's name is empty, since it may not have been written.
+pub data Entry { at: Address, header: Header, name: List<u8> }
+
+// `end` is the address after the last entry. If the flash is damaged there, the entries are just
+// those that come before the damage.
+pub type Catalog {
+  pub readonly geometry: Geometry,
+  pub readonly entries: List<Entry>,
+  pub readonly end: Address,
+  pub readonly is_damaged: Bool,
+}
+
+pub type Refusal =
+  | name_in_use
+  | no_live_file
+  | no_room(needed: Int, free: Int)
+  | bad_checksum
+  | damaged(at: Int)
+
+pub fn Entry.is_live(self) -> Bool { @header.state() is :live }
+
+// Reads what lies at `at`, where the flash's files may go on as far as `limit`.
+pub fn read_header(at: Address, limit: Address) -> header.Decoded {
+  if limit - at < header.size { return :erased }
+  decoded = header.decode(Flash.read(:files, at, header.size))
+  if decoded is :header(found) and found.span() > limit - at { :damaged } else { decoded }
+}
+
+fn read_entry(at: Address, found: Header) -> Entry {
+  name_size = if found.state() is :incomplete { 0 } else { found.name_size }
+  Entry { at, header: found, name: Flash.read(:files, at + header.size, name_size) }
+}
+
+pub fn scan(geometry: Geometry) -> Catalog {
+  var entries = List<Entry>(), end: Address = 0
+  while read_header(end, geometry.capacity()) is :header(found) {
+    entries.push(read_entry(end, found))
+    end += found.span()
+  }
+
+  // A squeeze erases the rest of this sector, so it mustn't hide files behind a wiped header.
+  checked_end = min((end + header.size).round_up(geometry.sector_size), geometry.capacity())
+  is_damaged = not flash.is_erased(Flash.read(:files, end, checked_end - end))
+  Catalog { geometry, entries, end, is_damaged }
+}
+
+pub fn Catalog.free(self) -> Int { @geometry.capacity() - @end }
+
+// Nothing may change a flash whose entries we can't all see.
+pub fn Catalog.fail_if_damaged(self) {
+  if @is_damaged { fail Refusal.damaged(@end) }
+}
+
+pub fn Catalog.find_live(self, name: [u8]) -> Entry? {
+  @entries.first_where(entry => entry.is_live() and entry.name == name)
+}
+
+pub fn Catalog.live_file(self, name: [u8]) -> Entry {
+  if @find_live(name) is some(entry) { return entry }
+  @fail_if_damaged()  // It may lie beyond the damage.
+  fail Refusal.no_live_file
+}
+
+fn body_checksum(name: [u8], contents: [u8]) -> u32 { crc.crc32(crc.crc32(0, name), contents) }
+
+pub fn read_contents(entry: Entry) -> List<u8> {
+  at = entry.at + header.size + entry.name.size
+  contents = Flash.read(:files, at, entry.header.contents_size)
+  if body_checksum(entry.name, contents) != entry.header.body_checksum { fail Refusal.bad_checksum }
+  contents
+}
+
+fn set_marks(at: Address, marks: Marks) { Flash.program(:files, at, header.encode_marks(marks)) }
+
+// Adds a live file after the last entry. The catalog is then out of date, so this consumes it.
+pub fn Catalog.append(take self, name: [u8], contents: [u8]) {
+  require 1 <= name.size <= header.max_name_size
+
+  @fail_if_damaged()
+  if @find_live(name) is not none { fail Refusal.name_in_use }
+  needed = header.size + name.size + contents.size
+  if needed > @free() { fail Refusal.no_room(needed, @free()) }
+  if not flash.is_erased(Flash.read(:files, @end, needed)) { fail Refusal.damaged(@end) }
+
+  fields = Header {
+    marks: 0,
+    name_size: u8(name.size),
+    contents_size: u32(contents.size),
+    body_checksum: body_checksum(name, contents),
+  }
+
+  // Each mark vouches for what was programmed before it.
+  Flash.program(:files, @end, fields.encode())
+  set_marks(@end, 1)
+  Flash.program(:files, @end + header.size, name)
+  Flash.program(:files, @end + header.size + name.size, contents)
+  set_marks(@end, 2)
+}

@@ -1,0 +1,90 @@
+import ./fake_flash { Cut, FakeFlash, Tear, sample_contents }
+
+const small = Geometry { sector_size: 64, sector_count: 4 }
+
+fn add(name: Str, contents: [u8]) { scan(small).append(name, contents) }
+
+fn contents_of(name: Str) -> List<u8> { read_contents(scan(small).live_file(name)) }
+
+fn states() -> List<header.State> { scan(small).entries.map(entry => entry.header.state()) }
+
+// This has "a" at address 0 and "b" at 28, and is erased from 56 on.
+fn chip_with_two_files() -> FakeFlash {
+  var chip = FakeFlash(small)
+  with Flash = edit chip {
+    add("a", "first file")
+    add("b", "other file")
+  }
+
+  chip
+}
+
+test "files lie end to end, and read back" with Flash = FakeFlash(small) {
+  add("ios", sample_contents(1, 100))
+  add("empty", [])
+  add("config", "hostname r1")
+  expect scan(small).entries.map(entry => Int(entry.at)) == [0, 120, 142]
+  expect scan(small).free() == 256 - 176
+  expect contents_of("ios") == sample_contents(1, 100)
+  expect contents_of("empty") == []
+  expect contents_of("config") == "hostname r1".bytes
+  expect contents_of("conf") fails :no_live_file
+  expect add("ios", []) fails :name_in_use
+}
+
+test "a file may fill the flash, but no more" with Flash = FakeFlash(small) {
+  expect add("a", sample_contents(1, 239)) fails :no_room(257, 256)
+  left = each(0, 1, 16, 17)
+  add("a", sample_contents(1, 238 - left))
+  expect contents_of("a") == sample_contents(1, 238 - left)
+  expect add("b", []) fails :no_room(18, _)
+}
+
+test "a copy that loses power is whole or absent, and can be made again" {
+  var chip = chip_with_two_files()
+  cut = Cut { after: each(0..5), tear: each(Tear.all) }
+  chip.cut = cut
+  with Flash = edit chip {
+    expect add("c", sample_contents(3, 70)) fails :power_lost
+    if scan(small).find_live("c") is none { add("c", sample_contents(3, 70)) }
+    expect contents_of("c") == sample_contents(3, 70)
+    expect contents_of("b") == "other file".bytes
+    expect states() == [:live, :live, :live] or states() == [:live, :live, :incomplete, :live]
+  }
+
+  expect chip.erased.is_empty()
+}
+
+test "damaged contents are refused" {
+  var chip = chip_with_two_files()
+  chip.areas[0][each(18..28)] ^= 0x10
+  with Flash = edit chip {
+    expect contents_of("a") fails :bad_checksum
+    expect contents_of("b") == "other file".bytes
+  }
+}
+
+test "a damaged or wiped header stops changes, but earlier files can be read" {
+  var chip = chip_with_two_files()
+  chip.areas[0][28..45].fill(each(0, 0x55, 0xFF))
+  with Flash = edit chip {
+    expect contents_of("a") == "first file".bytes
+    expect contents_of("b") fails :damaged(28)
+    expect add("c", []) fails :damaged(28)
+  }
+}
+
+test "a header whose file would pass the end is damage" with Flash = FakeFlash(small) {
+  Flash.program(
+    :files,
+    0,
+    Header { marks: 2, name_size: 1, contents_size: 239, body_checksum: 0 }.encode(),
+  )
+  expect scan(small).is_damaged
+}
+
+test "a file isn't programmed over flash that isn't erased" with Flash = FakeFlash(small) {
+  Flash.program(:files, 200, [0xFE])
+  expect add("a", sample_contents(1, 190)) fails :damaged(0)
+  expect states() == []
+}
