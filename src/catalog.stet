@@ -78,6 +78,26 @@ pub fn read_contents(entry: Entry) -> List<u8> {
   contents
 }
 
+// The live files whose checksums are wrong.
+pub fn Catalog.damaged_files(self) -> List<Entry> {
+  var damaged = List<Entry>()
+  for entry in @entries {
+    if not entry.is_live() { continue }
+    _ = read_contents(entry) catch Refusal(_) { damaged.push(entry) }
+  }
+
+  damaged
+}
+
+// Fails unless all of the flash after the last entry is erased.
+pub fn Catalog.check_free_space(self) {
+  capacity = @geometry.capacity()
+  for at in @end..capacity by @geometry.sector_size {
+    size = min(@geometry.sector_size, capacity - at)
+    if not flash.is_erased(Flash.read(:files, at, size)) { fail Refusal.damaged(at) }
+  }
+}
+
 fn set_marks(at: Address, marks: Marks) { Flash.program(:files, at, header.encode_marks(marks)) }
 
 // Adds a live file after the last entry. The catalog is then out of date, so this consumes it.

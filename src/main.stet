@@ -2,14 +2,20 @@
 import cli
 import io
 import settings
+import system
+import ./catalog { Name }
+import ./commands { Action, Failure }
 import ./flash { Geometry, SectorCount, SectorSize }
-import ./image
 
 // Manages the files on a router's append-only flash, which is simulated in the file IMAGE.
 data Options { image: cli.File, command: Command }
 
 type Command =
-  | format(Format)  // make a new image of erased flash
+  | format(Format)                        // make a new image of erased flash
+  | copy_in(file: cli.File, name: Name?)  // copy a file to the flash
+  | list                                  // list the files, live or not
+  | get(name: Name, out: cli.File?)       // copy a file from the flash, or print it
+  | verify                                // check the live files and the free space for damage
 
 data Format {
   sector_size: Text = "128K",  // the size of a sector, from 64 bytes to 16M
@@ -17,6 +23,8 @@ data Format {
 }
 
 Options is cli.Cli { image as "IMAGE", command as "COMMAND" }
+
+Command is cli.Cli { copy_in as "copy" }
 
 Format is cli.Cli {
   sector_size as "--sector-size SIZE", sectors as "--sectors N"
@@ -28,18 +36,29 @@ fn parse_sector_size(text: Str) -> SectorSize? {
 
 fn Format.geometry(self) -> Geometry {
   sector_size = parse_sector_size(@sector_size)
-    else fail cli.invalid("squeezer", "--sector-size has to be a size from 64 to 16M")
+    else fail Failure { message: "--sector-size has to be a size from 64 to 16M", exit_code: 2 }
   if sector_size * @sectors > flash.max_capacity {
-    fail cli.invalid("squeezer", "the sectors can hold at most 2G in all")
+    fail Failure { message: "the sectors can hold at most 2G in all", exit_code: 2 }
   }
 
   Geometry { sector_size, sector_count: @sectors }
 }
 
+fn Command.action(self) -> Action {
+  match self {
+    :format(format) => :format(format.geometry())
+    :copy_in(file, name) => :copy_in(file.path(), name else commands.default_name(file.text()))
+    :list => :list
+    :get(name, out) => :get(name, out?.path())
+    :verify => :verify
+  }
+}
+
 fn main() -> u8 {
   options = cli.read<Options>("squeezer") catch e { return cli.report(e) }
-  :format(format) = options.command
-  geometry = format.geometry() catch e { return cli.report(e) }
-  image.create(options.image.path(), geometry) catch e { return io.report(1, "squeezer: {e}") }
+  commands.run(options.image.path(), options.command.action()) catch e {
+    return io.report(e.exit_code, "squeezer: {system.unquoted_line(e.message)}")
+  }
+
   0
 }

@@ -1,5 +1,7 @@
 // These tests run the real main on a simulated machine.
-import server/scenarios { CommandResult, read_file_bytes, run_command }
+import server/scenarios {
+  CommandResult, check_all_or_nothing, read_file, read_file_bytes, run_command, write_file,
+}
 
 // Runs a command that has to succeed, and returns what it printed.
 fn output_of(arguments: Str) -> Text {
@@ -18,6 +20,18 @@ fn with_image(scene: fn()) {
     _ = output_of("f format --sector-size 100 --sectors 8")
     scene()
   })
+}
+
+// Copies a file that takes up `span` bytes of the flash, and is its one-letter name over and over.
+fn copy_file(name: Str, span: Size) {
+  write_file(name, name.repeat(span - 18))
+  _ = output_of("f copy {name}")
+}
+
+fn flip_bits(address: Size, bits: u8) {
+  var contents = read_file_bytes("f") else panic("there's no image")
+  contents[32 + address] ^= bits
+  write_file("f", contents)
 }
 
 test "format never replaces a file" with scenarios {
@@ -40,5 +54,71 @@ test "format refuses a geometry that's out of range" with scenarios {
   with_image(() => {
     expect run_command("g format {options}").exit_code == 2
     expect read_file_bytes("g") is none
+  })
+}
+
+test "copy, list and get" with scenarios {
+  with_image(() => {
+    write_file("r1.cfg", "hostname r1\n")
+    expect output_of("f copy ./r1.cfg") == "Copied r1.cfg, 12 bytes.\n"
+    copy_file("a", 200)
+    expect output_of("f copy r1.cfg backup") == "Copied backup, 12 bytes.\n"
+    expect output_of("f list") == """
+      #  state  sector  address  size  name
+      1  live        0        0    12  r1.cfg
+      2  live        0       35   182  a
+      3  live        2      235    12  backup
+      800 bytes: 270 live, 0 recoverable, 530 free
+
+      """
+    expect output_of("f get backup") == "hostname r1\n"
+    expect output_of("f get a out") == ""
+    expect read_file("out") == "a".repeat(182)
+  })
+}
+
+test "a refused command leaves the image as it was" with scenarios {
+  with_image(() => {
+    copy_file("a", 500)
+    before = read_file_bytes("f")
+    expect run_command("f copy a") == refusal("a live file already has that name")
+    expect run_command("f copy a b")
+      == refusal("no room: that needs 500 bytes, and the flash has 300 bytes free")
+    expect run_command("f copy x") == refusal("\"x\": no such file or folder")
+    expect run_command("f get b") == refusal("no live file has that name")
+    expect run_command("a list")
+      == refusal("that file isn't a flash image, or its label is damaged")
+    expect run_command("f get a ./f").exit_code == 2
+    expect run_command("f copy a ''").exit_code == 2
+    expect run_command("f copy a {"n".repeat(256)}").exit_code == 2
+    expect read_file_bytes("f") == before
+  })
+}
+
+test "verify finds damage in files, headers and free space" with scenarios {
+  with_image(() => {
+    copy_file("a", 100)
+    copy_file("b", 100)
+    expect output_of("f verify") == "Checked 2 live files and the free space. Nothing is damaged.\n"
+    flip_bits(799, 1)
+    expect run_command("f verify") == refusal("the flash is damaged at or after address 700")
+    flip_bits(105, 1)
+    expect run_command("f verify") == refusal("the flash is damaged at or after address 100")
+    expect run_command("f list") == CommandResult {
+      exit_code: 1,
+      stdout: "#  state  sector  address  size  name\n1  live        0        0    82  a\n",
+      stderr: "squeezer: the flash is damaged at or after address 100\n",
+    }
+
+    flip_bits(50, 1)
+    expect run_command("f verify") == refusal("these files are damaged: a")
+    expect run_command("f get a") == refusal("that file is damaged: its checksum is wrong")
+  })
+}
+
+test "whatever fails on the host, a copy is whole or absent" with scenarios {
+  with_image(() => {
+    copy_file("a", 150)
+    check_all_or_nothing("f copy a b", reads: ["f get a", "f get b"], ignored_files: ["f"])
   })
 }

@@ -1,0 +1,60 @@
+// What the commands print.
+import printf
+import unicode
+import ./catalog { Catalog, Entry, Refusal }
+import ./flash { Geometry }
+
+fn bytes(count: Int) -> Text { count.with_noun("byte", "bytes") }
+
+// An image may come from anywhere, so its names mustn't be able to control the terminal.
+fn shown(name: [u8]) -> Text { printf.replace_control_chars(name.utf8_lossy()) }
+
+pub fn formatted(geometry: Geometry) -> Text {
+  sectors = geometry.sector_count.with_noun("sector", "sectors")
+  progress = geometry.size_of(:log) + geometry.size_of(:flag)
+  "Formatted {sectors} of {bytes(geometry.sector_size)}, "
+    + "with a spare sector and a progress area of {bytes(progress)}.\n"
+}
+
+pub fn copied(name: [u8], size: Size) -> Text { "Copied {shown(name)}, {bytes(size)}.\n" }
+
+pub fn listing(files: Catalog) -> Text {
+  var rows: List<List<Text>> = [["#", "state", "sector", "address", "size", "name"]]
+  for index, entry in files.entries {
+    rows.push([
+      "{index + 1}",
+      entry.header.state().name,
+      "{entry.at / files.geometry.sector_size}",
+      entry.at.with_commas(),
+      Int(entry.header.contents_size).with_commas(),
+      shown(entry.name),
+    ])
+  }
+
+  table_text = unicode.format_table(rows, [:right, :left, :right, :right, :right, :left])
+  if files.is_damaged { return table_text }
+  live = files.entries.filter(entry => entry.is_live()).sum(entry => Int(entry.header.span()))
+  table_text
+    + "{bytes(files.geometry.capacity())}: {live.with_commas()} live, "
+    + "{(files.end - live).with_commas()} recoverable, {files.free().with_commas()} free\n"
+}
+
+pub fn verified(files: Catalog) -> Text {
+  count = files.entries.count(entry => entry.is_live())
+  "Checked {count.with_noun("live file", "live files")} and the free space. Nothing is damaged.\n"
+}
+
+pub fn damaged_files(entries: [Entry]) -> Text {
+  "these files are damaged: {entries.map(entry => shown(entry.name)).join(", ")}"
+}
+
+pub fn refusal(refusal: Refusal) -> Text {
+  match refusal {
+    :name_in_use => "a live file already has that name"
+    :no_live_file => "no live file has that name"
+    :no_room(needed, free) =>
+      "no room: that needs {bytes(needed)}, and the flash has {bytes(free)} free"
+    :bad_checksum => "that file is damaged: its checksum is wrong"
+    :damaged(at) => "the flash is damaged at or after address {at.with_commas()}"
+  }
+}
