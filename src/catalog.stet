@@ -21,6 +21,8 @@ pub type Catalog {
 pub type Refusal =
   | name_in_use
   | no_live_file
+  | no_deleted_file
+  | wrong_number
   | no_room(needed: Int, free: Int)
   | bad_checksum
   | damaged(at: Int)
@@ -67,6 +69,15 @@ pub fn Catalog.live_file(self, name: [u8]) -> Entry {
   if @find_live(name) is some(entry) { return entry }
   @fail_if_damaged()  // It may lie beyond the damage.
   fail Refusal.no_live_file
+}
+
+// Deleted files can share a name, so a user picks one by its place in the listing, from 1. The name
+// has to match too, since a squeeze changes the numbers.
+pub fn Catalog.numbered_file(self, name: [u8], number: Int) -> Entry {
+  if number < 1 or number > @entries.size { fail Refusal.wrong_number }
+  entry = @entries[number - 1]
+  if entry.name != name { fail Refusal.wrong_number }
+  entry
 }
 
 fn body_checksum(name: [u8], contents: [u8]) -> u32 { crc.crc32(crc.crc32(0, name), contents) }
@@ -123,4 +134,30 @@ pub fn Catalog.append(take self, name: [u8], contents: [u8]) {
   Flash.program(:files, @end + header.size, name)
   Flash.program(:files, @end + header.size + name.size, contents)
   set_marks(@end, 2)
+}
+
+pub fn Catalog.delete(take self, name: [u8]) {
+  @fail_if_damaged()
+  entry = @live_file(name)
+  set_marks(entry.at, entry.header.marks + 1)
+}
+
+// Restores the file with that number, or else the newest copy with that name.
+pub fn Catalog.restore(take self, name: [u8], number: Int?) {
+  require 1 <= name.size <= header.max_name_size
+
+  @fail_if_damaged()
+  if @find_live(name) is not none { fail Refusal.name_in_use }
+  entry = if number is some(chosen) {
+    @numbered_file(name, chosen)
+  } else {
+    @entries.last_where(entry => entry.name == name) else fail Refusal.no_deleted_file
+  }
+
+  if entry.header.marks < header.last_mark {
+    set_marks(entry.at, entry.header.marks + 1)
+  } else {
+    contents = read_contents(entry)
+    @append(name, contents)
+  }
 }

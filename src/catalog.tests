@@ -88,3 +88,65 @@ test "a file isn't programmed over flash that isn't erased" with Flash = FakeFla
   expect add("a", sample_contents(1, 190)) fails :damaged(0)
   expect states() == []
 }
+
+fn delete(name: Str) { scan(small).delete(name) }
+
+fn restore(name: Str, number: Int? = none) { scan(small).restore(name, number) }
+
+fn count_zero_bits(chip: FakeFlash) -> Int { chip.files().sum(byte => 8 - Int(byte.count_ones())) }
+
+test "a deletion or a restore clears one bit, until the marks run out and the file is copied" {
+  var chip = chip_with_two_files()
+  zero_bits = count_zero_bits(chip)
+  for change in 1..=29 {
+    with Flash = edit chip {
+      if change % 2 == 1 { delete("a") } else { restore("a") }
+      expect states() == [if change % 2 == 1 { :deleted } else { :live }, :live]
+    }
+
+    expect count_zero_bits(chip) == zero_bits + change
+  }
+
+  with Flash = edit chip {
+    restore("a")
+    expect states() == [:deleted, :live, :live]
+    expect contents_of("a") == "first file".bytes
+  }
+
+  expect chip.erased.is_empty()
+}
+
+test "a restore takes the newest copy, or the numbered one" with Flash = chip_with_two_files() {
+  delete("a")
+  expect delete("a") fails :no_live_file
+  add("a", "newer")
+  expect restore("a", 1) fails :name_in_use
+  delete("a")
+  restore("a")
+  expect contents_of("a") == "newer".bytes
+  delete("a")
+  for number in [Int.min_value(), 0, 2, 4] { expect restore("a", number) fails :wrong_number }
+  restore("a", 1)
+  expect contents_of("a") == "first file".bytes
+  expect restore("c") fails :no_deleted_file
+}
+
+test "an incomplete copy can't be restored" {
+  var chip = chip_with_two_files()
+  chip.cut = Cut { after: 4, tear: :nothing }
+  with Flash = edit chip {
+    expect add("c", "all but its mark") fails :power_lost
+    expect restore("c") fails :no_deleted_file
+    expect restore("c", 3) fails :wrong_number
+  }
+}
+
+test "a deletion that loses power leaves a file that's live or can be restored" {
+  var chip = chip_with_two_files()
+  chip.cut = Cut { after: 0, tear: each(Tear.all) }
+  with Flash = edit chip {
+    expect delete("a") fails :power_lost
+    if states() == [:deleted, :live] { restore("a") }
+    expect contents_of("a") == "first file".bytes
+  }
+}

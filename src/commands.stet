@@ -10,7 +10,9 @@ pub type Action =
   | format(Geometry)
   | copy_in(source: Path, name: Name)
   | list
-  | get(name: Name, out: Path?)
+  | get(name: Name, number: Int?, out: Path?)
+  | delete(name: Name)
+  | restore(name: Name, number: Int?)
   | verify
 
 // Why a command failed, in words for the user.
@@ -45,7 +47,7 @@ fn perform(image_path: Path, action: Action) {
     }
     :copy_in(source, name) => {
       contents = io.read(source, max_bytes: flash.max_capacity)
-      copy_in(image_path, name, contents)
+      change(image_path, :append(name, contents))
       io.write_stdout(reports.copied(name, contents.size))
     }
     :list => {
@@ -53,22 +55,43 @@ fn perform(image_path: Path, action: Action) {
       io.write_stdout(reports.listing(files))
       files.fail_if_damaged()
     }
-    :get(name, out) => {
+    :get(name, number, out) => {
       if out is some(path) and io.is_same_file(path, image_path) {
         fail Failure { message: "that would overwrite the image", exit_code: 2 }
       }
 
-      contents = get(image_path, name)
+      contents = get(image_path, name, number)
       io.save_or_print(out, add => add(contents))
+    }
+    :delete(name) => {
+      change(image_path, :delete(name))
+      io.write_stdout(reports.deleted(name))
+    }
+    :restore(name, number) => {
+      change(image_path, :restore(name, number))
+      io.write_stdout(reports.restored(name))
     }
     :verify => io.write_stdout(verify(image_path))
   }
 }
 
-fn copy_in(image_path: Path, name: Name, contents: [u8]) {
+type Change =
+  | append(name: Str, contents: [u8])
+  | delete(name: Str)
+  | restore(name: Str, number: Int?)
+
+fn change(image_path: Path, wanted: Change) {
   var chip = image.open_to_change(image_path)
   geometry = chip.geometry
-  with Flash = edit chip { catalog.scan(geometry).append(name, contents) }
+  with Flash = edit chip {
+    files = catalog.scan(geometry)
+    match wanted {
+      :append(name, contents) => files.append(name, contents)
+      :delete(name) => files.delete(name)
+      :restore(name, number) => files.restore(name, number)
+    }
+  }
+
   chip.close()
 }
 
@@ -78,11 +101,18 @@ fn scan(image_path: Path) -> catalog.Catalog {
   with Flash = take chip { catalog.scan(geometry) }
 }
 
-fn get(image_path: Path, name: Name) -> List<u8> {
+fn get(image_path: Path, name: Name, number: Int?) -> List<u8> {
   chip = image.open_to_read(image_path)
   geometry = chip.geometry
   with Flash = take chip {
-    catalog.read_contents(catalog.scan(geometry).live_file(name))
+    files = catalog.scan(geometry)
+    entry = if number is some(chosen) {
+      files.numbered_file(name, chosen)
+    } else {
+      files.live_file(name)
+    }
+
+    catalog.read_contents(entry)
   }
 }
 

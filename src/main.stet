@@ -11,20 +11,28 @@ import ./flash { Geometry, SectorCount, SectorSize }
 data Options { image: cli.File, command: Command }
 
 type Command =
-  | format(Format)                        // make a new image of erased flash
-  | copy_in(file: cli.File, name: Name?)  // copy a file to the flash
-  | list                                  // list the files, live or not
-  | get(name: Name, out: cli.File?)       // copy a file from the flash, or print it
-  | verify                                // check the live files and the free space for damage
+  | format(Format)                          // make a new image of erased flash
+  | copy_in(file: cli.File, name: Name?)    // copy a file to the flash
+  | list                                    // list the files, live or not
+  | get(name: Name, out: cli.File?, Which)  // copy a file from the flash, or print it
+  | delete(name: Name)                      // mark a file as deleted
+  | restore(name: Name, Which)              // bring back a deleted file
+  | verify                                  // check the live files and the free space for damage
 
 data Format {
   sector_size: Text = "128K",  // the size of a sector, from 64 bytes to 16M
   sectors: SectorCount = 256,  // how many sectors hold files
 }
 
+data Which {
+  number: Int?,  // which file of that name, by its number in the listing
+}
+
 Options is cli.Cli { image as "IMAGE", command as "COMMAND" }
 
 Command is cli.Cli { copy_in as "copy" }
+
+Which is cli.Cli { number as "-n --number N" }
 
 Format is cli.Cli {
   sector_size as "--sector-size SIZE", sectors as "--sectors N"
@@ -49,7 +57,9 @@ fn Command.action(self) -> Action {
     :format(format) => :format(format.geometry())
     :copy_in(file, name) => :copy_in(file.path(), name else commands.default_name(file.text()))
     :list => :list
-    :get(name, out) => :get(name, out?.path())
+    :get(name, out, which) => :get(name, which.number, out?.path())
+    :delete(name) => :delete(name)
+    :restore(name, which) => :restore(name, which.number)
     :verify => :verify
   }
 }

@@ -1,6 +1,7 @@
 // These tests run the real main on a simulated machine.
 import server/scenarios {
-  CommandResult, check_all_or_nothing, read_file, read_file_bytes, run_command, write_file,
+  CommandResult, check_all_or_nothing, check_concurrent, read_file, read_file_bytes, run_command,
+  write_file,
 }
 
 // Runs a command that has to succeed, and returns what it printed.
@@ -121,4 +122,54 @@ test "whatever fails on the host, a copy is whole or absent" with scenarios {
     copy_file("a", 150)
     check_all_or_nothing("f copy a b", reads: ["f get a", "f get b"], ignored_files: ["f"])
   })
+}
+
+test "delete and restore" with scenarios {
+  with_image(() => {
+    copy_file("a", 100)
+    expect output_of("f delete a") == "Deleted a. It can be restored until the next squeeze.\n"
+    copy_file("a", 20)
+    expect output_of("f list") == """
+      #  state    sector  address  size  name
+      1  deleted       0        0    82  a
+      2  live          1      100     2  a
+      800 bytes: 20 live, 100 recoverable, 680 free
+
+      """
+    expect output_of("f get a --number 1") == "a".repeat(82)
+    expect run_command("f restore a") == refusal("a live file already has that name")
+    expect run_command("f restore b") == refusal("no deleted file has that name")
+    _ = output_of("f delete a")
+    expect run_command("f restore a -n 3")
+      == refusal("the listing has no file with that name and number")
+    expect output_of("f restore a -n 1") == "Restored a.\n"
+    expect output_of("f get a") == "a".repeat(82)
+  })
+}
+
+// Every command that writes, and one that reads, for the image that `with_deleted_file` makes.
+table Sharing | arguments: Str {
+  copy_in     | "f copy a c"
+  delete      | "f delete b"
+  restore     | "f restore a"
+  list        | "f list"
+}
+
+fn with_deleted_file(scene: fn()) {
+  with_image(() => {
+    copy_file("a", 130)
+    copy_file("b", 150)
+    _ = output_of("f delete a")
+    scene()
+  })
+}
+
+test "two commands at once act as if one ran after the other" (first: Sharing, second: Sharing)
+    with scenarios {
+  with_deleted_file(() => check_concurrent(first.arguments, second.arguments))
+}
+
+test "whatever fails on the host, a deletion or a restore happens or doesn't" with scenarios {
+  command = each("f delete b", "f restore a")
+  with_deleted_file(() => check_all_or_nothing(command, reads: ["f list"], ignored_files: ["f"]))
 }

@@ -18,6 +18,12 @@ pub fn formatted(geometry: Geometry) -> Text {
 
 pub fn copied(name: [u8], size: Size) -> Text { "Copied {shown(name)}, {bytes(size)}.\n" }
 
+pub fn deleted(name: [u8]) -> Text {
+  "Deleted {shown(name)}. It can be restored until the next squeeze.\n"
+}
+
+pub fn restored(name: [u8]) -> Text { "Restored {shown(name)}.\n" }
+
 pub fn listing(files: Catalog) -> Text {
   var rows: List<List<Text>> = [["#", "state", "sector", "address", "size", "name"]]
   for index, entry in files.entries {
@@ -52,6 +58,8 @@ pub fn refusal(refusal: Refusal) -> Text {
   match refusal {
     :name_in_use => "a live file already has that name"
     :no_live_file => "no live file has that name"
+    :no_deleted_file => "no deleted file has that name"
+    :wrong_number => "the listing has no file with that name and number"
     :no_room(needed, free) =>
       "no room: that needs {bytes(needed)}, and the flash has {bytes(free)} free"
     :bad_checksum => "that file is damaged: its checksum is wrong"
