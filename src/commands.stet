@@ -3,6 +3,7 @@ import io
 import ./catalog { Name, Refusal }
 import ./flash { Fault, Flash, Geometry }
 import ./image { NotAnImage }
+import ./plan
 import ./reports
 
 // `copy` is a reserved word, hence `copy_in`.
@@ -13,6 +14,7 @@ pub type Action =
   | get(name: Name, number: Int?, out: Path?)
   | delete(name: Name)
   | restore(name: Name, number: Int?)
+  | preview
   | verify
 
 // Why a command failed, in words for the user.
@@ -70,6 +72,11 @@ fn perform(image_path: Path, action: Action) {
     :restore(name, number) => {
       change(image_path, :restore(name, number))
       io.write_stdout(reports.restored(name))
+    }
+    :preview => {
+      files = scan(image_path)
+      files.fail_if_damaged()
+      io.write_stdout(reports.preview(plan.make(files)))
     }
     :verify => io.write_stdout(verify(image_path))
   }

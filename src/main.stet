@@ -17,6 +17,7 @@ type Command =
   | get(name: Name, out: cli.File?, Which)  // copy a file from the flash, or print it
   | delete(name: Name)                      // mark a file as deleted
   | restore(name: Name, Which)              // bring back a deleted file
+  | preview                                 // show what a squeeze would erase and recover
   | verify                                  // check the live files and the free space for damage
 
 data Format {
@@ -60,6 +61,7 @@ fn Command.action(self) -> Action {
     :get(name, out, which) => :get(name, which.number, out?.path())
     :delete(name) => :delete(name)
     :restore(name, which) => :restore(name, which.number)
+    :preview => :preview
     :verify => :verify
   }
 }

@@ -147,11 +147,12 @@ test "delete and restore" with scenarios {
   })
 }
 
-// Every command that writes, and one that reads, for the image that `with_deleted_file` makes.
+// Every command that writes, and two that read, for the image that `with_deleted_file` makes.
 table Sharing | arguments: Str {
   copy_in     | "f copy a c"
   delete      | "f delete b"
   restore     | "f restore a"
+  preview     | "f preview"
   list        | "f list"
 }
 
@@ -172,4 +173,35 @@ test "two commands at once act as if one ran after the other" (first: Sharing, s
 test "whatever fails on the host, a deletion or a restore happens or doesn't" with scenarios {
   command = each("f delete b", "f restore a")
   with_deleted_file(() => check_all_or_nothing(command, reads: ["f list"], ignored_files: ["f"]))
+}
+
+// This image needs each kind of step. Its live files are a, c and e.
+fn with_gaps(scene: fn()) {
+  with_image(() => {
+    for (name, span) in [("a", 150), ("b", 30), ("c", 100), ("d", 120), ("e", 200)] {
+      copy_file(name, span)
+    }
+
+    for name in ["b", "d"] { _ = output_of("f delete {name}") }
+    scene()
+  })
+}
+
+const preview_of_gaps = """
+  A squeeze will recover 150 bytes.
+    sector 0     untouched
+    sectors 1-2  rewritten through the spare
+    sectors 3-4  rewritten directly
+    sector 5     erased and freed
+    sectors 6-7  already free
+  It needs 9 erases: 5 of sectors, 2 of the spare and 2 in the progress area.
+
+  """
+
+test "a preview changes nothing" with scenarios {
+  with_gaps(() => {
+    before = read_file_bytes("f")
+    expect output_of("f preview") == preview_of_gaps
+    expect read_file_bytes("f") == before
+  })
 }

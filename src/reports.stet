@@ -3,6 +3,7 @@ import printf
 import unicode
 import ./catalog { Catalog, Entry, Refusal }
 import ./flash { Geometry }
+import ./plan { Erases, Method, Plan }
 
 fn bytes(count: Int) -> Text { count.with_noun("byte", "bytes") }
 
@@ -43,6 +44,43 @@ pub fn listing(files: Catalog) -> Text {
   table_text
     + "{bytes(files.geometry.capacity())}: {live.with_commas()} live, "
     + "{(files.end - live).with_commas()} recoverable, {files.free().with_commas()} free\n"
+}
+
+table describe(method: Method) -> Str {
+  :through_spare => "rewritten through the spare"
+  :direct        => "rewritten directly"
+  :erase_only    => "erased and freed"
+}
+
+fn sector_row(first: Int, count: Int, fate: Str) -> List<Text> {
+  sectors = if count == 1 { "sector {first}" } else { "sectors {first}-{first + count - 1}" }
+  ["  {sectors}", fate]
+}
+
+// Has a row for each run of sectors that the squeeze treats alike.
+fn sector_table(plan: Plan) -> Text {
+  var rows = List<List<Text>>(), sector: Int = plan.first_sector
+  if sector > 0 { rows.push(sector_row(0, sector, "untouched")) }
+  for run in plan.methods().chunks_by(method => method) {
+    rows.push(sector_row(sector, run.size, describe(run[0])))
+    sector += run.size
+  }
+
+  left = plan.geometry.sector_count - sector
+  if left > 0 { rows.push(sector_row(sector, left, "already free")) }
+  unicode.format_table(rows, [])
+}
+
+fn erase_counts(erases: Erases) -> Text {
+  "{erases.total().with_noun("erase", "erases")}: {erases.sectors.with_commas()} of sectors, "
+    + "{erases.spare.with_commas()} of the spare and {erases.progress} in the progress area"
+}
+
+pub fn preview(planned: Plan?) -> Text {
+  plan = planned else return "There's nothing to squeeze.\n"
+  "A squeeze will recover {bytes(plan.recovered())}.\n"
+    + sector_table(plan)
+    + "It needs {erase_counts(plan.erases())}.\n"
 }
 
 pub fn verified(files: Catalog) -> Text {

@@ -1,0 +1,82 @@
+// What a squeeze will do. It takes one step for each sector, from the one where the first deleted
+// file starts to the last that's in use. Files only move down, so a step needs nothing from the
+// sectors before its own.
+import ./catalog { Catalog }
+import ./flash { Address, Geometry, SectorNumber }
+
+// A sector's new contents start with the `run` bytes at `source`, which are the rest of a live
+// file, and go on with the live files that follow it. That file's header may be gone by then, which
+// is why a step has to say where it ends.
+pub data Step { source: Address, run: Address }
+
+// The files end at `old_end` before the squeeze, and at `new_end` after it.
+pub data Plan {
+  geometry: Geometry,
+  first_sector: SectorNumber,
+  old_end: Address,
+  new_end: Address,
+  steps: List<Step>,
+}
+
+pub type Method = through_spare | direct | erase_only
+
+pub data Erases { sectors: Int, spare: Int, progress: Int }
+
+pub fn Erases.total(self) -> Int { @sectors + @spare + @progress }
+
+// Returns none if there's nothing to recover.
+pub fn make(files: Catalog) -> Plan? {
+  first_gap = try files.entries.first_where(entry => not entry.is_live())
+  sector_size = files.geometry.sector_size
+  first_sector = first_gap.at / sector_size
+
+  var steps = List<Step>(), new_end = 0, next_start = first_sector * sector_size
+  for entry in files.entries {
+    if not entry.is_live() { continue }
+
+    // Add a step for each sector that will start within this file.
+    span = entry.header.span()
+    while next_start < new_end + span {
+      offset = next_start - new_end
+      steps.push(Step { source: entry.at + offset, run: span - offset })
+      next_start += sector_size
+    }
+
+    new_end += span
+  }
+
+  steps.grow_to(files.end.ceil_div(sector_size) - first_sector, Step { source: files.end, run: 0 })
+  Plan { geometry: files.geometry, first_sector, old_end: files.end, new_end, steps }
+}
+
+pub fn Plan.recovered(self) -> Int { @old_end - @new_end }
+
+// The address of the sector that a step rewrites.
+pub fn Plan.start_of(self, index: Int) -> Int { (@first_sector + index) * @geometry.sector_size }
+
+// How many bytes of files a step leaves in its sector.
+pub fn Plan.fill_of(self, index: Int) -> Size {
+  (@new_end - @start_of(index)).clamp(0, @geometry.sector_size)
+}
+
+// Erasing a sector that holds some of its own new contents would lose them, so those go through the
+// spare. Once the gaps add up to a sector, none does.
+pub fn Plan.method_of(self, index: Int) -> Method {
+  if @fill_of(index) == 0 {
+    :erase_only
+  } else if @steps[index].source < @start_of(index + 1) {
+    :through_spare
+  } else {
+    :direct
+  }
+}
+
+pub fn Plan.methods(self) -> List<Method> {
+  List.filled_by(@steps.size, index => @method_of(index))
+}
+
+// The progress area's log is erased before the first step, and its flag after the last.
+pub fn Plan.erases(self) -> Erases {
+  spare = @methods().count(method => method is :through_spare)
+  Erases { sectors: @steps.size, spare, progress: 2 }
+}
