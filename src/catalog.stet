@@ -26,6 +26,8 @@ pub type Refusal =
   | no_room(needed: Int, free: Int)
   | bad_checksum
   | damaged(at: Int)
+  | damaged_log
+  | squeeze_unfinished
 
 pub fn Entry.is_live(self) -> Bool { @header.state() is :live }
 
@@ -41,7 +43,13 @@ fn read_entry(at: Address, found: Header) -> Entry {
   Entry { at, header: found, name: Flash.read(:files, at + header.size, name_size) }
 }
 
+pub fn is_squeeze_unfinished(geometry: Geometry) -> Bool {
+  not flash.is_erased(Flash.read(:flag, 0, geometry.size_of(:flag)))
+}
+
+// Partway through a squeeze the headers don't line up, so there's no catalog to be had.
 pub fn scan(geometry: Geometry) -> Catalog {
+  if is_squeeze_unfinished(geometry) { fail Refusal.squeeze_unfinished }
   var entries = List<Entry>(), end: Address = 0
   while read_header(end, geometry.capacity()) is :header(found) {
     entries.push(read_entry(end, found))

@@ -1,0 +1,103 @@
+// The progress area, which lets a squeeze go on after the power fails. The log holds the whole
+// plan, in little-endian numbers, and then a status for each step.
+//
+//      0  CRC-32 of the rest of the plan (4)
+//      4  first sector (4), old end (4), new end (4)
+//     16  source (4) and run (4) for each step, with room for as many steps as there are sectors
+//      …  status (1) for each step, of which one bit is cleared at a time
+//
+// A squeeze is under way if the flag isn't erased. An interrupted erase can leave anything, such as
+// a plan that has lost its statuses, so each of the two blocks covers for the other. The log is
+// only erased while the flag says to ignore it, and the flag only once the log says that all is
+// done.
+import crc
+import ./catalog { Refusal }
+import ./flash { Address, Flash, Geometry, SectorNumber }
+import ./plan { Plan, Step }
+
+const checksum_size = 4
+const step_size = flash.log_step_size - 1  // The other byte is the step's status.
+
+const pending: u8 = flash.erased_byte
+const staged: u8 = 0b1111_1110  // The spare holds the sector's new contents.
+const done_bit: u8 = 0b0000_0010
+
+// The first `done` steps are finished, and `is_staged` is about the next.
+pub data Progress { plan: Plan, done: Size = 0, is_staged: Bool = false }
+
+fn status_at(geometry: Geometry, index: Size) -> Size {
+  flash.log_header_size + step_size * geometry.sector_count + index
+}
+
+fn done_status(plan: Plan, index: Size) -> u8 {
+  (if plan.method_of(index) is :through_spare { staged } else { pending }) & ~done_bit
+}
+
+fn encode_plan(plan: Plan) -> List<u8> {
+  var bytes = List.filled(checksum_size, u8(0))
+  bytes.put_le32(u32(plan.first_sector))
+  bytes.put_le32(u32(plan.old_end))
+  bytes.put_le32(u32(plan.new_end))
+  for step in plan.steps {
+    bytes.put_le32(u32(step.source))
+    bytes.put_le32(u32(step.run))
+  }
+
+  bytes.store_le32(0, crc.crc32(0, bytes[checksum_size..]))
+  bytes
+}
+
+fn address_at(log: [u8], at: Int) -> Address? { Address.of(try log.le32(at)) }
+
+fn decode_plan(geometry: Geometry, log: [u8]) -> Plan? {
+  first_sector = try SectorNumber.of(try log.le32(4))
+  old_end = try address_at(log, 8)
+  new_end = try address_at(log, 12)
+  if not (first_sector * geometry.sector_size <= new_end < old_end <= geometry.capacity()) {
+    return none
+  }
+
+  var steps = List<Step>(), at = flash.log_header_size
+  for _ in first_sector..old_end.ceil_div(geometry.sector_size) {
+    step = Step { source: try address_at(log, at), run: try address_at(log, at + 4) }
+    if step.source + step.run > old_end { return none }
+    steps.push(step)
+    at += step_size
+  }
+
+  if log.le32(0) != crc.crc32(0, try log.slice(checksum_size, at)) { return none }
+  Plan { geometry, first_sector, old_end, new_end, steps }
+}
+
+fn decode(geometry: Geometry, log: [u8]) -> Progress? {
+  plan = try decode_plan(geometry, log)
+  statuses = try log.slice(status_at(geometry, 0), status_at(geometry, plan.steps.size))
+  var done = 0
+  while done < statuses.size and statuses[done] == done_status(plan, done) { done += 1 }
+
+  is_staged = statuses.get(done) == staged and plan.method_of(done) is :through_spare
+  if not flash.is_erased(statuses[done + Int(is_staged)..]) { return none }
+  Progress { plan, done, is_staged }
+}
+
+// Returns none if no squeeze is under way.
+pub fn load(geometry: Geometry) -> Progress? {
+  if not catalog.is_squeeze_unfinished(geometry) { return none }
+  decode(geometry, Flash.read(:log, 0, geometry.size_of(:log))) else fail Refusal.damaged_log
+}
+
+pub fn begin(plan: Plan) {
+  Flash.erase(:log)
+  Flash.program(:log, 0, encode_plan(plan))
+  Flash.program(:flag, 0, List.filled(plan.geometry.size_of(:flag), u8(0)))
+}
+
+pub fn mark_staged(plan: Plan, index: Size) {
+  Flash.program(:log, status_at(plan.geometry, index), [staged])
+}
+
+pub fn mark_done(plan: Plan, index: Size) {
+  Flash.program(:log, status_at(plan.geometry, index), [done_status(plan, index)])
+}
+
+pub fn end() { Flash.erase(:flag) }
