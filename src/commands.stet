@@ -3,8 +3,8 @@ import io
 import ./catalog { Name, Refusal }
 import ./flash { Fault, Flash, Geometry }
 import ./image { NotAnImage }
-import ./plan
 import ./reports
+import ./squeeze
 
 // `copy` is a reserved word, hence `copy_in`.
 pub type Action =
@@ -15,6 +15,7 @@ pub type Action =
   | delete(name: Name)
   | restore(name: Name, number: Int?)
   | preview
+  | squeeze
   | verify
 
 // Why a command failed, in words for the user.
@@ -73,11 +74,8 @@ fn perform(image_path: Path, action: Action) {
       change(image_path, :restore(name, number))
       io.write_stdout(reports.restored(name))
     }
-    :preview => {
-      files = scan(image_path)
-      files.fail_if_damaged()
-      io.write_stdout(reports.preview(plan.make(files)))
-    }
+    :preview => io.write_stdout(preview(image_path))
+    :squeeze => io.write_stdout(run_squeeze(image_path))
     :verify => io.write_stdout(verify(image_path))
   }
 }
@@ -121,6 +119,21 @@ fn get(image_path: Path, name: Name, number: Int?) -> List<u8> {
 
     catalog.read_contents(entry)
   }
+}
+
+fn preview(image_path: Path) -> Text {
+  chip = image.open_to_read(image_path)
+  geometry = chip.geometry
+  reports.preview(with Flash = take chip { squeeze.next_job(geometry) })
+}
+
+fn run_squeeze(image_path: Path) -> Text {
+  var chip = image.open_to_change(image_path)
+  geometry = chip.geometry
+  outcome = with Flash = edit chip { squeeze.run(geometry) }
+  report = reports.squeezed(outcome, chip.erase_count)
+  chip.close()
+  report
 }
 
 fn verify(image_path: Path) -> Text {

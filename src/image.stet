@@ -17,7 +17,12 @@ const chunk_size = 1 << 20  // Long runs of the file are handled in pieces, to b
 
 pub type NotAnImage {}
 
-pub type Image { file: io.File, pub readonly geometry: Geometry, is_busy: Bool = false }
+pub type Image {
+  file: io.File,
+  pub readonly geometry: Geometry,
+  pub readonly erase_count: Int = 0,  // Since it was opened.
+  is_busy: Bool = false,
+}
 
 fn encode_label(geometry: Geometry) -> List<u8> {
   var label = copy magic.bytes
@@ -145,6 +150,7 @@ pub Image is Flash {
   }
 
   fn erase(edit self, block: Block) {
+    @erase_count += 1
     (area, at, size) = @geometry.extent_of(block)
     @set_bits(@locate(area, at, size), size) catch e { fail Fault.image_failed(e) }
   }

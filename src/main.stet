@@ -18,6 +18,7 @@ type Command =
   | delete(name: Name)                      // mark a file as deleted
   | restore(name: Name, Which)              // bring back a deleted file
   | preview                                 // show what a squeeze would erase and recover
+  | squeeze                                 // recover deleted files' space, or finish doing so
   | verify                                  // check the live files and the free space for damage
 
 data Format {
@@ -62,6 +63,7 @@ fn Command.action(self) -> Action {
     :delete(name) => :delete(name)
     :restore(name, which) => :restore(name, which.number)
     :preview => :preview
+    :squeeze => :squeeze
     :verify => :verify
   }
 }

@@ -1,7 +1,7 @@
 // These tests run the real main on a simulated machine.
 import server/scenarios {
-  CommandResult, check_all_or_nothing, check_concurrent, read_file, read_file_bytes, run_command,
-  write_file,
+  CommandResult, check_all_or_nothing, check_concurrent, power_loss, read_file, read_file_bytes,
+  run_command, write_file,
 }
 
 // Runs a command that has to succeed, and returns what it printed.
@@ -152,6 +152,7 @@ table Sharing | arguments: Str {
   copy_in     | "f copy a c"
   delete      | "f delete b"
   restore     | "f restore a"
+  squeeze     | "f squeeze"
   preview     | "f preview"
   list        | "f list"
 }
@@ -203,5 +204,37 @@ test "a preview changes nothing" with scenarios {
     before = read_file_bytes("f")
     expect output_of("f preview") == preview_of_gaps
     expect read_file_bytes("f") == before
+  })
+}
+
+fn expect_gaps_closed() {
+  expect output_of("f list") == """
+    #  state  sector  address  size  name
+    1  live        0        0   132  a
+    2  live        1      150    82  c
+    3  live        2      250   182  e
+    800 bytes: 450 live, 0 recoverable, 350 free
+
+    """
+  for name in ["a", "c", "e"] { expect output_of("f get {name}") == read_file(name) }
+  _ = output_of("f verify")
+}
+
+test "a squeeze does what the preview said, and deleted files are then gone" with scenarios {
+  with_gaps(() => {
+    expect output_of("f squeeze") == "Squeezed with 9 erases: 150 bytes recovered, 350 free.\n"
+    expect_gaps_closed()
+    expect run_command("f restore b") == refusal("no deleted file has that name")
+    expect output_of("f {each("preview", "squeeze")}") == "There's nothing to squeeze.\n"
+    copy_file("g", 350)
+  })
+}
+
+test "whatever fails on the host, the next squeeze finishes the job for good" with scenarios {
+  with_gaps(() => {
+    simulate(() => { _ = run_command("f squeeze") })
+    _ = output_of("f squeeze")
+    power_loss()
+    expect_gaps_closed()
   })
 }

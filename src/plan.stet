@@ -20,10 +20,6 @@ pub data Plan {
 
 pub type Method = through_spare | direct | erase_only
 
-pub data Erases { sectors: Int, spare: Int, progress: Int }
-
-pub fn Erases.total(self) -> Int { @sectors + @spare + @progress }
-
 // Returns none if there's nothing to recover.
 pub fn make(files: Catalog) -> Plan? {
   first_gap = try files.entries.first_where(entry => not entry.is_live())
@@ -73,10 +69,4 @@ pub fn Plan.method_of(self, index: Int) -> Method {
 
 pub fn Plan.methods(self) -> List<Method> {
   List.filled_by(@steps.size, index => @method_of(index))
-}
-
-// The progress area's log is erased before the first step, and its flag after the last.
-pub fn Plan.erases(self) -> Erases {
-  spare = @methods().count(method => method is :through_spare)
-  Erases { sectors: @steps.size, spare, progress: 2 }
 }

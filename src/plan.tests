@@ -23,7 +23,7 @@ test "a plan says where each sector's new contents start" {
   expect plan.first_sector == 1 and plan.recovered() == 150
   expect plan.steps.map(step => (Int(step.source), Int(step.run)))
     == [(100, 50), (230, 50), (450, 150), (550, 50), (600, 0)]
-  expect plan.erases() == Erases { sectors: 5, spare: 2, progress: 2 }
+  expect plan.methods() == [:through_spare, :through_spare, :direct, :direct, :erase_only]
 }
 
 test "only a sector that holds some of its own new contents needs the spare" {

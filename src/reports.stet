@@ -3,7 +3,8 @@ import printf
 import unicode
 import ./catalog { Catalog, Entry, Refusal }
 import ./flash { Geometry }
-import ./plan { Erases, Method, Plan }
+import ./plan { Method, Plan }
+import ./squeeze { Erases, Job, Outcome }
 
 fn bytes(count: Int) -> Text { count.with_noun("byte", "bytes") }
 
@@ -76,11 +77,28 @@ fn erase_counts(erases: Erases) -> Text {
     + "{erases.spare.with_commas()} of the spare and {erases.progress} in the progress area"
 }
 
-pub fn preview(planned: Plan?) -> Text {
-  plan = planned else return "There's nothing to squeeze.\n"
-  "A squeeze will recover {bytes(plan.recovered())}.\n"
+const nothing_to_squeeze = "There's nothing to squeeze.\n"
+
+pub fn preview(next: Job?) -> Text {
+  job = next else return nothing_to_squeeze
+  plan = job.progress.plan
+  opening = if job.is_begun {
+    "A squeeze was interrupted with {job.progress.done} of its {plan.steps.size} sectors done. "
+      + "Finishing it"
+  } else {
+    "A squeeze"
+  }
+
+  "{opening} will recover {bytes(plan.recovered())}.\n"
     + sector_table(plan)
-    + "It needs {erase_counts(plan.erases())}.\n"
+    + "It needs {erase_counts(job.erases())}.\n"
+}
+
+pub fn squeezed(outcome: Outcome?, erase_count: Int) -> Text {
+  done = outcome else return nothing_to_squeeze
+  opening = if done.was_resumed { "Finished the interrupted squeeze" } else { "Squeezed" }
+  "{opening} with {erase_count.with_noun("erase", "erases")}: "
+    + "{bytes(done.recovered)} recovered, {done.free.with_commas()} free.\n"
 }
 
 pub fn verified(files: Catalog) -> Text {

@@ -11,6 +11,22 @@ pub data Outcome { was_resumed: Bool, recovered: Int, free: Int }
 // What a squeeze would do now: finish an interrupted one, or else start afresh.
 pub data Job { progress: Progress, is_begun: Bool }
 
+pub data Erases { sectors: Int, spare: Int, progress: Int }
+
+pub fn Erases.total(self) -> Int { @sectors + @spare + @progress }
+
+// The erases that are still to come. The log is erased before the first step, and the flag after
+// the last.
+pub fn Job.erases(self) -> Erases {
+  methods = @progress.plan.methods()
+  left = methods[@progress.done..]
+  Erases {
+    sectors: left.size,
+    spare: left.count(method => method is :through_spare) - Int(@progress.is_staged),
+    progress: if @is_begun { 1 } else { 2 },
+  }
+}
+
 // Returns none if there's nothing to squeeze.
 pub fn next_job(geometry: Geometry) -> Job? {
   if progress.load(geometry) is some(so_far) { return Job { progress: so_far, is_begun: true } }

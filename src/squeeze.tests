@@ -38,15 +38,29 @@ fn used_chip(sector_size: flash.SectorSize, files: [File]) -> FakeFlash {
   chip
 }
 
-// Returns false if the power failed.
+// Returns false if the power failed. Otherwise the squeeze has to do just what its preview said.
 fn try_squeeze(edit chip: FakeFlash, cut: Cut?, model: Model) -> Bool {
   chip.cut = cut
   geometry = chip.geometry
+  earlier_erases = chip.erased.size
+  preview = with Flash = edit chip { next_job(geometry) }
   outcome = with Flash = edit chip {
     run(geometry) catch flash.Fault(:power_lost) { return false }
   }
 
-  if outcome is some(done) { expect done.recovered == model.recovered }
+  erased = chip.erased[earlier_erases..]
+  if preview is some(job) {
+    expect job.progress.plan.recovered() == model.recovered
+      and outcome?.recovered == model.recovered
+    expect job.erases() == Erases {
+      sectors: erased.count(block => block is :sector(_)),
+      spare: erased.count(block => block is :spare),
+      progress: erased.count(block => block is :log | :flag),
+    }
+  } else {
+    expect outcome is none and erased.is_empty()
+  }
+
   true
 }
 
@@ -76,21 +90,9 @@ fn check_every_cut(chip: FakeFlash, model: Model, tear: Tear, cuts: Int) {
 test "a squeeze does what the model and the preview say" (files: Files, extra_size: u8) {
   var chip = used_chip(64 + extra_size, files)
   model = model_of(chip, files)
-  geometry = chip.geometry
-  job = with Flash = edit chip { next_job(geometry) }
   expect try_squeeze(edit chip, none, model)
   expect_squeezed(chip, model)
-
-  if job is some(previewed) {
-    expect previewed.progress.plan.recovered() == model.recovered
-    expect previewed.progress.plan.erases() == plan.Erases {
-      sectors: chip.erased.count(block => block is :sector(_)),
-      spare: chip.erased.count(block => block is :spare),
-      progress: chip.erased.count(block => block is :log | :flag),
-    }
-  } else {
-    expect model.recovered == 0 and chip.erased.is_empty()
-  }
+  expect chip.erased.is_empty() == (model.recovered == 0)
 }
 
 test "a squeeze resumes from a cut anywhere" (files: Files, tear: Tear) {
