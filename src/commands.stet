@@ -9,13 +9,13 @@ import ./squeeze
 // `copy` is a reserved word, hence `copy_in`.
 pub type Action =
   | format(Geometry)
-  | copy_in(source: Path, name: Name)
+  | copy_in(source: Path, name: Name, cut_after: Size?)
   | list
   | get(name: Name, number: Int?, out: Path?)
   | delete(name: Name)
   | restore(name: Name, number: Int?)
   | preview
-  | squeeze
+  | squeeze(cut_after: Size?)
   | verify
 
 // Why a command failed, in words for the user.
@@ -48,9 +48,9 @@ fn perform(image_path: Path, action: Action) {
       image.create(image_path, geometry)
       io.write_stdout(reports.formatted(geometry))
     }
-    :copy_in(source, name) => {
+    :copy_in(source, name, cut_after) => {
       contents = io.read(source, max_bytes: flash.max_capacity)
-      change(image_path, :append(name, contents))
+      change(image_path, :append(name, contents), cut_after)
       io.write_stdout(reports.copied(name, contents.size))
     }
     :list => {
@@ -75,7 +75,7 @@ fn perform(image_path: Path, action: Action) {
       io.write_stdout(reports.restored(name))
     }
     :preview => io.write_stdout(preview(image_path))
-    :squeeze => io.write_stdout(run_squeeze(image_path))
+    :squeeze(cut_after) => io.write_stdout(run_squeeze(image_path, cut_after))
     :verify => io.write_stdout(verify(image_path))
   }
 }
@@ -85,8 +85,9 @@ type Change =
   | delete(name: Str)
   | restore(name: Str, number: Int?)
 
-fn change(image_path: Path, wanted: Change) {
+fn change(image_path: Path, wanted: Change, cut_after: Size? = none) {
   var chip = image.open_to_change(image_path)
+  chip.cut_after = cut_after
   geometry = chip.geometry
   with Flash = edit chip {
     files = catalog.scan(geometry)
@@ -127,8 +128,9 @@ fn preview(image_path: Path) -> Text {
   reports.preview(with Flash = take chip { squeeze.next_job(geometry) })
 }
 
-fn run_squeeze(image_path: Path) -> Text {
+fn run_squeeze(image_path: Path, cut_after: Size?) -> Text {
   var chip = image.open_to_change(image_path)
+  chip.cut_after = cut_after
   geometry = chip.geometry
   outcome = with Flash = edit chip { squeeze.run(geometry) }
   report = reports.squeezed(outcome, chip.erase_count)

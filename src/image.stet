@@ -21,6 +21,8 @@ pub type Image {
   file: io.File,
   pub readonly geometry: Geometry,
   pub readonly erase_count: Int = 0,  // Since it was opened.
+  // How many more operations the power lasts for, if it's going to fail.
+  pub cut_after: Size? = none,
   is_busy: Bool = false,
 }
 
@@ -140,18 +142,31 @@ fn Image.set_bits(edit self, offset: Int, size: Size) {
   @sync()
 }
 
+// Counts an operation, and returns true if the power fails halfway through it.
+fn Image.loses_power(edit self) -> Bool {
+  left = @cut_after else return false
+  if left > 0 { @cut_after = left - 1 }
+  left == 0
+}
+
 pub Image is Flash {
   fn read(self, area: Area, at: Size, size: Size) -> List<u8> {
     @read_file(@locate(area, at, size), size) catch e { fail Fault.image_failed(e) }
   }
 
   fn program(edit self, area: Area, at: Size, bytes: [u8]) {
-    @clear_bits(@locate(area, at, bytes.size), bytes) catch e { fail Fault.image_failed(e) }
+    is_cut = @loses_power()
+    reached = if is_cut { bytes[..bytes.size / 2] } else { bytes }
+    @clear_bits(@locate(area, at, bytes.size), reached) catch e { fail Fault.image_failed(e) }
+    if is_cut { fail Fault.power_lost }
   }
 
   fn erase(edit self, block: Block) {
     @erase_count += 1
     (area, at, size) = @geometry.extent_of(block)
-    @set_bits(@locate(area, at, size), size) catch e { fail Fault.image_failed(e) }
+    is_cut = @loses_power()
+    reached = if is_cut { size / 2 } else { size }
+    @set_bits(@locate(area, at, size), reached) catch e { fail Fault.image_failed(e) }
+    if is_cut { fail Fault.power_lost }
   }
 }

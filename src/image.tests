@@ -51,3 +51,15 @@ test "a file with a damaged label or the wrong size isn't an image" {
     expect open_to_read("bad.img") fails NotAnImage {}
   }
 }
+
+test "a cut leaves an operation half done" {
+  var chip = new_image()
+  chip.cut_after = 1
+  with Flash = take chip {
+    Flash.program(:spare, 0, [0; 64])
+    expect Flash.erase(:spare) fails :power_lost
+    expect Flash.read(:spare, 30, 4) == [0xFF, 0xFF, 0, 0]
+    expect Flash.program(:files, 0, [1, 2, 3, 4]) fails :power_lost
+    expect Flash.read(:files, 0, 4) == [1, 2, 0xFF, 0xFF]
+  }
+}

@@ -11,15 +11,15 @@ import ./flash { Geometry, SectorCount, SectorSize }
 data Options { image: cli.File, command: Command }
 
 type Command =
-  | format(Format)                          // make a new image of erased flash
-  | copy_in(file: cli.File, name: Name?)    // copy a file to the flash
-  | list                                    // list the files, live or not
+  | format(Format)  // make a new image of erased flash
+  | copy_in(file: cli.File, name: Name?, Power)  // copy a file to the flash
+  | list  // list the files, live or not
   | get(name: Name, out: cli.File?, Which)  // copy a file from the flash, or print it
-  | delete(name: Name)                      // mark a file as deleted
-  | restore(name: Name, Which)              // bring back a deleted file
-  | preview                                 // show what a squeeze would erase and recover
-  | squeeze                                 // recover deleted files' space, or finish doing so
-  | verify                                  // check the live files and the free space for damage
+  | delete(name: Name)  // mark a file as deleted
+  | restore(name: Name, Which)  // bring back a deleted file
+  | preview  // show what a squeeze would erase and recover
+  | squeeze(Power)  // recover deleted files' space, or finish doing so
+  | verify  // check the live files and the free space for damage
 
 data Format {
   sector_size: Text = "128K",  // the size of a sector, from 64 bytes to 16M
@@ -30,11 +30,17 @@ data Which {
   number: Int?,  // which file of that name, by its number in the listing
 }
 
+data Power {
+  cut_after: Size?,  // lose power in the flash operation that follows N whole ones
+}
+
 Options is cli.Cli { image as "IMAGE", command as "COMMAND" }
 
 Command is cli.Cli { copy_in as "copy" }
 
 Which is cli.Cli { number as "-n --number N" }
+
+Power is cli.Cli { cut_after as "--cut-after N" }
 
 Format is cli.Cli {
   sector_size as "--sector-size SIZE", sectors as "--sectors N"
@@ -57,13 +63,14 @@ fn Format.geometry(self) -> Geometry {
 fn Command.action(self) -> Action {
   match self {
     :format(format) => :format(format.geometry())
-    :copy_in(file, name) => :copy_in(file.path(), name else commands.default_name(file.text()))
+    :copy_in(file, name, power) =>
+      :copy_in(file.path(), name else commands.default_name(file.text()), power.cut_after)
     :list => :list
     :get(name, out, which) => :get(name, which.number, out?.path())
     :delete(name) => :delete(name)
     :restore(name, which) => :restore(name, which.number)
     :preview => :preview
-    :squeeze => :squeeze
+    :squeeze(power) => :squeeze(power.cut_after)
     :verify => :verify
   }
 }

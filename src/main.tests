@@ -238,3 +238,77 @@ test "whatever fails on the host, the next squeeze finishes the job for good" wi
     expect_gaps_closed()
   })
 }
+
+const power_failure = CommandResult { exit_code: 3, stderr: "squeezer: the power failed\n" }
+
+test "a squeeze resumes from a cut in each of its 24 operations" with scenarios {
+  with_gaps(() => {
+    expect run_command("f squeeze --cut-after {each(0..24)}") == power_failure
+    expect output_of("f squeeze --cut-after 24").ends_with(": 150 bytes recovered, 350 free.\n")
+    expect_gaps_closed()
+  })
+}
+
+test "until an interrupted squeeze is finished, only preview and squeeze work" with scenarios {
+  with_gaps(() => {
+    expect run_command("f squeeze --cut-after 12") == power_failure
+    before = read_file_bytes("f")
+    for command in ["list", "get a", "verify", "copy b", "delete a", "restore b"] {
+      expect run_command("f {command}")
+        == refusal("a squeeze was interrupted. Run squeeze to finish it")
+    }
+
+    expect read_file_bytes("f") == before
+    expect output_of("f preview") == """
+      A squeeze was interrupted with 1 of its 5 sectors done. Finishing it will recover 150 bytes.
+        sector 0     untouched
+        sectors 1-2  rewritten through the spare
+        sectors 3-4  rewritten directly
+        sector 5     erased and freed
+        sectors 6-7  already free
+      It needs 5 erases: 4 of sectors, 0 of the spare and 1 in the progress area.
+
+      """
+    expect output_of("f squeeze")
+      == "Finished the interrupted squeeze with 5 erases: 150 bytes recovered, 350 free.\n"
+  })
+}
+
+test "a squeeze recovers the space of a copy that lost power" with scenarios {
+  with_image(() => {
+    write_file("a", "a".repeat(82))
+    expect run_command("f copy a --cut-after 0") == power_failure
+    expect run_command("f copy a --cut-after 3") == power_failure
+    _ = output_of("f copy a")
+    expect output_of("f list") == """
+      #  state       sector  address  size  name
+      1  incomplete       0        0     0
+      2  incomplete       0       17    82
+      3  live             1      117    82  a
+      800 bytes: 100 live, 117 recoverable, 583 free
+
+      """
+    expect output_of("f squeeze") == "Squeezed with 5 erases: 117 bytes recovered, 700 free.\n"
+    expect output_of("f get a") == read_file("a")
+  })
+}
+
+// A deletion whose sync failed can still be read back. If a squeeze planned around it, and the host
+// then lost it, the rest of the squeeze would meet a file that its plan has no room for. The files
+// are large so that the mark shares no disk block with a later write, which would save it by luck.
+test "a squeeze doesn't build on a write that never reached the host's disk" with scenarios {
+  scenarios.run(main, autostart: false, () => {
+    _ = output_of("f format --sector-size 8K --sectors 4")
+    for (name, span) in [("a", 30), ("b", 10_000), ("c", 40), ("d", 10_000)] {
+      copy_file(name, span)
+    }
+
+    _ = output_of("f delete a")
+    simulate(() => { _ = run_command("f delete c") })
+    expect run_command("f squeeze --cut-after 3") == power_failure
+    power_loss()
+    _ = output_of("f squeeze")
+    for name in ["b", "d"] { expect output_of("f get {name}") == read_file(name) }
+    _ = output_of("f verify")
+  })
+}
