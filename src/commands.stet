@@ -1,5 +1,6 @@
 // The commands: each opens the image, does its work, and says what it did.
 import io
+import system
 import ./catalog { Name, Refusal }
 import ./flash { Fault, Flash, Geometry }
 import ./image { NotAnImage }
@@ -21,11 +22,11 @@ pub type Action =
 // Why a command failed, in words for the user.
 pub data Failure { message: Text, exit_code: u8 = 1 }
 
-// The name that a file gets on the flash if the user gives none.
-pub fn default_name(source: Str) -> Name {
-  (_, base_name) = source.cut_last('/')
-  Name.of(base_name else source)
-    else fail Failure { message: "give the file a name on the flash", exit_code: 2 }
+pub fn misuse(message: Str) -> Failure { Failure { message, exit_code: 2 } }
+
+// Prints the message, and returns the exit code.
+pub fn Failure.report(self) -> u8 {
+  io.report(@exit_code, "squeezer: {system.unquoted_line(@message)}")
 }
 
 pub fn run(image_path: Path, action: Action) {
@@ -60,7 +61,7 @@ fn perform(image_path: Path, action: Action) {
     }
     :get(name, number, out) => {
       if out is some(path) and io.is_same_file(path, image_path) {
-        fail Failure { message: "that would overwrite the image", exit_code: 2 }
+        fail misuse("that would overwrite the image")
       }
 
       contents = get(image_path, name, number)

@@ -1,7 +1,7 @@
 // These tests run the real main on a simulated machine.
 import server/scenarios {
-  CommandResult, check_all_or_nothing, check_concurrent, power_loss, read_file, read_file_bytes,
-  run_command, write_file,
+  CommandResult, check_all_or_nothing, check_concurrent, start_command, power_loss, read_file,
+  read_file_bytes, run_command, write_file,
 }
 
 // Runs a command that has to succeed, and returns what it printed.
@@ -310,5 +310,60 @@ test "a squeeze doesn't build on a write that never reached the host's disk" wit
     _ = output_of("f squeeze")
     for name in ["b", "d"] { expect output_of("f get {name}") == read_file(name) }
     _ = output_of("f verify")
+  })
+}
+
+test "the console runs a script" with scenarios {
+  with_image(() => {
+    write_file("r1.cfg", "hostname r1\n")
+    script = """
+      # Comments and blank lines are skipped.
+
+      copy r1.cfg old
+      copy ./r1.cfg "new one"
+      delete old
+      squeeze
+      get 'new one' out
+      exit
+      delete "new one"
+      """
+    expect run_command("f", input: script) == CommandResult {
+      stdout: """
+        Copied old, 12 bytes.
+        Copied new one, 12 bytes.
+        Deleted old. It can be restored until the next squeeze.
+        Squeezed with 4 erases: 32 bytes recovered, 764 free.
+
+        """,
+    }
+
+    expect read_file("out") == "hostname r1\n"
+  })
+}
+
+test "a script stops at the first line that fails" with scenarios {
+  (line, exit_code) = each(
+    ("copy missing", 1),
+    ("copy ../a b", 2),
+    ("get a /a", 2),
+    ("get a f", 2),
+    ("delete 'a", 2),
+    ("reload", 2),
+    ("copy a b --cut-after 0", 3),
+  )
+  with_image(() => {
+    copy_file("a", 100)
+    outcome = run_command("f", input: "{line}\ndelete a\n")
+    expect outcome.exit_code == exit_code and outcome.stdout == ""
+    expect output_of("f get a") == read_file("a")
+  })
+}
+
+test "at a terminal, the console prompts, and goes on after a mistake" with scenarios {
+  with_image(() => {
+    session = start_command("f", has_terminal: true)
+    session.type_text("delete a\npreview\nexit\n")
+    expect session.wait_for_exit(1m) == 0
+    expect session.terminal_output().contains("flash> There's nothing to squeeze.")
   })
 }

@@ -1,0 +1,77 @@
+// The commands as a user types them, on the command line or at the console's prompt.
+import cli
+import settings
+import ./catalog { Name }
+import ./commands { Action, Failure }
+import ./flash { Geometry, SectorCount, SectorSize }
+
+// `HostFile` is how a file on the host is named, which differs between the two.
+pub type Command<HostFile: Shown> =
+  | format(Format)  // make a new image of erased flash
+  | copy_in(file: HostFile, name: Name?, Power)  // copy a file to the flash
+  | list  // list the files, live or not
+  | get(name: Name, out: HostFile?, Which)  // copy a file from the flash, or print it
+  | delete(name: Name)  // mark a file as deleted
+  | restore(name: Name, Which)  // bring back a deleted file
+  | preview  // show what a squeeze would erase and recover
+  | squeeze(Power)  // recover deleted files' space, or finish doing so
+  | verify  // check the live files and the free space for damage
+
+pub data Format {
+  sector_size: Text = "128K",  // the size of a sector, from 64 bytes to 16M
+  sectors: SectorCount = 256,  // how many sectors hold files
+}
+
+pub data Which {
+  number: Int?,  // which file of that name, by its number in the listing
+}
+
+pub data Power {
+  cut_after: Size?,  // lose power in the flash operation that follows N whole ones
+}
+
+pub Command<HostFile: Shown + cli.Cli> is cli.Cli { copy_in as "copy" }
+
+pub Which is cli.Cli { number as "-n --number N" }
+
+pub Power is cli.Cli { cut_after as "--cut-after N" }
+
+pub Format is cli.Cli {
+  sector_size as "--sector-size SIZE", sectors as "--sectors N"
+}
+
+fn parse_sector_size(text: Str) -> SectorSize? {
+  SectorSize.of(try settings.SizeBase.binary.parse_size(text))
+}
+
+fn Format.geometry(self) -> Geometry {
+  sector_size = parse_sector_size(@sector_size)
+    else fail commands.misuse("--sector-size has to be a size from 64 to 16M")
+  if sector_size * @sectors > flash.max_capacity {
+    fail commands.misuse("the sectors can hold at most 2G in all")
+  }
+
+  Geometry { sector_size, sector_count: @sectors }
+}
+
+// The name that a file gets on the flash if the user gives none.
+fn default_name(source: Str) -> Name {
+  (_, base_name) = source.cut_last('/')
+  Name.of(base_name else source) else fail commands.misuse("give the file a name on the flash")
+}
+
+pub fn Command.action(self, path_of: fn(HostFile) -> Path fails Failure) -> Action {
+  match self {
+    :format(format) => :format(format.geometry())
+    :copy_in(file, name, power) =>
+      :copy_in(path_of(file), name else default_name("{file}"), power.cut_after)
+    :list => :list
+    :get(name, out, which) =>
+      :get(name, which.number, if out is some(file) { path_of(file) } else { none })
+    :delete(name) => :delete(name)
+    :restore(name, which) => :restore(name, which.number)
+    :preview => :preview
+    :squeeze(power) => :squeeze(power.cut_after)
+    :verify => :verify
+  }
+}
