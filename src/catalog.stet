@@ -108,14 +108,15 @@ pub fn Catalog.damaged_files(self) -> List<Entry> {
   damaged
 }
 
-// Fails unless all of the flash after the last entry is erased.
-pub fn Catalog.check_free_space(self) {
-  capacity = @geometry.capacity()
-  for at in @end..capacity by @geometry.sector_size {
-    size = min(@geometry.sector_size, capacity - at)
+// Reads a sector's worth at a time, since the range may be most of the flash.
+fn check_erased(geometry: Geometry, from: Int, to: Int) {
+  for at in from..to by geometry.sector_size {
+    size = min(geometry.sector_size, to - at)
     if not flash.is_erased(Flash.read(:files, at, size)) { fail Refusal.damaged(at) }
   }
 }
+
+pub fn Catalog.check_free_space(self) { check_erased(@geometry, @end, @geometry.capacity()) }
 
 fn set_marks(at: Address, marks: Marks) { Flash.program(:files, at, header.encode_marks(marks)) }
 
@@ -127,7 +128,7 @@ pub fn Catalog.append(take self, name: [u8], contents: [u8]) {
   if @find_live(name) is not none { fail Refusal.name_in_use }
   needed = header.size + name.size + contents.size
   if needed > @free() { fail Refusal.no_room(needed, @free()) }
-  if not flash.is_erased(Flash.read(:files, @end, needed)) { fail Refusal.damaged(@end) }
+  check_erased(@geometry, @end, @end + needed)
 
   fields = Header {
     marks: 0,

@@ -85,7 +85,7 @@ test "a header whose file would pass the end is damage" with Flash = FakeFlash(s
 
 test "a file isn't programmed over flash that isn't erased" with Flash = FakeFlash(small) {
   Flash.program(:files, 200, [0xFE])
-  expect add("a", sample_contents(1, 190)) fails :damaged(0)
+  expect add("a", sample_contents(1, 190)) fails :damaged(192)
   expect states() == []
 }
 
