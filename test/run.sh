@@ -12,3 +12,11 @@ head -c 10000 /dev/urandom > firmware
 # A pipe between two commands on one image mustn't deadlock.
 "$PROGRAM" flash.img get firmware | "$PROGRAM" flash.img copy /dev/stdin twin
 "$PROGRAM" flash.img get twin | cmp - firmware
+
+# Copies that run at the same time all land.
+for name in a b c d; do "$PROGRAM" flash.img copy firmware $name & done
+wait
+"$PROGRAM" flash.img verify | grep -q 'Checked 6 live files'
+
+printf 'delete firmware\nsqueeze\nget d out\n' | "$PROGRAM" flash.img
+cmp out firmware

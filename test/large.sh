@@ -1,0 +1,34 @@
+#!/bin/sh
+# Squeezes a full flash of the default size, 32M, while killing the program again and again.
+set -e
+
+squeezer() { "$PROGRAM" flash.img "$@"; }
+
+squeezer format > /dev/null
+head -c 3000000 /dev/urandom > boot
+head -c 900 /dev/urandom > old.cfg
+head -c 14000000 /dev/urandom > ios
+head -c 5000000 /dev/urandom > old.bin
+head -c 11553422 /dev/urandom > core
+for name in boot old.cfg ios old.bin core; do squeezer copy $name > /dev/null; done
+squeezer list | grep -q ' 0 free$'
+
+squeezer delete old.cfg > /dev/null
+squeezer delete old.bin > /dev/null
+squeezer preview | grep -q 'will recover 5,000,948 bytes'
+cp flash.img before.img
+
+# Wherever these kills land, even after the squeeze has finished, the outcome has to be the same.
+for attempt in 1 2 3 4 5 6 7 8; do
+  code=0
+  timeout -s KILL "0.0$attempt" "$PROGRAM" flash.img squeeze > /dev/null || code=$?
+  [ $code = 0 ] || [ $code = 137 ]
+done
+
+squeezer squeeze > /dev/null
+squeezer list | grep -q ' 0 recoverable, 5,000,948 free$'
+squeezer verify > /dev/null
+for name in boot ios core; do squeezer get $name | cmp - $name; done
+
+# The 22 sectors before old.cfg follow the image's 32-byte label.
+cmp -i 32 -n $((22 * 131072)) before.img flash.img
