@@ -17,6 +17,14 @@ pub type Catalog {
   pub readonly end: Address,
   pub readonly is_damaged: Bool,
 }
+  claim lie_end_to_end(@entries, @end)
+  claim @end <= @geometry.capacity()
+
+pub spec fn total_span(entries: [Entry]) -> Int { entries.sum(entry => entry.header.span()) }
+
+spec fn lie_end_to_end(entries: [Entry], end: Int) -> Bool {
+  end == total_span(entries) and every i, entry in entries { entry.at == total_span(entries[..i]) }
+}
 
 pub type Refusal =
   | name_in_use
@@ -52,6 +60,8 @@ pub fn scan(geometry: Geometry) -> Catalog {
   if is_squeeze_unfinished(geometry) { fail Refusal.squeeze_unfinished }
   var entries = List<Entry>(), end: Address = 0
   while read_header(end, geometry.capacity()) is :header(found) {
+    invariant lie_end_to_end(entries, end) and end <= geometry.capacity()
+
     entries.push(read_entry(end, found))
     end += found.span()
   }
@@ -124,6 +134,11 @@ fn set_marks(at: Address, marks: Marks) { Flash.program(:files, at, header.encod
 pub fn Catalog.append(take self, name: [u8], contents: [u8]) {
   require 1 <= name.size <= header.max_name_size
 
+  // It only programs free space.
+  claim before Flash.program(area, at, bytes) {
+    area is :files and old @end <= at and at + bytes.size <= (old @geometry).capacity()
+  }
+
   @fail_if_damaged()
   if @find_live(name) is not none { fail Refusal.name_in_use }
   needed = header.size + name.size + contents.size
@@ -146,6 +161,19 @@ pub fn Catalog.append(take self, name: [u8], contents: [u8]) {
 }
 
 pub fn Catalog.delete(take self, name: [u8]) {
+  // All that it programs is the next mark of a live file with that name.
+  claim Flash.program.calls.size <= 1
+  claim if succeeds { Flash.program returned _ }
+  claim before Flash.program(area, at, bytes) {
+    area is :files
+      and (old self).find_live(name) is some(entry)
+      and entry.is_live()
+      and entry.name == name
+      and at == entry.at
+      and entry.header.marks < header.last_mark
+      and bytes == header.encode_marks(entry.header.marks + 1)[..]
+  }
+
   @fail_if_damaged()
   entry = @live_file(name)
   set_marks(entry.at, entry.header.marks + 1)

@@ -2,6 +2,8 @@
 import cli
 import ./commands
 import ./console
+import ./flash { Flash }
+import ./squeeze
 import ./syntax { Command }
 
 // Manages the files on a router's append-only flash, which is simulated in the file IMAGE. With no
@@ -9,6 +11,9 @@ import ./syntax { Command }
 data Options { image: cli.File, command: Command<cli.File>? }
 
 Options is cli.Cli { image as "IMAGE", command as "COMMAND" }
+
+// Nothing but a squeeze erases.
+claim never uses Flash.erase except [squeeze.run]
 
 fn main() -> u8 {
   options = cli.read<Options>("squeezer") catch e { return cli.report(e) }

@@ -1,7 +1,7 @@
 // What a squeeze will do. It takes one step for each sector, from the one where the first deleted
 // file starts to the last that's in use. Files only move down, so a step needs nothing from the
 // sectors before its own.
-import ./catalog { Catalog }
+import ./catalog { Catalog, Entry }
 import ./flash { Address, Geometry, SectorNumber }
 
 // A sector's new contents start with the `run` bytes at `source`, which are the rest of a live
@@ -20,19 +20,53 @@ pub data Plan {
 
 pub type Method = through_spare | direct | erase_only
 
+spec fn recoverable(entries: [Entry]) -> Int {
+  claim result >= 0
+
+  entries.sum(entry => if entry.is_live() { 0 } else { entry.header.span() })
+}
+
 // Returns none if there's nothing to recover.
 pub fn make(files: Catalog) -> Plan? {
+  claim (result is none) == files.entries.all(entry => entry.is_live())
+
+  // It recovers all that the files which aren't live take up, and no more.
+  claim if result is some(plan) {
+    plan.old_end == files.end and plan.recovered() == recoverable(files.entries)
+  }
+
+  // It starts at no sector that lies wholly before the first of those.
+  claim if result is some(plan) {
+    plan.geometry == files.geometry
+      and any entry in files.entries { not entry.is_live() and entry.at < plan.start_of(1) }
+  }
+
+  // No step takes its contents from a sector that an earlier step has rewritten.
+  claim if result is some(plan) {
+    every i, step in plan.steps {
+      step.source >= (plan.first_sector + i) * plan.geometry.sector_size
+    }
+  }
+
   first_gap = try files.entries.first_where(entry => not entry.is_live())
   sector_size = files.geometry.sector_size
   first_sector = first_gap.at / sector_size
 
   var steps = List<Step>(), new_end = 0, next_start = first_sector * sector_size
-  for entry in files.entries {
+  for index, entry in files.entries {
+    invariant new_end + recoverable(files.entries[..index])
+      == catalog.total_span(files.entries[..index])
+    invariant next_start == (first_sector + steps.size) * sector_size
+    invariant every i, step in steps { step.source >= (first_sector + i) * sector_size }
+
     if not entry.is_live() { continue }
 
     // Add a step for each sector that will start within this file.
     span = entry.header.span()
     while next_start < new_end + span {
+      invariant next_start == (first_sector + steps.size) * sector_size
+      invariant every i, step in steps { step.source >= (first_sector + i) * sector_size }
+
       offset = next_start - new_end
       steps.push(Step { source: entry.at + offset, run: span - offset })
       next_start += sector_size

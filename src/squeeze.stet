@@ -36,6 +36,15 @@ pub fn next_job(geometry: Geometry) -> Job? {
 }
 
 pub fn run(geometry: Geometry) -> Outcome? {
+  // It leaves alone every sector before the plan's first.
+  claim before Flash.erase(block) {
+    if block is :sector(number) {
+      last next_job returned planned
+        and planned is some(job)
+        and number >= job.progress.plan.first_sector
+    }
+  }
+
   job = try next_job(geometry)
   planned = job.progress.plan
   if not job.is_begun { progress.begin(planned) }
@@ -47,6 +56,10 @@ pub fn run(geometry: Geometry) -> Outcome? {
 }
 
 fn finish(so_far: Progress) {
+  claim before Flash.erase(block) {
+    if block is :sector(number) { number >= so_far.plan.first_sector + so_far.done }
+  }
+
   for index in so_far.done..so_far.plan.steps.size {
     take_step(so_far.plan, index, index == so_far.done and so_far.is_staged)
     progress.mark_done(so_far.plan, index)
@@ -56,6 +69,23 @@ fn finish(so_far: Progress) {
 }
 
 fn take_step(planned: Plan, index: Size, is_staged: Bool) {
+  // A step erases only its own sector, and only when the sector is to be left empty, or its new
+  // contents all lie beyond it, or the log says that they're in the spare.
+  claim before Flash.erase(block) {
+    if block is :sector(number) {
+      number == planned.first_sector + index
+        and (planned.new_end <= number * planned.geometry.sector_size
+          or planned.steps[index].source >= (number + 1) * planned.geometry.sector_size
+          or is_staged
+          or progress.mark_staged(index: index) returned _)
+    }
+  }
+
+  // Once the spare may hold the only copy, it's left alone.
+  claim before Flash.erase(block) {
+    if block is :spare { not is_staged and progress.mark_staged never called }
+  }
+
   sector = SectorNumber(planned.first_sector + index)
   match planned.method_of(index) {
     :through_spare => {
@@ -68,6 +98,16 @@ fn take_step(planned: Plan, index: Size, is_staged: Bool) {
 }
 
 fn stage(planned: Plan, index: Size) {
+  // The log doesn't vouch for the spare until it has been erased and filled.
+  claim before progress.mark_staged(_, _) {
+    Flash.erase(:spare) returned _
+      and last gather returned gathered
+      and last Flash.program(area, at, bytes) returned _
+      and area is :spare
+      and at == 0
+      and bytes == gathered[..]
+  }
+
   contents = gather(planned, index)
   Flash.erase(:spare)
   Flash.program(:spare, 0, contents)
