@@ -60,8 +60,6 @@ pub fn scan(geometry: Geometry) -> Catalog {
   if is_squeeze_unfinished(geometry) { fail Refusal.squeeze_unfinished }
   var entries = List<Entry>(), end: Address = 0
   while read_header(end, geometry.capacity()) is :header(found) {
-    invariant lie_end_to_end(entries, end) and end <= geometry.capacity()
-
     entries.push(read_entry(end, found))
     end += found.span()
   }

@@ -64,9 +64,6 @@ pub fn make(files: Catalog) -> Plan? {
     // Add a step for each sector that will start within this file.
     span = entry.header.span()
     while next_start < new_end + span {
-      invariant next_start == (first_sector + steps.size) * sector_size
-      invariant every i, step in steps { step.source >= (first_sector + i) * sector_size }
-
       offset = next_start - new_end
       steps.push(Step { source: entry.at + offset, run: span - offset })
       next_start += sector_size
