@@ -63,3 +63,11 @@ test "a cut leaves an operation half done" {
     expect Flash.read(:files, 0, 4) == [1, 2, 0xFF, 0xFF]
   }
 }
+
+test "a label that describes too large a chip isn't accepted" {
+  var label = encode_label(Geometry { sector_size: 1 << 24, sector_count: 128 })
+  expect decode_label(label) is not none
+  label.store_le32(sector_count_at, 129)
+  label.store_le32(checksum_at, crc.crc32(0, label[..checksum_at]))
+  expect decode_label(label) is none
+}

@@ -91,6 +91,7 @@ test "a refused command leaves the image as it was" with scenarios {
       == refusal("that file isn't a flash image, or its label is damaged")
     expect run_command("f get a ./f").exit_code == 2
     expect run_command("f copy a ''").exit_code == 2
+    expect run_command("f copy folder/").exit_code == 2
     expect run_command("f copy a {"n".repeat(256)}").exit_code == 2
     expect read_file_bytes("f") == before
   })
@@ -168,6 +169,7 @@ fn with_deleted_file(scene: fn()) {
 
 test "two commands at once act as if one ran after the other" (first: Sharing, second: Sharing)
     with scenarios {
+  set_time_limit(120s)
   with_deleted_file(() => check_concurrent(first.arguments, second.arguments))
 }
 
@@ -365,5 +367,33 @@ test "at a terminal, the console prompts, and goes on after a mistake" with scen
     session.type_text("delete a\npreview\nexit\n")
     expect session.wait_for_exit(1m) == 0
     expect session.terminal_output().contains("flash> There's nothing to squeeze.")
+  })
+}
+
+test "the console ends with its input, and refuses a line that isn't UTF-8" with scenarios {
+  with_image(() => {
+    expect run_command("f", input: "preview").stdout == "There's nothing to squeeze.\n"
+    expect run_command("f", input: [0xFF]).exit_code == 2
+  })
+}
+
+test "verify passes over a damaged file that's deleted" with scenarios {
+  with_deleted_file(() => {
+    flip_bits(50, 1)
+    expect output_of("f verify").starts_with("Checked 1 live file ")
+  })
+}
+
+test "a squeeze isn't resumed past damage that came while the power was off" with scenarios {
+  (address, message) = each(
+    (905, "a squeeze was interrupted, and its log is damaged"),
+    (185, "the flash is damaged at or after address 180"),
+  )
+  with_gaps(() => {
+    expect run_command("f squeeze --cut-after 3") == power_failure
+    flip_bits(address, 1)
+    before = read_file_bytes("f")
+    expect run_command("f squeeze") == refusal(message)
+    expect read_file_bytes("f") == before
   })
 }
