@@ -20,3 +20,20 @@
 5. Deleting clears a single bit, and I can get the file back until the next squeeze.
 6. Only a squeeze erases. Everything else just clears bits, and a half-copied file never looks whole.
 7. Damaged flash is reported. I'm never handed wrong bytes as my file.
+
+## Other rules
+- A name is 1 to 255 bytes, and defaults to the last part of the file's path. Two live files can't
+  share one, so `copy` and `restore` refuse a name that's in use.
+- Byte counts in the preview and the listing's totals include headers and names.
+- A file can be restored in place 14 times, and a squeeze doesn't reset that. The next restore
+  appends a copy, so it needs room. If there's none, `get -n` still reads the deleted file.
+- A copy that lost power is listed as incomplete, with no name.
+- With a damaged header, `list` and `get` still reach the files before it, and nothing may change
+  the flash. There's no repair: get what's left, and format a new image.
+- A squeeze moves a file whose contents are damaged as it is.
+- `format` never replaces a file. `get` replaces OUT, unless that's the image.
+- A command waits while another is changing the same image.
+- The console only reaches host files in the working folder or below it. A script stops at its first
+  failing line, with that line's exit code. At a terminal, the console goes on.
+- An image has 1 to 65,536 sectors of 64 bytes to 16M each. The progress area takes 20 bytes, and 9
+  more for each sector.
