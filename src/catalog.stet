@@ -19,11 +19,16 @@ pub type Catalog {
 }
   claim lie_end_to_end(@entries, @end)
   claim @end <= @geometry.capacity()
+  claim every entry in @entries { entry.has_its_name() }
 
 pub spec fn total_span(entries: [Entry]) -> Int { entries.sum(entry => entry.header.span()) }
 
 spec fn lie_end_to_end(entries: [Entry], end: Int) -> Bool {
   end == total_span(entries) and every i, entry in entries { entry.at == total_span(entries[..i]) }
+}
+
+spec fn Entry.has_its_name(self) -> Bool {
+  @name.size == if @header.state() is :incomplete { 0 } else { @header.name_size }
 }
 
 pub type Refusal =
@@ -177,18 +182,70 @@ pub fn Catalog.delete(take self, name: [u8]) {
   set_marks(entry.at, entry.header.marks + 1)
 }
 
-// Restores the file with that number, or else the newest copy with that name.
-pub fn Catalog.restore(take self, name: [u8], number: Int?) {
-  require 1 <= name.size <= header.max_name_size
+// The deleted file with that number, or else the newest with that name.
+fn Catalog.restorable_file(self, name: [u8], number: Int?) -> Entry {
+  require 1 <= name.size
+
+  claim if succeeds {
+    @entries.has(result) and result.name == name and result.header.state() is :deleted
+  }
+
+  claim if succeeds and number is some(chosen) { result == @entries[chosen - 1] }
+  claim if succeeds and number is none {
+    every entry in @entries {
+      if entry.name == name { entry.at <= result.at }
+    }
+  }
+
+  // Any deleted file can be picked, unless a live one has taken its name.
+  claim fails
+    == (@is_damaged
+      or (any entry in @entries { entry.is_live() and entry.name == name })
+      or not any i, entry in @entries {
+        entry.name == name and (number is none or number == i + 1)
+      })
 
   @fail_if_damaged()
   if @find_live(name) is not none { fail Refusal.name_in_use }
-  entry = if number is some(chosen) {
-    @numbered_file(name, chosen)
-  } else {
-    @entries.last_where(entry => entry.name == name) else fail Refusal.no_deleted_file
+  if number is some(chosen) { return @numbered_file(name, chosen) }
+  @entries.last_where(entry => entry.name == name) else fail Refusal.no_deleted_file
+}
+
+pub fn Catalog.restore(take self, name: [u8], number: Int?) {
+  require 1 <= name.size <= header.max_name_size
+
+  // It programs the deleted file's next mark and nothing else. If there's none left, it only
+  // programs free space.
+  claim before Flash.program(area, at, bytes) {
+    area is :files
+      and (old self).restorable_file(name, number) returns entry
+      and if entry.header.marks < header.last_mark {
+        Flash.program never called
+          and at == entry.at
+          and bytes == header.encode_marks(entry.header.marks + 1)[..]
+      } else {
+        at >= old @end
+      }
   }
 
+  // What it appends there is that file, with its checksum checked.
+  claim before Catalog.append(_, appended_name, contents) {
+    last read_contents(entry) returned checked
+      and (old self).restorable_file(name, number) returns chosen
+      and entry == chosen
+      and appended_name == name
+      and contents == checked[..]
+  }
+
+  claim if succeeds { Flash.program returned _ }
+
+  // While the file has a mark left, only the chip can make this fail.
+  claim if (old self).restorable_file(name, number) returns entry
+      and entry.header.marks < header.last_mark {
+    succeeds or fails flash.Fault
+  }
+
+  entry = @restorable_file(name, number)
   if entry.header.marks < header.last_mark {
     set_marks(entry.at, entry.header.marks + 1)
   } else {
