@@ -104,6 +104,23 @@ pub fn Catalog.numbered_file(self, name: [u8], number: Int) -> Entry {
 fn body_checksum(name: [u8], contents: [u8]) -> u32 { crc.crc32(crc.crc32(0, name), contents) }
 
 pub fn read_contents(entry: Entry) -> List<u8> {
+  // It returns what lies behind the header and the name, and only if the header's checksum is right
+  // for the name and those bytes.
+  claim if succeeds {
+    last Flash.read(area, from, size) returned bytes
+      and area is :files
+      and from == entry.at + header.size + entry.name.size
+      and size == entry.header.contents_size
+      and result == bytes
+      and crc.crc32(crc.crc32(0, entry.name), result) == entry.header.body_checksum
+  }
+
+  // It only refuses a file whose checksum is wrong.
+  claim if fails Refusal(_) {
+    last Flash.read returned bytes
+      and crc.crc32(crc.crc32(0, entry.name), bytes) != entry.header.body_checksum
+  }
+
   at = entry.at + header.size + entry.name.size
   contents = Flash.read(:files, at, entry.header.contents_size)
   if body_checksum(entry.name, contents) != entry.header.body_checksum { fail Refusal.bad_checksum }
@@ -133,6 +150,25 @@ pub fn Catalog.check_free_space(self) { check_erased(@geometry, @end, @geometry.
 
 fn set_marks(at: Address, marks: Marks) { Flash.program(:files, at, header.encode_marks(marks)) }
 
+// Whether a call has programmed all of these bytes at that address of the files' area.
+spec fn has_programmed(address: Int, wanted: [u8]) -> Bool {
+  any Flash.program(area, at, bytes) returned _ {
+    area is :files and at == address and bytes == wanted
+  }
+}
+
+// A new file's header, before it has any marks.
+fn header_for(name: [u8], contents: [u8]) -> Header {
+  require name.size <= header.max_name_size, contents.size <= flash.max_capacity
+
+  Header {
+    marks: 0,
+    name_size: u8(name.size),
+    contents_size: u32(contents.size),
+    body_checksum: body_checksum(name, contents),
+  }
+}
+
 // Adds a live file after the last entry. The catalog is then out of date, so this consumes it.
 pub fn Catalog.append(take self, name: [u8], contents: [u8]) {
   require 1 <= name.size <= header.max_name_size
@@ -142,21 +178,42 @@ pub fn Catalog.append(take self, name: [u8], contents: [u8]) {
     area is :files and old @end <= at and at + bytes.size <= (old @geometry).capacity()
   }
 
+  // The marks only say that the file is whole once its name and all its contents are there, and
+  // that's the last thing that it programs.
+  claim before Flash.program(_, at, bytes) {
+    not has_programmed(old @end, header.encode_marks(2))
+      and if at < old @end + header.size {
+        at == old @end
+          and (bytes.starts_with(header.encode_marks(0))
+            or bytes == header.encode_marks(1)[..]
+            or (bytes == header.encode_marks(2)[..]
+              and has_programmed(at + header.size, name)
+              and has_programmed(at + header.size + name.size, contents)))
+      } else {
+        // A scan couldn't step over these bytes if the header weren't sealed.
+        has_programmed(old @end, header.encode_marks(1))
+      }
+  }
+
+  // The first mark comes after the fields that it seals, and those describe this file.
+  claim before Flash.program(_, _, bytes) {
+    if Flash.program never called {
+      bytes.size == header.size and bytes.starts_with(header.encode_marks(0))
+    } else {
+      has_programmed(old @end, header_for(name, contents).encode())
+    }
+  }
+
+  claim if succeeds { has_programmed(old @end, header.encode_marks(2)) }
+
   @fail_if_damaged()
   if @find_live(name) is not none { fail Refusal.name_in_use }
   needed = header.size + name.size + contents.size
   if needed > @free() { fail Refusal.no_room(needed, @free()) }
   check_erased(@geometry, @end, @end + needed)
 
-  fields = Header {
-    marks: 0,
-    name_size: u8(name.size),
-    contents_size: u32(contents.size),
-    body_checksum: body_checksum(name, contents),
-  }
-
   // Each mark vouches for what was programmed before it.
-  Flash.program(:files, @end, fields.encode())
+  Flash.program(:files, @end, header_for(name, contents).encode())
   set_marks(@end, 1)
   Flash.program(:files, @end + header.size, name)
   Flash.program(:files, @end + header.size + name.size, contents)

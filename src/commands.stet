@@ -44,6 +44,23 @@ pub fn run(image_path: Path, action: Action) {
 // Other files and the terminal are only used while the image is unlocked, so that a pipe from one
 // command to another can't deadlock.
 fn perform(image_path: Path, action: Action) {
+  // The bytes that are handed over have passed their checksum, and are those of the file that was
+  // asked for.
+  claim before hand_over(contents, _) {
+    action is :get(name, number, _)
+      and last catalog.scan returned files
+      and last catalog.read_contents(entry) returned checked
+      and contents == checked[..]
+      and entry.name == name.bytes
+      and if number is some(chosen) {
+        files.entries.get(chosen - 1) == entry
+      } else {
+        files.entries.has(entry) and entry.is_live()
+      }
+  }
+
+  claim never uses io.save_or_print except [hand_over]
+
   match action {
     :format(geometry) => {
       image.create(image_path, geometry)
@@ -64,8 +81,7 @@ fn perform(image_path: Path, action: Action) {
         fail misuse("that would overwrite the image")
       }
 
-      contents = get(image_path, name, number)
-      io.save_or_print(out, add => add(contents))
+      hand_over(get(image_path, name, number), out)
     }
     :delete(name) => {
       change(image_path, :delete(name))
@@ -80,6 +96,8 @@ fn perform(image_path: Path, action: Action) {
     :verify => io.write_stdout(verify(image_path))
   }
 }
+
+fn hand_over(contents: [u8], out: Path?) { io.save_or_print(out, add => add(contents)) }
 
 type Change =
   | append(name: Str, contents: [u8])

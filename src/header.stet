@@ -81,6 +81,28 @@ pub fn decode(bytes: [u8]) -> Decoded {
   })
 }
 
+pub proof fn sealed_header_reads_back(header: Header) {
+  require header.marks > 0
+
+  claim decode(header.encode()) == :header(header)
+
+  bytes = header.encode()
+  prove bytes.load_le32(0) == marks_word(header.marks)
+  prove marks_word(header.marks).trailing_zeros() == header.marks by { cases header.marks }
+  prove bytes[0] != flash.erased_byte by { cases header.marks }
+  prove not flash.is_erased(bytes)
+  prove bytes.load_le32(checksum_at) == crc.crc32(0, bytes[name_size_at..checksum_at])
+  prove bytes.load_le32(contents_size_at) == header.contents_size
+  prove bytes.load_le32(body_checksum_at) == header.body_checksum
+}
+
+// However its other fields were torn, a header with no marks covers only itself.
+pub proof fn unsealed_header_is_empty(bytes: [u8]) {
+  require bytes.size == size, bytes.starts_with(encode_marks(0))
+
+  claim decode(bytes) is :erased or decode(bytes) == :header(unsealed)
+}
+
 pub proof fn each_mark_clears_one_bit(marks: Marks) {
   require marks < last_mark
 
