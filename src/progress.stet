@@ -87,6 +87,24 @@ pub fn load(geometry: Geometry) -> Progress? {
 }
 
 pub fn begin(plan: Plan) {
+  // The whole plan goes into an erased log, and only then is the flag set.
+  claim before Flash.program(area, at, bytes) {
+    Flash.erase(:log) returned _
+      and if area is :flag {
+        last Flash.program(written, from, logged) returned _
+          and written is :log
+          and from == 0
+          and logged == encode_plan(plan)[..]
+      } else {
+        area is :log and at == 0 and bytes == encode_plan(plan)[..]
+      }
+  }
+
+  claim before Flash.erase(block) { block is :log and Flash.program never called }
+  claim if succeeds {
+    last Flash.program(area, _, bytes) returned _ and area is :flag and not flash.is_erased(bytes)
+  }
+
   Flash.erase(:log)
   Flash.program(:log, 0, encode_plan(plan))
   Flash.program(:flag, 0, List.filled(plan.geometry.size_of(:flag), u8(0)))

@@ -45,6 +45,18 @@ pub fn run(geometry: Geometry) -> Outcome? {
     }
   }
 
+  // Nothing moves until the plan is in the log, and a plan that's under way is never replaced.
+  claim before finish(so_far) {
+    last next_job returned planned
+      and planned is some(job)
+      and so_far == job.progress
+      and (job.is_begun or progress.begin(so_far.plan) returned _)
+  }
+
+  claim before progress.begin(_) { last progress.load returned none and finish never called }
+  claim never uses Flash.erase except [progress.begin, finish]
+  claim never uses Flash.program except [progress.begin, finish]
+
   job = try next_job(geometry)
   planned = job.progress.plan
   if not job.is_begun { progress.begin(planned) }
@@ -59,6 +71,28 @@ fn finish(so_far: Progress) {
   claim before Flash.erase(block) {
     if block is :sector(number) { number >= so_far.plan.first_sector + so_far.done }
   }
+
+  // The steps are taken in order, and each is marked done after it has ended and before the next.
+  claim before take_step(planned, index, _) {
+    planned == so_far.plan
+      and index == so_far.done + take_step.calls.size
+      and (index == so_far.done or progress.mark_done(index: index - 1) returned _)
+  }
+
+  claim before progress.mark_done(planned, index) {
+    planned == so_far.plan and last take_step(index: index) returned _
+  }
+
+  // The flag is only erased once every step is marked done.
+  claim before Flash.erase(block) {
+    if block is :flag {
+      every index in so_far.done..so_far.plan.steps.size {
+        progress.mark_done(index: index) returned _
+      }
+    }
+  }
+
+  claim if succeeds { last Flash.erase(:flag) returned _ }
 
   for index in so_far.done..so_far.plan.steps.size {
     take_step(so_far.plan, index, index == so_far.done and so_far.is_staged)
@@ -84,6 +118,28 @@ fn take_step(planned: Plan, index: Size, is_staged: Bool) {
   // Once the spare may hold the only copy, it's left alone.
   claim before Flash.erase(block) {
     if block is :spare { not is_staged and progress.mark_staged never called }
+  }
+
+  // A sector is only programmed once it's erased, and with what was gathered for it or else what
+  // the spare holds.
+  claim before Flash.program(area, at, bytes) {
+    if area is :files {
+      at == planned.start_of(index)
+        and last Flash.erase(block) returned _
+        and block is :sector(_)
+        and if planned.method_of(index) is :direct {
+          last gather(planned, index) returned gathered and bytes == gathered[..]
+        } else {
+          last Flash.read(:spare, 0, planned.fill_of(index)) returned kept and bytes == kept[..]
+        }
+    }
+  }
+
+  // A step hasn't ended until its sector is rewritten.
+  claim if succeeds {
+    last Flash.erase(block) returned _
+      and block is :sector(_)
+      and (planned.fill_of(index) == 0 or last Flash.program(area: :files) returned _)
   }
 
   sector = SectorNumber(planned.first_sector + index)
