@@ -63,3 +63,11 @@ pub fn Geometry.extent_of(self, block: Block) -> (Area, Size, Size) {
 }
 
 pub fn is_erased(bytes: [u8]) -> Bool { bytes.all(byte => byte == erased_byte) }
+
+// Each read of this area so far, at or after `from`, gave what `cells` has there. Code that only
+// reads makes this the condition of its claims.
+pub spec fn reads_agree(area: Area, from: Int, cells: [u8]) -> Bool {
+  every Flash.read(asked, at, size) returned bytes {
+    if asked == area and at >= from { at + size <= cells.size and bytes == cells[at..at + size] }
+  }
+}

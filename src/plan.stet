@@ -26,9 +26,20 @@ spec fn recoverable(entries: [Entry]) -> Int {
   entries.sum(entry => if entry.is_live() { 0 } else { entry.header.span() })
 }
 
+// It has a step for each sector from its first to the last that's in use, and stays within the
+// files.
+pub spec fn Plan.is_well_formed(self) -> Bool {
+  sector_size = @geometry.sector_size
+  @first_sector * sector_size <= @new_end < @old_end <= @geometry.capacity()
+    and @first_sector + @steps.size == @old_end.ceil_div(sector_size)
+    and every step in @steps { step.source + step.run <= @old_end }
+}
+
 // Returns none if there's nothing to recover.
 pub fn make(files: Catalog) -> Plan? {
   claim (result is none) == files.entries.all(entry => entry.is_live())
+
+  claim if result is some(plan) { plan.is_well_formed() }
 
   // It recovers all that the files which aren't live take up, and no more.
   claim if result is some(plan) {

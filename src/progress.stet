@@ -33,12 +33,64 @@ fn done_status(plan: Plan, index: Size) -> u8 {
   (if plan.method_of(index) is :through_spare { staged } else { pending }) & ~done_bit
 }
 
+spec fn plan_size(plan: Plan) -> Int { flash.log_header_size + step_size * plan.steps.size }
+
+// The log starts with this plan, in the format above.
+pub spec fn has_plan(log: [u8], plan: Plan) -> Bool {
+  plan.is_well_formed()
+    and plan_size(plan) <= log.size <= flash.max_capacity
+    and log.le32(0) == crc.crc32(0, log[checksum_size..plan_size(plan)])
+    and has_fields(log, plan, plan.steps.size)
+}
+
+// The log has the plan's fixed fields, and its first `count` steps.
+spec fn has_fields(log: [u8], plan: Plan, count: Int) -> Bool {
+  0 <= count <= plan.steps.size
+    and flash.log_header_size + step_size * count <= log.size <= flash.max_capacity
+    and log.load_le32(4) == plan.first_sector
+    and log.load_le32(8) == plan.old_end
+    and log.load_le32(12) == plan.new_end
+    and every i in 0..count { has_step(log, i, plan.steps[i]) }
+}
+
+spec fn has_step(log: [u8], index: Int, step: Step) -> Bool {
+  at = flash.log_header_size + step_size * index
+  0 <= index
+    and at + step_size <= log.size <= flash.max_capacity
+    and log.load_le32(at) == step.source
+    and log.load_le32(at + 4) == step.run
+}
+
+// The log holds this plan, and says that the first `done` steps are finished and whether the next
+// is staged.
+pub spec fn records(log: [u8], plan: Plan, done: Int, is_staged: Bool) -> Bool {
+  has_plan(log, plan)
+    and log.size == plan.geometry.size_of(:log)
+    and 0 <= done <= plan.steps.size
+    and (not is_staged or (done < plan.steps.size and plan.method_of(done) is :through_spare))
+    and every i in 0..plan.steps.size {
+      log[status_at(plan.geometry, i)]
+        == if i < done {
+          done_status(plan, i)
+        } else if i == done and is_staged {
+          staged
+        } else {
+          pending
+        }
+    }
+}
+
 fn encode_plan(plan: Plan) -> List<u8> {
+  claim if plan.is_well_formed() { result.size == plan_size(plan) and has_plan(result, plan) }
+
   var bytes = List.filled(checksum_size, u8(0))
   bytes.put_le32(u32(plan.first_sector))
   bytes.put_le32(u32(plan.old_end))
   bytes.put_le32(u32(plan.new_end))
-  for step in plan.steps {
+  for index, step in plan.steps {
+    invariant bytes.size == flash.log_header_size + step_size * index
+    invariant if plan.is_well_formed() { has_fields(bytes, plan, index) }
+
     bytes.put_le32(u32(step.source))
     bytes.put_le32(u32(step.run))
   }
@@ -50,6 +102,13 @@ fn encode_plan(plan: Plan) -> List<u8> {
 fn address_at(log: [u8], at: Int) -> Address? { Address.of(try log.le32(at)) }
 
 fn decode_plan(geometry: Geometry, log: [u8]) -> Plan? {
+  require log.size == geometry.size_of(:log)
+
+  claim if result is some(plan) { plan.geometry == geometry and has_plan(log, plan) }
+  claim every plan: Plan {
+    if plan.geometry == geometry and has_plan(log, plan) { result == plan }
+  }
+
   first_sector = try SectorNumber.of(try log.le32(4))
   old_end = try address_at(log, 8)
   new_end = try address_at(log, 12)
@@ -59,6 +118,11 @@ fn decode_plan(geometry: Geometry, log: [u8]) -> Plan? {
 
   var steps = List<Step>(), at = flash.log_header_size
   for _ in first_sector..old_end.ceil_div(geometry.sector_size) {
+    invariant at == flash.log_header_size + step_size * steps.size
+    invariant every i, step in steps {
+      has_step(log, i, step) and step.source + step.run <= old_end
+    }
+
     step = Step { source: try address_at(log, at), run: try address_at(log, at + 4) }
     if step.source + step.run > old_end { return none }
     steps.push(step)
@@ -70,6 +134,19 @@ fn decode_plan(geometry: Geometry, log: [u8]) -> Plan? {
 }
 
 fn decode(geometry: Geometry, log: [u8]) -> Progress? {
+  require log.size == geometry.size_of(:log)
+
+  claim if result is some(found) {
+    found.plan.geometry == geometry and records(log, found.plan, found.done, found.is_staged)
+  }
+
+  claim every logged: Progress {
+    if logged.plan.geometry == geometry
+        and records(log, logged.plan, logged.done, logged.is_staged) {
+      result == logged
+    }
+  }
+
   plan = try decode_plan(geometry, log)
   statuses = try log.slice(status_at(geometry, 0), status_at(geometry, plan.steps.size))
   var done = 0
@@ -82,6 +159,27 @@ fn decode(geometry: Geometry, log: [u8]) -> Progress? {
 
 // Returns none if no squeeze is under way.
 pub fn load(geometry: Geometry) -> Progress? {
+  claim every flag: List<u8> {
+    if flag.size == geometry.size_of(:flag) and flash.reads_agree(:flag, 0, flag) {
+      if flash.is_erased(flag) {
+        not fails Refusal(_) and (fails or result is none)
+      } else {
+        fails or result is not none
+      }
+    }
+  }
+
+  // It gives back just what the log records, and never calls such a log damaged.
+  claim every log: List<u8> {
+    every logged: Progress {
+      if logged.plan.geometry == geometry
+          and records(log, logged.plan, logged.done, logged.is_staged)
+          and flash.reads_agree(:log, 0, log) {
+        not fails Refusal(_) and (fails or result is none or result == logged)
+      }
+    }
+  }
+
   if not catalog.is_squeeze_unfinished(geometry) { return none }
   decode(geometry, Flash.read(:log, 0, geometry.size_of(:log))) else fail Refusal.damaged_log
 }
