@@ -3,6 +3,7 @@
 import crc
 import ./flash { Address, Flash, Geometry }
 import ./header { Header, Marks }
+import ./layout
 
 pub type Name = Text where 1 <= it.size <= header.max_name_size
 
@@ -31,6 +32,18 @@ spec fn Entry.has_its_name(self) -> Bool {
   @name.size == if @header.state() is :incomplete { 0 } else { @header.name_size }
 }
 
+// The catalog has every file that lies in these cells, and no other.
+pub spec fn Catalog.describes(self, cells: [u8]) -> Bool {
+  cells.size == @geometry.capacity()
+    and (every entry in @entries { entry.lies_in(cells) })
+    and layout.header_at(cells, @end) is none
+    and layout.end_of_files(cells, 0) == @end
+}
+
+pub spec fn Entry.lies_in(self, cells: [u8]) -> Bool {
+  layout.header_at(cells, @at) == @header and appears_at(cells, @name, @at + header.size)
+}
+
 pub type Refusal =
   | name_in_use
   | no_live_file
@@ -46,6 +59,8 @@ pub fn Entry.is_live(self) -> Bool { @header.state() is :live }
 
 // Reads what lies at `at`, where the flash's files may go on as far as `limit`.
 pub fn read_header(at: Address, limit: Address) -> header.Decoded {
+  claim if succeeds and result is :header(found) { at + found.span() <= limit }
+
   if limit - at < header.size { return :erased }
   decoded = header.decode(Flash.read(:files, at, header.size))
   if decoded is :header(found) and found.span() > limit - at { :damaged } else { decoded }
@@ -62,9 +77,32 @@ pub fn is_squeeze_unfinished(geometry: Geometry) -> Bool {
 
 // Partway through a squeeze the headers don't line up, so there's no catalog to be had.
 pub fn scan(geometry: Geometry) -> Catalog {
+  claim if succeeds { result.geometry == geometry }
+
+  // It finds the files that are there, and says whether anything else follows them.
+  claim every cells: List<u8> {
+    if succeeds and cells.size == geometry.capacity() and flash.reads_agree(:files, 0, cells) {
+      result.describes(cells) and result.is_damaged == not layout.is_undamaged(cells, geometry)
+    }
+  }
+
+  // It refuses just when the flag is set.
+  claim every flag: List<u8> {
+    if flag.size == geometry.size_of(:flag) and flash.reads_agree(:flag, 0, flag) {
+      if flash.is_erased(flag) { never fails Refusal(_) } else { fails }
+    }
+  }
+
   if is_squeeze_unfinished(geometry) { fail Refusal.squeeze_unfinished }
   var entries = List<Entry>(), end: Address = 0
   while read_header(end, geometry.capacity()) is :header(found) {
+    invariant every cells: List<u8> {
+      if cells.size == geometry.capacity() and flash.reads_agree(:files, 0, cells) {
+        layout.end_of_files(cells, end) == layout.end_of_files(cells, 0)
+          and every entry in entries { entry.lies_in(cells) }
+      }
+    }
+
     entries.push(read_entry(end, found))
     end += found.span()
   }
