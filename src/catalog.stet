@@ -44,6 +44,22 @@ pub spec fn Entry.lies_in(self, cells: [u8]) -> Bool {
   layout.header_at(cells, @at) == @header and appears_at(cells, @name, @at + header.size)
 }
 
+pub spec fn Catalog.first_gap(self) -> Int {
+  @entries.first_where(entry => not entry.is_live())?.at else @end
+}
+
+pub proof fn finds_first_gap(files: Catalog, cells: [u8], passed: Int) {
+  require files.describes(cells), 0 <= passed <= files.entries.size
+  require every i in 0..passed { files.entries[i].is_live() }
+  decreases files.entries.size - passed
+
+  claim layout.first_gap(cells, total_span(files.entries[..passed])) == files.first_gap()
+
+  if passed < files.entries.size and files.entries[passed].is_live() {
+    finds_first_gap(files, cells, passed + 1)
+  }
+}
+
 pub type Refusal =
   | name_in_use
   | no_live_file

@@ -3,6 +3,7 @@
 // sectors before its own.
 import ./catalog { Catalog, Entry }
 import ./flash { Address, Geometry, SectorNumber }
+import ./layout
 
 // A sector's new contents start with the `run` bytes at `source`, which are the rest of a live
 // file, and go on with the live files that follow it. That file's header may be gone by then, which
@@ -35,6 +36,37 @@ pub spec fn Plan.is_well_formed(self) -> Bool {
     and every step in @steps { step.source + step.run <= @old_end }
 }
 
+// The live bytes of these cells from a step's source on.
+pub spec fn Step.onward(self, cells: [u8]) -> [u8] {
+  require @source + @run <= cells.size
+
+  cells[@source..@source + @run] + layout.live_bytes(cells, @source + @run)
+}
+
+// The step names the bytes that belong at address `start` and after, once the live files lie end to
+// end.
+pub spec fn Step.leads_to(self, cells: [u8], start: Int) -> Bool {
+  packed = layout.live_bytes(cells, 0)
+  0 <= start <= min(@source, packed.size)
+    and @source + @run <= cells.size
+    and layout.end_of_files(cells, @source + @run) == layout.end_of_files(cells, 0)
+    and @onward(cells) == packed[start..]
+}
+
+// This is the plan for a files' area that holds these cells.
+pub spec fn Plan.fits(self, cells: [u8]) -> Bool {
+  sector_size = @geometry.sector_size
+  @is_well_formed()
+    and cells.size == @geometry.capacity()
+    and @first_sector == layout.first_gap(cells, 0) / sector_size
+    and @old_end == layout.end_of_files(cells, 0)
+    and @new_end == layout.live_bytes(cells, 0).size
+    and every i, step in @steps {
+      start = (@first_sector + i) * sector_size
+      start >= @new_end or step.leads_to(cells, start)
+    }
+}
+
 // Returns none if there's nothing to recover.
 pub fn make(files: Catalog) -> Plan? {
   claim (result is none) == files.entries.all(entry => entry.is_live())
@@ -59,6 +91,22 @@ pub fn make(files: Catalog) -> Plan? {
     }
   }
 
+  // Each step's source and run name the bytes that belong in its sector.
+  claim every cells: List<u8> {
+    if files.describes(cells) {
+      match result {
+        some(plan) => plan.fits(cells)
+        none => layout.first_gap(cells, 0) == files.end
+      }
+    }
+  }
+
+  prove every cells: List<u8> {
+    if files.describes(cells) { layout.first_gap(cells, 0) == files.first_gap() }
+  } by {
+    catalog.finds_first_gap(files, cells, 0)
+  }
+
   first_gap = try files.entries.first_where(entry => not entry.is_live())
   sector_size = files.geometry.sector_size
   first_sector = first_gap.at / sector_size
@@ -69,6 +117,23 @@ pub fn make(files: Catalog) -> Plan? {
       == catalog.total_span(files.entries[..index])
     invariant next_start == (first_sector + steps.size) * sector_size
     invariant every i, step in steps { step.source >= (first_sector + i) * sector_size }
+
+    spec passed = catalog.total_span(files.entries[..index])
+
+    invariant new_end <= next_start
+    invariant every cells: List<u8> {
+      if files.describes(cells) {
+        layout.end_of_files(cells, passed) == files.end
+          and new_end <= layout.live_bytes(cells, 0).size
+          and layout.live_bytes(cells, 0)[new_end..] == layout.live_bytes(cells, passed)
+      }
+    }
+
+    invariant every cells: List<u8> {
+      if files.describes(cells) {
+        every i, step in steps { step.leads_to(cells, (first_sector + i) * sector_size) }
+      }
+    }
 
     if not entry.is_live() { continue }
 
