@@ -2,6 +2,7 @@
 // what it doesn't change, so after a power failure it can simply be done again.
 import ./catalog { Refusal }
 import ./flash { Address, Flash, Geometry, SectorNumber }
+import ./layout
 import ./plan { Plan }
 import ./progress { Progress }
 
@@ -178,11 +179,34 @@ fn rewrite(geometry: Geometry, sector: SectorNumber, contents: [u8]) {
 // Collects a sector's new contents from where they lie now. Headers move with their files,
 // unchanged.
 fn gather(planned: Plan, index: Size) -> List<u8> {
+  // If this sector and those after it are as they were when the plan was made, it gathers exactly
+  // the bytes that belong in it, whatever the earlier sectors now hold.
+  spec start = (planned.first_sector + index) * planned.geometry.sector_size
+  claim every cells: List<u8> {
+    if planned.fits(cells) and start < planned.new_end and flash.reads_agree(:files, start, cells) {
+      end = min(start + planned.geometry.sector_size, planned.new_end)
+      not fails Refusal(_) and (fails or result == layout.live_bytes(cells, 0)[start..end])
+    }
+  }
+
   fill = planned.fill_of(index)
   step = planned.steps[index]
   var contents = Flash.read(:files, step.source, min(step.run, fill))
   var at = Address(step.source + step.run)
   while contents.size < fill {
+    invariant contents.size <= fill and at >= step.source
+    invariant every cells: List<u8> {
+      if planned.fits(cells)
+          and start < planned.new_end
+          and flash.reads_agree(:files, start, cells) {
+        packed = layout.live_bytes(cells, 0)
+        contents == packed[start..start + contents.size]
+          and layout.end_of_files(cells, at) == planned.old_end
+          and (contents.size == fill
+            or layout.live_bytes(cells, at) == packed[start + contents.size..])
+      }
+    }
+
     :header(found) = catalog.read_header(at, planned.old_end) else fail Refusal.damaged(at)
     if found.state() is :live {
       contents.append(Flash.read(:files, at, min(found.span(), fill - contents.size)))
