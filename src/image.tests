@@ -1,4 +1,5 @@
 import system { FakeDisk }
+import ./model
 
 with Fs, Disk, FileInfo, FileControl = FakeDisk.new()
 
@@ -70,4 +71,30 @@ test "a label that describes too large a chip isn't accepted" {
   label.store_le32(sector_count_at, 129)
   label.store_le32(checksum_at, crc.crc32(0, label[..checksum_at]))
   expect decode_label(label) is none
+}
+
+// A place and a sector wrap around, so that every operation stays within the chip.
+type Operation = program(Area, place: u8, bytes: List<u8>) | erase(Area, sector: u8)
+
+fn cells_after(operations: [Operation]) -> List<List<u8>> {
+  for operation in operations { perform(operation) }
+  Area.all.map(area => Flash.read(area, 0, small.size_of(area)))
+}
+
+fn perform(operation: Operation) {
+  match operation {
+    :program(area, place, bytes) => {
+      at = Int(place) % small.size_of(area)
+      Flash.program(area, at, bytes.first_items(small.size_of(area) - at))
+    }
+    :erase(:files, sector) => Flash.erase(:sector(Int(sector) % small.sector_count))
+    :erase(:spare, _) => Flash.erase(:spare)
+    :erase(:log, _) => Flash.erase(:log)
+    :erase(:flag, _) => Flash.erase(:flag)
+  }
+}
+
+test "the image behaves as the chip that the proofs assume" (operations: List<Operation>) {
+  expected = with Flash = model.Chip(small) { cells_after(operations) }
+  with Flash = new_image() { expect cells_after(operations) == expected }
 }

@@ -10,6 +10,8 @@
 // a plan that has lost its statuses, so each of the two blocks covers for the other. The log is
 // only erased while the flag says to ignore it, and the flag only once the log says that all is
 // done.
+part lemmas/progress
+
 import crc
 import ./catalog { Refusal }
 import ./flash { Address, Flash, Geometry, SectorNumber }
@@ -64,20 +66,29 @@ spec fn has_step(log: [u8], index: Int, step: Step) -> Bool {
 // The log holds this plan, and says that the first `done` steps are finished and whether the next
 // is staged.
 pub spec fn records(log: [u8], plan: Plan, done: Int, is_staged: Bool) -> Bool {
+  opaque
+
+  claim if result {
+    plan.is_well_formed() and log.size == plan.geometry.size_of(:log)
+  }
+
+  claim if result { 0 <= done <= plan.steps.size }
+  claim if result and is_staged {
+    done < plan.steps.size and plan.method_of(done) is :through_spare
+  }
+
   has_plan(log, plan)
     and log.size == plan.geometry.size_of(:log)
     and 0 <= done <= plan.steps.size
     and (not is_staged or (done < plan.steps.size and plan.method_of(done) is :through_spare))
     and every i in 0..plan.steps.size {
-      log[status_at(plan.geometry, i)]
-        == if i < done {
-          done_status(plan, i)
-        } else if i == done and is_staged {
-          staged
-        } else {
-          pending
-        }
+      log[status_at(plan.geometry, i)] == status_of(plan, i, done, is_staged)
     }
+}
+
+spec fn status_of(plan: Plan, index: Size, done: Int, is_staged: Bool) -> u8 {
+  if index < done { return done_status(plan, index) }
+  if index == done and is_staged { staged } else { pending }
 }
 
 fn encode_plan(plan: Plan) -> List<u8> {
@@ -149,6 +160,17 @@ fn decode(geometry: Geometry, log: [u8]) -> Progress? {
 
   plan = try decode_plan(geometry, log)
   statuses = try log.slice(status_at(geometry, 0), status_at(geometry, plan.steps.size))
+  prove every logged: Progress {
+    if logged.plan.geometry == geometry
+        and records(log, logged.plan, logged.done, logged.is_staged) {
+      logged.plan == plan and every i, status in statuses {
+        status == status_of(plan, i, logged.done, logged.is_staged)
+      }
+    }
+  } by {
+    unfold records(log, logged.plan, logged.done, logged.is_staged)
+  }
+
   var done = 0
   while done < statuses.size and statuses[done] == done_status(plan, done) { done += 1 }
 

@@ -1,0 +1,73 @@
+// Why what's programmed into the log is recorded there.
+part of progress
+
+proof fn plan_is_kept(was: [u8], now: [u8], plan: Plan) {
+  require has_plan(was, plan), plan_size(plan) <= now.size <= flash.max_capacity
+  require every i in 0..plan_size(plan) { now[i] == was[i] }
+
+  claim has_plan(now, plan)
+
+  prove now[checksum_size..plan_size(plan)] == was[checksum_size..plan_size(plan)]
+  prove every i in 0..plan.steps.size { has_step(now, i, plan.steps[i]) } by {
+    prove has_step(was, i, plan.steps[i])
+  }
+}
+
+// A plan that's programmed into an erased log is recorded there, with nothing done.
+pub proof fn plan_is_recorded(was: [u8], now: [u8], bytes: [u8], plan: Plan) {
+  about has_plan(bytes, plan), flash.is_after_program(was, now, 0, bytes, true)
+
+  require has_plan(bytes, plan), bytes.size == plan_size(plan)
+  require was.size == plan.geometry.size_of(:log), flash.is_erased(was)
+  require flash.is_after_program(was, now, 0, bytes, true)
+
+  claim records(now, plan, 0, false)
+
+  plan_is_kept(bytes, now, plan)
+}
+
+// A mark is one bit, so the log has either recorded it or not changed.
+pub proof fn mark_is_recorded(
+  was: [u8],
+  now: [u8],
+  at: Int,
+  bytes: [u8],
+  is_whole: Bool,
+  plan: Plan,
+  done: Int,
+  is_staged: Bool,
+) {
+  about records(was, plan, done, is_staged), flash.is_after_program(was, now, at, bytes, is_whole)
+
+  require records(was, plan, done, is_staged), flash.is_after_program(was, now, at, bytes, is_whole)
+  require done < plan.steps.size, at == status_at(plan.geometry, done), bytes.size == 1
+
+  spec is_due = plan.method_of(done) is :through_spare and not is_staged
+  claim if is_due and bytes[0] == staged {
+    records(now, plan, done, true) or (not is_whole and now == was)
+  }
+
+  claim if not is_due and bytes[0] == done_status(plan, done) {
+    records(now, plan, done + 1, false) or (not is_whole and now == was)
+  }
+
+  unfold records(was, plan, done, is_staged)
+  unfold flash.is_after_program(was, now, at, bytes, is_whole)
+  plan_is_kept(was, now, plan)
+  prove was[at] == if is_staged { staged } else { pending }
+  if bytes[0] == (if is_due { staged } else { done_status(plan, done) }) {
+    prove now[at] == bytes[0] or (not is_whole and now[at] == was[at])
+    if now[at] != bytes[0] {
+      prove now == was
+    } else if is_due {
+      unfold records(now, plan, done, true)
+    } else {
+      unfold records(now, plan, done + 1, false)
+      prove every i in 0..plan.steps.size {
+        now[status_at(plan.geometry, i)] == status_of(plan, i, done + 1, false)
+      } by {
+        cases i < done, i == done
+      }
+    }
+  }
+}
