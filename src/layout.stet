@@ -1,5 +1,7 @@
 // What the cells of the files' area mean, in the words that the claims use. None of this is built.
 // Each function follows the headers from address `at`, for as long as there are any.
+part lemmas/layout
+
 import ./flash
 import ./header { Header }
 
@@ -30,7 +32,16 @@ pub spec fn first_gap(cells: [u8], at: Int) -> Int {
   if found.state() is :live { first_gap(cells, at + found.span()) } else { at }
 }
 
-// The live files end to end, each with its header and its name.
+// The live files in order, each with its header and its name.
+pub spec fn live_files(cells: [u8], at: Int) -> List<List<u8>> {
+  decreases max(cells.size - at, 0)
+
+  found = header_at(cells, at) else return []
+  rest = live_files(cells, at + found.span())
+  if found.state() is :live { [cells[at..at + found.span()]] + rest } else { rest }
+}
+
+// Those files end to end.
 pub spec fn live_bytes(cells: [u8], at: Int) -> [u8] {
   decreases max(cells.size - at, 0)
   claim result.size <= end_of_files(cells, at) - at
@@ -47,4 +58,47 @@ pub spec fn is_undamaged(cells: [u8], geometry: flash.Geometry) -> Bool {
   every at in end..min((end + header.size).round_up(geometry.sector_size), cells.size) {
     cells[at] == flash.erased_byte
   }
+}
+
+// What a squeeze has to leave: the live files end to end, and erased flash where the rest were.
+pub spec fn squeezed(cells: [u8]) -> [u8] {
+  claim result.size == cells.size
+
+  packed = live_bytes(cells, 0)
+  end = end_of_files(cells, 0)
+  packed + repeated_byte(flash.erased_byte, end - packed.size) + cells[end..]
+}
+
+// That has the same live files in the same order, each in one piece, with nothing between them.
+pub proof fn squeezed_has_the_live_files(cells: [u8]) {
+  spec after = squeezed(cells)
+  claim live_files(after, 0) == live_files(cells, 0)
+  claim first_gap(after, 0) == end_of_files(after, 0)
+  claim end_of_files(after, 0) == live_bytes(cells, 0).size
+
+  before_the_gap(cells, 0)
+  if first_gap(cells, 0) == end_of_files(cells, 0) {
+    prove after == cells
+  } else {
+    size = live_bytes(cells, 0).size
+    prove flash.is_erased(after[size..size + header.size])
+    moved_files(cells, 0, after, 0)
+  }
+}
+
+pub proof fn squeezed_is_undamaged(cells: [u8], geometry: flash.Geometry) {
+  require cells.size == geometry.capacity(), is_undamaged(cells, geometry)
+
+  claim is_undamaged(squeezed(cells), geometry)
+
+  squeezed_has_the_live_files(cells)
+}
+
+// It's the same as before up to the first gap, and altogether if there's none.
+pub proof fn squeezed_starts_the_same(cells: [u8]) {
+  spec gap = first_gap(cells, 0)
+  claim squeezed(cells)[..gap] == cells[..gap]
+  claim if gap == end_of_files(cells, 0) { squeezed(cells) == cells }
+
+  before_the_gap(cells, 0)
 }
