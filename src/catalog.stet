@@ -1,6 +1,7 @@
 // The files on the flash. They lie end to end from address 0, each behind its header, and the rest
 // is erased.
 import crc
+import ./chip { Chip, reads_are_true }
 import ./flash { Address, Flash, Geometry }
 import ./header { Header, Marks }
 import ./layout
@@ -74,58 +75,54 @@ pub type Refusal =
 pub fn Entry.is_live(self) -> Bool { @header.state() is :live }
 
 // Reads what lies at `at`, where the flash's files may go on as far as `limit`.
-pub fn read_header(at: Address, limit: Address) -> header.Decoded {
+pub fn read_header(chip: Chip, at: Address, limit: Address) -> header.Decoded {
   claim if succeeds and result is :header(found) { at + found.span() <= limit }
 
   if limit - at < header.size { return :erased }
-  decoded = header.decode(Flash.read(:files, at, header.size))
+  decoded = header.decode(chip.read(:files, at, header.size))
   if decoded is :header(found) and found.span() > limit - at { :damaged } else { decoded }
 }
 
-fn read_entry(at: Address, found: Header) -> Entry {
+fn read_entry(chip: Chip, at: Address, found: Header) -> Entry {
   name_size = if found.state() is :incomplete { 0 } else { found.name_size }
-  Entry { at, header: found, name: Flash.read(:files, at + header.size, name_size) }
+  Entry { at, header: found, name: chip.read(:files, at + header.size, name_size) }
 }
 
-pub fn is_squeeze_unfinished(geometry: Geometry) -> Bool {
-  not flash.is_erased(Flash.read(:flag, 0, geometry.size_of(:flag)))
+pub fn is_squeeze_unfinished(chip: Chip) -> Bool {
+  not flash.is_erased(chip.read(:flag, 0, chip.geometry.size_of(:flag)))
 }
 
 // Partway through a squeeze the headers don't line up, so there's no catalog to be had.
-pub fn scan(geometry: Geometry) -> Catalog {
-  claim if succeeds { result.geometry == geometry }
+pub fn scan(chip: Chip) -> Catalog {
+  claim if succeeds { result.geometry == chip.geometry }
 
   // It finds the files that are there, and says whether anything else follows them.
-  claim every cells: List<u8> {
-    if succeeds and cells.size == geometry.capacity() and flash.reads_agree(:files, 0, cells) {
-      result.describes(cells) and result.is_damaged == not layout.is_undamaged(cells, geometry)
-    }
+  claim if succeeds and reads_are_true() {
+    result.describes(chip.files)
+      and result.is_damaged == not layout.is_undamaged(chip.files, chip.geometry)
   }
 
   // It refuses just when the flag is set.
-  claim every flag: List<u8> {
-    if flag.size == geometry.size_of(:flag) and flash.reads_agree(:flag, 0, flag) {
-      if flash.is_erased(flag) { never fails Refusal(_) } else { fails }
-    }
+  claim if reads_are_true() {
+    if flash.is_erased(chip.flag) { never fails Refusal(_) } else { fails }
   }
 
-  if is_squeeze_unfinished(geometry) { fail Refusal.squeeze_unfinished }
+  if is_squeeze_unfinished(chip) { fail Refusal.squeeze_unfinished }
+  geometry = chip.geometry
   var entries = List<Entry>(), end: Address = 0
-  while read_header(end, geometry.capacity()) is :header(found) {
-    invariant every cells: List<u8> {
-      if cells.size == geometry.capacity() and flash.reads_agree(:files, 0, cells) {
-        layout.end_of_files(cells, end) == layout.end_of_files(cells, 0)
-          and every entry in entries { entry.lies_in(cells) }
-      }
+  while read_header(chip, end, geometry.capacity()) is :header(found) {
+    invariant if reads_are_true() {
+      layout.end_of_files(chip.files, end) == layout.end_of_files(chip.files, 0)
+        and every entry in entries { entry.lies_in(chip.files) }
     }
 
-    entries.push(read_entry(end, found))
+    entries.push(read_entry(chip, end, found))
     end += found.span()
   }
 
   // A squeeze erases the rest of this sector, so it mustn't hide files behind a wiped header.
   checked_end = min((end + header.size).round_up(geometry.sector_size), geometry.capacity())
-  is_damaged = not flash.is_erased(Flash.read(:files, end, checked_end - end))
+  is_damaged = not flash.is_erased(chip.read(:files, end, checked_end - end))
   Catalog { geometry, entries, end, is_damaged }
 }
 

@@ -2,11 +2,11 @@ import ./fake_flash { Cut, FakeFlash, Tear, sample_contents }
 
 const small = Geometry { sector_size: 64, sector_count: 4 }
 
-fn add(name: Str, contents: [u8]) { scan(small).append(name, contents) }
+fn add(name: Str, contents: [u8]) { scan(Chip(small)).append(name, contents) }
 
-fn contents_of(name: Str) -> List<u8> { read_contents(scan(small).live_file(name)) }
+fn contents_of(name: Str) -> List<u8> { read_contents(scan(Chip(small)).live_file(name)) }
 
-fn states() -> List<header.State> { scan(small).entries.map(entry => entry.header.state()) }
+fn states() -> List<header.State> { scan(Chip(small)).entries.map(entry => entry.header.state()) }
 
 // This has "a" at address 0 and "b" at 28, and is erased from 56 on.
 fn chip_with_two_files() -> FakeFlash {
@@ -23,8 +23,8 @@ test "files lie end to end, and read back" with Flash = FakeFlash(small) {
   add("ios", sample_contents(1, 100))
   add("empty", [])
   add("config", "hostname r1")
-  expect scan(small).entries.map(entry => Int(entry.at)) == [0, 120, 142]
-  expect scan(small).free() == 256 - 176
+  expect scan(Chip(small)).entries.map(entry => Int(entry.at)) == [0, 120, 142]
+  expect scan(Chip(small)).free() == 256 - 176
   expect contents_of("ios") == sample_contents(1, 100)
   expect contents_of("empty") == []
   expect contents_of("config") == "hostname r1".bytes
@@ -46,7 +46,7 @@ test "a copy that loses power is whole or absent, and can be made again" {
   chip.cut = cut
   with Flash = edit chip {
     expect add("c", sample_contents(3, 70)) fails :power_lost
-    if scan(small).find_live("c") is none { add("c", sample_contents(3, 70)) }
+    if scan(Chip(small)).find_live("c") is none { add("c", sample_contents(3, 70)) }
     expect contents_of("c") == sample_contents(3, 70)
     expect contents_of("b") == "other file".bytes
     expect states() == [:live, :live, :live] or states() == [:live, :live, :incomplete, :live]
@@ -80,7 +80,7 @@ test "a header whose file would pass the end is damage" with Flash = FakeFlash(s
     0,
     Header { marks: 2, name_size: 1, contents_size: 239, body_checksum: 0 }.encode(),
   )
-  expect scan(small).is_damaged
+  expect scan(Chip(small)).is_damaged
 }
 
 test "a file isn't programmed over flash that isn't erased" with Flash = FakeFlash(small) {
@@ -89,9 +89,9 @@ test "a file isn't programmed over flash that isn't erased" with Flash = FakeFla
   expect states() == []
 }
 
-fn delete(name: Str) { scan(small).delete(name) }
+fn delete(name: Str) { scan(Chip(small)).delete(name) }
 
-fn restore(name: Str, number: Int? = none) { scan(small).restore(name, number) }
+fn restore(name: Str, number: Int? = none) { scan(Chip(small)).restore(name, number) }
 
 fn count_zero_bits(chip: FakeFlash) -> Int { chip.files().sum(byte => 8 - Int(byte.count_ones())) }
 

@@ -2,6 +2,7 @@
 import io
 import system
 import ./catalog { Name, Refusal }
+import ./chip { Chip }
 import ./flash { Fault, Flash, Geometry }
 import ./image { NotAnImage }
 import ./reports
@@ -105,11 +106,11 @@ type Change =
   | restore(name: Str, number: Int?)
 
 fn change(image_path: Path, wanted: Change, cut_after: Size? = none) {
-  var chip = image.open_to_change(image_path)
-  chip.cut_after = cut_after
-  geometry = chip.geometry
-  with Flash = edit chip {
-    files = catalog.scan(geometry)
+  var device = image.open_to_change(image_path)
+  device.cut_after = cut_after
+  chip = Chip(device.geometry)
+  with Flash = edit device {
+    files = catalog.scan(chip)
     match wanted {
       :append(name, contents) => files.append(name, contents)
       :delete(name) => files.delete(name)
@@ -117,20 +118,20 @@ fn change(image_path: Path, wanted: Change, cut_after: Size? = none) {
     }
   }
 
-  chip.close()
+  device.close()
 }
 
 fn scan(image_path: Path) -> catalog.Catalog {
-  chip = image.open_to_read(image_path)
-  geometry = chip.geometry
-  with Flash = take chip { catalog.scan(geometry) }
+  device = image.open_to_read(image_path)
+  chip = Chip(device.geometry)
+  with Flash = take device { catalog.scan(chip) }
 }
 
 fn get(image_path: Path, name: Name, number: Int?) -> List<u8> {
-  chip = image.open_to_read(image_path)
-  geometry = chip.geometry
-  with Flash = take chip {
-    files = catalog.scan(geometry)
+  device = image.open_to_read(image_path)
+  chip = Chip(device.geometry)
+  with Flash = take device {
+    files = catalog.scan(chip)
     entry = if number is some(chosen) {
       files.numbered_file(name, chosen)
     } else {
@@ -142,26 +143,26 @@ fn get(image_path: Path, name: Name, number: Int?) -> List<u8> {
 }
 
 fn preview(image_path: Path) -> Text {
-  chip = image.open_to_read(image_path)
-  geometry = chip.geometry
-  reports.preview(with Flash = take chip { squeeze.next_job(geometry) })
+  device = image.open_to_read(image_path)
+  chip = Chip(device.geometry)
+  reports.preview(with Flash = take device { squeeze.next_job(chip) })
 }
 
 fn run_squeeze(image_path: Path, cut_after: Size?) -> Text {
-  var chip = image.open_to_change(image_path)
-  chip.cut_after = cut_after
-  geometry = chip.geometry
-  outcome = with Flash = edit chip { squeeze.run(geometry) }
-  report = reports.squeezed(outcome, chip.erase_count)
-  chip.close()
+  var device = image.open_to_change(image_path)
+  device.cut_after = cut_after
+  var chip = Chip(device.geometry)
+  outcome = with Flash = edit device { squeeze.run(edit chip) }
+  report = reports.squeezed(outcome, device.erase_count)
+  device.close()
   report
 }
 
 fn verify(image_path: Path) -> Text {
-  chip = image.open_to_read(image_path)
-  geometry = chip.geometry
-  with Flash = take chip {
-    files = catalog.scan(geometry)
+  device = image.open_to_read(image_path)
+  chip = Chip(device.geometry)
+  with Flash = take device {
+    files = catalog.scan(chip)
     damaged = files.damaged_files()
     if not damaged.is_empty() { fail Failure { message: reports.damaged_files(damaged) } }
     files.check_free_space()

@@ -63,37 +63,3 @@ pub fn Geometry.extent_of(self, block: Block) -> (Area, Size, Size) {
 }
 
 pub fn is_erased(bytes: [u8]) -> Bool { bytes.all(byte => byte == erased_byte) }
-
-// Each read of this area so far, at or after `from`, gave what `cells` has there. Code that only
-// reads makes this the condition of its claims.
-pub spec fn reads_agree(area: Area, from: Int, cells: [u8]) -> Bool {
-  every Flash.read(asked, at, size) returned bytes {
-    if asked == area and at >= from { at + size <= cells.size and bytes == cells[at..at + size] }
-  }
-}
-
-// Programming `bytes` at `at` can turn the first cells into the second. If it wasn't whole, it may
-// have cleared any of the bits that it should have.
-pub spec fn is_after_program(was: [u8], now: [u8], at: Int, bytes: [u8], is_whole: Bool) -> Bool {
-  opaque
-  now.size == was.size and 0 <= at <= was.size - bytes.size and every i in 0..now.size {
-    if at <= i < at + bytes.size {
-      wanted = was[i] & bytes[i - at]
-      if is_whole {
-        now[i] == wanted
-      } else {
-        now[i] & was[i] == now[i] and now[i] & wanted == wanted
-      }
-    } else {
-      now[i] == was[i]
-    }
-  }
-}
-
-// The same for erasing `size` bytes, which may hold anything if it wasn't whole.
-pub spec fn is_after_erase(was: [u8], now: [u8], at: Int, size: Int, is_whole: Bool) -> Bool {
-  opaque
-  now.size == was.size and 0 <= at <= was.size - size and every i in 0..now.size {
-    if at <= i < at + size { not is_whole or now[i] == erased_byte } else { now[i] == was[i] }
-  }
-}

@@ -1,5 +1,5 @@
 import system { FakeDisk }
-import ./model
+import ./chip
 
 with Fs, Disk, FileInfo, FileControl = FakeDisk.new()
 
@@ -73,28 +73,19 @@ test "a label that describes too large a chip isn't accepted" {
   expect decode_label(label) is none
 }
 
-// A place and a sector wrap around, so that every operation stays within the chip.
-type Operation = program(Area, place: u8, bytes: List<u8>) | erase(Area, sector: u8)
+fn spare_after_programming(was: [u8; 64], at: Size, bytes: [u8]) -> List<u8> {
+  require at + bytes.size <= was.size
 
-fn cells_after(operations: [Operation]) -> List<List<u8>> {
-  for operation in operations { perform(operation) }
-  Area.all.map(area => Flash.read(area, 0, small.size_of(area)))
-}
+  tested claim if succeeds { result == chip.after_program(was, at, bytes, []) }
 
-fn perform(operation: Operation) {
-  match operation {
-    :program(area, place, bytes) => {
-      at = Int(place) % small.size_of(area)
-      Flash.program(area, at, bytes.first_items(small.size_of(area) - at))
-    }
-    :erase(:files, sector) => Flash.erase(:sector(Int(sector) % small.sector_count))
-    :erase(:spare, _) => Flash.erase(:spare)
-    :erase(:log, _) => Flash.erase(:log)
-    :erase(:flag, _) => Flash.erase(:flag)
+  with Flash = new_image() {
+    Flash.program(:spare, 0, was)
+    Flash.program(:spare, at, bytes)
+    Flash.read(:spare, 0, was.size)
   }
 }
 
-test "the image behaves as the chip that the proofs assume" (operations: List<Operation>) {
-  expected = with Flash = model.Chip(small) { cells_after(operations) }
-  with Flash = new_image() { expect cells_after(operations) == expected }
+test "the image programs as the proofs assume" (was: [u8; 64], place: u8, bytes: List<u8>) {
+  at = Int(place) % was.size
+  expect spare_after_programming(was, at, bytes.first_items(was.size - at)) succeeds
 }

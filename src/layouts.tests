@@ -1,5 +1,6 @@
 // Builds the tests' chips from lists of files.
 import ./catalog
+import ./chip { Chip }
 import ./fake_flash { Cut, FakeFlash, sample_contents }
 import ./flash { Flash, Geometry }
 
@@ -30,9 +31,10 @@ pub fn chip_with(geometry: Geometry, files: [File]) -> FakeFlash {
 
     name = name_of(index)
     with Flash = edit chip {
-      catalog.scan(geometry).append(name, file.contents(index)) catch flash.Fault(:power_lost) {}
-      if file.fate is :deleted | :restored { catalog.scan(geometry).delete(name) }
-      if file.fate is :restored { catalog.scan(geometry).restore(name, none) }
+      catalog.scan(Chip(geometry))
+        .append(name, file.contents(index)) catch flash.Fault(:power_lost) {}
+      if file.fate is :deleted | :restored { catalog.scan(Chip(geometry)).delete(name) }
+      if file.fate is :restored { catalog.scan(Chip(geometry)).restore(name, none) }
     }
   }
 

@@ -53,6 +53,17 @@ pub spec fn Step.leads_to(self, cells: [u8], start: Int) -> Bool {
     and @onward(cells) == packed[start..]
 }
 
+// The bytes of live files that belong in a step's sector.
+pub spec fn Plan.contents_of(self, cells: [u8], index: Int) -> [u8] {
+  packed = layout.live_bytes(cells, 0)
+  start = (@first_sector + index) * @geometry.sector_size
+  if 0 <= start < packed.size {
+    packed[start..min(start + @geometry.sector_size, packed.size)]
+  } else {
+    []
+  }
+}
+
 // This is the plan for a files' area that holds these cells.
 pub spec fn Plan.fits(self, cells: [u8]) -> Bool {
   sector_size = @geometry.sector_size
@@ -121,6 +132,14 @@ pub fn make(files: Catalog) -> Plan? {
     spec passed = catalog.total_span(files.entries[..index])
 
     invariant new_end <= next_start
+    invariant steps.is_empty() or next_start < new_end + sector_size
+    invariant if passed <= first_gap.at {
+      new_end == passed
+    } else {
+      first_gap.at <= new_end < passed
+    }
+
+    invariant every step in steps { step.source + step.run <= passed }
     invariant every cells: List<u8> {
       if files.describes(cells) {
         layout.end_of_files(cells, passed) == files.end

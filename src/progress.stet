@@ -14,6 +14,7 @@ part lemmas/progress
 
 import crc
 import ./catalog { Refusal }
+import ./chip { Chip, after_erase, after_program, reads_are_true }
 import ./flash { Address, Flash, Geometry, SectorNumber }
 import ./plan { Plan, Step }
 
@@ -180,33 +181,34 @@ fn decode(geometry: Geometry, log: [u8]) -> Progress? {
 }
 
 // Returns none if no squeeze is under way.
-pub fn load(geometry: Geometry) -> Progress? {
-  claim every flag: List<u8> {
-    if flag.size == geometry.size_of(:flag) and flash.reads_agree(:flag, 0, flag) {
-      if flash.is_erased(flag) {
-        not fails Refusal(_) and (fails or result is none)
-      } else {
-        fails or result is not none
-      }
-    }
-  }
+pub fn load(chip: Chip) -> Progress? {
+  claim if succeeds and reads_are_true() { (result is none) == flash.is_erased(chip.flag) }
+  claim if fails Refusal(_) and reads_are_true() { not flash.is_erased(chip.flag) }
 
   // It gives back just what the log records, and never calls such a log damaged.
-  claim every log: List<u8> {
-    every logged: Progress {
-      if logged.plan.geometry == geometry
-          and records(log, logged.plan, logged.done, logged.is_staged)
-          and flash.reads_agree(:log, 0, log) {
-        not fails Refusal(_) and (fails or result is none or result == logged)
-      }
+  claim every logged: Progress {
+    if reads_are_true()
+        and logged.plan.geometry == chip.geometry
+        and records(chip.log, logged.plan, logged.done, logged.is_staged) {
+      not fails Refusal(_) and (fails or result is none or result == logged)
     }
   }
 
-  if not catalog.is_squeeze_unfinished(geometry) { return none }
-  decode(geometry, Flash.read(:log, 0, geometry.size_of(:log))) else fail Refusal.damaged_log
+  if not catalog.is_squeeze_unfinished(chip) { return none }
+  log = chip.read(:log, 0, chip.geometry.size_of(:log))
+  decode(chip.geometry, log) else fail Refusal.damaged_log
 }
 
-pub fn begin(plan: Plan) {
+pub fn begin(edit chip: Chip, plan: Plan) {
+  // Wherever the power fails, a restart finds either no squeeze or this plan with nothing done.
+  claim if plan.geometry == old chip.geometry
+      and plan.is_well_formed()
+      and flash.is_erased(old chip.flag) {
+    if flash.is_erased(chip.flag) { fails } else { records(chip.log, plan, 0, false) }
+  }
+
+  claim chip.geometry == old chip.geometry and chip.files == old chip.files
+
   // The whole plan goes into an erased log, and only then is the flag set.
   claim before Flash.program(area, at, bytes) {
     Flash.erase(:log) returned _
@@ -225,17 +227,30 @@ pub fn begin(plan: Plan) {
     last Flash.program(area, _, bytes) returned _ and area is :flag and not flash.is_erased(bytes)
   }
 
-  Flash.erase(:log)
-  Flash.program(:log, 0, encode_plan(plan))
-  Flash.program(:flag, 0, List.filled(plan.geometry.size_of(:flag), u8(0)))
+  chip.erase(:log)
+  chip.program(:log, 0, encode_plan(plan))
+  chip.program(:flag, 0, List.filled(plan.geometry.size_of(:flag), u8(0)))
 }
 
-pub fn mark_staged(plan: Plan, index: Size) {
-  Flash.program(:log, status_at(plan.geometry, index), [staged])
+pub fn mark_staged(edit chip: Chip, plan: Plan, index: Size) {
+  claim chip.only_differs_in(:log, old chip)
+  claim if records(old chip.log, plan, index, false)
+      and index < plan.steps.size
+      and plan.method_of(index) is :through_spare {
+    records(chip.log, plan, index, true) or (fails and chip.log == old chip.log)
+  }
+
+  chip.program(:log, status_at(plan.geometry, index), [staged])
 }
 
-pub fn mark_done(plan: Plan, index: Size) {
-  Flash.program(:log, status_at(plan.geometry, index), [done_status(plan, index)])
+pub fn mark_done(edit chip: Chip, plan: Plan, index: Size) {
+  claim chip.only_differs_in(:log, old chip)
+  claim if index < plan.steps.size
+      and records(old chip.log, plan, index, plan.method_of(index) is :through_spare) {
+    records(chip.log, plan, index + 1, false) or (fails and chip.log == old chip.log)
+  }
+
+  chip.program(:log, status_at(plan.geometry, index), [done_status(plan, index)])
 }
 
-pub fn end() { Flash.erase(:flag) }
+pub fn end(edit chip: Chip) { chip.erase(:flag) }

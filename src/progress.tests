@@ -7,12 +7,13 @@ const geometry = Geometry { sector_size: 100, sector_count: 5 }
 fn begun_squeeze() -> (FakeFlash, Plan) {
   var chip = chip_with(geometry, [deleted(30), live(150), deleted(200), live(120)])
   planned = with Flash = edit chip {
-    plan.make(catalog.scan(geometry)) else panic("a file is deleted")
+    plan.make(catalog.scan(Chip(geometry))) else panic("a file is deleted")
   }
 
   with Flash = edit chip {
-    expect load(geometry) is none
-    begin(planned)
+    expect load(Chip(geometry)) is none
+    var tracked = Chip(geometry)
+    begin(edit tracked, planned)
   }
 
   (chip, planned)
@@ -21,21 +22,22 @@ fn begun_squeeze() -> (FakeFlash, Plan) {
 test "the log gives back the plan, and how far it got" {
   (chip, planned) = begun_squeeze()
   expect planned.methods() == [:through_spare, :through_spare, :direct, :erase_only, :erase_only]
+  var tracked = Chip(geometry)
   with Flash = take chip {
     for done in 0..5 {
-      expect load(geometry) == Progress { plan: planned, done }
+      expect load(Chip(geometry)) == Progress { plan: planned, done }
       if done < 2 {
-        mark_staged(planned, done)
-        expect load(geometry) == Progress { plan: planned, done, is_staged: true }
+        mark_staged(edit tracked, planned, done)
+        expect load(Chip(geometry)) == Progress { plan: planned, done, is_staged: true }
       }
 
-      mark_done(planned, done)
+      mark_done(edit tracked, planned, done)
     }
 
-    expect load(geometry) == Progress { plan: planned, done: 5 }
-    expect catalog.scan(geometry) fails :squeeze_unfinished
-    end()
-    expect load(geometry) is none
+    expect load(Chip(geometry)) == Progress { plan: planned, done: 5 }
+    expect catalog.scan(Chip(geometry)) fails :squeeze_unfinished
+    end(edit tracked)
+    expect load(Chip(geometry)) is none
   }
 }
 
@@ -45,7 +47,7 @@ test "a flipped bit in the log is noticed, unless it's the one that comes next" 
     for bit in 0..8 {
       if at == status_at(geometry, 0) and bit == 0 { continue }
       chip.areas[Int(flash.Area.log)][at] ^= u8(1 << bit)
-      with Flash = edit chip { expect load(geometry) fails :damaged_log }
+      with Flash = edit chip { expect load(Chip(geometry)) fails :damaged_log }
       chip.areas[Int(flash.Area.log)][at] ^= u8(1 << bit)
     }
   }

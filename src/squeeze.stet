@@ -1,7 +1,8 @@
 // Slides the live files down over the gaps, one sector at a time. Each part of a step reads only
 // what it doesn't change, so after a power failure it can simply be done again.
 import ./catalog { Refusal }
-import ./flash { Address, Flash, Geometry, SectorNumber }
+import ./chip { Chip, reads_are_true }
+import ./flash { Address, Flash, SectorNumber }
 import ./layout
 import ./plan { Plan }
 import ./progress { Progress }
@@ -29,14 +30,14 @@ pub fn Job.erases(self) -> Erases {
 }
 
 // Returns none if there's nothing to squeeze.
-pub fn next_job(geometry: Geometry) -> Job? {
-  if progress.load(geometry) is some(so_far) { return Job { progress: so_far, is_begun: true } }
-  files = catalog.scan(geometry)
+pub fn next_job(chip: Chip) -> Job? {
+  if progress.load(chip) is some(so_far) { return Job { progress: so_far, is_begun: true } }
+  files = catalog.scan(chip)
   files.fail_if_damaged()
   Job { progress: Progress { plan: try plan.make(files) }, is_begun: false }
 }
 
-pub fn run(geometry: Geometry) -> Outcome? {
+pub fn run(edit chip: Chip) -> Outcome? {
   // It leaves alone every sector before the plan's first.
   claim before Flash.erase(block) {
     if block is :sector(number) {
@@ -47,40 +48,40 @@ pub fn run(geometry: Geometry) -> Outcome? {
   }
 
   // Nothing moves until the plan is in the log, and a plan that's under way is never replaced.
-  claim before finish(so_far) {
+  claim before finish(_, so_far) {
     last next_job returned planned
       and planned is some(job)
       and so_far == job.progress
-      and (job.is_begun or progress.begin(so_far.plan) returned _)
+      and (job.is_begun or progress.begin(plan: so_far.plan) returned _)
   }
 
-  claim before progress.begin(_) { last progress.load returned none and finish never called }
+  claim before progress.begin(_, _) { last progress.load returned none and finish never called }
   claim never uses Flash.erase except [progress.begin, finish]
   claim never uses Flash.program except [progress.begin, finish]
 
-  job = try next_job(geometry)
+  job = try next_job(chip)
   planned = job.progress.plan
-  if not job.is_begun { progress.begin(planned) }
-  finish(job.progress)
+  if not job.is_begun { progress.begin(edit chip, planned) }
+  finish(edit chip, job.progress)
 
-  files = catalog.scan(geometry)
+  files = catalog.scan(chip)
   files.fail_if_damaged()
   Outcome { was_resumed: job.is_begun, recovered: planned.old_end - files.end, free: files.free() }
 }
 
-fn finish(so_far: Progress) {
+fn finish(edit chip: Chip, so_far: Progress) {
   claim before Flash.erase(block) {
     if block is :sector(number) { number >= so_far.plan.first_sector + so_far.done }
   }
 
   // The steps are taken in order, and each is marked done after it has ended and before the next.
-  claim before take_step(planned, index, _) {
+  claim before take_step(_, planned, index, _) {
     planned == so_far.plan
       and index == so_far.done + take_step.calls.size
       and (index == so_far.done or progress.mark_done(index: index - 1) returned _)
   }
 
-  claim before progress.mark_done(planned, index) {
+  claim before progress.mark_done(_, planned, index) {
     planned == so_far.plan and last take_step(index: index) returned _
   }
 
@@ -96,14 +97,14 @@ fn finish(so_far: Progress) {
   claim if succeeds { last Flash.erase(:flag) returned _ }
 
   for index in so_far.done..so_far.plan.steps.size {
-    take_step(so_far.plan, index, index == so_far.done and so_far.is_staged)
-    progress.mark_done(so_far.plan, index)
+    take_step(edit chip, so_far.plan, index, index == so_far.done and so_far.is_staged)
+    progress.mark_done(edit chip, so_far.plan, index)
   }
 
-  progress.end()
+  progress.end(edit chip)
 }
 
-fn take_step(planned: Plan, index: Size, is_staged: Bool) {
+fn take_step(edit chip: Chip, planned: Plan, index: Size, is_staged: Bool) {
   // A step erases only its own sector, and only when the sector is to be left empty, or its new
   // contents all lie beyond it, or the log says that they're in the spare.
   claim before Flash.erase(block) {
@@ -125,11 +126,11 @@ fn take_step(planned: Plan, index: Size, is_staged: Bool) {
   // the spare holds.
   claim before Flash.program(area, at, bytes) {
     if area is :files {
-      at == planned.start_of(index)
+      at == (planned.first_sector + index) * old chip.geometry.sector_size
         and last Flash.erase(block) returned _
         and block is :sector(_)
         and if planned.method_of(index) is :direct {
-          last gather(planned, index) returned gathered and bytes == gathered[..]
+          last gather(_, planned, index) returned gathered and bytes == gathered[..]
         } else {
           last Flash.read(:spare, 0, planned.fill_of(index)) returned kept and bytes == kept[..]
         }
@@ -146,17 +147,18 @@ fn take_step(planned: Plan, index: Size, is_staged: Bool) {
   sector = SectorNumber(planned.first_sector + index)
   match planned.method_of(index) {
     :through_spare => {
-      if not is_staged { stage(planned, index) }
-      rewrite(planned.geometry, sector, Flash.read(:spare, 0, planned.fill_of(index)))
+      if not is_staged { stage(edit chip, planned, index) }
+      contents = chip.read(:spare, 0, planned.fill_of(index))
+      rewrite(edit chip, sector, contents)
     }
-    :direct => rewrite(planned.geometry, sector, gather(planned, index))
-    :erase_only => Flash.erase(:sector(sector))
+    :direct => rewrite(edit chip, sector, gather(chip, planned, index))
+    :erase_only => chip.erase(:sector(sector))
   }
 }
 
-fn stage(planned: Plan, index: Size) {
+fn stage(edit chip: Chip, planned: Plan, index: Size) {
   // The log doesn't vouch for the spare until it has been erased and filled.
-  claim before progress.mark_staged(_, _) {
+  claim before progress.mark_staged(_, _, _) {
     Flash.erase(:spare) returned _
       and last gather returned gathered
       and last Flash.program(area, at, bytes) returned _
@@ -165,51 +167,57 @@ fn stage(planned: Plan, index: Size) {
       and bytes == gathered[..]
   }
 
-  contents = gather(planned, index)
-  Flash.erase(:spare)
-  Flash.program(:spare, 0, contents)
-  progress.mark_staged(planned, index)
+  contents = gather(chip, planned, index)
+  chip.erase(:spare)
+  chip.program(:spare, 0, contents)
+  progress.mark_staged(edit chip, planned, index)
 }
 
-fn rewrite(geometry: Geometry, sector: SectorNumber, contents: [u8]) {
-  Flash.erase(:sector(sector))
-  Flash.program(:files, sector * geometry.sector_size, contents)
+fn rewrite(edit chip: Chip, sector: SectorNumber, contents: [u8]) {
+  chip.erase(:sector(sector))
+  chip.program(:files, sector * chip.geometry.sector_size, contents)
+}
+
+// The step has contents, and the files from its source on are still as they were.
+spec fn can_gather(files: [u8], was: [u8], planned: Plan, index: Int) -> Bool {
+  planned.fits(was)
+    and 0 <= index < planned.steps.size
+    and (planned.first_sector + index) * planned.geometry.sector_size < planned.new_end
+    and files.size == was.size
+    and every at in planned.steps[index].source..was.size { files[at] == was[at] }
 }
 
 // Collects a sector's new contents from where they lie now. Headers move with their files,
 // unchanged.
-fn gather(planned: Plan, index: Size) -> List<u8> {
-  // If this sector and those after it are as they were when the plan was made, it gathers exactly
-  // the bytes that belong in it, whatever the earlier sectors now hold.
+fn gather(chip: Chip, planned: Plan, index: Size) -> List<u8> {
+  // If the flash from the step's source on is as it was when the plan was made, it gathers exactly
+  // the bytes that belong in the sector, whatever lies before that source by now.
   spec start = (planned.first_sector + index) * planned.geometry.sector_size
-  claim every cells: List<u8> {
-    if planned.fits(cells) and start < planned.new_end and flash.reads_agree(:files, start, cells) {
-      end = min(start + planned.geometry.sector_size, planned.new_end)
-      not fails Refusal(_) and (fails or result == layout.live_bytes(cells, 0)[start..end])
+  claim every was: List<u8> {
+    if reads_are_true() and can_gather(chip.files, was, planned, index) {
+      not fails Refusal(_) and (fails or result == planned.contents_of(was, index))
     }
   }
 
   fill = planned.fill_of(index)
   step = planned.steps[index]
-  var contents = Flash.read(:files, step.source, min(step.run, fill))
+  var contents = chip.read(:files, step.source, min(step.run, fill))
   var at = Address(step.source + step.run)
   while contents.size < fill {
     invariant contents.size <= fill and at >= step.source
-    invariant every cells: List<u8> {
-      if planned.fits(cells)
-          and start < planned.new_end
-          and flash.reads_agree(:files, start, cells) {
-        packed = layout.live_bytes(cells, 0)
+    invariant every was: List<u8> {
+      if reads_are_true() and can_gather(chip.files, was, planned, index) {
+        packed = layout.live_bytes(was, 0)
         contents == packed[start..start + contents.size]
-          and layout.end_of_files(cells, at) == planned.old_end
+          and layout.end_of_files(was, at) == planned.old_end
           and (contents.size == fill
-            or layout.live_bytes(cells, at) == packed[start + contents.size..])
+            or layout.live_bytes(was, at) == packed[start + contents.size..])
       }
     }
 
-    :header(found) = catalog.read_header(at, planned.old_end) else fail Refusal.damaged(at)
+    :header(found) = catalog.read_header(chip, at, planned.old_end) else fail Refusal.damaged(at)
     if found.state() is :live {
-      contents.append(Flash.read(:files, at, min(found.span(), fill - contents.size)))
+      contents.append(chip.read(:files, at, min(found.span(), fill - contents.size)))
     }
 
     at += found.span()

@@ -1,6 +1,6 @@
 import random
 import ./fake_flash { Cut, FakeFlash, Tear }
-import ./flash { Block }
+import ./flash { Block, Geometry }
 import ./layouts { Fate, File, chip_with, deleted, live }
 
 type Files = List<File> where it.size <= 8
@@ -38,14 +38,19 @@ fn used_chip(sector_size: flash.SectorSize, files: [File]) -> FakeFlash {
   chip
 }
 
+fn run_on(geometry: Geometry) -> Outcome? {
+  var chip = Chip(geometry)
+  run(edit chip)
+}
+
 // Returns false if the power failed. Otherwise the squeeze has to do just what its preview said.
 fn try_squeeze(edit chip: FakeFlash, cut: Cut?, model: Model) -> Bool {
   chip.cut = cut
   geometry = chip.geometry
   earlier_erases = chip.erased.size
-  preview = with Flash = edit chip { next_job(geometry) }
+  preview = with Flash = edit chip { next_job(Chip(geometry)) }
   outcome = with Flash = edit chip {
-    run(geometry) catch flash.Fault(:power_lost) { return false }
+    run_on(geometry) catch flash.Fault(:power_lost) { return false }
   }
 
   erased = chip.erased[earlier_erases..]
@@ -70,7 +75,7 @@ fn expect_squeezed(chip: FakeFlash, model: Model) {
     block => block is not :sector(_)
       or (block is :sector(number) and number >= model.untouched_sectors)
   )
-  with Flash = copy chip { expect next_job(chip.geometry) is none }
+  with Flash = copy chip { expect next_job(Chip(chip.geometry)) is none }
 }
 
 // Cuts the power at each operation of a squeeze in turn, and likewise in `cuts - 1` resumed ones.
@@ -149,6 +154,6 @@ test "a damaged flash isn't squeezed" {
   var chip = used_chip(64, [deleted(50), live(50), live(50)])
   chip.areas[0][105] ^= 1
   geometry = chip.geometry
-  with Flash = edit chip { expect run(geometry) fails catalog.Refusal.damaged(100) }
+  with Flash = edit chip { expect run_on(geometry) fails catalog.Refusal.damaged(100) }
   expect chip.erased.is_empty()
 }

@@ -14,34 +14,35 @@ proof fn plan_is_kept(was: [u8], now: [u8], plan: Plan) {
 }
 
 // A plan that's programmed into an erased log is recorded there, with nothing done.
-pub proof fn plan_is_recorded(was: [u8], now: [u8], bytes: [u8], plan: Plan) {
-  about has_plan(bytes, plan), flash.is_after_program(was, now, 0, bytes, true)
+proof fn plan_is_recorded(was: [u8], size: Int, bytes: [u8], plan: Plan) {
+  about has_plan(bytes, plan), after_erase(was, 0, size, [])
 
   require has_plan(bytes, plan), bytes.size == plan_size(plan)
-  require was.size == plan.geometry.size_of(:log), flash.is_erased(was)
-  require flash.is_after_program(was, now, 0, bytes, true)
+  require was.size == size, size == plan.geometry.size_of(:log)
 
+  spec now = after_program(after_erase(was, 0, size, []), 0, bytes, [])
   claim records(now, plan, 0, false)
 
   plan_is_kept(bytes, now, plan)
 }
 
 // A mark is one bit, so the log has either recorded it or not changed.
-pub proof fn mark_is_recorded(
+proof fn mark_is_recorded(
   was: [u8],
-  now: [u8],
   at: Int,
   bytes: [u8],
-  is_whole: Bool,
+  noise: [u8],
   plan: Plan,
   done: Int,
   is_staged: Bool,
 ) {
-  about records(was, plan, done, is_staged), flash.is_after_program(was, now, at, bytes, is_whole)
+  about records(was, plan, done, is_staged), after_program(was, at, bytes, noise)
 
-  require records(was, plan, done, is_staged), flash.is_after_program(was, now, at, bytes, is_whole)
+  require records(was, plan, done, is_staged)
   require done < plan.steps.size, at == status_at(plan.geometry, done), bytes.size == 1
 
+  spec now = after_program(was, at, bytes, noise)
+  spec is_whole = noise.is_empty()
   spec is_due = plan.method_of(done) is :through_spare and not is_staged
   claim if is_due and bytes[0] == staged {
     records(now, plan, done, true) or (not is_whole and now == was)
@@ -52,10 +53,17 @@ pub proof fn mark_is_recorded(
   }
 
   unfold records(was, plan, done, is_staged)
-  unfold flash.is_after_program(was, now, at, bytes, is_whole)
+  unfold after_program(was, at, bytes, noise)
   plan_is_kept(was, now, plan)
   prove was[at] == if is_staged { staged } else { pending }
   if bytes[0] == (if is_due { staged } else { done_status(plan, done) }) {
+    missed = noise.get(0) else 0
+    prove now[at] == was[at] & (bytes[0] | missed)
+    prove was[at] & (bytes[0] | missed) == bytes[0]
+        or (missed != 0 and was[at] & (bytes[0] | missed) == was[at]) by {
+      cases is_due, is_staged
+    }
+
     prove now[at] == bytes[0] or (not is_whole and now[at] == was[at])
     if now[at] != bytes[0] {
       prove now == was
