@@ -66,6 +66,11 @@ pub spec fn Plan.contents_of(self, cells: [u8], index: Int) -> [u8] {
 
 // This is the plan for a files' area that holds these cells.
 pub spec fn Plan.fits(self, cells: [u8]) -> Bool {
+  opaque
+
+  claim if result { @is_well_formed() and cells.size == @geometry.capacity() }
+  claim if result { @new_end == layout.live_bytes(cells, 0).size }
+
   sector_size = @geometry.sector_size
   @is_well_formed()
     and cells.size == @geometry.capacity()

@@ -6,6 +6,7 @@ import ./flash { Address, Flash, SectorNumber }
 import ./layout
 import ./plan { Plan }
 import ./progress { Progress }
+import ./recovery { can_gather, is_midway }
 
 // `recovered` and `free` come from scanning the flash afterward, and not from the plan.
 pub data Outcome { was_resumed: Bool, recovered: Int, free: Int }
@@ -105,6 +106,22 @@ fn finish(edit chip: Chip, so_far: Progress) {
 }
 
 fn take_step(edit chip: Chip, planned: Plan, index: Size, is_staged: Bool) {
+  // Wherever the power fails, the step can be taken again. Otherwise its sector is rewritten.
+  claim every was: List<u8> {
+    if reads_are_true()
+        and is_midway(old chip, was, planned, index, is_staged)
+        and index < planned.steps.size {
+      if succeeds {
+        is_midway(chip, was, planned, index, planned.method_of(index) is :through_spare)
+          and recovery.is_rewritten(chip.files, was, planned, index)
+      } else {
+        fails flash.Fault(_)
+          and (is_midway(chip, was, planned, index, false)
+            or is_midway(chip, was, planned, index, true))
+      }
+    }
+  }
+
   // A step erases only its own sector, and only when the sector is to be left empty, or its new
   // contents all lie beyond it, or the log says that they're in the spare.
   claim before Flash.erase(block) {
@@ -157,6 +174,17 @@ fn take_step(edit chip: Chip, planned: Plan, index: Size, is_staged: Bool) {
 }
 
 fn stage(edit chip: Chip, planned: Plan, index: Size) {
+  claim every was: List<u8> {
+    if reads_are_true()
+        and is_midway(old chip, was, planned, index, false)
+        and index < planned.steps.size
+        and planned.method_of(index) is :through_spare {
+      not fails Refusal(_)
+        and (is_midway(chip, was, planned, index, true)
+          or (fails and is_midway(chip, was, planned, index, false)))
+    }
+  }
+
   // The log doesn't vouch for the spare until it has been erased and filled.
   claim before progress.mark_staged(_, _, _) {
     Flash.erase(:spare) returned _
@@ -176,15 +204,6 @@ fn stage(edit chip: Chip, planned: Plan, index: Size) {
 fn rewrite(edit chip: Chip, sector: SectorNumber, contents: [u8]) {
   chip.erase(:sector(sector))
   chip.program(:files, sector * chip.geometry.sector_size, contents)
-}
-
-// The step has contents, and the files from its source on are still as they were.
-spec fn can_gather(files: [u8], was: [u8], planned: Plan, index: Int) -> Bool {
-  planned.fits(was)
-    and 0 <= index < planned.steps.size
-    and (planned.first_sector + index) * planned.geometry.sector_size < planned.new_end
-    and files.size == was.size
-    and every at in planned.steps[index].source..was.size { files[at] == was[at] }
 }
 
 // Collects a sector's new contents from where they lie now. Headers move with their files,

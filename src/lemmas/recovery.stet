@@ -1,0 +1,98 @@
+// Why each operation of a step, whole or torn, leaves a state that a restart can go on from.
+part of recovery
+
+proof fn sector_is_rewritten(files: [u8], was: [u8], plan: Plan, index: Int) {
+  spec start = start_of(plan, index)
+  spec contents = plan.contents_of(was, index)
+
+  require has_moved(files, was, plan, index), index < plan.steps.size
+  require appears_at(files, contents, start)
+  require every at in start + contents.size..min(start_of(plan, index + 1), files.size) {
+    files[at] == flash.erased_byte
+  }
+
+  claim is_rewritten(files, was, plan, index)
+
+  unfold has_moved(files, was, plan, index)
+  unfold has_moved(files, was, plan, index + 1)
+  unfold is_intact(files, was, plan, index + 1)
+  unfold is_intact(files, was, plan, index + 2)
+  unfold plan.fits(was)
+  size = plan.geometry.sector_size
+  prove start + size
+    <= plan.old_end.ceil_div(size) * size
+    <= (plan.old_end + header.size).round_up(size)
+  prove every at in start..min(start + size, files.size) { files[at] == layout.squeezed(was)[at] }
+}
+
+pub proof fn sector_is_erased(
+  files: [u8],
+  at: Int,
+  size: Int,
+  noise: [u8],
+  was: [u8],
+  plan: Plan,
+  index: Int,
+) {
+  about has_moved(files, was, plan, index), after_erase(files, at, size, noise)
+
+  require has_moved(files, was, plan, index), index < plan.steps.size
+  require at == start_of(plan, index), size == plan.geometry.sector_size
+
+  spec now = after_erase(files, at, size, noise)
+  claim has_moved(now, was, plan, index)
+  claim if noise.is_empty() and plan.new_end <= at { is_rewritten(now, was, plan, index) }
+
+  unfold has_moved(files, was, plan, index)
+  unfold is_intact(files, was, plan, index + 1)
+  unfold after_erase(files, at, size, noise)
+  prove is_intact(now, was, plan, index + 1)
+  prove has_moved(now, was, plan, index)
+  if noise.is_empty() and plan.new_end <= at { sector_is_rewritten(now, was, plan, index) }
+}
+
+pub proof fn sector_is_programmed(
+  files: [u8],
+  at: Int,
+  size: Int,
+  bytes: [u8],
+  noise: [u8],
+  was: [u8],
+  plan: Plan,
+  index: Int,
+) {
+  about has_moved(files, was, plan, index),
+    after_program(after_erase(files, at, size, []), at, bytes, noise)
+
+  require has_moved(files, was, plan, index), index < plan.steps.size
+  require at == start_of(plan, index), size == plan.geometry.sector_size
+  require bytes == plan.contents_of(was, index)
+
+  spec blank = after_erase(files, at, size, [])
+  spec now = after_program(blank, at, bytes, noise)
+  claim has_moved(now, was, plan, index)
+  claim if noise.is_empty() { is_rewritten(now, was, plan, index) }
+
+  unfold has_moved(files, was, plan, index)
+  unfold is_intact(files, was, plan, index + 1)
+  unfold after_erase(files, at, size, [])
+  unfold after_program(blank, at, bytes, noise)
+  prove is_intact(now, was, plan, index + 1)
+  prove has_moved(now, was, plan, index)
+  if noise.is_empty() { sector_is_rewritten(now, was, plan, index) }
+}
+
+pub proof fn sources_are_kept(files: [u8], was: [u8], plan: Plan, index: Int) {
+  about has_moved(files, was, plan, index)
+
+  require has_moved(files, was, plan, index),
+    index < plan.steps.size,
+    start_of(plan, index) < plan.new_end
+  require is_intact(files, was, plan, index)
+    or plan.steps[index].source >= start_of(plan, index + 1)
+
+  claim can_gather(files, was, plan, index)
+
+  unfold has_moved(files, was, plan, index)
+  unfold plan.fits(was)
+}

@@ -1,0 +1,66 @@
+// The states that a squeeze can be interrupted in, in the words that the claims use. None of this
+// is built. Throughout, `was` is what the files' area held before the squeeze began.
+part lemmas/recovery
+
+import ./chip { Chip, after_erase, after_program }
+import ./flash
+import ./header
+import ./layout
+import ./plan { Plan }
+import ./progress
+
+// The log says truly how far the squeeze has got, and all that the next step needs is still there.
+pub spec fn is_midway(chip: Chip, was: [u8], plan: Plan, done: Int, is_staged: Bool) -> Bool {
+  plan.geometry == chip.geometry
+    and plan.fits(was)
+    and not flash.is_erased(chip.flag)
+    and progress.records(chip.log, plan, done, is_staged)
+    and has_moved(chip.files, was, plan, done)
+    and if is_staged {
+      plan.contents_of(was, done).is_prefix_of(chip.spare)
+    } else {
+      is_intact(chip.files, was, plan, done)
+        or (done < plan.steps.size and plan.method_of(done) is not :through_spare)
+    }
+}
+
+// The sectors before this step's hold what they should in the end, and those after it are as they
+// were. Its own may hold anything.
+pub spec fn has_moved(files: [u8], was: [u8], plan: Plan, index: Int) -> Bool {
+  opaque
+
+  plan.fits(was)
+    and layout.is_undamaged(was, plan.geometry)
+    and files.size == was.size
+    and 0 <= index <= plan.steps.size
+    and (every at in 0..min(start_of(plan, index), files.size) {
+      files[at] == layout.squeezed(was)[at]
+    })
+    and is_intact(files, was, plan, index + 1)
+}
+
+// This step's sector and those after it are as they were.
+pub spec fn is_intact(files: [u8], was: [u8], plan: Plan, index: Int) -> Bool {
+  opaque
+
+  files.size == was.size
+    and every at in max(start_of(plan, index), 0)..files.size { files[at] == was[at] }
+}
+
+// This step's sector holds what it should in the end, and the next step can start.
+pub spec fn is_rewritten(files: [u8], was: [u8], plan: Plan, index: Int) -> Bool {
+  has_moved(files, was, plan, index + 1) and is_intact(files, was, plan, index + 1)
+}
+
+// The step has contents, and the files from its source on are still as they were.
+pub spec fn can_gather(files: [u8], was: [u8], plan: Plan, index: Int) -> Bool {
+  plan.fits(was)
+    and 0 <= index < plan.steps.size
+    and start_of(plan, index) < plan.new_end
+    and files.size == was.size
+    and every at in plan.steps[index].source..was.size { files[at] == was[at] }
+}
+
+spec fn start_of(plan: Plan, index: Int) -> Int {
+  (plan.first_sector + index) * plan.geometry.sector_size
+}
