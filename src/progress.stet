@@ -253,4 +253,11 @@ pub fn mark_done(edit chip: Chip, plan: Plan, index: Size) {
   chip.program(:log, status_at(plan.geometry, index), [done_status(plan, index)])
 }
 
-pub fn end(edit chip: Chip) { chip.erase(:flag) }
+pub fn end(edit chip: Chip) {
+  claim chip.only_differs_in(:flag, old chip)
+  claim if succeeds {
+    flash.is_erased(chip.flag) and last Flash.erase(:flag) returned _
+  }
+
+  chip.erase(:flag)
+}

@@ -7,7 +7,27 @@ import ./flash
 import ./header
 import ./layout
 import ./plan { Plan }
-import ./progress
+import ./progress { Progress }
+
+// A squeeze of `was` hasn't begun, or is under way, or is over. Whichever it is, running a squeeze
+// on this chip ends with the files of `was`, squeezed.
+pub spec fn is_recoverable(chip: Chip, was: [u8]) -> Bool {
+  (was.size == chip.geometry.capacity() and layout.is_undamaged(was, chip.geometry))
+    and (is_idle(chip, was) or is_idle(chip, layout.squeezed(was)) or is_interrupted(chip, was))
+}
+
+// No squeeze is under way, and the files' area holds these cells.
+pub spec fn is_idle(chip: Chip, cells: [u8]) -> Bool {
+  flash.is_erased(chip.flag) and chip.files == cells
+}
+
+pub spec fn is_interrupted(chip: Chip, was: [u8]) -> Bool {
+  opaque
+
+  any so_far: Progress {
+    is_midway(chip, was, so_far.plan, so_far.done, so_far.is_staged)
+  }
+}
 
 // The log says truly how far the squeeze has got, and all that the next step needs is still there.
 pub spec fn is_midway(chip: Chip, was: [u8], plan: Plan, done: Int, is_staged: Bool) -> Bool {

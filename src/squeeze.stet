@@ -6,7 +6,7 @@ import ./flash { Address, Flash, SectorNumber }
 import ./layout
 import ./plan { Plan }
 import ./progress { Progress }
-import ./recovery { can_gather, is_midway }
+import ./recovery { can_gather, is_idle, is_interrupted, is_midway, is_recoverable }
 
 // `recovered` and `free` come from scanning the flash afterward, and not from the plan.
 pub data Outcome { was_resumed: Bool, recovered: Int, free: Int }
@@ -30,8 +30,43 @@ pub fn Job.erases(self) -> Erases {
   }
 }
 
+// The job's plan is the one for `was`, and the chip has got just as far as the job says.
+spec fn Job.suits(self, chip: Chip, was: [u8]) -> Bool {
+  planned = @progress.plan
+  planned.geometry == chip.geometry
+    and planned.fits(was)
+    and if @is_begun {
+      is_midway(chip, was, planned, @progress.done, @progress.is_staged)
+    } else {
+      is_idle(chip, was) and @progress.done == 0 and not @progress.is_staged
+    }
+}
+
 // Returns none if there's nothing to squeeze.
 pub fn next_job(chip: Chip) -> Job? {
+  claim every was: List<u8> {
+    if reads_are_true() and is_recoverable(chip, was) {
+      not fails Refusal(_)
+        and (fails or match result {
+          some(job) => job.suits(chip, was)
+          none => is_idle(chip, layout.squeezed(was))
+        })
+    }
+  }
+
+  prove every was: List<u8> {
+    if is_recoverable(chip, was) {
+      after = layout.squeezed(was)
+      layout.is_undamaged(after, chip.geometry)
+        and layout.first_gap(after, 0) == layout.end_of_files(after, 0)
+        and (layout.first_gap(was, 0) < layout.end_of_files(was, 0) or after == was)
+    }
+  } by {
+    layout.squeezed_has_the_live_files(was)
+    layout.squeezed_is_undamaged(was, chip.geometry)
+    layout.squeezed_starts_the_same(was)
+  }
+
   if progress.load(chip) is some(so_far) { return Job { progress: so_far, is_begun: true } }
   files = catalog.scan(chip)
   files.fail_if_damaged()
@@ -39,6 +74,39 @@ pub fn next_job(chip: Chip) -> Job? {
 }
 
 pub fn run(edit chip: Chip) -> Outcome? {
+  // Wherever the power fails, the next squeeze can go on. Nothing else stops one, and when it ends
+  // the live files lie end to end.
+  claim every was: List<u8> {
+    if reads_are_true() and is_recoverable(old chip, was) {
+      if succeeds {
+        is_idle(chip, layout.squeezed(was))
+      } else {
+        fails flash.Fault(_) and is_recoverable(chip, was)
+      }
+    }
+  }
+
+  // No live file is lost, changed or put out of order, and there's nothing between them.
+  claim every was: List<u8> {
+    if succeeds and reads_are_true() and is_recoverable(old chip, was) {
+      layout.live_files(chip.files, 0) == layout.live_files(was, 0)
+        and layout.first_gap(chip.files, 0) == layout.end_of_files(chip.files, 0)
+    }
+  } by {
+    layout.squeezed_has_the_live_files(was)
+  }
+
+  // That leaves out a flash that's damaged, which it refuses and doesn't touch.
+  claim if reads_are_true()
+      and flash.is_erased(old chip.flag)
+      and not layout.is_undamaged(old chip.files, old chip.geometry) {
+    fails and Flash.erase never called and Flash.program never called
+  }
+
+  // The proofs would miss an operation that didn't go through this chip.
+  claim never uses Flash except [Chip.read, Chip.program, Chip.erase]
+  claim never uses Chip.new
+
   // It leaves alone every sector before the plan's first.
   claim before Flash.erase(block) {
     if block is :sector(number) {
@@ -62,6 +130,17 @@ pub fn run(edit chip: Chip) -> Outcome? {
 
   job = try next_job(chip)
   planned = job.progress.plan
+  prove every was: List<u8> {
+    if planned.fits(was) and layout.is_undamaged(was, planned.geometry) {
+      recovery.has_moved(was, was, planned, 0)
+        and recovery.is_intact(was, was, planned, 0)
+        and layout.is_undamaged(layout.squeezed(was), planned.geometry)
+    }
+  } by {
+    recovery.nothing_has_moved(was, planned)
+    layout.squeezed_is_undamaged(was, planned.geometry)
+  }
+
   if not job.is_begun { progress.begin(edit chip, planned) }
   finish(edit chip, job.progress)
 
@@ -71,6 +150,14 @@ pub fn run(edit chip: Chip) -> Outcome? {
 }
 
 fn finish(edit chip: Chip, so_far: Progress) {
+  claim chip.geometry == old chip.geometry
+  claim every was: List<u8> {
+    if reads_are_true() and is_midway(old chip, was, so_far.plan, so_far.done, so_far.is_staged) {
+      not fails Refusal(_)
+        and (is_idle(chip, layout.squeezed(was)) or (fails and is_interrupted(chip, was)))
+    }
+  }
+
   claim before Flash.erase(block) {
     if block is :sector(number) { number >= so_far.plan.first_sector + so_far.done }
   }
@@ -98,8 +185,21 @@ fn finish(edit chip: Chip, so_far: Progress) {
   claim if succeeds { last Flash.erase(:flag) returned _ }
 
   for index in so_far.done..so_far.plan.steps.size {
+    invariant every was: List<u8> {
+      if reads_are_true() and is_midway(old chip, was, so_far.plan, so_far.done, so_far.is_staged) {
+        is_midway(chip, was, so_far.plan, index, index == so_far.done and so_far.is_staged)
+      }
+    }
+
     take_step(edit chip, so_far.plan, index, index == so_far.done and so_far.is_staged)
     progress.mark_done(edit chip, so_far.plan, index)
+  }
+
+  prove every was: List<u8> {
+    if reads_are_true() and is_midway(old chip, was, so_far.plan, so_far.done, so_far.is_staged) {
+      is_midway(chip, was, so_far.plan, so_far.plan.steps.size, false)
+        and chip.files == layout.squeezed(was)
+    }
   }
 
   progress.end(edit chip)

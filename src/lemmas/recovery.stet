@@ -96,3 +96,34 @@ pub proof fn sources_are_kept(files: [u8], was: [u8], plan: Plan, index: Int) {
   unfold has_moved(files, was, plan, index)
   unfold plan.fits(was)
 }
+
+pub proof fn midway_is_interrupted(chip: Chip, was: [u8], plan: Plan, done: Int, is_staged: Bool) {
+  about is_interrupted(chip, was), progress.records(chip.log, plan, done, is_staged)
+
+  require is_midway(chip, was, plan, done, is_staged)
+
+  claim is_interrupted(chip, was)
+
+  so_far = Progress { plan, done, is_staged }
+  prove is_midway(chip, was, so_far.plan, so_far.done, so_far.is_staged)
+}
+
+pub proof fn nothing_has_moved(was: [u8], plan: Plan) {
+  require plan.fits(was), layout.is_undamaged(was, plan.geometry)
+
+  claim has_moved(was, was, plan, 0) and is_intact(was, was, plan, 0)
+
+  unfold plan.fits(was)
+  layout.squeezed_starts_the_same(was)
+}
+
+pub proof fn all_has_moved(files: [u8], was: [u8], plan: Plan) {
+  about has_moved(files, was, plan, plan.steps.size)
+
+  require has_moved(files, was, plan, plan.steps.size), is_intact(files, was, plan, plan.steps.size)
+
+  claim files == layout.squeezed(was)
+
+  unfold has_moved(files, was, plan, plan.steps.size)
+  unfold plan.fits(was)
+}
