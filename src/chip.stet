@@ -42,6 +42,13 @@ pub spec fn reads_are_true() -> Bool {
   }
 }
 
+// The erases so far are just these: of sectors, of the spare, and of the log or the flag.
+pub spec fn has_erased(sectors: Int, spare: Int, progress: Int) -> Bool {
+  Flash.erase.calls.size == sectors + spare + progress
+    and Flash.erase(:spare).calls.size == spare
+    and Flash.erase(:log).calls.size + Flash.erase(:flag).calls.size == progress
+}
+
 // Programming clears bits, but misses those that are set in `noise`. With no noise, it's whole.
 pub spec fn after_program(cells: [u8], at: Int, bytes: [u8], noise: [u8]) -> [u8] {
   opaque

@@ -51,6 +51,9 @@ pub spec fn live_bytes(cells: [u8], at: Int) -> [u8] {
   if found.state() is :live { cells[at..at + found.span()] + rest } else { rest }
 }
 
+// The bytes that the files which aren't live take up.
+pub spec fn recoverable(cells: [u8]) -> Int { end_of_files(cells, 0) - live_bytes(cells, 0).size }
+
 // The flash is erased from the end of its files to the end of the sector where another header would
 // end.
 pub spec fn is_undamaged(cells: [u8], geometry: flash.Geometry) -> Bool {

@@ -70,6 +70,10 @@ pub spec fn Plan.fits(self, cells: [u8]) -> Bool {
 
   claim if result { @is_well_formed() and cells.size == @geometry.capacity() }
   claim if result { @new_end == layout.live_bytes(cells, 0).size }
+  claim if result { @old_end == layout.end_of_files(cells, 0) }
+  claim if result {
+    layout.first_gap(cells, 0) < (@first_sector + 1) * @geometry.sector_size
+  }
 
   sector_size = @geometry.sector_size
   @is_well_formed()

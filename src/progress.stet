@@ -14,7 +14,7 @@ part lemmas/progress
 
 import crc
 import ./catalog { Refusal }
-import ./chip { Chip, after_erase, after_program, reads_are_true }
+import ./chip { Chip, after_erase, after_program, has_erased, reads_are_true }
 import ./flash { Address, Flash, Geometry, SectorNumber }
 import ./plan { Plan, Step }
 
@@ -27,6 +27,20 @@ const done_bit: u8 = 0b0000_0010
 
 // The first `done` steps are finished, and `is_staged` is about the next.
 pub data Progress { plan: Plan, done: Size = 0, is_staged: Bool = false }
+
+pub spec fn Progress.is_well_formed(self) -> Bool {
+  @plan.is_well_formed()
+    and @done <= @plan.steps.size
+    and (not @is_staged or (@done < @plan.steps.size and @plan.method_of(@done) is :through_spare))
+}
+
+// How many steps from the next one up to `end` have yet to fill the spare.
+pub spec fn Progress.stagings_before(self, end: Int) -> Int {
+  require @is_well_formed(), @done <= end <= @plan.steps.size
+
+  range_list(@done, end).count(index => @plan.method_of(index) is :through_spare)
+    - Int(@is_staged and end > @done)
+}
 
 fn status_at(geometry: Geometry, index: Size) -> Size {
   flash.log_header_size + step_size * geometry.sector_count + index
@@ -223,6 +237,7 @@ pub fn begin(edit chip: Chip, plan: Plan) {
   }
 
   claim before Flash.erase(block) { block is :log and Flash.program never called }
+  claim if succeeds { has_erased(sectors: 0, spare: 0, progress: 1) }
   claim if succeeds {
     last Flash.program(area, _, bytes) returned _ and area is :flag and not flash.is_erased(bytes)
   }

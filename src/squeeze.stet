@@ -1,7 +1,7 @@
 // Slides the live files down over the gaps, one sector at a time. Each part of a step reads only
 // what it doesn't change, so after a power failure it can simply be done again.
 import ./catalog { Refusal }
-import ./chip { Chip, reads_are_true }
+import ./chip { Chip, has_erased, reads_are_true }
 import ./flash { Address, Flash, SectorNumber }
 import ./layout
 import ./plan { Plan }
@@ -18,9 +18,19 @@ pub data Erases { sectors: Int, spare: Int, progress: Int }
 
 pub fn Erases.total(self) -> Int { @sectors + @spare + @progress }
 
+spec fn has_made(erases: Erases) -> Bool {
+  has_erased(erases.sectors, erases.spare, erases.progress)
+}
+
 // The erases that are still to come. The log is erased before the first step, and the flag after
 // the last.
 pub fn Job.erases(self) -> Erases {
+  claim result.sectors == @progress.plan.steps.size - @progress.done
+  claim result.progress == if @is_begun { 1 } else { 2 }
+  claim if @progress.is_well_formed() {
+    result.spare == @progress.stagings_before(@progress.plan.steps.size)
+  }
+
   methods = @progress.plan.methods()
   left = methods[@progress.done..]
   Erases {
@@ -35,6 +45,7 @@ spec fn Job.suits(self, chip: Chip, was: [u8]) -> Bool {
   planned = @progress.plan
   planned.geometry == chip.geometry
     and planned.fits(was)
+    and layout.is_undamaged(was, chip.geometry)
     and if @is_begun {
       is_midway(chip, was, planned, @progress.done, @progress.is_staged)
     } else {
@@ -53,6 +64,15 @@ pub fn next_job(chip: Chip) -> Job? {
         })
     }
   }
+
+  // A preview shows this job, whether it's new or resumed.
+  claim every was: List<u8> {
+    if succeeds and result is some(job) and reads_are_true() and is_recoverable(chip, was) {
+      job.progress.plan.recovered() == layout.recoverable(was)
+    }
+  }
+
+  claim if succeeds and result is some(job) { job.progress.is_well_formed() }
 
   prove every was: List<u8> {
     if is_recoverable(chip, was) {
@@ -107,6 +127,31 @@ pub fn run(edit chip: Chip) -> Outcome? {
   claim never uses Flash except [Chip.read, Chip.program, Chip.erase]
   claim never uses Chip.new
 
+  // It erases no sector that lay wholly before the first gap, even when it's resumed.
+  claim before Flash.erase(block) {
+    every was: List<u8> {
+      if block is :sector(number) and reads_are_true() and is_recoverable(old chip, was) {
+        layout.first_gap(was, 0) < (number + 1) * old chip.geometry.sector_size
+      }
+    }
+  }
+
+  // It recovers all that the files which aren't live took up, which is what a preview says too.
+  claim every was: List<u8> {
+    if succeeds and result is some(outcome) and reads_are_true() and is_recoverable(old chip, was) {
+      outcome.recovered == layout.recoverable(was)
+        and outcome.free == was.size - layout.live_bytes(was, 0).size
+    }
+  }
+
+  // It makes just the erases that a preview would have counted.
+  claim if succeeds {
+    last next_job returned planned and match planned {
+      some(job) => result is not none and if job.erases() returns erases { has_made(erases) }
+      none => result is none and Flash.erase never called
+    }
+  }
+
   // It leaves alone every sector before the plan's first.
   claim before Flash.erase(block) {
     if block is :sector(number) {
@@ -116,37 +161,66 @@ pub fn run(edit chip: Chip) -> Outcome? {
     }
   }
 
-  // Nothing moves until the plan is in the log, and a plan that's under way is never replaced.
-  claim before finish(_, so_far) {
-    last next_job returned planned
-      and planned is some(job)
-      and so_far == job.progress
-      and (job.is_begun or progress.begin(plan: so_far.plan) returned _)
-  }
-
-  claim before progress.begin(_, _) { last progress.load returned none and finish never called }
-  claim never uses Flash.erase except [progress.begin, finish]
-  claim never uses Flash.program except [progress.begin, finish]
+  // A plan that's under way is never replaced.
+  claim before progress.begin(_, _) { last progress.load returned none }
 
   job = try next_job(chip)
-  planned = job.progress.plan
+  carry_out(edit chip, job)
   prove every was: List<u8> {
-    if planned.fits(was) and layout.is_undamaged(was, planned.geometry) {
-      recovery.has_moved(was, was, planned, 0)
-        and recovery.is_intact(was, was, planned, 0)
-        and layout.is_undamaged(layout.squeezed(was), planned.geometry)
+    if is_recoverable(old chip, was) {
+      layout.is_undamaged(layout.squeezed(was), chip.geometry)
+        and layout.end_of_files(layout.squeezed(was), 0) == layout.live_bytes(was, 0).size
     }
   } by {
-    recovery.nothing_has_moved(was, planned)
-    layout.squeezed_is_undamaged(was, planned.geometry)
+    layout.squeezed_has_the_live_files(was)
+    layout.squeezed_is_undamaged(was, chip.geometry)
   }
-
-  if not job.is_begun { progress.begin(edit chip, planned) }
-  finish(edit chip, job.progress)
 
   files = catalog.scan(chip)
   files.fail_if_damaged()
-  Outcome { was_resumed: job.is_begun, recovered: planned.old_end - files.end, free: files.free() }
+  recovered = job.progress.plan.old_end - files.end
+  Outcome { was_resumed: job.is_begun, recovered, free: files.free() }
+}
+
+fn carry_out(edit chip: Chip, job: Job) {
+  claim chip.geometry == old chip.geometry
+  claim every was: List<u8> {
+    if reads_are_true() and job.suits(old chip, was) {
+      if succeeds {
+        is_idle(chip, layout.squeezed(was))
+      } else {
+        fails flash.Fault(_) and is_recoverable(chip, was)
+      }
+    }
+  }
+
+  claim if succeeds and job.progress.is_well_formed() and job.erases() returns erases {
+    has_made(erases)
+  }
+
+  claim before Flash.erase(block) {
+    if block is :sector(number) { number >= job.progress.plan.first_sector }
+  }
+
+  // Nothing moves until the plan is in the log.
+  claim before finish(_, so_far) {
+    so_far == job.progress and (job.is_begun or progress.begin(plan: so_far.plan) returned _)
+  }
+
+  claim before progress.begin(_, _) { not job.is_begun and finish never called }
+  claim never uses Flash except [progress.begin, finish]
+
+  prove every was: List<u8> {
+    if job.suits(chip, was) {
+      recovery.has_moved(was, was, job.progress.plan, 0)
+        and recovery.is_intact(was, was, job.progress.plan, 0)
+    }
+  } by {
+    recovery.nothing_has_moved(was, job.progress.plan)
+  }
+
+  if not job.is_begun { progress.begin(edit chip, job.progress.plan) }
+  finish(edit chip, job.progress)
 }
 
 fn finish(edit chip: Chip, so_far: Progress) {
@@ -184,11 +258,20 @@ fn finish(edit chip: Chip, so_far: Progress) {
 
   claim if succeeds { last Flash.erase(:flag) returned _ }
 
+  claim if succeeds and so_far.is_well_formed() {
+    steps = so_far.plan.steps.size
+    has_erased(sectors: steps - so_far.done, spare: so_far.stagings_before(steps), progress: 1)
+  }
+
   for index in so_far.done..so_far.plan.steps.size {
     invariant every was: List<u8> {
       if reads_are_true() and is_midway(old chip, was, so_far.plan, so_far.done, so_far.is_staged) {
         is_midway(chip, was, so_far.plan, index, index == so_far.done and so_far.is_staged)
       }
+    }
+
+    invariant if so_far.is_well_formed() {
+      has_erased(sectors: index - so_far.done, spare: so_far.stagings_before(index), progress: 0)
     }
 
     take_step(edit chip, so_far.plan, index, index == so_far.done and so_far.is_staged)
@@ -252,6 +335,11 @@ fn take_step(edit chip: Chip, planned: Plan, index: Size, is_staged: Bool) {
           last Flash.read(:spare, 0, planned.fill_of(index)) returned kept and bytes == kept[..]
         }
     }
+  }
+
+  claim if succeeds {
+    stages = planned.method_of(index) is :through_spare and not is_staged
+    has_erased(sectors: 1, spare: Int(stages), progress: 0)
   }
 
   // A step hasn't ended until its sector is rewritten.
