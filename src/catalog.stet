@@ -76,6 +76,8 @@ pub fn Entry.is_live(self) -> Bool { @header.state() is :live }
 
 // Reads what lies at `at`, where the flash's files may go on as far as `limit`.
 pub fn read_header(chip: Chip, at: Address, limit: Address) -> header.Decoded {
+  proved require limit <= chip.geometry.capacity()
+
   claim if succeeds and result is :header(found) { at + found.span() <= limit }
 
   if limit - at < header.size { return :erased }
@@ -84,6 +86,8 @@ pub fn read_header(chip: Chip, at: Address, limit: Address) -> header.Decoded {
 }
 
 fn read_entry(chip: Chip, at: Address, found: Header) -> Entry {
+  proved require at + found.span() <= chip.geometry.capacity()
+
   name_size = if found.state() is :incomplete { 0 } else { found.name_size }
   Entry { at, header: found, name: chip.read(:files, at + header.size, name_size) }
 }

@@ -85,6 +85,9 @@ pub spec fn Chip.only_differs_in(self, area: Area, other: Chip) -> Bool {
 }
 
 pub fn Chip.read(self, area: Area, at: Size, size: Size) -> List<u8> {
+  proved require at + size <= @geometry.size_of(area)
+
+  claim if succeeds { result.size == size }
   claim if succeeds {
     last Flash.read(area, at, size) returned bytes and result == bytes
   }
@@ -93,6 +96,8 @@ pub fn Chip.read(self, area: Area, at: Size, size: Size) -> List<u8> {
 }
 
 pub fn Chip.program(edit self, area: Area, at: Size, bytes: [u8]) {
+  proved require at + bytes.size <= @geometry.size_of(area)
+
   claim Flash.program.calls.size == 1 and succeeds == Flash.program(area, at, bytes) returned _
   claim @only_differs_in(area, old self)
   claim @cells(area)
@@ -105,6 +110,8 @@ pub fn Chip.program(edit self, area: Area, at: Size, bytes: [u8]) {
 }
 
 pub fn Chip.erase(edit self, block: Block) {
+  proved require if block is :sector(number) { number < @geometry.sector_count }
+
   spec extent = (old @geometry).extent_of(block)
   claim Flash.erase.calls.size == 1 and succeeds == Flash.erase(block) returned _
   claim @only_differs_in(extent.0, old self)

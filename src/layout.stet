@@ -102,6 +102,7 @@ pub proof fn squeezed_starts_the_same(cells: [u8]) {
   spec gap = first_gap(cells, 0)
   claim squeezed(cells)[..gap] == cells[..gap]
   claim if gap == end_of_files(cells, 0) { squeezed(cells) == cells }
+  claim (gap == end_of_files(cells, 0)) == (recoverable(cells) == 0)
 
   before_the_gap(cells, 0)
 }

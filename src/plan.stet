@@ -36,6 +36,11 @@ pub spec fn Plan.is_well_formed(self) -> Bool {
     and every step in @steps { step.source + step.run <= @old_end }
 }
 
+// It's a plan for a chip of this shape, and has this step.
+pub spec fn Plan.has_step_on(self, geometry: Geometry, index: Int) -> Bool {
+  @is_well_formed() and @geometry == geometry and 0 <= index < @steps.size
+}
+
 // The live bytes of these cells from a step's source on.
 pub spec fn Step.onward(self, cells: [u8]) -> [u8] {
   require @source + @run <= cells.size

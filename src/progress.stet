@@ -196,6 +196,10 @@ fn decode(geometry: Geometry, log: [u8]) -> Progress? {
 
 // Returns none if no squeeze is under way.
 pub fn load(chip: Chip) -> Progress? {
+  claim if succeeds and result is some(found) {
+    found.is_well_formed() and found.plan.geometry == chip.geometry
+  }
+
   claim if succeeds and reads_are_true() { (result is none) == flash.is_erased(chip.flag) }
   claim if fails Refusal(_) and reads_are_true() { not flash.is_erased(chip.flag) }
 
@@ -214,10 +218,10 @@ pub fn load(chip: Chip) -> Progress? {
 }
 
 pub fn begin(edit chip: Chip, plan: Plan) {
+  proved require plan.geometry == chip.geometry and plan.is_well_formed()
+
   // Wherever the power fails, a restart finds either no squeeze or this plan with nothing done.
-  claim if plan.geometry == old chip.geometry
-      and plan.is_well_formed()
-      and flash.is_erased(old chip.flag) {
+  claim if flash.is_erased(old chip.flag) {
     if flash.is_erased(chip.flag) { fails } else { records(chip.log, plan, 0, false) }
   }
 
@@ -248,10 +252,10 @@ pub fn begin(edit chip: Chip, plan: Plan) {
 }
 
 pub fn mark_staged(edit chip: Chip, plan: Plan, index: Size) {
+  proved require plan.has_step_on(chip.geometry, index)
+
   claim chip.only_differs_in(:log, old chip)
-  claim if records(old chip.log, plan, index, false)
-      and index < plan.steps.size
-      and plan.method_of(index) is :through_spare {
+  claim if records(old chip.log, plan, index, false) and plan.method_of(index) is :through_spare {
     records(chip.log, plan, index, true) or (fails and chip.log == old chip.log)
   }
 
@@ -259,9 +263,10 @@ pub fn mark_staged(edit chip: Chip, plan: Plan, index: Size) {
 }
 
 pub fn mark_done(edit chip: Chip, plan: Plan, index: Size) {
+  proved require plan.has_step_on(chip.geometry, index)
+
   claim chip.only_differs_in(:log, old chip)
-  claim if index < plan.steps.size
-      and records(old chip.log, plan, index, plan.method_of(index) is :through_spare) {
+  claim if records(old chip.log, plan, index, plan.method_of(index) is :through_spare) {
     records(chip.log, plan, index + 1, false) or (fails and chip.log == old chip.log)
   }
 

@@ -72,25 +72,34 @@ pub fn next_job(chip: Chip) -> Job? {
     }
   }
 
-  claim if succeeds and result is some(job) { job.progress.is_well_formed() }
-
-  prove every was: List<u8> {
-    if is_recoverable(chip, was) {
-      after = layout.squeezed(was)
-      layout.is_undamaged(after, chip.geometry)
-        and layout.first_gap(after, 0) == layout.end_of_files(after, 0)
-        and (layout.first_gap(was, 0) < layout.end_of_files(was, 0) or after == was)
-    }
-  } by {
-    layout.squeezed_has_the_live_files(was)
-    layout.squeezed_is_undamaged(was, chip.geometry)
-    layout.squeezed_starts_the_same(was)
+  claim if succeeds and result is some(job) {
+    job.progress.is_well_formed() and job.progress.plan.geometry == chip.geometry
   }
 
   if progress.load(chip) is some(so_far) { return Job { progress: so_far, is_begun: true } }
+  Job { progress: Progress { plan: try new_plan(chip) }, is_begun: false }
+}
+
+fn new_plan(chip: Chip) -> Plan? {
+  claim if succeeds and result is some(planned) {
+    planned.is_well_formed() and planned.geometry == chip.geometry
+  }
+
+  claim if reads_are_true() and flash.is_erased(chip.flag) {
+    if layout.is_undamaged(chip.files, chip.geometry) { never fails Refusal(_) } else { fails }
+  }
+
+  claim if succeeds and reads_are_true() {
+    match result {
+      some(planned) => planned.fits(chip.files)
+      none => layout.recoverable(chip.files) == 0
+    }
+  }
+
   files = catalog.scan(chip)
   files.fail_if_damaged()
-  Job { progress: Progress { plan: try plan.make(files) }, is_begun: false }
+  proof layout.squeezed_starts_the_same(chip.files)
+  plan.make(files)
 }
 
 pub fn run(edit chip: Chip) -> Outcome? {
@@ -183,6 +192,8 @@ pub fn run(edit chip: Chip) -> Outcome? {
 }
 
 fn carry_out(edit chip: Chip, job: Job) {
+  proved require job.progress.is_well_formed() and job.progress.plan.geometry == chip.geometry
+
   claim chip.geometry == old chip.geometry
   claim every was: List<u8> {
     if reads_are_true() and job.suits(old chip, was) {
@@ -194,9 +205,7 @@ fn carry_out(edit chip: Chip, job: Job) {
     }
   }
 
-  claim if succeeds and job.progress.is_well_formed() and job.erases() returns erases {
-    has_made(erases)
-  }
+  claim if succeeds and job.erases() returns erases { has_made(erases) }
 
   claim before Flash.erase(block) {
     if block is :sector(number) { number >= job.progress.plan.first_sector }
@@ -224,6 +233,8 @@ fn carry_out(edit chip: Chip, job: Job) {
 }
 
 fn finish(edit chip: Chip, so_far: Progress) {
+  proved require so_far.is_well_formed() and so_far.plan.geometry == chip.geometry
+
   claim chip.geometry == old chip.geometry
   claim every was: List<u8> {
     if reads_are_true() and is_midway(old chip, was, so_far.plan, so_far.done, so_far.is_staged) {
@@ -258,7 +269,7 @@ fn finish(edit chip: Chip, so_far: Progress) {
 
   claim if succeeds { last Flash.erase(:flag) returned _ }
 
-  claim if succeeds and so_far.is_well_formed() {
+  claim if succeeds {
     steps = so_far.plan.steps.size
     has_erased(sectors: steps - so_far.done, spare: so_far.stagings_before(steps), progress: 1)
   }
@@ -270,9 +281,12 @@ fn finish(edit chip: Chip, so_far: Progress) {
       }
     }
 
-    invariant if so_far.is_well_formed() {
-      has_erased(sectors: index - so_far.done, spare: so_far.stagings_before(index), progress: 0)
-    }
+    invariant has_erased(
+      sectors: index - so_far.done,
+      spare: so_far.stagings_before(index),
+      progress: 0,
+    )
+    invariant chip.geometry == old chip.geometry
 
     take_step(edit chip, so_far.plan, index, index == so_far.done and so_far.is_staged)
     progress.mark_done(edit chip, so_far.plan, index)
@@ -289,11 +303,11 @@ fn finish(edit chip: Chip, so_far: Progress) {
 }
 
 fn take_step(edit chip: Chip, planned: Plan, index: Size, is_staged: Bool) {
+  proved require planned.has_step_on(chip.geometry, index)
+
   // Wherever the power fails, the step can be taken again. Otherwise its sector is rewritten.
   claim every was: List<u8> {
-    if reads_are_true()
-        and is_midway(old chip, was, planned, index, is_staged)
-        and index < planned.steps.size {
+    if reads_are_true() and is_midway(old chip, was, planned, index, is_staged) {
       if succeeds {
         is_midway(chip, was, planned, index, planned.method_of(index) is :through_spare)
           and recovery.is_rewritten(chip.files, was, planned, index)
@@ -362,10 +376,11 @@ fn take_step(edit chip: Chip, planned: Plan, index: Size, is_staged: Bool) {
 }
 
 fn stage(edit chip: Chip, planned: Plan, index: Size) {
+  proved require planned.has_step_on(chip.geometry, index)
+
   claim every was: List<u8> {
     if reads_are_true()
         and is_midway(old chip, was, planned, index, false)
-        and index < planned.steps.size
         and planned.method_of(index) is :through_spare {
       not fails Refusal(_)
         and (is_midway(chip, was, planned, index, true)
@@ -390,6 +405,8 @@ fn stage(edit chip: Chip, planned: Plan, index: Size) {
 }
 
 fn rewrite(edit chip: Chip, sector: SectorNumber, contents: [u8]) {
+  proved require sector < chip.geometry.sector_count and contents.size <= chip.geometry.sector_size
+
   chip.erase(:sector(sector))
   chip.program(:files, sector * chip.geometry.sector_size, contents)
 }
@@ -397,6 +414,10 @@ fn rewrite(edit chip: Chip, sector: SectorNumber, contents: [u8]) {
 // Collects a sector's new contents from where they lie now. Headers move with their files,
 // unchanged.
 fn gather(chip: Chip, planned: Plan, index: Size) -> List<u8> {
+  proved require planned.has_step_on(chip.geometry, index)
+
+  claim if succeeds { result.size <= chip.geometry.sector_size }
+
   // If the flash from the step's source on is as it was when the plan was made, it gathers exactly
   // the bytes that belong in the sector, whatever lies before that source by now.
   spec start = (planned.first_sector + index) * planned.geometry.sector_size

@@ -127,3 +127,18 @@ pub proof fn all_has_moved(files: [u8], was: [u8], plan: Plan) {
   unfold has_moved(files, was, plan, plan.steps.size)
   unfold plan.fits(was)
 }
+
+// With no squeeze under way, the files show by themselves whether this one is over.
+pub proof fn idle_is_before_or_after(chip: Chip, was: [u8]) {
+  about is_recoverable(chip, was)
+
+  require is_recoverable(chip, was), flash.is_erased(chip.flag)
+
+  claim layout.is_undamaged(chip.files, chip.geometry)
+  claim chip.files == if layout.recoverable(chip.files) == 0 { layout.squeezed(was) } else { was }
+
+  layout.squeezed_has_the_live_files(was)
+  layout.squeezed_is_undamaged(was, chip.geometry)
+  layout.squeezed_starts_the_same(was)
+  layout.squeezed_starts_the_same(layout.squeezed(was))
+}
