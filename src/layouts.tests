@@ -20,23 +20,45 @@ pub fn name_of(index: Int) -> List<u8> { [u8('a' + index)] }
 
 pub fn File.contents(self, index: Size) -> List<u8> { sample_contents(index, @span - 18) }
 
-pub fn chip_with(geometry: Geometry, files: [File]) -> FakeFlash {
-  var chip = FakeFlash(geometry)
-  for index, file in files {
-    chip.cut = match file.fate {
-      :unsealed => Cut { after: 0, tear: :second_half }
-      :incomplete => Cut { after: 3, tear: :scattered }
-      :live | :deleted | :restored => none
-    }
+// A file of any shape, as it was put on a chip.
+pub data Stored { name: List<u8>, contents: List<u8>, fate: Fate }
 
-    name = name_of(index)
-    with Flash = edit chip {
-      catalog.scan(Chip(geometry))
-        .append(name, file.contents(index)) catch flash.Fault(:power_lost) {}
-      if file.fate is :deleted | :restored { catalog.scan(Chip(geometry)).delete(name) }
-      if file.fate is :restored { catalog.scan(Chip(geometry)).restore(name, none) }
-    }
+pub fn Stored.span(self) -> Int {
+  17 + if @fate is :unsealed { 0 } else { @name.size + @contents.size }
+}
+
+pub fn Stored.is_live(self) -> Bool { @fate is :live | :restored }
+
+pub fn stored(files: [File]) -> List<Stored> {
+  List.filled_by(files.size, index => Stored {
+    name: name_of(index),
+    contents: files[index].contents(index),
+    fate: files[index].fate,
+  })
+}
+
+pub fn delete(edit chip: FakeFlash, name: [u8]) {
+  tracked = Chip(chip.geometry)
+  with Flash = edit chip { catalog.scan(tracked).delete(name) }
+}
+
+pub fn store(edit chip: FakeFlash, file: Stored) {
+  chip.cut = match file.fate {
+    :unsealed => Cut { after: 0, tear: :second_half }
+    :incomplete => Cut { after: 3, tear: :scattered }
+    :live | :deleted | :restored => none
   }
 
+  tracked = Chip(chip.geometry)
+  with Flash = edit chip {
+    catalog.scan(tracked).append(file.name, file.contents) catch flash.Fault(:power_lost) {}
+    if file.fate is :deleted | :restored { catalog.scan(tracked).delete(file.name) }
+    if file.fate is :restored { catalog.scan(tracked).restore(file.name, none) }
+  }
+}
+
+pub fn chip_with(geometry: Geometry, files: [File]) -> FakeFlash {
+  var chip = FakeFlash(geometry)
+  for file in stored(files) { store(edit chip, file) }
   chip
 }

@@ -1,27 +1,27 @@
 import random
-import ./fake_flash { Cut, FakeFlash, Tear }
+import ./fake_flash { Cut, FakeFlash, Tear, sample_contents }
 import ./flash { Block, Geometry }
-import ./layouts { Fate, File, chip_with, deleted, live }
+import ./layouts { Fate, File, Stored, chip_with, deleted, live }
 
 type Files = List<File> where it.size <= 8
 
 // What a squeeze has to do, worked out from the sizes of the files alone.
 data Model { after: List<u8>, recovered: Int, untouched_sectors: Int }
 
-fn span_of(file: File) -> Int {
-  if file.fate is :unsealed { 17 } else { file.span }
+fn model_of(chip: FakeFlash, files: [File]) -> Model {
+  model_of_stored(chip, layouts.stored(files))
 }
 
-fn model_of(chip: FakeFlash, files: [File]) -> Model {
+fn model_of_stored(chip: FakeFlash, files: [Stored]) -> Model {
   var after = List<u8>(), at = 0, first_gap = chip.files().size
   for file in files {
-    if file.fate is :live | :restored {
-      after.extend(chip.files()[at..at + file.span])
+    if file.is_live() {
+      after.extend(chip.files()[at..at + file.span()])
     } else {
       first_gap = min(first_gap, at)
     }
 
-    at += span_of(file)
+    at += file.span()
   }
 
   recovered = at - after.size
@@ -32,7 +32,7 @@ fn model_of(chip: FakeFlash, files: [File]) -> Model {
 // The files leave less than a sector free, and the spare and the log hold an earlier squeeze's
 // leftovers.
 fn used_chip(sector_size: flash.SectorSize, files: [File]) -> FakeFlash {
-  sector_count = max(1, files.sum(file => max(span_of(file), file.span)).ceil_div(sector_size))
+  sector_count = max(1, files.sum(file => Int(file.span)).ceil_div(sector_size))
   var chip = chip_with(Geometry { sector_size, sector_count }, files)
   for area in [flash.Area.spare, :log] { chip.areas[Int(area)].fill(0) }
   chip
@@ -122,20 +122,25 @@ test "a resumed squeeze can be cut anywhere too" {
   check_every_cut(chip, model_of(chip, awkward), each(Tear.all), 2)
 }
 
-test "a squeeze finishes though the power keeps failing" (files: Files, seed: u64) {
-  var chip = used_chip(64, files), rng = random.new(seed)
-  model = model_of(chip, files)
-  var attempts = 0
+// Each attempt lasts for fewer than `patience` operations, and is then torn in a random way.
+fn squeeze_through_cuts(edit chip: FakeFlash, model: Model, seed: u64, patience: Int) {
+  var rng = random.new(seed), attempts = 0
   while not try_squeeze(
     edit chip,
-    Cut { after: rng.below(6), tear: Tear.all[rng.below(6)] },
+    Cut { after: rng.below(patience), tear: Tear.all[rng.below(6)] },
     model,
   ) {
     attempts += 1
     expect attempts < 1000
   }
 
+  chip.cut = none
   expect_squeezed(chip, model)
+}
+
+test "a squeeze finishes though the power keeps failing" (files: Files, seed: u64) {
+  var chip = used_chip(64, files)
+  squeeze_through_cuts(edit chip, model_of(chip, files), seed, 6)
 }
 
 test "files that end on, just before or just after a sector boundary" {
@@ -156,4 +161,114 @@ test "a damaged flash isn't squeezed" {
   geometry = chip.geometry
   with Flash = edit chip { expect run_on(geometry) fails catalog.Refusal.damaged(100) }
   expect chip.erased.is_empty()
+}
+
+// A chip's life is a few rounds, each of which deletes some of the files that have survived, copies
+// more, and squeezes. So each squeeze but the first finds an earlier one's real log and spare.
+data Round { survivors_to_delete: u16, copies: Copies, seed: u64 }
+
+type Rounds = List<Round> where it.size <= 3
+type Copies = List<NewFile> where it.size <= 12
+
+data NewFile { name_size: NameSize, size: ContentsSize, fate: Fate }
+
+type NameSize = Int where 1 <= it <= 255
+type ContentsSize = Int where 0 <= it <= 1200
+
+// Plays the rounds on one chip, and hands it to `check` before each squeeze.
+fn live_through<E>(geometry: Geometry, rounds: [Round], check: fn(FakeFlash, Model) fails E) {
+  var chip = FakeFlash(geometry), files = List<Stored>(), copied = 0
+  for round in rounds {
+    for index in 0..files.size {
+      if (round.survivors_to_delete >> (index % 16)) % 2 == 0 { continue }
+      layouts.delete(edit chip, files[index].name)
+      files[index].fate = :deleted
+    }
+
+    for new in round.copies {
+      if files.sum(file => file.span()) + 17 + new.name_size + new.size > geometry.capacity() {
+        continue
+      }
+
+      name = List.filled(new.name_size, u8(copied))
+      files.push(Stored { name, contents: sample_contents(copied, new.size), fate: new.fate })
+      layouts.store(edit chip, files[files.size - 1])
+      copied += 1
+    }
+
+    model = model_of_stored(chip, files)
+    chip.erased.clear()
+    check(chip, model)
+    squeeze_through_cuts(edit chip, model, round.seed, 40)
+    files.retain(file => file.is_live())
+    expect_files(chip, files)
+  }
+}
+
+fn expect_files(chip: FakeFlash, files: [Stored]) {
+  with Flash = copy chip {
+    entries = catalog.scan(Chip(chip.geometry)).entries
+    expect entries.map(entry => (entry.name, catalog.read_contents(entry)))
+      == files.map(file => (file.name, file.contents))
+  }
+}
+
+test "files of any shape outlive squeeze after squeeze" (
+  rounds: Rounds,
+  extra_size: u8,
+  extra_sectors: u8,
+) {
+  geometry = Geometry {
+    sector_size: 64 + 3 * Int(extra_size),
+    sector_count: 1 + Int(extra_sectors),
+  }
+
+  live_through(geometry, rounds, (_, _) => {})
+}
+
+test "each of a chip's squeezes resumes from a cut anywhere" (
+  rounds: Rounds,
+  extra_size: u8,
+  tear: Tear,
+) {
+  geometry = Geometry { sector_size: 64 + 3 * Int(extra_size), sector_count: 8 }
+  live_through(geometry, rounds, (chip, model) => check_every_cut(chip, model, tear, 1))
+}
+
+fn new_file(name_size: NameSize, size: ContentsSize, fate: Fate) -> NewFile {
+  NewFile { name_size, size, fate }
+}
+
+test "a short plan follows a long one, and a long one a short one" {
+  copies = [new_file(255, 0, :deleted), new_file(255, 100, :live), new_file(9, 30, :live)]
+  rounds = [
+    Round { survivors_to_delete: 0, copies, seed: 1 },
+    Round { survivors_to_delete: 0b10, copies: [new_file(1, 0, :live)], seed: 2 },
+    Round { survivors_to_delete: 0b01, copies: [new_file(40, 200, :restored)], seed: 3 },
+  ]
+  tear = each(Tear.all)
+  geometry = Geometry { sector_size: each(97, 128), sector_count: 8 }
+  live_through(geometry, rounds, (chip, model) => {
+    expect model.recovered > 0
+    check_every_cut(chip, model, tear, 1)
+  })
+}
+
+// Its steps' numbers don't fit in a byte, nor its addresses in two.
+test "a plan of hundreds of steps, over hundreds of files, resumes again and again" {
+  var chip = FakeFlash(Geometry { sector_size: 256, sector_count: 330 }), files = List<Stored>()
+  for index in 0..220 {
+    fate: Fate = if index % 50 == 9 { :deleted } else { :live }
+    files.push(Stored {
+      name: copy "file {index}".bytes,
+      contents: sample_contents(index, 2 + index * 37 % 700),
+      fate,
+    })
+
+    layouts.store(edit chip, files[index])
+  }
+
+  expect files.sum(file => file.span()) > 300 * 256
+  squeeze_through_cuts(edit chip, model_of_stored(chip, files), 7, 60)
+  expect_files(chip, files.filter(file => file.is_live()))
 }
