@@ -235,6 +235,36 @@ test "each of a chip's squeezes resumes from a cut anywhere" (
   live_through(geometry, rounds, (chip, model) => check_every_cut(chip, model, tear, 1))
 }
 
+// Generated lists and numbers are mostly small, so this spreads them over their whole ranges.
+fn spread_rounds(edit rng: random.Rng, max_size: ContentsSize) -> List<Round> {
+  List.filled_by(3, _ => Round {
+    survivors_to_delete: u16(rng.below(1 << 16)),
+    copies: List.filled_by(rng.below(13), _ => NewFile {
+      name_size: 1 + rng.below(if rng.below(4) == 0 { 255 } else { 12 }),
+      size: rng.below(max_size + 1),
+      fate: if rng.below(2) == 0 { :live } else { Fate.all[rng.below(5)] },
+    }),
+    seed: u64(rng.below(1 << 32)),
+  })
+}
+
+test "a large and busy chip outlives squeeze after squeeze" (seed: u64) {
+  var rng = random.new(seed)
+  geometry = Geometry {
+    sector_size: 64 + rng.below(1 << (rng.below(12))),
+    sector_count: 1 + rng.below(100),
+  }
+
+  live_through(geometry, spread_rounds(edit rng, 1200), (_, _) => {})
+}
+
+test "each of a busy chip's squeezes resumes from a cut anywhere" (seed: u64, tear: Tear) {
+  var rng = random.new(seed)
+  geometry = Geometry { sector_size: 64 + rng.below(256), sector_count: 1 + rng.below(12) }
+  rounds = spread_rounds(edit rng, 300)
+  live_through(geometry, rounds, (chip, model) => check_every_cut(chip, model, tear, 1))
+}
+
 fn new_file(name_size: NameSize, size: ContentsSize, fate: Fate) -> NewFile {
   NewFile { name_size, size, fate }
 }
