@@ -21,7 +21,9 @@ pub type Catalog {
 }
   claim lie_end_to_end(@entries, @end)
   claim @end <= @geometry.capacity()
-  claim every entry in @entries { entry.has_its_name() }
+  claim every entry in @entries {
+    entry.has_its_name() and entry.at + entry.header.span() <= @end
+  }
 
 pub spec fn total_span(entries: [Entry]) -> Int { entries.sum(entry => entry.header.span()) }
 
@@ -31,6 +33,10 @@ spec fn lie_end_to_end(entries: [Entry], end: Int) -> Bool {
 
 spec fn Entry.has_its_name(self) -> Bool {
   @name.size == if @header.state() is :incomplete { 0 } else { @header.name_size }
+}
+
+pub spec fn Entry.fits_on(self, geometry: Geometry) -> Bool {
+  @has_its_name() and @at + @header.span() <= geometry.capacity()
 }
 
 // The catalog has every file that lies in these cells, and no other.
@@ -158,7 +164,9 @@ pub fn Catalog.numbered_file(self, name: [u8], number: Int) -> Entry {
 
 fn body_checksum(name: [u8], contents: [u8]) -> u32 { crc.crc32(crc.crc32(0, name), contents) }
 
-pub fn read_contents(entry: Entry) -> List<u8> {
+pub fn read_contents(chip: Chip, entry: Entry) -> List<u8> {
+  proved require entry.fits_on(chip.geometry)
+
   // It returns what lies behind the header and the name, and only if the header's checksum is right
   // for the name and those bytes.
   claim if succeeds {
@@ -177,33 +185,45 @@ pub fn read_contents(entry: Entry) -> List<u8> {
   }
 
   at = entry.at + header.size + entry.name.size
-  contents = Flash.read(:files, at, entry.header.contents_size)
+  contents = chip.read(:files, at, entry.header.contents_size)
   if body_checksum(entry.name, contents) != entry.header.body_checksum { fail Refusal.bad_checksum }
   contents
 }
 
 // The live files whose checksums are wrong.
-pub fn Catalog.damaged_files(self) -> List<Entry> {
+pub fn Catalog.damaged_files(self, chip: Chip) -> List<Entry> {
+  proved require chip.geometry == @geometry
+
   var damaged = List<Entry>()
   for entry in @entries {
     if not entry.is_live() { continue }
-    _ = read_contents(entry) catch Refusal(_) { damaged.push(entry) }
+    _ = read_contents(chip, entry) catch Refusal(_) { damaged.push(entry) }
   }
 
   damaged
 }
 
 // Reads a sector's worth at a time, since the range may be most of the flash.
-fn check_erased(geometry: Geometry, from: Int, to: Int) {
-  for at in from..to by geometry.sector_size {
-    size = min(geometry.sector_size, to - at)
-    if not flash.is_erased(Flash.read(:files, at, size)) { fail Refusal.damaged(at) }
+fn check_erased(chip: Chip, from: Address, to: Address) {
+  proved require to <= chip.geometry.capacity()
+
+  for at in from..to by chip.geometry.sector_size {
+    size = min(chip.geometry.sector_size, to - at)
+    if not flash.is_erased(chip.read(:files, at, size)) { fail Refusal.damaged(at) }
   }
 }
 
-pub fn Catalog.check_free_space(self) { check_erased(@geometry, @end, @geometry.capacity()) }
+pub fn Catalog.check_free_space(self, chip: Chip) {
+  proved require chip.geometry == @geometry
 
-fn set_marks(at: Address, marks: Marks) { Flash.program(:files, at, header.encode_marks(marks)) }
+  check_erased(chip, @end, @geometry.capacity())
+}
+
+fn set_marks(edit chip: Chip, at: Address, marks: Marks) {
+  proved require at + header.size <= chip.geometry.capacity()
+
+  chip.program(:files, at, header.encode_marks(marks))
+}
 
 // Whether a call has programmed all of these bytes at that address of the files' area.
 spec fn has_programmed(address: Int, wanted: [u8]) -> Bool {
@@ -225,7 +245,8 @@ fn header_for(name: [u8], contents: [u8]) -> Header {
 }
 
 // Adds a live file after the last entry. The catalog is then out of date, so this consumes it.
-pub fn Catalog.append(take self, name: [u8], contents: [u8]) {
+pub fn Catalog.append(take self, edit chip: Chip, name: [u8], contents: [u8]) {
+  proved require chip.geometry == @geometry
   require 1 <= name.size <= header.max_name_size
 
   // It only programs free space.
@@ -265,17 +286,19 @@ pub fn Catalog.append(take self, name: [u8], contents: [u8]) {
   if @find_live(name) is not none { fail Refusal.name_in_use }
   needed = header.size + name.size + contents.size
   if needed > @free() { fail Refusal.no_room(needed, @free()) }
-  check_erased(@geometry, @end, @end + needed)
+  check_erased(chip, @end, @end + needed)
 
   // Each mark vouches for what was programmed before it.
-  Flash.program(:files, @end, header_for(name, contents).encode())
-  set_marks(@end, 1)
-  Flash.program(:files, @end + header.size, name)
-  Flash.program(:files, @end + header.size + name.size, contents)
-  set_marks(@end, 2)
+  chip.program(:files, @end, header_for(name, contents).encode())
+  set_marks(edit chip, @end, 1)
+  chip.program(:files, @end + header.size, name)
+  chip.program(:files, @end + header.size + name.size, contents)
+  set_marks(edit chip, @end, 2)
 }
 
-pub fn Catalog.delete(take self, name: [u8]) {
+pub fn Catalog.delete(take self, edit chip: Chip, name: [u8]) {
+  proved require chip.geometry == @geometry
+
   // All that it programs is the next mark of a live file with that name.
   claim Flash.program.calls.size <= 1
   claim if succeeds { Flash.program returned _ }
@@ -291,7 +314,7 @@ pub fn Catalog.delete(take self, name: [u8]) {
 
   @fail_if_damaged()
   entry = @live_file(name)
-  set_marks(entry.at, entry.header.marks + 1)
+  set_marks(edit chip, entry.at, entry.header.marks + 1)
 }
 
 // The deleted file with that number, or else the newest with that name.
@@ -323,7 +346,8 @@ fn Catalog.restorable_file(self, name: [u8], number: Int?) -> Entry {
   @entries.last_where(entry => entry.name == name) else fail Refusal.no_deleted_file
 }
 
-pub fn Catalog.restore(take self, name: [u8], number: Int?) {
+pub fn Catalog.restore(take self, edit chip: Chip, name: [u8], number: Int?) {
+  proved require chip.geometry == @geometry
   require 1 <= name.size <= header.max_name_size
 
   // It programs the deleted file's next mark and nothing else. If there's none left, it only
@@ -341,8 +365,8 @@ pub fn Catalog.restore(take self, name: [u8], number: Int?) {
   }
 
   // What it appends there is that file, with its checksum checked.
-  claim before Catalog.append(_, appended_name, contents) {
-    last read_contents(entry) returned checked
+  claim before Catalog.append(_, _, appended_name, contents) {
+    last read_contents(_, entry) returned checked
       and (old self).restorable_file(name, number) returns chosen
       and entry == chosen
       and appended_name == name
@@ -359,9 +383,9 @@ pub fn Catalog.restore(take self, name: [u8], number: Int?) {
 
   entry = @restorable_file(name, number)
   if entry.header.marks < header.last_mark {
-    set_marks(entry.at, entry.header.marks + 1)
+    set_marks(edit chip, entry.at, entry.header.marks + 1)
   } else {
-    contents = read_contents(entry)
-    @append(name, contents)
+    contents = read_contents(chip, entry)
+    @append(edit chip, name, contents)
   }
 }

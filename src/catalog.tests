@@ -2,9 +2,14 @@ import ./fake_flash { Cut, FakeFlash, Tear, sample_contents }
 
 const small = Geometry { sector_size: 64, sector_count: 4 }
 
-fn add(name: Str, contents: [u8]) { scan(Chip(small)).append(name, contents) }
+fn add(name: Str, contents: [u8]) {
+  var chip = Chip(small)
+  scan(chip).append(edit chip, name, contents)
+}
 
-fn contents_of(name: Str) -> List<u8> { read_contents(scan(Chip(small)).live_file(name)) }
+fn contents_of(name: Str) -> List<u8> {
+  read_contents(Chip(small), scan(Chip(small)).live_file(name))
+}
 
 fn states() -> List<header.State> { scan(Chip(small)).entries.map(entry => entry.header.state()) }
 
@@ -89,9 +94,15 @@ test "a file isn't programmed over flash that isn't erased" with Flash = FakeFla
   expect states() == []
 }
 
-fn delete(name: Str) { scan(Chip(small)).delete(name) }
+fn delete(name: Str) {
+  var chip = Chip(small)
+  scan(chip).delete(edit chip, name)
+}
 
-fn restore(name: Str, number: Int? = none) { scan(Chip(small)).restore(name, number) }
+fn restore(name: Str, number: Int? = none) {
+  var chip = Chip(small)
+  scan(chip).restore(edit chip, name, number)
+}
 
 fn count_zero_bits(chip: FakeFlash) -> Int { chip.files().sum(byte => 8 - Int(byte.count_ones())) }
 

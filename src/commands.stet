@@ -50,7 +50,7 @@ fn perform(image_path: Path, action: Action) {
   claim before hand_over(contents, _) {
     action is :get(name, number, _)
       and last catalog.scan returned files
-      and last catalog.read_contents(entry) returned checked
+      and last catalog.read_contents(_, entry) returned checked
       and contents == checked[..]
       and entry.name == name.bytes
       and if number is some(chosen) {
@@ -108,13 +108,13 @@ type Change =
 fn change(image_path: Path, wanted: Change, cut_after: Size? = none) {
   var device = image.open_to_change(image_path)
   device.cut_after = cut_after
-  chip = Chip(device.geometry)
+  var chip = Chip(device.geometry)
   with Flash = edit device {
     files = catalog.scan(chip)
     match wanted {
-      :append(name, contents) => files.append(name, contents)
-      :delete(name) => files.delete(name)
-      :restore(name, number) => files.restore(name, number)
+      :append(name, contents) => files.append(edit chip, name, contents)
+      :delete(name) => files.delete(edit chip, name)
+      :restore(name, number) => files.restore(edit chip, name, number)
     }
   }
 
@@ -138,7 +138,7 @@ fn get(image_path: Path, name: Name, number: Int?) -> List<u8> {
       files.live_file(name)
     }
 
-    catalog.read_contents(entry)
+    catalog.read_contents(chip, entry)
   }
 }
 
@@ -163,9 +163,9 @@ fn verify(image_path: Path) -> Text {
   chip = Chip(device.geometry)
   with Flash = take device {
     files = catalog.scan(chip)
-    damaged = files.damaged_files()
+    damaged = files.damaged_files(chip)
     if not damaged.is_empty() { fail Failure { message: reports.damaged_files(damaged) } }
-    files.check_free_space()
+    files.check_free_space(chip)
     reports.verified(files)
   }
 }

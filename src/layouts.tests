@@ -38,8 +38,8 @@ pub fn stored(files: [File]) -> List<Stored> {
 }
 
 pub fn delete(edit chip: FakeFlash, name: [u8]) {
-  tracked = Chip(chip.geometry)
-  with Flash = edit chip { catalog.scan(tracked).delete(name) }
+  var tracked = Chip(chip.geometry)
+  with Flash = edit chip { catalog.scan(tracked).delete(edit tracked, name) }
 }
 
 pub fn store(edit chip: FakeFlash, file: Stored) {
@@ -49,11 +49,12 @@ pub fn store(edit chip: FakeFlash, file: Stored) {
     :live | :deleted | :restored => none
   }
 
-  tracked = Chip(chip.geometry)
+  var tracked = Chip(chip.geometry)
   with Flash = edit chip {
-    catalog.scan(tracked).append(file.name, file.contents) catch flash.Fault(:power_lost) {}
-    if file.fate is :deleted | :restored { catalog.scan(tracked).delete(file.name) }
-    if file.fate is :restored { catalog.scan(tracked).restore(file.name, none) }
+    catalog.scan(tracked)
+      .append(edit tracked, file.name, file.contents) catch flash.Fault(:power_lost) {}
+    if file.fate is :deleted | :restored { catalog.scan(tracked).delete(edit tracked, file.name) }
+    if file.fate is :restored { catalog.scan(tracked).restore(edit tracked, file.name, none) }
   }
 }
 

@@ -1,5 +1,6 @@
 // squeezer IMAGE [COMMAND]
 import cli
+import ./chip { Chip }
 import ./commands
 import ./console
 import ./flash { Flash }
@@ -14,6 +15,9 @@ Options is cli.Cli { image as "IMAGE", command as "COMMAND" }
 
 // Nothing but a squeeze erases.
 claim never uses Flash.erase except [squeeze.run]
+
+// The proofs would miss an operation that didn't go through a Chip.
+claim never uses Flash except [Chip.read, Chip.program, Chip.erase]
 
 fn main() -> u8 {
   options = cli.read<Options>("squeezer") catch e { return cli.report(e) }

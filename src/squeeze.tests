@@ -207,8 +207,9 @@ fn live_through<E>(geometry: Geometry, rounds: [Round], check: fn(FakeFlash, Mod
 
 fn expect_files(chip: FakeFlash, files: [Stored]) {
   with Flash = copy chip {
-    entries = catalog.scan(Chip(chip.geometry)).entries
-    expect entries.map(entry => (entry.name, catalog.read_contents(entry)))
+    tracked = Chip(chip.geometry)
+    entries = catalog.scan(tracked).entries
+    expect entries.map(entry => (entry.name, catalog.read_contents(tracked, entry)))
       == files.map(file => (file.name, file.contents))
   }
 }
