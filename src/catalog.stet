@@ -1,7 +1,9 @@
 // The files on the flash. They lie end to end from address 0, each behind its header, and the rest
 // is erased.
+part lemmas/catalog
+
 import crc
-import ./chip { Chip, reads_are_true }
+import ./chip { Chip, after_program, reads_are_true }
 import ./flash { Address, Flash, Geometry }
 import ./header { Header, Marks }
 import ./layout
@@ -55,16 +57,21 @@ pub spec fn Catalog.first_gap(self) -> Int {
   @entries.first_where(entry => not entry.is_live())?.at else @end
 }
 
-pub proof fn finds_first_gap(files: Catalog, cells: [u8], passed: Int) {
-  require files.describes(cells), 0 <= passed <= files.entries.size
-  require every i in 0..passed { files.entries[i].is_live() }
-  decreases files.entries.size - passed
+// The only change is one cleared bit, which gives this file's header its next mark.
+pub spec fn Entry.has_next_mark(self, was: [u8], now: [u8]) -> Bool {
+  opaque
 
-  claim layout.first_gap(cells, total_span(files.entries[..passed])) == files.first_gap()
+  @header.marks < header.last_mark
+    and layout.header_at(now, @at) == Header { ..@header, marks: @header.marks + 1 }
+    and any at in @at..@at + 4 { is_one_bit_cleared(was, now, at) }
+}
 
-  if passed < files.entries.size and files.entries[passed].is_live() {
-    finds_first_gap(files, cells, passed + 1)
-  }
+spec fn is_one_bit_cleared(was: [u8], now: [u8], at: Int) -> Bool {
+  now.size == was.size
+    and 0 <= at < was.size
+    and (every i in 0..was.size { i == at or now[i] == was[i] })
+    and now[at] & was[at] == now[at]
+    and (now[at] ^ was[at]).count_ones() == 1
 }
 
 pub type Refusal =
@@ -225,6 +232,21 @@ fn set_marks(edit chip: Chip, at: Address, marks: Marks) {
   chip.program(:files, at, header.encode_marks(marks))
 }
 
+fn add_mark(edit chip: Chip, entry: Entry) {
+  proved require entry.fits_on(chip.geometry) and 0 < entry.header.marks < header.last_mark
+
+  claim if entry.lies_in(old chip.files) {
+    entry.has_next_mark(old chip.files, chip.files) or (fails and chip.files == old chip.files)
+  }
+
+  proof if entry.lies_in(chip.files) {
+    mark_is_whole_or_absent(chip.files, entry, [])
+    mark_is_whole_or_absent(chip.files, entry, chip.noise)
+  }
+
+  set_marks(edit chip, entry.at, entry.header.marks + 1)
+}
+
 // Whether a call has programmed all of these bytes at that address of the files' area.
 spec fn has_programmed(address: Int, wanted: [u8]) -> Bool {
   any Flash.program(area, at, bytes) returned _ {
@@ -312,9 +334,17 @@ pub fn Catalog.delete(take self, edit chip: Chip, name: [u8]) {
       and bytes == header.encode_marks(entry.header.marks + 1)[..]
   }
 
+  // Wherever the power fails, it has cleared that one bit or changed nothing.
+  claim if (old self).describes(old chip.files) {
+    ((old self).find_live(name) is some(entry) and entry.has_next_mark(old chip.files, chip.files))
+      or (fails and chip.files == old chip.files)
+  }
+
+  claim if not old @is_damaged and (old self).find_live(name) is not none { never fails Refusal(_) }
+
   @fail_if_damaged()
   entry = @live_file(name)
-  set_marks(edit chip, entry.at, entry.header.marks + 1)
+  add_mark(edit chip, entry)
 }
 
 // The deleted file with that number, or else the newest with that name.
@@ -381,9 +411,16 @@ pub fn Catalog.restore(take self, edit chip: Chip, name: [u8], number: Int?) {
     succeeds or fails flash.Fault
   }
 
+  // And wherever the power fails, it has then cleared that one bit or changed nothing.
+  claim if (old self).describes(old chip.files)
+      and (old self).restorable_file(name, number) returns entry
+      and entry.header.marks < header.last_mark {
+    entry.has_next_mark(old chip.files, chip.files) or (fails and chip.files == old chip.files)
+  }
+
   entry = @restorable_file(name, number)
   if entry.header.marks < header.last_mark {
-    set_marks(edit chip, entry.at, entry.header.marks + 1)
+    add_mark(edit chip, entry)
   } else {
     contents = read_contents(chip, entry)
     @append(edit chip, name, contents)

@@ -114,3 +114,41 @@ pub proof fn marks_alternate(marks: Marks) {
   claim if state_after(marks) is :live { marks < last_mark and state_after(marks + 1) is :deleted }
   claim if state_after(marks) is :deleted and marks < last_mark { state_after(marks + 1) is :live }
 }
+
+pub proof fn marks_are_stored(bytes: [u8], found: Header) {
+  require bytes.size == size, decode(bytes) == :header(found)
+
+  claim every i in 0..4 { bytes[i] == encode_marks(found.marks)[i] }
+}
+
+// The checksum leaves out the marks, so a sealed header stays good as they change.
+pub proof fn marks_can_change(was: [u8], now: [u8], found: Header, marks: Marks) {
+  require was.size == size, decode(was) == :header(found), found.marks > 0, marks > 0
+  require now.size == size, now[..4] == encode_marks(marks)[..], now[4..] == was[4..]
+
+  claim decode(now) == :header(Header { ..found, marks })
+
+  prove now.load_le32(0) == marks_word(marks)
+  prove marks_word(marks).trailing_zeros() == marks by { cases marks }
+  prove now[0] != flash.erased_byte by { cases marks }
+  prove now[name_size_at..checksum_at] == was[name_size_at..checksum_at]
+}
+
+// Programming the next mark changes one bit of one byte, unless that's among those that are missed.
+pub proof fn next_mark_is_in_one_byte(marks: Marks, missed: u8) {
+  require marks < last_mark
+
+  spec was = encode_marks(marks)
+  spec next = encode_marks(marks + 1)
+  spec place = marks / 8
+  claim every i in 0..4 { i == place or next[i] == was[i] } by { cases marks }
+  claim next[place] & was[place] == next[place]
+      and (next[place] ^ was[place]).count_ones() == 1 by {
+    cases marks
+  }
+
+  claim was[place] & (next[place] | missed) == next[place]
+      or (missed != 0 and was[place] & (next[place] | missed) == was[place]) by {
+    cases marks
+  }
+}

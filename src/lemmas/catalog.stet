@@ -1,0 +1,52 @@
+// Why the catalog matches the cells, and what each change does to them.
+part of catalog
+
+pub proof fn finds_first_gap(files: Catalog, cells: [u8], passed: Int) {
+  require files.describes(cells), 0 <= passed <= files.entries.size
+  require every i in 0..passed { files.entries[i].is_live() }
+  decreases files.entries.size - passed
+
+  claim layout.first_gap(cells, total_span(files.entries[..passed])) == files.first_gap()
+
+  if passed < files.entries.size and files.entries[passed].is_live() {
+    finds_first_gap(files, cells, passed + 1)
+  }
+}
+
+// Programming a byte with what it holds changes nothing.
+proof fn absorbs(byte: u8, missed: u8) { claim byte & (byte | missed) == byte }
+
+// The next mark is one bit, so it's either there or nothing has changed.
+proof fn mark_is_whole_or_absent(was: [u8], entry: Entry, noise: [u8]) {
+  require entry.lies_in(was), 0 < entry.header.marks < header.last_mark
+
+  spec marks = entry.header.marks
+  spec now = after_program(was, entry.at, header.encode_marks(marks + 1), noise)
+  claim entry.has_next_mark(was, now) or (not noise.is_empty() and now == was)
+
+  unfold after_program(was, entry.at, header.encode_marks(marks + 1), noise)
+  place = marks / 8
+  at = entry.at + place
+  header.marks_are_stored(was[entry.at..entry.at + header.size], entry.header)
+  header.next_mark_is_in_one_byte(marks, noise.get(place) else 0)
+  prove every i in 0..4 { was[entry.at + i] == header.encode_marks(marks)[i] }
+  prove every i in 0..was.size { i == at or now[i] == was[i] } by {
+    absorbs(was[i], noise.get(i - entry.at) else 0)
+  }
+
+  prove now[at]
+    == header.encode_marks(marks)[place]
+      & (header.encode_marks(marks + 1)[place] | (noise.get(place) else 0))
+  if now[at] == was[at] {
+    prove now == was
+  } else {
+    prove now[entry.at..entry.at + 4] == header.encode_marks(marks + 1)[..]
+    header.marks_can_change(
+      was[entry.at..entry.at + header.size],
+      now[entry.at..entry.at + header.size],
+      entry.header,
+      marks + 1,
+    )
+    prove is_one_bit_cleared(was, now, at)
+  }
+}
