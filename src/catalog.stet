@@ -1,6 +1,6 @@
 // The files on the flash. They lie end to end from address 0, each behind its header, and the rest
 // is erased.
-part lemmas/catalog
+part lemmas/catalog, lemmas/copy_in
 
 import crc
 import ./chip { Chip, after_program, reads_are_true }
@@ -266,10 +266,25 @@ fn header_for(name: [u8], contents: [u8]) -> Header {
   }
 }
 
+// A whole new file, as it lies on the flash.
+spec fn live_file_bytes(name: [u8], contents: [u8]) -> List<u8> {
+  require name.size <= header.max_name_size, contents.size <= flash.max_capacity
+
+  Header { ..header_for(name, contents), marks: 2 }.encode() + name + contents
+}
+
 // Adds a live file after the last entry. The catalog is then out of date, so this consumes it.
 pub fn Catalog.append(take self, edit chip: Chip, name: [u8], contents: [u8]) {
   proved require chip.geometry == @geometry
   require 1 <= name.size <= header.max_name_size
+
+  // Wherever the power fails, the live files are as they were, or else they've gained the whole of
+  // this one.
+  claim if (old self).describes(old chip.files) and layout.is_clean(old chip.files) {
+    (fails and layout.has_gained(old chip.files, chip.files, []))
+      or (contents.size <= flash.max_capacity
+        and layout.has_gained(old chip.files, chip.files, [live_file_bytes(name, contents)]))
+  }
 
   // It only programs free space.
   claim before Flash.program(area, at, bytes) {
@@ -309,6 +324,11 @@ pub fn Catalog.append(take self, edit chip: Chip, name: [u8], contents: [u8]) {
   needed = header.size + name.size + contents.size
   if needed > @free() { fail Refusal.no_room(needed, @free()) }
   check_erased(chip, @end, @end + needed)
+
+  proof if @describes(chip.files) and layout.is_clean(chip.files) {
+    copy_is_whole_or_absent(chip.files, name, contents, chip.noise)
+    copy_is_whole_or_absent(chip.files, name, contents, [])
+  }
 
   // Each mark vouches for what was programmed before it.
   chip.program(:files, @end, header_for(name, contents).encode())

@@ -78,6 +78,7 @@ pub spec fn after_erase(cells: [u8], at: Int, size: Int, noise: [u8]) -> [u8] {
 // The two records are the same, except perhaps in that area.
 pub spec fn Chip.only_differs_in(self, area: Area, other: Chip) -> Bool {
   @geometry == other.geometry
+    and @noise == other.noise
     and (area is :files or @files == other.files)
     and (area is :spare or @spare == other.spare)
     and (area is :log or @log == other.log)

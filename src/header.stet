@@ -121,6 +121,12 @@ pub proof fn marks_are_stored(bytes: [u8], found: Header) {
   claim every i in 0..4 { bytes[i] == encode_marks(found.marks)[i] }
 }
 
+// The marks come first, and no other byte depends on them.
+pub proof fn marks_lead(header: Header, marks: Marks) {
+  claim every i in 0..4 { header.encode()[i] == encode_marks(header.marks)[i] }
+  claim every i in 4..size { header.encode()[i] == Header { ..header, marks }.encode()[i] }
+}
+
 // The checksum leaves out the marks, so a sealed header stays good as they change.
 pub proof fn marks_can_change(was: [u8], now: [u8], found: Header, marks: Marks) {
   require was.size == size, decode(was) == :header(found), found.marks > 0, marks > 0

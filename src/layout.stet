@@ -63,6 +63,18 @@ pub spec fn is_undamaged(cells: [u8], geometry: flash.Geometry) -> Bool {
   }
 }
 
+// All of the free space is erased, as on a new chip.
+pub spec fn is_clean(cells: [u8]) -> Bool {
+  every at in end_of_files(cells, 0)..cells.size { cells[at] == flash.erased_byte }
+}
+
+// The live files of `now` are those of `was` and then these, and its free space is erased.
+pub spec fn has_gained(was: [u8], now: [u8], files: List<List<u8>>) -> Bool {
+  opaque
+
+  live_files(now, 0) == live_files(was, 0) + files and is_clean(now)
+}
+
 // What a squeeze has to leave: the live files end to end, and erased flash where the rest were.
 pub spec fn squeezed(cells: [u8]) -> [u8] {
   claim result.size == cells.size

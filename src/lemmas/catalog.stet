@@ -17,6 +17,26 @@ pub proof fn finds_first_gap(files: Catalog, cells: [u8], passed: Int) {
 proof fn absorbs(byte: u8, missed: u8) { claim byte & (byte | missed) == byte }
 
 // The next mark is one bit, so it's either there or nothing has changed.
+proof fn marks_word_is_torn_cleanly(was: [u8], at: Int, marks: Marks, noise: [u8]) {
+  require appears_at(was, header.encode_marks(marks), at), marks < header.last_mark
+
+  spec next = header.encode_marks(marks + 1)
+  spec now = after_program(was, at, next, noise)
+  spec place = marks / 8
+  claim (appears_at(now, next, at) and is_one_bit_cleared(was, now, at + place))
+    or (not noise.is_empty() and now == was)
+
+  unfold after_program(was, at, next, noise)
+  missed = noise.get(place) else 0
+  header.next_mark_is_in_one_byte(marks, missed)
+  prove every i in 0..was.size { i == at + place or now[i] == was[i] } by {
+    absorbs(was[i], noise.get(i - at) else 0)
+  }
+
+  prove now[at + place] == header.encode_marks(marks)[place] & (next[place] | missed)
+  if now[at + place] == was[at + place] { prove now == was }
+}
+
 proof fn mark_is_whole_or_absent(was: [u8], entry: Entry, noise: [u8]) {
   require entry.lies_in(was), 0 < entry.header.marks < header.last_mark
 
@@ -24,29 +44,10 @@ proof fn mark_is_whole_or_absent(was: [u8], entry: Entry, noise: [u8]) {
   spec now = after_program(was, entry.at, header.encode_marks(marks + 1), noise)
   claim entry.has_next_mark(was, now) or (not noise.is_empty() and now == was)
 
-  unfold after_program(was, entry.at, header.encode_marks(marks + 1), noise)
-  place = marks / 8
-  at = entry.at + place
-  header.marks_are_stored(was[entry.at..entry.at + header.size], entry.header)
-  header.next_mark_is_in_one_byte(marks, noise.get(place) else 0)
-  prove every i in 0..4 { was[entry.at + i] == header.encode_marks(marks)[i] }
-  prove every i in 0..was.size { i == at or now[i] == was[i] } by {
-    absorbs(was[i], noise.get(i - entry.at) else 0)
-  }
-
-  prove now[at]
-    == header.encode_marks(marks)[place]
-      & (header.encode_marks(marks + 1)[place] | (noise.get(place) else 0))
-  if now[at] == was[at] {
-    prove now == was
-  } else {
-    prove now[entry.at..entry.at + 4] == header.encode_marks(marks + 1)[..]
-    header.marks_can_change(
-      was[entry.at..entry.at + header.size],
-      now[entry.at..entry.at + header.size],
-      entry.header,
-      marks + 1,
-    )
-    prove is_one_bit_cleared(was, now, at)
+  end = entry.at + header.size
+  header.marks_are_stored(was[entry.at..end], entry.header)
+  marks_word_is_torn_cleanly(was, entry.at, marks, noise)
+  if is_one_bit_cleared(was, now, entry.at + marks / 8) {
+    header.marks_can_change(was[entry.at..end], now[entry.at..end], entry.header, marks + 1)
   }
 }

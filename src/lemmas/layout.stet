@@ -35,3 +35,21 @@ proof fn moved_files(cells: [u8], at: Int, moved: [u8], to: Int) {
     }
   }
 }
+
+// What's programmed beyond the last file doesn't affect the files before it.
+pub proof fn files_are_kept(was: [u8], now: [u8], at: Int) {
+  spec end = end_of_files(was, at)
+
+  require 0 <= at <= was.size, now.size == was.size, every i in 0..end { now[i] == was[i] }
+  decreases was.size - at
+
+  claim live_files(now, at) == live_files(was, at) + live_files(now, end)
+  claim end_of_files(now, at) == end_of_files(now, end)
+
+  if header_at(was, at) is some(found) {
+    prove now[at..at + header.size] == was[at..at + header.size]
+    prove now[at..at + found.span()] == was[at..at + found.span()]
+    prove header_at(now, at) == found
+    files_are_kept(was, now, at + found.span())
+  }
+}
