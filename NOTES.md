@@ -30,6 +30,8 @@
 - A copy that lost power is listed as incomplete, with no name.
 - With a damaged header, `list` and `get` still reach the files before it, and nothing may change
   the flash. There's no repair: get what's left, and format a new image.
+- If a flipped mark makes two live files share a name, `verify` reports it and `get` needs `-n`.
+  `delete` takes the earlier of the two.
 - A squeeze moves a file whose contents are damaged as it is.
 - `format` never replaces a file. `get` replaces OUT, unless that's the image.
 - A command waits while another is changing the same image.

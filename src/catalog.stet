@@ -81,6 +81,7 @@ pub type Refusal =
   | wrong_number
   | no_room(needed: Int, free: Int)
   | bad_checksum
+  | shared_name
   | damaged(at: Int)
   | damaged_log
   | squeeze_unfinished
@@ -160,6 +161,23 @@ pub fn Catalog.live_file(self, name: [u8]) -> Entry {
   fail Refusal.no_live_file
 }
 
+// Two live files only share a name if a deleted one's mark has flipped by itself. Either may be the
+// one that the user kept, so this picks neither.
+pub fn Catalog.only_live_file(self, name: [u8]) -> Entry {
+  claim if succeeds {
+    @entries.has(result) and every entry in @entries {
+      (entry.is_live() and entry.name == name) == (entry == result)
+    }
+  }
+
+  found = @live_file(name)
+  if @entries.any(entry => entry.is_live() and entry.name == name and entry.at != found.at) {
+    fail Refusal.shared_name
+  }
+
+  found
+}
+
 // Deleted files can share a name, so a user picks one by its place in the listing, from 1. The name
 // has to match too, since a squeeze changes the numbers.
 pub fn Catalog.numbered_file(self, name: [u8], number: Int) -> Entry {
@@ -197,13 +215,18 @@ pub fn read_contents(chip: Chip, entry: Entry) -> List<u8> {
   contents
 }
 
-// The live files whose checksums are wrong.
+// The live files whose checksums are wrong, or that have an earlier live file's name.
 pub fn Catalog.damaged_files(self, chip: Chip) -> List<Entry> {
   proved require chip.geometry == @geometry
 
-  var damaged = List<Entry>()
+  var damaged = List<Entry>(), names = Set<List<u8>>()
   for entry in @entries {
     if not entry.is_live() { continue }
+    if not names.add(entry.name) {
+      damaged.push(entry)
+      continue
+    }
+
     _ = read_contents(chip, entry) catch Refusal(_) { damaged.push(entry) }
   }
 

@@ -8,7 +8,7 @@ fn add(name: Str, contents: [u8]) {
 }
 
 fn contents_of(name: Str) -> List<u8> {
-  read_contents(Chip(small), scan(Chip(small)).live_file(name))
+  read_contents(Chip(small), scan(Chip(small)).only_live_file(name))
 }
 
 fn states() -> List<header.State> { scan(Chip(small)).entries.map(entry => entry.header.state()) }
@@ -66,6 +66,25 @@ test "damaged contents are refused" {
   with Flash = edit chip {
     expect contents_of("a") fails :bad_checksum
     expect contents_of("b") == "other file".bytes
+  }
+}
+
+test "whichever bit flips, a file is read right or refused" {
+  var chip = chip_with_two_files()
+  with Flash = edit chip {
+    delete("a")
+    add("a", "newer")
+  }
+
+  for bit in 0..chip.files().size * 8 {
+    var flipped = copy chip
+    flipped.areas[0][bit / 8] ^= u8(1 << (bit % 8))
+    with Flash = take flipped {
+      for (name, contents) in [("a", "newer"), ("b", "other file")] {
+        found = contents_of(name) catch Refusal(_) { continue }
+        expect found == contents.bytes
+      }
+    }
   }
 }
 

@@ -56,7 +56,9 @@ fn perform(image_path: Path, action: Action) {
       and if number is some(chosen) {
         files.entries.get(chosen - 1) == entry
       } else {
-        files.entries.has(entry) and entry.is_live()
+        files.entries.has(entry) and every other in files.entries {
+          (other.is_live() and other.name == name.bytes) == (other == entry)
+        }
       }
   }
 
@@ -135,7 +137,7 @@ fn get(image_path: Path, name: Name, number: Int?) -> List<u8> {
     entry = if number is some(chosen) {
       files.numbered_file(name, chosen)
     } else {
-      files.live_file(name)
+      files.only_live_file(name)
     }
 
     catalog.read_contents(chip, entry)

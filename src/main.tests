@@ -377,6 +377,20 @@ test "the console ends with its input, and refuses a line that isn't UTF-8" with
   })
 }
 
+test "an old version that a flipped mark brings back isn't taken for the file" with scenarios {
+  with_deleted_file(() => {
+    copy_file("a", 20)
+    flip_bits(0, each(0b0100, 0b1000))
+    expect run_command("f get a")
+      == refusal("the flash is damaged: two live files have that name. Pick one with -n")
+    expect run_command("f verify") == refusal("these files are damaged: a")
+    expect output_of("f get a -n 3") == "aa"
+    _ = output_of("f delete a")
+    expect output_of("f get a") == "aa"
+    _ = output_of("f verify")
+  })
+}
+
 test "verify passes over a damaged file that's deleted" with scenarios {
   with_deleted_file(() => {
     flip_bits(50, 1)
