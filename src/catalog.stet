@@ -237,7 +237,15 @@ pub fn Catalog.damaged_files(self, chip: Chip) -> List<Entry> {
 fn check_erased(chip: Chip, from: Address, to: Address) {
   proved require to <= chip.geometry.capacity()
 
+  claim if reads_are_true() and not fails flash.Fault(_) {
+    succeeds == every at in from..to { chip.files[at] == flash.erased_byte }
+  }
+
   for at in from..to by chip.geometry.sector_size {
+    invariant if reads_are_true() {
+      every i in from..min(at, to) { chip.files[i] == flash.erased_byte }
+    }
+
     size = min(chip.geometry.sector_size, to - at)
     if not flash.is_erased(chip.read(:files, at, size)) { fail Refusal.damaged(at) }
   }
@@ -245,6 +253,11 @@ fn check_erased(chip: Chip, from: Address, to: Address) {
 
 pub fn Catalog.check_free_space(self, chip: Chip) {
   proved require chip.geometry == @geometry
+
+  // It refuses just when some byte after the last file isn't erased.
+  claim if reads_are_true() and @describes(chip.files) and not fails flash.Fault(_) {
+    succeeds == layout.is_clean(chip.files)
+  }
 
   check_erased(chip, @end, @geometry.capacity())
 }

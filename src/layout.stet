@@ -101,6 +101,14 @@ pub proof fn squeezed_has_the_live_files(cells: [u8]) {
   }
 }
 
+pub proof fn squeezed_is_clean(cells: [u8]) {
+  require is_clean(cells)
+
+  claim is_clean(squeezed(cells))
+
+  squeezed_has_the_live_files(cells)
+}
+
 pub proof fn squeezed_is_undamaged(cells: [u8], geometry: flash.Geometry) {
   require cells.size == geometry.capacity(), is_undamaged(cells, geometry)
 
