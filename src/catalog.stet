@@ -242,10 +242,6 @@ fn check_erased(chip: Chip, from: Address, to: Address) {
   }
 
   for at in from..to by chip.geometry.sector_size {
-    invariant if reads_are_true() {
-      every i in from..min(at, to) { chip.files[i] == flash.erased_byte }
-    }
-
     size = min(chip.geometry.sector_size, to - at)
     if not flash.is_erased(chip.read(:files, at, size)) { fail Refusal.damaged(at) }
   }

@@ -87,13 +87,8 @@ pub proof fn sealed_header_reads_back(header: Header) {
   claim decode(header.encode()) == :header(header)
 
   bytes = header.encode()
-  prove bytes.load_le32(0) == marks_word(header.marks)
-  prove marks_word(header.marks).trailing_zeros() == header.marks by { cases header.marks }
-  prove bytes[0] != flash.erased_byte by { cases header.marks }
-  prove not flash.is_erased(bytes)
-  prove bytes.load_le32(checksum_at) == crc.crc32(0, bytes[name_size_at..checksum_at])
-  prove bytes.load_le32(contents_size_at) == header.contents_size
-  prove bytes.load_le32(body_checksum_at) == header.body_checksum
+  prove marks_word(header.marks).trailing_zeros() == header.marks
+  prove bytes[0] != flash.erased_byte
 }
 
 // However its other fields were torn, a header with no marks covers only itself.
@@ -135,9 +130,7 @@ pub proof fn marks_can_change(was: [u8], now: [u8], found: Header, marks: Marks)
   claim decode(now) == :header(Header { ..found, marks })
 
   prove now.load_le32(0) == marks_word(marks)
-  prove marks_word(marks).trailing_zeros() == marks by { cases marks }
-  prove now[0] != flash.erased_byte by { cases marks }
-  prove now[name_size_at..checksum_at] == was[name_size_at..checksum_at]
+  prove marks_word(marks).trailing_zeros() == marks
 }
 
 // Programming the next mark changes one bit of one byte, unless that's among those that are missed.
@@ -147,14 +140,9 @@ pub proof fn next_mark_is_in_one_byte(marks: Marks, missed: u8) {
   spec was = encode_marks(marks)
   spec next = encode_marks(marks + 1)
   spec place = marks / 8
-  claim every i in 0..4 { i == place or next[i] == was[i] } by { cases marks }
-  claim next[place] & was[place] == next[place]
-      and (next[place] ^ was[place]).count_ones() == 1 by {
-    cases marks
-  }
+  claim every i in 0..4 { i == place or next[i] == was[i] }
+  claim next[place] & was[place] == next[place] and (next[place] ^ was[place]).count_ones() == 1
 
   claim was[place] & (next[place] | missed) == next[place]
-      or (missed != 0 and was[place] & (next[place] | missed) == was[place]) by {
-    cases marks
-  }
+    or (missed != 0 and was[place] & (next[place] | missed) == was[place])
 }

@@ -92,13 +92,7 @@ pub proof fn squeezed_has_the_live_files(cells: [u8]) {
   claim end_of_files(after, 0) == live_bytes(cells, 0).size
 
   before_the_gap(cells, 0)
-  if first_gap(cells, 0) == end_of_files(cells, 0) {
-    prove after == cells
-  } else {
-    size = live_bytes(cells, 0).size
-    prove flash.is_erased(after[size..size + header.size])
-    moved_files(cells, 0, after, 0)
-  }
+  if first_gap(cells, 0) < end_of_files(cells, 0) { moved_files(cells, 0, after, 0) }
 }
 
 pub proof fn squeezed_is_clean(cells: [u8]) {

@@ -13,9 +13,6 @@ pub proof fn finds_first_gap(files: Catalog, cells: [u8], passed: Int) {
   }
 }
 
-// Programming a byte with what it holds changes nothing.
-proof fn absorbs(byte: u8, missed: u8) { claim byte & (byte | missed) == byte }
-
 // The next mark is one bit, so it's either there or nothing has changed.
 proof fn marks_word_is_torn_cleanly(was: [u8], at: Int, marks: Marks, noise: [u8]) {
   require appears_at(was, header.encode_marks(marks), at), marks < header.last_mark
@@ -29,12 +26,9 @@ proof fn marks_word_is_torn_cleanly(was: [u8], at: Int, marks: Marks, noise: [u8
   unfold after_program(was, at, next, noise)
   missed = noise.get(place) else 0
   header.next_mark_is_in_one_byte(marks, missed)
-  prove every i in 0..was.size { i == at + place or now[i] == was[i] } by {
-    absorbs(was[i], noise.get(i - at) else 0)
-  }
+  prove every i in 0..was.size { i == at + place or now[i] == was[i] }
 
   prove now[at + place] == header.encode_marks(marks)[place] & (next[place] | missed)
-  if now[at + place] == was[at + place] { prove now == was }
 }
 
 proof fn mark_is_whole_or_absent(was: [u8], entry: Entry, noise: [u8]) {

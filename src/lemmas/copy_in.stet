@@ -28,7 +28,6 @@ proof fn last_file_counts(was: [u8], now: [u8], found: Header) {
 
   layout.files_are_kept(was, now, 0)
   next = end + found.span()
-  if next + header.size <= now.size { prove flash.is_erased(now[next..next + header.size]) }
   prove layout.header_at(now, next) is none
 }
 
@@ -43,7 +42,6 @@ proof fn unsealed_file_is_absent(was: [u8], now: [u8]) {
   if layout.header_at(now, end) is some(found) {
     last_file_counts(was, now, found)
   } else {
-    prove flash.is_erased(now[end..end + header.size])
     layout.files_are_kept(was, now, 0)
   }
 }
@@ -59,7 +57,6 @@ proof fn sealed_file_counts(was: [u8], now: [u8], found: Header) {
     layout.has_gained(was, now, [])
   }
 
-  prove now[end..end + header.size] == found.encode()[..]
   header.sealed_header_reads_back(found)
   last_file_counts(was, now, found)
 }
@@ -93,8 +90,6 @@ proof fn tail_is_filled(was: [u8], cells: [u8], found: Header, at: Int, bytes: [
   claim ends_with(was, now, found)
   claim every i in 0..now.size { at <= i < at + bytes.size or now[i] == cells[i] }
   claim if noise.is_empty() { appears_at(now, bytes, at) }
-
-  unfold after_program(cells, at, bytes, noise)
 }
 
 proof fn tail_is_begun(was: [u8], found: Header, noise: [u8]) {
@@ -107,7 +102,6 @@ proof fn tail_is_begun(was: [u8], found: Header, noise: [u8]) {
   claim if noise.is_empty() { ends_with(was, now, found) }
 
   unfold after_program(was, end, found.encode(), noise)
-  header.marks_lead(found, 0)
   prove every i in 0..4 { now[end + i] == flash.erased_byte }
   unsealed_file_is_absent(was, now)
 }
@@ -135,25 +129,29 @@ proof fn copy_is_whole_or_absent(was: [u8], name: [u8], contents: [u8], noise: [
 
   once = Header { ..fields, marks: 1 }
   twice = Header { ..fields, marks: 2 }
+
+  // The header, and its first mark.
   tail_is_begun(was, fields, noise)
   tail_is_begun(was, fields, [])
   tail_is_marked(was, begun, fields, noise)
   tail_is_marked(was, begun, fields, [])
   half_sealed = after_program(begun, end, header.encode_marks(1), noise)
   if half_sealed != begun { sealed_file_counts(was, half_sealed, once) }
+
+  // With one mark the file isn't live, whatever there is of its name or its contents.
   tail_is_filled(was, sealed, once, name_at, name, noise)
   tail_is_filled(was, sealed, once, name_at, name, [])
-  sealed_file_counts(was, after_program(sealed, name_at, name, noise), once)
   tail_is_filled(was, named, once, name_at + name.size, contents, noise)
   tail_is_filled(was, named, once, name_at + name.size, contents, [])
-  sealed_file_counts(was, after_program(named, name_at + name.size, contents, noise), once)
-  sealed_file_counts(was, filled, once)
+
+  // With the second it is, and by then it's all there.
   tail_is_marked(was, filled, once, noise)
   if ends_with(was, marked, twice) {
-    sealed_file_counts(was, marked, twice)
     prove marked[end..name_at] == twice.encode()[..]
     prove marked[name_at..name_at + name.size] == name
     prove marked[name_at + name.size..end + twice.span()] == contents
-    prove marked[end..end + twice.span()] == live_file_bytes(name, contents)
+
+    // So the new live file is just this one.
+    sealed_file_counts(was, marked, twice)
   }
 }

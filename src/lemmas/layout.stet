@@ -26,9 +26,6 @@ proof fn moved_files(cells: [u8], at: Int, moved: [u8], to: Int) {
 
   if header_at(cells, at) is some(found) {
     if found.state() is :live {
-      prove moved[to..to + found.span()] == cells[at..at + found.span()]
-      prove moved[to..to + header.size] == cells[at..at + header.size]
-      prove header_at(moved, to) == found
       moved_files(cells, at + found.span(), moved, to + found.span())
     } else {
       moved_files(cells, at + found.span(), moved, to)
@@ -48,8 +45,6 @@ pub proof fn files_are_kept(was: [u8], now: [u8], at: Int) {
 
   if header_at(was, at) is some(found) {
     prove now[at..at + header.size] == was[at..at + header.size]
-    prove now[at..at + found.span()] == was[at..at + found.span()]
-    prove header_at(now, at) == found
     files_are_kept(was, now, at + found.span())
   }
 }

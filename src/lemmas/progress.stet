@@ -6,11 +6,6 @@ proof fn plan_is_kept(was: [u8], now: [u8], plan: Plan) {
   require every i in 0..plan_size(plan) { now[i] == was[i] }
 
   claim has_plan(now, plan)
-
-  prove now[checksum_size..plan_size(plan)] == was[checksum_size..plan_size(plan)]
-  prove every i in 0..plan.steps.size { has_step(now, i, plan.steps[i]) } by {
-    prove has_step(was, i, plan.steps[i])
-  }
 }
 
 // A plan that's programmed into an erased log is recorded there, with nothing done.

@@ -12,17 +12,6 @@ proof fn sector_is_rewritten(files: [u8], was: [u8], plan: Plan, index: Int) {
   }
 
   claim is_rewritten(files, was, plan, index)
-
-  unfold has_moved(files, was, plan, index)
-  unfold has_moved(files, was, plan, index + 1)
-  unfold is_intact(files, was, plan, index + 1)
-  unfold is_intact(files, was, plan, index + 2)
-  unfold plan.fits(was)
-  size = plan.geometry.sector_size
-  prove start + size
-    <= plan.old_end.ceil_div(size) * size
-    <= (plan.old_end + header.size).round_up(size)
-  prove every at in start..min(start + size, files.size) { files[at] == layout.squeezed(was)[at] }
 }
 
 pub proof fn sector_is_erased(
@@ -43,12 +32,7 @@ pub proof fn sector_is_erased(
   claim has_moved(now, was, plan, index)
   claim if noise.is_empty() and plan.new_end <= at { is_rewritten(now, was, plan, index) }
 
-  unfold has_moved(files, was, plan, index)
-  unfold is_intact(files, was, plan, index + 1)
-  unfold after_erase(files, at, size, noise)
   prove is_intact(now, was, plan, index + 1)
-  prove has_moved(now, was, plan, index)
-  if noise.is_empty() and plan.new_end <= at { sector_is_rewritten(now, was, plan, index) }
 }
 
 pub proof fn sector_is_programmed(
@@ -73,11 +57,6 @@ pub proof fn sector_is_programmed(
   claim has_moved(now, was, plan, index)
   claim if noise.is_empty() { is_rewritten(now, was, plan, index) }
 
-  unfold has_moved(files, was, plan, index)
-  unfold is_intact(files, was, plan, index + 1)
-  unfold after_erase(files, at, size, [])
-  unfold after_program(blank, at, bytes, noise)
-  prove is_intact(now, was, plan, index + 1)
   prove has_moved(now, was, plan, index)
   if noise.is_empty() { sector_is_rewritten(now, was, plan, index) }
 }
@@ -92,9 +71,6 @@ pub proof fn sources_are_kept(files: [u8], was: [u8], plan: Plan, index: Int) {
     or plan.steps[index].source >= start_of(plan, index + 1)
 
   claim can_gather(files, was, plan, index)
-
-  unfold has_moved(files, was, plan, index)
-  unfold plan.fits(was)
 }
 
 pub proof fn midway_is_interrupted(chip: Chip, was: [u8], plan: Plan, done: Int, is_staged: Bool) {
@@ -103,9 +79,6 @@ pub proof fn midway_is_interrupted(chip: Chip, was: [u8], plan: Plan, done: Int,
   require is_midway(chip, was, plan, done, is_staged)
 
   claim is_interrupted(chip, was)
-
-  so_far = Progress { plan, done, is_staged }
-  prove is_midway(chip, was, so_far.plan, so_far.done, so_far.is_staged)
 }
 
 pub proof fn nothing_has_moved(was: [u8], plan: Plan) {
@@ -113,7 +86,6 @@ pub proof fn nothing_has_moved(was: [u8], plan: Plan) {
 
   claim has_moved(was, was, plan, 0) and is_intact(was, was, plan, 0)
 
-  unfold plan.fits(was)
   layout.squeezed_starts_the_same(was)
 }
 
@@ -123,9 +95,6 @@ pub proof fn all_has_moved(files: [u8], was: [u8], plan: Plan) {
   require has_moved(files, was, plan, plan.steps.size), is_intact(files, was, plan, plan.steps.size)
 
   claim files == layout.squeezed(was)
-
-  unfold has_moved(files, was, plan, plan.steps.size)
-  unfold plan.fits(was)
 }
 
 // With no squeeze under way, the files show by themselves whether this one is over.
