@@ -36,7 +36,11 @@ pub spec fn Progress.is_well_formed(self) -> Bool {
 
 // How many steps from the next one up to `end` have yet to fill the spare.
 pub spec fn Progress.stagings_before(self, end: Int) -> Int {
+  opaque
+
   require @is_well_formed(), @done <= end <= @plan.steps.size
+
+  claim if end == @done { result == 0 }
 
   range_list(@done, end).count(index => @plan.method_of(index) is :through_spare)
     - Int(@is_staged and end > @done)
@@ -278,6 +282,8 @@ pub fn end(edit chip: Chip) {
   claim if succeeds {
     flash.is_erased(chip.flag) and last Flash.erase(:flag) returned _
   }
+
+  claim if succeeds { has_erased(sectors: 0, spare: 0, progress: 1) }
 
   chip.erase(:flag)
 }

@@ -288,6 +288,9 @@ fn finish(edit chip: Chip, so_far: Progress) {
     )
     invariant chip.geometry == old chip.geometry
 
+    // Without this, counting the spare's erases takes a long search.
+    proof progress.stagings_add_up(so_far, index)
+
     take_step(edit chip, so_far.plan, index, index == so_far.done and so_far.is_staged)
     progress.mark_done(edit chip, so_far.plan, index)
   }

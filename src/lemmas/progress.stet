@@ -74,3 +74,12 @@ proof fn mark_is_recorded(
     }
   }
 }
+
+pub proof fn stagings_add_up(so_far: Progress, index: Int) {
+  require so_far.is_well_formed(), so_far.done <= index < so_far.plan.steps.size
+
+  spec is_staged = index == so_far.done and so_far.is_staged
+  claim so_far.stagings_before(index + 1)
+    == so_far.stagings_before(index)
+      + Int(so_far.plan.method_of(index) is :through_spare and not is_staged)
+}
