@@ -318,6 +318,16 @@ pub fn Catalog.append(take self, edit chip: Chip, name: [u8], contents: [u8]) {
         and layout.has_gained(old chip.files, chip.files, [live_file_bytes(name, contents)]))
   }
 
+  // A file with room and a free name isn't refused, unless the flash is damaged.
+  claim if reads_are_true()
+      and (old self).describes(old chip.files)
+      and layout.is_clean(old chip.files)
+      and not old @is_damaged
+      and (every entry in old @entries { not entry.is_live() or entry.name != name })
+      and old @end + header.size + name.size + contents.size <= old chip.files.size {
+    never fails Refusal(_)
+  }
+
   // It only programs free space.
   claim before Flash.program(area, at, bytes) {
     area is :files and old @end <= at and at + bytes.size <= (old @geometry).capacity()
