@@ -32,6 +32,8 @@
   the flash. There's no repair: get what's left, and format a new image.
 - If a flipped mark makes two live files share a name, `verify` reports it and `get` needs `-n`.
   `delete` takes the earlier of the two.
+- A single flipped bit in the progress area's flag is ignored. It takes two to say that a squeeze is
+  under way.
 - A squeeze moves a file whose contents are damaged as it is.
 - `format` never replaces a file. `get` replaces OUT, unless that's the image.
 - A command waits while another is changing the same image.

@@ -107,7 +107,7 @@ fn read_entry(chip: Chip, at: Address, found: Header) -> Entry {
 }
 
 pub fn is_squeeze_unfinished(chip: Chip) -> Bool {
-  not flash.is_erased(chip.read(:flag, 0, chip.geometry.size_of(:flag)))
+  flash.is_flag_set(chip.read(:flag, 0, chip.geometry.size_of(:flag)))
 }
 
 // Partway through a squeeze the headers don't line up, so there's no catalog to be had.
@@ -122,7 +122,7 @@ pub fn scan(chip: Chip) -> Catalog {
 
   // It refuses just when the flag is set.
   claim if reads_are_true() {
-    if flash.is_erased(chip.flag) { never fails Refusal(_) } else { fails }
+    if flash.is_flag_set(chip.flag) { fails } else { never fails Refusal(_) }
   }
 
   if is_squeeze_unfinished(chip) { fail Refusal.squeeze_unfinished }

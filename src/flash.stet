@@ -63,3 +63,10 @@ pub fn Geometry.extent_of(self, block: Block) -> (Area, Size, Size) {
 }
 
 pub fn is_erased(bytes: [u8]) -> Bool { bytes.all(byte => byte == erased_byte) }
+
+// It takes two cleared bits, so that one which flips by itself can't bring back an old plan.
+pub fn is_flag_set(flag: [u8]) -> Bool {
+  require flag.size == flag_size
+
+  (~flag.load_le32(0)).count_ones() >= 2
+}

@@ -6,7 +6,7 @@
 //     16  source (4) and run (4) for each step, with room for as many steps as there are sectors
 //      …  status (1) for each step, of which one bit is cleared at a time
 //
-// A squeeze is under way if the flag isn't erased. An interrupted erase can leave anything, such as
+// A squeeze is under way if the flag is set. An interrupted erase can leave anything, such as
 // a plan that has lost its statuses, so each of the two blocks covers for the other. The log is
 // only erased while the flag says to ignore it, and the flag only once the log says that all is
 // done.
@@ -204,8 +204,8 @@ pub fn load(chip: Chip) -> Progress? {
     found.is_well_formed() and found.plan.geometry == chip.geometry
   }
 
-  claim if succeeds and reads_are_true() { (result is none) == flash.is_erased(chip.flag) }
-  claim if fails Refusal(_) and reads_are_true() { not flash.is_erased(chip.flag) }
+  claim if succeeds and reads_are_true() { (result is not none) == flash.is_flag_set(chip.flag) }
+  claim if fails Refusal(_) and reads_are_true() { flash.is_flag_set(chip.flag) }
 
   // It gives back just what the log records, and never calls such a log damaged.
   claim every logged: Progress {
@@ -225,8 +225,8 @@ pub fn begin(edit chip: Chip, plan: Plan) {
   proved require plan.geometry == chip.geometry and plan.is_well_formed()
 
   // Wherever the power fails, a restart finds either no squeeze or this plan with nothing done.
-  claim if flash.is_erased(old chip.flag) {
-    if flash.is_erased(chip.flag) { fails } else { records(chip.log, plan, 0, false) }
+  claim if not flash.is_flag_set(old chip.flag) {
+    if flash.is_flag_set(chip.flag) { records(chip.log, plan, 0, false) } else { fails }
   }
 
   claim chip.geometry == old chip.geometry and chip.files == old chip.files
@@ -247,7 +247,7 @@ pub fn begin(edit chip: Chip, plan: Plan) {
   claim before Flash.erase(block) { block is :log and Flash.program never called }
   claim if succeeds { has_erased(sectors: 0, spare: 0, progress: 1) }
   claim if succeeds {
-    last Flash.program(area, _, bytes) returned _ and area is :flag and not flash.is_erased(bytes)
+    last Flash.program(area, _, bytes) returned _ and area is :flag and flash.is_flag_set(bytes)
   }
 
   chip.erase(:log)
@@ -280,7 +280,7 @@ pub fn mark_done(edit chip: Chip, plan: Plan, index: Size) {
 pub fn end(edit chip: Chip) {
   claim chip.only_differs_in(:flag, old chip)
   claim if succeeds {
-    flash.is_erased(chip.flag) and last Flash.erase(:flag) returned _
+    not flash.is_flag_set(chip.flag) and last Flash.erase(:flag) returned _
   }
 
   claim if succeeds { has_erased(sectors: 0, spare: 0, progress: 1) }

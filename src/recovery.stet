@@ -18,7 +18,7 @@ pub spec fn is_recoverable(chip: Chip, was: [u8]) -> Bool {
 
 // No squeeze is under way, and the files' area holds these cells.
 pub spec fn is_idle(chip: Chip, cells: [u8]) -> Bool {
-  flash.is_erased(chip.flag) and chip.files == cells
+  not flash.is_flag_set(chip.flag) and chip.files == cells
 }
 
 pub spec fn is_interrupted(chip: Chip, was: [u8]) -> Bool {
@@ -33,7 +33,7 @@ pub spec fn is_interrupted(chip: Chip, was: [u8]) -> Bool {
 pub spec fn is_midway(chip: Chip, was: [u8], plan: Plan, done: Int, is_staged: Bool) -> Bool {
   plan.geometry == chip.geometry
     and plan.fits(was)
-    and not flash.is_erased(chip.flag)
+    and flash.is_flag_set(chip.flag)
     and progress.records(chip.log, plan, done, is_staged)
     and has_moved(chip.files, was, plan, done)
     and if is_staged {

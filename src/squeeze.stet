@@ -85,7 +85,7 @@ fn new_plan(chip: Chip) -> Plan? {
     planned.is_well_formed() and planned.geometry == chip.geometry
   }
 
-  claim if reads_are_true() and flash.is_erased(chip.flag) {
+  claim if reads_are_true() and not flash.is_flag_set(chip.flag) {
     if layout.is_undamaged(chip.files, chip.geometry) { never fails Refusal(_) } else { fails }
   }
 
@@ -127,7 +127,7 @@ pub fn run(edit chip: Chip) -> Outcome? {
 
   // That leaves out a flash that's damaged, which it refuses and doesn't touch.
   claim if reads_are_true()
-      and flash.is_erased(old chip.flag)
+      and not flash.is_flag_set(old chip.flag)
       and not layout.is_undamaged(old chip.files, old chip.geometry) {
     fails and Flash.erase never called and Flash.program never called
   }

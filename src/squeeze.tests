@@ -163,6 +163,20 @@ test "a damaged flash isn't squeezed" {
   expect chip.erased.is_empty()
 }
 
+test "a flag bit that flips by itself doesn't bring back a plan that's out of date" {
+  var chip = used_chip(64, [deleted(50), live(50), deleted(30), live(40)])
+  chip.cut = Cut { after: 2, tear: :nothing }
+  var tracked = Chip(chip.geometry)
+  with Flash = edit chip {
+    expect run(edit tracked) fails flash.Fault.power_lost
+    catalog.scan(tracked).restore(edit tracked, "a", none)
+  }
+
+  chip.areas[Int(flash.Area.flag)][each(0..4)] ^= u8(1 << each(0..8))
+  model = model_of(chip, [live(50), live(50), deleted(30), live(40)])
+  check_every_cut(chip, model, :noise, 1)
+}
+
 // A chip's life is a few rounds, each of which deletes some of the files that have survived, copies
 // more, and squeezes. So each squeeze but the first finds an earlier one's real log and spare.
 data Round { survivors_to_delete: u16, copies: Copies, seed: u64 }

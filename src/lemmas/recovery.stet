@@ -101,7 +101,7 @@ pub proof fn all_has_moved(files: [u8], was: [u8], plan: Plan) {
 pub proof fn idle_is_before_or_after(chip: Chip, was: [u8]) {
   about is_recoverable(chip, was)
 
-  require is_recoverable(chip, was), flash.is_erased(chip.flag)
+  require is_recoverable(chip, was), not flash.is_flag_set(chip.flag)
 
   claim layout.is_undamaged(chip.files, chip.geometry)
   claim chip.files == if layout.recoverable(chip.files) == 0 { layout.squeezed(was) } else { was }
