@@ -9,6 +9,9 @@
   of its own new contents does. The others are just as safe without it, and cost one erase less.
 - **Does an interrupted squeeze resume by itself?** No: `squeeze` resumes it. Until then, commands
   that need the files refuse and say so, so that a listing never erases anything.
+- **Must a squeeze survive a bit that flips by itself?** I decided that it needn't, where the bit
+  looks like a real change of state. So a squeeze can lose live files if a mark or a status flips
+  while it's interrupted.
 
 ## Rules that must always hold
 1. I never lose a live file, wherever the power fails, and however often. Running the squeeze again

@@ -62,26 +62,55 @@ A squeeze needs memory for a sector or two and the list of files. `copy`, `get` 
 whole file in memory, and `format` a whole image.
 
 ## What's proved, and what's tested
-Proved:
-- Nothing but a squeeze erases, and a copy only programs flash beyond the last file.
-- A deletion programs nothing but the named file's next mark. Each mark clears one more bit. The
-  next mark turns a live file into a deleted one, and a deleted one into a live one.
-- A new plan's recovered bytes are exactly those of the files that aren't live. It starts at no
-  sector that lies wholly before the first of them, and a squeeze erases no sector before its plan's
-  first. Finding the files, and reading the plan back from the log, are only tested.
-- No step of a new plan starts reading in a sector that an earlier step rewrites. A step erases its
-  sector only if that's to be left empty, its new contents start beyond it, or they've been staged
-  in the spare. Knowing after a restart that they were staged is only tested.
-- Decoding a header never panics.
+The proofs are about the code that's built, for every geometry and every layout of files. They
+assume a flash that behaves as src/chip.stet says: a read gives what was last put there, a cut
+program may miss any of its bits, and a cut erase may leave anything in its block. So those that
+speak of what the flash holds don't cover bits that flip by themselves.
+
+Proved of a squeeze (`run` in src/squeeze.stet has the claims):
+- Wherever the power fails, and however often, the next squeeze can go on, and nothing but the chip
+  can make it fail. When one ends, the flash has the same live files, byte for byte and in the same
+  order, end to end from address 0. A flash with a damaged header is refused and left untouched.
+- It never erases a sector that lay wholly before the first file that wasn't live, even when it's
+  resumed.
+- It recovers exactly the bytes of the files that weren't live, which is the number that a preview
+  works out, before the squeeze or partway through. If it isn't cut, it makes just the erases that
+  are counted from its plan. That a preview finds that same plan is only tested.
+- The whole plan is in the log before the flag is set, a step is marked done only after its sector
+  is rewritten, and the flag is erased only after the last step. A restart reads back the plan and
+  the progress that were written.
+- Whatever the flash holds, a squeeze ends and doesn't panic, so long as the chip's operations do
+  the same.
+
+Proved of the other commands:
+- Nothing but a squeeze erases, and no read, program or erase goes outside its area.
+- A scan finds just the files that the headers describe. A sealed header reads back as it was
+  written, and decoding one never panics.
+- A copy only programs flash beyond the last file, and its last mark comes after its contents. If
+  the free space is all erased, a copy with room and a free name isn't refused. Wherever it's then
+  cut, the live files are as they were or have gained the whole of the new one.
+- A deletion clears one bit, the named file's next mark, or changes nothing if it's cut. So does a
+  restore, which picks the numbered or the newest deleted file of that name. That mark turns a live
+  file into a deleted one, and a deleted one into a live one. When the marks have run out, a restore
+  only appends a copy of that file, after checking its checksum.
+- `get` hands over only bytes that have passed their checksum. They're those of the numbered file,
+  or else of the only live file with that name.
+- `verify`'s check of the free space passes just when all of it is erased.
 
 Only tested:
-- That a squeeze loses no live file, leaves them end to end, and does just what its preview said.
-  Generated layouts are compared with a plain model, with the power cut in every flash operation.
-  One layout is also cut again in every operation of the resumed squeeze. A cut may leave an
-  operation undone, done or partly done, and an erased block full of noise.
-- Restoring, interrupted copies, damaged images, and commands that run at the same time.
-- Kills, power cuts and disk errors on the machine that holds the image.
+- That the image file behaves as that flash, also through kills, power cuts and disk errors on the
+  machine that holds it, and when commands run at the same time.
+- The command line, the console, and all that's printed, including a preview's text and a squeeze's
+  count of its erases.
+- That `get` gives back what was copied, that a restore which has to append succeeds, and that
+  `verify` names the damaged files.
+- Damage: every single flipped bit of a small flash's files, of a log and of the flag, and damaged
+  labels.
+
+Tests also repeat the proved rules against a plain model. Chips with sectors of many sizes and names
+of up to 255 bytes are squeezed up to three times each, with the power cut in every flash operation.
+One layout is cut again in every operation of the resumed squeeze.
 
 Checked at run time: the checksums of headers and of the log, and a file's when it's read. A bit
 that flips by itself in a file's last or next mark, or in the log's last or next status, looks like
-a real change of state and isn't noticed.
+a real change of state. It isn't noticed, unless it leaves two live files with one name.
