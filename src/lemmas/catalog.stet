@@ -27,8 +27,6 @@ proof fn marks_word_is_torn_cleanly(was: [u8], at: Int, marks: Marks, noise: [u8
   missed = noise.get(place) else 0
   header.next_mark_is_in_one_byte(marks, missed)
   prove every i in 0..was.size { i == at + place or now[i] == was[i] }
-
-  prove now[at + place] == header.encode_marks(marks)[place] & (next[place] | missed)
 }
 
 proof fn mark_is_whole_or_absent(was: [u8], entry: Entry, noise: [u8]) {

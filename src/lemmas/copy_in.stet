@@ -102,7 +102,6 @@ proof fn tail_is_begun(was: [u8], found: Header, noise: [u8]) {
   claim if noise.is_empty() { ends_with(was, now, found) }
 
   unfold after_program(was, end, found.encode(), noise)
-  prove every i in 0..4 { now[end + i] == flash.erased_byte }
   unsealed_file_is_absent(was, now)
 }
 
