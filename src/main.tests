@@ -411,3 +411,16 @@ test "a squeeze isn't resumed past damage that came while the power was off" wit
     expect read_file_bytes("f") == before
   })
 }
+
+test "a damaged name doesn't make a restore pass off an old version" with scenarios {
+  with_deleted_file(() => {
+    copy_file("a", 20)
+    _ = output_of("f delete a")
+    flip_bits(280 + 17, 0b0010)
+    before = read_file_bytes("f")
+    expect run_command("f restore a")
+      == refusal("a newer deleted file is damaged, and may have had that name. Pick one with -n")
+    expect read_file_bytes("f") == before
+    expect output_of("f restore a -n 1") == "Restored a.\n"
+  })
+}
