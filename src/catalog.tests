@@ -161,6 +161,42 @@ test "a restore takes the newest copy, or the numbered one" with Flash = chip_wi
   expect restore("c") fails :no_deleted_file
 }
 
+// A deleted file, under a name that's one bit from another's or else of another length.
+data Version { name: VersionName, size: VersionSize }
+
+type VersionName = a | c | ab
+type VersionSize = Int where 0 <= it <= 8
+type Versions = List<Version> where it.size <= 4
+
+test "whichever bit flips, a restore gives the newest version or none" (versions: Versions) {
+  var chip = FakeFlash(small), newest = Map<Text, List<u8>>()
+  for index, version in versions {
+    contents = List.filled(version.size, u8(index))
+    newest[version.name.name] = contents
+    with Flash = edit chip {
+      add(version.name.name, contents)
+      delete(version.name.name)
+    }
+  }
+
+  for name, contents in newest {
+    with Flash = copy chip { expect restored_contents(name) == contents }
+    for bit in 0..versions.sum(version => 17 + version.name.name.size + version.size) * 8 {
+      var flipped = copy chip
+      flipped.areas[0][bit / 8] ^= u8(1 << (bit % 8))
+      with Flash = take flipped {
+        found = restored_contents(name) catch Refusal(_) { continue }
+        expect found == contents
+      }
+    }
+  }
+}
+
+fn restored_contents(name: Str) -> List<u8> {
+  restore(name)
+  contents_of(name)
+}
+
 test "an incomplete copy can't be restored" {
   var chip = chip_with_two_files()
   chip.cut = Cut { after: 4, tear: :nothing }
