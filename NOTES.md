@@ -35,6 +35,8 @@
   the flash. There's no repair: get what's left, and format a new image.
 - If a flipped mark makes two live files share a name, `verify` reports it and `get` needs `-n`.
   `delete` takes the earlier of the two.
+- `restore` needs `-n` if a later deleted file with a name of the same length is damaged, since that
+  one may be the newest version.
 - A single flipped bit in the progress area's flag is ignored. It takes two to say that a squeeze is
   under way.
 - A squeeze moves a file whose contents are damaged as it is.

@@ -82,6 +82,7 @@ pub type Refusal =
   | no_room(needed: Int, free: Int)
   | bad_checksum
   | shared_name
+  | newer_file_damaged
   | damaged(at: Int)
   | damaged_log
   | squeeze_unfinished
@@ -438,6 +439,40 @@ fn Catalog.restorable_file(self, name: [u8], number: Int?) -> Entry {
   @entries.last_where(entry => entry.name == name) else fail Refusal.no_deleted_file
 }
 
+// The file's name and contents in these cells match its checksum.
+spec fn Entry.is_intact_in(self, cells: [u8]) -> Bool {
+  from = @at + header.size + @name.size
+  to = from + @header.contents_size
+  to <= cells.size <= flash.max_capacity
+    and crc.crc32(crc.crc32(0, @name), cells[from..to]) == @header.body_checksum
+}
+
+// A deleted file after this one is damaged, and could have had the same name.
+spec fn Catalog.may_hide_newer(self, entry: Entry, cells: [u8]) -> Bool {
+  any other in @entries {
+    other.at > entry.at
+      and other.header.state() is :deleted
+      and other.name.size == entry.name.size
+      and not other.is_intact_in(cells)
+  }
+}
+
+// A scan doesn't check names, so one that's damaged could hide a newer version of this file. A
+// name's size can be trusted, since the header's own checksum covers it.
+fn Catalog.check_is_newest(self, chip: Chip, entry: Entry) {
+  proved require chip.geometry == @geometry
+
+  claim if reads_are_true() and not fails flash.Fault(_) {
+    succeeds == not @may_hide_newer(entry, chip.files)
+  }
+
+  for other in @entries {
+    if other.at <= entry.at or other.header.state() is not :deleted { continue }
+    if other.name.size != entry.name.size { continue }
+    _ = read_contents(chip, other) catch Refusal(_) { fail Refusal.newer_file_damaged }
+  }
+}
+
 pub fn Catalog.restore(take self, edit chip: Chip, name: [u8], number: Int?) {
   proved require chip.geometry == @geometry
   require 1 <= name.size <= header.max_name_size
@@ -467,9 +502,19 @@ pub fn Catalog.restore(take self, edit chip: Chip, name: [u8], number: Int?) {
 
   claim if succeeds { Flash.program returned _ }
 
-  // While the file has a mark left, only the chip can make this fail.
+  // It doesn't take a file for the newest while damage may hide a newer one.
+  claim if reads_are_true()
+      and number is none
+      and (old self).restorable_file(name, number) returns entry
+      and (old self).may_hide_newer(entry, old chip.files) {
+    fails and Flash.program never called
+  }
+
+  // Otherwise, while the file has a mark left, only the chip can make this fail.
   claim if (old self).restorable_file(name, number) returns entry
-      and entry.header.marks < header.last_mark {
+      and entry.header.marks < header.last_mark
+      and (number is not none
+        or (reads_are_true() and not (old self).may_hide_newer(entry, old chip.files))) {
     succeeds or fails flash.Fault
   }
 
@@ -481,6 +526,7 @@ pub fn Catalog.restore(take self, edit chip: Chip, name: [u8], number: Int?) {
   }
 
   entry = @restorable_file(name, number)
+  if number is none { @check_is_newest(chip, entry) }
   if entry.header.marks < header.last_mark {
     add_mark(edit chip, entry)
   } else {

@@ -120,6 +120,8 @@ pub fn refusal(refusal: Refusal) -> Text {
       "no room: that needs {bytes(needed)}, and the flash has {bytes(free)} free"
     :bad_checksum => "that file is damaged: its checksum is wrong"
     :shared_name => "the flash is damaged: two live files have that name. Pick one with -n"
+    :newer_file_damaged =>
+      "a newer deleted file is damaged, and may have had that name. Pick one with -n"
     :squeeze_unfinished => "a squeeze was interrupted. Run squeeze to finish it"
     :damaged_log => "a squeeze was interrupted, and its log is damaged"
     :damaged(at) => "the flash is damaged at or after address {at.with_commas()}"
