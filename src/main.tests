@@ -424,3 +424,13 @@ test "a damaged name doesn't make a restore pass off an old version" with scenar
     expect output_of("f restore a -n 1") == "Restored a.\n"
   })
 }
+
+test "a squeeze that damage led astray doesn't report success" with scenarios {
+  with_gaps(() => {
+    expect run_command("f squeeze --cut-after 3") == power_failure
+    flip_bits(980, 1)  // The first step's status now says that the spare is filled.
+    expect run_command("f squeeze")
+      == refusal("the flash was damaged during the squeeze, and files may be lost. Run verify")
+    expect run_command("f verify").exit_code == 1
+  })
+}
