@@ -153,6 +153,17 @@ pub fn run(edit chip: Chip) -> Outcome? {
     }
   }
 
+  // Even if bits have flipped, it only succeeds if the files that it finds at the end leave the
+  // room that a preview of its job promised.
+  claim if succeeds and result is some(outcome) {
+    last next_job returned planned
+      and planned is some(job)
+      and last catalog.scan returned files
+      and not files.is_damaged
+      and job.progress.plan.old_end - files.end == job.progress.plan.recovered()
+      and outcome.recovered == job.progress.plan.recovered()
+  }
+
   // It makes just the erases that a preview would have counted.
   claim if succeeds {
     last next_job returned planned and match planned {
