@@ -40,6 +40,7 @@
 - A single flipped bit in the progress area's flag is ignored. It takes two to say that a squeeze is
   under way.
 - A squeeze moves a file whose contents are damaged as it is.
+- A squeeze fails, after it has ended, if the files don't then end where its plan said.
 - `format` never replaces a file. `get` replaces OUT, unless that's the image.
 - A command waits while another is changing the same image.
 - The console only reaches host files in the working folder or below it. A script stops at its first

@@ -85,6 +85,7 @@ pub type Refusal =
   | newer_file_damaged
   | damaged(at: Int)
   | damaged_log
+  | damaged_in_squeeze
   | squeeze_unfinished
 
 pub fn Entry.is_live(self) -> Bool { @header.state() is :live }

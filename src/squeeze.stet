@@ -197,7 +197,7 @@ pub fn run(edit chip: Chip) -> Outcome? {
   }
 
   files = catalog.scan(chip)
-  files.fail_if_damaged()
+  if files.is_damaged or files.end != job.progress.plan.new_end { fail Refusal.damaged_in_squeeze }
   recovered = job.progress.plan.old_end - files.end
   Outcome { was_resumed: job.is_begun, recovered, free: files.free() }
 }
