@@ -434,3 +434,13 @@ test "a squeeze that damage led astray doesn't report success" with scenarios {
     expect run_command("f verify").exit_code == 1
   })
 }
+
+test "a copy that would end beside a stray bit doesn't freeze the flash" with scenarios {
+  with_deleted_file(() => {
+    flip_bits(390, 1)
+    write_file("c", "c".repeat(30))
+    expect run_command("f copy c") == refusal("the flash is damaged at or after address 380")
+    _ = output_of("f squeeze")
+    _ = output_of("f copy c")
+  })
+}
