@@ -113,6 +113,31 @@ test "a file isn't programmed over flash that isn't erased" with Flash = FakeFla
   expect states() == []
 }
 
+type FreeAddress = Int where 128 <= it < 256
+type NewSize = Int where 0 <= it <= 182
+
+// The flash works before the copy, since its stray bit lies beyond the sectors that a scan checks.
+test "wherever a stray bit is, a copy leaves a flash that can be changed" (
+  stray_at: FreeAddress,
+  size: NewSize,
+  tear: Tear,
+) {
+  var chip = chip_with_two_files()
+  chip.areas[0][stray_at] ^= 1
+  chip.cut = Cut { after: each(0..=5), tear }
+  with Flash = edit chip {
+    add("c", sample_contents(3, size)) catch e {
+      // A bit that's well clear of the file is no reason to refuse it.
+      if e is Refusal(_) {
+        expect stray_at < 56 + 18 + size + header.size + small.sector_size
+      }
+    }
+  }
+
+  chip.cut = none
+  with Flash = edit chip { expect delete("b") succeeds }
+}
+
 fn delete(name: Str) {
   var chip = Chip(small)
   scan(chip).delete(edit chip, name)
