@@ -33,6 +33,8 @@
 - A copy that lost power is listed as incomplete, with no name.
 - With a damaged header, `list` and `get` still reach the files before it, and nothing may change
   the flash. There's no repair: get what's left, and format a new image.
+- A stray bit just after the last file, up to the end of the sector where another header would end,
+  counts as a damaged header. So a copy is refused if it would end that close to one, or cover it.
 - If a flipped mark makes two live files share a name, `verify` reports it and `get` needs `-n`.
   `delete` takes the earlier of the two.
 - `restore` needs `-n` if a later deleted file with a name of the same length is damaged, since that

@@ -112,6 +112,12 @@ pub fn is_squeeze_unfinished(chip: Chip) -> Bool {
   flash.is_flag_set(chip.read(:flag, 0, chip.geometry.size_of(:flag)))
 }
 
+// If the files end at `end`, the flash has to be erased from there up to this address. A squeeze
+// erases the rest of the last sector, so that mustn't hide files behind a wiped header.
+fn margin_end(geometry: Geometry, end: Address) -> Address {
+  min((end + header.size).round_up(geometry.sector_size), geometry.capacity())
+}
+
 // Partway through a squeeze the headers don't line up, so there's no catalog to be had.
 pub fn scan(chip: Chip) -> Catalog {
   claim if succeeds { result.geometry == chip.geometry }
@@ -140,9 +146,7 @@ pub fn scan(chip: Chip) -> Catalog {
     end += found.span()
   }
 
-  // A squeeze erases the rest of this sector, so it mustn't hide files behind a wiped header.
-  checked_end = min((end + header.size).round_up(geometry.sector_size), geometry.capacity())
-  is_damaged = not flash.is_erased(chip.read(:files, end, checked_end - end))
+  is_damaged = not flash.is_erased(chip.read(:files, end, margin_end(geometry, end) - end))
   Catalog { geometry, entries, end, is_damaged }
 }
 
@@ -367,7 +371,9 @@ pub fn Catalog.append(take self, edit chip: Chip, name: [u8], contents: [u8]) {
   if @find_live(name) is not none { fail Refusal.name_in_use }
   needed = header.size + name.size + contents.size
   if needed > @free() { fail Refusal.no_room(needed, @free()) }
-  check_erased(chip, @end, @end + needed)
+
+  // The next scan checks the new margin, and damage there would stop every later change.
+  check_erased(chip, @end, margin_end(@geometry, @end + needed))
 
   proof if @describes(chip.files) and layout.is_clean(chip.files) {
     copy_is_whole_or_absent(chip.files, name, contents, chip.noise)
