@@ -444,3 +444,9 @@ test "a copy that would end beside a stray bit doesn't freeze the flash" with sc
     _ = output_of("f copy c")
   })
 }
+
+test "exit can have a comment" with scenarios {
+  with_image(() => {
+    expect run_command("f", input: "exit  # All done.\npreview\n") == CommandResult {}
+  })
+}
