@@ -445,6 +445,15 @@ test "a copy that would end beside a stray bit doesn't freeze the flash" with sc
   })
 }
 
+test "spaces, quotes and comments don't change what a line does" with scenarios {
+  word = each("list", "preview", "verify", "exit", "reload")
+  line = each(" \t{word} ", "'{word}'", "{word} # It's a comment.", "{word}\r")
+  with_image(() => {
+    expect run_command("f", input: "{line}\npreview\n")
+      == run_command("f", input: "{word}\npreview\n")
+  })
+}
+
 test "exit can have a comment" with scenarios {
   with_image(() => {
     expect run_command("f", input: "exit  # All done.\npreview\n") == CommandResult {}
