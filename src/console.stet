@@ -22,17 +22,18 @@ fn read_commands(image_path: Path) -> u8 {
   loop {
     if is_interactive { io.write_stdout("flash> ") }
     line = input.read_line() else return 0
-    if line.trim() == "exit".bytes { return 0 }
-    exit_code = run_line(image_path, line) catch e { e.report() }
+    exit_code = (run_line(image_path, line) catch e { e.report() }) else return 0
     if exit_code != 0 and not is_interactive { return exit_code }
   }
 }
 
-fn run_line(image_path: Path, line: [u8]) -> u8 {
+// Returns the line's exit code, or none if it says to leave.
+fn run_line(image_path: Path, line: [u8]) -> u8? {
   text = line.utf8() else fail commands.misuse("that line isn't UTF-8")
   words =
     shlex.split(text, skip_comments: true) else fail commands.misuse("that line is unfinished")
   if words.is_empty() { return 0 }
+  if words == ["exit"] { return none }
   typed = cli.parse<Line>("squeezer", words.map(word => word[..])) catch e { return cli.report(e) }
   commands.run(image_path, typed.command.action(path_of))
   0
