@@ -10,8 +10,22 @@
 - **Does an interrupted squeeze resume by itself?** No: `squeeze` resumes it. Until then, commands
   that need the files refuse and say so, so that a listing never erases anything.
 - **Must a squeeze survive a bit that flips by itself?** I decided that it needn't, where the bit
-  looks like a real change of state. So a squeeze can lose live files if a mark or a status flips
-  while it's interrupted.
+  looks like a real change of state. So if a mark or a status flips while a squeeze is interrupted,
+  it can lose live files, even all of them. The squeeze or `verify` then reports damage. Preventing
+  it would take a new log format, with several bits for a status and a checksum for each step.
+- **Should files be readable when an interrupted squeeze can't go on?** They aren't. If the log, or
+  a header that has yet to be moved, is damaged, `squeeze` refuses for good, and so do `list` and
+  `get`, even for files in untouched sectors. The alternative is a command that salvages every file
+  whose checksum is right.
+- **Should a live file survive a flip of its last or next mark?** It doesn't. It looks deleted, or
+  like a copy that lost power, so `verify` passes and the next squeeze drops it. `get -n` could be
+  allowed to read an incomplete file whose checksum is right.
+- **Should damage be repairable?** It isn't. A live file whose name is damaged so that it can't be
+  typed can't be deleted, and a stray bit in the free space blocks copies for good. `delete -n`, and
+  a squeeze that erases such free sectors, would mend those.
+- **Should every command check all of the free space?** Only `verify` does. So if a whole sector is
+  wiped, and a file began at its start, `list` leaves out that file and the later ones with no
+  warning. Checking would cost a read of the whole flash for each command.
 
 ## Rules that must always hold
 1. I never lose a live file, wherever the power fails, and however often. Running the squeeze again
@@ -30,9 +44,11 @@
 - Byte counts in the preview and the listing's totals include headers and names.
 - A file can be restored in place 14 times, and a squeeze doesn't reset that. The next restore
   appends a copy, so it needs room. If there's none, `get -n` still reads the deleted file.
+- The newest deleted file is the last in the listing, which needn't be the last that was deleted.
 - A copy that lost power is listed as incomplete, with no name.
-- With a damaged header, `list` and `get` still reach the files before it, and nothing may change
-  the flash. There's no repair: get what's left, and format a new image.
+- With a damaged header, `list` and `get` still reach the files before it, unless a squeeze is
+  interrupted. Nothing may change the flash. There's no repair: get what's left, and format a new
+  image.
 - A stray bit just after the last file, up to the end of the sector where another header would end,
   counts as a damaged header. So a copy is refused if it would end that close to one, or cover it.
 - If a flipped mark makes two live files share a name, `verify` reports it and `get` needs `-n`.

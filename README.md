@@ -70,7 +70,9 @@ speak of what the flash holds don't cover bits that flip by themselves.
 Proved of a squeeze (`run` in src/squeeze.stet has the claims):
 - Wherever the power fails, and however often, the next squeeze can go on, and nothing but the chip
   can make it fail. When one ends, the flash has the same live files, byte for byte and in the same
-  order, end to end from address 0. A flash with a damaged header is refused and left untouched.
+  order, end to end from address 0.
+- A new squeeze refuses a flash on which a scan finds damage, and leaves it untouched. A resumed one
+  only meets damage when it gets there, if at all.
 - It never erases a sector that lay wholly before the first file that wasn't live, even when it's
   resumed.
 - It recovers exactly the bytes of the files that weren't live, which is the number that a preview
@@ -93,6 +95,7 @@ Proved of the other commands:
   restore, which picks the numbered or the newest deleted file of that name. That mark turns a live
   file into a deleted one, and a deleted one into a live one. When the marks have run out, a restore
   only appends a copy of that file, after checking its checksum.
+- Without `-n`, a restore is refused if a later deleted file is damaged and its name is as long.
 - `get` hands over only bytes that have passed their checksum. They're those of the numbered file,
   or else of the only live file with that name.
 - `verify`'s check of the free space passes just when all of it is erased.
@@ -104,13 +107,19 @@ Only tested:
   count of its erases.
 - That `get` gives back what was copied, that a restore which has to append succeeds, and that
   `verify` names the damaged files.
-- Damage: every single flipped bit of a small flash's files, of a log and of the flag, and damaged
-  labels.
+- Damage: every single flipped bit of a small flash's live and deleted files, of a log with no step
+  done and of the flag, and damaged labels. Also that a stray bit in the free space can't make a
+  copy leave a flash that refuses changes.
 
 Tests also repeat the proved rules against a plain model. Chips with sectors of many sizes and names
 of up to 255 bytes are squeezed up to three times each, with the power cut in every flash operation.
 One layout is cut again in every operation of the resumed squeeze.
 
-Checked at run time: the checksums of headers and of the log, and a file's when it's read. A bit
-that flips by itself in a file's last or next mark, or in the log's last or next status, looks like
-a real change of state. It isn't noticed, unless it leaves two live files with one name.
+Checked at run time: the checksums of headers and of the log, and a file's when it's read. Every
+squeeze also checks that it recovered the bytes that it planned to, and fails if it didn't. Only
+`verify` checks all of the live files and the free space.
+
+A bit that flips by itself in a file's last or next mark, or in the log's last or next status, looks
+like a real change of state. It isn't noticed, unless it leaves two live files with one name, or
+changes how much a squeeze recovers. If a bit flips while a squeeze is interrupted, other files can
+be lost too, so run `verify` after a resumed squeeze. NOTES.md's open questions have more.
