@@ -11,8 +11,9 @@
   that need the files refuse and say so, so that a listing never erases anything.
 - **Must a squeeze survive a bit that flips by itself?** I decided that it needn't, where the bit
   looks like a real change of state. So if a mark or a status flips while a squeeze is interrupted,
-  it can lose live files, even all of them. The squeeze or `verify` then reports damage. Preventing
-  it would take a new log format, with several bits for a status and a checksum for each step.
+  it can lose other live files, even all of them. The squeeze or `verify` then reports damage.
+  Preventing it would take a new log format, with several bits for a status and a checksum for each
+  step.
 - **Should files be readable when an interrupted squeeze can't go on?** They aren't. If the log, or
   a header that has yet to be moved, is damaged, `squeeze` refuses for good, and so do `list` and
   `get`, even for files in untouched sectors. The alternative is a command that salvages every file
