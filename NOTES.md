@@ -1,26 +1,10 @@
 # Notes
 
 ## Open questions
-- **Does a copy that lost power count as a deleted file?** I decided that it does, though it can't
-  be restored. Otherwise its space could never be recovered. So a squeeze may start at its sector.
-- **How can a deletion be undone, if a bit can't be set without an erase?** A restore clears one
-  more bit of the header. When a header's bits run out, the restore appends a fresh copy.
-- **Must every moved sector pass through the spare?** I decided that only a sector which holds some
-  of its own new contents does. The others are just as safe without it, and cost one erase less.
-- **Does an interrupted squeeze resume by itself?** No: `squeeze` resumes it. Until then, commands
-  that need the files refuse and say so, so that a listing never erases anything.
-- **Must a squeeze survive a bit that flips by itself?** I decided that it needn't, where the bit
-  looks like a real change of state. So if a mark or a status flips while a squeeze is interrupted,
-  it can lose other live files, even all of them. The squeeze or `verify` then reports damage.
-  Preventing it would take a new log format, with several bits for a status and a checksum for each
-  step.
 - **Should files be readable when an interrupted squeeze can't go on?** They aren't. If the log, or
   a header that has yet to be moved, is damaged, `squeeze` refuses for good, and so do `list` and
   `get`, even for files in untouched sectors. The alternative is a command that salvages every file
   whose checksum is right.
-- **Should a live file survive a flip of its last or next mark?** It doesn't. It looks deleted, or
-  like a copy that lost power, so `verify` passes and the next squeeze drops it. `get -n` could be
-  allowed to read an incomplete file whose checksum is right.
 - **Should damage be repairable?** It isn't. A live file whose name is damaged so that it can't be
   typed can't be deleted, and a stray bit in the free space blocks copies for good. `delete -n`, and
   a squeeze that erases such free sectors, would mend those.
@@ -43,10 +27,19 @@
 - A name is 1 to 255 bytes, and defaults to the last part of the file's path. Two live files can't
   share one, so `copy` and `restore` refuse a name that's in use.
 - Byte counts in the preview and the listing's totals include headers and names.
-- A file can be restored in place 14 times, and a squeeze doesn't reset that. The next restore
-  appends a copy, so it needs room. If there's none, `get -n` still reads the deleted file.
+- A restore clears one more bit of the header. A file can be restored that way 14 times, and a
+  squeeze doesn't reset that. The next restore appends a copy, so it needs room. If there's none,
+  `get -n` still reads the deleted file.
 - The newest deleted file is the last in the listing, which needn't be the last that was deleted.
-- A copy that lost power is listed as incomplete, with no name.
+- A copy that lost power is listed as incomplete, with no name. It can't be restored, but otherwise
+  counts as a deleted file, in rule 2 as well: a squeeze may start at its sector.
+- A moved sector only passes through the spare if it holds some of its own new contents.
+- An interrupted squeeze is only resumed by `squeeze`. Until then, commands that need the listing
+  refuse and say so.
+- A squeeze needn't survive a mark or a status that flips by itself. If one flips while it's
+  interrupted, it can lose other live files, even all of them. It or `verify` then reports damage.
+- A flip of a live file's last or next mark may go unnoticed. The file then looks incomplete or
+  deleted, so `verify` passes and the next squeeze drops it.
 - With a damaged header, `list` and `get` still reach the files before it, unless a squeeze is
   interrupted. Nothing may change the flash. There's no repair: get what's left, and format a new
   image.

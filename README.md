@@ -122,4 +122,4 @@ squeeze also checks that it recovered the bytes that it planned to, and fails if
 A bit that flips by itself in a file's last or next mark, or in the log's last or next status, looks
 like a real change of state. It isn't noticed, unless it leaves two live files with one name, or
 changes how much a squeeze recovers. If a bit flips while a squeeze is interrupted, other files can
-be lost too, so run `verify` after a resumed squeeze. NOTES.md's open questions have more.
+be lost too, so run `verify` after a resumed squeeze.
