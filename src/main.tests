@@ -459,3 +459,42 @@ test "exit can have a comment" with scenarios {
     expect run_command("f", input: "exit  # All done.\npreview\n") == CommandResult {}
   })
 }
+
+// README.md's example, just after its three copies. They lie at 0, 8,918 and 10,834.
+fn with_example(scene: fn()) {
+  scenarios.run(main, autostart: false, () => {
+    _ = output_of("f format --sector-size 4K --sectors 16")
+    for (name, lines) in [("boot.bin", 2000), ("old.cfg", 500), ("ios.bin", 3000)] {
+      write_file(name, List.filled_by(lines, index => "{index + 1}\n").join(""))
+      _ = output_of("f copy {name}")
+    }
+
+    scene()
+  })
+}
+
+test "a whole file can be salvaged when a squeeze can't go on" with scenarios {
+  with_example(() => {
+    _ = output_of("f delete old.cfg")
+    expect run_command("f squeeze --cut-after 12") == power_failure
+    flip_bits(17 * 4096 + 5, 1)  // This is in the log's plan.
+    expect run_command("f squeeze").exit_code == 1
+    expect output_of("f salvage 0") == read_file("boot.bin")
+  })
+}
+
+test "a whole file can be salvaged from beyond a damaged header" with scenarios {
+  with_example(() => {
+    flip_bits(8923, 1)
+    expect output_of("f salvage") == """
+      address  state    size  name
+            0  live    8,893  boot.bin
+       10,834  live   13,893  ios.bin
+      Found 2 whole files.
+
+      """
+    expect output_of("f salvage 10,834") == read_file("ios.bin")
+    expect output_of("f salvage 10834 out") == ""
+    expect read_file("out") == read_file("ios.bin")
+  })
+}
