@@ -498,3 +498,50 @@ test "a whole file can be salvaged from beyond a damaged header" with scenarios 
     expect read_file("out") == read_file("ios.bin")
   })
 }
+
+// A run of one byte, anywhere in the sectors, the spare, the log and the flag of `with_image`.
+data Smear { at: Cell, size: SmearSize, byte: u8 }
+
+const cell_count = 992
+
+type Cell = Int where 0 <= it < cell_count
+type SmearSize = Int where 0 <= it <= 120
+type Operations = Int where 0 <= it <= 24
+
+fn fill_cells(from: Size, to: Size, byte: u8) {
+  var contents = read_file_bytes("f") else panic("there's no image")
+  contents[32 + from..32 + to].fill(byte)
+  write_file("f", contents)
+}
+
+fn cells(from: Size, to: Size) -> List<u8> {
+  contents = read_file_bytes("f") else panic("there's no image")
+  copy contents[32 + from..32 + to]
+}
+
+test "whatever else is damaged, a file that's still in one piece can be had" (
+  cut_after: Operations,
+  smear: Smear,
+) with scenarios {
+  with_gaps(() => {
+    // Each file's name, and all of its bytes but the marks.
+    files = [("a", 0, 150), ("b", 150, 180), ("c", 180, 280), ("d", 280, 400), ("e", 400, 600)].map(
+      ((name, from, to)) => (name, cells(from + 4, to))
+    )
+    _ = run_command("f squeeze --cut-after {cut_after}")
+    fill_cells(smear.at, min(smear.at + smear.size, cell_count), smear.byte)
+    before = read_file_bytes("f")
+    sectors = cells(0, 800)
+    var count = 0
+    for (name, bytes) in files {
+      for at in 0..800 - 4 {
+        if not sectors[at + 4..].starts_with(bytes) { continue }
+        expect output_of("f salvage {at}") == read_file(name)
+        count += 1
+      }
+    }
+
+    expect output_of("f salvage").contains("\nFound {count} whole file")
+    expect read_file_bytes("f") == before
+  })
+}
