@@ -1,10 +1,6 @@
 # Notes
 
 ## Open questions
-- **Should files be readable when an interrupted squeeze can't go on?** They aren't. If the log, or
-  a header that has yet to be moved, is damaged, `squeeze` refuses for good, and so do `list` and
-  `get`, even for files in untouched sectors. The alternative is a command that salvages every file
-  whose checksum is right.
 - **Should damage be repairable?** It isn't. A live file whose name is damaged so that it can't be
   typed can't be deleted, and a stray bit in the free space blocks copies for good. `delete -n`, and
   a squeeze that erases such free sectors, would mend those.
@@ -22,6 +18,9 @@
 5. Deleting clears a single bit, and I can get the file back until the next squeeze.
 6. Only a squeeze erases. Everything else just clears bits, and a half-copied file never looks whole.
 7. Damaged flash is reported. I'm never handed wrong bytes as my file.
+8. `salvage` never changes the image, and hands over only bytes that passed their checksum.
+9. On an undamaged flash with no squeeze under way, `salvage` finds every live and deleted file, at
+   its address in the listing.
 
 ## Other rules
 - A name is 1 to 255 bytes, and defaults to the last part of the file's path. Two live files can't
@@ -41,8 +40,8 @@
 - A flip of a live file's last or next mark may go unnoticed. The file then looks incomplete or
   deleted, so `verify` passes and the next squeeze drops it.
 - With a damaged header, `list` and `get` still reach the files before it, unless a squeeze is
-  interrupted. Nothing may change the flash. There's no repair: get what's left, and format a new
-  image.
+  interrupted. Nothing may change the flash. There's no repair: salvage what's left, and format a
+  new image.
 - A stray bit just after the last file, up to the end of the sector where another header would end,
   counts as a damaged header. So a copy is refused if it would end that close to one, or cover it.
 - If a flipped mark makes two live files share a name, `verify` reports it and `get` needs `-n`.
@@ -53,7 +52,8 @@
   under way.
 - A squeeze moves a file whose contents are damaged as it is.
 - A squeeze fails, after it has ended, if the files don't then end where its plan said.
-- `format` never replaces a file. `get` replaces OUT, unless that's the image.
+- `format` never replaces a file. `get` and `salvage` replace OUT, unless that's the image.
+- An ADDRESS has all of the table's commas or none. With a comma anywhere else, it isn't a number.
 - A command waits while another is changing the same image.
 - The console only reaches host files in the working folder or below it. A script stops at its first
   failing line, with that line's exit code. At a terminal, the console goes on.

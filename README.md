@@ -45,11 +45,31 @@ Build it with `stet build -o tmp/squeezer`, and put tmp/ on your PATH. Then, in 
 | `preview` | Shows what a squeeze would erase and recover |
 | `squeeze` | Recovers the deleted files' space for good, or finishes an interrupted squeeze |
 | `verify` | Checks the headers, the live files and the free space for damage |
+| `salvage [ADDRESS [OUT]]` | Lists the whole files, however damaged the flash is, or saves or prints the one at that address |
 | no command | Reads those commands at a `flash>` prompt or from a script, until `exit` |
 
 `copy` and `squeeze` take `--cut-after N`, which cuts the power halfway through the flash operation
 that follows N whole ones. The exit code is 1 for a refusal or a failure, 2 for a mistake in the
 command, and 3 for a power cut.
+
+## Getting files off a damaged flash
+`salvage` only reads, and works whatever state the headers, the log and the flag are in. It looks at
+every address of the sectors for a *whole file*: a header whose own checksum is right, followed by a
+name and contents whose checksum is right. After one, it goes on from that file's end. Here, a bit
+has flipped in old.cfg's header, just after the three copies above:
+
+    $ squeezer flash.img salvage
+    address  state    size  name
+          0  live    8,893  boot.bin
+     10,834  live   13,893  ios.bin
+    Found 2 whole files.
+    $ squeezer flash.img salvage 10,834 | cmp - ios.bin
+
+The state is `live`, `deleted` or `incomplete`, or `unknown` if the marks are damaged. Save what you
+need, and format a new image. These are the limits:
+- A file that a squeeze has half moved isn't found. The spare isn't searched.
+- A file that has been moved may show twice.
+- A flash image that's stored inside a broken file may show its own files.
 
 ## How a squeeze survives
 It first writes its whole plan to the progress area: for each sector, where that sector's new
@@ -58,8 +78,8 @@ sector holds some of its own new contents, they go to the spare first, and anoth
 they're safely there. Whatever was interrupted can just be done again. src/header.stet and
 src/progress.stet describe the formats.
 
-A squeeze needs memory for a sector or two and the list of files. `copy`, `get` and `verify` hold a
-whole file in memory, and `format` a whole image.
+A squeeze needs memory for a sector or two and the list of files. `copy`, `get`, `verify` and
+`salvage` hold a whole file in memory, and `format` a whole image.
 
 ## What's proved, and what's tested
 The proofs are about the code that's built, for every geometry and every layout of files. They

@@ -10,7 +10,7 @@ import ./layout
 
 pub type Name = Text where 1 <= it.size <= header.max_name_size
 
-// An incomplete entry's name is empty, since it may not have been written.
+// In a catalog, an incomplete entry's name is empty, since it may not have been written.
 pub data Entry { at: Address, header: Header, name: List<u8> }
 
 // `end` is the address after the last entry. If the flash is damaged there, the entries are just
@@ -38,7 +38,7 @@ spec fn Entry.has_its_name(self) -> Bool {
 }
 
 pub spec fn Entry.fits_on(self, geometry: Geometry) -> Bool {
-  @has_its_name() and @at + @header.span() <= geometry.capacity()
+  @name.size <= @header.name_size and @at + @header.span() <= geometry.capacity()
 }
 
 // The catalog has every file that lies in these cells, and no other.
@@ -78,6 +78,7 @@ pub type Refusal =
   | name_in_use
   | no_live_file
   | no_deleted_file
+  | no_whole_file
   | wrong_number
   | no_room(needed: Int, free: Int)
   | bad_checksum

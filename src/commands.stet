@@ -6,6 +6,7 @@ import ./chip { Chip }
 import ./flash { Fault, Flash, Geometry }
 import ./image { NotAnImage }
 import ./reports
+import ./salvage
 import ./squeeze
 
 // `copy` is a reserved word, hence `copy_in`.
@@ -19,6 +20,8 @@ pub type Action =
   | preview
   | squeeze(cut_after: Size?)
   | verify
+  | list_whole_files
+  | salvage(address: Int, out: Path?)
 
 // Why a command failed, in words for the user.
 pub data Failure { message: Text, exit_code: u8 = 1 }
@@ -48,17 +51,20 @@ fn perform(image_path: Path, action: Action) {
   // The bytes that are handed over have passed their checksum, and are those of the file that was
   // asked for.
   claim before hand_over(contents, _) {
-    action is :get(name, number, _)
-      and last catalog.scan returned files
-      and last catalog.read_contents(_, entry) returned checked
+    last catalog.read_contents(_, entry) returned checked
       and contents == checked[..]
-      and entry.name == name.bytes
-      and if number is some(chosen) {
-        files.entries.get(chosen - 1) == entry
-      } else {
-        files.entries.has(entry) and every other in files.entries {
-          (other.is_live() and other.name == name.bytes) == (other == entry)
-        }
+      and match action {
+        :get(name, number, _) => last catalog.scan returned files
+          and entry.name == name.bytes
+          and if number is some(chosen) {
+            files.entries.get(chosen - 1) == entry
+          } else {
+            files.entries.has(entry) and every other in files.entries {
+              (other.is_live() and other.name == name.bytes) == (other == entry)
+            }
+          }
+        :salvage(address, _) => entry.at == address
+        else => false
       }
   }
 
@@ -80,10 +86,7 @@ fn perform(image_path: Path, action: Action) {
       files.fail_if_damaged()
     }
     :get(name, number, out) => {
-      if out is some(path) and io.is_same_file(path, image_path) {
-        fail misuse("that would overwrite the image")
-      }
-
+      fail_if_image(out, image_path)
       hand_over(get(image_path, name, number), out)
     }
     :delete(name) => {
@@ -97,6 +100,17 @@ fn perform(image_path: Path, action: Action) {
     :preview => io.write_stdout(preview(image_path))
     :squeeze(cut_after) => io.write_stdout(run_squeeze(image_path, cut_after))
     :verify => io.write_stdout(verify(image_path))
+    :list_whole_files => io.write_stdout(list_whole_files(image_path))
+    :salvage(address, out) => {
+      fail_if_image(out, image_path)
+      hand_over(salvage_file(image_path, address), out)
+    }
+  }
+}
+
+fn fail_if_image(out: Path?, image_path: Path) {
+  if out is some(path) and io.is_same_file(path, image_path) {
+    fail misuse("that would overwrite the image")
   }
 }
 
@@ -170,4 +184,16 @@ fn verify(image_path: Path) -> Text {
     files.check_free_space(chip)
     reports.verified(files)
   }
+}
+
+fn list_whole_files(image_path: Path) -> Text {
+  device = image.open_to_read(image_path)
+  chip = Chip(device.geometry)
+  reports.whole_files(with Flash = take device { salvage.whole_files(chip) })
+}
+
+fn salvage_file(image_path: Path, address: Int) -> List<u8> {
+  device = image.open_to_read(image_path)
+  chip = Chip(device.geometry)
+  with Flash = take device { salvage.contents_at(chip, address) }
 }

@@ -61,24 +61,35 @@ pub fn Header.encode(self) -> [u8; size] {
   bytes
 }
 
-pub fn decode(bytes: [u8]) -> Decoded {
+// Returns none if the marks aren't a count.
+pub fn decode_marks(bytes: [u8]) -> Marks? {
   require bytes.size == size
 
-  if flash.is_erased(bytes) { return :erased }
   word = bytes.load_le32(0)
-  marks = Marks.of(word.trailing_zeros()) else return :damaged
-  if word != marks_word(marks) { return :damaged }
-  if marks == 0 { return :header(unsealed) }
-  if bytes.load_le32(checksum_at) != crc.crc32(0, bytes[name_size_at..checksum_at]) {
-    return :damaged
-  }
+  marks = try Marks.of(word.trailing_zeros())
+  if word == marks_word(marks) { marks } else { none }
+}
 
-  :header(Header {
+// Reads all but the marks, or returns none if the header's own checksum is wrong.
+pub fn decode_fields(bytes: [u8], marks: Marks) -> Header? {
+  require bytes.size == size
+
+  if bytes.load_le32(checksum_at) != crc.crc32(0, bytes[name_size_at..checksum_at]) { return none }
+  Header {
     marks,
     name_size: bytes[name_size_at],
     contents_size: bytes.load_le32(contents_size_at),
     body_checksum: bytes.load_le32(body_checksum_at),
-  })
+  }
+}
+
+pub fn decode(bytes: [u8]) -> Decoded {
+  require bytes.size == size
+
+  if flash.is_erased(bytes) { return :erased }
+  marks = decode_marks(bytes) else return :damaged
+  if marks == 0 { return :header(unsealed) }
+  :header(decode_fields(bytes, marks) else return :damaged)
 }
 
 pub proof fn sealed_header_reads_back(header: Header) {

@@ -545,3 +545,28 @@ test "whatever else is damaged, a file that's still in one piece can be had" (
     expect read_file_bytes("f") == before
   })
 }
+
+const no_whole_file = refusal("salvage finds no whole file at that address")
+
+test "salvage refuses an address that isn't in its table, and leaves OUT alone" with scenarios {
+  with_deleted_file(() => {
+    flip_bits(200, 1)
+    write_file("out", "kept")
+    before = read_file_bytes("f")
+    for address in [
+      "1", "130", "280", "799", "800", "-1", "4,294,967,296", "99999999999999999999",
+    ] {
+      expect run_command("f salvage {address} out") == no_whole_file
+    }
+
+    for address in ["a", "''", ",", "0,", "0,0", "0x0", "0.0", "99999999999999999999a"] {
+      expect run_command("f salvage {address} out").exit_code == 2
+    }
+
+    expect run_command("f salvage 0 ./f").exit_code == 2
+    expect run_command("f", input: "salvage 0 ../out").exit_code == 2
+    expect read_file("out") == "kept" and read_file_bytes("f") == before
+    _ = output_of("f salvage 0 out")
+    expect read_file("out") == read_file("a")
+  })
+}

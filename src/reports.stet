@@ -4,6 +4,7 @@ import unicode
 import ./catalog { Catalog, Entry, Refusal }
 import ./flash { Geometry }
 import ./plan { Method, Plan }
+import ./salvage { WholeFile }
 import ./squeeze { Erases, Job, Outcome }
 
 fn bytes(count: Int) -> Text { count.with_noun("byte", "bytes") }
@@ -45,6 +46,22 @@ pub fn listing(files: Catalog) -> Text {
   table_text
     + "{bytes(files.geometry.capacity())}: {live.with_commas()} live, "
     + "{(files.end - live).with_commas()} recoverable, {files.free().with_commas()} free\n"
+}
+
+pub fn whole_files(files: [WholeFile]) -> Text {
+  var rows: List<List<Text>> = [["address", "state", "size", "name"]]
+  for file in files {
+    entry = file.entry
+    rows.push([
+      entry.at.with_commas(),
+      if file.has_damaged_marks { "unknown" } else { entry.header.state().name },
+      Int(entry.header.contents_size).with_commas(),
+      shown(entry.name),
+    ])
+  }
+
+  unicode.format_table(rows, [:right, :left, :right, :left])
+    + "Found {files.size.with_noun("whole file", "whole files")}.\n"
 }
 
 table describe(method: Method) -> Str {
@@ -115,6 +132,7 @@ pub fn refusal(refusal: Refusal) -> Text {
     :name_in_use => "a live file already has that name"
     :no_live_file => "no live file has that name"
     :no_deleted_file => "no deleted file has that name"
+    :no_whole_file => "salvage finds no whole file at that address"
     :wrong_number => "the listing has no file with that name and number"
     :no_room(needed, free) =>
       "no room: that needs {bytes(needed)}, and the flash has {bytes(free)} free"

@@ -16,6 +16,7 @@ pub type Command<HostFile: Shown> =
   | preview  // show what a squeeze would erase and recover
   | squeeze(Power)  // recover deleted files' space, or finish doing so
   | verify  // check the live files and the free space for damage
+  | salvage(address: Text?, out: HostFile?)  // list the whole files on any flash, or get one
 
 pub data Format {
   sector_size: Text = "128K",  // the size of a sector, from 64 bytes to 16M
@@ -60,6 +61,17 @@ fn default_name(source: Str) -> Name {
   Name.of(base_name else source) else fail commands.misuse("give the file a name on the flash")
 }
 
+// An address may have commas where the tables put them.
+fn parse_address(text: Str) -> Int? {
+  plain = text.replace(",", "")
+  if text != plain and text != plain.with_commas() { return none }
+
+  // One that's too long for an Int is still a number, though no file lies there.
+  plain.parse_int() catch e {
+    if e is :malformed { return none } else { Int.max_value() }
+  }
+}
+
 pub fn Command.action(self, path_of: fn(HostFile) -> Path fails Failure) -> Action {
   match self {
     :format(format) => :format(format.geometry())
@@ -73,5 +85,10 @@ pub fn Command.action(self, path_of: fn(HostFile) -> Path fails Failure) -> Acti
     :preview => :preview
     :squeeze(power) => :squeeze(power.cut_after)
     :verify => :verify
+    :salvage(none, _) => :list_whole_files
+    :salvage(some(text), out) => :salvage(
+      parse_address(text) else fail commands.misuse("ADDRESS has to be a number"),
+      if out is some(file) { path_of(file) } else { none },
+    )
   }
 }
