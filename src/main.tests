@@ -15,6 +15,12 @@ fn refusal(message: Str) -> CommandResult {
   CommandResult { exit_code: 1, stderr: "squeezer: {message}\n" }
 }
 
+const salvage_advice = "Run salvage to find the files that are whole"
+
+fn damage_at(address: Int) -> CommandResult {
+  refusal("the flash is damaged at or after address {address.with_commas()}. {salvage_advice}")
+}
+
 // Runs a test's commands on a machine whose image `f` has eight sectors of 100 bytes.
 fn with_image(scene: fn()) {
   scenarios.run(main, autostart: false, () => {
@@ -103,13 +109,13 @@ test "verify finds damage in files, headers and free space" with scenarios {
     copy_file("b", 100)
     expect output_of("f verify") == "Checked 2 live files and the free space. Nothing is damaged.\n"
     flip_bits(799, 1)
-    expect run_command("f verify") == refusal("the flash is damaged at or after address 700")
+    expect run_command("f verify") == damage_at(700)
     flip_bits(105, 1)
-    expect run_command("f verify") == refusal("the flash is damaged at or after address 100")
+    expect run_command("f verify") == damage_at(100)
     expect run_command("f list") == CommandResult {
       exit_code: 1,
       stdout: "#  state  sector  address  size  name\n1  live        0        0    82  a\n",
-      stderr: "squeezer: the flash is damaged at or after address 100\n",
+      stderr: damage_at(100).stderr,
     }
 
     flip_bits(50, 1)
@@ -407,7 +413,7 @@ test "a squeeze isn't resumed past damage that came while the power was off" wit
     expect run_command("f squeeze --cut-after 3") == power_failure
     flip_bits(address, 1)
     before = read_file_bytes("f")
-    expect run_command("f squeeze") == refusal(message)
+    expect run_command("f squeeze") == refusal("{message}. {salvage_advice}")
     expect read_file_bytes("f") == before
   })
 }
@@ -439,7 +445,7 @@ test "a copy that would end beside a stray bit doesn't freeze the flash" with sc
   with_deleted_file(() => {
     flip_bits(390, 1)
     write_file("c", "c".repeat(30))
-    expect run_command("f copy c") == refusal("the flash is damaged at or after address 380")
+    expect run_command("f copy c") == damage_at(380)
     _ = output_of("f squeeze")
     _ = output_of("f copy c")
   })
@@ -460,12 +466,14 @@ test "exit can have a comment" with scenarios {
   })
 }
 
+fn numbered_lines(count: Size) -> Text { List.filled_by(count, index => "{index + 1}\n").join("") }
+
 // README.md's example, just after its three copies. They lie at 0, 8,918 and 10,834.
 fn with_example(scene: fn()) {
   scenarios.run(main, autostart: false, () => {
     _ = output_of("f format --sector-size 4K --sectors 16")
     for (name, lines) in [("boot.bin", 2000), ("old.cfg", 500), ("ios.bin", 3000)] {
-      write_file(name, List.filled_by(lines, index => "{index + 1}\n").join(""))
+      write_file(name, numbered_lines(lines))
       _ = output_of("f copy {name}")
     }
 
@@ -568,5 +576,79 @@ test "salvage refuses an address that isn't in its table, and leaves OUT alone" 
     expect read_file("out") == "kept" and read_file_bytes("f") == before
     _ = output_of("f salvage 0 out")
     expect read_file("out") == read_file("a")
+  })
+}
+
+test "salvage works at the console, before a squeeze and partway through one" with scenarios {
+  scenarios.run(main, autostart: false, () => {
+    write_file("boot", "boot loader\n")
+    write_file("old", "hostname old\n".repeat(6))
+    write_file("ios", numbered_lines(300))
+    write_file("cfg", "hostname edge-1\n")
+    _ = output_of("f format --sector-size 256 --sectors 8")
+    for name in ["boot", "old", "ios", "cfg"] { _ = output_of("f copy {name}") }
+    _ = output_of("f delete old")
+    before_squeeze = """
+      address  state     size  name
+            0  live        12  boot
+           33  deleted     78  old
+          131  live     1,092  ios
+        1,243  live        16  cfg
+      Found 4 whole files.
+
+      """
+    expect run_command("f", input: "salvage\nsalvage 33\n")
+      == CommandResult { stdout: before_squeeze + "hostname old\n".repeat(6) }
+
+    expect run_command("f squeeze --cut-after 9") == power_failure
+    expect run_command("f", input: "salvage\nsalvage 0\nsalvage 1,243\n") == CommandResult {
+      stdout: """
+        address  state  size  name
+              0  live     12  boot
+          1,243  live     16  cfg
+        Found 2 whole files.
+        boot loader
+        hostname edge-1
+
+        """,
+    }
+
+    expect run_command("f salvage 131") == no_whole_file
+  })
+}
+
+test "salvage finds a file with damaged marks among junk" with scenarios {
+  with_image(() => {
+    label = concat(["SQZFLSH1", [64, 0, 0, 0, 1, 0, 0, 0], "p /#", [0; 12]])
+    file = concat(["????", [3, 14, 0, 0, 0, '1', 0x16], "HGak*Jcfghostname r116\n"])
+    write_file("bad", concat([label, "junk.", file, ".".repeat(114), [0; 4]]))
+    expect run_command("bad squeeze")
+      == refusal("a squeeze was interrupted, and its log is damaged. {salvage_advice}")
+    expect run_command("bad", input: "salvage\nsalvage 5\n") == CommandResult {
+      stdout: """
+        address  state    size  name
+              5  unknown    14  cfg
+        Found 1 whole file.
+        hostname r116
+
+        """,
+    }
+  })
+}
+
+test "salvage prints an empty table, and names a copy that only lacks its mark" with scenarios {
+  with_image(() => {
+    outcome = run_command("f", input: "salvage\nsalvage boot\n")
+    expect outcome.stdout == "address  state  size  name\nFound 0 whole files.\n"
+    expect outcome.exit_code == 2
+    copy_file("a", 20)
+    flip_bits(0, 0b0010)
+    expect output_of("f salvage") == """
+      address  state       size  name
+            0  incomplete     2  a
+      Found 1 whole file.
+
+      """
+    expect output_of("f salvage 0") == "aa"
   })
 }

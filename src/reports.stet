@@ -127,6 +127,8 @@ pub fn damaged_files(entries: [Entry]) -> Text {
   "these files are damaged: {entries.map(entry => shown(entry.name)).join(", ")}"
 }
 
+const salvage_advice = "Run salvage to find the files that are whole"
+
 pub fn refusal(refusal: Refusal) -> Text {
   match refusal {
     :name_in_use => "a live file already has that name"
@@ -141,9 +143,9 @@ pub fn refusal(refusal: Refusal) -> Text {
     :newer_file_damaged =>
       "a newer deleted file is damaged, and may have had that name. Pick one with -n"
     :squeeze_unfinished => "a squeeze was interrupted. Run squeeze to finish it"
-    :damaged_log => "a squeeze was interrupted, and its log is damaged"
+    :damaged_log => "a squeeze was interrupted, and its log is damaged. {salvage_advice}"
     :damaged_in_squeeze =>
       "the flash was damaged during the squeeze, and files may be lost. Run verify"
-    :damaged(at) => "the flash is damaged at or after address {at.with_commas()}"
+    :damaged(at) => "the flash is damaged at or after address {at.with_commas()}. {salvage_advice}"
   }
 }
