@@ -1,6 +1,10 @@
 # Notes
 
 ## Open questions
+- **May `salvage` list a file inside another, to keep rule 9?** I decided that it must. A copy that
+  lost power can leave bytes that pass for the start of a whole file, which runs on over the next
+  real one. So if a scan finds no damage, the search starts afresh at each live or deleted file, and
+  lists both. It takes specially made contents.
 - **Should damage be repairable?** It isn't. A live file whose name is damaged so that it can't be
   typed can't be deleted, and a stray bit in the free space blocks copies for good. `delete -n`, and
   a squeeze that erases such free sectors, would mend those.

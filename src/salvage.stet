@@ -42,14 +42,34 @@ fn first_file(chip: Chip, from: Address, to: Address) -> WholeFile? {
   none
 }
 
-// Looks at every address from 0 up, but not inside a file that it has found.
-pub fn whole_files(chip: Chip) -> List<WholeFile> {
-  var files = List<WholeFile>(), from: Address = 0
-  while first_file(chip, from, chip.geometry.capacity()) is some(file) {
-    from = file.end()
+// Adds the whole files that start in this range. After each, it goes on from that file's end.
+fn search(chip: Chip, from: Address, to: Address, edit files: List<WholeFile>) {
+  proved require to <= chip.geometry.capacity()
+
+  var next = from
+  while first_file(chip, next, to) is some(file) {
+    next = file.end()
     files.push(file)
   }
+}
 
+// The listing's live and deleted files, or none of them if it can't be trusted.
+fn listed_files(chip: Chip) -> List<Entry> {
+  listing = catalog.scan(chip) catch Refusal(_) { return [] }
+  if listing.is_damaged { return [] }
+  listing.entries.filter(entry => entry.header.state() is not :incomplete)
+}
+
+// The search starts afresh at each listed file. Otherwise, what a cut copy left could pass for the
+// start of a whole file that runs on over a real one, and so hide it.
+pub fn whole_files(chip: Chip) -> List<WholeFile> {
+  var files = List<WholeFile>(), from: Address = 0
+  for entry in listed_files(chip) {
+    search(chip, from, entry.at, edit files)
+    from = entry.at
+  }
+
+  search(chip, from, chip.geometry.capacity(), edit files)
   files
 }
 

@@ -74,3 +74,23 @@ test "every live and deleted file of an undamaged flash is found" (files: Files)
     }
   }
 }
+
+// The cut copy holds the start of a file whose contents are the very bytes that the next copy
+// writes.
+test "what a cut copy left can't hide the listed file after it" {
+  lookalike = file_bytes("x", file_bytes("b", "kept"))
+  var chip = FakeFlash(small)
+  chip.cut = fake_flash.Cut { after: 3, tear: :second_half }
+  with Flash = edit chip {
+    expect add("a", concat([".".repeat(18), lookalike[..18]])) fails :power_lost
+    add("b", "kept")
+    expect catalog.scan(Chip(small)).live_file("b").at == 54
+    expect addresses(small) == [36, 54]
+    expect contents_at(Chip(small), 54) == "kept".bytes
+  }
+}
+
+fn add(name: Str, contents: [u8]) {
+  var chip = Chip(small)
+  catalog.scan(chip).append(edit chip, name, contents)
+}
