@@ -652,3 +652,25 @@ test "salvage prints an empty table, and names a copy that only lacks its mark" 
     expect output_of("f salvage 0") == "aa"
   })
 }
+
+test "a wiped header doesn't hide files without a word" with scenarios {
+  with_example(() => {
+    _ = output_of("f copy old.cfg new.cfg")
+    fill_cells(10_834, 12_288, 0xFF)
+    expect run_command("f list") == CommandResult {
+      ..damage_at(10_834),
+      stdout: """
+        #  state  sector  address   size  name
+        1  live        0        0  8,893  boot.bin
+        2  live        2    8,918  1,892  old.cfg
+
+        """,
+    }
+
+    expect run_command("f get new.cfg") == damage_at(10_834)
+    expect run_command("f get new.cfg -n 4") == damage_at(10_834)
+    expect output_of("f get old.cfg") == read_file("old.cfg")
+    expect output_of("f salvage 24,751") == read_file("old.cfg")
+    expect run_command("f delete new.cfg") == refusal("no live file has that name")
+  })
+}
