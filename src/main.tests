@@ -674,3 +674,28 @@ test "a wiped header doesn't hide files without a word" with scenarios {
     expect run_command("f delete new.cfg") == refusal("no live file has that name")
   })
 }
+
+type SectorCell = Int where 0 <= it < 800
+
+test "space is only called free, or a file absent, if nothing is left there" (
+  wiped_to: SectorCell,
+  stray_at: SectorCell?,
+) with scenarios {
+  from = each(0, 150, 180, 280, 400)
+  with_gaps(() => {
+    fill_cells(from, max(wiped_to, from + 17), 0xFF)
+    if stray_at is some(at) and at >= from + 17 { flip_bits(at, 1) }
+    listing = run_command("f list")
+    if cells(from, 800).all(byte => byte == 0xFF) {
+      expect listing.exit_code == 0 and listing.stdout.ends_with(" {800 - from} free\n")
+      expect run_command("f get e") == refusal("no live file has that name")
+      expect run_command("f get e -n 5")
+        == refusal("the listing has no file with that name and number")
+    } else {
+      expect CommandResult { ..listing, stdout: "" } == damage_at(from)
+      expect not listing.stdout.contains("free")
+      expect run_command("f get e") == damage_at(from)
+      expect run_command("f get e -n 5") == damage_at(from)
+    }
+  })
+}
