@@ -8,9 +8,6 @@
 - **Should damage be repairable?** It isn't. A live file whose name is damaged so that it can't be
   typed can't be deleted, and a stray bit in the free space blocks copies for good. `delete -n`, and
   a squeeze that erases such free sectors, would mend those.
-- **Should every command check all of the free space?** Only `verify` does. So if a whole sector is
-  wiped, and a file began at its start, `list` leaves out that file and the later ones with no
-  warning. Checking would cost a read of the whole flash for each command.
 
 ## Rules that must always hold
 1. I never lose a live file, wherever the power fails, and however often. Running the squeeze again
@@ -46,6 +43,9 @@
 - With a damaged header, `list` and `get` still reach the files before it, unless a squeeze is
   interrupted. Nothing may change the flash. There's no repair: salvage what's left, and format a
   new image.
+- `list`, and a `get` that finds no such file by name or by number, check all of the free space. If
+  any isn't erased, they report damage at or after the end of the listed files, and exit 1. `list`
+  then prints its rows and no totals.
 - A stray bit just after the last file, up to the end of the sector where another header would end,
   counts as a damaged header. So a copy is refused if it would end that close to one, or cover it.
 - If a flipped mark makes two live files share a name, `verify` reports it and `get` needs `-n`.

@@ -137,7 +137,8 @@ One layout is cut again in every operation of the resumed squeeze.
 
 Checked at run time: the checksums of headers and of the log, and a file's when it's read. Every
 squeeze also checks that it recovered the bytes that it planned to, and fails if it didn't. Only
-`verify` checks all of the live files and the free space.
+`verify` checks all of the live files. It checks all of the free space too, as do `list` and a `get`
+that finds no such file.
 
 A bit that flips by itself in a file's last or next mark, or in the log's last or next status, looks
 like a real change of state. It isn't noticed, unless it leaves two live files with one name, or

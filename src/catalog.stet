@@ -265,6 +265,27 @@ pub fn Catalog.check_free_space(self, chip: Chip) {
   check_erased(chip, @end, @geometry.capacity())
 }
 
+// A scan only checks a margin after the last file. A wipe that's longer than that hides the files
+// beyond it, which only a check of all the free space can show.
+pub fn Catalog.fully_checked(take self, chip: Chip) -> Catalog {
+  proved require chip.geometry == @geometry
+
+  @check_free_space(chip) catch Refusal(_) { @is_damaged = true }
+  self
+}
+
+// The file with that number, or else the live one with that name.
+pub fn Catalog.file_to_get(self, chip: Chip, name: [u8], number: Int?) -> Entry {
+  proved require chip.geometry == @geometry
+
+  {
+    if number is some(chosen) { @numbered_file(name, chosen) } else { @only_live_file(name) }
+  } catch refusal {
+    if refusal is :no_live_file | :wrong_number { @fully_checked(chip).fail_if_damaged() }
+    fail refusal
+  }
+}
+
 fn set_marks(edit chip: Chip, at: Address, marks: Marks) {
   proved require at + header.size <= chip.geometry.capacity()
 

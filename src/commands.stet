@@ -140,20 +140,14 @@ fn change(image_path: Path, wanted: Change, cut_after: Size? = none) {
 fn scan(image_path: Path) -> catalog.Catalog {
   device = image.open_to_read(image_path)
   chip = Chip(device.geometry)
-  with Flash = take device { catalog.scan(chip) }
+  with Flash = take device { catalog.scan(chip).fully_checked(chip) }
 }
 
 fn get(image_path: Path, name: Name, number: Int?) -> List<u8> {
   device = image.open_to_read(image_path)
   chip = Chip(device.geometry)
   with Flash = take device {
-    files = catalog.scan(chip)
-    entry = if number is some(chosen) {
-      files.numbered_file(name, chosen)
-    } else {
-      files.only_live_file(name)
-    }
-
+    entry = catalog.scan(chip).file_to_get(chip, name, number)
     catalog.read_contents(chip, entry)
   }
 }
