@@ -699,3 +699,13 @@ test "space is only called free, or a file absent, if nothing is left there" (
     }
   })
 }
+
+test "a file with a damaged name can be deleted by its number" with scenarios {
+  with_example(() => {
+    flip_bits(8935, 0x80)
+    expect run_command("f verify") == refusal("these files are damaged: \u{FFFD}ld.cfg")
+    expect output_of("f delete -n 2")
+      == "Deleted \u{FFFD}ld.cfg. It can be restored until the next squeeze.\n"
+    expect output_of("f verify").starts_with("Checked 2 live files ")
+  })
+}
