@@ -709,3 +709,26 @@ test "a file with a damaged name can be deleted by its number" with scenarios {
     expect output_of("f verify").starts_with("Checked 2 live files ")
   })
 }
+
+type FileBit = Int where 0 <= it < 600 * 8
+
+test "whichever bit flips, delete -n takes a live file that it broke, and no other" (bit: FileBit)
+    with scenarios {
+  with_gaps(() => {
+    flip_bits(bit / 8, u8(1 << (bit % 8)))
+    starts = [0, 150, 180, 280, 400, 600]
+    for number in 0..=6 {
+      var expected = cells(0, cell_count)
+      outcome = run_command("f delete -n {number}")
+      if number is 1 | 3 | 5 and starts[number - 1] + 17 <= bit / 8 < starts[number] {
+        expect outcome.exit_code == 0
+        expected[starts[number - 1]] ^= 0b0100
+        _ = output_of("f verify")
+      } else {
+        expect outcome.exit_code == 1 and outcome.stdout == ""
+      }
+
+      expect cells(0, cell_count) == expected
+    }
+  })
+}
