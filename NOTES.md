@@ -5,9 +5,6 @@
   lost power can leave bytes that pass for the start of a whole file, which runs on over the next
   real one. So if a scan finds no damage, the search starts afresh at each live or deleted file, and
   lists both. It takes specially made contents.
-- **Should damage be repairable?** It isn't. A live file whose name is damaged so that it can't be
-  typed can't be deleted, and a stray bit in the free space blocks copies for good. `delete -n`, and
-  a squeeze that erases such free sectors, would mend those.
 
 ## Rules that must always hold
 1. I never lose a live file, wherever the power fails, and however often. Running the squeeze again
@@ -22,6 +19,7 @@
 8. `salvage` never changes the image, and hands over only bytes that passed their checksum.
 9. On an undamaged flash with no squeeze under way, `salvage` finds every live and deleted file, at
    its address in the listing.
+10. `delete -n` never deletes a sound file.
 
 ## Other rules
 - A name is 1 to 255 bytes, and defaults to the last part of the file's path. Two live files can't
@@ -48,6 +46,8 @@
   then prints its rows and no totals.
 - A stray bit just after the last file, up to the end of the sector where another header would end,
   counts as a damaged header. So a copy is refused if it would end that close to one, or cover it.
+- `delete -n` only takes a live file whose checksum is wrong. No other damage can be cleared, so a
+  stray bit in the free space blocks copies there for good.
 - If a flipped mark makes two live files share a name, `verify` reports it and `get` needs `-n`.
   `delete` takes the earlier of the two.
 - `restore` needs `-n` if a later deleted file with a name of the same length is damaged, since that

@@ -41,6 +41,7 @@ Build it with `stet build -o tmp/squeezer`, and put tmp/ on your PATH. Then, in 
 | `list` | Lists the files, live or not |
 | `get NAME [OUT] [-n N]` | Saves or prints a file. `-n` picks one by its number in the listing, even if it's deleted |
 | `delete NAME` | Marks a file as deleted |
+| `delete -n N` | Does the same by its number in the listing, but only to a live file whose checksum is wrong |
 | `restore NAME [-n N]` | Brings back the newest deleted file of that name, or the numbered one |
 | `preview` | Shows what a squeeze would erase and recover |
 | `squeeze` | Recovers the deleted files' space for good, or finishes an interrupted squeeze |

@@ -80,6 +80,8 @@ pub type Refusal =
   | no_deleted_file
   | no_whole_file
   | wrong_number
+  | number_not_live
+  | not_damaged
   | no_room(needed: Int, free: Int)
   | bad_checksum
   | shared_name
@@ -220,6 +222,23 @@ pub fn read_contents(chip: Chip, entry: Entry) -> List<u8> {
   contents = chip.read(:files, at, entry.header.contents_size)
   if body_checksum(entry.name, contents) != entry.header.body_checksum { fail Refusal.bad_checksum }
   contents
+}
+
+// The file's name and contents in these cells match its checksum.
+spec fn Entry.is_intact_in(self, cells: [u8]) -> Bool {
+  from = @at + header.size + @name.size
+  to = from + @header.contents_size
+  to <= cells.size <= flash.max_capacity
+    and crc.crc32(crc.crc32(0, @name), cells[from..to]) == @header.body_checksum
+}
+
+pub fn is_intact(chip: Chip, entry: Entry) -> Bool {
+  proved require entry.fits_on(chip.geometry)
+
+  claim if succeeds and reads_are_true() { result == entry.is_intact_in(chip.files) }
+
+  _ = read_contents(chip, entry) catch Refusal(_) { return false }
+  true
 }
 
 // The live files whose checksums are wrong, or that have an earlier live file's name.
@@ -439,6 +458,20 @@ pub fn Catalog.delete(take self, edit chip: Chip, name: [u8]) {
   add_mark(edit chip, entry)
 }
 
+// Deletes a file by its number alone, since damage may have left a name that can't be typed. A
+// squeeze changes the numbers, so this refuses a file that's sound. Returns the file's name.
+pub fn Catalog.delete_damaged(take self, edit chip: Chip, number: Int) -> List<u8> {
+  proved require chip.geometry == @geometry
+
+  @fail_if_damaged()
+  if number < 1 or number > @entries.size { fail Refusal.number_not_live }
+  entry = @entries[number - 1]
+  if not entry.is_live() { fail Refusal.number_not_live }
+  if is_intact(chip, entry) { fail Refusal.not_damaged }
+  add_mark(edit chip, entry)
+  entry.name
+}
+
 // The deleted file with that number, or else the newest with that name.
 fn Catalog.restorable_file(self, name: [u8], number: Int?) -> Entry {
   require 1 <= name.size
@@ -466,14 +499,6 @@ fn Catalog.restorable_file(self, name: [u8], number: Int?) -> Entry {
   if @find_live(name) is not none { fail Refusal.name_in_use }
   if number is some(chosen) { return @numbered_file(name, chosen) }
   @entries.last_where(entry => entry.name == name) else fail Refusal.no_deleted_file
-}
-
-// The file's name and contents in these cells match its checksum.
-spec fn Entry.is_intact_in(self, cells: [u8]) -> Bool {
-  from = @at + header.size + @name.size
-  to = from + @header.contents_size
-  to <= cells.size <= flash.max_capacity
-    and crc.crc32(crc.crc32(0, @name), cells[from..to]) == @header.body_checksum
 }
 
 // A deleted file after this one is damaged, and could have had the same name.

@@ -16,6 +16,7 @@ pub type Action =
   | list
   | get(name: Name, number: Int?, out: Path?)
   | delete(name: Name)
+  | delete_damaged(number: Int)
   | restore(name: Name, number: Int?)
   | preview
   | squeeze(cut_after: Size?)
@@ -93,6 +94,7 @@ fn perform(image_path: Path, action: Action) {
       change(image_path, :delete(name))
       io.write_stdout(reports.deleted(name))
     }
+    :delete_damaged(number) => io.write_stdout(delete_damaged(image_path, number))
     :restore(name, number) => {
       change(image_path, :restore(name, number))
       io.write_stdout(reports.restored(name))
@@ -135,6 +137,14 @@ fn change(image_path: Path, wanted: Change, cut_after: Size? = none) {
   }
 
   device.close()
+}
+
+fn delete_damaged(image_path: Path, number: Int) -> Text {
+  var device = image.open_to_change(image_path)
+  var chip = Chip(device.geometry)
+  name = with Flash = edit device { catalog.scan(chip).delete_damaged(edit chip, number) }
+  device.close()
+  reports.deleted(name)
 }
 
 fn scan(image_path: Path) -> catalog.Catalog {

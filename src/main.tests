@@ -154,7 +154,7 @@ test "delete and restore" with scenarios {
   })
 }
 
-// Every command that writes, and two that read, for the image that `with_deleted_file` makes.
+// Every command that writes, and three that read, for the image that `with_deleted_file` makes.
 table Sharing | arguments: Str {
   copy_in     | "f copy a c"
   delete      | "f delete b"
@@ -162,6 +162,7 @@ table Sharing | arguments: Str {
   squeeze     | "f squeeze"
   preview     | "f preview"
   list        | "f list"
+  salvage     | "f salvage"
 }
 
 fn with_deleted_file(scene: fn()) {
@@ -257,11 +258,12 @@ test "a squeeze resumes from a cut in each of its 24 operations" with scenarios 
   })
 }
 
-test "until an interrupted squeeze is finished, only preview and squeeze work" with scenarios {
+test "until an interrupted squeeze is finished, commands that need the listing refuse"
+    with scenarios {
   with_gaps(() => {
     expect run_command("f squeeze --cut-after 12") == power_failure
     before = read_file_bytes("f")
-    for command in ["list", "get a", "verify", "copy b", "delete a", "restore b"] {
+    for command in ["list", "get a", "verify", "copy b", "delete a", "delete -n 1", "restore b"] {
       expect run_command("f {command}")
         == refusal("a squeeze was interrupted. Run squeeze to finish it")
     }
@@ -730,5 +732,41 @@ test "whichever bit flips, delete -n takes a live file that it broke, and no oth
 
       expect cells(0, cell_count) == expected
     }
+  })
+}
+
+test "delete -n refuses a sound file, a wrong number, a name and a damaged header" with scenarios {
+  with_gaps(() => {
+    for address in [170, 200] { flip_bits(address, 1) }
+    before = read_file_bytes("f")
+    expect run_command("f delete -n 1")
+      == refusal("that file's checksum is right. Delete it by its name")
+    for number in [Int.min_value(), -1, 0, 2, 4, 6, Int.max_value()] {
+      expect run_command("f delete -n {number}")
+        == refusal("the listing has no live file with that number")
+    }
+
+    for line in ["delete", "delete c -n 3"] {
+      expect run_command("f {line}").exit_code == 2
+      expect run_command("f", input: line).exit_code == 2
+    }
+
+    expect read_file_bytes("f") == before
+    flip_bits(405, 1)
+    expect run_command("f delete -n 3") == damage_at(400)
+  })
+}
+
+test "whatever fails on the host, delete -n happens or doesn't" with scenarios {
+  with_deleted_file(() => {
+    flip_bits(200, 1)
+    check_all_or_nothing("f delete -n 2", reads: ["f list"], ignored_files: ["f"])
+  })
+}
+
+test "a squeeze at the same time can't turn delete -n on a sound file" with scenarios {
+  with_gaps(() => {
+    flip_bits(200, 1)
+    check_concurrent("f delete -n 3", "f squeeze")
   })
 }

@@ -136,6 +136,8 @@ pub fn refusal(refusal: Refusal) -> Text {
     :no_deleted_file => "no deleted file has that name"
     :no_whole_file => "salvage finds no whole file at that address"
     :wrong_number => "the listing has no file with that name and number"
+    :number_not_live => "the listing has no live file with that number"
+    :not_damaged => "that file's checksum is right. Delete it by its name"
     :no_room(needed, free) =>
       "no room: that needs {bytes(needed)}, and the flash has {bytes(free)} free"
     :bad_checksum => "that file is damaged: its checksum is wrong"

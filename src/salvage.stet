@@ -22,7 +22,7 @@ fn file_at(chip: Chip, at: Address, bytes: [u8]) -> WholeFile? {
   found = try header.decode_fields(bytes, marks else 0)
   if at + found.span() > chip.geometry.capacity() { return none }
   entry = Entry { at, header: found, name: chip.read(:files, at + header.size, found.name_size) }
-  _ = catalog.read_contents(chip, entry) catch Refusal(_) { return none }
+  if not catalog.is_intact(chip, entry) { return none }
   WholeFile { entry, has_damaged_marks: marks is none }
 }
 

@@ -11,7 +11,7 @@ pub type Command<HostFile: Shown> =
   | copy_in(file: HostFile, name: Name?, Power)  // copy a file to the flash
   | list  // list the files, live or not
   | get(name: Name, out: HostFile?, Which)  // copy a file from the flash, or print it
-  | delete(name: Name)  // mark a file as deleted
+  | delete(name: Name?, Damaged)  // mark a file as deleted
   | restore(name: Name, Which)  // bring back a deleted file
   | preview  // show what a squeeze would erase and recover
   | squeeze(Power)  // recover deleted files' space, or finish doing so
@@ -27,6 +27,10 @@ pub data Which {
   number: Int?,  // which file of that name, by its number in the listing
 }
 
+pub data Damaged {
+  number: Int?,  // in place of a name, a damaged file's number in the listing
+}
+
 pub data Power {
   cut_after: Size?,  // lose power in the flash operation that follows N whole ones
 }
@@ -34,6 +38,8 @@ pub data Power {
 pub Command<HostFile: Shown + cli.Cli> is cli.Cli { copy_in as "copy" }
 
 pub Which is cli.Cli { number as "-n --number N" }
+
+pub Damaged is cli.Cli { number as "-n --number N" }
 
 pub Power is cli.Cli { cut_after as "--cut-after N" }
 
@@ -80,7 +86,9 @@ pub fn Command.action(self, path_of: fn(HostFile) -> Path fails Failure) -> Acti
     :list => :list
     :get(name, out, which) =>
       :get(name, which.number, if out is some(file) { path_of(file) } else { none })
-    :delete(name) => :delete(name)
+    :delete(some(name), Damaged { number: none }) => :delete(name)
+    :delete(none, Damaged { number: some(number) }) => :delete_damaged(number)
+    :delete(_, _) => fail commands.misuse("delete takes either a name or -n")
     :restore(name, which) => :restore(name, which.number)
     :preview => :preview
     :squeeze(power) => :squeeze(power.cut_after)
