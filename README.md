@@ -71,6 +71,8 @@ need, and format a new image. These are the limits:
 - A file that a squeeze has half moved isn't found. The spare isn't searched.
 - A file that has been moved may show twice.
 - A flash image that's stored inside a broken file may show its own files.
+- Each right header costs a read of its file, so a flash that's been packed with right headers of
+  large, broken files is slow to search.
 
 ## How a squeeze survives
 It first writes its whole plan to the progress area: for each sector, where that sector's new

@@ -70,11 +70,17 @@ pub fn decode_marks(bytes: [u8]) -> Marks? {
   if word == marks_word(marks) { marks } else { none }
 }
 
-// Reads all but the marks, or returns none if the header's own checksum is wrong.
-pub fn decode_fields(bytes: [u8], marks: Marks) -> Header? {
+// Whether the header's own checksum is right. It leaves out the marks.
+pub fn has_right_checksum(bytes: [u8]) -> Bool {
   require bytes.size == size
 
-  if bytes.load_le32(checksum_at) != crc.crc32(0, bytes[name_size_at..checksum_at]) { return none }
+  bytes.load_le32(checksum_at) == crc.crc32(0, bytes[name_size_at..checksum_at])
+}
+
+// Reads the fields that follow the marks, without checking them.
+pub fn decode_fields(bytes: [u8], marks: Marks) -> Header {
+  require bytes.size == size
+
   Header {
     marks,
     name_size: bytes[name_size_at],
@@ -89,7 +95,7 @@ pub fn decode(bytes: [u8]) -> Decoded {
   if flash.is_erased(bytes) { return :erased }
   marks = decode_marks(bytes) else return :damaged
   if marks == 0 { return :header(unsealed) }
-  :header(decode_fields(bytes, marks) else return :damaged)
+  if has_right_checksum(bytes) { :header(decode_fields(bytes, marks)) } else { :damaged }
 }
 
 pub proof fn sealed_header_reads_back(header: Header) {

@@ -19,8 +19,11 @@ fn file_at(chip: Chip, at: Address, bytes: [u8]) -> WholeFile? {
   proved require bytes.size == header.size
 
   marks = header.decode_marks(bytes)
-  found = try header.decode_fields(bytes, marks else 0)
+  found = header.decode_fields(bytes, marks else 0)
+
+  // The size goes first, since it's quicker and rules out most addresses, such as all erased ones.
   if at + found.span() > chip.geometry.capacity() { return none }
+  if not header.has_right_checksum(bytes) { return none }
   entry = Entry { at, header: found, name: chip.read(:files, at + header.size, found.name_size) }
   if not catalog.is_intact(chip, entry) { return none }
   WholeFile { entry, has_damaged_marks: marks is none }

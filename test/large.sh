@@ -1,5 +1,6 @@
 #!/bin/sh
-# Squeezes a full flash of the default size, 32M, while killing the program again and again.
+# Squeezes a full flash of the default size, 32M, while killing the program again and again. Then
+# damages it, and salvages what's left.
 set -e
 
 squeezer() { "$PROGRAM" flash.img "$@"; }
@@ -32,3 +33,15 @@ for name in boot ios core; do squeezer get $name | cmp - $name; done
 
 # The 22 sectors before old.cfg follow the image's 32-byte label.
 cmp -i 32 -n $((22 * 131072)) before.img flash.img
+
+# Zeroes the byte at this address of the flash.
+damage() { printf '\0' | dd of=flash.img bs=1 seek=$((32 + $1)) conv=notrunc 2> /dev/null; }
+
+# First the name of ios, and then its header, so that the search has to try each of its addresses.
+damage $((3000021 + 17))
+squeezer delete -n 2 > /dev/null
+squeezer verify > /dev/null
+damage $((3000021 + 4))
+squeezer salvage | grep -q '^Found 2 whole files.$'
+squeezer salvage 0 | cmp - boot
+squeezer salvage 17,000,041 | cmp - core
