@@ -121,7 +121,18 @@ Proved of the other commands:
 - Without `-n`, a restore is refused if a later deleted file is damaged and its name is as long.
 - `get` hands over only bytes that have passed their checksum. They're those of the numbered file,
   or else of the only live file with that name.
-- `verify`'s check of the free space passes just when all of it is erased.
+- The check of the free space that `verify` and `list` make passes just when all of it is erased.
+  `get` only says that there's no such file if that's so, and makes no such check if it finds one.
+- `delete -n` programs nothing unless that file is live, its checksum is wrong and a scan finds no
+  damage. Then it isn't refused, and clears that file's next mark, or changes nothing if it's cut.
+
+Proved of `salvage`, whatever the flash holds:
+- It never programs or erases, and nothing but the chip can make its search fail.
+- Each file that it finds is whole, and each whole file is found or starts inside one that is.
+- On an undamaged flash with no squeeze under way, it finds every live and deleted file, with the
+  listing's address, state and name.
+- It hands over only bytes that have passed their checksum, from the file at that address. It
+  refuses just the addresses that its search didn't find.
 
 Only tested:
 - That the image file behaves as that flash, also through kills, power cuts and disk errors on the
@@ -130,6 +141,7 @@ Only tested:
   count of its erases.
 - That `get` gives back what was copied, that a restore which has to append succeeds, and that
   `verify` names the damaged files.
+- That `salvage` lists files in order, and none from inside another (NOTES.md has one exception).
 - Damage: every single flipped bit of a small flash's live and deleted files, of a log with no step
   done and of the flag, and damaged labels. Also that a stray bit in the free space can't make a
   copy leave a flash that refuses changes.

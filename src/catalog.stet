@@ -225,7 +225,7 @@ pub fn read_contents(chip: Chip, entry: Entry) -> List<u8> {
 }
 
 // The file's name and contents in these cells match its checksum.
-spec fn Entry.is_intact_in(self, cells: [u8]) -> Bool {
+pub spec fn Entry.is_intact_in(self, cells: [u8]) -> Bool {
   from = @at + header.size + @name.size
   to = from + @header.contents_size
   to <= cells.size <= flash.max_capacity
@@ -289,13 +289,30 @@ pub fn Catalog.check_free_space(self, chip: Chip) {
 pub fn Catalog.fully_checked(take self, chip: Chip) -> Catalog {
   proved require chip.geometry == @geometry
 
+  claim if succeeds { result.entries == old @entries and result.end == old @end }
+
+  // It adds damage just when some byte of the free space isn't erased.
+  claim if succeeds and reads_are_true() and (old self).describes(chip.files) {
+    result.is_damaged == (old @is_damaged or not layout.is_clean(chip.files))
+  }
+
   @check_free_space(chip) catch Refusal(_) { @is_damaged = true }
   self
 }
 
 // The file with that number, or else the live one with that name.
-pub fn Catalog.file_to_get(self, chip: Chip, name: [u8], number: Int?) -> Entry {
+pub fn Catalog.file_to_get(take self, chip: Chip, name: [u8], number: Int?) -> Entry {
   proved require chip.geometry == @geometry
+
+  // It only says that there's no such file if nothing can be hidden in the free space.
+  claim if (fails Refusal(:no_live_file) or fails Refusal(:wrong_number))
+      and reads_are_true()
+      and (old self).describes(chip.files) {
+    layout.is_clean(chip.files)
+  }
+
+  // Finding a file costs no read.
+  claim if succeeds { Flash.read never called }
 
   {
     if number is some(chosen) { @numbered_file(name, chosen) } else { @only_live_file(name) }
@@ -462,6 +479,28 @@ pub fn Catalog.delete(take self, edit chip: Chip, name: [u8]) {
 // squeeze changes the numbers, so this refuses a file that's sound. Returns the file's name.
 pub fn Catalog.delete_damaged(take self, edit chip: Chip, number: Int) -> List<u8> {
   proved require chip.geometry == @geometry
+
+  spec is_broken = (old @entries).get(number - 1) is some(entry)
+    and entry.is_live()
+    and not entry.is_intact_in(old chip.files)
+
+  // It takes any live file whose checksum is wrong, unless a header is damaged, and nothing else.
+  claim if reads_are_true() {
+    if is_broken and not old @is_damaged {
+      never fails Refusal(_)
+    } else {
+      fails and Flash.program never called
+    }
+  }
+
+  // Wherever the power fails, it has cleared that file's next mark or changed nothing.
+  claim if (old self).describes(old chip.files) {
+    ((old @entries).get(number - 1) is some(entry)
+        and entry.has_next_mark(old chip.files, chip.files))
+      or (fails and chip.files == old chip.files)
+  }
+
+  claim chip.only_differs_in(:files, old chip)
 
   @fail_if_damaged()
   if number < 1 or number > @entries.size { fail Refusal.number_not_live }

@@ -1,6 +1,5 @@
 import crc
 import ./fake_flash { FakeFlash }
-import ./flash { Flash, Geometry }
 import ./layouts
 
 const small = Geometry { sector_size: 64, sector_count: 4 }
