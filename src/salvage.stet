@@ -161,8 +161,6 @@ proof fn sound_file_is_whole(entry: Entry, cells: [u8]) {
       and is_sound(entry, cells) {
     whole_file_at(cells, entry.at) == WholeFile { entry, has_damaged_marks: false }
   }
-
-  unfold whole_file_at(cells, entry.at)
 }
 
 // Looks at every address from 0 up. The search starts afresh at each listed live or deleted file.
