@@ -43,7 +43,7 @@
   new image.
 - `list`, and a `get` that finds no such file by name or by number, check all of the free space. If
   any isn't erased, they report damage at or after the end of the listed files, and exit 1. `list`
-  then prints its rows and no totals.
+  then prints its rows and no totals. The commands that change the flash don't look that far.
 - A stray bit just after the last file, up to the end of the sector where another header would end,
   counts as a damaged header. So a copy is refused if it would end that close to one, or cover it.
 - `delete -n` only takes a live file whose checksum is wrong. No other damage can be cleared, so a
