@@ -1,10 +1,11 @@
 # Notes
 
 ## Open questions
-- **May `salvage` list a file inside another, to keep rule 9?** I decided that it must. A copy that
-  lost power can leave bytes that pass for the start of a whole file, which runs on over the next
-  real one. So if a scan finds no damage, the search starts afresh at each live or deleted file, and
-  lists both. It takes specially made contents.
+- **May a replace be refused because a name is damaged?** I decided that it must, to keep rules 7
+  and 11. A cut replace leaves two files of one name marked live. So can one flipped bit in a name,
+  as from r1.cfg to r3.cfg, and that mustn't pass for a replace and cost a sound file. So a replace
+  is refused if the old version's name is damaged, or while any two live files share a name, since
+  a cut couldn't then be told from the damage. `verify` names the file, and it can be deleted.
 
 ## Rules that must always hold
 1. I never lose a live file, wherever the power fails, and however often. Running the squeeze again
@@ -13,17 +14,27 @@
 3. Each of my files is in one piece, and a squeeze leaves them end to end in the same order.
 4. The preview is true: a squeeze recovers exactly the bytes that it said, with the erases that it
    said if it isn't interrupted.
-5. Deleting clears a single bit, and I can get the file back until the next squeeze.
+5. Deleting clears a single bit, and I can get the file back until the next squeeze. After a cut
+   replace of that file, it first clears one of the other version's.
 6. Only a squeeze erases. Everything else just clears bits, and a half-copied file never looks whole.
 7. Damaged flash is reported. I'm never handed wrong bytes as my file.
 8. `salvage` never changes the image, and hands over only bytes that passed their checksum.
 9. On an undamaged flash with no squeeze under way, `salvage` finds every live and deleted file, at
    its address in the listing.
 10. `delete -n` never deletes a sound file.
+11. Wherever the power fails in a replace, and however often, the name has exactly one live file:
+    all of the old version or all of the new. If it fails in the squeeze, that's so once I've
+    finished it.
+12. A refused `copy` or `restore` changes nothing, so it never costs me a deleted file.
 
 ## Other rules
 - A name is 1 to 255 bytes, and defaults to the last part of the file's path. Two live files can't
-  share one, so `copy` and `restore` refuse a name that's in use.
+  share one, so without `--replace`, `copy` and `restore` refuse a name that's in use.
+- If a cut replace leaves both versions marked live, the later one in the listing is live, and the
+  earlier is deleted. Its mark is cleared by the next squeeze, the next replace of any file, or the
+  deletion of the live version. If a replace restores that very file, it uses up no further restore.
+- `copy --squeeze` only checks all of the free space if it has to squeeze. A "no room" message gives
+  its advice by the sizes alone, and a restore's gives none.
 - Byte counts in the preview and the listing's totals include headers and names.
 - A restore clears one more bit of the header. A file can be restored that way 14 times, and a
   squeeze doesn't reset that. The next restore appends a copy, so it needs room. If there's none,
@@ -43,13 +54,20 @@
   new image.
 - `list`, and a `get` that finds no such file by name or by number, check all of the free space. If
   any isn't erased, they report damage at or after the end of the listed files, and exit 1. `list`
-  then prints its rows and no totals. The commands that change the flash don't look that far.
+  then prints its rows and no totals. The commands that change the flash don't look that far,
+  except for a copy that has to squeeze.
 - A stray bit just after the last file, up to the end of the sector where another header would end,
   counts as a damaged header. So a copy is refused if it would end that close to one, or cover it.
 - `delete -n` only takes a live file whose checksum is wrong. No other damage can be cleared, so a
   stray bit in the free space blocks copies there for good.
-- If a flipped mark makes two live files share a name, `verify` reports it and `get` needs `-n`.
-  `delete` takes the earlier of the two.
+- If just two files that are marked live share a name, that's taken for a cut replace, even if a
+  flipped mark caused it. It's damage if more do, or if either's name is damaged. Then `verify`
+  reports it, `get` needs `-n`, and `delete` takes the earliest.
+- A name counts as damaged if its file's checksum is wrong, and would be right with one byte of the
+  name changed.
+- A copy that lost power can leave bytes that pass for the start of a whole file, which runs on over
+  the next real one. So if a scan finds no damage, `salvage` starts afresh at each live or deleted
+  file, and lists both. It takes specially made contents.
 - `restore` needs `-n` if a later deleted file with a name of the same length is damaged, since that
   one may be the newest version.
 - A single flipped bit in the progress area's flag is ignored. It takes two to say that a squeeze is
