@@ -3,6 +3,7 @@
 part lemmas/catalog, lemmas/copy_in
 
 import crc
+import ./checksum
 import ./chip { Chip, after_program, reads_are_true }
 import ./flash { Address, Flash, Geometry }
 import ./header { Header, Marks }
@@ -196,8 +197,6 @@ pub fn Catalog.numbered_file(self, name: [u8], number: Int) -> Entry {
   entry
 }
 
-fn body_checksum(name: [u8], contents: [u8]) -> u32 { crc.crc32(crc.crc32(0, name), contents) }
-
 pub fn read_contents(chip: Chip, entry: Entry) -> List<u8> {
   proved require entry.fits_on(chip.geometry)
 
@@ -220,7 +219,10 @@ pub fn read_contents(chip: Chip, entry: Entry) -> List<u8> {
 
   at = entry.at + header.size + entry.name.size
   contents = chip.read(:files, at, entry.header.contents_size)
-  if body_checksum(entry.name, contents) != entry.header.body_checksum { fail Refusal.bad_checksum }
+  if checksum.of_body(entry.name, contents) != entry.header.body_checksum {
+    fail Refusal.bad_checksum
+  }
+
   contents
 }
 
@@ -358,7 +360,7 @@ fn header_for(name: [u8], contents: [u8]) -> Header {
     marks: 0,
     name_size: u8(name.size),
     contents_size: u32(contents.size),
-    body_checksum: body_checksum(name, contents),
+    body_checksum: checksum.of_body(name, contents),
   }
 }
 
