@@ -1,6 +1,6 @@
 // The files on the flash. They lie end to end from address 0, each behind its header, and the rest
 // is erased.
-part lemmas/catalog, lemmas/copy_in
+part replace, lemmas/catalog, lemmas/copy_in
 
 import crc
 import ./checksum
@@ -21,6 +21,9 @@ pub type Catalog {
   pub readonly entries: List<Entry>,
   pub readonly end: Address,
   pub readonly is_damaged: Bool,
+  // A file that a cut replace has superseded, as it lies on the flash. In `entries`, it already has
+  // the mark that deletes it.
+  pub readonly superseded: Entry?,
 }
   claim lie_end_to_end(@entries, @end)
   claim @end <= @geometry.capacity()
@@ -151,7 +154,13 @@ pub fn scan(chip: Chip) -> Catalog {
   }
 
   is_damaged = not flash.is_erased(chip.read(:files, end, margin_end(geometry, end) - end))
-  Catalog { geometry, entries, end, is_damaged }
+  var superseded: Entry? = none
+  if find_superseded(chip, entries) is some(index) {
+    superseded = entries[index]
+    entries[index].header.marks += 1
+  }
+
+  Catalog { geometry, entries, end, is_damaged, superseded }
 }
 
 pub fn Catalog.free(self) -> Int { @geometry.capacity() - @end }
@@ -171,8 +180,8 @@ pub fn Catalog.live_file(self, name: [u8]) -> Entry {
   fail Refusal.no_live_file
 }
 
-// Two live files only share a name if a deleted one's mark has flipped by itself. Either may be the
-// one that the user kept, so this picks neither.
+// Two live files only share a name if bits have flipped by themselves. Either may be the one that
+// the user kept, so this picks neither.
 pub fn Catalog.only_live_file(self, name: [u8]) -> Entry {
   claim if succeeds {
     @entries.has(result) and every entry in @entries {
@@ -448,6 +457,14 @@ pub fn Catalog.append(take self, edit chip: Chip, name: [u8], contents: [u8]) {
   set_marks(edit chip, @end, 2)
 }
 
+// A version that this file has superseded is marked first, or it would come back.
+fn Catalog.mark_deleted(self, edit chip: Chip, entry: Entry) {
+  proved require chip.geometry == @geometry and @entries.has(entry) and entry.is_live()
+
+  if @superseded?.name == entry.name { mark_superseded(edit chip, @superseded) }
+  add_mark(edit chip, entry)
+}
+
 pub fn Catalog.delete(take self, edit chip: Chip, name: [u8]) {
   proved require chip.geometry == @geometry
 
@@ -474,7 +491,7 @@ pub fn Catalog.delete(take self, edit chip: Chip, name: [u8]) {
 
   @fail_if_damaged()
   entry = @live_file(name)
-  add_mark(edit chip, entry)
+  @mark_deleted(edit chip, entry)
 }
 
 // Deletes a file by its number alone, since damage may have left a name that can't be typed. A
@@ -509,7 +526,7 @@ pub fn Catalog.delete_damaged(take self, edit chip: Chip, number: Int) -> List<u
   entry = @entries[number - 1]
   if not entry.is_live() { fail Refusal.number_not_live }
   if is_intact(chip, entry) { fail Refusal.not_damaged }
-  add_mark(edit chip, entry)
+  @mark_deleted(edit chip, entry)
   entry.name
 }
 

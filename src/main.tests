@@ -389,13 +389,94 @@ test "an old version that a flipped mark brings back isn't taken for the file" w
   with_deleted_file(() => {
     copy_file("a", 20)
     flip_bits(0, each(0b0100, 0b1000))
-    expect run_command("f get a")
-      == refusal("the flash is damaged: two live files have that name. Pick one with -n")
-    expect run_command("f verify") == refusal("these files are damaged: a")
-    expect output_of("f get a -n 3") == "aa"
-    _ = output_of("f delete a")
     expect output_of("f get a") == "aa"
     _ = output_of("f verify")
+  })
+}
+
+const shared_name = refusal("the flash is damaged: two live files have that name. Pick one with -n")
+
+test "flipped marks that no cut replace could leave are reported" with scenarios {
+  with_deleted_file(() => {
+    copy_file("a", 30)
+    _ = output_of("f delete a")
+    copy_file("a", 20)
+    for address in [0, 280] { flip_bits(address, 0b0100) }
+    expect run_command("f get a") == shared_name
+    expect run_command("f verify") == refusal("these files are damaged: a, a")
+    expect output_of("f get a -n 4") == "aa"
+    _ = output_of("f delete a")  // This takes file 1, and the other two then look like a replace.
+    expect output_of("f get a") == "aa"
+    _ = output_of("f verify")
+  })
+}
+
+test "a name that flips into another's doesn't pass for a cut replace" with scenarios {
+  (address, name, sound_number) = each((17, "c", 2), (117, "a", 1))
+  with_image(() => {
+    for each_name in ["a", "c"] { copy_file(each_name, 100) }
+    flip_bits(address, 0b0010)
+    expect run_command("f get {name}") == shared_name
+    expect run_command("f verify").exit_code == 1
+    expect output_of("f squeeze") == "There's nothing to squeeze.\n"
+    _ = output_of("f delete -n {3 - sound_number}")
+    expect output_of("f get {name}") == read_file(name)
+  })
+}
+
+// Files 1 and 3 are both called a, and both marked live, as a cut replace leaves them.
+fn with_cut_replace(scene: fn()) {
+  with_deleted_file(() => {
+    copy_file("a", 20)
+    flip_bits(0, 0b0100)
+    scene()
+  })
+}
+
+test "after a cut replace, each command that reads takes the later version" with scenarios {
+  with_cut_replace(() => {
+    before = read_file_bytes("f")
+    expect output_of("f list") == """
+      #  state    sector  address  size  name
+      1  deleted       0        0   112  a
+      2  live          1      130   132  b
+      3  live          2      280     2  a
+      800 bytes: 170 live, 130 recoverable, 500 free
+
+      """
+    expect output_of("f salvage") == """
+      address  state    size  name
+            0  deleted   112  a
+          130  live      132  b
+          280  live        2  a
+      Found 3 whole files.
+
+      """
+    expect output_of("f get a") == "aa"
+    expect output_of("f get a -n 1") == "a".repeat(112)
+    expect output_of("f preview").starts_with("A squeeze will recover 130 bytes.\n")
+    expect output_of("f verify").starts_with("Checked 2 live files ")
+    expect read_file_bytes("f") == before
+  })
+}
+
+test "after a cut replace, deleting the live version doesn't bring back the other" with scenarios {
+  command = each("delete a", "delete -n 3")
+  with_cut_replace(() => {
+    if command == "delete -n 3" { flip_bits(299, 1) }
+    _ = output_of("f {command}")
+    expect run_command("f get a") == refusal("no live file has that name")
+    _ = output_of("f restore a -n 1")
+    expect output_of("f get a") == "a".repeat(112)
+  })
+}
+
+test "after a cut replace, a squeeze recovers the other version, wherever it's cut" with scenarios {
+  with_cut_replace(() => {
+    _ = output_of("f delete b")
+    expect run_command("f squeeze --cut-after {each(0..12)}") == power_failure
+    expect output_of("f squeeze").ends_with(": 280 bytes recovered, 780 free.\n")
+    expect output_of("f get a") == "aa"
   })
 }
 

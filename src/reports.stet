@@ -4,7 +4,7 @@ import unicode
 import ./catalog { Catalog, Entry, Refusal }
 import ./flash { Geometry }
 import ./plan { Method, Plan }
-import ./salvage { WholeFile }
+import ./salvage { Findings }
 import ./squeeze { Erases, Job, Outcome }
 
 fn bytes(count: Int) -> Text { count.with_noun("byte", "bytes") }
@@ -48,20 +48,20 @@ pub fn listing(files: Catalog) -> Text {
     + "{(files.end - live).with_commas()} recoverable, {files.free().with_commas()} free\n"
 }
 
-pub fn whole_files(files: [WholeFile]) -> Text {
+pub fn whole_files(found: Findings) -> Text {
   var rows: List<List<Text>> = [["address", "state", "size", "name"]]
-  for file in files {
+  for file in found.files {
     entry = file.entry
     rows.push([
       entry.at.with_commas(),
-      if file.has_damaged_marks { "unknown" } else { entry.header.state().name },
+      if found.state_of(file) is some(state) { state.name } else { "unknown" },
       Int(entry.header.contents_size).with_commas(),
       shown(entry.name),
     ])
   }
 
   unicode.format_table(rows, [:right, :left, :right, :left])
-    + "Found {files.size.with_noun("whole file", "whole files")}.\n"
+    + "Found {found.files.size.with_noun("whole file", "whole files")}.\n"
 }
 
 table describe(method: Method) -> Str {

@@ -13,6 +13,15 @@ const window_size = 4096
 // if they're damaged.
 pub data WholeFile { entry: Entry, has_damaged_marks: Bool }
 
+// `superseded` is the file that the listing calls deleted after a cut replace, despite its marks.
+pub data Findings { files: List<WholeFile>, superseded: Entry? }
+
+// Returns none if the file's marks are damaged.
+pub fn Findings.state_of(self, file: WholeFile) -> header.State? {
+  if file.has_damaged_marks { return none }
+  if @superseded?.at == file.entry.at { :deleted } else { file.entry.header.state() }
+}
+
 fn WholeFile.end(self) -> Int { @entry.at + @entry.header.span() }
 
 // A header whose own checksum is right, followed within these cells by a name and contents whose
@@ -144,10 +153,11 @@ fn search(chip: Chip, from: Address, to: Address, edit files: List<WholeFile>) {
   }
 }
 
-// The listing's entries, or none of them if it can't be trusted.
-fn listed_entries(chip: Chip) -> List<Entry> {
-  listing = catalog.scan(chip) catch Refusal(_) { return [] }
-  if listing.is_damaged { [] } else { listing.entries }
+// The listing's entries, or none of them if it can't be trusted, and the file that it finds
+// superseded.
+fn listed_entries(chip: Chip) -> (List<Entry>, Entry?) {
+  listing = catalog.scan(chip) catch Refusal(_) { return ([], none) }
+  (if listing.is_damaged { [] } else { listing.entries }, listing.superseded)
 }
 
 // A live or deleted file whose checksum is right.
@@ -166,10 +176,10 @@ proof fn sound_file_is_whole(entry: Entry, cells: [u8]) {
 // Looks at every address from 0 up. The search starts afresh at each listed live or deleted file.
 // Otherwise, what a cut copy left could pass for the start of a whole file that runs on over a real
 // one, and so hide it.
-pub fn whole_files(chip: Chip) -> List<WholeFile> fails flash.Fault {
+pub fn whole_files(chip: Chip) -> Findings fails flash.Fault {
   claim never uses Flash except [Chip.read]
-  claim if succeeds { all_fit_on(result, chip.geometry) }
-  claim if succeeds and reads_are_true() { account_for(result, chip.files, chip.files.size) }
+  claim if succeeds { all_fit_on(result.files, chip.geometry) }
+  claim if succeeds and reads_are_true() { account_for(result.files, chip.files, chip.files.size) }
 
   // On an undamaged flash with no squeeze under way, it finds each of the listing's live and
   // deleted files.
@@ -180,11 +190,13 @@ pub fn whole_files(chip: Chip) -> List<WholeFile> fails flash.Fault {
     last catalog.scan returned listing
       and listing.describes(chip.files)
       and every entry in listing.entries {
-        if is_sound(entry, chip.files) { result.has(WholeFile { entry, has_damaged_marks: false }) }
+        if is_sound(entry, chip.files) {
+          result.files.has(WholeFile { entry, has_damaged_marks: false })
+        }
       }
   }
 
-  entries = listed_entries(chip)
+  (entries, superseded) = listed_entries(chip)
   prove every entry in entries {
     if reads_are_true() and is_sound(entry, chip.files) {
       whole_file_at(chip.files, entry.at) == WholeFile { entry, has_damaged_marks: false }
@@ -209,7 +221,7 @@ pub fn whole_files(chip: Chip) -> List<WholeFile> fails flash.Fault {
   }
 
   search(chip, from, chip.geometry.capacity(), edit files)
-  files
+  Findings { files, superseded }
 }
 
 // Only a search from the start can tell whether the address lies inside another file.
@@ -218,10 +230,11 @@ pub fn contents_at(chip: Chip, address: Int) -> List<u8> {
 
   // It refuses just the addresses that aren't in the table.
   claim if reads_are_true() and not fails flash.Fault(_) {
-    last whole_files returned files and succeeds == any file in files { file.entry.at == address }
+    last whole_files returned found
+      and succeeds == any file in found.files { file.entry.at == address }
   }
 
-  files = whole_files(chip)
+  files = whole_files(chip).files
   file = files.first_where(found => found.entry.at == address) else fail Refusal.no_whole_file
   catalog.read_contents(chip, file.entry)
 }

@@ -17,7 +17,7 @@ fn file_bytes(name: [u8], contents: [u8]) -> List<u8> {
 }
 
 fn addresses(geometry: Geometry) -> List<Int> {
-  whole_files(Chip(geometry)).map(file => Int(file.entry.at))
+  whole_files(Chip(geometry)).files.map(file => Int(file.entry.at))
 }
 
 test "a file is found across the end of a read, and at the very end of the sectors" {
@@ -65,7 +65,7 @@ test "every live and deleted file of an undamaged flash is found" (files: Files)
   geometry = Geometry { sector_size: 100, sector_count: 16 }
   with Flash = layouts.chip_with(geometry, files) {
     chip = Chip(geometry)
-    found = whole_files(chip)
+    found = whole_files(chip).files
     for index, entry in catalog.scan(chip).entries {
       if entry.header.state() is :incomplete { continue }
       expect found.has(WholeFile { entry, has_damaged_marks: false })

@@ -1,6 +1,6 @@
 // Slides the live files down over the gaps, one sector at a time. Each part of a step reads only
 // what it doesn't change, so after a power failure it can simply be done again.
-import ./catalog { Refusal }
+import ./catalog { Entry, Refusal }
 import ./chip { Chip, has_erased, reads_are_true }
 import ./flash { Address, Flash, SectorNumber }
 import ./layout
@@ -11,8 +11,9 @@ import ./recovery { can_gather, is_idle, is_interrupted, is_midway, is_recoverab
 // `recovered` and `free` come from scanning the flash afterward, and not from the plan.
 pub data Outcome { was_resumed: Bool, recovered: Int, free: Int }
 
-// What a squeeze would do now: finish an interrupted one, or else start afresh.
-pub data Job { progress: Progress, is_begun: Bool }
+// What a squeeze would do now: finish an interrupted one, or else start afresh. A new plan
+// counts a superseded file as deleted, so that file has to be marked before anything moves.
+pub data Job { progress: Progress, is_begun: Bool, superseded: Entry? = none }
 
 pub data Erases { sectors: Int, spare: Int, progress: Int }
 
@@ -77,12 +78,12 @@ pub fn next_job(chip: Chip) -> Job? {
   }
 
   if progress.load(chip) is some(so_far) { return Job { progress: so_far, is_begun: true } }
-  Job { progress: Progress { plan: try new_plan(chip) }, is_begun: false }
+  new_job(chip)
 }
 
-fn new_plan(chip: Chip) -> Plan? {
-  claim if succeeds and result is some(planned) {
-    planned.is_well_formed() and planned.geometry == chip.geometry
+fn new_job(chip: Chip) -> Job? {
+  claim if succeeds and result is some(job) {
+    job.progress.is_well_formed() and job.progress.plan.geometry == chip.geometry
   }
 
   claim if reads_are_true() and not flash.is_flag_set(chip.flag) {
@@ -91,7 +92,7 @@ fn new_plan(chip: Chip) -> Plan? {
 
   claim if succeeds and reads_are_true() {
     match result {
-      some(planned) => planned.fits(chip.files)
+      some(job) => job.progress.plan.fits(chip.files)
       none => layout.recoverable(chip.files) == 0
     }
   }
@@ -99,7 +100,8 @@ fn new_plan(chip: Chip) -> Plan? {
   files = catalog.scan(chip)
   files.fail_if_damaged()
   proof layout.squeezed_starts_the_same(chip.files)
-  plan.make(files)
+  planned = try plan.make(files)
+  Job { progress: Progress { plan: planned }, is_begun: false, superseded: files.superseded }
 }
 
 pub fn run(edit chip: Chip) -> Outcome? {
@@ -185,6 +187,7 @@ pub fn run(edit chip: Chip) -> Outcome? {
   claim before progress.begin(_, _) { last progress.load returned none }
 
   job = try next_job(chip)
+  catalog.mark_superseded(edit chip, job.superseded)
   carry_out(edit chip, job)
   prove every was: List<u8> {
     if is_recoverable(old chip, was) {

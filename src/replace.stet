@@ -1,0 +1,41 @@
+// Replacing a file takes two marks: one makes the new version live, and then one deletes the old.
+// If the power fails between them, both are marked live. The later one on the flash then counts as
+// live, and the earlier one is *superseded*: it counts as deleted, though it still lacks that mark.
+part of catalog
+
+// The live entries that have an earlier live entry's name.
+fn repeats_in(entries: [Entry]) -> List<Entry> {
+  var repeats = List<Entry>(), names = Set<List<u8>>()
+  for entry in entries {
+    if entry.is_live() and not names.add(entry.name) { repeats.push(entry) }
+  }
+
+  repeats
+}
+
+fn has_damaged_name(chip: Chip, entry: Entry) -> Bool {
+  proved require entry.fits_on(chip.geometry)
+
+  at = entry.at + header.size + entry.name.size
+  contents = chip.read(:files, at, entry.header.contents_size)
+  checksum.blames_name(entry.header.body_checksum, entry.name, contents)
+}
+
+// A cut replace leaves one pair of files with the same name. Any more are damage, and so is a pair
+// whose names only match because one has changed.
+fn find_superseded(chip: Chip, entries: [Entry]) -> Size? {
+  proved require every entry in entries { entry.fits_on(chip.geometry) }
+
+  [later] = repeats_in(entries) else return none
+  index = entries.find_where(entry => entry.is_live() and entry.name == later.name)
+    else panic("a repeat is a live entry")
+  if has_damaged_name(chip, entries[index]) or has_damaged_name(chip, later) { none } else { index }
+}
+
+// Gives a superseded file the mark that it lacks. Every change that could otherwise make it count
+// as live again does this first.
+pub fn mark_superseded(edit chip: Chip, superseded: Entry?) {
+  proved require if superseded is some(entry) { entry.fits_on(chip.geometry) and entry.is_live() }
+
+  if superseded is some(entry) { add_mark(edit chip, entry) }
+}
