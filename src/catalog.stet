@@ -89,6 +89,8 @@ pub type Refusal =
   | no_room(needed: Int, free: Int)
   | bad_checksum
   | shared_name
+  | names_shared
+  | name_damaged
   | newer_file_damaged
   | damaged(at: Int)
   | damaged_log
@@ -380,6 +382,64 @@ spec fn live_file_bytes(name: [u8], contents: [u8]) -> List<u8> {
   Header { ..header_for(name, contents), marks: 2 }.encode() + name + contents
 }
 
+// The bytes that a new file takes up.
+pub fn span_of(name: [u8], contents: [u8]) -> Int { header.size + name.size + contents.size }
+
+fn Catalog.check_room(self, chip: Chip, name: [u8], contents: [u8]) {
+  proved require chip.geometry == @geometry
+
+  needed = span_of(name, contents)
+  if needed > @free() { fail Refusal.no_room(needed, @free()) }
+
+  // The next scan checks the new margin, and damage there would stop every later change.
+  check_erased(chip, @end, margin_end(@geometry, @end + needed))
+}
+
+fn Catalog.write_file(self, edit chip: Chip, name: [u8], contents: [u8]) {
+  proved require chip.geometry == @geometry and span_of(name, contents) <= @free()
+  require 1 <= name.size <= header.max_name_size
+
+  // The marks only say that the file is whole once its name and all its contents are there, and
+  // that's the last thing that it programs.
+  claim before Flash.program(_, at, bytes) {
+    not has_programmed(@end, header.encode_marks(2))
+      and if at < @end + header.size {
+        at == @end
+          and (bytes.starts_with(header.encode_marks(0))
+            or bytes == header.encode_marks(1)[..]
+            or (bytes == header.encode_marks(2)[..]
+              and has_programmed(at + header.size, name)
+              and has_programmed(at + header.size + name.size, contents)))
+      } else {
+        // A scan couldn't step over these bytes if the header weren't sealed.
+        has_programmed(@end, header.encode_marks(1))
+      }
+  }
+
+  // The first mark comes after the fields that it seals, and those describe this file.
+  claim before Flash.program(_, _, bytes) {
+    if Flash.program never called {
+      bytes.size == header.size and bytes.starts_with(header.encode_marks(0))
+    } else {
+      has_programmed(@end, header_for(name, contents).encode())
+    }
+  }
+
+  claim if succeeds { has_programmed(@end, header.encode_marks(2)) }
+
+  proof if @describes(chip.files) and layout.is_clean(chip.files) {
+    copy_is_whole_or_absent(chip.files, name, contents, chip.noise)
+    copy_is_whole_or_absent(chip.files, name, contents, [])
+  }
+
+  // Each mark vouches for what was programmed before it.
+  chip.program(:files, @end, header_for(name, contents).encode())
+  set_marks(edit chip, @end, 1)
+  chip.program(:files, @end + header.size, name)
+  chip.program(:files, @end + header.size + name.size, contents)
+  set_marks(edit chip, @end, 2)
+}
+
 // Adds a live file after the last entry. The catalog is then out of date, so this consumes it.
 pub fn Catalog.append(take self, edit chip: Chip, name: [u8], contents: [u8]) {
   proved require chip.geometry == @geometry
@@ -408,53 +468,10 @@ pub fn Catalog.append(take self, edit chip: Chip, name: [u8], contents: [u8]) {
     area is :files and old @end <= at and at + bytes.size <= (old @geometry).capacity()
   }
 
-  // The marks only say that the file is whole once its name and all its contents are there, and
-  // that's the last thing that it programs.
-  claim before Flash.program(_, at, bytes) {
-    not has_programmed(old @end, header.encode_marks(2))
-      and if at < old @end + header.size {
-        at == old @end
-          and (bytes.starts_with(header.encode_marks(0))
-            or bytes == header.encode_marks(1)[..]
-            or (bytes == header.encode_marks(2)[..]
-              and has_programmed(at + header.size, name)
-              and has_programmed(at + header.size + name.size, contents)))
-      } else {
-        // A scan couldn't step over these bytes if the header weren't sealed.
-        has_programmed(old @end, header.encode_marks(1))
-      }
-  }
-
-  // The first mark comes after the fields that it seals, and those describe this file.
-  claim before Flash.program(_, _, bytes) {
-    if Flash.program never called {
-      bytes.size == header.size and bytes.starts_with(header.encode_marks(0))
-    } else {
-      has_programmed(old @end, header_for(name, contents).encode())
-    }
-  }
-
-  claim if succeeds { has_programmed(old @end, header.encode_marks(2)) }
-
   @fail_if_damaged()
   if @find_live(name) is not none { fail Refusal.name_in_use }
-  needed = header.size + name.size + contents.size
-  if needed > @free() { fail Refusal.no_room(needed, @free()) }
-
-  // The next scan checks the new margin, and damage there would stop every later change.
-  check_erased(chip, @end, margin_end(@geometry, @end + needed))
-
-  proof if @describes(chip.files) and layout.is_clean(chip.files) {
-    copy_is_whole_or_absent(chip.files, name, contents, chip.noise)
-    copy_is_whole_or_absent(chip.files, name, contents, [])
-  }
-
-  // Each mark vouches for what was programmed before it.
-  chip.program(:files, @end, header_for(name, contents).encode())
-  set_marks(edit chip, @end, 1)
-  chip.program(:files, @end + header.size, name)
-  chip.program(:files, @end + header.size + name.size, contents)
-  set_marks(edit chip, @end, 2)
+  @check_room(chip, name, contents)
+  @write_file(edit chip, name, contents)
 }
 
 // A version that this file has superseded is marked first, or it would come back.

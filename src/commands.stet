@@ -3,6 +3,7 @@ import io
 import system
 import ./catalog { Name, Refusal }
 import ./chip { Chip }
+import ./copying
 import ./flash { Fault, Flash, Geometry }
 import ./image { NotAnImage }
 import ./reports
@@ -12,7 +13,7 @@ import ./squeeze
 // `copy` is a reserved word, hence `copy_in`.
 pub type Action =
   | format(Geometry)
-  | copy_in(source: Path, name: Name, cut_after: Size?)
+  | copy_in(source: Path, name: Name, options: copying.Options, cut_after: Size?)
   | list
   | get(name: Name, number: Int?, out: Path?)
   | delete(name: Name)
@@ -76,10 +77,9 @@ fn perform(image_path: Path, action: Action) {
       image.create(image_path, geometry)
       io.write_stdout(reports.formatted(geometry))
     }
-    :copy_in(source, name, cut_after) => {
+    :copy_in(source, name, options, cut_after) => {
       contents = io.read(source, max_bytes: flash.max_capacity)
-      change(image_path, :append(name, contents), cut_after)
-      io.write_stdout(reports.copied(name, contents.size))
+      io.write_stdout(copy_in(image_path, name, contents, options, cut_after))
     }
     :list => {
       files = scan(image_path)
@@ -118,10 +118,24 @@ fn fail_if_image(out: Path?, image_path: Path) {
 
 fn hand_over(contents: [u8], out: Path?) { io.save_or_print(out, add => add(contents)) }
 
-type Change =
-  | append(name: Str, contents: [u8])
-  | delete(name: Str)
-  | restore(name: Str, number: Int?)
+fn copy_in(
+  image_path: Path,
+  name: Name,
+  contents: [u8],
+  options: copying.Options,
+  cut_after: Size?,
+) -> Text {
+  var device = image.open_to_change(image_path)
+  device.cut_after = cut_after
+  var chip = Chip(device.geometry)
+  outcome = with Flash = edit device { copying.run(edit chip, name, contents, options) }
+
+  // Closing would change the label, if an earlier command was cut.
+  if outcome is not :unchanged { device.close() }
+  reports.copied(name, contents.size, outcome)
+}
+
+type Change = delete(name: Str) | restore(name: Str, number: Int?)
 
 fn change(image_path: Path, wanted: Change, cut_after: Size? = none) {
   var device = image.open_to_change(image_path)
@@ -130,7 +144,6 @@ fn change(image_path: Path, wanted: Change, cut_after: Size? = none) {
   with Flash = edit device {
     files = catalog.scan(chip)
     match wanted {
-      :append(name, contents) => files.append(edit chip, name, contents)
       :delete(name) => files.delete(edit chip, name)
       :restore(name, number) => files.restore(edit chip, name, number)
     }

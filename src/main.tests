@@ -157,6 +157,7 @@ test "delete and restore" with scenarios {
 // Every command that writes, and three that read, for the image that `with_deleted_file` makes.
 table Sharing | arguments: Str {
   copy_in     | "f copy a c"
+  replace     | "f copy a b --replace"
   delete      | "f delete b"
   restore     | "f restore a"
   squeeze     | "f squeeze"
@@ -263,7 +264,10 @@ test "until an interrupted squeeze is finished, commands that need the listing r
   with_gaps(() => {
     expect run_command("f squeeze --cut-after 12") == power_failure
     before = read_file_bytes("f")
-    for command in ["list", "get a", "verify", "copy b", "delete a", "delete -n 1", "restore b"] {
+    for command in [
+      "list", "get a", "verify", "copy b", "delete a", "delete -n 1", "restore b",
+      "copy a --replace",
+    ] {
       expect run_command("f {command}")
         == refusal("a squeeze was interrupted. Run squeeze to finish it")
     }
@@ -849,5 +853,87 @@ test "a squeeze at the same time can't turn delete -n on a sound file" with scen
   with_gaps(() => {
     flip_bits(200, 1)
     check_concurrent("f delete -n 3", "f squeeze")
+  })
+}
+
+fn old_version(number: Int) -> Text {
+  "The old version is file {number}. It can be restored until the next squeeze.\n"
+}
+
+// Expects that outcome of a command, and that the image is just as it was.
+fn expect_no_change(arguments: Str, outcome: CommandResult) {
+  before = read_file_bytes("f")
+  expect run_command(arguments) == outcome
+  expect read_file_bytes("f") == before
+}
+
+test "copy --replace deletes the old version, even a damaged one" with scenarios {
+  is_damaged = each(false, true)
+  with_deleted_file(() => {
+    if is_damaged { flip_bits(200, 1) }
+    write_file("new", "new")
+    expect output_of("f copy new b --replace") == "Copied b, 3 bytes.\n" + old_version(2)
+    expect output_of("f copy new a --replace") == "Copied a, 3 bytes.\n"
+    expect output_of("f get b") == "new"
+    expect cells(130, 134) == [0xF8, 0xFF, 0xFF, 0xFF]
+    _ = output_of("f verify")
+  })
+}
+
+test "a sound file with the same contents is left alone, and needs no room" with scenarios {
+  with_image(() => {
+    copy_file("a", 300)
+    copy_file("b", 200)
+    flip_bits(400, 1)
+    expect output_of("f copy b --replace") == "Copied b, 182 bytes.\n" + old_version(2)
+    expect run_command("f copy b --replace --cut-after 0").exit_code == 0
+    write_file("c", "")
+    expect run_command("f copy c b --replace --cut-after 4") == power_failure
+    expect_no_change("f copy a --replace", CommandResult { stdout: "a is unchanged.\n" })
+    expect_no_change("f copy c b --replace", CommandResult { stdout: "b is unchanged.\n" })
+  })
+}
+
+test "a replace refuses damage that a cut would be mistaken for" with scenarios {
+  with_image(() => {
+    for name in ["a", "c", "d"] { copy_file(name, 100) }
+    flip_bits(217, 1)
+    expect_no_change(
+      "f copy a e --replace",
+      refusal("the live file's name is damaged, so it may be another file. Delete it first"),
+    )
+
+    flip_bits(117, 0b0010)
+    for name in ["a", "e"] {
+      expect_no_change(
+        "f copy a {name} --replace",
+        refusal("the flash is damaged: two live files share a name. Run verify"),
+      )
+    }
+
+    flip_bits(105, 1)
+    expect_no_change("f copy a --replace", damage_at(100))
+  })
+}
+
+test "a cut copy --replace leaves one live version, even if the old one is damaged" with scenarios {
+  cut_after = each(0..6)
+  is_damaged = each(false, true)
+  with_deleted_file(() => {
+    if is_damaged { flip_bits(200, 1) }
+    expect run_command("f copy a b --replace --cut-after {cut_after}") == power_failure
+    expect output_of("f list").count(" live  ") == 1
+    if is_damaged and cut_after < 4 {
+      expect run_command("f verify") == refusal("these files are damaged: b")
+    } else {
+      expect output_of("f get b") == read_file(if cut_after < 4 { "b" } else { "a" })
+      _ = output_of("f verify")
+    }
+  })
+}
+
+test "whatever fails on the host, a replace happens or doesn't" with scenarios {
+  with_deleted_file(() => {
+    check_all_or_nothing("f copy a b --replace", reads: ["f get b"], ignored_files: ["f"])
   })
 }

@@ -39,3 +39,39 @@ pub fn mark_superseded(edit chip: Chip, superseded: Entry?) {
 
   if superseded is some(entry) { add_mark(edit chip, entry) }
 }
+
+// Whether the only live file with that name is sound, and has just these contents.
+pub fn Catalog.already_has(self, chip: Chip, name: [u8], contents: [u8]) -> Bool {
+  proved require chip.geometry == @geometry
+
+  entry = @only_live_file(name) catch _ { return false }
+  if entry.header.contents_size != contents.size { return false }
+  stored = read_contents(chip, entry) catch Refusal(_) { return false }
+  stored == contents
+}
+
+// The live file with that name. It's refused if a cut in replacing it would look like damage.
+pub fn Catalog.replaceable_file(self, chip: Chip, name: [u8]) -> Entry {
+  proved require chip.geometry == @geometry
+
+  @fail_if_damaged()
+  entry = @live_file(name)
+  if not repeats_in(@entries).is_empty() { fail Refusal.names_shared }
+  if has_damaged_name(chip, entry) { fail Refusal.name_damaged }
+  entry
+}
+
+fn Catalog.number_of(self, entry: Entry) -> Int { @entries.count(other => other.at <= entry.at) }
+
+// Appends a new version of a live file, and deletes the old one. Returns the old one's number.
+pub fn Catalog.replace(take self, edit chip: Chip, name: [u8], contents: [u8]) -> Int {
+  proved require chip.geometry == @geometry
+  require 1 <= name.size <= header.max_name_size
+
+  outgoing = @replaceable_file(chip, name)
+  @check_room(chip, name, contents)
+  mark_superseded(edit chip, @superseded)
+  @write_file(edit chip, name, contents)
+  add_mark(edit chip, outgoing)
+  @number_of(outgoing)
+}

@@ -2,6 +2,7 @@
 import printf
 import unicode
 import ./catalog { Catalog, Entry, Refusal }
+import ./copying
 import ./flash { Geometry }
 import ./plan { Method, Plan }
 import ./salvage { Findings }
@@ -19,7 +20,18 @@ pub fn formatted(geometry: Geometry) -> Text {
     + "with a spare sector and a progress area of {bytes(progress)}.\n"
 }
 
-pub fn copied(name: [u8], size: Size) -> Text { "Copied {shown(name)}, {bytes(size)}.\n" }
+// The line about the version that was replaced, if one was.
+fn old_version(number: Int?) -> Text {
+  replaced = number else return ""
+  "The old version is file {replaced}. It can be restored until the next squeeze.\n"
+}
+
+pub fn copied(name: [u8], size: Size, outcome: copying.Outcome) -> Text {
+  match outcome {
+    :unchanged => "{shown(name)} is unchanged.\n"
+    :copied(old_number) => "Copied {shown(name)}, {bytes(size)}.\n" + old_version(old_number)
+  }
+}
 
 pub fn deleted(name: [u8]) -> Text {
   "Deleted {shown(name)}. It can be restored until the next squeeze.\n"
@@ -142,6 +154,8 @@ pub fn refusal(refusal: Refusal) -> Text {
       "no room: that needs {bytes(needed)}, and the flash has {bytes(free)} free"
     :bad_checksum => "that file is damaged: its checksum is wrong"
     :shared_name => "the flash is damaged: two live files have that name. Pick one with -n"
+    :names_shared => "the flash is damaged: two live files share a name. Run verify"
+    :name_damaged => "the live file's name is damaged, so it may be another file. Delete it first"
     :newer_file_damaged =>
       "a newer deleted file is damaged, and may have had that name. Pick one with -n"
     :squeeze_unfinished => "a squeeze was interrupted. Run squeeze to finish it"

@@ -3,12 +3,13 @@ import cli
 import settings
 import ./catalog { Name }
 import ./commands { Action, Failure }
+import ./copying
 import ./flash { Geometry, SectorCount, SectorSize }
 
 // `HostFile` is how a file on the host is named, which differs between the two.
 pub type Command<HostFile: Shown> =
   | format(Format)  // make a new image of erased flash
-  | copy_in(file: HostFile, name: Name?, Power)  // copy a file to the flash
+  | copy_in(file: HostFile, name: Name?, Copying)  // copy a file to the flash
   | list  // list the files, live or not
   | get(name: Name, out: HostFile?, Which)  // copy a file from the flash, or print it
   | delete(name: Name?, Damaged)  // mark a file as deleted
@@ -21,6 +22,11 @@ pub type Command<HostFile: Shown> =
 pub data Format {
   sector_size: Text = "128K",  // the size of a sector, from 64 bytes to 16M
   sectors: SectorCount = 256,  // how many sectors hold files
+}
+
+pub data Copying {
+  replace: Bool,     // take the place of the live file of that name, which is then deleted
+  cut_after: Size?,  // lose power in the flash operation that follows N whole ones
 }
 
 pub data Which {
@@ -36,6 +42,8 @@ pub data Power {
 }
 
 pub Command<HostFile: Shown + cli.Cli> is cli.Cli { copy_in as "copy" }
+
+pub Copying is cli.Cli { cut_after as "--cut-after N" }
 
 pub Which is cli.Cli { number as "-n --number N" }
 
@@ -81,8 +89,12 @@ fn parse_address(text: Str) -> Int? {
 pub fn Command.action(self, path_of: fn(HostFile) -> Path fails Failure) -> Action {
   match self {
     :format(format) => :format(format.geometry())
-    :copy_in(file, name, power) =>
-      :copy_in(path_of(file), name else default_name("{file}"), power.cut_after)
+    :copy_in(file, name, how) => :copy_in(
+      path_of(file),
+      name else default_name("{file}"),
+      copying.Options { replace: how.replace },
+      how.cut_after,
+    )
     :list => :list
     :get(name, out, which) =>
       :get(name, which.number, if out is some(file) { path_of(file) } else { none })
