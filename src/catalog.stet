@@ -85,6 +85,7 @@ pub type Refusal =
   | no_whole_file
   | wrong_number
   | number_not_live
+  | number_not_deleted
   | not_damaged
   | no_room(needed: Int, free: Int)
   | bad_checksum
@@ -548,6 +549,20 @@ pub fn Catalog.delete_damaged(take self, edit chip: Chip, number: Int) -> List<u
 }
 
 // The deleted file with that number, or else the newest with that name.
+fn Catalog.deleted_file(self, name: [u8], number: Int?) -> Entry {
+  require 1 <= name.size
+
+  if number is some(chosen) {
+    entry = @numbered_file(name, chosen)
+    if entry.is_live() { fail Refusal.number_not_deleted }
+    return entry
+  }
+
+  @entries.last_where(entry => entry.name == name and not entry.is_live())
+    else fail Refusal.no_deleted_file
+}
+
+// The same, if its name is free.
 fn Catalog.restorable_file(self, name: [u8], number: Int?) -> Entry {
   require 1 <= name.size
 
@@ -572,8 +587,7 @@ fn Catalog.restorable_file(self, name: [u8], number: Int?) -> Entry {
 
   @fail_if_damaged()
   if @find_live(name) is not none { fail Refusal.name_in_use }
-  if number is some(chosen) { return @numbered_file(name, chosen) }
-  @entries.last_where(entry => entry.name == name) else fail Refusal.no_deleted_file
+  @deleted_file(name, number)
 }
 
 // A deleted file after this one is damaged, and could have had the same name.

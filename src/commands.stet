@@ -18,7 +18,7 @@ pub type Action =
   | get(name: Name, number: Int?, out: Path?)
   | delete(name: Name)
   | delete_damaged(number: Int)
-  | restore(name: Name, number: Int?)
+  | restore(name: Name, number: Int?, replace: Bool, cut_after: Size?)
   | preview
   | squeeze(cut_after: Size?)
   | verify
@@ -90,15 +90,10 @@ fn perform(image_path: Path, action: Action) {
       fail_if_image(out, image_path)
       hand_over(get(image_path, name, number), out)
     }
-    :delete(name) => {
-      change(image_path, :delete(name))
-      io.write_stdout(reports.deleted(name))
-    }
+    :delete(name) => io.write_stdout(delete(image_path, name))
     :delete_damaged(number) => io.write_stdout(delete_damaged(image_path, number))
-    :restore(name, number) => {
-      change(image_path, :restore(name, number))
-      io.write_stdout(reports.restored(name))
-    }
+    :restore(name, number, replace, cut_after) =>
+      io.write_stdout(restore(image_path, name, number, replace, cut_after))
     :preview => io.write_stdout(preview(image_path))
     :squeeze(cut_after) => io.write_stdout(run_squeeze(image_path, cut_after))
     :verify => io.write_stdout(verify(image_path))
@@ -135,21 +130,12 @@ fn copy_in(
   reports.copied(name, contents.size, outcome)
 }
 
-type Change = delete(name: Str) | restore(name: Str, number: Int?)
-
-fn change(image_path: Path, wanted: Change, cut_after: Size? = none) {
+fn delete(image_path: Path, name: Name) -> Text {
   var device = image.open_to_change(image_path)
-  device.cut_after = cut_after
   var chip = Chip(device.geometry)
-  with Flash = edit device {
-    files = catalog.scan(chip)
-    match wanted {
-      :delete(name) => files.delete(edit chip, name)
-      :restore(name, number) => files.restore(edit chip, name, number)
-    }
-  }
-
+  with Flash = edit device { catalog.scan(chip).delete(edit chip, name) }
   device.close()
+  reports.deleted(name)
 }
 
 fn delete_damaged(image_path: Path, number: Int) -> Text {
@@ -158,6 +144,24 @@ fn delete_damaged(image_path: Path, number: Int) -> Text {
   name = with Flash = edit device { catalog.scan(chip).delete_damaged(edit chip, number) }
   device.close()
   reports.deleted(name)
+}
+
+fn restore(image_path: Path, name: Name, number: Int?, replace: Bool, cut_after: Size?) -> Text {
+  var device = image.open_to_change(image_path)
+  device.cut_after = cut_after
+  var chip = Chip(device.geometry)
+  old_number: Int? = with Flash = edit device {
+    files = catalog.scan(chip)
+    if replace and files.find_live(name) is not none {
+      files.roll_back(edit chip, name, number)
+    } else {
+      files.restore(edit chip, name, number)
+      none
+    }
+  }
+
+  device.close()
+  reports.restored(name, old_number)
 }
 
 fn scan(image_path: Path) -> catalog.Catalog {

@@ -265,8 +265,15 @@ test "until an interrupted squeeze is finished, commands that need the listing r
     expect run_command("f squeeze --cut-after 12") == power_failure
     before = read_file_bytes("f")
     for command in [
-      "list", "get a", "verify", "copy b", "delete a", "delete -n 1", "restore b",
+      "list",
+      "get a",
+      "verify",
+      "copy b",
+      "delete a",
+      "delete -n 1",
+      "restore b",
       "copy a --replace",
+      "restore a --replace",
     ] {
       expect run_command("f {command}")
         == refusal("a squeeze was interrupted. Run squeeze to finish it")
@@ -935,5 +942,102 @@ test "a cut copy --replace leaves one live version, even if the old one is damag
 test "whatever fails on the host, a replace happens or doesn't" with scenarios {
   with_deleted_file(() => {
     check_all_or_nothing("f copy a b --replace", reads: ["f get b"], ignored_files: ["f"])
+  })
+}
+
+// File 1 is a deleted version of a, and file 3 is the live one.
+fn with_two_versions(scene: fn()) {
+  with_deleted_file(() => {
+    copy_file("a", 20)
+    scene()
+  })
+}
+
+test "restore --replace swaps the versions, and is a plain restore with no live one"
+    with scenarios {
+  with_two_versions(() => {
+    expect output_of("f restore a --replace") == "Restored a.\n" + old_version(3)
+    expect output_of("f get a") == "a".repeat(112)
+    expect output_of("f restore a --replace") == "Restored a.\n" + old_version(1)
+    expect output_of("f get a") == "aa"
+    _ = output_of("f delete a")
+    flip_bits(299, 1)
+    expect output_of("f restore a --replace") == "Restored a.\n"
+  })
+}
+
+test "restore --replace refuses all but a sound, deleted version" with scenarios {
+  with_two_versions(() => {
+    expect_no_change("f restore b --replace", refusal("no deleted file has that name"))
+    expect_no_change(
+      "f restore a --replace -n 3",
+      refusal("that number is the live file's. Pick a deleted one"),
+    )
+    expect_no_change(
+      "f restore a --replace -n {each(0, 2, 4)}",
+      refusal("the listing has no file with that name and number"),
+    )
+
+    _ = output_of("f delete b")
+    flip_bits(200, 1)
+    expect_no_change(
+      "f restore a --replace",
+      refusal("a newer deleted file is damaged, and may have had that name. Pick one with -n"),
+    )
+
+    flip_bits(50, 1)
+    expect_no_change(
+      "f restore a --replace -n 1",
+      refusal("that file is damaged: its checksum is wrong"),
+    )
+
+    flip_bits(285, 1)
+    expect_no_change("f restore a --replace", damage_at(280))
+  })
+}
+
+test "a swap needs no room until a file's 15th restore" with scenarios {
+  is_full = each(false, true)
+  with_two_versions(() => {
+    if is_full { copy_file("c", 500) }
+    for _ in 0..28 { _ = output_of("f restore a --replace") }
+    if is_full {
+      expect_no_change(
+        "f restore a --replace",
+        refusal("no room: that needs 130 bytes, and the flash has 0 bytes free"),
+      )
+    } else {
+      expect output_of("f restore a --replace") == "Restored a.\n" + old_version(3)
+      expect output_of("f get a") == output_of("f salvage 300")
+    }
+  })
+}
+
+test "a rollback on a full flash can be tried again after a cut, even at the last restore"
+    with scenarios {
+  with_two_versions(() => {
+    copy_file("c", 500)
+    for _ in 0..26 { _ = output_of("f restore a --replace") }
+    fill_cells(3, 4, 0xC0)  // This is the 14th restore's mark, without the one that follows it.
+    expect output_of("f get a") == "aa"
+    expect output_of("f restore a --replace") == "Restored a.\n" + old_version(3)
+    expect output_of("f get a") == "a".repeat(112)
+  })
+}
+
+test "a cut restore leaves one live version" with scenarios {
+  (cut_after, contents) = each((0, "aa"), (1, "a".repeat(112)))
+  with_two_versions(() => {
+    expect run_command("f restore a --replace --cut-after {cut_after}") == power_failure
+    expect output_of("f get a") == contents
+    _ = output_of("f verify")
+    _ = output_of("f delete a")
+    expect run_command("f restore a --cut-after 0") == power_failure
+  })
+}
+
+test "whatever fails on the host, a rollback happens or doesn't" with scenarios {
+  with_two_versions(() => {
+    check_all_or_nothing("f restore a --replace", reads: ["f list"], ignored_files: ["f"])
   })
 }

@@ -75,3 +75,24 @@ pub fn Catalog.replace(take self, edit chip: Chip, name: [u8], contents: [u8]) -
   add_mark(edit chip, outgoing)
   @number_of(outgoing)
 }
+
+// Restores a deleted version of a live file, and deletes the live one. Returns that one's number.
+pub fn Catalog.roll_back(take self, edit chip: Chip, name: [u8], number: Int?) -> Int {
+  proved require chip.geometry == @geometry
+  require 1 <= name.size <= header.max_name_size
+
+  outgoing = @replaceable_file(chip, name)
+  incoming = @deleted_file(name, number)
+  if number is none { @check_is_newest(chip, incoming) }
+  contents = read_contents(chip, incoming)
+
+  // A superseded file is still marked live, so trying again after a cut uses up no more restores.
+  if @superseded?.at != incoming.at {
+    if incoming.header.marks == header.last_mark { return @replace(edit chip, name, contents) }
+    mark_superseded(edit chip, @superseded)
+    add_mark(edit chip, incoming)
+  }
+
+  add_mark(edit chip, outgoing)
+  @number_of(outgoing)
+}

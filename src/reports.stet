@@ -37,7 +37,9 @@ pub fn deleted(name: [u8]) -> Text {
   "Deleted {shown(name)}. It can be restored until the next squeeze.\n"
 }
 
-pub fn restored(name: [u8]) -> Text { "Restored {shown(name)}.\n" }
+pub fn restored(name: [u8], old_number: Int?) -> Text {
+  "Restored {shown(name)}.\n" + old_version(old_number)
+}
 
 pub fn listing(files: Catalog) -> Text {
   var rows: List<List<Text>> = [["#", "state", "sector", "address", "size", "name"]]
@@ -149,6 +151,7 @@ pub fn refusal(refusal: Refusal) -> Text {
     :no_whole_file => "salvage finds no whole file at that address"
     :wrong_number => "the listing has no file with that name and number"
     :number_not_live => "the listing has no live file with that number"
+    :number_not_deleted => "that number is the live file's. Pick a deleted one"
     :not_damaged => "that file's checksum is right. Delete it by its name"
     :no_room(needed, free) =>
       "no room: that needs {bytes(needed)}, and the flash has {bytes(free)} free"

@@ -13,7 +13,7 @@ pub type Command<HostFile: Shown> =
   | list  // list the files, live or not
   | get(name: Name, out: HostFile?, Which)  // copy a file from the flash, or print it
   | delete(name: Name?, Damaged)  // mark a file as deleted
-  | restore(name: Name, Which)  // bring back a deleted file
+  | restore(name: Name, Restoring)  // bring back a deleted file
   | preview  // show what a squeeze would erase and recover
   | squeeze(Power)  // recover deleted files' space, or finish doing so
   | verify  // check the live files and the free space for damage
@@ -25,6 +25,12 @@ pub data Format {
 }
 
 pub data Copying {
+  replace: Bool,     // take the place of the live file of that name, which is then deleted
+  cut_after: Size?,  // lose power in the flash operation that follows N whole ones
+}
+
+pub data Restoring {
+  number: Int?,      // which file of that name, by its number in the listing
   replace: Bool,     // take the place of the live file of that name, which is then deleted
   cut_after: Size?,  // lose power in the flash operation that follows N whole ones
 }
@@ -44,6 +50,8 @@ pub data Power {
 pub Command<HostFile: Shown + cli.Cli> is cli.Cli { copy_in as "copy" }
 
 pub Copying is cli.Cli { cut_after as "--cut-after N" }
+
+pub Restoring is cli.Cli { number as "-n --number N", cut_after as "--cut-after N" }
 
 pub Which is cli.Cli { number as "-n --number N" }
 
@@ -101,7 +109,7 @@ pub fn Command.action(self, path_of: fn(HostFile) -> Path fails Failure) -> Acti
     :delete(some(name), Damaged { number: none }) => :delete(name)
     :delete(none, Damaged { number: some(number) }) => :delete_damaged(number)
     :delete(_, _) => fail commands.misuse("delete takes either a name or -n")
-    :restore(name, which) => :restore(name, which.number)
+    :restore(name, how) => :restore(name, how.number, how.replace, how.cut_after)
     :preview => :preview
     :squeeze(power) => :squeeze(power.cut_after)
     :verify => :verify
