@@ -88,6 +88,8 @@ pub type Refusal =
   | number_not_deleted
   | not_damaged
   | no_room(needed: Int, free: Int)
+  | no_room_until_squeeze(needed: Int, free: Int)
+  | no_room_beside_old(needed: Int, free: Int)
   | bad_checksum
   | shared_name
   | names_shared
@@ -167,6 +169,11 @@ pub fn scan(chip: Chip) -> Catalog {
 }
 
 pub fn Catalog.free(self) -> Int { @geometry.capacity() - @end }
+
+// The bytes that the live files take up.
+pub fn Catalog.live_span(self) -> Int {
+  @entries.sum(entry => if entry.is_live() { Int(entry.header.span()) } else { 0 })
+}
 
 // Nothing may change a flash whose entries we can't all see.
 pub fn Catalog.fail_if_damaged(self) {

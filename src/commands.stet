@@ -124,10 +124,11 @@ fn copy_in(
   device.cut_after = cut_after
   var chip = Chip(device.geometry)
   outcome = with Flash = edit device { copying.run(edit chip, name, contents, options) }
+  report = reports.copied(name, contents.size, outcome, device.erase_count)
 
   // Closing would change the label, if an earlier command was cut.
   if outcome is not :unchanged { device.close() }
-  reports.copied(name, contents.size, outcome)
+  report
 }
 
 fn delete(image_path: Path, name: Name) -> Text {

@@ -1041,3 +1041,78 @@ test "whatever fails on the host, a rollback happens or doesn't" with scenarios 
     check_all_or_nothing("f restore a --replace", reads: ["f list"], ignored_files: ["f"])
   })
 }
+
+fn no_room(needed: Int, advice: Str) -> CommandResult {
+  refusal("no room: that needs {needed} bytes, and the flash has 200 bytes free{advice}")
+}
+
+// In `with_gaps`, 200 bytes are free, a squeeze recovers 150, and c takes up 100.
+test "a copy with no room says what would make it fit" with scenarios {
+  (span, arguments, advice) = each(
+    (201, "n", ". With --squeeze it would fit"),
+    (350, "n c --replace", ". With --squeeze it would fit"),
+    (351, "n c --replace", ". It would only fit without the old version"),
+    (450, "n c --replace --squeeze", ". It would only fit without the old version"),
+    (451, "n c --replace --squeeze", ""),
+    (351, "n --replace --squeeze", ""),
+  )
+  with_gaps(() => {
+    write_file("n", "n".repeat(span - 18))
+    expect_no_change("f copy {arguments}", no_room(span, advice))
+  })
+}
+
+test "copy --squeeze only squeezes if it has to" with scenarios {
+  with_gaps(() => {
+    write_file("n", "n".repeat(182))
+    expect output_of("f copy n --squeeze") == "Copied n, 182 bytes.\n"
+    write_file("o", "o".repeat(132))
+    expect output_of("f copy o c --replace --squeeze")
+      == "Squeezed with 11 erases: 150 bytes recovered, 150 free.\nCopied c, 132 bytes.\n"
+        + old_version(2)
+    expect output_of("f get c") == read_file("o")
+    expect output_of("f get c -n 2") == read_file("c")
+  })
+}
+
+test "copy --squeeze doesn't squeeze for a copy that would be refused" with scenarios {
+  with_gaps(() => {
+    write_file("n", "n".repeat(200))
+    expect_no_change("f copy n c --squeeze", refusal("a live file already has that name"))
+    flip_bits(799, 1)
+    expect_no_change("f copy n --squeeze", damage_at(700))
+    flip_bits(799, 1)
+    flip_bits(17, 0b0010)
+    expect_no_change(
+      "f copy n e --replace --squeeze",
+      refusal("the flash is damaged: two live files share a name. Run verify"),
+    )
+  })
+}
+
+test "a cut counts on through the squeeze's 24 operations and the replace's 6" with scenarios {
+  cut_after = each(0..=30)
+  with_gaps(() => {
+    write_file("n", "n".repeat(200))
+    outcome = run_command("f copy n c --replace --squeeze --cut-after {cut_after}")
+    expect if cut_after < 30 { outcome == power_failure } else { outcome.exit_code == 0 }
+    if 2 <= cut_after < 24 {
+      expect_no_change(
+        "f copy n c --replace --squeeze",
+        refusal("a squeeze was interrupted. Run squeeze to finish it"),
+      )
+      _ = output_of("f squeeze")
+    }
+
+    expect output_of("f get c") == read_file(if cut_after < 28 { "c" } else { "n" })
+    _ = output_of("f verify")
+  })
+}
+
+test "no other command comes between a copy's squeeze and its file" with scenarios {
+  other = each("f copy a g", "f restore b", "f restore c --replace", "f list")
+  with_gaps(() => {
+    write_file("n", "n".repeat(300))
+    check_concurrent("f copy n c --replace --squeeze", other)
+  })
+}

@@ -26,11 +26,10 @@ fn old_version(number: Int?) -> Text {
   "The old version is file {replaced}. It can be restored until the next squeeze.\n"
 }
 
-pub fn copied(name: [u8], size: Size, outcome: copying.Outcome) -> Text {
-  match outcome {
-    :unchanged => "{shown(name)} is unchanged.\n"
-    :copied(old_number) => "Copied {shown(name)}, {bytes(size)}.\n" + old_version(old_number)
-  }
+pub fn copied(name: [u8], size: Size, outcome: copying.Outcome, erase_count: Int) -> Text {
+  :copied(squeeze, old_number) = outcome else return "{shown(name)} is unchanged.\n"
+  opening = if squeeze is none { "" } else { squeezed(squeeze, erase_count) }
+  opening + "Copied {shown(name)}, {bytes(size)}.\n" + old_version(old_number)
 }
 
 pub fn deleted(name: [u8]) -> Text {
@@ -56,7 +55,7 @@ pub fn listing(files: Catalog) -> Text {
 
   table_text = unicode.format_table(rows, [:right, :left, :right, :right, :right, :left])
   if files.is_damaged { return table_text }
-  live = files.entries.filter(entry => entry.is_live()).sum(entry => Int(entry.header.span()))
+  live = files.live_span()
   table_text
     + "{bytes(files.geometry.capacity())}: {live.with_commas()} live, "
     + "{(files.end - live).with_commas()} recoverable, {files.free().with_commas()} free\n"
@@ -143,6 +142,10 @@ pub fn damaged_files(entries: [Entry]) -> Text {
 
 const salvage_advice = "Run salvage to find the files that are whole"
 
+fn no_room(needed: Int, free: Int) -> Text {
+  "no room: that needs {bytes(needed)}, and the flash has {bytes(free)} free"
+}
+
 pub fn refusal(refusal: Refusal) -> Text {
   match refusal {
     :name_in_use => "a live file already has that name"
@@ -153,8 +156,10 @@ pub fn refusal(refusal: Refusal) -> Text {
     :number_not_live => "the listing has no live file with that number"
     :number_not_deleted => "that number is the live file's. Pick a deleted one"
     :not_damaged => "that file's checksum is right. Delete it by its name"
-    :no_room(needed, free) =>
-      "no room: that needs {bytes(needed)}, and the flash has {bytes(free)} free"
+    :no_room(needed, free) => no_room(needed, free)
+    :no_room_until_squeeze(needed, free) => "{no_room(needed, free)}. With --squeeze it would fit"
+    :no_room_beside_old(needed, free) =>
+      "{no_room(needed, free)}. It would only fit without the old version"
     :bad_checksum => "that file is damaged: its checksum is wrong"
     :shared_name => "the flash is damaged: two live files have that name. Pick one with -n"
     :names_shared => "the flash is damaged: two live files share a name. Run verify"

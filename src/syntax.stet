@@ -26,6 +26,7 @@ pub data Format {
 
 pub data Copying {
   replace: Bool,     // take the place of the live file of that name, which is then deleted
+  squeeze: Bool,     // squeeze first, if the file would only fit then
   cut_after: Size?,  // lose power in the flash operation that follows N whole ones
 }
 
@@ -100,7 +101,7 @@ pub fn Command.action(self, path_of: fn(HostFile) -> Path fails Failure) -> Acti
     :copy_in(file, name, how) => :copy_in(
       path_of(file),
       name else default_name("{file}"),
-      copying.Options { replace: how.replace },
+      copying.Options { replace: how.replace, squeeze: how.squeeze },
       how.cut_after,
     )
     :list => :list
