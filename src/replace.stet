@@ -5,7 +5,7 @@ part of catalog
 
 // The live entries that have an earlier live entry's name.
 fn repeats_in(entries: [Entry]) -> List<Entry> {
-  var repeats = List<Entry>(), names = Set<List<u8>>()
+  var repeats = List<Entry>(), names = Set<[u8]>()
   for entry in entries {
     if entry.is_live() and not names.add(entry.name) { repeats.push(entry) }
   }

@@ -1,6 +1,6 @@
 #!/bin/sh
 # Squeezes a full flash of the default size, 32M, while killing the program again and again. Then
-# damages it, and salvages what's left.
+# damages it, and salvages what's left. Last, upgrades and rolls back a file that fills half a flash.
 set -e
 
 squeezer() { "$PROGRAM" flash.img "$@"; }
@@ -45,3 +45,17 @@ damage $((3000021 + 4))
 squeezer salvage | grep -q '^Found 2 whole files.$'
 squeezer salvage 0 | cmp - boot
 squeezer salvage 17,000,041 | cmp - core
+
+rm flash.img
+squeezer format > /dev/null
+for name in v1 v2 v3; do head -c 16777196 /dev/urandom > $name; done
+squeezer copy v1 ios > /dev/null
+code=0
+squeezer copy v2 ios --replace --cut-after 4 2> /dev/null || code=$?
+[ $code = 3 ]
+squeezer list | grep -q ' 16,777,216 recoverable, 0 free$'
+squeezer copy v3 ios --replace --squeeze | grep -q '^The old version is file 1\.'
+squeezer get ios | cmp - v3
+squeezer restore ios --replace > /dev/null
+squeezer get ios | cmp - v2
+squeezer verify > /dev/null
