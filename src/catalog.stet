@@ -1,6 +1,6 @@
 // The files on the flash. They lie end to end from address 0, each behind its header, and the rest
 // is erased.
-part replace, lemmas/catalog, lemmas/copy_in
+part replace, lemmas/catalog, lemmas/copy_in, lemmas/replace
 
 import crc
 import ./checksum
@@ -8,6 +8,7 @@ import ./chip { Chip, after_program, reads_are_true }
 import ./flash { Address, Flash, Geometry }
 import ./header { Header, Marks }
 import ./layout
+import ./versions
 
 pub type Name = Text where 1 <= it.size <= header.max_name_size
 
@@ -30,6 +31,7 @@ pub type Catalog {
   claim every entry in @entries {
     entry.has_its_name() and entry.at + entry.header.span() <= @end
   }
+  claim if @superseded is some(entry) { entry.is_live() and entry.fits_on(@geometry) }
 
 pub spec fn total_span(entries: [Entry]) -> Int { entries.sum(entry => entry.header.span()) }
 
@@ -51,6 +53,71 @@ pub spec fn Catalog.describes(self, cells: [u8]) -> Bool {
     and (every entry in @entries { entry.lies_in(cells) })
     and layout.header_at(cells, @end) is none
     and layout.end_of_files(cells, 0) == @end
+}
+
+// The same, of a catalog that's being made.
+spec fn are_files_of(entries: [Entry], end: Int, cells: [u8]) -> Bool {
+  lie_end_to_end(entries, end)
+    and (every entry in entries { entry.has_its_name() and entry.lies_in(cells) })
+    and layout.header_at(cells, end) is none
+    and layout.end_of_files(cells, 0) == end
+}
+
+// The catalog describes these cells as they'd be if any superseded file had its mark.
+pub spec fn Catalog.is_scan_of(self, cells: [u8]) -> Bool {
+  @ends_in(cells)
+    and @describes(versions.settled(cells))
+    and (every entry in @entries { entry.as_stored(@superseded).is_file_of(cells) })
+    and is_superseded_in(@superseded, cells)
+    and if @superseded is some(entry) { @entries.has(entry.with_next_mark()) }
+}
+
+// This is the file that a cut replace has superseded in these cells, or there's none.
+pub spec fn is_superseded_in(superseded: Entry?, cells: [u8]) -> Bool {
+  match superseded {
+    some(entry) => entry.is_superseded_in(cells)
+    none => versions.is_settled(cells) and versions.settled(cells) == cells
+  }
+}
+
+// The catalog knows where the free space of these cells starts.
+pub spec fn Catalog.ends_in(self, cells: [u8]) -> Bool {
+  cells.size == @geometry.capacity() and layout.end_of_files(cells, 0) == @end
+}
+
+// An entry of a catalog, with the marks that it has on the flash.
+pub spec fn Entry.as_stored(self, superseded: Entry?) -> Entry {
+  if superseded is some(stored) and stored.at == @at { stored } else { self }
+}
+
+pub spec fn Entry.with_next_mark(self) -> Entry {
+  require @header.marks < header.last_mark
+
+  Entry { ..self, header: Header { ..@header, marks: @header.marks + 1 } }
+}
+
+// A scan of these cells would come to this file.
+pub spec fn Entry.is_file_of(self, cells: [u8]) -> Bool {
+  @has_its_name() and @lies_in(cells) and versions.has_file_at(cells, 0, @at)
+}
+
+pub spec fn Entry.is_superseded_in(self, cells: [u8]) -> Bool {
+  @is_live()
+    and @is_file_of(cells)
+    and versions.is_cut_replace(cells, @name)
+    and versions.superseded_at(cells, 0) == @at
+}
+
+pub spec fn Entry.version_in(self, cells: [u8]) -> versions.Version {
+  require @at + @header.span() <= cells.size
+
+  versions.version_at(cells, @at, @header)
+}
+
+pub spec fn Entry.is_live_as(self, name: [u8]) -> Bool { @is_live() and @name == name }
+
+pub spec fn live_count(entries: [Entry], name: [u8]) -> Int {
+  entries.count(entry => entry.is_live_as(name))
 }
 
 pub spec fn Entry.lies_in(self, cells: [u8]) -> Bool {
@@ -136,7 +203,7 @@ pub fn scan(chip: Chip) -> Catalog {
 
   // It finds the files that are there, and says whether anything else follows them.
   claim if succeeds and reads_are_true() {
-    result.describes(chip.files)
+    result.is_scan_of(chip.files)
       and result.is_damaged == not layout.is_undamaged(chip.files, chip.geometry)
   }
 
@@ -159,10 +226,19 @@ pub fn scan(chip: Chip) -> Catalog {
   }
 
   is_damaged = not flash.is_erased(chip.read(:files, end, margin_end(geometry, end) - end))
+  prove if reads_are_true() {
+    every entry in entries { entry.is_file_of(chip.files) }
+  } by {
+    entries_are_files(entries, end, chip.files, 0, [])
+  }
+
   var superseded: Entry? = none
   if find_superseded(chip, entries) is some(index) {
+    proof if reads_are_true() { settled_entries(entries, end, chip.files, index) }
     superseded = entries[index]
     entries[index].header.marks += 1
+  } else {
+    proof if reads_are_true() { versions.nothing_to_settle(chip.files) }
   }
 
   Catalog { geometry, entries, end, is_damaged, superseded }
@@ -228,6 +304,11 @@ pub fn read_contents(chip: Chip, entry: Entry) -> List<u8> {
       and size == entry.header.contents_size
       and result == bytes
       and crc.crc32(crc.crc32(0, entry.name), result) == entry.header.body_checksum
+  }
+
+  claim if reads_are_true() and not fails flash.Fault(_) {
+    succeeds == entry.is_intact_in(chip.files)
+      and (fails or appears_at(chip.files, result, entry.at + header.size + entry.name.size))
   }
 
   // It only refuses a file whose checksum is wrong.
@@ -298,7 +379,7 @@ pub fn Catalog.check_free_space(self, chip: Chip) {
   proved require chip.geometry == @geometry
 
   // It refuses just when some byte after the last file isn't erased.
-  claim if reads_are_true() and @describes(chip.files) and not fails flash.Fault(_) {
+  claim if reads_are_true() and @ends_in(chip.files) and not fails flash.Fault(_) {
     succeeds == layout.is_clean(chip.files)
   }
 
@@ -313,7 +394,7 @@ pub fn Catalog.fully_checked(take self, chip: Chip) -> Catalog {
   claim if succeeds { result.entries == old @entries and result.end == old @end }
 
   // It adds damage just when some byte of the free space isn't erased.
-  claim if succeeds and reads_are_true() and (old self).describes(chip.files) {
+  claim if succeeds and reads_are_true() and (old self).ends_in(chip.files) {
     result.is_damaged == (old @is_damaged or not layout.is_clean(chip.files))
   }
 
@@ -328,7 +409,7 @@ pub fn Catalog.file_to_get(take self, chip: Chip, name: [u8], number: Int?) -> E
   // It only says that there's no such file if nothing can be hidden in the free space.
   claim if (fails Refusal(:no_live_file) or fails Refusal(:wrong_number))
       and reads_are_true()
-      and (old self).describes(chip.files) {
+      and (old self).ends_in(chip.files) {
     layout.is_clean(chip.files)
   }
 
@@ -356,7 +437,22 @@ fn add_mark(edit chip: Chip, entry: Entry) {
     entry.has_next_mark(old chip.files, chip.files) or (fails and chip.files == old chip.files)
   }
 
+  claim if entry.lies_in(old chip.files) {
+    chip.files
+        == after_program(old chip.files, entry.at, header.encode_marks(entry.header.marks + 1), [])
+      or (fails and chip.files == old chip.files)
+  }
+
+  claim if entry.is_file_of(old chip.files) and entry.header.marks >= 2 {
+    entry.is_toggled(old chip.files, chip.files) or (fails and chip.files == old chip.files)
+  } by {
+    if entry.has_next_mark(old chip.files, chip.files) {
+      next_mark_toggles(entry, old chip.files, chip.files)
+    }
+  }
+
   proof if entry.lies_in(chip.files) {
+    torn_mark_is_whole(chip.files, entry, chip.noise)
     mark_is_whole_or_absent(chip.files, entry, [])
     mark_is_whole_or_absent(chip.files, entry, chip.noise)
   }
@@ -407,6 +503,14 @@ fn Catalog.write_file(self, edit chip: Chip, name: [u8], contents: [u8]) {
   proved require chip.geometry == @geometry and span_of(name, contents) <= @free()
   require 1 <= name.size <= header.max_name_size
 
+  claim if @ends_in(old chip.files) and layout.is_clean(old chip.files) {
+    (fails and layout.has_gained(old chip.files, chip.files, []))
+      or layout.has_gained(old chip.files, chip.files, [live_file_bytes(name, contents)])
+  }
+
+  claim chip.only_differs_in(:files, old chip)
+  claim every at in 0..@end { chip.files[at] == old chip.files[at] }
+
   // The marks only say that the file is whole once its name and all its contents are there, and
   // that's the last thing that it programs.
   claim before Flash.program(_, at, bytes) {
@@ -435,7 +539,7 @@ fn Catalog.write_file(self, edit chip: Chip, name: [u8], contents: [u8]) {
 
   claim if succeeds { has_programmed(@end, header.encode_marks(2)) }
 
-  proof if @describes(chip.files) and layout.is_clean(chip.files) {
+  proof if @ends_in(chip.files) and layout.is_clean(chip.files) {
     copy_is_whole_or_absent(chip.files, name, contents, chip.noise)
     copy_is_whole_or_absent(chip.files, name, contents, [])
   }
@@ -455,7 +559,7 @@ pub fn Catalog.append(take self, edit chip: Chip, name: [u8], contents: [u8]) {
 
   // Wherever the power fails, the live files are as they were, or else they've gained the whole of
   // this one.
-  claim if (old self).describes(old chip.files) and layout.is_clean(old chip.files) {
+  claim if (old self).ends_in(old chip.files) and layout.is_clean(old chip.files) {
     (fails and layout.has_gained(old chip.files, chip.files, []))
       or (contents.size <= flash.max_capacity
         and layout.has_gained(old chip.files, chip.files, [live_file_bytes(name, contents)]))
@@ -463,13 +567,15 @@ pub fn Catalog.append(take self, edit chip: Chip, name: [u8], contents: [u8]) {
 
   // A file with room and a free name isn't refused, unless the flash is damaged.
   claim if reads_are_true()
-      and (old self).describes(old chip.files)
+      and (old self).ends_in(old chip.files)
       and layout.is_clean(old chip.files)
       and not old @is_damaged
       and (every entry in old @entries { not entry.is_live() or entry.name != name })
       and old @end + header.size + name.size + contents.size <= old chip.files.size {
     never fails Refusal(_)
   }
+
+  claim if fails Refusal(_) { Flash.program never called and chip.files == old chip.files }
 
   // It only programs free space.
   claim before Flash.program(area, at, bytes) {
@@ -482,9 +588,39 @@ pub fn Catalog.append(take self, edit chip: Chip, name: [u8], contents: [u8]) {
   @write_file(edit chip, name, contents)
 }
 
+// The cells once any superseded file of that name has its mark.
+spec fn Catalog.settled_for(self, name: [u8], cells: [u8]) -> [u8] {
+  if @superseded?.name == name { versions.settled(cells) } else { cells }
+}
+
+// Apart from that mark, the only change is one cleared bit, which deletes this file.
+spec fn Catalog.has_deleted(self, entry: Entry, was: [u8], now: [u8]) -> Bool {
+  entry.has_next_mark(@settled_for(entry.name, was), now)
+}
+
+spec fn Catalog.has_not_deleted(self, name: [u8], was: [u8], now: [u8]) -> Bool {
+  now == was or now == @settled_for(name, was)
+}
+
 // A version that this file has superseded is marked first, or it would come back.
 fn Catalog.mark_deleted(self, edit chip: Chip, entry: Entry) {
   proved require chip.geometry == @geometry and @entries.has(entry) and entry.is_live()
+
+  claim chip.only_differs_in(:files, old chip)
+  claim if @is_scan_of(old chip.files) {
+    @has_deleted(entry, old chip.files, chip.files)
+      or (fails and @has_not_deleted(entry.name, old chip.files, chip.files))
+  }
+
+  claim if @is_scan_of(old chip.files) and @superseded?.name == entry.name {
+    versions.live_versions(chip.files, entry.name) == []
+      or (fails and versions.are_kept(old chip.files, chip.files))
+  }
+
+  proof if @is_scan_of(chip.files) {
+    settling_keeps_entry(self, chip.files, entry)
+    settling_keeps_versions(chip.files)
+  }
 
   if @superseded?.name == entry.name { mark_superseded(edit chip, @superseded) }
   add_mark(edit chip, entry)
@@ -493,12 +629,20 @@ fn Catalog.mark_deleted(self, edit chip: Chip, entry: Entry) {
 pub fn Catalog.delete(take self, edit chip: Chip, name: [u8]) {
   proved require chip.geometry == @geometry
 
-  // All that it programs is the next mark of a live file with that name.
-  claim Flash.program.calls.size <= 1
+  // All that it programs is the next mark of a live file with that name, and before that, of a
+  // version that it has superseded.
+  spec has_superseded = (old @superseded)?.name == name
+  claim Flash.program.calls.size <= 1 + Int(has_superseded)
   claim if succeeds { Flash.program returned _ }
   claim before Flash.program(area, at, bytes) {
+    marked = if has_superseded and Flash.program never called {
+      old @superseded
+    } else {
+      (old self).find_live(name)
+    }
+
     area is :files
-      and (old self).find_live(name) is some(entry)
+      and marked is some(entry)
       and entry.is_live()
       and entry.name == name
       and at == entry.at
@@ -506,10 +650,17 @@ pub fn Catalog.delete(take self, edit chip: Chip, name: [u8]) {
       and bytes == header.encode_marks(entry.header.marks + 1)[..]
   }
 
-  // Wherever the power fails, it has cleared that one bit or changed nothing.
-  claim if (old self).describes(old chip.files) {
-    ((old self).find_live(name) is some(entry) and entry.has_next_mark(old chip.files, chip.files))
-      or (fails and chip.files == old chip.files)
+  // Wherever the power fails, it has cleared the live file's one bit or left that file alone.
+  claim if (old self).is_scan_of(old chip.files) {
+    ((old self).find_live(name) is some(entry)
+        and (old self).has_deleted(entry, old chip.files, chip.files))
+      or (fails and (old self).has_not_deleted(name, old chip.files, chip.files))
+  }
+
+  // It never brings back the other version of a cut replace.
+  claim if (old self).is_scan_of(old chip.files) and has_superseded {
+    versions.live_versions(chip.files, name) == []
+      or (fails and versions.are_kept(old chip.files, chip.files))
   }
 
   claim if not old @is_damaged and (old self).find_live(name) is not none { never fails Refusal(_) }
@@ -537,11 +688,12 @@ pub fn Catalog.delete_damaged(take self, edit chip: Chip, number: Int) -> List<u
     }
   }
 
-  // Wherever the power fails, it has cleared that file's next mark or changed nothing.
-  claim if (old self).describes(old chip.files) {
-    ((old @entries).get(number - 1) is some(entry)
-        and entry.has_next_mark(old chip.files, chip.files))
-      or (fails and chip.files == old chip.files)
+  // Wherever the power fails, it has cleared that file's next mark or left that file alone.
+  claim if (old self).is_scan_of(old chip.files) {
+    (fails and chip.files == old chip.files)
+      or ((old @entries).get(number - 1) is some(entry)
+        and ((old self).has_deleted(entry, old chip.files, chip.files)
+          or (fails and (old self).has_not_deleted(entry.name, old chip.files, chip.files))))
   }
 
   claim chip.only_differs_in(:files, old chip)
@@ -558,6 +710,21 @@ pub fn Catalog.delete_damaged(take self, edit chip: Chip, number: Int) -> List<u
 // The deleted file with that number, or else the newest with that name.
 fn Catalog.deleted_file(self, name: [u8], number: Int?) -> Entry {
   require 1 <= name.size
+
+  claim if succeeds {
+    @entries.has(result) and result.name == name and result.header.state() is :deleted
+  }
+
+  claim if succeeds and number is some(chosen) { result == @entries[chosen - 1] }
+  claim if succeeds and number is none {
+    every entry in @entries {
+      if entry.name == name and not entry.is_live() { entry.at <= result.at }
+    }
+  }
+
+  claim succeeds == any i, entry in @entries {
+    entry.name == name and not entry.is_live() and (number is none or number == i + 1)
+  }
 
   if number is some(chosen) {
     entry = @numbered_file(name, chosen)
@@ -652,6 +819,8 @@ pub fn Catalog.restore(take self, edit chip: Chip, name: [u8], number: Int?) {
 
   claim if succeeds { Flash.program returned _ }
 
+  claim if fails Refusal(_) { Flash.program never called and chip.files == old chip.files }
+
   // It doesn't take a file for the newest while damage may hide a newer one.
   claim if reads_are_true()
       and number is none
@@ -669,13 +838,19 @@ pub fn Catalog.restore(take self, edit chip: Chip, name: [u8], number: Int?) {
   }
 
   // And wherever the power fails, it has then cleared that one bit or changed nothing.
-  claim if (old self).describes(old chip.files)
+  claim if (old self).is_scan_of(old chip.files)
       and (old self).restorable_file(name, number) returns entry
       and entry.header.marks < header.last_mark {
     entry.has_next_mark(old chip.files, chip.files) or (fails and chip.files == old chip.files)
   }
 
   entry = @restorable_file(name, number)
+  proof if @is_scan_of(chip.files) {
+    scan_shows_live_versions(self, chip.files, name)
+    settling_keeps_entry(self, chip.files, entry)
+    superseded_has_its_name(self, chip.files, entry)
+  }
+
   if number is none { @check_is_newest(chip, entry) }
   if entry.header.marks < header.last_mark {
     add_mark(edit chip, entry)

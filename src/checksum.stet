@@ -19,6 +19,10 @@ fn multiply(left: u32, right: u32) -> u32 {
 
 // Whether the checksum is wrong, and would be right with one byte of the name changed.
 pub fn blames_name(checksum: u32, name: [u8], contents: [u8]) -> Bool {
+  claim terminates
+  claim never panics
+  claim if of_body(name, contents) == checksum { not result }
+
   if of_body(name, contents) == checksum { return false }
 
   // The contents multiply the name's checksum by one factor and add their own, whatever the name

@@ -1,19 +1,43 @@
 // The states that a squeeze can be interrupted in, in the words that the claims use. None of this
-// is built. Throughout, `was` is what the files' area held before the squeeze began.
+// is built. Throughout, `was` is what the files' area held before the squeeze moved anything, with
+// the mark of any file that a cut replace had superseded.
 part lemmas/recovery
 
+import ./catalog
 import ./chip { Chip, after_erase, after_program }
 import ./flash
 import ./header
 import ./layout
 import ./plan { Plan }
 import ./progress { Progress }
+import ./versions
 
 // A squeeze of `was` hasn't begun, or is under way, or is over. Whichever it is, running a squeeze
 // on this chip ends with the files of `was`, squeezed.
 pub spec fn is_recoverable(chip: Chip, was: [u8]) -> Bool {
   (was.size == chip.geometry.capacity() and layout.is_undamaged(was, chip.geometry))
-    and (is_idle(chip, was) or is_idle(chip, layout.squeezed(was)) or is_interrupted(chip, was))
+    and versions.is_settled(was)
+    and (is_due(chip, was) or is_idle(chip, layout.squeezed(was)) or is_interrupted(chip, was))
+}
+
+// No squeeze is under way, and the files' area holds these cells, but perhaps for that mark.
+pub spec fn is_due(chip: Chip, was: [u8]) -> Bool {
+  not flash.is_flag_set(chip.flag) and versions.settled(chip.files) == was
+}
+
+// So the claims about a squeeze cover every undamaged flash, and keep its live versions.
+pub proof fn undamaged_is_recoverable(chip: Chip) {
+  require not flash.is_flag_set(chip.flag), layout.is_undamaged(chip.files, chip.geometry)
+
+  spec was = versions.settled(chip.files)
+  claim is_recoverable(chip, was)
+  claim every name: List<u8> {
+    versions.live_versions(layout.squeezed(was), name) == versions.live_versions(chip.files, name)
+  }
+
+  catalog.settling_keeps_versions(chip.files)
+  layout.squeezed_has_the_live_files(was)
+  versions.same_files_same_versions(was, layout.squeezed(was))
 }
 
 // No squeeze is under way, and the files' area holds these cells.

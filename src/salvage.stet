@@ -165,6 +165,11 @@ spec fn is_sound(entry: Entry, cells: [u8]) -> Bool {
   entry.header.state() is not :incomplete and entry.is_intact_in(cells)
 }
 
+// What the search should find for a listed entry.
+spec fn whole_file_of(entry: Entry, superseded: Entry?) -> WholeFile {
+  WholeFile { entry: entry.as_stored(superseded), has_damaged_marks: false }
+}
+
 proof fn sound_file_is_whole(entry: Entry, cells: [u8]) {
   claim if entry.lies_in(cells)
       and entry.name.size == entry.header.name_size
@@ -182,16 +187,17 @@ pub fn whole_files(chip: Chip) -> Findings fails flash.Fault {
   claim if succeeds and reads_are_true() { account_for(result.files, chip.files, chip.files.size) }
 
   // On an undamaged flash with no squeeze under way, it finds each of the listing's live and
-  // deleted files.
+  // deleted files, in the listing's state.
   claim if succeeds
       and reads_are_true()
       and not flash.is_flag_set(chip.flag)
       and layout.is_undamaged(chip.files, chip.geometry) {
     last catalog.scan returned listing
-      and listing.describes(chip.files)
+      and listing.is_scan_of(chip.files)
       and every entry in listing.entries {
         if is_sound(entry, chip.files) {
-          result.files.has(WholeFile { entry, has_damaged_marks: false })
+          file = whole_file_of(entry, listing.superseded)
+          result.files.has(file) and result.state_of(file) == entry.header.state()
         }
       }
   }
@@ -199,10 +205,13 @@ pub fn whole_files(chip: Chip) -> Findings fails flash.Fault {
   (entries, superseded) = listed_entries(chip)
   prove every entry in entries {
     if reads_are_true() and is_sound(entry, chip.files) {
-      whole_file_at(chip.files, entry.at) == WholeFile { entry, has_damaged_marks: false }
+      whole_file_at(chip.files, entry.at) == whole_file_of(entry, superseded)
     }
   } by {
-    sound_file_is_whole(entry, chip.files)
+    stored = entry.as_stored(superseded)
+    prove stored == entry or (stored.is_live() and entry == stored.with_next_mark())
+    prove stored.is_file_of(chip.files) and is_sound(stored, chip.files)
+    sound_file_is_whole(stored, chip.files)
   }
 
   var files = List<WholeFile>(), from: Address = 0
@@ -211,7 +220,7 @@ pub fn whole_files(chip: Chip) -> Findings fails flash.Fault {
     invariant if reads_are_true() { account_for(files, chip.files, from) }
     invariant every passed in entries[..index] {
       if reads_are_true() and is_sound(passed, chip.files) and passed.at != from {
-        files.has(WholeFile { entry: passed, has_damaged_marks: false })
+        files.has(whole_file_of(passed, superseded))
       }
     }
 

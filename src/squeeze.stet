@@ -6,7 +6,8 @@ import ./flash { Address, Flash, SectorNumber }
 import ./layout
 import ./plan { Plan }
 import ./progress { Progress }
-import ./recovery { can_gather, is_idle, is_interrupted, is_midway, is_recoverable }
+import ./recovery { can_gather, is_due, is_idle, is_interrupted, is_midway, is_recoverable }
+import ./versions
 
 // `recovered` and `free` come from scanning the flash afterward, and not from the plan.
 pub data Outcome { was_resumed: Bool, recovered: Int, free: Int }
@@ -47,10 +48,24 @@ spec fn Job.suits(self, chip: Chip, was: [u8]) -> Bool {
   planned.geometry == chip.geometry
     and planned.fits(was)
     and layout.is_undamaged(was, chip.geometry)
+    and versions.is_settled(was)
     and if @is_begun {
       is_midway(chip, was, planned, @progress.done, @progress.is_staged)
     } else {
-      is_idle(chip, was) and @progress.done == 0 and not @progress.is_staged
+      is_due(chip, was) and @progress.done == 0 and not @progress.is_staged
+    }
+}
+
+// The same, and no file is left to mark.
+spec fn Job.is_ready(self, chip: Chip, was: [u8]) -> Bool {
+  @suits(chip, was) and (@is_begun or chip.files == was)
+}
+
+spec fn Job.fits_on(self, geometry: flash.Geometry) -> Bool {
+  @progress.is_well_formed()
+    and @progress.plan.geometry == geometry
+    and if @superseded is some(entry) {
+      entry.is_live() and entry.fits_on(geometry) and not @is_begun
     }
 }
 
@@ -73,8 +88,10 @@ pub fn next_job(chip: Chip) -> Job? {
     }
   }
 
-  claim if succeeds and result is some(job) {
-    job.progress.is_well_formed() and job.progress.plan.geometry == chip.geometry
+  claim if succeeds and result is some(job) { job.fits_on(chip.geometry) }
+
+  claim if succeeds and result is some(job) and reads_are_true() and not job.is_begun {
+    catalog.is_superseded_in(job.superseded, chip.files)
   }
 
   if progress.load(chip) is some(so_far) { return Job { progress: so_far, is_begun: true } }
@@ -82,9 +99,7 @@ pub fn next_job(chip: Chip) -> Job? {
 }
 
 fn new_job(chip: Chip) -> Job? {
-  claim if succeeds and result is some(job) {
-    job.progress.is_well_formed() and job.progress.plan.geometry == chip.geometry
-  }
+  claim if succeeds and result is some(job) { job.fits_on(chip.geometry) }
 
   claim if reads_are_true() and not flash.is_flag_set(chip.flag) {
     if layout.is_undamaged(chip.files, chip.geometry) { never fails Refusal(_) } else { fails }
@@ -92,14 +107,15 @@ fn new_job(chip: Chip) -> Job? {
 
   claim if succeeds and reads_are_true() {
     match result {
-      some(job) => job.progress.plan.fits(chip.files)
-      none => layout.recoverable(chip.files) == 0
+      some(job) => job.progress.plan.fits(versions.settled(chip.files))
+        and catalog.is_superseded_in(job.superseded, chip.files)
+      none => layout.recoverable(chip.files) == 0 and versions.settled(chip.files) == chip.files
     }
   }
 
   files = catalog.scan(chip)
   files.fail_if_damaged()
-  proof layout.squeezed_starts_the_same(chip.files)
+  proof layout.squeezed_starts_the_same(versions.settled(chip.files))
   planned = try plan.make(files)
   Job { progress: Progress { plan: planned }, is_begun: false, superseded: files.superseded }
 }
@@ -187,7 +203,12 @@ pub fn run(edit chip: Chip) -> Outcome? {
   claim before progress.begin(_, _) { last progress.load returned none }
 
   job = try next_job(chip)
+  proof catalog.settling_keeps_versions(chip.files)
   catalog.mark_superseded(edit chip, job.superseded)
+  prove every was: List<u8> {
+    if reads_are_true() and is_recoverable(old chip, was) { job.is_ready(chip, was) }
+  }
+
   carry_out(edit chip, job)
   prove every was: List<u8> {
     if is_recoverable(old chip, was) {
@@ -210,7 +231,7 @@ fn carry_out(edit chip: Chip, job: Job) {
 
   claim chip.geometry == old chip.geometry
   claim every was: List<u8> {
-    if reads_are_true() and job.suits(old chip, was) {
+    if reads_are_true() and job.is_ready(old chip, was) {
       if succeeds {
         is_idle(chip, layout.squeezed(was))
       } else {
@@ -234,11 +255,13 @@ fn carry_out(edit chip: Chip, job: Job) {
   claim never uses Flash except [progress.begin, finish]
 
   prove every was: List<u8> {
-    if job.suits(chip, was) {
-      recovery.has_moved(was, was, job.progress.plan, 0)
+    if job.is_ready(chip, was) {
+      versions.settled(was) == was
+        and recovery.has_moved(was, was, job.progress.plan, 0)
         and recovery.is_intact(was, was, job.progress.plan, 0)
     }
   } by {
+    versions.nothing_to_settle(was)
     recovery.nothing_has_moved(was, job.progress.plan)
   }
 

@@ -43,3 +43,17 @@ proof fn mark_is_whole_or_absent(was: [u8], entry: Entry, noise: [u8]) {
     header.marks_can_change(was[entry.at..end], now[entry.at..end], entry.header, marks + 1)
   }
 }
+
+// A torn mark that gets there is the same as a whole one.
+proof fn torn_mark_is_whole(was: [u8], entry: Entry, noise: [u8]) {
+  require entry.lies_in(was), 0 < entry.header.marks < header.last_mark
+
+  spec next = header.encode_marks(entry.header.marks + 1)
+  spec now = after_program(was, entry.at, next, noise)
+  spec whole = after_program(was, entry.at, next, [])
+  claim now == whole or now == was
+
+  header.marks_are_stored(was[entry.at..entry.at + header.size], entry.header)
+  marks_word_is_torn_cleanly(was, entry.at, entry.header.marks, noise)
+  marks_word_is_torn_cleanly(was, entry.at, entry.header.marks, [])
+}

@@ -104,9 +104,13 @@ pub proof fn idle_is_before_or_after(chip: Chip, was: [u8]) {
   require is_recoverable(chip, was), not flash.is_flag_set(chip.flag)
 
   claim layout.is_undamaged(chip.files, chip.geometry)
-  claim chip.files == if layout.recoverable(chip.files) == 0 { layout.squeezed(was) } else { was }
+  spec cells = versions.settled(chip.files)
+  claim cells == if layout.recoverable(cells) == 0 { layout.squeezed(was) } else { was }
 
+  catalog.settling_keeps_versions(chip.files)
   layout.squeezed_has_the_live_files(was)
+  versions.same_files_same_versions(was, layout.squeezed(was))
+  versions.nothing_to_settle(layout.squeezed(was))
   layout.squeezed_is_undamaged(was, chip.geometry)
   layout.squeezed_starts_the_same(was)
   layout.squeezed_starts_the_same(layout.squeezed(was))
