@@ -35,6 +35,10 @@ pub type Catalog {
 
 pub spec fn total_span(entries: [Entry]) -> Int { entries.sum(entry => entry.header.span()) }
 
+pub spec fn live_span_of(entries: [Entry]) -> Int {
+  entries.sum(entry => if entry.is_live() { Int(entry.header.span()) } else { 0 })
+}
+
 spec fn lie_end_to_end(entries: [Entry], end: Int) -> Bool {
   end == total_span(entries) and every i, entry in entries { entry.at == total_span(entries[..i]) }
 }
@@ -248,6 +252,8 @@ pub fn Catalog.free(self) -> Int { @geometry.capacity() - @end }
 
 // The bytes that the live files take up.
 pub fn Catalog.live_span(self) -> Int {
+  claim result == live_span_of(@entries)
+
   @entries.sum(entry => if entry.is_live() { Int(entry.header.span()) } else { 0 })
 }
 
@@ -411,6 +417,17 @@ pub fn Catalog.file_to_get(take self, chip: Chip, name: [u8], number: Int?) -> E
       and reads_are_true()
       and (old self).ends_in(chip.files) {
     layout.is_clean(chip.files)
+  }
+
+  claim if succeeds {
+    result.name == name
+      and if number is some(chosen) {
+        (old @entries).get(chosen - 1) == result
+      } else {
+        (old @entries).has(result) and every other in old @entries {
+          (other.is_live() and other.name == name) == (other == result)
+        }
+      }
   }
 
   // Finding a file costs no read.

@@ -1,7 +1,7 @@
 // Plays sessions of commands, many of them cut, against a plain model of the listing.
 import random
 import ./fake_flash { Cut, FakeFlash, Tear, sample_contents }
-import ./flash { Flash, Geometry }
+import ./flash { Geometry }
 import ./salvage
 
 const geometry = Geometry { sector_size: 64, sector_count: 5 }

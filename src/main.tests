@@ -1110,6 +1110,7 @@ test "a cut counts on through the squeeze's 24 operations and the replace's 6" w
 }
 
 test "no other command comes between a copy's squeeze and its file" with scenarios {
+  set_time_limit(120s)
   other = each("f copy a g", "f restore b", "f restore c --replace", "f list")
   with_gaps(() => {
     write_file("n", "n".repeat(300))

@@ -119,6 +119,12 @@ pub fn mark_superseded(edit chip: Chip, superseded: Entry?) {
 pub fn Catalog.already_has(self, chip: Chip, name: [u8], contents: [u8]) -> Bool {
   proved require chip.geometry == @geometry
 
+  claim if succeeds and result and reads_are_true() and @is_scan_of(chip.files) {
+    @only_live_file(name) returns entry
+      and entry.is_intact_in(chip.files)
+      and entry.version_in(chip.files).contents == contents
+  }
+
   entry = @only_live_file(name) catch _ { return false }
   if entry.header.contents_size != contents.size { return false }
   stored = read_contents(chip, entry) catch Refusal(_) { return false }

@@ -143,6 +143,8 @@ pub fn run(edit chip: Chip) -> Outcome? {
     layout.squeezed_has_the_live_files(was)
   }
 
+  claim chip.geometry == old chip.geometry
+
   // That leaves out a flash that's damaged, which it refuses and doesn't touch.
   claim if reads_are_true()
       and not flash.is_flag_set(old chip.flag)

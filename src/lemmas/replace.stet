@@ -220,6 +220,9 @@ pub proof fn scan_shows_live_versions(files: Catalog, cells: [u8], name: [u8]) {
   now = versions.settled(cells)
   settling_keeps_versions(cells)
   entries_are_files(files.entries, files.end, now, 0, name)
+  prove versions.marked_live(now, 0, name) == live
+  prove files.entries[0..] == files.entries[..] and total_span(files.entries[..0]) == 0
+  prove versions.marked_live(now, 0, name).size == live_count(files.entries, name)
   prove every entry in files.entries {
     if entry.is_live_as(name) {
       entry.is_file_of(cells) and live.has(entry.version_in(cells))
@@ -439,4 +442,18 @@ proof fn restore_gets_halfway(
   }
 
   unfold is_halfway(was, now, outgoing, new)
+}
+
+pub proof fn live_span_is_live_bytes(files: Catalog, cells: [u8], passed: Int) {
+  require files.describes(cells), 0 <= passed <= files.entries.size
+  decreases files.entries.size - passed
+
+  claim layout.live_bytes(cells, total_span(files.entries[..passed])).size
+    == live_span_of(files.entries[passed..])
+
+  if passed < files.entries.size {
+    live_span_is_live_bytes(files, cells, passed + 1)
+    entry = files.entries[passed]
+    prove total_span(files.entries[..passed + 1]) == entry.at + entry.header.span()
+  }
 }

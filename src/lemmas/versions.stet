@@ -222,3 +222,25 @@ pub proof fn one_version_counts(was: [u8], now: [u8], kept: Version, new: Versio
 
   claim if are_marked(was, now, name, [new]) { have_only(was, now, new) }
 }
+
+// A replace can follow anything that keeps the live versions.
+pub proof fn kept_versions_carry_over(was: [u8], kept: [u8], name: List<u8>) {
+  require are_kept(was, kept), name.size <= header.max_name_size
+
+  claim can_replace(kept, name) == can_replace(was, name)
+  claim live_versions(kept, name) == live_versions(was, name)
+  claim every now: List<u8> {
+    if are_kept(kept, now) { are_kept(was, now) }
+  } by {
+    unfold are_kept(kept, now)
+    unfold are_kept(was, now)
+  }
+
+  claim every now: List<u8> {
+    every file: Version {
+      if have_only(kept, now, file) { have_only(was, now, file) }
+    }
+  }
+
+  unfold are_kept(was, kept)
+}
