@@ -37,27 +37,65 @@ Build it with `stet build -o tmp/squeezer`, and put tmp/ on your PATH. Then, in 
 | `squeezer IMAGE …` | |
 |-|-|
 | `format [--sector-size SIZE] [--sectors N]` | Makes a new image, by default of 256 sectors of 128K, and at most 2G |
-| `copy FILE [NAME]` | Appends a file |
+| `copy FILE [NAME] [--replace] [--squeeze]` | Appends a file. `--replace` then deletes the live one of that name. `--squeeze` squeezes first, if it would only fit then |
 | `list` | Lists the files, live or not |
 | `get NAME [OUT] [-n N]` | Saves or prints a file. `-n` picks one by its number in the listing, even if it's deleted |
 | `delete NAME` | Marks a file as deleted |
 | `delete -n N` | Does the same by its number in the listing, but only to a live file whose checksum is wrong |
-| `restore NAME [-n N]` | Brings back the newest deleted file of that name, or the numbered one |
+| `restore NAME [-n N] [--replace]` | Brings back the newest deleted file of that name, or the numbered one. `--replace` swaps it for the live one |
 | `preview` | Shows what a squeeze would erase and recover |
 | `squeeze` | Recovers the deleted files' space for good, or finishes an interrupted squeeze |
 | `verify` | Checks the headers, the live files and the free space for damage |
 | `salvage [ADDRESS [OUT]]` | Lists the whole files, however damaged the flash is, or saves or prints the one at that address |
 | no command | Reads those commands at a `flash>` prompt or from a script, until `exit` |
 
-`copy` and `squeeze` take `--cut-after N`, which cuts the power halfway through the flash operation
-that follows N whole ones. The exit code is 1 for a refusal or a failure, 2 for a mistake in the
-command, and 3 for a power cut.
+`copy`, `restore` and `squeeze` take `--cut-after N`, which cuts the power halfway through the flash
+operation that follows N whole ones. The exit code is 1 for a refusal or a failure, 2 for a mistake
+in the command, and 3 for a power cut.
+
+## Upgrading a file, and rolling it back
+A replace leaves the name with one live file, old or new, wherever the power fails. Going on from
+the example above:
+
+    $ seq 4000 > ios2.bin; seq 5000 > ios3.bin
+    $ squeezer flash.img copy ios2.bin ios.bin --replace
+    Copied ios.bin, 18,893 bytes.
+    The old version is file 2. It can be restored until the next squeeze.
+    $ squeezer flash.img restore ios.bin --replace
+    Restored ios.bin.
+    The old version is file 3. It can be restored until the next squeeze.
+    $ squeezer flash.img copy ios3.bin ios.bin --replace
+    squeezer: no room: that needs 23,917 bytes, and the flash has 23,784 bytes free. With --squeeze it would fit
+    $ squeezer flash.img copy ios3.bin ios.bin --replace --squeeze
+    Squeezed with 9 erases: 18,917 bytes recovered, 42,701 free.
+    Copied ios.bin, 23,893 bytes.
+    The old version is file 2. It can be restored until the next squeeze.
+    $ squeezer flash.img copy ios3.bin ios.bin --replace
+    ios.bin is unchanged.
+
+The old version stays live until the new one is whole, so there has to be room for both. A rollback
+needs none, except for a file's 15th restore. A cut replace needs no repair, but if the cut came in
+its squeeze, run `squeeze` to finish that.
+
+**The newest deleted file needn't be the last that was live.** It's just the last in the listing. If
+you roll back from version 2 to 1 and then upgrade to 3, `restore --replace` picks 2. To get 1, pass
+`-n` with the number that the upgrade printed.
+
+A cut can leave both versions marked live. The later one in the listing then counts as live, and the
+earlier as deleted. That has these limits:
+- A flipped mark that leaves the flash just as a cut replace could goes unnoticed. So if one revives
+  a deleted version that lies after the live one, that version takes over, `verify` passes, and the
+  next squeeze drops the other.
+- Two files whose names only match because one is damaged are reported, and not taken for a replace,
+  so long as the damage is within one byte of the name. A replace is refused until that's dealt with.
+- Until the next squeeze or replace, each command reads both versions to check that, and holds one
+  of them in memory.
 
 ## Getting files off a damaged flash
 `salvage` only reads, and works whatever state the headers, the log and the flag are in. It looks at
 every address of the sectors for a *whole file*: a header whose own checksum is right, followed by a
 name and contents whose checksum is right. After one, it goes on from that file's end. Here, a bit
-has flipped in old.cfg's header, just after the three copies above:
+has flipped in old.cfg's header, just after the first example's three copies:
 
     $ squeezer flash.img salvage
     address  state    size  name
@@ -82,7 +120,7 @@ they're safely there. Whatever was interrupted can just be done again. src/heade
 src/progress.stet describe the formats.
 
 A squeeze needs memory for a sector or two and the list of files. `copy`, `get`, `verify` and
-`salvage` hold a whole file in memory, and `format` a whole image.
+`salvage` hold a whole file in memory, a replace up to two, and `format` a whole image.
 
 ## What's proved, and what's tested
 The proofs are about the code that's built, for every geometry and every layout of files. They
@@ -93,7 +131,7 @@ speak of what the flash holds don't cover bits that flip by themselves.
 Proved of a squeeze (`run` in src/squeeze.stet has the claims):
 - Wherever the power fails, and however often, the next squeeze can go on, and nothing but the chip
   can make it fail. When one ends, the flash has the same live files, byte for byte and in the same
-  order, end to end from address 0.
+  order, end to end from address 0. After a cut replace, those are the ones that counted as live.
 - A new squeeze refuses a flash on which a scan finds damage, and leaves it untouched. A resumed one
   only meets damage when it gets there, if at all.
 - It never erases a sector that lay wholly before the first file that wasn't live, even when it's
@@ -107,24 +145,39 @@ Proved of a squeeze (`run` in src/squeeze.stet has the claims):
 - Whatever the flash holds, a squeeze ends and doesn't panic, so long as the chip's operations do
   the same.
 
+Proved of a replace of either kind, on a flash whose free space is all erased (src/replace.stet and
+src/copying.stet have the claims, and src/versions.stet says what "live" means in them):
+- Wherever the power fails, the name has exactly one live file, which is the old version or the
+  whole of the new, and every other name's is as it was. The free space is still erased, so the same
+  goes for the next try. If it fails in the squeeze, the next squeeze can go on, and keeps the old
+  version.
+- A scan counts just those files as live.
+- A rollback only brings in the numbered or the newest deleted file of that name, and only if its
+  checksum is right. It needs no room while that file has a mark left.
+- A copy with room isn't refused, unless a header or a name is damaged or live files share a name.
+
 Proved of the other commands:
+- A refused `copy` or `restore` programs and erases nothing, even with `--squeeze`. Nor does a copy
+  that finds its file unchanged. A copy only squeezes if it's asked to and the file doesn't fit.
 - Nothing but a squeeze erases, and no read, program or erase goes outside its area.
-- A scan finds just the files that the headers describe. A sealed header reads back as it was
-  written, and decoding one never panics.
-- A copy only programs flash beyond the last file, and its last mark comes after its contents. If
-  the free space is all erased, a copy with room and a free name isn't refused. Wherever it's then
-  cut, the live files are as they were or have gained the whole of the new one.
+- A scan finds just the files that the headers describe, in the states that their marks give, apart
+  from the earlier version of a cut replace. A sealed header reads back as it was written, and
+  decoding one never panics.
+- A plain copy only programs flash beyond the last file, and its last mark comes after its contents.
+  If the free space is all erased, a copy with room and a free name isn't refused. Wherever it's
+  then cut, the live files are as they were or have gained the whole of the new one.
 - A deletion clears one bit, the named file's next mark, or changes nothing if it's cut. So does a
-  restore, which picks the numbered or the newest deleted file of that name. That mark turns a live
-  file into a deleted one, and a deleted one into a live one. When the marks have run out, a restore
-  only appends a copy of that file, after checking its checksum.
+  plain restore, which picks the numbered or the newest deleted file of that name. That mark turns a
+  live file into a deleted one, and a deleted one into a live one. When the marks have run out, a
+  restore only appends a copy of that file, after checking its checksum.
+- After a cut replace, deleting the live version first marks the other, and never brings it back.
 - Without `-n`, a restore is refused if a later deleted file is damaged and its name is as long.
 - `get` hands over only bytes that have passed their checksum. They're those of the numbered file,
   or else of the only live file with that name.
 - The check of the free space that `verify` and `list` make passes just when all of it is erased.
   `get` only says that there's no such file if that's so, and makes no such check if it finds one.
 - `delete -n` programs nothing unless that file is live, its checksum is wrong and a scan finds no
-  damage. Then it isn't refused, and clears that file's next mark, or changes nothing if it's cut.
+  damage. Then it isn't refused, and clears that file's next mark, or leaves it alone if it's cut.
 
 Proved of `salvage`, whatever the flash holds:
 - It never programs or erases, and nothing but the chip can make its search fail.
@@ -141,6 +194,8 @@ Only tested:
   count of its erases.
 - That `get` gives back what was copied, that a restore which has to append succeeds, and that
   `verify` names the damaged files.
+- When a copy finds its file unchanged, the old version's number, and the advice in "no room".
+- Telling a damaged name from damaged contents. The proofs only know that a sound file has neither.
 - That `salvage` lists files in order, and none from inside another (NOTES.md has one exception).
 - Damage: every single flipped bit of a small flash's live and deleted files, of a log with no step
   done and of the flag, and damaged labels. Also that a stray bit in the free space can't make a
@@ -148,7 +203,8 @@ Only tested:
 
 Tests also repeat the proved rules against a plain model. Chips with sectors of many sizes and names
 of up to 255 bytes are squeezed up to three times each, with the power cut in every flash operation.
-One layout is cut again in every operation of the resumed squeeze.
+One layout is cut again in every operation of the resumed squeeze. Sessions of replaces, rollbacks,
+deletions and squeezes are cut at random, and the listing, `salvage` and the preview have to agree.
 
 Checked at run time: the checksums of headers and of the log, and a file's when it's read. Every
 squeeze also checks that it recovered the bytes that it planned to, and fails if it didn't. Only
@@ -156,6 +212,6 @@ squeeze also checks that it recovered the bytes that it planned to, and fails if
 that finds no such file.
 
 A bit that flips by itself in a file's last or next mark, or in the log's last or next status, looks
-like a real change of state. It isn't noticed, unless it leaves two live files with one name, or
-changes how much a squeeze recovers. If a bit flips while a squeeze is interrupted, other files can
-be lost too, so run `verify` after a resumed squeeze.
+like a real change of state. It isn't noticed, unless it leaves more live files sharing names than a
+cut replace could, or changes how much a squeeze recovers. If a bit flips while a squeeze is
+interrupted, other files can be lost too, so run `verify` after a resumed squeeze.
