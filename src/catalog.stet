@@ -450,6 +450,7 @@ fn set_marks(edit chip: Chip, at: Address, marks: Marks) {
 fn add_mark(edit chip: Chip, entry: Entry) {
   proved require entry.fits_on(chip.geometry) and 0 < entry.header.marks < header.last_mark
 
+  claim chip.only_differs_in(:files, old chip)
   claim if entry.lies_in(old chip.files) {
     entry.has_next_mark(old chip.files, chip.files) or (fails and chip.files == old chip.files)
   }
@@ -637,6 +638,16 @@ fn Catalog.mark_deleted(self, edit chip: Chip, entry: Entry) {
   proof if @is_scan_of(chip.files) {
     settling_keeps_entry(self, chip.files, entry)
     settling_keeps_versions(chip.files)
+  }
+
+  prove every now: List<u8> {
+    if @is_scan_of(chip.files)
+        and @superseded?.name == entry.name
+        and entry.is_toggled(versions.settled(chip.files), now) {
+      versions.live_versions(now, entry.name) == []
+    }
+  } by {
+    deletion_leaves_none(self, entry, chip.files, now)
   }
 
   if @superseded?.name == entry.name { mark_superseded(edit chip, @superseded) }

@@ -32,9 +32,7 @@ proof fn squeeze_keeps_versions(was: [u8], geometry: flash.Geometry) {
 
   catalog.settling_keeps_versions(was)
   layout.squeezed_has_the_live_files(start)
-  layout.squeezed_is_clean(start)
   versions.same_files_same_versions(start, now)
-  unfold versions.are_kept(was, now)
 }
 
 // A squeeze drops the deleted files for good, so this first makes sure that the copy will follow.

@@ -76,7 +76,6 @@ fn find_superseded(chip: Chip, entries: [Entry]) -> Size? {
     }
   } by {
     prove every other in repeats { other == name } by { prove repeats.count_of(other) > 0 }
-    prove repeats.count_of(name) == repeats.size
   }
 
   [name] = repeats else return none

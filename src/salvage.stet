@@ -156,6 +156,10 @@ fn search(chip: Chip, from: Address, to: Address, edit files: List<WholeFile>) {
 // The listing's entries, or none of them if it can't be trusted, and the file that it finds
 // superseded.
 fn listed_entries(chip: Chip) -> (List<Entry>, Entry?) {
+  claim if succeeds and reads_are_true() {
+    every entry in result.0 { is_listed(entry, result.1, chip.files) }
+  }
+
   listing = catalog.scan(chip) catch Refusal(_) { return ([], none) }
   (if listing.is_damaged { [] } else { listing.entries }, listing.superseded)
 }
@@ -170,12 +174,17 @@ spec fn whole_file_of(entry: Entry, superseded: Entry?) -> WholeFile {
   WholeFile { entry: entry.as_stored(superseded), has_damaged_marks: false }
 }
 
-proof fn sound_file_is_whole(entry: Entry, cells: [u8]) {
-  claim if entry.lies_in(cells)
-      and entry.name.size == entry.header.name_size
-      and is_sound(entry, cells) {
-    whole_file_at(cells, entry.at) == WholeFile { entry, has_damaged_marks: false }
-  }
+// The entry is on the flash, though if it's the superseded one, with a mark fewer.
+spec fn is_listed(entry: Entry, superseded: Entry?, cells: [u8]) -> Bool {
+  stored = entry.as_stored(superseded)
+  stored.is_file_of(cells)
+    and (stored == entry or (stored.is_live() and entry == stored.with_next_mark()))
+}
+
+proof fn listed_file_is_whole(entry: Entry, superseded: Entry?, cells: [u8]) {
+  require is_listed(entry, superseded, cells), is_sound(entry, cells)
+
+  claim whole_file_at(cells, entry.at) == whole_file_of(entry, superseded)
 }
 
 // Looks at every address from 0 up. The search starts afresh at each listed live or deleted file.
@@ -208,10 +217,7 @@ pub fn whole_files(chip: Chip) -> Findings fails flash.Fault {
       whole_file_at(chip.files, entry.at) == whole_file_of(entry, superseded)
     }
   } by {
-    stored = entry.as_stored(superseded)
-    prove stored == entry or (stored.is_live() and entry == stored.with_next_mark())
-    prove stored.is_file_of(chip.files) and is_sound(stored, chip.files)
-    sound_file_is_whole(stored, chip.files)
+    listed_file_is_whole(entry, superseded, chip.files)
   }
 
   var files = List<WholeFile>(), from: Address = 0

@@ -24,7 +24,6 @@ proof fn entries_are_files(entries: [Entry], end: Int, cells: [u8], passed: Int,
     entries_are_files(entries, end, cells, passed + 1, name)
     entry = entries[passed]
     prove total_span(entries[..passed + 1]) == entry.at + entry.header.span()
-    prove if entry.is_live() { entry.version_in(cells).name == entry.name }
     rest = versions.marked_live(cells, entry.at + entry.header.span(), name)
     prove marked == if entry.is_live_as(name) { [entry.version_in(cells)] + rest } else { rest }
   }
@@ -48,7 +47,6 @@ proof fn first_of_pair_is_superseded(
   prove if entry.is_live() { entry.version_in(cells).name == entry.name }
   if passed < index {
     first_of_pair_is_superseded(entries, end, cells, passed + 1, index)
-    prove total_span(entries[..passed + 1]) == entry.at + entry.header.span()
   }
 }
 
@@ -86,8 +84,6 @@ proof fn next_mark_is_all_that_changes(entry: Entry, was: [u8], now: [u8]) {
 
   claim entry.header.marks < header.last_mark
   claim versions.is_remarked(was, now, entry.at, entry.header, entry.header.marks + 1)
-
-  unfold entry.has_next_mark(was, now)
 }
 
 proof fn next_mark_toggles(entry: Entry, was: [u8], now: [u8]) {
@@ -112,7 +108,6 @@ proof fn next_mark_keeps_others(entry: Entry, was: [u8], now: [u8], other: Entry
 
   claim other.is_file_of(now) and other.version_in(now) == other.version_in(was)
 
-  next_mark_is_all_that_changes(entry, was, now)
   versions.mark_keeps_files(was, now, 0, entry.at, entry.header, entry.header.marks + 1, other.at)
   prove now[other.at..other.at + header.size] == was[other.at..other.at + header.size]
 }
@@ -125,7 +120,6 @@ proof fn superseded_is_marked(entry: Entry, cells: [u8]) {
   claim entry.has_next_mark(cells, now)
   claim versions.marked_live(cells, 0, entry.name)[0] == entry.version_in(cells)
 
-  unfold versions.settled(cells)
   mark_is_whole_or_absent(cells, entry, [])
   next_mark_is_all_that_changes(entry, cells, now)
   versions.superseded_is_first(cells, 0, entry.name)
@@ -177,6 +171,12 @@ pub proof fn settling_keeps_versions(cells: [u8]) {
   versions.nothing_to_settle(now)
 }
 
+proof fn addresses_rise(entries: [Entry], end: Int, first: Int, second: Int) {
+  require lie_end_to_end(entries, end), 0 <= first < second < entries.size
+
+  claim entries[first].at < entries[second].at
+}
+
 // With the superseded entry's next mark, the entries are those of the settled cells.
 proof fn settled_entries(entries: [Entry], end: Int, cells: [u8], index: Int) {
   require are_files_of(entries, end, cells), 0 <= index < entries.size
@@ -197,7 +197,10 @@ proof fn settled_entries(entries: [Entry], end: Int, cells: [u8], index: Int) {
   prove every i, entry in entries {
     i == index or (entry.at != entries[index].at and entry.lies_in(now))
   } by {
-    if i != index { next_mark_keeps_others(entries[index], cells, now, entry) }
+    if i != index {
+      addresses_rise(entries, end, min(i, index), max(i, index))
+      next_mark_keeps_others(entries[index], cells, now, entry)
+    }
   }
 
   if end + header.size <= cells.size {
@@ -268,15 +271,9 @@ proof fn copy_adds_version(was: [u8], now: [u8], name: [u8], contents: [u8]) {
   claim if layout.has_gained(was, now, []) { has_added(was, now, name, []) }
   claim if layout.has_gained(was, now, [bytes]) { has_added(was, now, name, [new]) }
 
-  unfold layout.has_gained(was, now, [])
-  unfold layout.has_gained(was, now, [bytes])
-  if layout.has_gained(was, now, []) { versions.same_files_same_versions(was, now) }
   if layout.has_gained(was, now, [bytes]) {
     found = Header { ..header_for(name, contents), marks: 2 }
     header.sealed_header_reads_back(found)
-    prove bytes[0..header.size] == found.encode()[..]
-    prove layout.header_at(bytes, 0) == found
-    prove versions.version_at(bytes, 0, found) == new
     prove every other: List<u8> {
       versions.marked_live(now, 0, other)
         == versions.marked_live(was, 0, other) + if other == name { [new] } else { [] }
@@ -293,15 +290,6 @@ proof fn copy_keeps_file(entry: Entry, was: [u8], now: [u8]) {
   claim entry.is_file_of(now) and entry.version_in(now) == entry.version_in(was)
 
   versions.earlier_files_are_kept(was, now, 0, entry.at, [])
-  prove now[entry.at..entry.at + header.size] == was[entry.at..entry.at + header.size]
-}
-
-proof fn sound_version_has_its_name(file: versions.Version) {
-  require checksum.of_body(file.name, file.contents) == file.checksum
-
-  claim not file.has_damaged_name()
-
-  unfold file.has_damaged_name()
 }
 
 // The entry at the superseded file's address is that file.
@@ -344,13 +332,11 @@ proof fn last_mark_ends_replace(was: [u8], halfway: [u8], outgoing: Entry, new: 
   claim every now: List<u8> {
     if outgoing.is_toggled(halfway, now) { versions.have_only(was, now, new) }
   } by {
-    unfold outgoing.is_toggled(halfway, now)
+    // Whichever came first on the flash, taking away the old version leaves the new.
     prove versions.marked_live(now, 0, new.name) == [new]
-    prove versions.are_marked(was, now, new.name, [new])
     versions.one_version_counts(was, now, outgoing.version_in(halfway), new)
   }
 
-  unfold is_halfway(was, halfway, outgoing, new)
   versions.one_version_counts(was, halfway, outgoing.version_in(halfway), new)
 }
 
@@ -374,9 +360,7 @@ proof fn copy_gets_halfway(files: Catalog, outgoing: Entry, was: [u8], now: [u8]
   settling_keeps_entry(files, was, outgoing)
   superseded_has_its_name(files, was, outgoing)
   copy_adds_version(start, now, name, contents)
-  sound_version_has_its_name(new)
   versions.one_version_counts(was, now, kept, new)
-  if layout.has_gained(start, now, []) { prove versions.are_marked(was, now, name, [kept]) }
   if layout.has_gained(start, now, [live_file_bytes(name, contents)]) {
     prove versions.are_marked(was, now, name, [kept, new])
     if now.size == start.size and every at in 0..files.end { now[at] == start[at] } {
@@ -396,8 +380,6 @@ proof fn deleted_version_is_sound(files: Catalog, incoming: Entry, cells: [u8]) 
 
   superseded_has_its_name(files, cells, incoming)
   prove incoming.as_stored(files.superseded).is_file_of(cells)
-  prove file.name == incoming.name
-  sound_version_has_its_name(file)
 }
 
 proof fn restore_gets_halfway(
@@ -440,8 +422,6 @@ proof fn restore_gets_halfway(
     prove marked == [new, kept] or marked == [kept, new]
     prove versions.are_marked(was, now, new.name, marked)
   }
-
-  unfold is_halfway(was, now, outgoing, new)
 }
 
 pub proof fn live_span_is_live_bytes(files: Catalog, cells: [u8], passed: Int) {
@@ -456,4 +436,15 @@ pub proof fn live_span_is_live_bytes(files: Catalog, cells: [u8], passed: Int) {
     entry = files.entries[passed]
     prove total_span(files.entries[..passed + 1]) == entry.at + entry.header.span()
   }
+}
+
+// Once the superseded version has its mark, deleting the live one leaves none.
+proof fn deletion_leaves_none(files: Catalog, entry: Entry, was: [u8], now: [u8]) {
+  require files.is_scan_of(was), files.superseded?.name == entry.name, entry.is_live()
+  require entry.is_toggled(versions.settled(was), now)
+
+  claim versions.live_versions(now, entry.name) == []
+
+  settling_keeps_versions(was)
+  prove versions.marked_live(versions.settled(was), 0, entry.name).size == 1
 }

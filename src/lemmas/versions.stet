@@ -15,10 +15,7 @@ proof fn versions_add_up(files: [List<u8>], more: [List<u8>], name: [u8]) {
   claim versions_among(files + more, name)
     == versions_among(files, name) + versions_among(more, name)
 
-  if files.size > 0 {
-    prove (files + more)[1..] == files[1..] + more
-    versions_add_up(files[1..], more, name)
-  }
+  if files.size > 0 { versions_add_up(files[1..], more, name) }
 }
 
 proof fn live_files_decide(cells: [u8], at: Int, name: [u8]) {
@@ -26,16 +23,7 @@ proof fn live_files_decide(cells: [u8], at: Int, name: [u8]) {
 
   claim marked_live(cells, at, name) == versions_among(layout.live_files(cells, at), name)
 
-  if header_at(cells, at) is some(found) {
-    live_files_decide(cells, at + found.span(), name)
-    file = cells[at..at + found.span()]
-    prove file[0..header.size] == cells[at..at + header.size]
-    prove header_at(file, 0) == found
-    prove version_at(file, 0, found) == version_at(cells, at, found)
-    if found.state() is :live {
-      prove layout.live_files(cells, at)[1..] == layout.live_files(cells, at + found.span())
-    }
-  }
+  if header_at(cells, at) is some(found) { live_files_decide(cells, at + found.span(), name) }
 }
 
 // So whatever keeps the files that are marked live, as a squeeze does, keeps the live versions.
@@ -43,6 +31,7 @@ pub proof fn same_files_same_versions(was: [u8], now: [u8]) {
   require layout.live_files(now, 0) == layout.live_files(was, 0)
 
   claim every name: List<u8> { marked_live(now, 0, name) == marked_live(was, 0, name) } by {
+    // Each side's versions follow from its files alone.
     live_files_decide(was, 0, name)
     live_files_decide(now, 0, name)
   }
@@ -59,7 +48,6 @@ pub proof fn gained_version(was: [u8], now: [u8], file: [u8], found: Header, nam
     == marked_live(was, 0, name) + if new.name == name { [new] } else { [] }
 
   live_files_decide(was, 0, name)
-  live_files_decide(now, 0, name)
   versions_add_up(layout.live_files(was, 0), [file], name)
 }
 
@@ -71,11 +59,7 @@ proof fn later_files_are_kept(was: [u8], now: [u8], at: Int, name: [u8]) {
   claim marked_live(now, at, name) == marked_live(was, at, name)
   claim layout.end_of_files(now, at) == layout.end_of_files(was, at)
 
-  if at + header.size <= was.size { prove now[at..at + header.size] == was[at..at + header.size] }
-  if header_at(was, at) is some(found) {
-    prove version_at(now, at, found) == version_at(was, at, found)
-    later_files_are_kept(was, now, at + found.span(), name)
-  }
+  if header_at(was, at) is some(found) { later_files_are_kept(was, now, at + found.span(), name) }
 }
 
 // The versions of that name that are marked live between two addresses.
@@ -162,8 +146,6 @@ pub proof fn nothing_to_settle(cells: [u8]) {
   require is_settled(cells)
 
   claim settled(cells) == cells
-
-  unfold settled(cells)
 }
 
 // Nor does it move or overlap another.
@@ -186,10 +168,6 @@ pub proof fn mark_keeps_files(
     or (header_at(was, other) is some(file) and other + file.span() <= at)
 
   if header_at(was, from) is some(first) {
-    if from != at {
-      prove now[from..from + header.size] == was[from..from + header.size]
-    }
-
     if from != other {
       mark_keeps_files(was, now, from + first.span(), at, found, marks, other)
     }
@@ -212,13 +190,9 @@ pub proof fn one_version_counts(was: [u8], now: [u8], kept: Version, new: Versio
   require can_replace(was, name), live_versions(was, name) == [kept], not new.has_damaged_name()
 
   claim if are_marked(was, now, name, [kept]) { are_kept(was, now) }
-  claim if are_marked(was, now, name, [new, kept]) { are_kept(was, now) } by {
-    prove is_cut_replace(now, name)
-  }
+  claim if are_marked(was, now, name, [new, kept]) { are_kept(was, now) }
 
-  claim if are_marked(was, now, name, [kept, new]) { have_only(was, now, new) } by {
-    prove is_cut_replace(now, name)
-  }
+  claim if are_marked(was, now, name, [kept, new]) { have_only(was, now, new) }
 
   claim if are_marked(was, now, name, [new]) { have_only(was, now, new) }
 }
@@ -231,9 +205,6 @@ pub proof fn kept_versions_carry_over(was: [u8], kept: [u8], name: List<u8>) {
   claim live_versions(kept, name) == live_versions(was, name)
   claim every now: List<u8> {
     if are_kept(kept, now) { are_kept(was, now) }
-  } by {
-    unfold are_kept(kept, now)
-    unfold are_kept(was, now)
   }
 
   claim every now: List<u8> {
@@ -241,6 +212,4 @@ pub proof fn kept_versions_carry_over(was: [u8], kept: [u8], name: List<u8>) {
       if have_only(kept, now, file) { have_only(was, now, file) }
     }
   }
-
-  unfold are_kept(was, kept)
 }
