@@ -1,6 +1,10 @@
 # Notes
 
 ## Open questions
+- **If `restore --prefix` is refused at a later file, do the earlier ones come back?** I decided that
+  they don't, to keep rule 12, though the ticket has it restore them one after another and then stop.
+  It checks every file first. If one would be refused in its turn, it gives the first such refusal
+  and restores none. A longer prefix, or a plain `restore`, still reaches the others.
 - **May a replace be refused because a name is damaged?** I decided that it must, to keep rules 7
   and 11. A cut replace leaves two files of one name marked live. So can one flipped bit in a name,
   as from r1.cfg to r3.cfg, and that mustn't pass for a replace and cost a sound file. So a replace
@@ -26,6 +30,8 @@
     all of the old version or all of the new. If it fails in the squeeze, that's so once I've
     finished it.
 12. A refused `copy` or `restore` changes nothing, so it never costs me a deleted file.
+13. With `--prefix`, a file whose name doesn't start with NAME is never deleted or restored.
+14. Wherever the power fails in a restore, each name is as it was, or has its whole file back.
 
 ## Other rules
 - A name is 1 to 255 bytes, and defaults to the last part of the file's path. Two live files can't
@@ -35,6 +41,10 @@
   deletion of the live version. If a replace restores that very file, it uses up no further restore.
 - `copy --squeeze` only checks all of the free space if it has to squeeze. A "no room" message gives
   its advice by the sizes alone, and a restore's gives none.
+- In a "no room" from `restore --prefix`, the bytes needed are those of every copy that it would
+  append, up to the first that doesn't fit.
+- `delete --prefix` takes all of the live files that damage has left with one name. To keep rule 13,
+  it's refused if that would leave two files outside the prefix looking like a cut replace.
 - Byte counts in the preview and the listing's totals include headers and names.
 - A restore clears one more bit of the header. A file can be restored that way 14 times, and a
   squeeze doesn't reset that. The next restore appends a copy, so it needs room. If there's none,
