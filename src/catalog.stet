@@ -1,6 +1,6 @@
 // The files on the flash. They lie end to end from address 0, each behind its header, and the rest
 // is erased.
-part replace, lemmas/catalog, lemmas/copy_in, lemmas/replace
+part prefix, replace, lemmas/catalog, lemmas/copy_in, lemmas/replace
 
 import crc
 import ./checksum
@@ -153,6 +153,7 @@ pub type Refusal =
   | name_in_use
   | no_live_file
   | no_deleted_file
+  | no_live_match
   | no_whole_file
   | wrong_number
   | number_not_live

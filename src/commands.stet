@@ -17,6 +17,7 @@ pub type Action =
   | list
   | get(name: Name, number: Int?, out: Path?)
   | delete(name: Name)
+  | delete_all(prefix: Name)
   | delete_damaged(number: Int)
   | restore(name: Name, number: Int?, replace: Bool, cut_after: Size?)
   | preview
@@ -91,6 +92,7 @@ fn perform(image_path: Path, action: Action) {
       hand_over(get(image_path, name, number), out)
     }
     :delete(name) => io.write_stdout(delete(image_path, name))
+    :delete_all(prefix) => io.write_stdout(delete_all(image_path, prefix))
     :delete_damaged(number) => io.write_stdout(delete_damaged(image_path, number))
     :restore(name, number, replace, cut_after) =>
       io.write_stdout(restore(image_path, name, number, replace, cut_after))
@@ -137,6 +139,14 @@ fn delete(image_path: Path, name: Name) -> Text {
   with Flash = edit device { catalog.scan(chip).delete(edit chip, name) }
   device.close()
   reports.deleted(name)
+}
+
+fn delete_all(image_path: Path, prefix: Name) -> Text {
+  var device = image.open_to_change(image_path)
+  var chip = Chip(device.geometry)
+  deleted = with Flash = edit device { catalog.scan(chip).delete_all(edit chip, prefix) }
+  device.close()
+  deleted.map(entry => reports.deleted(entry.name)).join("")
 }
 
 fn delete_damaged(image_path: Path, number: Int) -> Text {

@@ -271,6 +271,7 @@ test "until an interrupted squeeze is finished, commands that need the listing r
       "copy b",
       "delete a",
       "delete -n 1",
+      "delete a --prefix",
       "restore b",
       "copy a --replace",
       "restore a --replace",
@@ -1279,5 +1280,91 @@ test "an upgrade that's cut in its squeeze, at the console" with scenarios {
 
           """,
       }
+  })
+}
+
+// Copies files that each hold their own name.
+fn copy_files(names: [Str]) {
+  for name in names {
+    write_file("source", name)
+    _ = output_of("f copy source {name}")
+  }
+}
+
+fn deleted_lines(names: [Str]) -> Text {
+  names.map(name => "Deleted {name}. It can be restored until the next squeeze.\n").join("")
+}
+
+const no_live_match = refusal("no live file's name starts with that")
+
+test "delete --prefix clears one bit of each live file whose name starts with those bytes"
+    with scenarios {
+  with_image(() => {
+    copy_files(["ab2", "a", "Ab3", "ab", "cab", "ab1", "ab4"])
+    _ = output_of("f delete ab4")
+    var expected = cells(0, cell_count)
+    for address in [0, 65, 109] { expected[address] ^= 0b0100 }
+    expect output_of("f delete ab --prefix") == deleted_lines(["ab2", "ab", "ab1"])
+    expect cells(0, cell_count) == expected
+    for prefix in ["ab", "a*", "?", ".", "b", "cabs"] {
+      expect_no_change("f delete '{prefix}' --prefix", no_live_match)
+    }
+  })
+}
+
+test "delete --prefix refuses a number, no name and a damaged header" with scenarios {
+  with_gaps(() => {
+    for line in [
+      "--prefix",
+      "'' --prefix",
+      "--prefix -n 1",
+      "a --prefix -n 1",
+      "a --prefix --replace",
+    ] {
+      expect run_command("f delete {line}").exit_code == 2
+      expect run_command("f", input: "delete {line}").exit_code == 2
+    }
+
+    flip_bits(405, 1)
+    for prefix in ["a", "z"] {
+      expect_no_change("f delete {prefix} --prefix", damage_at(400))
+    }
+  })
+}
+
+test "after a cut replace, delete --prefix marks the other version only if it takes that name"
+    with scenarios {
+  with_cut_replace(() => {
+    before = cells(0, 130)
+    expect output_of("f delete b --prefix") == deleted_lines(["b"])
+    expect cells(0, 130) == before
+    expect output_of("f delete a --prefix") == deleted_lines(["a"])
+    expect output_of("f list").count(" live  ") == 0
+  })
+}
+
+test "delete --prefix takes every live file that damage has given one name" with scenarios {
+  with_image(() => {
+    copy_files(["a", "c", "e"])
+    flip_bits(19 + 17, 0b0010)
+    flip_bits(38 + 17, 0b0100)
+    expect output_of("f delete a --prefix") == deleted_lines(["a", "a", "a"])
+    expect output_of("f list").count(" live  ") == 0
+  })
+}
+
+test "delete --prefix doesn't make another name's two live files pass for a cut replace"
+    with scenarios {
+  with_cut_replace(() => {
+    copy_files(["c"])
+    flip_bits(300 + 17, 1)  // Now b has two live files as well.
+    expect output_of("f list").count(" live  ") == 4
+    expect_no_change(
+      "f delete b --prefix",
+      refusal("the flash is damaged: two live files share a name. Run verify"),
+    )
+
+    expect output_of("f delete a --prefix") == deleted_lines(["a", "a"])
+    expect output_of("f list").count(" live  ") == 2
   })
 }

@@ -12,7 +12,7 @@ pub type Command<HostFile: Shown> =
   | copy_in(file: HostFile, name: Name?, Copying)  // copy a file to the flash
   | list  // list the files, live or not
   | get(name: Name, out: HostFile?, Which)  // copy a file from the flash, or print it
-  | delete(name: Name?, Damaged)  // mark a file as deleted
+  | delete(name: Name?, Deleting)  // mark a file as deleted
   | restore(name: Name, Restoring)  // bring back a deleted file
   | preview  // show what a squeeze would erase and recover
   | squeeze(Power)  // recover deleted files' space, or finish doing so
@@ -40,8 +40,9 @@ pub data Which {
   number: Int?,  // which file of that name, by its number in the listing
 }
 
-pub data Damaged {
+pub data Deleting {
   number: Int?,  // in place of a name, a damaged file's number in the listing
+  prefix: Bool,  // delete every live file whose name starts with NAME
 }
 
 pub data Power {
@@ -56,7 +57,7 @@ pub Restoring is cli.Cli { number as "-n --number N", cut_after as "--cut-after 
 
 pub Which is cli.Cli { number as "-n --number N" }
 
-pub Damaged is cli.Cli { number as "-n --number N" }
+pub Deleting is cli.Cli { number as "-n --number N" }
 
 pub Power is cli.Cli { cut_after as "--cut-after N" }
 
@@ -107,8 +108,14 @@ pub fn Command.action(self, path_of: fn(HostFile) -> Path fails Failure) -> Acti
     :list => :list
     :get(name, out, which) =>
       :get(name, which.number, if out is some(file) { path_of(file) } else { none })
-    :delete(some(name), Damaged { number: none }) => :delete(name)
-    :delete(none, Damaged { number: some(number) }) => :delete_damaged(number)
+    :delete(some(name), Deleting { number: none, prefix }) => if prefix {
+      :delete_all(name)
+    } else {
+      :delete(name)
+    }
+    :delete(_, Deleting { prefix: true, .. }) =>
+      fail commands.misuse("delete --prefix takes a name, and no -n")
+    :delete(none, Deleting { number: some(number), .. }) => :delete_damaged(number)
     :delete(_, _) => fail commands.misuse("delete takes either a name or -n")
     :restore(name, how) => :restore(name, how.number, how.replace, how.cut_after)
     :preview => :preview
