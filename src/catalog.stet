@@ -508,34 +508,37 @@ spec fn live_file_bytes(name: [u8], contents: [u8]) -> List<u8> {
 // The bytes that a new file takes up.
 pub fn span_of(name: [u8], contents: [u8]) -> Int { header.size + name.size + contents.size }
 
-fn Catalog.check_room(self, chip: Chip, name: [u8], contents: [u8]) {
-  proved require chip.geometry == @geometry
+// Checks that a file of this span can follow the last entry and `reserved` bytes of other new
+// files.
+fn Catalog.check_room(self, chip: Chip, span: Int, reserved: Address = 0) {
+  proved require chip.geometry == @geometry and span >= 0
 
-  needed = span_of(name, contents)
+  needed = reserved + span
   if needed > @free() { fail Refusal.no_room(needed, @free()) }
 
   // The next scan checks the new margin, and damage there would stop every later change.
-  check_erased(chip, @end, margin_end(@geometry, @end + needed))
+  check_erased(chip, @end + reserved, margin_end(@geometry, @end + needed))
 }
 
-fn Catalog.write_file(self, edit chip: Chip, name: [u8], contents: [u8]) {
-  proved require chip.geometry == @geometry and span_of(name, contents) <= @free()
+// Writes a live file at `end`, which is where the flash's files end.
+fn write_file(edit chip: Chip, end: Address, name: [u8], contents: [u8]) {
+  proved require end + span_of(name, contents) <= chip.geometry.capacity()
   require 1 <= name.size <= header.max_name_size
 
-  claim if @ends_in(old chip.files) and layout.is_clean(old chip.files) {
+  claim if layout.end_of_files(old chip.files, 0) == end and layout.is_clean(old chip.files) {
     (fails and layout.has_gained(old chip.files, chip.files, []))
       or layout.has_gained(old chip.files, chip.files, [live_file_bytes(name, contents)])
   }
 
   claim chip.only_differs_in(:files, old chip)
-  claim every at in 0..@end { chip.files[at] == old chip.files[at] }
+  claim every at in 0..end { chip.files[at] == old chip.files[at] }
 
   // The marks only say that the file is whole once its name and all its contents are there, and
   // that's the last thing that it programs.
   claim before Flash.program(_, at, bytes) {
-    not has_programmed(@end, header.encode_marks(2))
-      and if at < @end + header.size {
-        at == @end
+    not has_programmed(end, header.encode_marks(2))
+      and if at < end + header.size {
+        at == end
           and (bytes.starts_with(header.encode_marks(0))
             or bytes == header.encode_marks(1)[..]
             or (bytes == header.encode_marks(2)[..]
@@ -543,7 +546,7 @@ fn Catalog.write_file(self, edit chip: Chip, name: [u8], contents: [u8]) {
               and has_programmed(at + header.size + name.size, contents)))
       } else {
         // A scan couldn't step over these bytes if the header weren't sealed.
-        has_programmed(@end, header.encode_marks(1))
+        has_programmed(end, header.encode_marks(1))
       }
   }
 
@@ -552,23 +555,23 @@ fn Catalog.write_file(self, edit chip: Chip, name: [u8], contents: [u8]) {
     if Flash.program never called {
       bytes.size == header.size and bytes.starts_with(header.encode_marks(0))
     } else {
-      has_programmed(@end, header_for(name, contents).encode())
+      has_programmed(end, header_for(name, contents).encode())
     }
   }
 
-  claim if succeeds { has_programmed(@end, header.encode_marks(2)) }
+  claim if succeeds { has_programmed(end, header.encode_marks(2)) }
 
-  proof if @ends_in(chip.files) and layout.is_clean(chip.files) {
+  proof if layout.end_of_files(chip.files, 0) == end and layout.is_clean(chip.files) {
     copy_is_whole_or_absent(chip.files, name, contents, chip.noise)
     copy_is_whole_or_absent(chip.files, name, contents, [])
   }
 
   // Each mark vouches for what was programmed before it.
-  chip.program(:files, @end, header_for(name, contents).encode())
-  set_marks(edit chip, @end, 1)
-  chip.program(:files, @end + header.size, name)
-  chip.program(:files, @end + header.size + name.size, contents)
-  set_marks(edit chip, @end, 2)
+  chip.program(:files, end, header_for(name, contents).encode())
+  set_marks(edit chip, end, 1)
+  chip.program(:files, end + header.size, name)
+  chip.program(:files, end + header.size + name.size, contents)
+  set_marks(edit chip, end, 2)
 }
 
 // Adds a live file after the last entry. The catalog is then out of date, so this consumes it.
@@ -603,8 +606,8 @@ pub fn Catalog.append(take self, edit chip: Chip, name: [u8], contents: [u8]) {
 
   @fail_if_damaged()
   if @find_live(name) is not none { fail Refusal.name_in_use }
-  @check_room(chip, name, contents)
-  @write_file(edit chip, name, contents)
+  @check_room(chip, span_of(name, contents))
+  write_file(edit chip, @end, name, contents)
 }
 
 // The cells once any superseded file of that name has its mark.

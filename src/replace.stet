@@ -205,7 +205,7 @@ pub fn Catalog.replace(take self, edit chip: Chip, name: [u8], contents: [u8]) -
   }
 
   outgoing = @replaceable_file(chip, name)
-  @check_room(chip, name, contents)
+  @check_room(chip, span_of(name, contents))
   proof settling_keeps_versions(was)
   prove every now: List<u8> {
     if @is_clean_scan_of(was) {
@@ -218,7 +218,7 @@ pub fn Catalog.replace(take self, edit chip: Chip, name: [u8], contents: [u8]) -
   }
 
   mark_superseded(edit chip, @superseded)
-  @write_file(edit chip, name, contents)
+  write_file(edit chip, @end, name, contents)
   proof if @is_clean_scan_of(was) {
     copy_gets_halfway(self, outgoing, was, chip.files, contents)
     last_mark_ends_replace(was, chip.files, outgoing, versions.new_version(name, contents))
