@@ -154,6 +154,7 @@ pub type Refusal =
   | no_live_file
   | no_deleted_file
   | no_live_match
+  | no_restorable_match
   | no_whole_file
   | wrong_number
   | number_not_live

@@ -20,6 +20,7 @@ pub type Action =
   | delete_all(prefix: Name)
   | delete_damaged(number: Int)
   | restore(name: Name, number: Int?, replace: Bool, cut_after: Size?)
+  | restore_all(prefix: Name, cut_after: Size?)
   | preview
   | squeeze(cut_after: Size?)
   | verify
@@ -96,6 +97,7 @@ fn perform(image_path: Path, action: Action) {
     :delete_damaged(number) => io.write_stdout(delete_damaged(image_path, number))
     :restore(name, number, replace, cut_after) =>
       io.write_stdout(restore(image_path, name, number, replace, cut_after))
+    :restore_all(prefix, cut_after) => io.write_stdout(restore_all(image_path, prefix, cut_after))
     :preview => io.write_stdout(preview(image_path))
     :squeeze(cut_after) => io.write_stdout(run_squeeze(image_path, cut_after))
     :verify => io.write_stdout(verify(image_path))
@@ -173,6 +175,15 @@ fn restore(image_path: Path, name: Name, number: Int?, replace: Bool, cut_after:
 
   device.close()
   reports.restored(name, old_number)
+}
+
+fn restore_all(image_path: Path, prefix: Name, cut_after: Size?) -> Text {
+  var device = image.open_to_change(image_path)
+  device.cut_after = cut_after
+  var chip = Chip(device.geometry)
+  restored = with Flash = edit device { catalog.scan(chip).restore_all(edit chip, prefix) }
+  device.close()
+  restored.map(entry => reports.restored(entry.name, none)).join("")
 }
 
 fn scan(image_path: Path) -> catalog.Catalog {

@@ -273,6 +273,7 @@ test "until an interrupted squeeze is finished, commands that need the listing r
       "delete -n 1",
       "delete a --prefix",
       "restore b",
+      "restore b --prefix",
       "copy a --replace",
       "restore a --replace",
     ] {
@@ -1366,5 +1367,118 @@ test "delete --prefix doesn't make another name's two live files pass for a cut 
 
     expect output_of("f delete a --prefix") == deleted_lines(["a", "a"])
     expect output_of("f list").count(" live  ") == 2
+  })
+}
+
+fn restored_lines(names: [Str]) -> Text { names.map(name => "Restored {name}.\n").join("") }
+
+const no_restorable_match = refusal("no name that starts with that can be restored")
+
+test "restore --prefix takes each free name's newest file, in the listing's order" with scenarios {
+  with_image(() => {
+    copy_files(["a2", "a", "A3", "ba", "a1", "a4"])
+    for prefix in ["a", "A", "b"] { _ = output_of("f delete {prefix} --prefix") }
+    copy_files(["a2", "a4"])
+    _ = output_of("f delete a2")
+    expect run_command("f copy source a5 --cut-after 3") == power_failure
+    var expected = cells(0, cell_count)
+    for address in [21, 82, 124] { expected[address] ^= 0b1000 }
+    expect output_of("f restore a --prefix") == restored_lines(["a", "a1", "a2"])
+    expect cells(0, cell_count) == expected
+    for prefix in ["a", "a4", "a5", "*", "bar"] {
+      expect_no_change("f restore '{prefix}' --prefix", no_restorable_match)
+    }
+  })
+}
+
+test "restore --prefix refuses a number, --replace, no name and a damaged header" with scenarios {
+  with_gaps(() => {
+    for line in ["--prefix", "'' --prefix", "b --prefix -n 2", "b --prefix --replace"] {
+      expect run_command("f restore {line}").exit_code == 2
+      expect run_command("f", input: "restore {line}").exit_code == 2
+    }
+
+    flip_bits(405, 1)
+    for prefix in ["b", "z"] {
+      expect_no_change("f restore {prefix} --prefix", damage_at(400))
+    }
+  })
+}
+
+test "restore --prefix skips the other version of a cut replace" with scenarios {
+  with_cut_replace(() => expect_no_change("f restore a --prefix", no_restorable_match))
+}
+
+// Four deleted files, at 0, 21, 44 and 67. The marks of a22 and a4 have run out.
+fn with_worn_files(scene: fn()) {
+  with_image(() => {
+    copy_files(["a1", "a22", "a33", "a4"])
+    _ = output_of("f delete a --prefix")
+    for address in [21, 67] {
+      fill_cells(address, address + 3, 0)
+      fill_cells(address + 3, address + 4, 0x80)
+    }
+
+    scene()
+  })
+}
+
+test "a restore --prefix that's refused at a later file changes nothing" with scenarios {
+  (address, outcome) = each(
+    (43, refusal("that file is damaged: its checksum is wrong")),
+    (66, refusal("a newer deleted file is damaged, and may have had that name. Pick one with -n")),
+    (250, damage_at(178)),
+  )
+  with_worn_files(() => {
+    copy_file("b", 67)  // Only the second copy, at 178, would end near 250.
+    flip_bits(address, 1)
+    expect_no_change("f restore a --prefix", outcome)
+    expect output_of("f restore a1 --prefix") == restored_lines(["a1"])
+  })
+}
+
+test "restore --prefix needs room for all of its copies" with scenarios {
+  free = each(43, 44)
+  with_worn_files(() => {
+    copy_file("b", 800 - 88 - free)
+    if free == 43 {
+      expect_no_change(
+        "f restore a --prefix",
+        refusal("no room: that needs 44 bytes, and the flash has 43 bytes free"),
+      )
+    } else {
+      expect output_of("f restore a --prefix") == restored_lines(["a1", "a22", "a33", "a4"])
+      _ = output_of("f verify")
+    }
+  })
+}
+
+// A mark is one operation, and a copy is five. A cut in the last of those still sets its mark.
+test "a cut counts on through all the files of a restore --prefix" with scenarios {
+  cut_after = each(0..=12)
+  with_worn_files(() => {
+    outcome = run_command("f restore a --prefix --cut-after {cut_after}")
+    expect if cut_after < 12 { outcome == power_failure } else { outcome.exit_code == 0 }
+    for (name, operation) in [("a1", 0), ("a22", 5), ("a33", 6), ("a4", 11)] {
+      expect run_command("f get {name}")
+        == if cut_after < operation {
+          refusal("no live file has that name")
+        } else {
+          CommandResult { stdout: name }
+        }
+    }
+
+    _ = output_of("f verify")
+  })
+}
+
+test "no other command comes between the files of a prefix" with scenarios {
+  set_time_limit(120s)
+  command = each("f delete a --prefix", "f restore a --prefix")
+  other = each("f list", "f squeeze", "f copy source a3", "f delete a --prefix")
+  with_image(() => {
+    copy_files(["a1", "a2", "a3", "a4"])
+    for name in ["a1", "a3"] { _ = output_of("f delete {name}") }
+    check_concurrent(command, other)
   })
 }

@@ -152,6 +152,7 @@ pub fn refusal(refusal: Refusal) -> Text {
     :no_live_file => "no live file has that name"
     :no_deleted_file => "no deleted file has that name"
     :no_live_match => "no live file's name starts with that"
+    :no_restorable_match => "no name that starts with that can be restored"
     :no_whole_file => "salvage finds no whole file at that address"
     :wrong_number => "the listing has no file with that name and number"
     :number_not_live => "the listing has no live file with that number"

@@ -32,6 +32,7 @@ pub data Copying {
 
 pub data Restoring {
   number: Int?,      // which file of that name, by its number in the listing
+  prefix: Bool,      // restore every name that starts with NAME and has no live file
   replace: Bool,     // take the place of the live file of that name, which is then deleted
   cut_after: Size?,  // lose power in the flash operation that follows N whole ones
 }
@@ -117,6 +118,10 @@ pub fn Command.action(self, path_of: fn(HostFile) -> Path fails Failure) -> Acti
       fail commands.misuse("delete --prefix takes a name, and no -n")
     :delete(none, Deleting { number: some(number), .. }) => :delete_damaged(number)
     :delete(_, _) => fail commands.misuse("delete takes either a name or -n")
+    :restore(name, Restoring { prefix: true, number: none, replace: false, cut_after }) =>
+      :restore_all(name, cut_after)
+    :restore(_, Restoring { prefix: true, .. }) =>
+      fail commands.misuse("restore --prefix takes neither -n nor --replace")
     :restore(name, how) => :restore(name, how.number, how.replace, how.cut_after)
     :preview => :preview
     :squeeze(power) => :squeeze(power.cut_after)
