@@ -1482,3 +1482,101 @@ test "no other command comes between the files of a prefix" with scenarios {
     check_concurrent(command, other)
   })
 }
+
+test "crash files are deleted and restored by a prefix at the console" with scenarios {
+  scenarios.run(main, autostart: false, () => {
+    write_file("a", "trap 1\n")
+    write_file("b", "trap 22\n")
+    write_file("cfg", "hostname edge-1\n")
+    expect run_command("f", input: """
+      format --sector-size 128 --sectors 8
+      copy a crash_2
+      copy cfg
+      copy b crash_1
+      copy a Crash_3
+      copy a old_crash
+      copy a crash
+      delete crash --prefix
+      list
+      """)
+      == CommandResult {
+        stdout: """
+          Formatted 8 sectors of 128 bytes, with a spare sector and a progress area of 92 bytes.
+          Copied crash_2, 7 bytes.
+          Copied cfg, 16 bytes.
+          Copied crash_1, 8 bytes.
+          Copied Crash_3, 7 bytes.
+          Copied old_crash, 7 bytes.
+          Copied crash, 7 bytes.
+          Deleted crash_2. It can be restored until the next squeeze.
+          Deleted crash_1. It can be restored until the next squeeze.
+          Deleted crash. It can be restored until the next squeeze.
+          #  state    sector  address  size  name
+          1  deleted       0        0     7  crash_2
+          2  live          0       31    16  cfg
+          3  deleted       0       67     8  crash_1
+          4  live          0       99     7  Crash_3
+          5  live          1      130     7  old_crash
+          6  deleted       1      163     7  crash
+          1,024 bytes: 100 live, 92 recoverable, 832 free
+
+          """,
+      }
+
+    expect_no_change("f delete crash --prefix", no_live_match)
+    expect run_command("f", input: """
+      copy b crash_2
+      delete crash_2
+      copy cfg crash
+      restore cr --prefix
+      get crash_2
+      list
+      """)
+      == CommandResult {
+        stdout: """
+          Copied crash_2, 8 bytes.
+          Deleted crash_2. It can be restored until the next squeeze.
+          Copied crash, 16 bytes.
+          Restored crash_1.
+          Restored crash_2.
+          trap 22
+          #  state    sector  address  size  name
+          1  deleted       0        0     7  crash_2
+          2  live          0       31    16  cfg
+          3  live          0       67     8  crash_1
+          4  live          0       99     7  Crash_3
+          5  live          1      130     7  old_crash
+          6  deleted       1      163     7  crash
+          7  live          1      192     8  crash_2
+          8  live          1      224    16  crash
+          1,024 bytes: 202 live, 60 recoverable, 762 free
+
+          """,
+      }
+
+    expect_no_change("f restore crash --prefix", no_restorable_match)
+    expect_no_change("f restore crash --prefix --replace", CommandResult {
+      ..refusal("restore --prefix takes neither -n nor --replace"),
+      exit_code: 2,
+    })
+
+    expect_no_change("f delete 'crash*' --prefix", no_live_match)
+    expect run_command("f", input: "delete c --prefix\nrestore crash --prefix --cut-after 1\n")
+      == CommandResult {
+        ..power_failure,
+        stdout: deleted_lines(["cfg", "crash_1", "crash_2", "crash"]),
+      }
+
+    expect run_command("f", input: """
+      get crash_1
+      restore cfg --prefix
+      restore crash
+      get crash
+      delete crash_
+      """)
+      == CommandResult {
+        ..refusal("no live file has that name"),
+        stdout: "trap 22\nRestored cfg.\nRestored crash.\nhostname edge-1\n",
+      }
+  })
+}
