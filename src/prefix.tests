@@ -19,10 +19,14 @@ fn random_flash(edit rng: random.Rng) -> FakeFlash {
     marks = [1, 2, 2, 3, 3, 29, 30, 31, 31][rng.below(9)]
     bytes = concat([Header { ..header_for(name, contents), marks }.encode(), name, contents])
     device.areas[0][end..end + bytes.size].copy_from(bytes)
+    if rng.below(8) == 0 {
+      device.areas[0][end + header.size + rng.below(name.size + contents.size)] ^= 1
+    }
+
     end += bytes.size
   }
 
-  if rng.below(2) == 0 { device.areas[0][rng.below(320)] ^= u8(1 << rng.below(3)) }
+  if rng.below(3) == 0 { device.areas[0][rng.below(320)] ^= u8(1 << rng.below(3)) }
   device
 }
 
