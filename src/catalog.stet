@@ -1,6 +1,6 @@
 // The files on the flash. They lie end to end from address 0, each behind its header, and the rest
 // is erased.
-part prefix, replace, lemmas/catalog, lemmas/copy_in, lemmas/replace
+part prefix, replace, lemmas/catalog, lemmas/copy_in, lemmas/prefix, lemmas/replace
 
 import crc
 import ./checksum

@@ -22,26 +22,118 @@ pub fn Catalog.delete_all(take self, edit chip: Chip, prefix: [u8]) -> List<Entr
   picked
 }
 
-// The newest file of each name that starts with the prefix and has no live file, in the listing's
-// order.
+// The newest file of a name that starts with the prefix and has no live file.
+spec fn Catalog.is_to_restore(self, entry: Entry, prefix: [u8]) -> Bool {
+  entry.name.starts_with(prefix) and every other in @entries {
+    if other.name == entry.name { not other.is_live() and other.at <= entry.at }
+  }
+}
+
+// Those files, in the listing's order.
 fn Catalog.restorable_files(self, prefix: [u8]) -> List<Entry> {
+  claim result == @entries.filter(entry => @is_to_restore(entry, prefix))
+
   var newest = Map<[u8], Address>(), in_use = Set<[u8]>()
-  for entry in @entries {
+  for index, entry in @entries {
+    invariant every name: List<u8> {
+      in_use.has(name)
+        == (name.starts_with(prefix) and any i in 0..index { @entries[i].is_live_as(name) })
+    }
+
+    invariant every name, at in newest {
+      name.starts_with(prefix)
+        and any i in 0..index { @entries[i].name == name and @entries[i].at == at }
+    }
+
+    invariant every i in 0..index {
+      if @entries[i].name.starts_with(prefix) {
+        newest.get(@entries[i].name) is some(at) and @entries[i].at <= at
+      }
+    }
+
+    prove every i in 0..index { @entries[i].at < entry.at } by {
+      addresses_rise(@entries, @end, i, index)
+    }
+
     if not entry.name.starts_with(prefix) { continue }
     newest[entry.name] = entry.at
     if entry.is_live() { in_use.add(entry.name) }
   }
 
+  prove every entry in @entries {
+    (newest.get(entry.name) == entry.at and not in_use.has(entry.name))
+      == @is_to_restore(entry, prefix)
+  }
+
   @entries.filter(entry => newest.get(entry.name) == entry.at and not in_use.has(entry.name))
+}
+
+// The room that these files need in order to be restored.
+spec fn copied_span(entries: [Entry]) -> Int {
+  entries.sum(entry => if entry.header.marks < header.last_mark {
+    0
+  } else {
+    Int(entry.header.span())
+  })
+}
+
+// A file has a copy just when its marks have run out.
+spec fn Entry.needs(self, copied: List<u8>?) -> Bool {
+  match copied {
+    some(contents) => @header.marks == header.last_mark and contents.size == @header.contents_size
+    none => @header.marks < header.last_mark
+  }
+}
+
+// These are the file's contents in those cells, and its checksum is right.
+spec fn Entry.has_contents(self, contents: [u8], cells: [u8]) -> Bool {
+  @is_intact_in(cells) and appears_at(cells, contents, @at + header.size + @name.size)
 }
 
 // Gives the first refusal that plain restores of these files would meet, one after another. If
 // there's none, it returns the contents of each file whose marks have run out.
 fn Catalog.check_restores(self, chip: Chip, picked: [Entry]) -> List<List<u8>?> {
-  proved require chip.geometry == @geometry
+  proved require chip.geometry == @geometry and are_in_order(picked)
+  proved require every entry in picked { entry.fits_on(@geometry) }
+
+  claim if succeeds {
+    copied_span(picked) <= @free()
+      and result.size == picked.size
+      and every i, entry in picked { entry.needs(result[i]) }
+  }
+
+  claim if succeeds and reads_are_true() {
+    every i, entry in picked {
+      if result[i] is some(contents) { entry.has_contents(contents, chip.files) }
+    }
+  }
+
+  claim if succeeds and reads_are_true() {
+    every entry in picked { not @may_hide_newer(entry, chip.files) }
+  }
+
+  claim if reads_are_true() and @can_restore(picked, chip.files) { never fails Refusal(_) }
 
   var copies = List<List<u8>?>(), checked_sizes = Set<Int>(), reserved: Address = 0
-  for entry in picked {
+  for index, entry in picked {
+    invariant reserved == copied_span(picked[..index]) and reserved <= @free()
+    invariant copies.size == index and every i in 0..index { picked[i].needs(copies[i]) }
+    invariant if reads_are_true() {
+      every i in 0..index {
+        if copies[i] is some(contents) { picked[i].has_contents(contents, chip.files) }
+      }
+    }
+
+    invariant every size in checked_sizes {
+      any i in 0..index { picked[i].name.size == size }
+    }
+
+    invariant if reads_are_true() {
+      every i in 0..index { not @may_hide_newer(picked[i], chip.files) }
+    }
+
+    prove copied_span(picked[..index + 1]) <= copied_span(picked)
+
     // The first check for a size of name reads every file that a later one would.
     if checked_sizes.add(entry.name.size) { @check_is_newest(chip, entry) }
     if entry.header.marks < header.last_mark {
@@ -57,19 +149,53 @@ fn Catalog.check_restores(self, chip: Chip, picked: [Entry]) -> List<List<u8>?> 
   copies
 }
 
+// No damage stands in the way of these files, and there's room for those that have to be copied.
+spec fn Catalog.can_restore(self, picked: [Entry], cells: [u8]) -> Bool {
+  @ends_in(cells)
+    and layout.is_clean(cells)
+    and copied_span(picked) <= @free()
+    and every entry in picked {
+      not @may_hide_newer(entry, cells)
+        and (entry.header.marks < header.last_mark or entry.is_intact_in(cells))
+    }
+}
+
 // Restores each name that starts with the prefix and has only deleted files. Returns the files that
 // it picked. They're all checked before any is restored, so that a refusal changes nothing.
 pub fn Catalog.restore_all(take self, edit chip: Chip, prefix: [u8]) -> List<Entry> {
   proved require chip.geometry == @geometry
   require 1 <= prefix.size
 
+  spec was = old chip.files
+  spec wanted = (old @entries).filter(entry => (old self).is_to_restore(entry, prefix))
+
+  claim chip.only_differs_in(:files, old chip)
+  claim if fails Refusal(_) { Flash.program never called and chip.files == was }
+  claim if succeeds { result == wanted }
+
+  // It doesn't take a file for the newest while damage may hide a newer one.
+  claim if reads_are_true() and any entry in wanted { (old self).may_hide_newer(entry, was) } {
+    fails and Flash.program never called
+  }
+
+  claim if reads_are_true()
+      and not old @is_damaged
+      and not wanted.is_empty()
+      and (old self).can_restore(wanted, was) {
+    never fails Refusal(_)
+  }
+
   @fail_if_damaged()
   picked = @restorable_files(prefix)
   if picked.is_empty() { fail Refusal.no_restorable_match }
+  proof picks_are_in_order(self, prefix)
   copies = @check_restores(chip, picked)
 
   var end = @end
   for index, entry in picked {
+    invariant end == @end + copied_span(picked[..index])
+
+    prove copied_span(picked[..index + 1]) <= copied_span(picked)
     if copies[index] is some(contents) {
       write_file(edit chip, end, entry.name, contents)
       end += entry.header.span()
