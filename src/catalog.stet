@@ -531,6 +531,12 @@ fn write_file(edit chip: Chip, end: Address, name: [u8], contents: [u8]) {
       or layout.has_gained(old chip.files, chip.files, [live_file_bytes(name, contents)])
   }
 
+  claim if succeeds
+      and layout.end_of_files(old chip.files, 0) == end
+      and layout.is_clean(old chip.files) {
+    layout.end_of_files(chip.files, 0) == end + span_of(name, contents)
+  }
+
   claim chip.only_differs_in(:files, old chip)
   claim every at in 0..end { chip.files[at] == old chip.files[at] }
 

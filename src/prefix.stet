@@ -1,6 +1,13 @@
 // Deleting and restoring every file whose name starts with a prefix, from one scan.
 part of catalog
 
+// Programming these bytes there gives this file its next mark.
+spec fn Entry.is_next_mark(self, at: Int, bytes: [u8]) -> Bool {
+  at == @at
+    and @header.marks < header.last_mark
+    and bytes == header.encode_marks(@header.marks + 1)[..]
+}
+
 // Deletes each live file whose name starts with the prefix. Returns them, in the listing's order.
 pub fn Catalog.delete_all(take self, edit chip: Chip, prefix: [u8]) -> List<Entry> {
   proved require chip.geometry == @geometry
@@ -160,6 +167,49 @@ spec fn Catalog.can_restore(self, picked: [Entry], cells: [u8]) -> Bool {
     }
 }
 
+// Restores one file, by its next mark or else as a copy at `end`.
+fn bring_back(edit chip: Chip, entry: Entry, copied: List<u8>?, end: Address) {
+  proved require entry.fits_on(chip.geometry) and entry.header.state() is :deleted
+  proved require entry.has_its_name() and entry.name.size >= 1 and entry.needs(copied)
+  proved require copied is none or end + entry.header.span() <= chip.geometry.capacity()
+
+  spec was = old chip.files
+
+  claim chip.only_differs_in(:files, old chip)
+  claim before Flash.program(_, at, bytes) {
+    if copied is none { entry.is_next_mark(at, bytes) } else { at >= end }
+  }
+
+  claim if entry.is_ready(copied, end, was) {
+    (fails and versions.are_kept(was, chip.files))
+      or versions.have_only(was, chip.files, entry.version_in(was))
+  } by {
+    if copied is some(contents) {
+      copy_brings_back(entry, contents, end, was, chip.files)
+    } else {
+      mark_brings_back(entry, end, was, chip.files)
+    }
+  }
+
+  claim if succeeds and entry.is_ready(copied, end, was) {
+    entry.leaves_others(was, chip.files)
+      and layout.end_of_files(chip.files, 0)
+        == end + if copied is none { 0 } else { entry.header.span() }
+  } by {
+    if copied is some(contents) {
+      copy_brings_back(entry, contents, end, was, chip.files)
+    } else {
+      mark_brings_back(entry, end, was, chip.files)
+    }
+  }
+
+  if copied is some(contents) {
+    write_file(edit chip, end, entry.name, contents)
+  } else {
+    add_mark(edit chip, entry)
+  }
+}
+
 // Restores each name that starts with the prefix and has only deleted files. Returns the files that
 // it picked. They're all checked before any is restored, so that a refusal changes nothing.
 pub fn Catalog.restore_all(take self, edit chip: Chip, prefix: [u8]) -> List<Entry> {
@@ -172,6 +222,28 @@ pub fn Catalog.restore_all(take self, edit chip: Chip, prefix: [u8]) -> List<Ent
   claim chip.only_differs_in(:files, old chip)
   claim if fails Refusal(_) { Flash.program never called and chip.files == was }
   claim if succeeds { result == wanted }
+
+  // On any flash, it only restores names that start with the prefix.
+  claim before bring_back(_, entry, _, end) { entry.name.starts_with(prefix) and end >= old @end }
+  claim never uses Flash.program except [bring_back]
+
+  // Wherever the power fails, each name is as it was, or had no live file and has its whole file
+  // back. The free space is still erased.
+  claim if (old self).is_clean_scan_of(was) {
+    layout.is_clean(chip.files) and every name: List<u8> {
+      now = versions.live_versions(chip.files, name)
+      now == versions.live_versions(was, name)
+        or (name.starts_with(prefix)
+          and versions.live_versions(was, name) == []
+          and any entry in wanted { entry.name == name and now == [entry.version_in(was)] })
+    }
+  }
+
+  claim if succeeds and (old self).is_clean_scan_of(was) {
+    every entry in wanted {
+      versions.live_versions(chip.files, entry.name) == [entry.version_in(was)]
+    }
+  }
 
   // It doesn't take a file for the newest while damage may hide a newer one.
   claim if reads_are_true() and any entry in wanted { (old self).may_hide_newer(entry, was) } {
@@ -191,17 +263,25 @@ pub fn Catalog.restore_all(take self, edit chip: Chip, prefix: [u8]) -> List<Ent
   proof picks_are_in_order(self, prefix)
   copies = @check_restores(chip, picked)
 
+  proof if @is_clean_scan_of(was) { picks_can_start(self, picked, prefix, was) }
+
   var end = @end
   for index, entry in picked {
     invariant end == @end + copied_span(picked[..index])
 
-    prove copied_span(picked[..index + 1]) <= copied_span(picked)
-    if copies[index] is some(contents) {
-      write_file(edit chip, end, entry.name, contents)
-      end += entry.header.span()
-    } else {
-      add_mark(edit chip, entry)
+    invariant if @is_clean_scan_of(was) {
+      are_back(picked, index, was, chip.files)
+        and are_untouched(picked, index, was, chip.files)
+        and layout.end_of_files(chip.files, 0) == end
     }
+
+    prove copied_span(picked[..index + 1]) <= copied_span(picked)
+    proof if @is_clean_scan_of(was) {
+      next_restore(picked, index, copies[index], end, was, chip.files)
+    }
+
+    bring_back(edit chip, entry, copies[index], end)
+    if copies[index] is not none { end += entry.header.span() }
   }
 
   picked

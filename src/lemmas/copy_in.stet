@@ -26,6 +26,8 @@ proof fn last_file_counts(was: [u8], now: [u8], found: Header) {
     layout.has_gained(was, now, [])
   }
 
+  claim layout.end_of_files(now, 0) == end + found.span()
+
   layout.files_are_kept(was, now, 0)
   next = end + found.span()
   prove layout.header_at(now, next) is none
@@ -56,6 +58,8 @@ proof fn sealed_file_counts(was: [u8], now: [u8], found: Header) {
   } else {
     layout.has_gained(was, now, [])
   }
+
+  claim layout.end_of_files(now, 0) == end + found.span()
 
   header.sealed_header_reads_back(found)
   last_file_counts(was, now, found)
@@ -125,6 +129,7 @@ proof fn copy_is_whole_or_absent(was: [u8], name: [u8], contents: [u8], noise: [
   claim layout.has_gained(was, after_program(named, name_at + name.size, contents, noise), [])
   claim layout.has_gained(was, marked, [live_file_bytes(name, contents)])
     or (not noise.is_empty() and layout.has_gained(was, marked, []))
+  claim if noise.is_empty() { layout.end_of_files(marked, 0) == end + fields.span() }
 
   once = Header { ..fields, marks: 1 }
   twice = Header { ..fields, marks: 2 }

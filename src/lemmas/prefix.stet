@@ -28,3 +28,195 @@ proof fn picks_are_in_order(files: Catalog, prefix: [u8]) {
   entries_are_in_order(files)
   filter_keeps_order(files.entries, entry => files.is_to_restore(entry, prefix))
 }
+
+// Every other file lies where it did, with the same header, name and contents.
+spec fn Entry.leaves_others(self, was: [u8], now: [u8]) -> Bool {
+  opaque
+
+  now.size == was.size and every other: Entry {
+    if other.is_file_of(was) and other.at != @at {
+      other.is_file_of(now) and other.version_in(now) == other.version_in(was)
+    }
+  }
+}
+
+proof fn next_mark_leaves_others(entry: Entry, was: [u8], now: [u8]) {
+  require entry.is_file_of(was), entry.has_next_mark(was, now)
+
+  claim entry.leaves_others(was, now)
+  claim layout.end_of_files(now, 0) == layout.end_of_files(was, 0)
+
+  next_mark_is_all_that_changes(entry, was, now)
+  versions.mark_affects_one_file(was, now, entry.at, entry.header, entry.header.marks + 1, [])
+  prove every other: Entry {
+    if other.is_file_of(was) and other.at != entry.at {
+      other.is_file_of(now) and other.version_in(now) == other.version_in(was)
+    }
+  } by {
+    next_mark_keeps_others(entry, was, now, other)
+  }
+}
+
+// This deleted file's name is free, the free space starts at `end`, and any copy is a true one.
+spec fn Entry.is_ready(self, copied: List<u8>?, end: Int, cells: [u8]) -> Bool {
+  opaque
+
+  @is_file_of(cells)
+    and @header.state() is :deleted
+    and versions.live_versions(cells, @name) == []
+    and layout.is_clean(cells)
+    and layout.end_of_files(cells, 0) == end
+    and if copied is some(contents) {
+      contents.size <= flash.max_capacity
+        and @version_in(cells) == versions.new_version(@name, contents)
+    }
+}
+
+proof fn mark_brings_back(entry: Entry, end: Int, was: [u8], now: [u8]) {
+  require entry.is_ready(none, end, was)
+
+  claim entry.is_file_of(was) and versions.are_kept(was, was)
+  claim if entry.has_next_mark(was, now) {
+    versions.have_only(was, now, entry.version_in(was))
+      and entry.leaves_others(was, now)
+      and layout.end_of_files(now, 0) == end
+  }
+
+  if entry.has_next_mark(was, now) {
+    next_mark_toggles(entry, was, now)
+    next_mark_leaves_others(entry, was, now)
+    unfold entry.is_toggled(was, now)
+    prove entry.version_in(was).name == entry.name
+    prove versions.marked_live(now, 0, entry.name) == [entry.version_in(was)]
+    versions.free_name_affects_no_other(was, now, entry.name)
+  }
+}
+
+proof fn copy_brings_back(entry: Entry, contents: List<u8>, end: Int, was: [u8], now: [u8]) {
+  require entry.is_ready(contents, end, was)
+
+  claim entry.is_file_of(was) and contents.size <= flash.max_capacity
+  claim layout.is_clean(was) and layout.end_of_files(was, 0) == end
+  claim if layout.has_gained(was, now, []) { versions.are_kept(was, now) }
+  claim if layout.has_gained(was, now, [live_file_bytes(entry.name, contents)]) {
+    versions.have_only(was, now, entry.version_in(was))
+  }
+
+  claim if now.size == was.size and every at in 0..end { now[at] == was[at] } {
+    entry.leaves_others(was, now)
+  }
+
+  unfold entry.is_ready(contents, end, was)
+  copy_adds_version(was, now, entry.name, contents)
+  if layout.has_gained(was, now, [])
+      or layout.has_gained(was, now, [live_file_bytes(entry.name, contents)]) {
+    versions.free_name_affects_no_other(was, now, entry.name)
+  }
+
+  if now.size == was.size and every at in 0..end { now[at] == was[at] } {
+    prove every other: Entry {
+      if other.is_file_of(was) {
+        other.is_file_of(now) and other.version_in(now) == other.version_in(was)
+      }
+    } by {
+      copy_keeps_file(other, was, now)
+    }
+  }
+}
+
+// From the `done`th on, these files are as they were.
+spec fn are_untouched(picked: [Entry], done: Int, was: [u8], now: [u8]) -> Bool {
+  opaque
+
+  now.size == was.size and every i, entry in picked {
+    entry.is_file_of(was)
+      and (i < done or (entry.is_file_of(now) and entry.version_in(now) == entry.version_in(was)))
+  }
+}
+
+// These deleted files have different names, which were free.
+spec fn are_restorable(picked: [Entry], cells: [u8]) -> Bool {
+  opaque
+
+  every i, entry in picked {
+    entry.is_file_of(cells)
+      and entry.header.state() is :deleted
+      and versions.live_versions(cells, entry.name) == []
+      and every earlier in 0..i { picked[earlier].name != entry.name }
+  }
+}
+
+// The first `done` of them are live, and every other name is as it was.
+spec fn are_back(picked: [Entry], done: Int, was: [u8], now: [u8]) -> Bool {
+  opaque
+
+  are_restorable(picked, was)
+    and layout.is_clean(now)
+    and (every i, entry in picked {
+      entry.is_file_of(was)
+        and (i >= done or versions.live_versions(now, entry.name) == [entry.version_in(was)])
+    })
+    and every name: List<u8> {
+      versions.live_versions(now, name) == versions.live_versions(was, name)
+        or any i, entry in picked { i < done and entry.name == name }
+    }
+}
+
+proof fn picks_can_start(files: Catalog, picked: [Entry], prefix: [u8], cells: [u8]) {
+  require files.is_scan_of(cells), layout.is_clean(cells), prefix.size >= 1, are_in_order(picked)
+  require every entry in picked {
+    files.entries.has(entry) and files.is_to_restore(entry, prefix)
+  }
+
+  claim are_back(picked, 0, cells, cells) and are_untouched(picked, 0, cells, cells)
+
+  prove every entry in picked {
+    entry.is_file_of(cells)
+      and entry.header.state() is :deleted
+      and versions.live_versions(cells, entry.name) == []
+  } by {
+    scan_shows_live_versions(files, cells, entry.name)
+    prove live_count(files.entries, entry.name) == 0
+    superseded_has_its_name(files, cells, entry)
+    settling_keeps_entry(files, cells, entry)
+  }
+
+  prove are_restorable(picked, cells)
+}
+
+proof fn next_restore(
+  picked: [Entry],
+  done: Int,
+  copied: List<u8>?,
+  end: Int,
+  was: [u8],
+  cells: [u8],
+) {
+  require 0 <= done < picked.size, are_in_order(picked), layout.end_of_files(cells, 0) == end
+  require are_back(picked, done, was, cells), are_untouched(picked, done, was, cells)
+  require picked[done].needs(copied),
+    if copied is some(contents) { picked[done].has_contents(contents, was) }
+
+  spec entry = picked[done]
+  claim entry.is_file_of(cells) and entry.is_ready(copied, end, cells)
+  claim every now: List<u8> {
+    if versions.are_kept(cells, now) { are_back(picked, done, was, now) }
+  }
+
+  claim every now: List<u8> {
+    if versions.have_only(cells, now, entry.version_in(cells)) {
+      are_back(picked, done + 1, was, now)
+    }
+  }
+
+  claim every now: List<u8> {
+    if entry.leaves_others(cells, now) { are_untouched(picked, done + 1, was, now) }
+  }
+
+  unfold are_back(picked, done, was, cells)
+  unfold are_untouched(picked, done, was, cells)
+  unfold are_restorable(picked, was)
+  prove entry.version_in(was).name == entry.name
+  prove versions.live_versions(cells, entry.name) == []
+  prove if copied is some(contents) { entry.version_in(was).contents == contents }
+}

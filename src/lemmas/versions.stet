@@ -213,3 +213,16 @@ pub proof fn kept_versions_carry_over(was: [u8], kept: [u8], name: List<u8>) {
     }
   }
 }
+
+// Giving a free name its one file neither makes a cut replace nor hides one.
+pub proof fn free_name_affects_no_other(was: [u8], now: [u8], name: [u8]) {
+  require marked_live(was, 0, name).size == 0, marked_live(now, 0, name).size <= 1
+  require every other: List<u8> {
+    other == name or marked_live(now, 0, other) == marked_live(was, 0, other)
+  }
+
+  claim live_versions(now, name) == marked_live(now, 0, name)
+  claim every other: List<u8> {
+    other == name or live_versions(now, other) == live_versions(was, other)
+  }
+}
