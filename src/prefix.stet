@@ -12,6 +12,43 @@ spec fn Entry.is_next_mark(self, at: Int, bytes: [u8]) -> Bool {
 pub fn Catalog.delete_all(take self, edit chip: Chip, prefix: [u8]) -> List<Entry> {
   proved require chip.geometry == @geometry
 
+  spec was = old chip.files
+  spec wanted = (old @entries).filter(entry => entry.is_live() and entry.name.starts_with(prefix))
+
+  claim chip.only_differs_in(:files, old chip)
+  claim if fails Refusal(_) { Flash.program never called and chip.files == was }
+  claim if succeeds { result == wanted }
+
+  // All that it programs is those files' next marks, and that of a version that one has superseded.
+  claim before Flash.program(_, at, bytes) {
+    (any entry in wanted { entry.is_next_mark(at, bytes) })
+      or (old @superseded is some(entry)
+        and entry.name.starts_with(prefix)
+        and entry.is_next_mark(at, bytes))
+  }
+
+  // Wherever the power fails, the other names have the live files that they had.
+  claim if reads_are_true() and (old self).is_scan_of(was) {
+    every name: List<u8> {
+      name.starts_with(prefix)
+        or versions.live_versions(chip.files, name) == versions.live_versions(was, name)
+    }
+  } by {
+    others_stay_live(prefix, was, chip.files)
+  }
+
+  claim if succeeds and (old self).is_scan_of(was) {
+    every name: List<u8> {
+      if name.starts_with(prefix) { versions.live_versions(chip.files, name) == [] }
+    }
+  }
+
+  claim if not old @is_damaged and not wanted.is_empty() and every name: List<u8> {
+    name.starts_with(prefix) or live_count(old @entries, name) <= 1
+  } {
+    never fails Refusal(_)
+  }
+
   @fail_if_damaged()
   picked = @entries.filter(entry => entry.is_live() and entry.name.starts_with(prefix))
   if picked.is_empty() { fail Refusal.no_live_match }
@@ -19,13 +56,24 @@ pub fn Catalog.delete_all(take self, edit chip: Chip, prefix: [u8]) -> List<Entr
   // Two pairs of live files with shared names are damage. With one pair gone, the other would pass
   // for a cut replace, and its earlier file would count as deleted.
   others = @entries.filter(entry => not entry.name.starts_with(prefix))
+  proof split_keeps_counts(@entries, prefix)
   if find_superseded(chip, others) is not none { fail Refusal.names_shared }
+  proof if reads_are_true() and @is_scan_of(was) { no_pair_is_hidden(self, others, prefix, was) }
+  proof if @is_scan_of(was) { deletions_can_start(self, picked, prefix, was) }
 
   if @superseded is some(entry) and entry.name.starts_with(prefix) {
     mark_superseded(edit chip, @superseded)
   }
 
-  for entry in picked { add_mark(edit chip, entry) }
+  for index, entry in picked {
+    invariant if @is_scan_of(was) {
+      only_loses(prefix, was, chip.files) and are_left(picked, index, prefix, chip.files)
+    }
+
+    proof if @is_scan_of(was) { next_deletion(picked, index, prefix, was, chip.files) }
+    add_mark(edit chip, entry)
+  }
+
   picked
 }
 

@@ -38,12 +38,32 @@ fn has_damaged_name(chip: Chip, entry: Entry) -> Bool {
   checksum.blames_name(entry.header.body_checksum, entry.name, contents)
 }
 
+// Just two of these entries are live under one name, it's this one, and neither's name is damaged.
+spec fn is_lone_pair(entries: [Entry], name: [u8], cells: [u8]) -> Bool {
+  opaque
+
+  live_count(entries, name) == 2
+    and (every other: List<u8> { other == name or live_count(entries, other) <= 1 })
+    and every entry in entries {
+      if entry.is_live_as(name) {
+        entry.has_its_name()
+          and entry.lies_in(cells)
+          and not entry.version_in(cells).has_damaged_name()
+      }
+    }
+}
+
 // A cut replace leaves one pair of files with the same name. Any more are damage, and so is a pair
 // whose names only match because one has changed.
 fn find_superseded(chip: Chip, entries: [Entry]) -> Size? {
   proved require every entry in entries { entry.fits_on(chip.geometry) }
 
   claim if succeeds and result is some(index) { index < entries.size and entries[index].is_live() }
+  claim if succeeds and result is some(index) { live_count(entries, entries[index].name) == 2 }
+  claim if succeeds and reads_are_true() and result is none {
+    every name: List<u8> { not is_lone_pair(entries, name, chip.files) }
+  }
+
   spec end = total_span(entries)
   claim if succeeds and reads_are_true() and are_files_of(entries, end, chip.files) {
     match result {
@@ -74,6 +94,12 @@ fn find_superseded(chip: Chip, entries: [Entry]) -> Size? {
     if are_files_of(entries, end, chip.files) and versions.is_cut_replace(chip.files, name) {
       repeats == [name]
     }
+  } by {
+    prove every other in repeats { other == name } by { prove repeats.count_of(other) > 0 }
+  }
+
+  prove every name: List<u8> {
+    if is_lone_pair(entries, name, chip.files) { repeats == [name] }
   } by {
     prove every other in repeats { other == name } by { prove repeats.count_of(other) > 0 }
   }

@@ -220,3 +220,168 @@ proof fn next_restore(
   prove versions.live_versions(cells, entry.name) == []
   prove if copied is some(contents) { entry.version_in(was).contents == contents }
 }
+
+// The files that a deletion takes and those that it leaves have all of their names' live files.
+proof fn split_keeps_counts(entries: [Entry], prefix: [u8]) {
+  decreases entries.size
+
+  spec picked = entries.filter(entry => entry.is_live() and entry.name.starts_with(prefix))
+  spec others = entries.filter(entry => not entry.name.starts_with(prefix))
+  claim every name: List<u8> {
+    live_count(picked, name) == if name.starts_with(prefix) { live_count(entries, name) } else { 0 }
+  }
+
+  claim every name: List<u8> {
+    live_count(others, name) == if name.starts_with(prefix) { 0 } else { live_count(entries, name) }
+  }
+
+  if entries.size > 0 { split_keeps_counts(entries[..entries.size - 1], prefix) }
+}
+
+// The name would look like a cut replace if no file were live under the prefix.
+spec fn is_lone_pair_outside(prefix: [u8], cells: [u8], name: [u8]) -> Bool {
+  pair = versions.marked_live(cells, 0, name)
+  not name.starts_with(prefix)
+    and pair.size == 2
+    and not pair[0].has_damaged_name()
+    and not pair[1].has_damaged_name()
+    and every other: List<u8> {
+      other == name or other.starts_with(prefix) or versions.marked_live(cells, 0, other).size <= 1
+    }
+}
+
+// Any such name looks like one already.
+spec fn hides_no_pair(prefix: [u8], cells: [u8]) -> Bool {
+  opaque
+
+  every name: List<u8> {
+    if is_lone_pair_outside(prefix, cells, name) { versions.is_cut_replace(cells, name) }
+  }
+}
+
+proof fn no_pair_is_hidden(files: Catalog, others: [Entry], prefix: [u8], cells: [u8]) {
+  require files.is_scan_of(cells),
+    others == files.entries.filter(entry => not entry.name.starts_with(prefix))[..]
+  require every name: List<u8> { not is_lone_pair(others, name, cells) }
+
+  claim hides_no_pair(prefix, cells)
+
+  if files.superseded is none {
+    split_keeps_counts(files.entries, prefix)
+    prove every name: List<u8> {
+      versions.marked_live(cells, 0, name).size == live_count(files.entries, name)
+    } by {
+      scan_shows_live_versions(files, cells, name)
+    }
+
+    prove every name: List<u8> { not is_lone_pair_outside(prefix, cells, name) } by {
+      scan_shows_live_versions(files, cells, name)
+      if is_lone_pair_outside(prefix, cells, name) { unfold is_lone_pair(others, name, cells) }
+    }
+  }
+}
+
+// No name has more files marked live than it had, and those outside the prefix have the same ones.
+spec fn only_loses(prefix: [u8], was: [u8], now: [u8]) -> Bool {
+  opaque
+
+  every name: List<u8> {
+    if name.starts_with(prefix) {
+      versions.marked_live(now, 0, name).size <= versions.marked_live(was, 0, name).size
+    } else {
+      versions.marked_live(now, 0, name) == versions.marked_live(was, 0, name)
+    }
+  }
+}
+
+proof fn others_stay_live(prefix: [u8], was: [u8], now: [u8]) {
+  require now == was or (hides_no_pair(prefix, was) and only_loses(prefix, was, now))
+
+  claim every name: List<u8> {
+    name.starts_with(prefix)
+      or versions.live_versions(now, name) == versions.live_versions(was, name)
+  } by {
+    if now != was and not name.starts_with(prefix) {
+      unfold only_loses(prefix, was, now)
+      unfold hides_no_pair(prefix, was)
+      prove if versions.is_cut_replace(now, name) { is_lone_pair_outside(prefix, was, name) }
+      prove if versions.is_cut_replace(was, name) { versions.is_cut_replace(now, name) }
+    }
+  }
+}
+
+// From the `done`th on, these are just the files that are marked live under the prefix.
+spec fn are_left(picked: [Entry], done: Int, prefix: [u8], cells: [u8]) -> Bool {
+  opaque
+
+  0 <= done <= picked.size
+    and are_in_order(picked)
+    and (every i in done..picked.size { picked[i].is_file_of(cells) })
+    and every name: List<u8> {
+      if name.starts_with(prefix) {
+        versions.marked_live(cells, 0, name).size == live_count(picked[done..], name)
+      }
+    }
+}
+
+proof fn deletions_can_start(files: Catalog, picked: [Entry], prefix: [u8], was: [u8]) {
+  require files.is_scan_of(was)
+  require picked
+    == files.entries.filter(entry => entry.is_live() and entry.name.starts_with(prefix))[..]
+
+  spec start = if files.superseded is some(entry) and entry.name.starts_with(prefix) {
+    versions.settled(was)
+  } else {
+    was
+  }
+
+  claim only_loses(prefix, was, start) and are_left(picked, 0, prefix, start)
+
+  settling_keeps_versions(was)
+  split_keeps_counts(files.entries, prefix)
+  entries_are_in_order(files)
+  filter_keeps_order(files.entries, entry => entry.is_live() and entry.name.starts_with(prefix))
+  prove every entry in picked { entry.is_file_of(start) } by {
+    settling_keeps_entry(files, was, entry)
+    superseded_has_its_name(files, was, entry)
+  }
+
+  prove every name: List<u8> {
+    if versions.is_cut_replace(was, name) { files.superseded?.name == name }
+  }
+
+  prove every name: List<u8> {
+    if name.starts_with(prefix) {
+      versions.marked_live(start, 0, name).size == live_count(picked, name)
+    }
+  } by {
+    scan_shows_live_versions(files, was, name)
+  }
+
+  prove picked[0..] == picked
+}
+
+proof fn next_deletion(picked: [Entry], done: Int, prefix: [u8], was: [u8], cells: [u8]) {
+  require 0 <= done < picked.size, picked[done].is_live(), picked[done].name.starts_with(prefix)
+  require only_loses(prefix, was, cells), are_left(picked, done, prefix, cells)
+
+  spec entry = picked[done]
+  claim entry.is_file_of(cells)
+  claim every now: List<u8> {
+    if entry.has_next_mark(cells, now) {
+      only_loses(prefix, was, now) and are_left(picked, done + 1, prefix, now)
+    }
+  } by {
+    next_mark_toggles(entry, cells, now)
+    next_mark_leaves_others(entry, cells, now)
+    unfold entry.is_toggled(cells, now)
+    unfold entry.leaves_others(cells, now)
+    prove every name: List<u8> {
+      live_count(picked[done..], name)
+        == live_count(picked[done + 1..], name) + Int(entry.name == name)
+    }
+  }
+
+  unfold are_left(picked, done, prefix, cells)
+  unfold only_loses(prefix, was, cells)
+}
