@@ -147,6 +147,9 @@ proof fn copy_is_whole_or_absent(was: [u8], name: [u8], contents: [u8], noise: [
   tail_is_filled(was, sealed, once, name_at, name, [])
   tail_is_filled(was, named, once, name_at + name.size, contents, noise)
   tail_is_filled(was, named, once, name_at + name.size, contents, [])
+  sealed_file_counts(was, after_program(sealed, name_at, name, noise), once)
+  sealed_file_counts(was, after_program(named, name_at + name.size, contents, noise), once)
+  sealed_file_counts(was, filled, once)
 
   // With the second it is, and by then it's all there.
   tail_is_marked(was, filled, once, noise)
