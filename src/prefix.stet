@@ -106,10 +106,6 @@ fn Catalog.restorable_files(self, prefix: [u8]) -> List<Entry> {
       }
     }
 
-    prove every i in 0..index { @entries[i].at < entry.at } by {
-      addresses_rise(@entries, @end, i, index)
-    }
-
     if not entry.name.starts_with(prefix) { continue }
     newest[entry.name] = entry.at
     if entry.is_live() { in_use.add(entry.name) }
@@ -243,12 +239,6 @@ fn bring_back(edit chip: Chip, entry: Entry, copied: List<u8>?, end: Address) {
     entry.leaves_others(was, chip.files)
       and layout.end_of_files(chip.files, 0)
         == end + if copied is none { 0 } else { entry.header.span() }
-  } by {
-    if copied is some(contents) {
-      copy_brings_back(entry, contents, end, was, chip.files)
-    } else {
-      mark_brings_back(entry, end, was, chip.files)
-    }
   }
 
   if copied is some(contents) {

@@ -26,7 +26,6 @@ proof fn picks_are_in_order(files: Catalog, prefix: [u8]) {
   claim are_in_order(files.entries.filter(entry => files.is_to_restore(entry, prefix)))
 
   entries_are_in_order(files)
-  filter_keeps_order(files.entries, entry => files.is_to_restore(entry, prefix))
 }
 
 // Every other file lies where it did, with the same header, name and contents.
@@ -46,7 +45,6 @@ proof fn next_mark_leaves_others(entry: Entry, was: [u8], now: [u8]) {
   claim entry.leaves_others(was, now)
   claim layout.end_of_files(now, 0) == layout.end_of_files(was, 0)
 
-  next_mark_is_all_that_changes(entry, was, now)
   versions.mark_affects_one_file(was, now, entry.at, entry.header, entry.header.marks + 1, [])
   prove every other: Entry {
     if other.is_file_of(was) and other.at != entry.at {
@@ -85,9 +83,7 @@ proof fn mark_brings_back(entry: Entry, end: Int, was: [u8], now: [u8]) {
   if entry.has_next_mark(was, now) {
     next_mark_toggles(entry, was, now)
     next_mark_leaves_others(entry, was, now)
-    unfold entry.is_toggled(was, now)
     prove entry.version_in(was).name == entry.name
-    prove versions.marked_live(now, 0, entry.name) == [entry.version_in(was)]
     versions.free_name_affects_no_other(was, now, entry.name)
   }
 }
@@ -106,7 +102,6 @@ proof fn copy_brings_back(entry: Entry, contents: List<u8>, end: Int, was: [u8],
     entry.leaves_others(was, now)
   }
 
-  unfold entry.is_ready(contents, end, was)
   copy_adds_version(was, now, entry.name, contents)
   if layout.has_gained(was, now, [])
       or layout.has_gained(was, now, [live_file_bytes(entry.name, contents)]) {
@@ -180,8 +175,6 @@ proof fn picks_can_start(files: Catalog, picked: [Entry], prefix: [u8], cells: [
     superseded_has_its_name(files, cells, entry)
     settling_keeps_entry(files, cells, entry)
   }
-
-  prove are_restorable(picked, cells)
 }
 
 proof fn next_restore(
@@ -214,11 +207,8 @@ proof fn next_restore(
   }
 
   unfold are_back(picked, done, was, cells)
-  unfold are_untouched(picked, done, was, cells)
-  unfold are_restorable(picked, was)
   prove entry.version_in(was).name == entry.name
   prove versions.live_versions(cells, entry.name) == []
-  prove if copied is some(contents) { entry.version_in(was).contents == contents }
 }
 
 // The files that a deletion takes and those that it leaves have all of their names' live files.
@@ -301,12 +291,7 @@ proof fn others_stay_live(prefix: [u8], was: [u8], now: [u8]) {
     name.starts_with(prefix)
       or versions.live_versions(now, name) == versions.live_versions(was, name)
   } by {
-    if now != was and not name.starts_with(prefix) {
-      unfold only_loses(prefix, was, now)
-      unfold hides_no_pair(prefix, was)
-      prove if versions.is_cut_replace(now, name) { is_lone_pair_outside(prefix, was, name) }
-      prove if versions.is_cut_replace(was, name) { versions.is_cut_replace(now, name) }
-    }
+    if now != was and not name.starts_with(prefix) { unfold hides_no_pair(prefix, was) }
   }
 }
 
@@ -338,12 +323,10 @@ proof fn deletions_can_start(files: Catalog, picked: [Entry], prefix: [u8], was:
   claim only_loses(prefix, was, start) and are_left(picked, 0, prefix, start)
 
   settling_keeps_versions(was)
-  split_keeps_counts(files.entries, prefix)
   entries_are_in_order(files)
   filter_keeps_order(files.entries, entry => entry.is_live() and entry.name.starts_with(prefix))
   prove every entry in picked { entry.is_file_of(start) } by {
     settling_keeps_entry(files, was, entry)
-    superseded_has_its_name(files, was, entry)
   }
 
   prove every name: List<u8> {
@@ -357,8 +340,6 @@ proof fn deletions_can_start(files: Catalog, picked: [Entry], prefix: [u8], was:
   } by {
     scan_shows_live_versions(files, was, name)
   }
-
-  prove picked[0..] == picked
 }
 
 proof fn next_deletion(picked: [Entry], done: Int, prefix: [u8], was: [u8], cells: [u8]) {
@@ -375,7 +356,6 @@ proof fn next_deletion(picked: [Entry], done: Int, prefix: [u8], was: [u8], cell
     next_mark_toggles(entry, cells, now)
     next_mark_leaves_others(entry, cells, now)
     unfold entry.is_toggled(cells, now)
-    unfold entry.leaves_others(cells, now)
     prove every name: List<u8> {
       live_count(picked[done..], name)
         == live_count(picked[done + 1..], name) + Int(entry.name == name)
