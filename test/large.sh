@@ -1,6 +1,7 @@
 #!/bin/sh
 # Squeezes a full flash of the default size, 32M, while killing the program again and again. Then
-# damages it, and salvages what's left. Last, upgrades and rolls back a file that fills half a flash.
+# damages it, and salvages what's left. Then upgrades and rolls back a file that fills half a flash.
+# Last, deletes and restores as many bytes of crash files by their prefix.
 set -e
 
 squeezer() { "$PROGRAM" flash.img "$@"; }
@@ -58,4 +59,18 @@ squeezer copy v3 ios --replace --squeeze | grep -q '^The old version is file 1\.
 squeezer get ios | cmp - v3
 squeezer restore ios --replace > /dev/null
 squeezer get ios | cmp - v2
+squeezer verify > /dev/null
+
+# The 15th restore has to copy all 64 files, and that fills the flash.
+rm flash.img
+squeezer format > /dev/null
+head -c 262118 /dev/urandom > dump
+seq -f 'copy dump crash_%03g' 64 | squeezer > /dev/null
+for round in $(seq 15); do
+  [ "$(squeezer delete crash_ --prefix | wc -l)" = 64 ]
+  [ "$(squeezer restore crash_ --prefix | wc -l)" = 64 ]
+done
+
+squeezer list | grep -q ' 16,777,216 live, 16,777,216 recoverable, 0 free$'
+squeezer get crash_064 | cmp - dump
 squeezer verify > /dev/null
