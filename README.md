@@ -40,9 +40,10 @@ Build it with `stet build -o tmp/squeezer`, and put tmp/ on your PATH. Then, in 
 | `copy FILE [NAME] [--replace] [--squeeze]` | Appends a file. `--replace` then deletes the live one of that name. `--squeeze` squeezes first, if it would only fit then |
 | `list` | Lists the files, live or not |
 | `get NAME [OUT] [-n N]` | Saves or prints a file. `-n` picks one by its number in the listing, even if it's deleted |
-| `delete NAME` | Marks a file as deleted |
-| `delete -n N` | Does the same by its number in the listing, but only to a live file whose checksum is wrong |
+| `delete NAME [--prefix]` | Marks a file as deleted. `--prefix` takes every live file whose name starts with NAME |
+| `delete -n N` | Deletes a file by its number in the listing, but only a live one whose checksum is wrong |
 | `restore NAME [-n N] [--replace]` | Brings back the newest deleted file of that name, or the numbered one. `--replace` swaps it for the live one |
+| `restore NAME --prefix` | Brings back the newest deleted file of each name that starts with NAME and has no live file |
 | `preview` | Shows what a squeeze would erase and recover |
 | `squeeze` | Recovers the deleted files' space for good, or finishes an interrupted squeeze |
 | `verify` | Checks the headers, the live files and the free space for damage |
@@ -91,6 +92,26 @@ earlier as deleted. That has these limits:
 - Until the next squeeze or replace, each command reads both versions to check that, and holds one
   of them in memory.
 
+## Deleting and restoring many files
+With `--prefix`, NAME stands for every name that starts with those bytes, including itself. Case
+matters, and no character is special. It can't be used with `-n` or `--replace`.
+
+    $ for n in 0412 0413 0502; do squeezer flash.img copy old.cfg crash_$n; done > /dev/null
+    $ squeezer flash.img delete crash_ --prefix
+    Deleted crash_0412. It can be restored until the next squeeze.
+    Deleted crash_0413. It can be restored until the next squeeze.
+    Deleted crash_0502. It can be restored until the next squeeze.
+    $ squeezer flash.img restore crash_04 --prefix
+    Restored crash_0412.
+    Restored crash_0413.
+
+Both go in the listing's order, and no other command gets in between the files. `restore` skips a
+name that has a live file, and `--cut-after` counts on through all of its files. After a cut, run it
+again for the rest.
+
+**If a plain `restore` would refuse one of the files, none is restored.** You get the first such
+refusal, and the flash is as it was. Use a longer prefix, or plain restores, to reach the others.
+
 ## Getting files off a damaged flash
 `salvage` only reads, and works whatever state the headers, the log and the flag are in. It looks at
 every address of the sectors for a *whole file*: a header whose own checksum is right, followed by a
@@ -121,6 +142,7 @@ src/progress.stet describe the formats.
 
 A squeeze needs memory for a sector or two and the list of files. `copy`, `get`, `verify` and
 `salvage` hold a whole file in memory, a replace up to two, and `format` a whole image.
+`restore --prefix` holds all the files that are at their 15th restore, and so have to be copied.
 
 ## What's proved, and what's tested
 The proofs are about the code that's built, for every geometry and every layout of files. They
@@ -155,6 +177,19 @@ src/copying.stet have the claims, and src/versions.stet says what "live" means i
 - A rollback only brings in the numbered or the newest deleted file of that name, and only if its
   checksum is right. It needs no room while that file has a mark left.
 - A copy with room isn't refused, unless a header or a name is damaged or live files share a name.
+
+Proved of `--prefix` (src/prefix.stet has the claims):
+- Neither command marks or copies a file whose name doesn't start with NAME, and a refused one
+  programs nothing.
+- A deletion leaves no live file under the prefix. Wherever it's cut, every other name has the live
+  files that it had. If any file matches, it isn't refused, unless a header is damaged or two live
+  files outside the prefix share a name.
+- A restore picks the newest file of each name under the prefix that has no live one, and no other.
+  It's refused if damage may hide a newer one. If it picks any, it isn't refused unless the flash is
+  damaged or its copies don't fit.
+- On a flash whose free space is all erased, a restore that succeeds has brought back all of those
+  files. Wherever the power fails, each name is as it was or has the whole of its file back, and the
+  free space is still erased.
 
 Proved of the other commands:
 - A refused `copy` or `restore` programs and erases nothing, even with `--squeeze`. Nor does a copy
@@ -195,6 +230,8 @@ Only tested:
 - That `get` gives back what was copied, that a restore which has to append succeeds, and that
   `verify` names the damaged files.
 - When a copy finds its file unchanged, the old version's number, and the advice in "no room".
+- That `restore --prefix` gives the refusal that plain restores would meet first, and that both
+  `--prefix` commands otherwise leave just the bytes that plain ones would.
 - Telling a damaged name from damaged contents. The proofs only know that a sound file has neither.
 - That `salvage` lists files in order, and none from inside another (NOTES.md has one exception).
 - Damage: every single flipped bit of a small flash's live and deleted files, of a log with no step
