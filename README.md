@@ -150,6 +150,13 @@ assume a flash that behaves as src/chip.stet says: a read gives what was last pu
 program may miss any of its bits, and a cut erase may leave anything in its block. So those that
 speak of what the flash holds don't cover bits that flip by themselves.
 
+The proofs cover each job, such as a copy or a rollback, for the name and the contents that it's
+given. That a command picks the right job, and gives it the name that you meant, is only tested.
+
+Two words are used below. A *mark* is one bit of a header, and a file's next mark is cleared each
+time that it changes state. A *scan* is how a command lists the files. It checks the headers and the
+flash just after the last file, but not the files' contents or the rest of the free space.
+
 Proved of a squeeze (`run` in src/squeeze.stet has the claims):
 - Wherever the power fails, and however often, the next squeeze can go on, and nothing but the chip
   can make it fail. When one ends, the flash has the same live files, byte for byte and in the same
@@ -173,10 +180,11 @@ src/copying.stet have the claims, and src/versions.stet says what "live" means i
   whole of the new, and every other name's is as it was. The free space is still erased, so the same
   goes for the next try. If it fails in the squeeze, the next squeeze can go on, and keeps the old
   version.
-- A scan counts just those files as live.
+- After a cut, a scan counts just that one version as live.
 - A rollback only brings in the numbered or the newest deleted file of that name, and only if its
-  checksum is right. It needs no room while that file has a mark left.
-- A copy with room isn't refused, unless a header or a name is damaged or live files share a name.
+  checksum is right. It needs no room, except for that file's 15th restore.
+- A `copy --replace` that fits without a squeeze isn't refused, unless a header or a name is damaged
+  or live files share a name.
 
 Proved of `--prefix` (src/prefix.stet has the claims):
 - Neither command marks or copies a file whose name doesn't start with NAME, and a refused one
@@ -188,29 +196,33 @@ Proved of `--prefix` (src/prefix.stet has the claims):
   It's refused if damage may hide a newer one. If it picks any, it isn't refused unless the flash is
   damaged or its copies don't fit.
 - On a flash whose free space is all erased, a restore that succeeds has brought back all of those
-  files. Wherever the power fails, each name is as it was or has the whole of its file back, and the
-  free space is still erased.
+  files. Wherever the power fails, each name is as it was or has all of its file back, and the free
+  space is still erased.
 
 Proved of the other commands:
 - A refused `copy` or `restore` programs and erases nothing, even with `--squeeze`. Nor does a copy
   that finds its file unchanged. A copy only squeezes if it's asked to and the file doesn't fit.
 - Nothing but a squeeze erases, and no read, program or erase goes outside its area.
 - A scan finds just the files that the headers describe, in the states that their marks give, apart
-  from the earlier version of a cut replace. A sealed header reads back as it was written, and
-  decoding one never panics.
+  from the earlier version of a cut replace. A header that was fully written reads back the same,
+  and reading one never panics.
 - A plain copy only programs flash beyond the last file, and its last mark comes after its contents.
   If the free space is all erased, a copy with room and a free name isn't refused. Wherever it's
   then cut, the live files are as they were or have gained the whole of the new one.
-- A deletion clears one bit, the named file's next mark, or changes nothing if it's cut. So does a
-  plain restore, which picks the numbered or the newest deleted file of that name. That mark turns a
-  live file into a deleted one, and a deleted one into a live one. When the marks have run out, a
-  restore only appends a copy of that file, after checking its checksum.
+- A deletion clears just the named file's next mark, which makes it deleted. A cut one does that or
+  nothing.
+- A plain restore likewise clears one mark of the numbered or the newest deleted file of that name,
+  which makes it live. With or without `--prefix`, that doesn't check its contents, so a damaged
+  file comes back damaged. A 15th restore only appends a copy, after checking the file's checksum.
 - After a cut replace, deleting the live version first marks the other, and never brings it back.
-- Without `-n`, a restore is refused if a later deleted file is damaged and its name is as long.
+- Without `-n`, a restore is refused if a later deleted file is damaged and its name is as long. For
+  a rollback, that's only tested.
 - `get` hands over only bytes that have passed their checksum. They're those of the numbered file,
-  or else of the only live file with that name.
+  or else of the only live file with that name. It doesn't see past a damaged header, so after a cut
+  replace that can be the old version.
 - The check of the free space that `verify` and `list` make passes just when all of it is erased.
-  `get` only says that there's no such file if that's so, and makes no such check if it finds one.
+  `get` never says that there's no such file unless that check passes. If it finds the file, it
+  skips the check.
 - `delete -n` programs nothing unless that file is live, its checksum is wrong and a scan finds no
   damage. Then it isn't refused, and clears that file's next mark, or leaves it alone if it's cut.
 
@@ -229,7 +241,8 @@ Only tested:
   count of its erases.
 - That `get` gives back what was copied, that a restore which has to append succeeds, and that
   `verify` names the damaged files.
-- When a copy finds its file unchanged, the old version's number, and the advice in "no room".
+- That `copy --squeeze` goes ahead whenever a squeeze would make room.
+- Whether a copy finds its file unchanged, the old version's number, and the advice in "no room".
 - That `restore --prefix` gives the refusal that plain restores would meet first, and that both
   `--prefix` commands otherwise leave just the bytes that plain ones would.
 - Telling a damaged name from damaged contents. The proofs only know that a sound file has neither.
