@@ -67,3 +67,86 @@ I saw each of these. The project's pages allow them, but they could hurt a user.
 8. **`salvage` refuses an image that's one byte short or long, or whose label is damaged,** though all
    of its files are whole.
 9. **One stray bit just after the last file stops every delete, copy and squeeze for good.**
+
+## 2027-01-07, second review, at 4fe9523
+Two more bugs: a loss that NOTES.md says is reported and isn't, and a slow script after a cut. The
+code hasn't changed since the review above, and I didn't try its findings again.
+
+### What I tried
+- About 83,000 single flips in interrupted squeezes of three small flashes, at every cut, in the
+  files, the spare, the log and the flag. Each was followed by `squeeze` and `verify`. None panicked.
+- The console at a real terminal, with Ctrl-C and Ctrl-D, and scripts with CRLF, a BOM, a NUL or `#`.
+- Names that look like options or commands, a 2,400-byte path, and many spellings of a size.
+- Host writes that fail in a format, a replace, a squeeze and a `get`, closed and full output, a hard
+  link to the image as OUT, and an image that's replaced while a command waits for its lock.
+- Scripts that are run again after a cut, and `salvage` on contents that look like headers.
+- Memory with two 900M versions of a file, which is as README.md says.
+
+### Bugs
+The inputs are for bash, each in an empty folder, with this to flip bits at an offset of the image:
+
+    flip() { python3 -c "f=open('f.img','r+b'); f.seek($1); b=f.read(1)[0]; f.seek($1); f.write(bytes([b^$2]))"; }
+
+**1. After one flipped bit in an interrupted squeeze, an undamaged live file can be lost, or turn
+back into an old version, and neither `squeeze` nor `verify` reports it.** NOTES.md allows the loss,
+but says "It or `verify` then reports damage", and README.md's advice is to run `verify`. So one of
+the two should exit 1. Both exit 0 in the cases below, which have files of equal size, as two
+versions of a config or two crash files can be. Gap 4 above is the case that does get reported.
+
+A flipped status in the log brings back a version that an earlier squeeze had dropped:
+
+    $ for i in 1 2 3; do echo "secret $i" > r$i; done
+    $ printf '%s\n' 'format --sector-size 256 --sectors 4' 'copy r1 cfg' 'copy r2 cfg --replace' \
+        squeeze 'copy r3 cfg --replace' 'squeeze --cut-after 2' | squeezer f.img
+    $ flip 1360 1                              # The first step's "staged" bit.
+    $ squeezer f.img squeeze
+    Finished the interrupted squeeze with 2 erases: 29 bytes recovered, 995 free.
+    $ squeezer f.img verify
+    Checked 1 live file and the free space. Nothing is damaged.
+    $ squeezer f.img get cfg
+    secret 2
+
+The live version was `secret 3`, which is now nowhere in the image. That breaks rule 7 too: "I'm
+never handed wrong bytes as my file".
+
+A flipped mark of a deleted file costs another file:
+
+    $ for i in 1 2 3 4; do echo "secret $i" > r$i; done
+    $ printf '%s\n' 'format --sector-size 256 --sectors 4' 'copy r'{1,2,3,4} 'delete r2' \
+        'squeeze --cut-after 2' | squeezer f.img
+    $ flip 60 4                                # r2's last mark. Its next mark, 8, does the same.
+    $ squeezer f.img squeeze
+    Finished the interrupted squeeze with 3 erases: 28 bytes recovered, 940 free.
+    $ squeezer f.img verify
+    Checked 3 live files and the free space. Nothing is damaged.
+
+`list` then shows r1, r2 and r3. r4 is gone, and `salvage` doesn't find it.
+
+The "done" bit can do it too. On that geometry, copy b1, b2 and b3 of 237 bytes each, delete b1, cut
+the squeeze after 2, and `flip 1360 2`. Both commands exit 0, and b2 is gone.
+
+**2. After a power cut, a script that changes nothing takes minutes on a large flash.**
+
+    $ for i in $(seq 100); do echo "hostname r$i" > r$i.cfg; echo "copy r$i.cfg --replace"; done > sync
+    $ squeezer f.img format --sectors 16384; squeezer f.img < sync
+    $ time squeezer f.img < sync               # 100 lines of "is unchanged", in 0.03 s.
+    $ echo new > n; squeezer f.img copy n r1.cfg --replace --cut-after 2
+    $ time squeezer f.img < sync               # The same 100 lines, in 148 s.
+
+It should take a few seconds at most: the flash holds 4K of files, and README.md says that a cut
+replace needs no repair. Each line takes 1.5 s, and so does a refused `delete`. That lasts until some
+command changes the flash, and the script is then quick again. On the default 32M, it takes 2.8 s.
+
+### For the owner to decide
+I saw each of these. The project's pages allow them, but they could hurt a user.
+1. **`salvage` can find nothing, though the files are whole in the spare.** On the geometry above,
+   copy three small files, delete the second, cut the squeeze after 6, and `flip 1312 1` in the log.
+   `squeeze` refuses and says to run `salvage`, which finds 0 files. No command reaches them, not
+   even the first, which didn't have to move.
+2. **Ordinary contents can make `salvage` slow.** Four FF bytes, five zeros and four more FFs are a
+   right header of a 16M file. A white 1024 by 768 greyscale picture with a black line, 5 pixels
+   wide, in every 64 columns is full of them. After one `copy --cut-after 3` of it on a default
+   flash, `salvage` takes 33 s, and not 0.04 s. It's rare in programs: I saw at most 3 in one.
+3. **"Files may be lost. Run verify" can lead to "Nothing is damaged".** In bug 1's first case, cut
+   after 3 instead. The squeeze does exit 1, but `verify` then passes with 0 live files, and nothing
+   says which files were lost.
