@@ -1580,3 +1580,30 @@ test "crash files are deleted and restored by a prefix at the console" with scen
       }
   })
 }
+
+// Runs a script on a new image of four sectors of 256 bytes, and then the scene. Files r1 to r4 are
+// of one size, and so are b1 to b3.
+fn after_script(lines: [Str], scene: fn()) {
+  scenarios.run(main, autostart: false, () => {
+    for number in 1..=4 { write_file("r{number}", "secret {number}\n") }
+    for number in 1..=3 { write_file("b{number}", "{number}".repeat(237)) }
+    _ = output_of("f format --sector-size 256 --sectors 4")
+    expect run_command("f", input: lines.join("\n")).exit_code == 0
+    scene()
+  })
+}
+
+const first_status = 1328
+
+test "a flipped status or mark doesn't cost a file of the same size without a word" with scenarios {
+  (script, address, bits) = each(
+    ("copy r1 cfg; copy r2 cfg --replace; squeeze; copy r3 cfg --replace", first_status, 0b001),
+    ("copy r1; copy r2; copy r3; copy r4; delete r2", 28, 0b100),
+    ("copy b1; copy b2; copy b3; delete b1", first_status, 0b010),
+  )
+  after_script(script.split(';').list(), () => {
+    expect run_command("f squeeze --cut-after 2") == power_failure
+    flip_bits(address, u8(bits))
+    expect run_command("f squeeze").exit_code == 1
+  })
+}
