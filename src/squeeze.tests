@@ -1,3 +1,4 @@
+import crc
 import random
 import ./fake_flash { Cut, FakeFlash, Tear, sample_contents }
 import ./flash { Block, Geometry }
@@ -316,4 +317,124 @@ test "a plan of hundreds of steps, over hundreds of files, resumes again and aga
   expect files.sum(file => file.span()) > 300 * 256
   squeeze_through_cuts(edit chip, model_of_stored(chip, files), 7, 60)
   expect_files(chip, files.filter(file => file.is_live()))
+}
+
+// Two to five files of few sizes, so that one can pass for another. Each ends with its own CRC-32,
+// as firmware often does, which gives all the versions of a file the same header.
+fn lookalikes(seed: u64, version: Size) -> List<Stored> {
+  var rng = random.new(seed)
+  spans = [[32], [64], [24], [32, 64], [40, 88]][rng.below(5)][..]
+  List.filled_by(2 + rng.below(4), index => {
+    var contents = List.filled(spans[rng.below(spans.size)] - 22, u8(16 * version + index))
+    contents.put_le32(crc.crc32(0, contents))
+    fate: Fate = if rng.below(2) == 0 { :live } else { Fate.all[rng.below(5)] }
+    Stored { name: layouts.name_of(index), contents, fate }
+  })
+}
+
+// The spare and the log are as a squeeze of the files' earlier versions left them.
+fn chip_with_lookalikes(seed: u64) -> FakeFlash {
+  geometry = Geometry { sector_size: 64, sector_count: 7 }
+  var chip = FakeFlash(geometry)
+  for file in lookalikes(seed, 1) { layouts.store(edit chip, file) }
+  with Flash = edit chip { _ = run_on(geometry) }
+  chip.areas[0].fill(0xFF)
+  for file in lookalikes(seed, 2) { layouts.store(edit chip, file) }
+  chip
+}
+
+// Where each file's header lies before the squeeze, and each live one's after it.
+fn header_places(files: [Stored]) -> List<(Int, List<u8>)> {
+  var places = List<(Int, List<u8>)>(), from = 0, to = 0
+  for file in files {
+    places.push((from, file.name))
+    from += file.span()
+    if file.is_live() {
+      places.push((to, file.name))
+      to += file.span()
+    }
+  }
+
+  places
+}
+
+// Finishes a squeeze, through one more cut, and verifies. Returns the live files by name, or none
+// if either reports damage.
+fn unreported_files(take chip: FakeFlash, cut: Cut?) -> List<(List<u8>, List<u8>)>? {
+  geometry = chip.geometry
+  chip.cut = cut
+  with Flash = take chip {
+    {
+      _ = run_on(geometry) catch flash.Fault(:power_lost) { run_on(geometry) }
+      tracked = Chip(geometry)
+      files = catalog.scan(tracked)
+      files.check_free_space(tracked)
+      if not files.damaged_files(tracked).is_empty() { return none }
+      files.entries
+        .filter(entry => entry.is_live())
+        .map(entry => (entry.name, catalog.read_contents(tracked, entry)))
+        .sorted()
+    } catch Refusal(_) {
+      none
+    }
+  }
+}
+
+// The number of flash operations that finishing the squeeze takes, as far as it gets.
+fn operations_left(take chip: FakeFlash) -> Int {
+  geometry = chip.geometry
+  chip.cut = Cut { after: 1000, tear: :nothing }
+  with Flash = edit chip {
+    _ = run_on(geometry) catch Refusal(_) { none }
+  }
+
+  1000 - (chip.cut?.after else 0)
+}
+
+// The next squeeze is tried whole, and cut just as its last operation takes effect.
+fn check_flip(chip: FakeFlash, files: [Stored], area: flash.Area, at: Int, bit: Int) {
+  var flipped = copy chip
+  flipped.areas[Int(area)][at] ^= u8(1 << bit)
+
+  // A file's own mark may change its state.
+  exempt = header_places(files)
+    .filter(((place, _)) => area is :files and place <= at < place + 4)
+    .map(((_, name)) => name)
+  wanted = files
+    .filter(file => file.is_live() and not exempt.has(file.name))
+    .map(file => (file.name, file.contents))
+  last_cut = Cut { after: operations_left(flipped) - 1, tear: :everything }
+  for cut in [none, some(last_cut)] {
+    found = unreported_files(flipped, cut) else continue
+    expect found.filter(((name, _)) => not exempt.has(name)) == wanted
+  }
+}
+
+test "after any flip in a cut squeeze, the other live files are kept or damage is reported" (
+  seed: u64,
+  tear: Tear,
+) {
+  var rng = random.new(seed)
+  files = lookalikes(seed, 2)
+  start = chip_with_lookalikes(seed)
+  geometry = start.geometry
+  for after in 0..operations_left(start) {
+    var chip = FakeFlash { ..start, cut: Cut { after, tear } }
+    with Flash = edit chip { expect run_on(geometry) fails flash.Fault.power_lost }
+    if not flash.is_flag_set(chip.areas[Int(flash.Area.flag)]) { continue }
+
+    // The marks and the statuses have no checksum, so try those that count, and a few of the rest.
+    for (at, _) in header_places(files) {
+      for bit in 0..5 { check_flip(chip, files, :files, at, bit) }
+    }
+
+    log_size = geometry.size_of(:log)
+    for at in log_size - geometry.sector_count..log_size {
+      for bit in 0..2 { check_flip(chip, files, :log, at, bit) }
+    }
+
+    for area in flash.Area.all {
+      check_flip(chip, files, area, rng.below(geometry.size_of(area)), rng.below(8))
+    }
+  }
 }
