@@ -32,6 +32,8 @@
 12. A refused `copy` or `restore` changes nothing, so it never costs me a deleted file.
 13. With `--prefix`, a file whose name doesn't start with NAME is never deleted or restored.
 14. Wherever the power fails in a restore, each name is as it was, or has its whole file back.
+15. One flipped bit in an interrupted squeeze never costs me another file unreported: the live files
+    end as they were, or `squeeze` or `verify` exits 1. A file's own mark may still change its state.
 
 ## Other rules
 - A name is 1 to 255 bytes, and defaults to the last part of the file's path. Two live files can't
@@ -56,7 +58,8 @@
 - An interrupted squeeze is only resumed by `squeeze`. Until then, commands that need the listing
   refuse and say so.
 - A squeeze needn't survive a mark or a status that flips by itself. If one flips while it's
-  interrupted, it can lose other live files, even all of them. It or `verify` then reports damage.
+  interrupted, it can lose other live files, even all of them. The squeeze then exits 1, and
+  `verify` may pass. One that an earlier release began may not notice.
 - A flip of a live file's last or next mark may go unnoticed. The file then looks incomplete or
   deleted, so `verify` passes and the next squeeze drops it.
 - With a damaged header, `list` and `get` still reach the files before it, unless a squeeze is
@@ -83,7 +86,9 @@
 - A single flipped bit in the progress area's flag is ignored. It takes two to say that a squeeze is
   under way.
 - A squeeze moves a file whose contents are damaged as it is.
-- A squeeze fails, after it has ended, if the files don't then end where its plan said.
+- A squeeze fails, after it has ended, if the sectors that it rewrote don't hold the bytes that it
+  set out to move, or the files don't end where its plan said. It only says so once. So if the bytes
+  are wrong and the power fails in its last erase, it gives that warning and exits 1, not 3.
 - `format` never replaces a file. `get` and `salvage` replace OUT, unless that's the image.
 - An ADDRESS has all of the table's commas or none. With a comma anywhere else, it isn't a number.
 - A command waits while another is changing the same image.

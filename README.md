@@ -140,6 +140,13 @@ sector holds some of its own new contents, they go to the spare first, and anoth
 they're safely there. Whatever was interrupted can just be done again. src/header.stet and
 src/progress.stet describe the formats.
 
+The log also has a checksum of all the bytes that the squeeze is going to write, and at the end it
+reads them back. If a bit flipped while it was interrupted, and led it astray, it exits 1 and says
+that files may be lost. **Then check your files yourself.** `verify` can still pass, since it can't
+tell that a file is missing or is an old version. The warning is given once, just after the last
+erase, so a program that's killed in that instant doesn't give it. A squeeze that an earlier release
+began has no such checksum, and is finished without that check.
+
 A squeeze needs memory for a sector or two and the list of files. `copy`, `get`, `verify` and
 `salvage` hold a whole file in memory, a replace up to two, and `format` a whole image.
 `restore --prefix` holds all the files that are at their 15th restore, and so have to be copied.
@@ -250,6 +257,8 @@ Only tested:
 - Damage: every single flipped bit of a small flash's live and deleted files, of a log with no step
   done and of the flag, and damaged labels. Also that a stray bit in the free space can't make a
   copy leave a flash that refuses changes.
+- That after one flip in an interrupted squeeze, the other live files are kept or damage is reported.
+  The marks and the statuses are flipped at every cut, and other bits at random.
 
 Tests also repeat the proved rules against a plain model. Chips with sectors of many sizes and names
 of up to 255 bytes are squeezed up to three times each, with the power cut in every flash operation.
@@ -257,11 +266,12 @@ One layout is cut again in every operation of the resumed squeeze. Sessions of r
 deletions and squeezes are cut at random, and the listing, `salvage` and the preview have to agree.
 
 Checked at run time: the checksums of headers and of the log, and a file's when it's read. Every
-squeeze also checks that it recovered the bytes that it planned to, and fails if it didn't. Only
-`verify` checks all of the live files. It checks all of the free space too, as do `list` and a `get`
-that finds no such file.
+squeeze also checks that it recovered the bytes that it planned to, and that what it wrote has the
+log's checksum, and fails if not. Like the others, that checksum has 32 bits, so wrong bytes can pass
+by chance. Only `verify` checks all of the live files. It checks all of the free space too, as do
+`list` and a `get` that finds no such file.
 
 A bit that flips by itself in a file's last or next mark, or in the log's last or next status, looks
 like a real change of state. It isn't noticed, unless it leaves more live files sharing names than a
-cut replace could, or changes how much a squeeze recovers. If a bit flips while a squeeze is
-interrupted, other files can be lost too, so run `verify` after a resumed squeeze.
+cut replace could, or changes what an interrupted squeeze writes. A squeeze doesn't check the sectors
+that it leaves untouched, so run `verify` after a resumed one.

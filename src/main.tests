@@ -527,12 +527,16 @@ test "a damaged name doesn't make a restore pass off an old version" with scenar
   })
 }
 
+const squeeze_warning = refusal(
+  "the flash was damaged during the squeeze, and files may be lost. "
+    + "Even if verify passes, check your files yourself"
+)
+
 test "a squeeze that damage led astray doesn't report success" with scenarios {
   with_gaps(() => {
     expect run_command("f squeeze --cut-after 3") == power_failure
     flip_bits(980, 1)  // The first step's status now says that the spare is filled.
-    expect run_command("f squeeze")
-      == refusal("the flash was damaged during the squeeze, and files may be lost. Run verify")
+    expect run_command("f squeeze") == squeeze_warning
     expect run_command("f verify").exit_code == 1
   })
 }
@@ -1604,6 +1608,29 @@ test "a flipped status or mark doesn't cost a file of the same size without a wo
   after_script(script.split(';').list(), () => {
     expect run_command("f squeeze --cut-after 2") == power_failure
     flip_bits(address, u8(bits))
-    expect run_command("f squeeze").exit_code == 1
+    expect run_command("f squeeze") == squeeze_warning
+    _ = output_of("f list")
+  })
+}
+
+test "a cut in erasing the flag doesn't swallow the squeeze's warning" with scenarios {
+  after_script(["copy r1", "copy r2", "copy r3", "copy r4", "delete r2"], () => {
+    expect run_command("f squeeze --cut-after 2") == power_failure
+    flip_bits(28, 0b100)
+    expect run_command("f squeeze --cut-after 6") == squeeze_warning
+    expect output_of("f squeeze") == "There's nothing to squeeze.\n"
+  })
+}
+
+test "a squeeze that an earlier release began can be finished" with scenarios {
+  // That release's plan for this image, with the first sector where the seal now lies.
+  plan: List<u32> = [0x78A2EB3D, 1, 600, 450, 100, 50, 230, 50, 450, 150, 550, 50, 600, 0]
+  with_gaps(() => {
+    expect run_command("f squeeze --cut-after {each(2..24)}") == power_failure
+    var contents = read_file_bytes("f") else panic("there's no image")
+    for index, word in plan { contents.store_le32(32 + 900 + 4 * index, word) }
+    write_file("f", contents)
+    expect output_of("f squeeze").ends_with(": 150 bytes recovered, 350 free.\n")
+    expect_gaps_closed()
   })
 }

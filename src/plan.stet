@@ -1,6 +1,7 @@
 // What a squeeze will do. It takes one step for each sector, from the one where the first deleted
 // file starts to the last that's in use. Files only move down, so a step needs nothing from the
 // sectors before its own.
+import crc
 import ./catalog { Catalog, Entry }
 import ./flash { Address, Geometry, SectorNumber }
 import ./layout
@@ -67,6 +68,18 @@ pub spec fn Plan.contents_of(self, cells: [u8], index: Int) -> [u8] {
   } else {
     []
   }
+}
+
+// The checksum of the bytes that belong in the first `count` steps' sectors. It's a CRC-32C, since
+// a header ends with its own CRC-32, as a file may, and another CRC-32 can't tell two of those
+// apart.
+pub spec fn Plan.checksum_of(self, cells: [u8], count: Int) -> u32 {
+  decreases max(count, 0)
+
+  if count <= 0 { return 0 }
+  earlier = @checksum_of(cells, count - 1)
+  contents = @contents_of(cells, count - 1)
+  if contents.is_empty() { earlier } else { crc.crc32c_of(earlier, contents) }
 }
 
 // This is the plan for a files' area that holds these cells.

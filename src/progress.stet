@@ -2,9 +2,13 @@
 // plan, in little-endian numbers, and then a status for each step.
 //
 //      0  CRC-32 of the rest of the plan (4)
-//      4  first sector (4), old end (4), new end (4)
+//      4  seal (4), old end (4), new end (4)
 //     16  source (4) and run (4) for each step, with room for as many steps as there are sectors
 //      …  status (1) for each step, of which one bit is cleared at a time
+//
+// The room after the last step is erased, which gives the number of steps, and so the first sector.
+// The seal is a checksum of the bytes that the steps have to leave in their sectors. Earlier
+// releases put the first sector in its place, and such a log vouches for any bytes.
 //
 // A squeeze is under way if the flag is set. An interrupted erase can leave anything, such as
 // a plan that has lost its statuses, so each of the two blocks covers for the other. The log is
@@ -19,6 +23,7 @@ import ./flash { Address, Flash, Geometry, SectorNumber }
 import ./plan { Plan, Step }
 
 const checksum_size = 4
+const seal_at = 4
 const step_size = flash.log_step_size - 1  // The other byte is the step's status.
 
 const pending: u8 = flash.erased_byte
@@ -68,7 +73,6 @@ pub spec fn has_plan(log: [u8], plan: Plan) -> Bool {
 spec fn has_fields(log: [u8], plan: Plan, count: Int) -> Bool {
   0 <= count <= plan.steps.size
     and flash.log_header_size + step_size * count <= log.size <= flash.max_capacity
-    and log.load_le32(4) == plan.first_sector
     and log.load_le32(8) == plan.old_end
     and log.load_le32(12) == plan.new_end
     and every i in 0..count { has_step(log, i, plan.steps[i]) }
@@ -80,6 +84,23 @@ spec fn has_step(log: [u8], index: Int, step: Step) -> Bool {
     and at + step_size <= log.size <= flash.max_capacity
     and log.load_le32(at) == step.source
     and log.load_le32(at + 4) == step.run
+}
+
+// What follows the plan's last step can't be taken for another.
+spec fn has_no_more_steps(log: [u8], plan: Plan) -> Bool {
+  at = plan_size(plan)
+  plan.steps.size == plan.geometry.sector_count
+    or (at + step_size <= log.size <= flash.max_capacity
+      and Int(log.load_le32(at)) + Int(log.load_le32(at + 4)) > plan.old_end)
+}
+
+pub spec fn seal_of(log: [u8]) -> u32? {
+  if log.size <= flash.max_capacity { log.le32(seal_at) } else { none }
+}
+
+// The log's seal accepts sectors with this checksum.
+pub spec fn vouches_for(log: [u8], plan: Plan, checksum: u32) -> Bool {
+  seal_of(log) is some(seal) and (seal == checksum or seal == plan.first_sector)
 }
 
 // The log holds this plan, and says that the first `done` steps are finished and whether the next
@@ -97,6 +118,7 @@ pub spec fn records(log: [u8], plan: Plan, done: Int, is_staged: Bool) -> Bool {
   }
 
   has_plan(log, plan)
+    and has_no_more_steps(log, plan)
     and log.size == plan.geometry.size_of(:log)
     and 0 <= done <= plan.steps.size
     and (not is_staged or (done < plan.steps.size and plan.method_of(done) is :through_spare))
@@ -110,16 +132,18 @@ spec fn status_of(plan: Plan, index: Size, done: Int, is_staged: Bool) -> u8 {
   if index == done and is_staged { staged } else { pending }
 }
 
-fn encode_plan(plan: Plan) -> List<u8> {
-  claim if plan.is_well_formed() { result.size == plan_size(plan) and has_plan(result, plan) }
+fn encode_plan(plan: Plan, seal: u32) -> List<u8> {
+  claim if plan.is_well_formed() {
+    result.size == plan_size(plan) and has_plan(result, plan) and seal_of(result) == seal
+  }
 
   var bytes = List.filled(checksum_size, u8(0))
-  bytes.put_le32(u32(plan.first_sector))
+  bytes.put_le32(seal)
   bytes.put_le32(u32(plan.old_end))
   bytes.put_le32(u32(plan.new_end))
   for index, step in plan.steps {
     invariant bytes.size == flash.log_header_size + step_size * index
-    invariant if plan.is_well_formed() { has_fields(bytes, plan, index) }
+    invariant if plan.is_well_formed() { has_fields(bytes, plan, index) and seal_of(bytes) == seal }
 
     bytes.put_le32(u32(step.source))
     bytes.put_le32(u32(step.run))
@@ -131,32 +155,42 @@ fn encode_plan(plan: Plan) -> List<u8> {
 
 fn address_at(log: [u8], at: Int) -> Address? { Address.of(try log.le32(at)) }
 
+// Returns none for erased room, even if one of its bits has flipped.
+fn step_at(log: [u8], at: Int, old_end: Address) -> Step? {
+  step = Step { source: try address_at(log, at), run: try address_at(log, at + 4) }
+  if step.source + step.run <= old_end { step } else { none }
+}
+
 fn decode_plan(geometry: Geometry, log: [u8]) -> Plan? {
   require log.size == geometry.size_of(:log)
 
-  claim if result is some(plan) { plan.geometry == geometry and has_plan(log, plan) }
-  claim every plan: Plan {
-    if plan.geometry == geometry and has_plan(log, plan) { result == plan }
+  claim if result is some(plan) {
+    plan.geometry == geometry and has_plan(log, plan) and has_no_more_steps(log, plan)
   }
 
-  first_sector = try SectorNumber.of(try log.le32(4))
+  claim every plan: Plan {
+    if plan.geometry == geometry and has_plan(log, plan) and has_no_more_steps(log, plan) {
+      result == plan
+    }
+  }
+
   old_end = try address_at(log, 8)
   new_end = try address_at(log, 12)
-  if not (first_sector * geometry.sector_size <= new_end < old_end <= geometry.capacity()) {
-    return none
-  }
-
   var steps = List<Step>(), at = flash.log_header_size
-  for _ in first_sector..old_end.ceil_div(geometry.sector_size) {
+  while steps.size < geometry.sector_count and step_at(log, at, old_end) is some(step) {
     invariant at == flash.log_header_size + step_size * steps.size
-    invariant every i, step in steps {
-      has_step(log, i, step) and step.source + step.run <= old_end
+    invariant steps.size <= geometry.sector_count
+    invariant every i, found in steps {
+      has_step(log, i, found) and found.source + found.run <= old_end
     }
 
-    step = Step { source: try address_at(log, at), run: try address_at(log, at + 4) }
-    if step.source + step.run > old_end { return none }
     steps.push(step)
     at += step_size
+  }
+
+  first_sector = try SectorNumber.of(old_end.ceil_div(geometry.sector_size) - steps.size)
+  if not (first_sector * geometry.sector_size <= new_end < old_end <= geometry.capacity()) {
+    return none
   }
 
   if log.le32(0) != crc.crc32(0, try log.slice(checksum_size, at)) { return none }
@@ -221,12 +255,16 @@ pub fn load(chip: Chip) -> Progress? {
   decode(chip.geometry, log) else fail Refusal.damaged_log
 }
 
-pub fn begin(edit chip: Chip, plan: Plan) {
+pub fn begin(edit chip: Chip, plan: Plan, seal: u32) {
   proved require plan.geometry == chip.geometry and plan.is_well_formed()
 
   // Wherever the power fails, a restart finds either no squeeze or this plan with nothing done.
   claim if not flash.is_flag_set(old chip.flag) {
-    if flash.is_flag_set(chip.flag) { records(chip.log, plan, 0, false) } else { fails }
+    if flash.is_flag_set(chip.flag) {
+      records(chip.log, plan, 0, false) and seal_of(chip.log) == seal
+    } else {
+      fails
+    }
   }
 
   claim chip.geometry == old chip.geometry and chip.files == old chip.files
@@ -238,9 +276,9 @@ pub fn begin(edit chip: Chip, plan: Plan) {
         last Flash.program(written, from, logged) returned _
           and written is :log
           and from == 0
-          and logged == encode_plan(plan)[..]
+          and logged == encode_plan(plan, seal)[..]
       } else {
-        area is :log and at == 0 and bytes == encode_plan(plan)[..]
+        area is :log and at == 0 and bytes == encode_plan(plan, seal)[..]
       }
   }
 
@@ -251,14 +289,14 @@ pub fn begin(edit chip: Chip, plan: Plan) {
   }
 
   chip.erase(:log)
-  chip.program(:log, 0, encode_plan(plan))
+  chip.program(:log, 0, encode_plan(plan, seal))
   chip.program(:flag, 0, List.filled(plan.geometry.size_of(:flag), u8(0)))
 }
 
 pub fn mark_staged(edit chip: Chip, plan: Plan, index: Size) {
   proved require plan.has_step_on(chip.geometry, index)
 
-  claim chip.only_differs_in(:log, old chip)
+  claim chip.only_differs_in(:log, old chip) and seal_of(chip.log) == seal_of(old chip.log)
   claim if records(old chip.log, plan, index, false) and plan.method_of(index) is :through_spare {
     records(chip.log, plan, index, true) or (fails and chip.log == old chip.log)
   }
@@ -269,12 +307,20 @@ pub fn mark_staged(edit chip: Chip, plan: Plan, index: Size) {
 pub fn mark_done(edit chip: Chip, plan: Plan, index: Size) {
   proved require plan.has_step_on(chip.geometry, index)
 
-  claim chip.only_differs_in(:log, old chip)
+  claim chip.only_differs_in(:log, old chip) and seal_of(chip.log) == seal_of(old chip.log)
   claim if records(old chip.log, plan, index, plan.method_of(index) is :through_spare) {
     records(chip.log, plan, index + 1, false) or (fails and chip.log == old chip.log)
   }
 
   chip.program(:log, status_at(plan.geometry, index), [done_status(plan, index)])
+}
+
+// Whether sectors with this checksum are what the squeeze that's under way set out to leave.
+pub fn matches_seal(chip: Chip, plan: Plan, checksum: u32) -> Bool {
+  claim if succeeds and reads_are_true() { result == vouches_for(chip.log, plan, checksum) }
+
+  seal = chip.read(:log, seal_at, 4).load_le32(0)
+  seal == checksum or seal == plan.first_sector
 }
 
 pub fn end(edit chip: Chip) {

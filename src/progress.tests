@@ -13,7 +13,7 @@ fn begun_squeeze() -> (FakeFlash, Plan) {
   with Flash = edit chip {
     expect load(Chip(geometry)) is none
     var tracked = Chip(geometry)
-    begin(edit tracked, planned)
+    begin(edit tracked, planned, 0x5EA1)
   }
 
   (chip, planned)
@@ -51,4 +51,12 @@ test "a flipped bit in the log is noticed, unless it's the one that comes next" 
       chip.areas[Int(flash.Area.log)][at] ^= u8(1 << bit)
     }
   }
+}
+
+test "a flipped bit in the room after the last step is ignored" {
+  var chip = chip_with(geometry, [live(100), deleted(30), live(150)]), tracked = Chip(geometry)
+  planned = with Flash = edit chip { plan.make(catalog.scan(tracked)) else panic("there's a gap") }
+  with Flash = edit chip { begin(edit tracked, planned, 0x5EA1) }
+  chip.areas[Int(flash.Area.log)][each(32..40)] ^= u8(1 << each(0..8))
+  with Flash = edit chip { expect load(tracked) == Progress { plan: planned } }
 }

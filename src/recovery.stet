@@ -59,6 +59,7 @@ pub spec fn is_midway(chip: Chip, was: [u8], plan: Plan, done: Int, is_staged: B
     and plan.fits(was)
     and flash.is_flag_set(chip.flag)
     and progress.records(chip.log, plan, done, is_staged)
+    and progress.vouches_for(chip.log, plan, plan.checksum_of(was, plan.steps.size))
     and has_moved(chip.files, was, plan, done)
     and if is_staged {
       plan.contents_of(was, done).is_prefix_of(chip.spare)

@@ -170,8 +170,8 @@ pub fn refusal(refusal: Refusal) -> Text {
       "a newer deleted file is damaged, and may have had that name. Pick one with -n"
     :squeeze_unfinished => "a squeeze was interrupted. Run squeeze to finish it"
     :damaged_log => "a squeeze was interrupted, and its log is damaged. {salvage_advice}"
-    :damaged_in_squeeze =>
-      "the flash was damaged during the squeeze, and files may be lost. Run verify"
+    :damaged_in_squeeze => "the flash was damaged during the squeeze, and files may be lost. "
+      + "Even if verify passes, check your files yourself"
     :damaged(at) => "the flash is damaged at or after address {at.with_commas()}. {salvage_advice}"
   }
 }

@@ -1,5 +1,6 @@
 // Slides the live files down over the gaps, one sector at a time. Each part of a step reads only
 // what it doesn't change, so after a power failure it can simply be done again.
+import crc
 import ./catalog { Entry, Refusal }
 import ./chip { Chip, has_erased, reads_are_true }
 import ./flash { Address, Flash, SectorNumber }
@@ -202,7 +203,7 @@ pub fn run(edit chip: Chip) -> Outcome? {
   }
 
   // A plan that's under way is never replaced.
-  claim before progress.begin(_, _) { last progress.load returned none }
+  claim before progress.begin(_, _, _) { last progress.load returned none }
 
   job = try next_job(chip)
   proof catalog.settling_keeps_versions(chip.files)
@@ -253,8 +254,8 @@ fn carry_out(edit chip: Chip, job: Job) {
     so_far == job.progress and (job.is_begun or progress.begin(plan: so_far.plan) returned _)
   }
 
-  claim before progress.begin(_, _) { not job.is_begun and finish never called }
-  claim never uses Flash except [progress.begin, finish]
+  claim before progress.begin(_, _, _) { not job.is_begun and finish never called }
+  claim never uses Flash except [planned_checksum, progress.begin, finish]
 
   prove every was: List<u8> {
     if job.is_ready(chip, was) {
@@ -267,7 +268,11 @@ fn carry_out(edit chip: Chip, job: Job) {
     recovery.nothing_has_moved(was, job.progress.plan)
   }
 
-  if not job.is_begun { progress.begin(edit chip, job.progress.plan) }
+  if not job.is_begun {
+    seal = planned_checksum(chip, job.progress.plan)
+    progress.begin(edit chip, job.progress.plan, seal)
+  }
+
   finish(edit chip, job.progress)
 }
 
@@ -308,6 +313,15 @@ fn finish(edit chip: Chip, so_far: Progress) {
 
   claim if succeeds { last Flash.erase(:flag) returned _ }
 
+  // Whatever has flipped, the log isn't given up without a word unless the sectors match its seal.
+  claim before Flash.erase(block) {
+    if block is :flag {
+      last written_checksum returned written and progress.matches_seal(checksum: written) returned _
+    }
+  }
+
+  claim if progress.matches_seal returned false { fails Refusal(:damaged_in_squeeze) }
+
   claim if succeeds {
     steps = so_far.plan.steps.size
     has_erased(sectors: steps - so_far.done, spare: so_far.stagings_before(steps), progress: 1)
@@ -341,7 +355,63 @@ fn finish(edit chip: Chip, so_far: Progress) {
     }
   }
 
+  // A status or a mark that flips looks like a real one, and can lead the steps astray.
+  if not progress.matches_seal(chip, so_far.plan, written_checksum(chip, so_far.plan)) {
+    // Even a cut erase may clear the flag, and then no later squeeze could give the warning.
+    progress.end(edit chip) catch _ {}
+    fail Refusal.damaged_in_squeeze
+  }
+
   progress.end(edit chip)
+}
+
+// The checksum of the bytes that the steps are going to write.
+fn planned_checksum(chip: Chip, planned: Plan) -> u32 {
+  proved require planned.is_well_formed() and planned.geometry == chip.geometry
+
+  claim never uses Flash except [Chip.read]
+  claim if reads_are_true() and planned.fits(chip.files) {
+    not fails Refusal(_)
+      and (fails or result == planned.checksum_of(chip.files, planned.steps.size))
+  }
+
+  var sum: u32 = 0
+  for index in 0..planned.steps.size {
+    invariant if reads_are_true() and planned.fits(chip.files) {
+      sum == planned.checksum_of(chip.files, index)
+    }
+
+    if planned.fill_of(index) > 0 { sum = crc.crc32c(sum, gather(chip, planned, index)) }
+  }
+
+  sum
+}
+
+// The checksum of the bytes that lie where the steps have written.
+fn written_checksum(chip: Chip, planned: Plan) -> u32 {
+  proved require planned.is_well_formed() and planned.geometry == chip.geometry
+
+  claim every was: List<u8> {
+    if succeeds and reads_are_true() and planned.fits(was) and chip.files == layout.squeezed(was) {
+      result == planned.checksum_of(was, planned.steps.size)
+    }
+  }
+
+  var sum: u32 = 0
+  for index in 0..planned.steps.size {
+    invariant every was: List<u8> {
+      if reads_are_true() and planned.fits(was) and chip.files == layout.squeezed(was) {
+        sum == planned.checksum_of(was, index)
+      }
+    }
+
+    fill = planned.fill_of(index)
+    if fill > 0 {
+      sum = crc.crc32c(sum, chip.read(:files, planned.start_of(index), fill))
+    }
+  }
+
+  sum
 }
 
 fn take_step(edit chip: Chip, planned: Plan, index: Size, is_staged: Bool) {
