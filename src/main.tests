@@ -1634,3 +1634,18 @@ test "a squeeze that an earlier release began can be finished" with scenarios {
     expect_gaps_closed()
   })
 }
+
+fn may_be_last(name: Str) -> CommandResult {
+  refusal("{name} has an earlier version that may have been deleted last. Pick one with -n")
+}
+
+const rollback = ["copy r1 cfg", "copy r2 cfg --replace", "restore cfg --replace"]
+
+test "a restore doesn't bring back the version that was rolled back" with scenarios {
+  after_script(rollback, () => {
+    _ = output_of("f delete cfg")
+    expect_no_change("f restore cfg {each("", "--replace", "--prefix")}", may_be_last("cfg"))
+    _ = output_of("f restore cfg -n 1")
+    expect output_of("f get cfg") == "secret 1\n"
+  })
+}
