@@ -188,3 +188,32 @@ test "a 15th restore's replace can be cut anywhere" {
     expect live == [sample_contents(0, 20)] or live == [sample_contents(1, 20)]
   }
 }
+
+test "without a number, a restore gives what was deleted last, or is refused" (seed: u64) {
+  var rng = random.new(seed)
+  var deletions = List<Int>()  // The deleted rows' indexes, in the order in which they went.
+  with Flash = FakeFlash(geometry) {
+    for _ in 0..40 {
+      command: Command = match rng.below(12) {
+        0..=2 => :copy_in(['a'], [u8(rng.below(3))], Options { replace: true })
+        3..=6 => :roll_back(['a'], none)
+        7 | 8 => :roll_back(['a'], 1 + rng.below(4))
+        9 | 10 => :delete(['a'])
+        else => :squeeze
+      }
+
+      before = checked_rows()
+      perform(command) catch Refusal(_) { continue }
+      after = checked_rows()
+      if command is :roll_back(_, none) {
+        went_last = deletions.last() else panic("nothing was deleted")
+        expect live_rows(after).map(row => row.contents) == [before[went_last].contents]
+      }
+
+      deletions.retain(index => index < after.size and not after[index].is_live)
+      for index, row in after {
+        if not row.is_live { deletions.push_unique(index) }
+      }
+    }
+  }
+}
