@@ -51,7 +51,8 @@
 - A restore clears one more bit of the header. A file can be restored that way 14 times, and a
   squeeze doesn't reset that. The next restore appends a copy, so it needs room. If there's none,
   `get -n` still reads the deleted file.
-- The newest deleted file is the last in the listing, which needn't be the last that was deleted.
+- A restore counts two versions as different if their bytes or their stored checksums differ. So
+  damage to either raises the doubt about which was deleted last, and can't settle it.
 - A copy that lost power is listed as incomplete, with no name. It can't be restored, but otherwise
   counts as a deleted file, in rule 2 as well: a squeeze may start at its sector.
 - A moved sector only passes through the spare if it holds some of its own new contents.

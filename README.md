@@ -78,9 +78,20 @@ The old version stays live until the new one is whole, so there has to be room f
 needs none, except for a file's 15th restore. A cut replace needs no repair, but if the cut came in
 its squeeze, run `squeeze` to finish that.
 
-**The newest deleted file needn't be the last that was live.** It's just the last in the listing. If
-you roll back from version 2 to 1 and then upgrade to 3, `restore --replace` picks 2. To get 1, pass
-`-n` with the number that the upgrade printed.
+**The newest deleted file needn't be the last that was live.** It's just the last in the listing, and
+the flash doesn't record which went last. So without `-n`, a restore is refused if an earlier deleted
+file of that name has different contents, and its marks show that it was ever restored:
+
+    squeezer: cfg has an earlier version that may have been deleted last. Pick one with -n
+
+That goes for `--replace` and `--prefix` too. A name in use, or damage that may hide a newer version,
+is reported first. So if you roll back from version 2 to 1 and then upgrade to 3, pass `-n` with the
+number that the upgrade printed. The marks only tell so much:
+- They don't say when a file was restored, and they outlast a squeeze. So a restore may be refused
+  though the newest file did go last.
+- Rolling back a cut replace that left both versions marked live adds no mark to the old version. If
+  you then delete it, and it had never been restored before, `restore` picks the newer one.
+- An earlier version whose name is damaged isn't seen.
 
 A cut can leave both versions marked live. The later one in the listing then counts as live, and the
 earlier as deleted. That has these limits:
@@ -148,7 +159,7 @@ erase, so a program that's killed in that instant doesn't give it. A squeeze tha
 began has no such checksum, and is finished without that check.
 
 A squeeze needs memory for a sector or two and the list of files. `copy`, `get`, `verify` and
-`salvage` hold a whole file in memory, a replace up to two, and `format` a whole image.
+`salvage` hold a whole file in memory, a replace or a restore up to two, and `format` a whole image.
 `restore --prefix` holds all the files that are at their 15th restore, and so have to be copied.
 
 ## What's proved, and what's tested
@@ -200,8 +211,8 @@ Proved of `--prefix` (src/prefix.stet has the claims):
   files that it had. If any file matches, it isn't refused, unless a header is damaged or two live
   files outside the prefix share a name.
 - A restore picks the newest file of each name under the prefix that has no live one, and no other.
-  It's refused if damage may hide a newer one. If it picks any, it isn't refused unless the flash is
-  damaged or its copies don't fit.
+  It's refused if damage may hide a newer one, or a different, earlier one was ever restored. If it
+  picks any, it isn't otherwise refused unless the flash is damaged or its copies don't fit.
 - On a flash whose free space is all erased, a restore that succeeds has brought back all of those
   files. Wherever the power fails, each name is as it was or has all of its file back, and the free
   space is still erased.
@@ -222,8 +233,8 @@ Proved of the other commands:
   which makes it live. With or without `--prefix`, that doesn't check its contents, so a damaged
   file comes back damaged. A 15th restore only appends a copy, after checking the file's checksum.
 - After a cut replace, deleting the live version first marks the other, and never brings it back.
-- Without `-n`, a restore is refused if a later deleted file is damaged and its name is as long. For
-  a rollback, that's only tested.
+- Without `-n`, a restore or a rollback is refused if a later deleted file is damaged and its name is
+  as long, or if an earlier deleted version differs and has the marks of a restore.
 - `get` hands over only bytes that have passed their checksum. They're those of the numbered file,
   or else of the only live file with that name. It doesn't see past a damaged header, so after a cut
   replace that can be the old version.
@@ -252,6 +263,7 @@ Only tested:
 - Whether a copy finds its file unchanged, the old version's number, and the advice in "no room".
 - That `restore --prefix` gives the refusal that plain restores would meet first, and that both
   `--prefix` commands otherwise leave just the bytes that plain ones would.
+- That in a session with no cuts, a restore without `-n` gives what was deleted last or is refused.
 - Telling a damaged name from damaged contents. The proofs only know that a sound file has neither.
 - That `salvage` lists files in order, and none from inside another (NOTES.md has one exception).
 - Damage: every single flipped bit of a small flash's live and deleted files, of a log with no step

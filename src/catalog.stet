@@ -168,6 +168,7 @@ pub type Refusal =
   | names_shared
   | name_damaged
   | newer_file_damaged
+  | earlier_may_be_last(name: List<u8>)
   | damaged(at: Int)
   | damaged_log
   | damaged_in_squeeze
@@ -300,6 +301,12 @@ pub fn Catalog.numbered_file(self, name: [u8], number: Int) -> Entry {
   entry
 }
 
+fn read_unchecked(chip: Chip, entry: Entry) -> List<u8> {
+  proved require entry.fits_on(chip.geometry)
+
+  chip.read(:files, entry.at + header.size + entry.name.size, entry.header.contents_size)
+}
+
 pub fn read_contents(chip: Chip, entry: Entry) -> List<u8> {
   proved require entry.fits_on(chip.geometry)
 
@@ -325,8 +332,7 @@ pub fn read_contents(chip: Chip, entry: Entry) -> List<u8> {
       and crc.crc32(crc.crc32(0, entry.name), bytes) != entry.header.body_checksum
   }
 
-  at = entry.at + header.size + entry.name.size
-  contents = chip.read(:files, at, entry.header.contents_size)
+  contents = read_unchecked(chip, entry)
   if checksum.of_body(entry.name, contents) != entry.header.body_checksum {
     fail Refusal.bad_checksum
   }
@@ -829,6 +835,75 @@ fn Catalog.check_is_newest(self, chip: Chip, entry: Entry) {
   }
 }
 
+// An earlier version can only have been deleted after this one if it was restored. Its third mark
+// deleted it, and its fourth brought it back.
+fn Entry.may_have_outlived(self, newest: Entry) -> Bool {
+  @header.marks >= 4 and @header.state() is :deleted and @at < newest.at and @name == newest.name
+}
+
+spec fn Entry.contents_in(self, cells: [u8]) -> [u8] {
+  from = @at + header.size + @name.size
+  to = from + @header.contents_size
+  if to <= cells.size { cells[from..to] } else { [] }
+}
+
+// One of these files may have been deleted after that one, and isn't the same.
+spec fn has_rival(files: [Entry], entry: Entry, cells: [u8]) -> Bool {
+  any other in files {
+    other.may_have_outlived(entry)
+      and (other.header.body_checksum != entry.header.body_checksum
+        or other.contents_in(cells) != entry.contents_in(cells))
+  }
+}
+
+// Different contents can share a checksum, and damage can make them the same, so this compares
+// both.
+fn have_same_contents(chip: Chip, one: Entry, other: Entry) -> Bool {
+  proved require one.fits_on(chip.geometry) and other.fits_on(chip.geometry)
+
+  claim if succeeds and reads_are_true() {
+    result
+      == (one.header.body_checksum == other.header.body_checksum
+        and one.contents_in(chip.files) == other.contents_in(chip.files))
+  }
+
+  one.header.body_checksum == other.header.body_checksum
+    and read_unchecked(chip, one) == read_unchecked(chip, other)
+}
+
+// The flash doesn't record the order of deletions, so this refuses the newest file of a name if one
+// of these may have been deleted after it.
+fn check_went_last(chip: Chip, entry: Entry, files: [Entry]) {
+  proved require entry.fits_on(chip.geometry)
+  proved require every other in files { other.fits_on(chip.geometry) }
+
+  claim if reads_are_true() and not fails flash.Fault(_) {
+    succeeds == not has_rival(files, entry, chip.files)
+  }
+
+  for other in files {
+    if other.may_have_outlived(entry) and not have_same_contents(chip, other, entry) {
+      fail Refusal.earlier_may_be_last(entry.name)
+    }
+  }
+}
+
+// Without a number, it can't be told that this is the file to restore.
+spec fn Catalog.is_in_doubt(self, entry: Entry, cells: [u8]) -> Bool {
+  @may_hide_newer(entry, cells) or has_rival(@entries, entry, cells)
+}
+
+fn Catalog.check_choice(self, chip: Chip, entry: Entry) {
+  proved require chip.geometry == @geometry and @entries.has(entry)
+
+  claim if reads_are_true() and not fails flash.Fault(_) {
+    succeeds == not @is_in_doubt(entry, chip.files)
+  }
+
+  @check_is_newest(chip, entry)
+  check_went_last(chip, entry, @entries)
+}
+
 pub fn Catalog.restore(take self, edit chip: Chip, name: [u8], number: Int?) {
   proved require chip.geometry == @geometry
   require 1 <= name.size <= header.max_name_size
@@ -860,11 +935,12 @@ pub fn Catalog.restore(take self, edit chip: Chip, name: [u8], number: Int?) {
 
   claim if fails Refusal(_) { Flash.program never called and chip.files == old chip.files }
 
-  // It doesn't take a file for the newest while damage may hide a newer one.
+  // It doesn't pick a file by itself while damage may hide a newer one, or an earlier one may have
+  // been deleted last.
   claim if reads_are_true()
       and number is none
       and (old self).restorable_file(name, number) returns entry
-      and (old self).may_hide_newer(entry, old chip.files) {
+      and (old self).is_in_doubt(entry, old chip.files) {
     fails and Flash.program never called
   }
 
@@ -872,7 +948,7 @@ pub fn Catalog.restore(take self, edit chip: Chip, name: [u8], number: Int?) {
   claim if (old self).restorable_file(name, number) returns entry
       and entry.header.marks < header.last_mark
       and (number is not none
-        or (reads_are_true() and not (old self).may_hide_newer(entry, old chip.files))) {
+        or (reads_are_true() and not (old self).is_in_doubt(entry, old chip.files))) {
     succeeds or fails flash.Fault
   }
 
@@ -890,7 +966,7 @@ pub fn Catalog.restore(take self, edit chip: Chip, name: [u8], number: Int?) {
     superseded_has_its_name(self, chip.files, entry)
   }
 
-  if number is none { @check_is_newest(chip, entry) }
+  if number is none { @check_choice(chip, entry) }
   if entry.header.marks < header.last_mark {
     add_mark(edit chip, entry)
   } else {

@@ -63,8 +63,8 @@ fn with_deleted(rows: [Row], name: [u8]) -> List<Row> {
 }
 
 // The listing after a command that isn't cut, or none if it's refused. No session is long enough
-// for a file's marks to run out.
-fn model(rows: [Row], command: Command) -> List<Row>? {
+// for a file's marks to run out. `were_restored` says of each row whether its marks show a restore.
+fn model(rows: [Row], were_restored: [Bool], command: Command) -> List<Row>? {
   match command {
     :copy_in(name, contents, options) => {
       new = Row { name, contents, span: 17 + name.size + contents.size, is_live: true }
@@ -78,6 +78,11 @@ fn model(rows: [Row], command: Command) -> List<Row>? {
       index = (number else newest + 1) - 1
       chosen = try rows.get(index)
       if chosen.name != name or chosen.is_live { return none }
+      for earlier, row in rows[..index] {
+        is_rival = row.name == name and not row.is_live and row.contents != chosen.contents
+        if number is none and is_rival and were_restored[earlier] { return none }
+      }
+
       var after = with_deleted(rows, name)
       after[index].is_live = true
       after
@@ -104,7 +109,8 @@ fn random_command(edit rng: random.Rng) -> Command {
 fn check_command(edit chip: FakeFlash, command: Command, cut: Cut?) {
   before = with Flash = edit chip { checked_rows() }
   cells = copy chip.areas
-  expected = model(before, command)
+  entries = with Flash = edit chip { catalog.scan(Chip(geometry)).entries }
+  expected = model(before, entries.map(entry => entry.header.marks > 3), command)
   var was_cut = false
   chip.cut = cut
   with Flash = edit chip {

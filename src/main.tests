@@ -1,4 +1,5 @@
 // These tests run the real main on a simulated machine.
+import crc
 import server/scenarios {
   CommandResult, check_all_or_nothing, check_concurrent, start_command, power_loss, read_file,
   read_file_bytes, run_command, write_file,
@@ -968,7 +969,8 @@ test "restore --replace swaps the versions, and is a plain restore with no live 
     expect output_of("f get a") == "aa"
     _ = output_of("f delete a")
     flip_bits(299, 1)
-    expect output_of("f restore a --replace") == "Restored a.\n"
+    expect run_command("f restore a --replace") == may_be_last("a")
+    expect output_of("f restore a --replace -n 3") == "Restored a.\n"
   })
 }
 
@@ -1038,7 +1040,7 @@ test "a cut restore leaves one live version" with scenarios {
     expect output_of("f get a") == contents
     _ = output_of("f verify")
     _ = output_of("f delete a")
-    expect run_command("f restore a --cut-after 0") == power_failure
+    expect run_command("f restore a -n 3 --cut-after 0") == power_failure
   })
 }
 
@@ -1647,5 +1649,69 @@ test "a restore doesn't bring back the version that was rolled back" with scenar
     expect_no_change("f restore cfg {each("", "--replace", "--prefix")}", may_be_last("cfg"))
     _ = output_of("f restore cfg -n 1")
     expect output_of("f get cfg") == "secret 1\n"
+  })
+}
+
+test "a restore that's in doubt is refused for the whole prefix, and for a rollback"
+    with scenarios {
+  after_script(
+    ["copy r4 c1", "copy r1 cfg", "copy r2 cfg --replace", "restore cfg --replace"],
+    () => {
+      _ = output_of("f delete c --prefix")
+      expect_no_change("f restore c --prefix", may_be_last("cfg"))
+      expect run_command("f", input: "restore cfg -n 2\nget cfg\ncopy r3 cfg --replace\n")
+        == CommandResult {
+          stdout: "Restored cfg.\nsecret 1\nCopied cfg, 9 bytes.\n" + old_version(2),
+        }
+
+      expect_no_change("f restore cfg --replace", may_be_last("cfg"))
+      expect output_of("f restore c --prefix") == "Restored c1.\n"
+      expect output_of("f get cfg") == "secret 3\n"
+      expect_no_change("f restore cfg", refusal("a live file already has that name"))
+    },
+  )
+}
+
+test "an earlier version that's live, the same or never restored raises no doubt" with scenarios {
+  after_script(["copy r1 cfg", "copy r2 cfg --replace", "copy r3 cfg --replace"], () => {
+    for number in [3, 2] {
+      expect output_of("f restore cfg --replace") == "Restored cfg.\n" + old_version(number)
+    }
+
+    expect output_of("f get cfg") == "secret 3\n"
+    for line in ["copy r4 a", "delete a", "restore a", "delete a", "copy r4 a", "delete a"] {
+      _ = output_of("f {line}")
+    }
+
+    expect output_of("f restore a") == "Restored a.\n"
+    expect output_of("f list").contains("\n5  live ")
+  })
+}
+
+test "damage that may hide a newer version is reported before the doubt" with scenarios {
+  after_script(rollback, () => {
+    for line in ["copy r3 cfh", "delete cf --prefix"] { _ = output_of("f {line}") }
+    flip_bits(58 + 20, 1)
+    expect_no_change(
+      "f restore cfg {each("", "--prefix")}",
+      refusal("a newer deleted file is damaged, and may have had that name. Pick one with -n"),
+    )
+  })
+}
+
+test "versions differ even if they share a checksum, or damage makes them alike" with scenarios {
+  is_damaged = each(false, true)
+  after_script([], () => {
+    // Contents of one size that end with their own CRC-32 all have the same checksum.
+    for name in ["r1", "r2"] {
+      var contents = read_file_bytes(name) else panic("there's no such file")
+      if not is_damaged { contents.put_le32(crc.crc32(0, contents)) }
+      write_file(name, contents)
+    }
+
+    for line in rollback { _ = output_of("f {line}") }
+    _ = output_of("f delete cfg")
+    if is_damaged { flip_bits(20 + 7, '1' ^ '2') } else { expect cells(4, 17) == cells(37, 50) }
+    expect_no_change("f restore cfg", may_be_last("cfg"))
   })
 }

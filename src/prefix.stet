@@ -160,11 +160,12 @@ fn Catalog.check_restores(self, chip: Chip, picked: [Entry]) -> List<List<u8>?> 
   }
 
   claim if succeeds and reads_are_true() {
-    every entry in picked { not @may_hide_newer(entry, chip.files) }
+    every entry in picked { not @is_in_doubt(entry, chip.files) }
   }
 
   claim if reads_are_true() and @can_restore(picked, chip.files) { never fails Refusal(_) }
 
+  by_name = @entries.group_by(entry => entry.name)
   var copies = List<List<u8>?>(), checked_sizes = Set<Int>(), reserved: Address = 0
   for index, entry in picked {
     invariant reserved == copied_span(picked[..index]) and reserved <= @free()
@@ -180,13 +181,14 @@ fn Catalog.check_restores(self, chip: Chip, picked: [Entry]) -> List<List<u8>?> 
     }
 
     invariant if reads_are_true() {
-      every i in 0..index { not @may_hide_newer(picked[i], chip.files) }
+      every i in 0..index { not @is_in_doubt(picked[i], chip.files) }
     }
 
     prove copied_span(picked[..index + 1]) <= copied_span(picked)
 
     // The first check for a size of name reads every file that a later one would.
     if checked_sizes.add(entry.name.size) { @check_is_newest(chip, entry) }
+    if by_name.get(entry.name) is some(namesakes) { check_went_last(chip, entry, namesakes) }
     if entry.header.marks < header.last_mark {
       copies.push(none)
     } else {
@@ -200,13 +202,14 @@ fn Catalog.check_restores(self, chip: Chip, picked: [Entry]) -> List<List<u8>?> 
   copies
 }
 
-// No damage stands in the way of these files, and there's room for those that have to be copied.
+// No damage or doubt stands in the way of these files, and there's room for those that have to be
+// copied.
 spec fn Catalog.can_restore(self, picked: [Entry], cells: [u8]) -> Bool {
   @ends_in(cells)
     and layout.is_clean(cells)
     and copied_span(picked) <= @free()
     and every entry in picked {
-      not @may_hide_newer(entry, cells)
+      not @is_in_doubt(entry, cells)
         and (entry.header.marks < header.last_mark or entry.is_intact_in(cells))
     }
 }
@@ -283,8 +286,9 @@ pub fn Catalog.restore_all(take self, edit chip: Chip, prefix: [u8]) -> List<Ent
     }
   }
 
-  // It doesn't take a file for the newest while damage may hide a newer one.
-  claim if reads_are_true() and any entry in wanted { (old self).may_hide_newer(entry, was) } {
+  // It doesn't pick a file while damage may hide a newer one, or an earlier one may have been
+  // deleted last.
+  claim if reads_are_true() and any entry in wanted { (old self).is_in_doubt(entry, was) } {
     fails and Flash.program never called
   }
 

@@ -33,9 +33,7 @@ fn has_damaged_name(chip: Chip, entry: Entry) -> Bool {
     result == entry.version_in(chip.files).has_damaged_name()
   }
 
-  at = entry.at + header.size + entry.name.size
-  contents = chip.read(:files, at, entry.header.contents_size)
-  checksum.blames_name(entry.header.body_checksum, entry.name, contents)
+  checksum.blames_name(entry.header.body_checksum, entry.name, read_unchecked(chip, entry))
 }
 
 // Just two of these entries are live under one name, it's this one, and neither's name is damaged.
@@ -277,6 +275,13 @@ pub fn Catalog.roll_back(take self, edit chip: Chip, name: [u8], number: Int?) -
         and versions.have_only(was, chip.files, entry.version_in(was)))
   }
 
+  claim if reads_are_true()
+      and number is none
+      and (old self).deleted_file(name, number) returns entry
+      and (old self).is_in_doubt(entry, was) {
+    fails and Flash.program never called
+  }
+
   // It needs no room while that file has a mark left.
   claim if (old self).is_clean_scan_of(was)
       and not old @is_damaged
@@ -284,13 +289,13 @@ pub fn Catalog.roll_back(take self, edit chip: Chip, name: [u8], number: Int?) -
       and (old self).deleted_file(name, number) returns entry
       and entry.is_intact_in(was)
       and entry.header.marks < header.last_mark
-      and (number is not none or not (old self).may_hide_newer(entry, was)) {
+      and (number is not none or not (old self).is_in_doubt(entry, was)) {
     never fails Refusal(_)
   }
 
   outgoing = @replaceable_file(chip, name)
   incoming = @deleted_file(name, number)
-  if number is none { @check_is_newest(chip, incoming) }
+  if number is none { @check_choice(chip, incoming) }
   contents = read_contents(chip, incoming)
   proof settling_keeps_versions(was)
   proof if @is_clean_scan_of(was) {

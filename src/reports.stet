@@ -168,6 +168,8 @@ pub fn refusal(refusal: Refusal) -> Text {
     :name_damaged => "the live file's name is damaged, so it may be another file. Delete it first"
     :newer_file_damaged =>
       "a newer deleted file is damaged, and may have had that name. Pick one with -n"
+    :earlier_may_be_last(name) =>
+      "{shown(name)} has an earlier version that may have been deleted last. Pick one with -n"
     :squeeze_unfinished => "a squeeze was interrupted. Run squeeze to finish it"
     :damaged_log => "a squeeze was interrupted, and its log is damaged. {salvage_advice}"
     :damaged_in_squeeze => "the flash was damaged during the squeeze, and files may be lost. "
