@@ -1715,3 +1715,15 @@ test "versions differ even if they share a checksum, or damage makes them alike"
     expect_no_change("f restore cfg", may_be_last("cfg"))
   })
 }
+
+test "a default name is the same on the command line as at the console" with scenarios {
+  name = "edge\u{200F}.cfg"
+  after_script([], () => {
+    write_file(name, "v1\n")
+    expect run_command("f", input: "copy {name}").stdout == "Copied edge\u{FFFD}.cfg, 3 bytes.\n"
+    write_file(name, "v2\n")
+    expect output_of("f copy ./{name} --replace")
+      == "Copied edge\u{FFFD}.cfg, 3 bytes.\n" + old_version(1)
+    expect output_of("f get {name}") == "v2\n"
+  })
+}
