@@ -1,5 +1,7 @@
 // These tests run the real main on a simulated machine.
 import crc
+import shlex
+import system
 import server/scenarios {
   CommandResult, check_all_or_nothing, check_concurrent, start_command, power_loss, read_file,
   read_file_bytes, run_command, write_file,
@@ -1725,5 +1727,48 @@ test "a default name is the same on the command line as at the console" with sce
     expect output_of("f copy ./{name} --replace")
       == "Copied edge\u{FFFD}.cfg, 3 bytes.\n" + old_version(1)
     expect output_of("f get {name}") == "v2\n"
+  })
+}
+
+// What a name can be made of. `escape` is the character that stands for 0xFC in an argument.
+table Piece | bytes: List<u8> {
+  letter    | ['n']
+  accent    | [0xC3, 0xA9]
+  space     | [' ']
+  quote     | ['"']
+  backslash | ['\\']
+  control   | [0x1B]
+  direction | [0xE2, 0x80, 0x8F]
+  replaced  | [0xEF, 0xBF, 0xBD]
+  escape    | [0xF4, 0x8F, 0xBB, 0xBC]
+  latin_1   | [0xFC]
+  cut_short | [0xC3]
+}
+
+type Pieces = List<Piece> where 1 <= it.size <= 3
+
+test "a name is stored and found as its bytes, or else refused as not UTF-8" (pieces: Pieces)
+    with scenarios {
+  is_given = each(false, true)
+  name = pieces.flat_map(piece => piece.bytes).repeat(each(1, 20))
+  argument = system.decode_file_name(name)
+  path = "caf\u{10FEE9}/{argument}"
+  command = shlex.join(if is_given { ["f", "copy", "r1", argument] } else { ["f", "copy", path] })
+  after_script([], () => {
+    write_file(path, "secret 1\n")
+    before = read_file_bytes("f")
+    outcome = run_command(command)
+    if name.utf8() is some(text) {
+      expect outcome.exit_code == 0 and cells(17, 17 + name.size + 9) == name + "secret 1\n".bytes
+      expect run_command("f", input: shlex.join(["get", text])).stdout == "secret 1\n"
+      for action in ["delete", "restore", "delete --prefix", "restore --prefix"] {
+        _ = output_of("f {action} {shlex.join([argument])}")
+      }
+
+      expect output_of(shlex.join(["f", "get", argument])) == "secret 1\n"
+    } else {
+      expect outcome.exit_code == 2 and outcome.stderr.contains("isn't UTF-8")
+      expect read_file_bytes("f") == before
+    }
   })
 }
