@@ -36,8 +36,12 @@
     end as they were, or `squeeze` or `verify` exits 1. A file's own mark may still change its state.
 
 ## Other rules
-- A name is 1 to 255 bytes, and defaults to the last part of the file's path. Two live files can't
-  share one, so without `--replace`, `copy` and `restore` refuse a name that's in use.
+- A name is 1 to 255 bytes of UTF-8, and defaults to the last part of the file's path, byte for
+  byte. `copy` refuses any other with exit 2. Two live files can't share one, so without
+  `--replace`, `copy` and `restore` refuse a name that's in use.
+- Earlier releases stored a NAME that isn't UTF-8 with U+10FE00 + b for each bad byte b, so `get`,
+  `delete` and `restore` look for such a NAME in that form. Any other name that they stored with
+  escapes, such as `z\x{fc}rich.cfg`, is reached by typing the bytes that are on the flash.
 - If a cut replace leaves both versions marked live, the later one in the listing is live, and the
   earlier is deleted. Its mark is cleared by the next squeeze, the next replace of any file, or the
   deletion of the live version. If a replace restores that very file, it uses up no further restore.

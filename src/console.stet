@@ -2,6 +2,7 @@
 import cli
 import io
 import shlex
+import system
 import ./commands { Failure }
 import ./syntax { Command }
 
@@ -35,14 +36,14 @@ fn run_line(image_path: Path, line: [u8]) -> u8? {
   if words.is_empty() { return 0 }
   if words == ["exit"] { return none }
   typed = cli.parse<Line>("squeezer", words.map(word => word[..])) catch e { return cli.report(e) }
-  commands.run(image_path, typed.command.action(path_of))
+  commands.run(image_path, typed.command.action(:console, file => file, path_of))
   0
 }
 
 // A script may come from someone else, so it can only name files in the working folder or below.
 fn path_of(name: Text) -> Path {
   here: Path = "."
-  here.resolve_inside(name) catch _ {
+  here.resolve_inside(system.decode_file_name(name)) catch _ {
     fail commands.misuse("the console only reaches files in the working folder or below it")
   }
 }

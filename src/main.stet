@@ -22,7 +22,10 @@ claim never uses Flash except [Chip.read, Chip.program, Chip.erase]
 fn main() -> u8 {
   options = cli.read<Options>("squeezer") catch e { return cli.report(e) }
   command = options.command else return console.run(options.image.path())
-  commands.run(options.image.path(), command.action(file => file.path())) catch e {
+  commands.run(
+    options.image.path(),
+    command.action(:command_line, file => file.text(), file => file.path()),
+  ) catch e {
     return e.report()
   }
 

@@ -1766,9 +1766,31 @@ test "a name is stored and found as its bytes, or else refused as not UTF-8" (pi
       }
 
       expect output_of(shlex.join(["f", "get", argument])) == "secret 1\n"
+      write_file(argument, "secret 1\n")
+      expect run_command("f", input: shlex.join(["copy", text, "--replace"])).stdout
+        .ends_with(" is unchanged.\n")
     } else {
       expect outcome.exit_code == 2 and outcome.stderr.contains("isn't UTF-8")
       expect read_file_bytes("f") == before
     }
+  })
+}
+
+test "a file whose name isn't UTF-8 can be copied under another" with scenarios {
+  after_script([], () => {
+    write_file("z\u{10FEFC}rich.cfg", "v1\n")
+    expect output_of("f copy z\u{10FEFC}rich.cfg zurich.cfg") == "Copied zurich.cfg, 3 bytes.\n"
+  })
+}
+
+test "the names that earlier releases made of other bytes can still be reached" with scenarios {
+  // These were the names of a file in Latin-1 when it was given as NAME, and by default.
+  name = each("z\u{10FEFC}rich.cfg", `z\x{fc}rich.cfg`)
+  after_script(["copy r1 '{name}'"], () => {
+    for action in ["delete", "restore", "delete --prefix", "restore --prefix"] {
+      _ = output_of("f {action} '{name}'")
+    }
+
+    expect output_of("f get '{name}'") == "secret 1\n"
   })
 }

@@ -1,19 +1,20 @@
 // The commands as a user types them, on the command line or at the console's prompt.
 import cli
 import settings
+import system
 import ./catalog { Name }
 import ./commands { Action, Failure }
 import ./copying
 import ./flash { Geometry, SectorCount, SectorSize }
 
 // `HostFile` is how a file on the host is named, which differs between the two.
-pub type Command<HostFile: Shown> =
+pub type Command<HostFile> =
   | format(Format)  // make a new image of erased flash
-  | copy_in(file: HostFile, name: Name?, Copying)  // copy a file to the flash
+  | copy_in(file: HostFile, name: Text?, Copying)  // copy a file to the flash
   | list  // list the files, live or not
-  | get(name: Name, out: HostFile?, Which)  // copy a file from the flash, or print it
-  | delete(name: Name?, Deleting)  // mark a file as deleted
-  | restore(name: Name, Restoring)  // bring back a deleted file
+  | get(name: Text, out: HostFile?, Which)  // copy a file from the flash, or print it
+  | delete(name: Text?, Deleting)  // mark a file as deleted
+  | restore(name: Text, Restoring)  // bring back a deleted file
   | preview  // show what a squeeze would erase and recover
   | squeeze(Power)  // recover deleted files' space, or finish doing so
   | verify  // check the live files and the free space for damage
@@ -50,7 +51,7 @@ pub data Power {
   cut_after: Size?,  // lose power in the flash operation that follows N whole ones
 }
 
-pub Command<HostFile: Shown + cli.Cli> is cli.Cli { copy_in as "copy" }
+pub Command<HostFile: cli.Cli> is cli.Cli { copy_in as "copy" }
 
 pub Copying is cli.Cli { cut_after as "--cut-after N" }
 
@@ -80,11 +81,35 @@ fn Format.geometry(self) -> Geometry {
   Geometry { sector_size, sector_count: @sectors }
 }
 
-// The name that a file gets on the flash if the user gives none.
-fn default_name(source: Str) -> Name {
-  (_, base_name) = source.cut_last('/')
-  Name.of(base_name else source) else fail commands.misuse("give the file a name on the flash")
+// Where a command was typed. The command line's words come with escapes for some of their bytes.
+pub type Origin = command_line | console
+
+// The text that was typed, or none if it isn't UTF-8.
+fn Origin.typed(self, word: Str) -> Text? {
+  match self {
+    :command_line => system.raw_name_bytes(word).into_text()
+    :console => copy word
+  }
 }
+
+fn sized_name(text: Str) -> Name {
+  Name.of(text) else fail commands.misuse("NAME must have 1 to 255 bytes (see --help)")
+}
+
+// The name that a copy gets on the flash: the one that's given, or else the last part of its path.
+fn Origin.new_name(self, given: Text?, source: Str) -> Name {
+  if given is some(word) {
+    return sized_name(@typed(word) else fail commands.misuse("NAME isn't UTF-8"))
+  }
+
+  (_, base_name) = source.cut_last('/')
+  text = @typed(base_name else source)
+    else fail commands.misuse("that file's name isn't UTF-8, so give it another on the flash")
+  Name.of(text) else fail commands.misuse("give the file a name on the flash")
+}
+
+// A name to look for. Earlier releases stored one that isn't UTF-8 with its escapes.
+fn Origin.sought_name(self, word: Str) -> Name { sized_name(@typed(word) else copy word) }
 
 // An address may have commas where the tables put them.
 fn parse_address(text: Str) -> Int? {
@@ -97,32 +122,41 @@ fn parse_address(text: Str) -> Int? {
   }
 }
 
-pub fn Command.action(self, path_of: fn(HostFile) -> Path fails Failure) -> Action {
+pub fn Command.action(
+  self,
+  origin: Origin,
+  text_of: fn(HostFile) -> Text,
+  path_of: fn(HostFile) -> Path fails Failure,
+) -> Action {
   match self {
     :format(format) => :format(format.geometry())
     :copy_in(file, name, how) => :copy_in(
       path_of(file),
-      name else default_name("{file}"),
+      origin.new_name(name, text_of(file)),
       copying.Options { replace: how.replace, squeeze: how.squeeze },
       how.cut_after,
     )
     :list => :list
-    :get(name, out, which) =>
-      :get(name, which.number, if out is some(file) { path_of(file) } else { none })
+    :get(name, out, which) => :get(
+      origin.sought_name(name),
+      which.number,
+      if out is some(file) { path_of(file) } else { none },
+    )
     :delete(some(name), Deleting { number: none, prefix }) => if prefix {
-      :delete_all(name)
+      :delete_all(origin.sought_name(name))
     } else {
-      :delete(name)
+      :delete(origin.sought_name(name))
     }
     :delete(_, Deleting { prefix: true, .. }) =>
       fail commands.misuse("delete --prefix takes a name, and no -n")
     :delete(none, Deleting { number: some(number), .. }) => :delete_damaged(number)
     :delete(_, _) => fail commands.misuse("delete takes either a name or -n")
     :restore(name, Restoring { prefix: true, number: none, replace: false, cut_after }) =>
-      :restore_all(name, cut_after)
+      :restore_all(origin.sought_name(name), cut_after)
     :restore(_, Restoring { prefix: true, .. }) =>
       fail commands.misuse("restore --prefix takes neither -n nor --replace")
-    :restore(name, how) => :restore(name, how.number, how.replace, how.cut_after)
+    :restore(name, how) =>
+      :restore(origin.sought_name(name), how.number, how.replace, how.cut_after)
     :preview => :preview
     :squeeze(power) => :squeeze(power.cut_after)
     :verify => :verify
