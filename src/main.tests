@@ -1794,3 +1794,17 @@ test "the names that earlier releases made of other bytes can still be reached" 
     expect output_of("f get '{name}'") == "secret 1\n"
   })
 }
+
+fn also_deleted(number: Int, name: Str) -> Text {
+  "File {number}, {name}, now counts as deleted too. It can be restored until the next squeeze.\n"
+}
+
+test "a deletion says that it leaves another name's pair looking like a cut replace"
+    with scenarios {
+  after_script(["copy r1 a", "copy r2 a --replace", "copy r3 b", "copy r4 b --replace"], () => {
+    for address in [0, 54] { flip_bits(address, 0b100) }
+    expect output_of("f delete a") == deleted_lines(["a"]) + also_deleted(3, "b")
+    _ = output_of("f restore b --replace -n 3")
+    expect output_of("f get b") == "secret 3\n"
+  })
+}
