@@ -1,5 +1,6 @@
 // These tests run the real main on a simulated machine.
 import crc
+import random
 import shlex
 import system
 import server/scenarios {
@@ -1806,5 +1807,52 @@ test "a deletion says that it leaves another name's pair looking like a cut repl
     expect output_of("f delete a") == deleted_lines(["a"]) + also_deleted(3, "b")
     _ = output_of("f restore b --replace -n 3")
     expect output_of("f get b") == "secret 3\n"
+  })
+}
+
+// The number and the name of each live file in the listing.
+fn live_rows() -> List<(Int, Text)> {
+  var rows = List<(Int, Text)>()
+  for index, line in output_of("f list").lines() {
+    if line.words().list() is [_, "live", _, _, _, name] { rows.push((index, name)) }
+  }
+
+  rows
+}
+
+test "whatever names and marks have flipped, a deletion names each file that it takes" (seed: u64)
+    with scenarios {
+  var rng = random.new(seed)
+  with_image(() => {
+    count = 3 + rng.below(4)
+    for _ in 0..count {
+      name = ["a", "c"][rng.below(2)]
+      copy_file(name, 20)
+      _ = output_of("f delete {name}")
+    }
+
+    // Most files come back, and a few have a flipped name or flipped contents.
+    for at in 0..20 * count by 20 {
+      if rng.below(6) > 0 { flip_bits(at, 0b100) }
+      if rng.below(4) == 0 { flip_bits(at + 17 + rng.below(2), 0b010) }
+    }
+
+    while live_rows() is [_, ..] {
+      before = live_rows()
+      (number, name) = before[rng.below(before.size)]
+      is_numbered = rng.below(2) == 0
+      outcome = run_command(if is_numbered { "f delete -n {number}" } else { "f delete {name}" })
+      after = live_rows()
+      if outcome.exit_code != 0 {
+        expect is_numbered and after == before
+        continue
+      }
+
+      target = if is_numbered { number } else { before.filter(row => row.1 == name)[0].0 }
+      others = before.filter(row => row.0 != target and not after.has(row))
+      expect after.size == before.size - 1 - others.size
+      expect outcome.stdout
+        == deleted_lines([name]) + others.map(row => also_deleted(row.0, row.1)).join("")
+    }
   })
 }
