@@ -34,6 +34,7 @@
 14. Wherever the power fails in a restore, each name is as it was, or has its whole file back.
 15. One flipped bit in an interrupted squeeze never costs me another file unreported: the live files
     end as they were, or `squeeze` or `verify` exits 1. A file's own mark may still change its state.
+16. A `delete` names every file that it takes.
 
 ## Other rules
 - A name is 1 to 255 bytes of UTF-8, and defaults to the last part of the file's path, byte for
@@ -80,7 +81,9 @@
   stray bit in the free space blocks copies there for good.
 - If just two files that are marked live share a name, that's taken for a cut replace, even if a
   flipped mark caused it. It's damage if more do, or if either's name is damaged. Then `verify`
-  reports it, `get` needs `-n`, and `delete` takes the earliest.
+  reports it, `get` needs `-n`, and `delete` takes the earliest. If a `delete` by name or number
+  leaves two that pass for a cut replace, it goes ahead, and says that the earlier now counts as
+  deleted too. `restore --replace` brings that one back.
 - A name counts as damaged if its file's checksum is wrong, and would be right with one byte of the
   name changed.
 - A copy that lost power can leave bytes that pass for the start of a whole file, which runs on over

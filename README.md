@@ -100,6 +100,8 @@ earlier as deleted. That has these limits:
   next squeeze drops the other.
 - Two files whose names only match because one is damaged are reported, and not taken for a replace,
   so long as the damage is within one byte of the name. A replace is refused until that's dealt with.
+- If damage has left more live files sharing names, a `delete` can leave just such a pair. It then
+  names the earlier one, as in "File 3, b, now counts as deleted too".
 - Until the next squeeze or replace, each command reads both versions to check that, and holds one
   of them in memory.
 
@@ -264,6 +266,7 @@ Only tested:
 - That `restore --prefix` gives the refusal that plain restores would meet first, and that both
   `--prefix` commands otherwise leave just the bytes that plain ones would.
 - That in a session with no cuts, a restore without `-n` gives what was deleted last or is refused.
+- That a `delete` by name or number names any other file that stops counting as live.
 - Telling a damaged name from damaged contents. The proofs only know that a sound file has neither.
 - That `salvage` lists files in order, and none from inside another (NOTES.md has one exception).
 - Damage: every single flipped bit of a small flash's live and deleted files, of a log with no step

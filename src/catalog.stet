@@ -671,7 +671,20 @@ fn Catalog.mark_deleted(self, edit chip: Chip, entry: Entry) {
   add_mark(edit chip, entry)
 }
 
-pub fn Catalog.delete(take self, edit chip: Chip, name: [u8]) {
+// The deleted file's name, and the number and name of any other that stopped counting as live.
+pub data Deletion { name: List<u8>, also_taken: (Int, List<u8>)? }
+
+// Where damage has left live files sharing names, the two that are left without this one may pass
+// for a cut replace. The earlier of them then counts as deleted.
+fn Catalog.deletion_of(self, chip: Chip, entry: Entry) -> Deletion {
+  proved require chip.geometry == @geometry
+
+  others = @entries.filter(other => other.at != entry.at)
+  index = find_superseded(chip, others) else return Deletion { name: entry.name, also_taken: none }
+  Deletion { name: entry.name, also_taken: (@number_of(others[index]), others[index].name) }
+}
+
+pub fn Catalog.delete(take self, edit chip: Chip, name: [u8]) -> Deletion {
   proved require chip.geometry == @geometry
 
   // All that it programs is the next mark of a live file with that name, and before that, of a
@@ -712,12 +725,14 @@ pub fn Catalog.delete(take self, edit chip: Chip, name: [u8]) {
 
   @fail_if_damaged()
   entry = @live_file(name)
+  deletion = @deletion_of(chip, entry)
   @mark_deleted(edit chip, entry)
+  deletion
 }
 
 // Deletes a file by its number alone, since damage may have left a name that can't be typed. A
-// squeeze changes the numbers, so this refuses a file that's sound. Returns the file's name.
-pub fn Catalog.delete_damaged(take self, edit chip: Chip, number: Int) -> List<u8> {
+// squeeze changes the numbers, so this refuses a file that's sound.
+pub fn Catalog.delete_damaged(take self, edit chip: Chip, number: Int) -> Deletion {
   proved require chip.geometry == @geometry
 
   spec is_broken = (old @entries).get(number - 1) is some(entry)
@@ -748,8 +763,9 @@ pub fn Catalog.delete_damaged(take self, edit chip: Chip, number: Int) -> List<u
   entry = @entries[number - 1]
   if not entry.is_live() { fail Refusal.number_not_live }
   if is_intact(chip, entry) { fail Refusal.not_damaged }
+  deletion = @deletion_of(chip, entry)
   @mark_deleted(edit chip, entry)
-  entry.name
+  deletion
 }
 
 // The deleted file with that number, or else the newest with that name.

@@ -140,7 +140,7 @@ test "wherever a stray bit is, a copy leaves a flash that can be changed" (
 
 fn delete(name: Str) {
   var chip = Chip(small)
-  scan(chip).delete(edit chip, name)
+  _ = scan(chip).delete(edit chip, name)
 }
 
 fn restore(name: Str, number: Int? = none) {

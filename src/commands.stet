@@ -138,9 +138,9 @@ fn copy_in(
 fn delete(image_path: Path, name: Name) -> Text {
   var device = image.open_to_change(image_path)
   var chip = Chip(device.geometry)
-  with Flash = edit device { catalog.scan(chip).delete(edit chip, name) }
+  deletion = with Flash = edit device { catalog.scan(chip).delete(edit chip, name) }
   device.close()
-  reports.deleted(name)
+  reports.deletion(deletion)
 }
 
 fn delete_all(image_path: Path, prefix: Name) -> Text {
@@ -154,9 +154,9 @@ fn delete_all(image_path: Path, prefix: Name) -> Text {
 fn delete_damaged(image_path: Path, number: Int) -> Text {
   var device = image.open_to_change(image_path)
   var chip = Chip(device.geometry)
-  name = with Flash = edit device { catalog.scan(chip).delete_damaged(edit chip, number) }
+  deletion = with Flash = edit device { catalog.scan(chip).delete_damaged(edit chip, number) }
   device.close()
-  reports.deleted(name)
+  reports.deletion(deletion)
 }
 
 fn restore(image_path: Path, name: Name, number: Int?, replace: Bool, cut_after: Size?) -> Text {

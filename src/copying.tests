@@ -32,7 +32,7 @@ fn perform(command: Command) {
         _ = files.roll_back(edit chip, name, number)
       }
     }
-    :delete(name) => catalog.scan(chip).delete(edit chip, name)
+    :delete(name) => _ = catalog.scan(chip).delete(edit chip, name)
     :squeeze => squeeze_chip()
   }
 }

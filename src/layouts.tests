@@ -39,7 +39,7 @@ pub fn stored(files: [File]) -> List<Stored> {
 
 pub fn delete(edit chip: FakeFlash, name: [u8]) {
   var tracked = Chip(chip.geometry)
-  with Flash = edit chip { catalog.scan(tracked).delete(edit tracked, name) }
+  with Flash = edit chip { _ = catalog.scan(tracked).delete(edit tracked, name) }
 }
 
 pub fn store(edit chip: FakeFlash, file: Stored) {
@@ -53,7 +53,10 @@ pub fn store(edit chip: FakeFlash, file: Stored) {
   with Flash = edit chip {
     catalog.scan(tracked)
       .append(edit tracked, file.name, file.contents) catch flash.Fault(:power_lost) {}
-    if file.fate is :deleted | :restored { catalog.scan(tracked).delete(edit tracked, file.name) }
+    if file.fate is :deleted | :restored {
+      _ = catalog.scan(tracked).delete(edit tracked, file.name)
+    }
+
     if file.fate is :restored { catalog.scan(tracked).restore(edit tracked, file.name, none) }
   }
 }

@@ -106,7 +106,7 @@ fn check_deletion(start: FakeFlash, prefix: Str) {
       scan(chip).fail_if_damaged()
       while scan(chip).entries.first_where(row => row.is_live() and row.name.starts_with(prefix))
           is some(row) {
-        scan(chip).delete(edit chip, row.name)
+        _ = scan(chip).delete(edit chip, row.name)
       }
     })
   }

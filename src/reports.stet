@@ -1,7 +1,7 @@
 // What the commands print.
 import printf
 import unicode
-import ./catalog { Catalog, Entry, Refusal }
+import ./catalog { Catalog, Deletion, Entry, Refusal }
 import ./copying
 import ./flash { Geometry }
 import ./plan { Method, Plan }
@@ -34,6 +34,13 @@ pub fn copied(name: [u8], size: Size, outcome: copying.Outcome, erase_count: Int
 
 pub fn deleted(name: [u8]) -> Text {
   "Deleted {shown(name)}. It can be restored until the next squeeze.\n"
+}
+
+pub fn deletion(done: Deletion) -> Text {
+  (number, name) = done.also_taken else return deleted(done.name)
+  deleted(done.name)
+    + "File {number}, {shown(name)}, now counts as deleted too. "
+    + "It can be restored until the next squeeze.\n"
 }
 
 pub fn restored(name: [u8], old_number: Int?) -> Text {
