@@ -5,7 +5,7 @@ import shlex
 import system
 import server/scenarios {
   CommandResult, check_all_or_nothing, check_concurrent, start_command, power_loss, read_file,
-  read_file_bytes, run_command, write_file,
+  read_file_bytes, run_command, write_file, main_host,
 }
 
 // Runs a command that has to succeed, and returns what it printed.
@@ -1854,5 +1854,55 @@ test "whatever names and marks have flipped, a deletion names each file that it 
       expect outcome.stdout
         == deleted_lines([name]) + others.map(row => also_deleted(row.0, row.1)).join("")
     }
+  })
+}
+
+// How many writes and syncs a command makes on the host, after a cut on a flash of that size.
+fn host_changes(sectors: Int, arguments: Str) -> Int {
+  image = "f{sectors}"
+  _ = output_of("{image} format --sectors {sectors}")
+  _ = output_of("{image} copy r1")
+  expect run_command("{image} copy r2 r1 --replace --cut-after 2") == power_failure
+  contents = read_file_bytes(image)
+  before = main_host().edit_disk(disk => disk.changes_tried)
+  expect run_command("{image} {arguments}").exit_code <= 1
+  expect read_file_bytes(image) == contents
+  main_host().edit_disk(disk => disk.changes_tried) - before
+}
+
+test "after a cut, a command that changes nothing writes no more on a larger flash" with scenarios {
+  arguments = each(
+    "copy r1 --replace",
+    "copy r1 --replace --squeeze",
+    "copy r1",
+    "delete r2",
+    "delete -n 1",
+    "delete x --prefix",
+    "restore r2",
+    "restore r1 --replace",
+    "restore r --prefix",
+    "list",
+    "get r1",
+    "preview",
+    "verify",
+  )
+  after_script([], () => expect host_changes(16, arguments) == host_changes(1, arguments))
+}
+
+// A write whose sync failed can still be read back, so the copy may find nothing to do. The files
+// are large so that no mark shares a disk block with another, which would save it by luck.
+test "a file that's called unchanged stays so if the host loses power" with scenarios {
+  (command, wanted) =
+    each(("copy c a --replace", "c"), ("restore a --replace", "a"), ("squeeze", "b"))
+  scenarios.run(main, autostart: false, () => {
+    _ = output_of("f format --sector-size 8K --sectors 3")
+    for name in ["a", "b", "c"] { write_file(name, name.repeat(5000)) }
+    for name in ["a", "b"] { _ = output_of("f copy {name} a --replace") }
+    simulate(() => { _ = run_command("f {command}") })
+    outcome = run_command("f copy {wanted} a --replace")
+    if outcome == refusal("a squeeze was interrupted. Run squeeze to finish it") { return }
+    expect outcome.exit_code == 0
+    power_loss()
+    expect output_of("f get a") == read_file(wanted)
   })
 }
