@@ -99,6 +99,9 @@
   are wrong and the power fails in its last erase, it gives that warning and exits 1, not 3.
 - `format` never replaces a file. `get` and `salvage` replace OUT, unless that's the image.
 - An ADDRESS has all of the table's commas or none. With a comma anywhere else, it isn't a number.
+- After a cut or a kill, the next command that changes the flash first writes the whole image file
+  again, as does a `squeeze` with nothing to do. One that's refused or finds its file unchanged
+  doesn't.
 - A command waits while another is changing the same image.
 - The console only reaches host files in the working folder or below it. A script stops at its first
   failing line, with that line's exit code. At a terminal, the console goes on.

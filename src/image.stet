@@ -24,6 +24,9 @@ pub type Image {
   // How many more operations the power lasts for, if it's going to fail.
   pub cut_after: Size? = none,
   is_busy: Bool = false,
+  // A run that was killed, or whose sync failed, may have left bytes that we can read but that
+  // aren't on the disk. A later sync needn't save those, unless they're written again.
+  pub readonly is_unsettled: Bool = false,
 }
 
 fn encode_label(geometry: Geometry) -> List<u8> {
@@ -69,7 +72,7 @@ pub fn open_to_change(path: Path) -> Image {
   file = io.open_to_write(path, create: false)
   file.lock()
   var image = recognize(file)
-  if image.read_file(busy_at, 1) != [0] { image.settle() }
+  image.is_unsettled = image.read_file(busy_at, 1) != [0]
   image
 }
 
@@ -80,20 +83,27 @@ fn recognize(take file: io.File) -> Image {
   Image { file, geometry }
 }
 
-// A run that was killed, or whose sync failed, may have left bytes that we can read but that aren't
-// on the disk. A later sync needn't save those, so write them all again before building on them.
-fn Image.settle(edit self) {
-  end = file_size(@geometry)
-  for at in 0..end by chunk_size {
-    @file.write_at(at, @read_file(at, min(chunk_size, end - at)))
-  }
+fn Image.write_again(self, at: Int, size: Int) { @file.write_at(at, @read_file(at, size)) }
 
+// Saves the whole file. That's slow, so it waits until a change is about to build on it.
+fn Image.settle(edit self) {
+  if not @is_unsettled { return }
+  end = file_size(@geometry)
+  for at in 0..end by chunk_size { @write_again(at, min(chunk_size, end - at)) }
   @sync()
   @is_busy = true
+  @is_unsettled = false
+}
+
+// Saves just these parts, each given by its area, address and size. The label stays as it is.
+pub fn Image.settle_parts(self, parts: [(Area, Size, Size)]) {
+  for (area, at, size) in parts { @write_again(@locate(area, at, size), size) }
+  @sync()
 }
 
 // Records that every write has reached the disk, so that the next run has nothing to settle.
 pub fn Image.close(take self) {
+  @settle()
   if @is_busy {
     @file.write_at(busy_at, [0])
     @sync()
@@ -105,6 +115,7 @@ fn Image.read_file(self, at: Int, size: Int) -> List<u8> {
 }
 
 fn Image.write_file(edit self, at: Int, bytes: [u8]) {
+  @settle()
   if not @is_busy {
     @file.write_at(busy_at, [1])
     @sync()
