@@ -191,6 +191,7 @@ Proved of a squeeze (`run` in src/squeeze.stet has the claims):
 - The whole plan is in the log before the flag is set, a step is marked done only after its sector
   is rewritten, and the flag is erased only after the last step. A restart reads back the plan and
   the progress that were written.
+- If no bit has flipped, its sectors match the log's checksum, so it gives no false warning.
 - Whatever the flash holds, a squeeze ends and doesn't panic, so long as the chip's operations do
   the same.
 
@@ -234,6 +235,7 @@ Proved of the other commands:
 - A plain restore likewise clears one mark of the numbered or the newest deleted file of that name,
   which makes it live. With or without `--prefix`, that doesn't check its contents, so a damaged
   file comes back damaged. A 15th restore only appends a copy, after checking the file's checksum.
+- Unless a `delete` by name or number reports a second file, every other name keeps its live files.
 - After a cut replace, deleting the live version first marks the other, and never brings it back.
 - Without `-n`, a restore or a rollback is refused if a later deleted file is damaged and its name is
   as long, or if an earlier deleted version differs and has the marks of a restore.
@@ -266,7 +268,7 @@ Only tested:
 - That `restore --prefix` gives the refusal that plain restores would meet first, and that both
   `--prefix` commands otherwise leave just the bytes that plain ones would.
 - That in a session with no cuts, a restore without `-n` gives what was deleted last or is refused.
-- That a `delete` by name or number names any other file that stops counting as live.
+- That a `delete` names the right file when it takes a second one, and notices one of the same name.
 - Telling a damaged name from damaged contents. The proofs only know that a sound file has neither.
 - That `salvage` lists files in order, and none from inside another (NOTES.md has one exception).
 - Damage: every single flipped bit of a small flash's live and deleted files, of a log with no step

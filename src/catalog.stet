@@ -677,7 +677,19 @@ pub data Deletion { name: List<u8>, also_taken: (Int, List<u8>)? }
 // Where damage has left live files sharing names, the two that are left without this one may pass
 // for a cut replace. The earlier of them then counts as deleted.
 fn Catalog.deletion_of(self, chip: Chip, entry: Entry) -> Deletion {
-  proved require chip.geometry == @geometry
+  proved require chip.geometry == @geometry and @entries.has(entry) and entry.is_live()
+
+  claim every now: List<u8> {
+    if succeeds
+        and result.also_taken is none
+        and reads_are_true()
+        and @is_scan_of(chip.files)
+        and @has_deleted(entry, chip.files, now) {
+      versions.only_differ_in(chip.files, now, entry.name)
+    }
+  } by {
+    deletion_spares_others(self, entry, chip.files, now)
+  }
 
   others = @entries.filter(other => other.at != entry.at)
   index = find_superseded(chip, others) else return Deletion { name: entry.name, also_taken: none }
@@ -713,6 +725,14 @@ pub fn Catalog.delete(take self, edit chip: Chip, name: [u8]) -> Deletion {
     ((old self).find_live(name) is some(entry)
         and (old self).has_deleted(entry, old chip.files, chip.files))
       or (fails and (old self).has_not_deleted(name, old chip.files, chip.files))
+  }
+
+  // Unless it names another file, no other name loses one.
+  claim if succeeds
+      and result.also_taken is none
+      and reads_are_true()
+      and (old self).is_scan_of(old chip.files) {
+    versions.only_differ_in(old chip.files, chip.files, name)
   }
 
   // It never brings back the other version of a cut replace.
@@ -754,6 +774,13 @@ pub fn Catalog.delete_damaged(take self, edit chip: Chip, number: Int) -> Deleti
       or ((old @entries).get(number - 1) is some(entry)
         and ((old self).has_deleted(entry, old chip.files, chip.files)
           or (fails and (old self).has_not_deleted(entry.name, old chip.files, chip.files))))
+  }
+
+  claim if succeeds
+      and result.also_taken is none
+      and reads_are_true()
+      and (old self).is_scan_of(old chip.files) {
+    versions.only_differ_in(old chip.files, chip.files, result.name)
   }
 
   claim chip.only_differs_in(:files, old chip)
@@ -863,10 +890,13 @@ spec fn Entry.contents_in(self, cells: [u8]) -> [u8] {
   if to <= cells.size { cells[from..to] } else { [] }
 }
 
-// One of these files may have been deleted after that one, and isn't the same.
+// One of these is an earlier, different version, and has been deleted more than once.
 spec fn has_rival(files: [Entry], entry: Entry, cells: [u8]) -> Bool {
   any other in files {
-    other.may_have_outlived(entry)
+    other.name == entry.name
+      and other.at < entry.at
+      and other.header.state() is :deleted
+      and other.header.marks > 3
       and (other.header.body_checksum != entry.header.body_checksum
         or other.contents_in(cells) != entry.contents_in(cells))
   }

@@ -77,6 +77,15 @@ pub spec fn have_only(was: [u8], now: [u8], file: Version) -> Bool {
   }
 }
 
+// Every other name has the same live versions.
+pub spec fn only_differ_in(was: [u8], now: [u8], name: [u8]) -> Bool {
+  opaque
+
+  every other: List<u8> {
+    other == name or live_versions(now, other) == live_versions(was, other)
+  }
+}
+
 // The name has one live version, and no damage could be mistaken for a cut in replacing it.
 pub spec fn can_replace(cells: [u8], name: [u8]) -> Bool {
   live = live_versions(cells, name)
