@@ -1,15 +1,10 @@
 # Notes
 
 ## Open questions
-- **If `restore --prefix` is refused at a later file, do the earlier ones come back?** I decided that
-  they don't, to keep rule 12, though the ticket has it restore them one after another and then stop.
-  It checks every file first. If one would be refused in its turn, it gives the first such refusal
-  and restores none. A longer prefix, or a plain `restore`, still reaches the others.
-- **May a replace be refused because a name is damaged?** I decided that it must, to keep rules 7
-  and 11. A cut replace leaves two files of one name marked live. So can one flipped bit in a name,
-  as from r1.cfg to r3.cfg, and that mustn't pass for a replace and cost a sound file. So a replace
-  is refused if the old version's name is damaged, or while any two live files share a name, since
-  a cut couldn't then be told from the damage. `verify` names the file, and it can be deleted.
+- **Should rolling back a cut replace count as a restore?** If the cut left both versions marked
+  live, the rollback adds no mark to the old one. So after a `delete`, its marks may show no restore,
+  and `restore` picks the newer version without refusing. I kept that, since the refusal goes by the
+  marks, and adding them would use up a restore. README.md gives it as a limit.
 
 ## Rules that must always hold
 1. I never lose a live file, wherever the power fails, and however often. Running the squeeze again
@@ -46,6 +41,9 @@
 - If a cut replace leaves both versions marked live, the later one in the listing is live, and the
   earlier is deleted. Its mark is cleared by the next squeeze, the next replace of any file, or the
   deletion of the live version. If a replace restores that very file, it uses up no further restore.
+- A replace is refused if the old version's name is damaged, or while any two live files share a
+  name, since a cut couldn't then be told from the damage. That keeps rules 7 and 11. `verify` names
+  the file, and it can be deleted.
 - `copy --squeeze` only checks all of the free space if it has to squeeze. A "no room" message gives
   its advice by the sizes alone, and a restore's gives none.
 - In a "no room" from `restore --prefix`, the bytes needed are those of every copy that it would
