@@ -663,8 +663,6 @@ fn Catalog.mark_deleted(self, edit chip: Chip, entry: Entry) {
         and entry.is_toggled(versions.settled(chip.files), now) {
       versions.live_versions(now, entry.name) == []
     }
-  } by {
-    deletion_leaves_none(self, entry, chip.files, now)
   }
 
   if @superseded?.name == entry.name { mark_superseded(edit chip, @superseded) }

@@ -298,6 +298,8 @@ pub fn Catalog.roll_back(take self, edit chip: Chip, name: [u8], number: Int?) -
   if number is none { @check_choice(chip, incoming) }
   contents = read_contents(chip, incoming)
   proof settling_keeps_versions(was)
+
+  // What was read is that version, and giving a superseded file its mark doesn't disturb it.
   proof if @is_clean_scan_of(was) {
     settling_keeps_entry(self, was, incoming)
     deleted_version_is_sound(self, incoming, was)

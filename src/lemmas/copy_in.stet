@@ -40,7 +40,6 @@ proof fn unsealed_file_is_absent(was: [u8], now: [u8]) {
 
   claim layout.has_gained(was, now, [])
 
-  header.unsealed_header_is_empty(now[end..end + header.size])
   if layout.header_at(now, end) is some(found) {
     last_file_counts(was, now, found)
   } else {
@@ -76,7 +75,6 @@ proof fn tail_is_marked(was: [u8], cells: [u8], found: Header, noise: [u8]) {
   claim ends_with(was, now, next) or (not noise.is_empty() and now == cells)
   claim every at in end + header.size..now.size { now[at] == cells[at] }
 
-  header.marks_lead(found, next.marks)
   header.marks_lead(next, found.marks)
   marks_word_is_torn_cleanly(cells, end, found.marks, noise)
 }

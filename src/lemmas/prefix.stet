@@ -323,7 +323,6 @@ proof fn deletions_can_start(files: Catalog, picked: [Entry], prefix: [u8], was:
   claim only_loses(prefix, was, start) and are_left(picked, 0, prefix, start)
 
   settling_keeps_versions(was)
-  entries_are_in_order(files)
   filter_keeps_order(files.entries, entry => entry.is_live() and entry.name.starts_with(prefix))
   prove every entry in picked { entry.is_file_of(start) } by {
     settling_keeps_entry(files, was, entry)
@@ -362,6 +361,5 @@ proof fn next_deletion(picked: [Entry], done: Int, prefix: [u8], was: [u8], cell
     }
   }
 
-  unfold are_left(picked, done, prefix, cells)
   unfold only_loses(prefix, was, cells)
 }

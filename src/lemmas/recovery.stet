@@ -31,8 +31,6 @@ pub proof fn sector_is_erased(
   spec now = after_erase(files, at, size, noise)
   claim has_moved(now, was, plan, index)
   claim if noise.is_empty() and plan.new_end <= at { is_rewritten(now, was, plan, index) }
-
-  prove is_intact(now, was, plan, index + 1)
 }
 
 pub proof fn sector_is_programmed(

@@ -121,7 +121,6 @@ proof fn superseded_is_marked(entry: Entry, cells: [u8]) {
   claim versions.marked_live(cells, 0, entry.name)[0] == entry.version_in(cells)
 
   mark_is_whole_or_absent(cells, entry, [])
-  next_mark_is_all_that_changes(entry, cells, now)
   versions.superseded_is_first(cells, 0, entry.name)
   versions.mark_affects_one_file(
     cells,
@@ -191,7 +190,6 @@ proof fn settled_entries(entries: [Entry], end: Int, cells: [u8], index: Int) {
   claim layout.header_at(now, end) is none and layout.end_of_files(now, 0) == end
 
   superseded_is_marked(entries[index], cells)
-  next_mark_is_all_that_changes(entries[index], cells, now)
   settling_keeps_versions(cells)
   entries_are_files(entries, end, cells, 0, [])
   prove every i, entry in entries {
@@ -201,10 +199,6 @@ proof fn settled_entries(entries: [Entry], end: Int, cells: [u8], index: Int) {
       addresses_rise(entries, end, min(i, index), max(i, index))
       next_mark_keeps_others(entries[index], cells, now, entry)
     }
-  }
-
-  if end + header.size <= cells.size {
-    prove now[end..end + header.size] == cells[end..end + header.size]
   }
 }
 
@@ -334,7 +328,6 @@ proof fn last_mark_ends_replace(was: [u8], halfway: [u8], outgoing: Entry, new: 
   } by {
     // Whichever came first on the flash, taking away the old version leaves the new.
     prove versions.marked_live(now, 0, new.name) == [new]
-    versions.one_version_counts(was, now, outgoing.version_in(halfway), new)
   }
 
   versions.one_version_counts(was, halfway, outgoing.version_in(halfway), new)
@@ -436,17 +429,6 @@ pub proof fn live_span_is_live_bytes(files: Catalog, cells: [u8], passed: Int) {
     entry = files.entries[passed]
     prove total_span(files.entries[..passed + 1]) == entry.at + entry.header.span()
   }
-}
-
-// Once the superseded version has its mark, deleting the live one leaves none.
-proof fn deletion_leaves_none(files: Catalog, entry: Entry, was: [u8], now: [u8]) {
-  require files.is_scan_of(was), files.superseded?.name == entry.name, entry.is_live()
-  require entry.is_toggled(versions.settled(was), now)
-
-  claim versions.live_versions(now, entry.name) == []
-
-  settling_keeps_versions(was)
-  prove versions.marked_live(versions.settled(was), 0, entry.name).size == 1
 }
 
 proof fn counts_without(entries: [Entry], entry: Entry, name: [u8]) {
