@@ -8,6 +8,7 @@ import ./chip { Chip, after_program, reads_are_true }
 import ./flash { Address, Flash, Geometry }
 import ./header { Header, Marks }
 import ./layout
+import ./refusals { Refusal }
 import ./versions
 
 pub type Name = Text where 1 <= it.size <= header.max_name_size
@@ -148,31 +149,6 @@ spec fn is_one_bit_cleared(was: [u8], now: [u8], at: Int) -> Bool {
     and now[at] & was[at] == now[at]
     and (now[at] ^ was[at]).count_ones() == 1
 }
-
-pub type Refusal =
-  | name_in_use
-  | no_live_file
-  | no_deleted_file
-  | no_live_match
-  | no_restorable_match
-  | no_whole_file
-  | wrong_number
-  | number_not_live
-  | number_not_deleted
-  | not_damaged
-  | no_room(needed: Int, free: Int)
-  | no_room_until_squeeze(needed: Int, free: Int)
-  | no_room_beside_old(needed: Int, free: Int)
-  | bad_checksum
-  | shared_name
-  | names_shared
-  | name_damaged
-  | newer_file_damaged
-  | earlier_may_be_last(name: List<u8>)
-  | damaged(at: Int)
-  | damaged_log
-  | damaged_in_squeeze
-  | squeeze_unfinished
 
 pub fn Entry.is_live(self) -> Bool { @header.state() is :live }
 

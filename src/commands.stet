@@ -1,12 +1,13 @@
 // The commands: each opens the image, does its work, and says what it did.
 import io
 import system
-import ./catalog { Name, Refusal }
+import ./catalog { Name }
 import ./chip { Chip }
 import ./copying
 import ./flash { Fault, Flash, Geometry }
 import ./header
 import ./image { Image, NotAnImage }
+import ./refusals { Refusal }
 import ./reports
 import ./salvage
 import ./squeeze

@@ -1,11 +1,12 @@
 // The copy command's decisions: whether to add a file, replace one or leave it as it is, and
 // whether to squeeze first.
-import ./catalog { Catalog, Refusal }
+import ./catalog { Catalog }
 import ./chip { Chip, reads_are_true }
 import ./flash { Flash }
 import ./header
 import ./layout
 import ./recovery { is_idle, is_recoverable }
+import ./refusals { Refusal }
 import ./squeeze
 import ./versions
 

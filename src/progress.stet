@@ -17,10 +17,11 @@
 part lemmas/progress
 
 import crc
-import ./catalog { Refusal }
+import ./catalog
 import ./chip { Chip, after_erase, after_program, has_erased, reads_are_true }
 import ./flash { Address, Flash, Geometry, SectorNumber }
 import ./plan { Plan, Step }
+import ./refusals { Refusal }
 
 const checksum_size = 4
 const seal_at = 4

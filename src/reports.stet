@@ -1,10 +1,11 @@
 // What the commands print.
 import printf
 import unicode
-import ./catalog { Catalog, Deletion, Entry, Refusal }
+import ./catalog { Catalog, Deletion, Entry }
 import ./copying
 import ./flash { Geometry }
 import ./plan { Method, Plan }
+import ./refusals { Refusal }
 import ./salvage { Findings }
 import ./squeeze { Erases, Job, Outcome }
 

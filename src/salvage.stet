@@ -1,10 +1,11 @@
 // Finds files by their checksums alone, so that it works whatever state the other headers, the log
 // and the flag are in.
-import ./catalog { Entry, Refusal }
+import ./catalog { Entry }
 import ./chip { Chip, reads_are_true }
 import ./flash { Address, Flash, Geometry }
 import ./header
 import ./layout
+import ./refusals { Refusal }
 
 // How many addresses one read covers. It's small, since each file that's found costs another read.
 const window_size = 4096

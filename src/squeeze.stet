@@ -1,13 +1,14 @@
 // Slides the live files down over the gaps, one sector at a time. Each part of a step reads only
 // what it doesn't change, so after a power failure it can simply be done again.
 import crc
-import ./catalog { Entry, Refusal }
+import ./catalog { Entry }
 import ./chip { Chip, has_erased, reads_are_true }
 import ./flash { Address, Flash, SectorNumber }
 import ./layout
 import ./plan { Plan }
 import ./progress { Progress }
 import ./recovery { can_gather, is_due, is_idle, is_interrupted, is_midway, is_recoverable }
+import ./refusals { Refusal }
 import ./versions
 
 // `recovered` and `free` come from scanning the flash afterward, and not from the plan.

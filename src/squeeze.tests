@@ -160,7 +160,7 @@ test "a damaged flash isn't squeezed" {
   var chip = used_chip(64, [deleted(50), live(50), live(50)])
   chip.areas[0][105] ^= 1
   geometry = chip.geometry
-  with Flash = edit chip { expect run_on(geometry) fails catalog.Refusal.damaged(100) }
+  with Flash = edit chip { expect run_on(geometry) fails Refusal.damaged(100) }
   expect chip.erased.is_empty()
 }
 
