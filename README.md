@@ -195,7 +195,7 @@ Proved of a squeeze (`run` in src/squeeze.stet has the claims):
 - Whatever the flash holds, a squeeze ends and doesn't panic, so long as the chip's operations do
   the same.
 
-Proved of a replace of either kind, on a flash whose free space is all erased (src/replace.stet and
+Proved of a replace of either kind, on a flash whose free space is all erased (src/catalog/replace.stet and
 src/copying.stet have the claims, and src/versions.stet says what "live" means in them):
 - Wherever the power fails, the name has exactly one live file, which is the old version or the
   whole of the new, and every other name's is as it was. The free space is still erased, so the same
@@ -207,7 +207,7 @@ src/copying.stet have the claims, and src/versions.stet says what "live" means i
 - A `copy --replace` that fits without a squeeze isn't refused, unless a header or a name is damaged
   or live files share a name.
 
-Proved of `--prefix` (src/prefix.stet has the claims):
+Proved of `--prefix` (src/catalog/prefix.stet has the claims):
 - Neither command marks or copies a file whose name doesn't start with NAME, and a refused one
   programs nothing.
 - A deletion leaves no live file under the prefix. Wherever it's cut, every other name has the live

@@ -1,158 +1,7 @@
-// Replacing a file takes two marks: one makes the new version live, and then one deletes the old.
-// If the power fails between them, both are marked live. The later one on the flash then counts as
-// live, and the earlier one is *superseded*: it counts as deleted, though it still lacks that mark.
+// Replacing a live file with a new version or a deleted one. That takes two marks: one makes the
+// incoming version live, and then one deletes the outgoing one. scan.stet says how a cut between
+// them is read.
 part of catalog
-
-// The name of each live entry that has an earlier live entry's name.
-fn repeated_names(entries: [Entry]) -> List<List<u8>> {
-  claim every name: List<u8> {
-    result.count_of(name) == max(live_count(entries, name) - 1, 0)
-  }
-
-  var repeats = List<List<u8>>(), names = Set<[u8]>()
-  for index, entry in entries {
-    invariant every name: List<u8> {
-      names.has(name) == (live_count(entries[..index], name) > 0)
-        and repeats.count_of(name) == max(live_count(entries[..index], name) - 1, 0)
-    }
-
-    if entry.is_live() and not names.add(entry.name) { repeats.push(entry.name) }
-  }
-
-  repeats
-}
-
-fn has_damaged_name(chip: Chip, entry: Entry) -> Bool {
-  proved require entry.fits_on(chip.geometry)
-
-  claim if succeeds
-      and reads_are_true()
-      and entry.is_live()
-      and entry.has_its_name()
-      and entry.lies_in(chip.files) {
-    result == entry.version_in(chip.files).has_damaged_name()
-  }
-
-  checksum.blames_name(entry.header.body_checksum, entry.name, read_unchecked(chip, entry))
-}
-
-// Just two of these entries are live under one name, it's this one, and neither's name is damaged.
-spec fn is_lone_pair(entries: [Entry], name: [u8], cells: [u8]) -> Bool {
-  opaque
-
-  live_count(entries, name) == 2
-    and (every other: List<u8> { other == name or live_count(entries, other) <= 1 })
-    and every entry in entries {
-      if entry.is_live_as(name) {
-        entry.has_its_name()
-          and entry.lies_in(cells)
-          and not entry.version_in(cells).has_damaged_name()
-      }
-    }
-}
-
-// A cut replace leaves one pair of files with the same name. Any more are damage, and so is a pair
-// whose names only match because one has changed.
-fn find_superseded(chip: Chip, entries: [Entry]) -> Size? {
-  proved require every entry in entries { entry.fits_on(chip.geometry) }
-
-  claim if succeeds and result is some(index) { index < entries.size and entries[index].is_live() }
-  claim if succeeds and result is some(index) { live_count(entries, entries[index].name) == 2 }
-  claim if succeeds and reads_are_true() and result is none {
-    every name: List<u8> { not is_lone_pair(entries, name, chip.files) }
-  }
-
-  spec end = total_span(entries)
-  claim if succeeds and reads_are_true() and are_files_of(entries, end, chip.files) {
-    match result {
-      some(index) => entries[index].is_superseded_in(chip.files)
-      none => versions.is_settled(chip.files)
-    }
-  } by {
-    if result is some(index) {
-      entries_are_files(entries, end, chip.files, 0, entries[index].name)
-      first_of_pair_is_superseded(entries, end, chip.files, 0, index)
-    }
-  }
-
-  prove if are_files_of(entries, end, chip.files) {
-    every name: List<u8> {
-      versions.marked_live(chip.files, 0, name).size == live_count(entries, name)
-    }
-  } by {
-    prove every name: List<u8> {
-      versions.marked_live(chip.files, 0, name).size == live_count(entries, name)
-    } by {
-      entries_are_files(entries, end, chip.files, 0, name)
-    }
-  }
-
-  repeats = repeated_names(entries)
-  prove every name: List<u8> {
-    if are_files_of(entries, end, chip.files) and versions.is_cut_replace(chip.files, name) {
-      repeats == [name]
-    }
-  } by {
-    prove every other in repeats { other == name } by { prove repeats.count_of(other) > 0 }
-  }
-
-  prove every name: List<u8> {
-    if is_lone_pair(entries, name, chip.files) { repeats == [name] }
-  } by {
-    prove every other in repeats { other == name } by { prove repeats.count_of(other) > 0 }
-  }
-
-  [name] = repeats else return none
-  proof if are_files_of(entries, end, chip.files) {
-    entries_are_files(entries, end, chip.files, 0, name)
-  }
-
-  prove live_count(entries, name) == 2
-  for index, entry in entries {
-    invariant if reads_are_true() and are_files_of(entries, end, chip.files) {
-      every i in 0..index {
-        if entries[i].is_live_as(name) { not entries[i].version_in(chip.files).has_damaged_name() }
-      }
-    }
-
-    if entry.is_live() and entry.name == name and has_damaged_name(chip, entry) { return none }
-  }
-
-  entries.find_where(entry => entry.is_live() and entry.name == name)
-}
-
-// Gives a superseded file the mark that it lacks. Every change that could otherwise make it count
-// as live again does this first.
-pub fn mark_superseded(edit chip: Chip, superseded: Entry?) {
-  proved require if superseded is some(entry) { entry.fits_on(chip.geometry) and entry.is_live() }
-
-  claim chip.only_differs_in(:files, old chip)
-  claim if is_superseded_in(superseded, old chip.files) {
-    chip.files == versions.settled(old chip.files) or (fails and chip.files == old chip.files)
-  }
-
-  proof if superseded is some(entry) and entry.is_superseded_in(chip.files) {
-    superseded_is_marked(entry, chip.files)
-  }
-
-  if superseded is some(entry) { add_mark(edit chip, entry) }
-}
-
-// Whether the only live file with that name is sound, and has just these contents.
-pub fn Catalog.already_has(self, chip: Chip, name: [u8], contents: [u8]) -> Bool {
-  proved require chip.geometry == @geometry
-
-  claim if succeeds and result and reads_are_true() and @is_scan_of(chip.files) {
-    @only_live_file(name) returns entry
-      and entry.is_intact_in(chip.files)
-      and entry.version_in(chip.files).contents == contents
-  }
-
-  entry = @only_live_file(name) catch _ { return false }
-  if entry.header.contents_size != contents.size { return false }
-  stored = read_contents(chip, entry) catch Refusal(_) { return false }
-  stored == contents
-}
 
 // The live file with that name. It's refused if a cut in replacing it would look like damage.
 pub fn Catalog.replaceable_file(self, chip: Chip, name: [u8]) -> Entry {
@@ -189,13 +38,6 @@ pub fn Catalog.replaceable_file(self, chip: Chip, name: [u8]) -> Entry {
   if not repeats.is_empty() { fail Refusal.names_shared }
   if has_damaged_name(chip, entry) { fail Refusal.name_damaged }
   entry
-}
-
-fn Catalog.number_of(self, entry: Entry) -> Int { @entries.count(other => other.at <= entry.at) }
-
-// What a replace's claims suppose: this is a true scan of cells whose free space is all erased.
-spec fn Catalog.is_clean_scan_of(self, cells: [u8]) -> Bool {
-  reads_are_true() and @is_scan_of(cells) and layout.is_clean(cells)
 }
 
 // Appends a new version of a live file, and deletes the old one. Returns the old one's number.

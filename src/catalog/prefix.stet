@@ -1,13 +1,6 @@
 // Deleting and restoring every file whose name starts with a prefix, from one scan.
 part of catalog
 
-// Programming these bytes there gives this file its next mark.
-spec fn Entry.is_next_mark(self, at: Int, bytes: [u8]) -> Bool {
-  at == @at
-    and @header.marks < header.last_mark
-    and bytes == header.encode_marks(@header.marks + 1)[..]
-}
-
 // Deletes each live file whose name starts with the prefix. Returns them, in the listing's order.
 pub fn Catalog.delete_all(take self, edit chip: Chip, prefix: [u8]) -> List<Entry> {
   proved require chip.geometry == @geometry
@@ -134,11 +127,6 @@ spec fn Entry.needs(self, copied: List<u8>?) -> Bool {
     some(contents) => @header.marks == header.last_mark and contents.size == @header.contents_size
     none => @header.marks < header.last_mark
   }
-}
-
-// These are the file's contents in those cells, and its checksum is right.
-spec fn Entry.has_contents(self, contents: [u8], cells: [u8]) -> Bool {
-  @is_intact_in(cells) and appears_at(cells, contents, @at + header.size + @name.size)
 }
 
 // Gives the first refusal that plain restores of these files would meet, one after another. If

@@ -1,7 +1,7 @@
 // Compares the prefix commands with plain ones, each with its own scan, on flashes that have cut
 // replaces, worn marks and flipped bits.
 import random
-import ./fake_flash { Cut, FakeFlash, Tear, sample_contents }
+import ../fake_flash { Cut, FakeFlash, Tear, sample_contents }
 
 const geometry = Geometry { sector_size: 64, sector_count: 5 }
 const sample_names: List<Text> = ["a", "ab", "ac", "abc", "c", "ca"]
