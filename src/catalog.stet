@@ -1,9 +1,9 @@
 // The files on the flash. They lie end to end from address 0, each behind its header, and the rest
 // is erased. A command scans them into a Catalog, and then does one job. Each job has a part in
-// catalog/.
-part catalog/scan, catalog/lookup, catalog/contents, catalog/verify
+// catalog/, and any longer proofs of it have the same name in lemmas/.
+part catalog/terms, catalog/scan, catalog/lookup, catalog/contents, catalog/verify
 part catalog/marks, catalog/append, catalog/delete, catalog/restore, catalog/replace, catalog/prefix
-part catalog/terms, lemmas/catalog, lemmas/copy_in, lemmas/prefix, lemmas/replace
+part lemmas/scan, lemmas/marks, lemmas/append, lemmas/delete, lemmas/replace, lemmas/prefix
 
 import crc
 import ./checksum

@@ -11,6 +11,12 @@ spec fn lie_end_to_end(entries: [Entry], end: Int) -> Bool {
   end == total_span(entries) and every i, entry in entries { entry.at == total_span(entries[..i]) }
 }
 
+spec fn are_in_order(entries: [Entry]) -> Bool {
+  every later in 0..entries.size {
+    every earlier in 0..later { entries[earlier].at < entries[later].at }
+  }
+}
+
 spec fn Entry.has_its_name(self) -> Bool {
   @name.size == if @header.state() is :incomplete { 0 } else { @header.name_size }
 }

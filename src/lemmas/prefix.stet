@@ -1,18 +1,6 @@
 // Why a run of marks and copies from one scan affects just the names that it's meant to.
 part of catalog
 
-spec fn are_in_order(entries: [Entry]) -> Bool {
-  every later in 0..entries.size {
-    every earlier in 0..later { entries[earlier].at < entries[later].at }
-  }
-}
-
-proof fn entries_are_in_order(files: Catalog) {
-  claim every later in 0..files.entries.size {
-    every earlier in 0..later { files.entries[earlier].at < files.entries[later].at }
-  }
-}
-
 proof fn filter_keeps_order(entries: [Entry], is_kept: fn(Entry) -> Bool) {
   require are_in_order(entries)
   decreases entries.size
@@ -26,33 +14,6 @@ proof fn picks_are_in_order(files: Catalog, prefix: [u8]) {
   claim are_in_order(files.entries.filter(entry => files.is_to_restore(entry, prefix)))
 
   entries_are_in_order(files)
-}
-
-// Every other file lies where it did, with the same header, name and contents.
-spec fn Entry.leaves_others(self, was: [u8], now: [u8]) -> Bool {
-  opaque
-
-  now.size == was.size and every other: Entry {
-    if other.is_file_of(was) and other.at != @at {
-      other.is_file_of(now) and other.version_in(now) == other.version_in(was)
-    }
-  }
-}
-
-proof fn next_mark_leaves_others(entry: Entry, was: [u8], now: [u8]) {
-  require entry.is_file_of(was), entry.has_next_mark(was, now)
-
-  claim entry.leaves_others(was, now)
-  claim layout.end_of_files(now, 0) == layout.end_of_files(was, 0)
-
-  versions.mark_affects_one_file(was, now, entry.at, entry.header, entry.header.marks + 1, [])
-  prove every other: Entry {
-    if other.is_file_of(was) and other.at != entry.at {
-      other.is_file_of(now) and other.version_in(now) == other.version_in(was)
-    }
-  } by {
-    next_mark_keeps_others(entry, was, now, other)
-  }
 }
 
 // This deleted file's name is free, the free space starts at `end`, and any copy is a true one.

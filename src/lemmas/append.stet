@@ -1,4 +1,4 @@
-// Why a copy is whole or absent, wherever it's cut.
+// Why a copy is whole or absent, wherever it's cut, and leaves the other files alone.
 part of catalog
 
 // Nothing has changed but the `size` bytes after the last file.
@@ -159,4 +159,45 @@ proof fn copy_is_whole_or_absent(was: [u8], name: [u8], contents: [u8], noise: [
     // So the new live file is just this one.
     sealed_file_counts(was, marked, twice)
   }
+}
+
+// These versions have been marked live after any others of that name, and the free space is erased.
+spec fn has_added(was: [u8], now: [u8], name: [u8], added: List<versions.Version>) -> Bool {
+  layout.is_clean(now) and every other: List<u8> {
+    versions.marked_live(now, 0, other)
+      == if other == name {
+        versions.marked_live(was, 0, other) + added
+      } else {
+        versions.marked_live(was, 0, other)
+      }
+  }
+}
+
+proof fn copy_adds_version(was: [u8], now: [u8], name: [u8], contents: [u8]) {
+  require name.size <= header.max_name_size, contents.size <= flash.max_capacity
+
+  spec bytes = live_file_bytes(name, contents)
+  spec new = versions.new_version(name, contents)
+  claim if layout.has_gained(was, now, []) { has_added(was, now, name, []) }
+  claim if layout.has_gained(was, now, [bytes]) { has_added(was, now, name, [new]) }
+
+  if layout.has_gained(was, now, [bytes]) {
+    found = Header { ..header_for(name, contents), marks: 2 }
+    header.sealed_header_reads_back(found)
+    prove every other: List<u8> {
+      versions.marked_live(now, 0, other)
+        == versions.marked_live(was, 0, other) + if other == name { [new] } else { [] }
+    } by {
+      versions.gained_version(was, now, bytes, found, other)
+    }
+  }
+}
+
+proof fn copy_keeps_file(entry: Entry, was: [u8], now: [u8]) {
+  require entry.is_file_of(was), now.size == was.size
+  require every at in 0..layout.end_of_files(was, 0) { now[at] == was[at] }
+
+  claim entry.is_file_of(now) and entry.version_in(now) == entry.version_in(was)
+
+  versions.earlier_files_are_kept(was, now, 0, entry.at, [])
 }
