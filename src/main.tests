@@ -25,12 +25,38 @@ fn damage_at(address: Int) -> CommandResult {
   refusal("the flash is damaged at or after address {address.with_commas()}. {salvage_advice}")
 }
 
-// Runs a test's commands on a machine whose image `f` has eight sectors of 100 bytes.
-fn with_image(scene: fn()) {
-  scenarios.run(main, autostart: false, () => {
-    _ = output_of("f format --sector-size 100 --sectors 8")
+// Runs a test's commands on a new machine, which has no files.
+fn with_machine(scene: fn()) { scenarios.run(main, autostart: false, scene) }
+
+// The same, once it has an empty image, `f`. Each of the samples is built on this.
+fn with_image(sector_size: Size = 100, sectors: Size = 8, scene: fn()) {
+  with_machine(() => {
+    _ = output_of("f format --sector-size {sector_size} --sectors {sectors}")
     scene()
   })
+}
+
+// Runs commands on `f` that all have to succeed.
+fn prepare(commands: [Str]) {
+  for command in commands { _ = output_of("f {command}") }
+}
+
+fn image_bytes() -> List<u8> { read_file_bytes("f") else panic("there's no image") }
+
+// Expects that these steps leave the image just as it was.
+fn without_change(steps: fn()) {
+  before = image_bytes()
+  steps()
+  expect image_bytes() == before
+}
+
+fn expect_no_change(arguments: Str, outcome: CommandResult) {
+  without_change(() => { expect run_command(arguments) == outcome })
+}
+
+// Expects a mistake in the command, and that the image is just as it was.
+fn expect_misuse(arguments: Str, input: Str = "") {
+  without_change(() => { expect run_command(arguments, input: input).exit_code == 2 })
 }
 
 // Copies a file that takes up `span` bytes of the flash, and is its one-letter name over and over.
@@ -40,16 +66,14 @@ fn copy_file(name: Str, span: Size) {
 }
 
 fn flip_bits(address: Size, bits: u8) {
-  var contents = read_file_bytes("f") else panic("there's no image")
+  var contents = image_bytes()
   contents[32 + address] ^= bits
   write_file("f", contents)
 }
 
 test "format never replaces a file" with scenarios {
   with_image(() => {
-    before = read_file_bytes("f")
-    expect run_command("f format --sectors 1") == refusal("\"f\": it already exists")
-    expect read_file_bytes("f") == before
+    expect_no_change("f format --sectors 1", refusal("\"f\": it already exists"))
   })
 }
 
@@ -91,19 +115,18 @@ test "copy, list and get" with scenarios {
 test "a refused command leaves the image as it was" with scenarios {
   with_image(() => {
     copy_file("a", 500)
-    before = read_file_bytes("f")
-    expect run_command("f copy a") == refusal("a live file already has that name")
-    expect run_command("f copy a b")
-      == refusal("no room: that needs 500 bytes, and the flash has 300 bytes free")
-    expect run_command("f copy x") == refusal("\"x\": no such file or folder")
-    expect run_command("f get b") == refusal("no live file has that name")
-    expect run_command("a list")
-      == refusal("that file isn't a flash image, or its label is damaged")
-    expect run_command("f get a ./f").exit_code == 2
-    expect run_command("f copy a ''").exit_code == 2
-    expect run_command("f copy folder/").exit_code == 2
-    expect run_command("f copy a {"n".repeat(256)}").exit_code == 2
-    expect read_file_bytes("f") == before
+    expect_no_change("f copy a", refusal("a live file already has that name"))
+    expect_no_change(
+      "f copy a b",
+      refusal("no room: that needs 500 bytes, and the flash has 300 bytes free"),
+    )
+    expect_no_change("f copy x", refusal("\"x\": no such file or folder"))
+    expect_no_change("f get b", refusal("no live file has that name"))
+    expect_no_change("a list", refusal("that file isn't a flash image, or its label is damaged"))
+    expect_misuse("f get a ./f")
+    expect_misuse("f copy a ''")
+    expect_misuse("f copy folder/")
+    expect_misuse("f copy a {"n".repeat(256)}")
   })
 }
 
@@ -215,9 +238,7 @@ const preview_of_gaps = """
 
 test "a preview changes nothing" with scenarios {
   with_gaps(() => {
-    before = read_file_bytes("f")
-    expect output_of("f preview") == preview_of_gaps
-    expect read_file_bytes("f") == before
+    expect_no_change("f preview", CommandResult { stdout: preview_of_gaps })
   })
 }
 
@@ -267,7 +288,6 @@ test "until an interrupted squeeze is finished, commands that need the listing r
     with scenarios {
   with_gaps(() => {
     expect run_command("f squeeze --cut-after 12") == power_failure
-    before = read_file_bytes("f")
     for command in [
       "list",
       "get a",
@@ -281,11 +301,12 @@ test "until an interrupted squeeze is finished, commands that need the listing r
       "copy a --replace",
       "restore a --replace",
     ] {
-      expect run_command("f {command}")
-        == refusal("a squeeze was interrupted. Run squeeze to finish it")
+      expect_no_change(
+        "f {command}",
+        refusal("a squeeze was interrupted. Run squeeze to finish it"),
+      )
     }
 
-    expect read_file_bytes("f") == before
     expect output_of("f preview") == """
       A squeeze was interrupted with 1 of its 5 sectors done. Finishing it will recover 150 bytes.
         sector 0     untouched
@@ -324,8 +345,7 @@ test "a squeeze recovers the space of a copy that lost power" with scenarios {
 // then lost it, the rest of the squeeze would meet a file that its plan has no room for. The files
 // are large so that the mark shares no disk block with a later write, which would save it by luck.
 test "a squeeze doesn't build on a write that never reached the host's disk" with scenarios {
-  scenarios.run(main, autostart: false, () => {
-    _ = output_of("f format --sector-size 8K --sectors 4")
+  with_image(sector_size: 8192, sectors: 4, () => {
     for (name, span) in [("a", 30), ("b", 10_000), ("c", 40), ("d", 10_000)] {
       copy_file(name, span)
     }
@@ -452,28 +472,28 @@ fn with_cut_replace(scene: fn()) {
 
 test "after a cut replace, each command that reads takes the later version" with scenarios {
   with_cut_replace(() => {
-    before = read_file_bytes("f")
-    expect output_of("f list") == """
-      #  state    sector  address  size  name
-      1  deleted       0        0   112  a
-      2  live          1      130   132  b
-      3  live          2      280     2  a
-      800 bytes: 170 live, 130 recoverable, 500 free
+    without_change(() => {
+      expect output_of("f list") == """
+        #  state    sector  address  size  name
+        1  deleted       0        0   112  a
+        2  live          1      130   132  b
+        3  live          2      280     2  a
+        800 bytes: 170 live, 130 recoverable, 500 free
 
-      """
-    expect output_of("f salvage") == """
-      address  state    size  name
-            0  deleted   112  a
-          130  live      132  b
-          280  live        2  a
-      Found 3 whole files.
+        """
+      expect output_of("f salvage") == """
+        address  state    size  name
+              0  deleted   112  a
+            130  live      132  b
+            280  live        2  a
+        Found 3 whole files.
 
-      """
-    expect output_of("f get a") == "aa"
-    expect output_of("f get a -n 1") == "a".repeat(112)
-    expect output_of("f preview").starts_with("A squeeze will recover 130 bytes.\n")
-    expect output_of("f verify").starts_with("Checked 2 live files ")
-    expect read_file_bytes("f") == before
+        """
+      expect output_of("f get a") == "aa"
+      expect output_of("f get a -n 1") == "a".repeat(112)
+      expect output_of("f preview").starts_with("A squeeze will recover 130 bytes.\n")
+      expect output_of("f verify").starts_with("Checked 2 live files ")
+    })
   })
 }
 
@@ -512,9 +532,7 @@ test "a squeeze isn't resumed past damage that came while the power was off" wit
   with_gaps(() => {
     expect run_command("f squeeze --cut-after 3") == power_failure
     flip_bits(address, 1)
-    before = read_file_bytes("f")
-    expect run_command("f squeeze") == refusal("{message}. {salvage_advice}")
-    expect read_file_bytes("f") == before
+    expect_no_change("f squeeze", refusal("{message}. {salvage_advice}"))
   })
 }
 
@@ -523,10 +541,10 @@ test "a damaged name doesn't make a restore pass off an old version" with scenar
     copy_file("a", 20)
     _ = output_of("f delete a")
     flip_bits(280 + 17, 0b0010)
-    before = read_file_bytes("f")
-    expect run_command("f restore a")
-      == refusal("a newer deleted file is damaged, and may have had that name. Pick one with -n")
-    expect read_file_bytes("f") == before
+    expect_no_change(
+      "f restore a",
+      refusal("a newer deleted file is damaged, and may have had that name. Pick one with -n"),
+    )
     expect output_of("f restore a -n 1") == "Restored a.\n"
   })
 }
@@ -574,8 +592,7 @@ fn numbered_lines(count: Size) -> Text { List.filled_by(count, index => "{index 
 
 // README.md's example, just after its three copies. They lie at 0, 8,918 and 10,834.
 fn with_example(scene: fn()) {
-  scenarios.run(main, autostart: false, () => {
-    _ = output_of("f format --sector-size 4K --sectors 16")
+  with_image(sector_size: 4096, sectors: 16, () => {
     for (name, lines) in [("boot.bin", 2000), ("old.cfg", 500), ("ios.bin", 3000)] {
       write_file(name, numbered_lines(lines))
       _ = output_of("f copy {name}")
@@ -621,13 +638,13 @@ type SmearSize = Int where 0 <= it <= 120
 type Operations = Int where 0 <= it <= 24
 
 fn fill_cells(from: Size, to: Size, byte: u8) {
-  var contents = read_file_bytes("f") else panic("there's no image")
+  var contents = image_bytes()
   contents[32 + from..32 + to].fill(byte)
   write_file("f", contents)
 }
 
 fn cells(from: Size, to: Size) -> List<u8> {
-  contents = read_file_bytes("f") else panic("there's no image")
+  contents = image_bytes()
   copy contents[32 + from..32 + to]
 }
 
@@ -642,19 +659,19 @@ test "whatever else is damaged, a file that's still in one piece can be had" (
     )
     _ = run_command("f squeeze --cut-after {cut_after}")
     fill_cells(smear.at, min(smear.at + smear.size, cell_count), smear.byte)
-    before = read_file_bytes("f")
-    sectors = cells(0, 800)
-    var count = 0
-    for (name, bytes) in files {
-      for at in 0..800 - 4 {
-        if not sectors[at + 4..].starts_with(bytes) { continue }
-        expect output_of("f salvage {at}") == read_file(name)
-        count += 1
+    without_change(() => {
+      sectors = cells(0, 800)
+      var count = 0
+      for (name, bytes) in files {
+        for at in 0..800 - 4 {
+          if not sectors[at + 4..].starts_with(bytes) { continue }
+          expect output_of("f salvage {at}") == read_file(name)
+          count += 1
+        }
       }
-    }
 
-    expect output_of("f salvage").contains("\nFound {count} whole file")
-    expect read_file_bytes("f") == before
+      expect output_of("f salvage").contains("\nFound {count} whole file")
+    })
   })
 }
 
@@ -664,34 +681,31 @@ test "salvage refuses an address that isn't in its table, and leaves OUT alone" 
   with_deleted_file(() => {
     flip_bits(200, 1)
     write_file("out", "kept")
-    before = read_file_bytes("f")
     for address in [
       "1", "130", "280", "799", "800", "-1", "4,294,967,296", "99999999999999999999",
     ] {
-      expect run_command("f salvage {address} out") == no_whole_file
+      expect_no_change("f salvage {address} out", no_whole_file)
     }
 
     for address in ["a", "''", ",", "0,", "0,0", "0x0", "0.0", "99999999999999999999a"] {
-      expect run_command("f salvage {address} out").exit_code == 2
+      expect_misuse("f salvage {address} out")
     }
 
-    expect run_command("f salvage 0 ./f").exit_code == 2
-    expect run_command("f", input: "salvage 0 ../out").exit_code == 2
-    expect read_file("out") == "kept" and read_file_bytes("f") == before
+    expect_misuse("f salvage 0 ./f")
+    expect_misuse("f", input: "salvage 0 ../out")
+    expect read_file("out") == "kept"
     _ = output_of("f salvage 0 out")
     expect read_file("out") == read_file("a")
   })
 }
 
 test "salvage works at the console, before a squeeze and partway through one" with scenarios {
-  scenarios.run(main, autostart: false, () => {
+  with_image(sector_size: 256, sectors: 8, () => {
     write_file("boot", "boot loader\n")
     write_file("old", "hostname old\n".repeat(6))
     write_file("ios", numbered_lines(300))
     write_file("cfg", "hostname edge-1\n")
-    _ = output_of("f format --sector-size 256 --sectors 8")
-    for name in ["boot", "old", "ios", "cfg"] { _ = output_of("f copy {name}") }
-    _ = output_of("f delete old")
+    prepare(["copy boot", "copy old", "copy ios", "copy cfg", "delete old"])
     before_squeeze = """
       address  state     size  name
             0  live        12  boot
@@ -840,20 +854,22 @@ test "whichever bit flips, delete -n takes a live file that it broke, and no oth
 test "delete -n refuses a sound file, a wrong number, a name and a damaged header" with scenarios {
   with_gaps(() => {
     for address in [170, 200] { flip_bits(address, 1) }
-    before = read_file_bytes("f")
-    expect run_command("f delete -n 1")
-      == refusal("that file's checksum is right. Delete it by its name")
+    expect_no_change(
+      "f delete -n 1",
+      refusal("that file's checksum is right. Delete it by its name"),
+    )
     for number in [Int.min_value(), -1, 0, 2, 4, 6, Int.max_value()] {
-      expect run_command("f delete -n {number}")
-        == refusal("the listing has no live file with that number")
+      expect_no_change(
+        "f delete -n {number}",
+        refusal("the listing has no live file with that number"),
+      )
     }
 
     for line in ["delete", "delete c -n 3"] {
-      expect run_command("f {line}").exit_code == 2
-      expect run_command("f", input: line).exit_code == 2
+      expect_misuse("f {line}")
+      expect_misuse("f", input: line)
     }
 
-    expect read_file_bytes("f") == before
     flip_bits(405, 1)
     expect run_command("f delete -n 3") == damage_at(400)
   })
@@ -875,13 +891,6 @@ test "a squeeze at the same time can't turn delete -n on a sound file" with scen
 
 fn old_version(number: Int) -> Text {
   "The old version is file {number}. It can be restored until the next squeeze.\n"
-}
-
-// Expects that outcome of a command, and that the image is just as it was.
-fn expect_no_change(arguments: Str, outcome: CommandResult) {
-  before = read_file_bytes("f")
-  expect run_command(arguments) == outcome
-  expect read_file_bytes("f") == before
 }
 
 test "copy --replace deletes the old version, even a damaged one" with scenarios {
@@ -1129,22 +1138,20 @@ test "no other command comes between a copy's squeeze and its file" with scenari
   })
 }
 
-fn with_versions(scene: fn()) {
-  scenarios.run(main, autostart: false, () => {
-    write_file("boot", "boot ".repeat(25) + "boot\n")
-    write_file("v1", "hostname edge-1\n")
-    write_file("v2", "hostname edge-2\n")
-    write_file("v3", "hostname edge-3\nip routing\n")
-    for (version, size) in [(1, 300), (2, 497), (3, 498)] {
-      write_file("ios{version}", "ios 15.{version} ".repeat(60).first_bytes(size - 1) + "\n")
-    }
-
-    scene()
-  })
+// Writes a boot loader, and three versions each of a configuration and of firmware, on the host.
+fn write_versions() {
+  write_file("boot", "boot ".repeat(25) + "boot\n")
+  write_file("v1", "hostname edge-1\n")
+  write_file("v2", "hostname edge-2\n")
+  write_file("v3", "hostname edge-3\nip routing\n")
+  for (version, size) in [(1, 300), (2, 497), (3, 498)] {
+    write_file("ios{version}", "ios 15.{version} ".repeat(60).first_bytes(size - 1) + "\n")
+  }
 }
 
 test "upgrades and rollbacks at the console" with scenarios {
-  with_versions(() => {
+  with_machine(() => {
+    write_versions()
     expect run_command("f", input: """
       format --sector-size 128 --sectors 8
       copy boot
@@ -1250,7 +1257,8 @@ test "upgrades and rollbacks at the console" with scenarios {
 }
 
 test "an upgrade that's cut in its squeeze, at the console" with scenarios {
-  with_versions(() => {
+  with_machine(() => {
+    write_versions()
     expect run_command("f", input: """
       format --sector-size 128 --sectors 8
       copy ios2 junk
@@ -1331,8 +1339,8 @@ test "delete --prefix refuses a number, no name and a damaged header" with scena
       "a --prefix -n 1",
       "a --prefix --replace",
     ] {
-      expect run_command("f delete {line}").exit_code == 2
-      expect run_command("f", input: "delete {line}").exit_code == 2
+      expect_misuse("f delete {line}")
+      expect_misuse("f", input: "delete {line}")
     }
 
     flip_bits(405, 1)
@@ -1403,8 +1411,8 @@ test "restore --prefix takes each free name's newest file, in the listing's orde
 test "restore --prefix refuses a number, --replace, no name and a damaged header" with scenarios {
   with_gaps(() => {
     for line in ["--prefix", "'' --prefix", "b --prefix -n 2", "b --prefix --replace"] {
-      expect run_command("f restore {line}").exit_code == 2
-      expect run_command("f", input: "restore {line}").exit_code == 2
+      expect_misuse("f restore {line}")
+      expect_misuse("f", input: "restore {line}")
     }
 
     flip_bits(405, 1)
@@ -1493,7 +1501,7 @@ test "no other command comes between the files of a prefix" with scenarios {
 }
 
 test "crash files are deleted and restored by a prefix at the console" with scenarios {
-  scenarios.run(main, autostart: false, () => {
+  with_machine(() => {
     write_file("a", "trap 1\n")
     write_file("b", "trap 22\n")
     write_file("cfg", "hostname edge-1\n")
@@ -1590,14 +1598,12 @@ test "crash files are deleted and restored by a prefix at the console" with scen
   })
 }
 
-// Runs a script on a new image of four sectors of 256 bytes, and then the scene. Files r1 to r4 are
-// of one size, and so are b1 to b3.
-fn after_script(lines: [Str], scene: fn()) {
-  scenarios.run(main, autostart: false, () => {
+// An empty image of four sectors of 256 bytes. On the host, files r1 to r4 are of one size, and so
+// are b1 to b3.
+fn with_secrets(scene: fn()) {
+  with_image(sector_size: 256, sectors: 4, () => {
     for number in 1..=4 { write_file("r{number}", "secret {number}\n") }
     for number in 1..=3 { write_file("b{number}", "{number}".repeat(237)) }
-    _ = output_of("f format --sector-size 256 --sectors 4")
-    expect run_command("f", input: lines.join("\n")).exit_code == 0
     scene()
   })
 }
@@ -1610,7 +1616,8 @@ test "a flipped status or mark doesn't cost a file of the same size without a wo
     ("copy r1; copy r2; copy r3; copy r4; delete r2", 28, 0b100),
     ("copy b1; copy b2; copy b3; delete b1", first_status, 0b010),
   )
-  after_script(script.split(';').list(), () => {
+  with_secrets(() => {
+    prepare(script.split(';').list())
     expect run_command("f squeeze --cut-after 2") == power_failure
     flip_bits(address, u8(bits))
     expect run_command("f squeeze") == squeeze_warning
@@ -1619,7 +1626,8 @@ test "a flipped status or mark doesn't cost a file of the same size without a wo
 }
 
 test "a cut in erasing the flag doesn't swallow the squeeze's warning" with scenarios {
-  after_script(["copy r1", "copy r2", "copy r3", "copy r4", "delete r2"], () => {
+  with_secrets(() => {
+    prepare(["copy r1", "copy r2", "copy r3", "copy r4", "delete r2"])
     expect run_command("f squeeze --cut-after 2") == power_failure
     flip_bits(28, 0b100)
     expect run_command("f squeeze --cut-after 6") == squeeze_warning
@@ -1632,7 +1640,7 @@ test "a squeeze that an earlier release began can be finished" with scenarios {
   plan: List<u32> = [0x78A2EB3D, 1, 600, 450, 100, 50, 230, 50, 450, 150, 550, 50, 600, 0]
   with_gaps(() => {
     expect run_command("f squeeze --cut-after {each(2..24)}") == power_failure
-    var contents = read_file_bytes("f") else panic("there's no image")
+    var contents = image_bytes()
     for index, word in plan { contents.store_le32(32 + 900 + 4 * index, word) }
     write_file("f", contents)
     expect output_of("f squeeze").ends_with(": 150 bytes recovered, 350 free.\n")
@@ -1647,7 +1655,8 @@ fn may_be_last(name: Str) -> CommandResult {
 const rollback = ["copy r1 cfg", "copy r2 cfg --replace", "restore cfg --replace"]
 
 test "a restore doesn't bring back the version that was rolled back" with scenarios {
-  after_script(rollback, () => {
+  with_secrets(() => {
+    prepare(rollback)
     _ = output_of("f delete cfg")
     expect_no_change("f restore cfg {each("", "--replace", "--prefix")}", may_be_last("cfg"))
     _ = output_of("f restore cfg -n 1")
@@ -1657,43 +1666,41 @@ test "a restore doesn't bring back the version that was rolled back" with scenar
 
 test "a restore that's in doubt is refused for the whole prefix, and for a rollback"
     with scenarios {
-  after_script(
-    ["copy r4 c1", "copy r1 cfg", "copy r2 cfg --replace", "restore cfg --replace"],
-    () => {
-      _ = output_of("f delete c --prefix")
-      expect_no_change("f restore c --prefix", may_be_last("cfg"))
-      expect run_command("f", input: "restore cfg -n 2\nget cfg\ncopy r3 cfg --replace\n")
-        == CommandResult {
-          stdout: "Restored cfg.\nsecret 1\nCopied cfg, 9 bytes.\n" + old_version(2),
-        }
+  with_secrets(() => {
+    prepare(["copy r4 c1"])
+    prepare(rollback)
+    _ = output_of("f delete c --prefix")
+    expect_no_change("f restore c --prefix", may_be_last("cfg"))
+    expect run_command("f", input: "restore cfg -n 2\nget cfg\ncopy r3 cfg --replace\n")
+      == CommandResult {
+        stdout: "Restored cfg.\nsecret 1\nCopied cfg, 9 bytes.\n" + old_version(2),
+      }
 
-      expect_no_change("f restore cfg --replace", may_be_last("cfg"))
-      expect output_of("f restore c --prefix") == "Restored c1.\n"
-      expect output_of("f get cfg") == "secret 3\n"
-      expect_no_change("f restore cfg", refusal("a live file already has that name"))
-    },
-  )
+    expect_no_change("f restore cfg --replace", may_be_last("cfg"))
+    expect output_of("f restore c --prefix") == "Restored c1.\n"
+    expect output_of("f get cfg") == "secret 3\n"
+    expect_no_change("f restore cfg", refusal("a live file already has that name"))
+  })
 }
 
 test "an earlier version that's live, the same or never restored raises no doubt" with scenarios {
-  after_script(["copy r1 cfg", "copy r2 cfg --replace", "copy r3 cfg --replace"], () => {
+  with_secrets(() => {
+    prepare(["copy r1 cfg", "copy r2 cfg --replace", "copy r3 cfg --replace"])
     for number in [3, 2] {
       expect output_of("f restore cfg --replace") == "Restored cfg.\n" + old_version(number)
     }
 
     expect output_of("f get cfg") == "secret 3\n"
-    for line in ["copy r4 a", "delete a", "restore a", "delete a", "copy r4 a", "delete a"] {
-      _ = output_of("f {line}")
-    }
-
+    prepare(["copy r4 a", "delete a", "restore a", "delete a", "copy r4 a", "delete a"])
     expect output_of("f restore a") == "Restored a.\n"
     expect output_of("f list").contains("\n5  live ")
   })
 }
 
 test "damage that may hide a newer version is reported before the doubt" with scenarios {
-  after_script(rollback, () => {
-    for line in ["copy r3 cfh", "delete cf --prefix"] { _ = output_of("f {line}") }
+  with_secrets(() => {
+    prepare(rollback)
+    prepare(["copy r3 cfh", "delete cf --prefix"])
     flip_bits(58 + 20, 1)
     expect_no_change(
       "f restore cfg {each("", "--prefix")}",
@@ -1704,7 +1711,7 @@ test "damage that may hide a newer version is reported before the doubt" with sc
 
 test "versions differ even if they share a checksum, or damage makes them alike" with scenarios {
   is_damaged = each(false, true)
-  after_script([], () => {
+  with_secrets(() => {
     // Contents of one size that end with their own CRC-32 all have the same checksum.
     for name in ["r1", "r2"] {
       var contents = read_file_bytes(name) else panic("there's no such file")
@@ -1712,7 +1719,7 @@ test "versions differ even if they share a checksum, or damage makes them alike"
       write_file(name, contents)
     }
 
-    for line in rollback { _ = output_of("f {line}") }
+    prepare(rollback)
     _ = output_of("f delete cfg")
     if is_damaged { flip_bits(20 + 7, '1' ^ '2') } else { expect cells(4, 17) == cells(37, 50) }
     expect_no_change("f restore cfg", may_be_last("cfg"))
@@ -1721,7 +1728,7 @@ test "versions differ even if they share a checksum, or damage makes them alike"
 
 test "a default name is the same on the command line as at the console" with scenarios {
   name = "edge\u{200F}.cfg"
-  after_script([], () => {
+  with_secrets(() => {
     write_file(name, "v1\n")
     expect run_command("f", input: "copy {name}").stdout == "Copied edge\u{FFFD}.cfg, 3 bytes.\n"
     write_file(name, "v2\n")
@@ -1755,12 +1762,11 @@ test "a name is stored and found as its bytes, or else refused as not UTF-8" (pi
   argument = system.decode_file_name(name)
   path = "caf\u{10FEE9}/{argument}"
   command = shlex.join(if is_given { ["f", "copy", "r1", argument] } else { ["f", "copy", path] })
-  after_script([], () => {
+  with_secrets(() => {
     write_file(path, "secret 1\n")
-    before = read_file_bytes("f")
-    outcome = run_command(command)
     if name.utf8() is some(text) {
-      expect outcome.exit_code == 0 and cells(17, 17 + name.size + 9) == name + "secret 1\n".bytes
+      expect run_command(command).exit_code == 0
+      expect cells(17, 17 + name.size + 9) == name + "secret 1\n".bytes
       expect run_command("f", input: shlex.join(["get", text])).stdout == "secret 1\n"
       for action in ["delete", "restore", "delete --prefix", "restore --prefix"] {
         _ = output_of("f {action} {shlex.join([argument])}")
@@ -1771,14 +1777,16 @@ test "a name is stored and found as its bytes, or else refused as not UTF-8" (pi
       expect run_command("f", input: shlex.join(["copy", text, "--replace"])).stdout
         .ends_with(" is unchanged.\n")
     } else {
-      expect outcome.exit_code == 2 and outcome.stderr.contains("isn't UTF-8")
-      expect read_file_bytes("f") == before
+      without_change(() => {
+        outcome = run_command(command)
+        expect outcome.exit_code == 2 and outcome.stderr.contains("isn't UTF-8")
+      })
     }
   })
 }
 
 test "a file whose name isn't UTF-8 can be copied under another" with scenarios {
-  after_script([], () => {
+  with_secrets(() => {
     write_file("z\u{10FEFC}rich.cfg", "v1\n")
     expect output_of("f copy z\u{10FEFC}rich.cfg zurich.cfg") == "Copied zurich.cfg, 3 bytes.\n"
   })
@@ -1787,7 +1795,8 @@ test "a file whose name isn't UTF-8 can be copied under another" with scenarios 
 test "the names that earlier releases made of other bytes can still be reached" with scenarios {
   // These were the names of a file in Latin-1 when it was given as NAME, and by default.
   name = each("z\u{10FEFC}rich.cfg", `z\x{fc}rich.cfg`)
-  after_script(["copy r1 '{name}'"], () => {
+  with_secrets(() => {
+    expect run_command("f", input: "copy r1 '{name}'").exit_code == 0
     for action in ["delete", "restore", "delete --prefix", "restore --prefix"] {
       _ = output_of("f {action} '{name}'")
     }
@@ -1802,7 +1811,8 @@ fn also_deleted(number: Int, name: Str) -> Text {
 
 test "a deletion says that it leaves another name's pair looking like a cut replace"
     with scenarios {
-  after_script(["copy r1 a", "copy r2 a --replace", "copy r3 b", "copy r4 b --replace"], () => {
+  with_secrets(() => {
+    prepare(["copy r1 a", "copy r2 a --replace", "copy r3 b", "copy r4 b --replace"])
     for address in [0, 54] { flip_bits(address, 0b100) }
     expect output_of("f delete a") == deleted_lines(["a"]) + also_deleted(3, "b")
     _ = output_of("f restore b --replace -n 3")
@@ -1886,7 +1896,7 @@ test "after a cut, a command that changes nothing writes no more on a larger fla
     "preview",
     "verify",
   )
-  after_script([], () => expect host_changes(16, arguments) == host_changes(1, arguments))
+  with_secrets(() => expect host_changes(16, arguments) == host_changes(1, arguments))
 }
 
 // A write whose sync failed can still be read back, so the copy may find nothing to do. The files
@@ -1894,8 +1904,7 @@ test "after a cut, a command that changes nothing writes no more on a larger fla
 test "a file that's called unchanged stays so if the host loses power" with scenarios {
   (command, wanted) =
     each(("copy c a --replace", "c"), ("restore a --replace", "a"), ("squeeze", "b"))
-  scenarios.run(main, autostart: false, () => {
-    _ = output_of("f format --sector-size 8K --sectors 3")
+  with_image(sector_size: 8192, sectors: 3, () => {
     for name in ["a", "b", "c"] { write_file(name, name.repeat(5000)) }
     for name in ["a", "b"] { _ = output_of("f copy {name} a --replace") }
     simulate(() => { _ = run_command("f {command}") })
