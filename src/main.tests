@@ -21,6 +21,8 @@ fn refusal(message: Str) -> CommandResult {
 
 const salvage_advice = "Run salvage to find the files that are whole"
 
+const damaged_log = refusal("a squeeze was interrupted, and its log is damaged. {salvage_advice}")
+
 fn damage_at(address: Int) -> CommandResult {
   refusal("the flash is damaged at or after address {address.with_commas()}. {salvage_advice}")
 }
@@ -61,15 +63,86 @@ fn expect_misuse(arguments: Str, input: Str = "") {
 
 // Copies a file that takes up `span` bytes of the flash, and is its one-letter name over and over.
 fn copy_file(name: Str, span: Size) {
-  write_file(name, name.repeat(span - 18))
+  write_file(name, name.repeat(span - header_size - 1))
   _ = output_of("f copy {name}")
 }
 
-fn flip_bits(address: Size, bits: u8) {
+// These helpers reach the cells of `f` directly, so they have their own account of its format. An
+// address runs on from the sectors through the spare, the log and the flag.
+const label_size = 32
+const marks_size = 4
+const header_size = 17
+
+// The cells of `with_image`'s usual flash: in its sectors, and in all of its areas.
+const capacity = 800
+const cell_count = 992
+
+fn cells(from: Size, to: Size) -> List<u8> {
+  copy image_bytes()[label_size + from..label_size + to]
+}
+
+fn set_cells(at: Size, bytes: [u8]) {
   var contents = image_bytes()
-  contents[32 + address] ^= bits
+  contents[label_size + at..label_size + at + bytes.size].copy_from(bytes)
   write_file("f", contents)
 }
+
+fn fill_cells(from: Size, to: Size, byte: u8) { set_cells(from, List.filled(to - from, byte)) }
+
+fn flip_bits(at: Size, bits: u8) { set_cells(at, [cells(at, at + 1)[0] ^ bits]) }
+
+// Where a file's header, name and contents start, and where it ends.
+data Place { start: Size, name: Size, contents: Size, end: Size }
+
+// Finds a file by its number in the listing. The headers before its own have to be undamaged.
+fn place_of(number: Int) -> Place {
+  start = if number == 1 { 0 } else { place_of(number - 1).end }
+  sizes = cells(start + marks_size, start + header_size)
+  contents = start + header_size + Int(sizes[0])
+  Place { start, name: start + header_size, contents, end: contents + Int(sizes.load_le32(1)) }
+}
+
+// This flips a bit of the contents' size.
+fn damage_header(number: Int) { flip_bits(place_of(number).start + marks_size + 1, 1) }
+
+fn damage_contents(number: Int) { flip_bits(place_of(number).end - 1, 1) }
+
+// Flips the bits that turn the first byte of a file's name from one to the other.
+fn damage_name(number: Int, from: u8, to: u8) {
+  at = place_of(number).name
+  expect cells(at, at + 1) == [from]
+  flip_bits(at, from ^ to)
+}
+
+// The bits of a header's first byte that first make its file live, delete it and restore it.
+const live_mark: u8 = 0b0010
+const deleted_mark: u8 = 0b0100
+const restored_mark: u8 = 0b1000
+
+fn flip_mark(number: Int, mark: u8) { flip_bits(place_of(number).start, mark) }
+
+fn set_mark_count(number: Int, count: Int) {
+  set_cells(place_of(number).start, (u32.max_value() <<% count).le_bytes())
+}
+
+fn size_of_sectors() -> Size { image_bytes().load_le32(8) }
+
+fn number_of_sectors() -> Size { image_bytes().load_le32(12) }
+
+fn log_start() -> Size { size_of_sectors() * (number_of_sectors() + 1) }
+
+// This flips a bit that the plan's own checksum covers.
+fn damage_plan() { flip_bits(log_start() + 5, 1) }
+
+const staged_bit: u8 = 0b01
+const done_bit: u8 = 0b10
+
+fn flip_first_status(bit: u8) { flip_bits(log_start() + 16 + 8 * number_of_sectors(), bit) }
+
+// A stray bit in the usual flash's last byte is reported at the start of that sector.
+fn flip_last_free_bit() { flip_bits(capacity - 1, 1) }
+
+const last_sector = 700
 
 test "format never replaces a file" with scenarios {
   with_image(() => {
@@ -135,17 +208,17 @@ test "verify finds damage in files, headers and free space" with scenarios {
     copy_file("a", 100)
     copy_file("b", 100)
     expect output_of("f verify") == "Checked 2 live files and the free space. Nothing is damaged.\n"
-    flip_bits(799, 1)
-    expect run_command("f verify") == damage_at(700)
-    flip_bits(105, 1)
-    expect run_command("f verify") == damage_at(100)
+    flip_last_free_bit()
+    expect run_command("f verify") == damage_at(last_sector)
+    damage_header(2)
+    expect run_command("f verify") == damage_at(place_of(2).start)
     expect run_command("f list") == CommandResult {
       exit_code: 1,
       stdout: "#  state  sector  address  size  name\n1  live        0        0    82  a\n",
-      stderr: damage_at(100).stderr,
+      stderr: damage_at(place_of(2).start).stderr,
     }
 
-    flip_bits(50, 1)
+    damage_contents(1)
     expect run_command("f verify") == refusal("these files are damaged: a")
     expect run_command("f get a") == refusal("that file is damaged: its checksum is wrong")
   })
@@ -425,7 +498,7 @@ test "the console ends with its input, and refuses a line that isn't UTF-8" with
 test "an old version that a flipped mark brings back isn't taken for the file" with scenarios {
   with_deleted_file(() => {
     copy_file("a", 20)
-    flip_bits(0, each(0b0100, 0b1000))
+    flip_mark(1, each(deleted_mark, restored_mark))
     expect output_of("f get a") == "aa"
     _ = output_of("f verify")
   })
@@ -438,7 +511,7 @@ test "flipped marks that no cut replace could leave are reported" with scenarios
     copy_file("a", 30)
     _ = output_of("f delete a")
     copy_file("a", 20)
-    for address in [0, 280] { flip_bits(address, 0b0100) }
+    for number in [1, 3] { flip_mark(number, deleted_mark) }
     expect run_command("f get a") == shared_name
     expect run_command("f verify") == refusal("these files are damaged: a, a")
     expect output_of("f get a -n 4") == "aa"
@@ -449,14 +522,14 @@ test "flipped marks that no cut replace could leave are reported" with scenarios
 }
 
 test "a name that flips into another's doesn't pass for a cut replace" with scenarios {
-  (address, name, sound_number) = each((17, "c", 2), (117, "a", 1))
+  (number, own_name, name) = each((1, "a", "c"), (2, "c", "a"))
   with_image(() => {
     for each_name in ["a", "c"] { copy_file(each_name, 100) }
-    flip_bits(address, 0b0010)
+    damage_name(number, from: own_name[0], to: name[0])
     expect run_command("f get {name}") == shared_name
     expect run_command("f verify").exit_code == 1
     expect output_of("f squeeze") == "There's nothing to squeeze.\n"
-    _ = output_of("f delete -n {3 - sound_number}")
+    _ = output_of("f delete -n {number}")
     expect output_of("f get {name}") == read_file(name)
   })
 }
@@ -465,7 +538,7 @@ test "a name that flips into another's doesn't pass for a cut replace" with scen
 fn with_cut_replace(scene: fn()) {
   with_deleted_file(() => {
     copy_file("a", 20)
-    flip_bits(0, 0b0100)
+    flip_mark(1, deleted_mark)
     scene()
   })
 }
@@ -500,7 +573,7 @@ test "after a cut replace, each command that reads takes the later version" with
 test "after a cut replace, deleting the live version doesn't bring back the other" with scenarios {
   command = each("delete a", "delete -n 3")
   with_cut_replace(() => {
-    if command == "delete -n 3" { flip_bits(299, 1) }
+    if command == "delete -n 3" { damage_contents(3) }
     _ = output_of("f {command}")
     expect run_command("f get a") == refusal("no live file has that name")
     _ = output_of("f restore a -n 1")
@@ -519,20 +592,18 @@ test "after a cut replace, a squeeze recovers the other version, wherever it's c
 
 test "verify passes over a damaged file that's deleted" with scenarios {
   with_deleted_file(() => {
-    flip_bits(50, 1)
+    damage_contents(1)
     expect output_of("f verify").starts_with("Checked 1 live file ")
   })
 }
 
 test "a squeeze isn't resumed past damage that came while the power was off" with scenarios {
-  (address, message) = each(
-    (905, "a squeeze was interrupted, and its log is damaged"),
-    (185, "the flash is damaged at or after address 180"),
-  )
+  is_in_log = each(true, false)
   with_gaps(() => {
     expect run_command("f squeeze --cut-after 3") == power_failure
-    flip_bits(address, 1)
-    expect_no_change("f squeeze", refusal("{message}. {salvage_advice}"))
+    if is_in_log { damage_plan() } else { damage_header(3) }
+    outcome = if is_in_log { damaged_log } else { damage_at(place_of(3).start) }
+    expect_no_change("f squeeze", outcome)
   })
 }
 
@@ -540,11 +611,8 @@ test "a damaged name doesn't make a restore pass off an old version" with scenar
   with_deleted_file(() => {
     copy_file("a", 20)
     _ = output_of("f delete a")
-    flip_bits(280 + 17, 0b0010)
-    expect_no_change(
-      "f restore a",
-      refusal("a newer deleted file is damaged, and may have had that name. Pick one with -n"),
-    )
+    damage_name(3, from: 'a', to: 'c')
+    expect_no_change("f restore a", newer_is_damaged)
     expect output_of("f restore a -n 1") == "Restored a.\n"
   })
 }
@@ -557,7 +625,7 @@ const squeeze_warning = refusal(
 test "a squeeze that damage led astray doesn't report success" with scenarios {
   with_gaps(() => {
     expect run_command("f squeeze --cut-after 3") == power_failure
-    flip_bits(980, 1)  // The first step's status now says that the spare is filled.
+    flip_first_status(staged_bit)  // It now says that the spare is filled.
     expect run_command("f squeeze") == squeeze_warning
     expect run_command("f verify").exit_code == 1
   })
@@ -565,9 +633,11 @@ test "a squeeze that damage led astray doesn't report success" with scenarios {
 
 test "a copy that would end beside a stray bit doesn't freeze the flash" with scenarios {
   with_deleted_file(() => {
-    flip_bits(390, 1)
+    // The copy would end 48 bytes into the free space, which is checked 100 bytes at a time.
+    free_space = place_of(2).end
+    flip_bits(free_space + 110, 1)
     write_file("c", "c".repeat(30))
-    expect run_command("f copy c") == damage_at(380)
+    expect run_command("f copy c") == damage_at(free_space + 100)
     _ = output_of("f squeeze")
     _ = output_of("f copy c")
   })
@@ -606,7 +676,7 @@ test "a whole file can be salvaged when a squeeze can't go on" with scenarios {
   with_example(() => {
     _ = output_of("f delete old.cfg")
     expect run_command("f squeeze --cut-after 12") == power_failure
-    flip_bits(17 * 4096 + 5, 1)  // This is in the log's plan.
+    damage_plan()
     expect run_command("f squeeze").exit_code == 1
     expect output_of("f salvage 0") == read_file("boot.bin")
   })
@@ -614,7 +684,7 @@ test "a whole file can be salvaged when a squeeze can't go on" with scenarios {
 
 test "a whole file can be salvaged from beyond a damaged header" with scenarios {
   with_example(() => {
-    flip_bits(8923, 1)
+    damage_header(2)
     expect output_of("f salvage") == """
       address  state    size  name
             0  live    8,893  boot.bin
@@ -631,22 +701,9 @@ test "a whole file can be salvaged from beyond a damaged header" with scenarios 
 // A run of one byte, anywhere in the sectors, the spare, the log and the flag of `with_image`.
 data Smear { at: Cell, size: SmearSize, byte: u8 }
 
-const cell_count = 992
-
 type Cell = Int where 0 <= it < cell_count
 type SmearSize = Int where 0 <= it <= 120
 type Operations = Int where 0 <= it <= 24
-
-fn fill_cells(from: Size, to: Size, byte: u8) {
-  var contents = image_bytes()
-  contents[32 + from..32 + to].fill(byte)
-  write_file("f", contents)
-}
-
-fn cells(from: Size, to: Size) -> List<u8> {
-  contents = image_bytes()
-  copy contents[32 + from..32 + to]
-}
 
 test "whatever else is damaged, a file that's still in one piece can be had" (
   cut_after: Operations,
@@ -654,17 +711,19 @@ test "whatever else is damaged, a file that's still in one piece can be had" (
 ) with scenarios {
   with_gaps(() => {
     // Each file's name, and all of its bytes but the marks.
-    files = [("a", 0, 150), ("b", 150, 180), ("c", 180, 280), ("d", 280, 400), ("e", 400, 600)].map(
-      ((name, from, to)) => (name, cells(from + 4, to))
-    )
+    files = [("a", 1), ("b", 2), ("c", 3), ("d", 4), ("e", 5)].map(((name, number)) => {
+      place = place_of(number)
+      (name, cells(place.start + marks_size, place.end))
+    })
+
     _ = run_command("f squeeze --cut-after {cut_after}")
     fill_cells(smear.at, min(smear.at + smear.size, cell_count), smear.byte)
     without_change(() => {
-      sectors = cells(0, 800)
+      sectors = cells(0, capacity)
       var count = 0
       for (name, bytes) in files {
-        for at in 0..800 - 4 {
-          if not sectors[at + 4..].starts_with(bytes) { continue }
+        for at in 0..capacity - marks_size {
+          if not sectors[at + marks_size..].starts_with(bytes) { continue }
           expect output_of("f salvage {at}") == read_file(name)
           count += 1
         }
@@ -679,8 +738,10 @@ const no_whole_file = refusal("salvage finds no whole file at that address")
 
 test "salvage refuses an address that isn't in its table, and leaves OUT alone" with scenarios {
   with_deleted_file(() => {
-    flip_bits(200, 1)
+    damage_contents(2)
     write_file("out", "kept")
+
+    // File 2 starts at 130, and the free space at 280.
     for address in [
       "1", "130", "280", "799", "800", "-1", "4,294,967,296", "99999999999999999999",
     ] {
@@ -740,8 +801,7 @@ test "salvage finds a file with damaged marks among junk" with scenarios {
     label = concat(["SQZFLSH1", [64, 0, 0, 0, 1, 0, 0, 0], "p /#", [0; 12]])
     file = concat(["????", [3, 14, 0, 0, 0, '1', 0x16], "HGak*Jcfghostname r116\n"])
     write_file("bad", concat([label, "junk.", file, ".".repeat(114), [0; 4]]))
-    expect run_command("bad squeeze")
-      == refusal("a squeeze was interrupted, and its log is damaged. {salvage_advice}")
+    expect run_command("bad squeeze") == damaged_log
     expect run_command("bad", input: "salvage\nsalvage 5\n") == CommandResult {
       stdout: """
         address  state    size  name
@@ -760,7 +820,7 @@ test "salvage prints an empty table, and names a copy that only lacks its mark" 
     expect outcome.stdout == "address  state  size  name\nFound 0 whole files.\n"
     expect outcome.exit_code == 2
     copy_file("a", 20)
-    flip_bits(0, 0b0010)
+    flip_mark(1, live_mark)
     expect output_of("f salvage") == """
       address  state       size  name
             0  incomplete     2  a
@@ -774,9 +834,11 @@ test "salvage prints an empty table, and names a copy that only lacks its mark" 
 test "a wiped header doesn't hide files without a word" with scenarios {
   with_example(() => {
     _ = output_of("f copy old.cfg new.cfg")
-    fill_cells(10_834, 12_288, 0xFF)
+    hidden = place_of(4).start
+    ios = place_of(3).start
+    fill_cells(ios, ios.round_up(size_of_sectors()), 0xFF)
     expect run_command("f list") == CommandResult {
-      ..damage_at(10_834),
+      ..damage_at(ios),
       stdout: """
         #  state  sector  address   size  name
         1  live        0        0  8,893  boot.bin
@@ -785,27 +847,28 @@ test "a wiped header doesn't hide files without a word" with scenarios {
         """,
     }
 
-    expect run_command("f get new.cfg") == damage_at(10_834)
-    expect run_command("f get new.cfg -n 4") == damage_at(10_834)
+    expect run_command("f get new.cfg") == damage_at(ios)
+    expect run_command("f get new.cfg -n 4") == damage_at(ios)
     expect output_of("f get old.cfg") == read_file("old.cfg")
-    expect output_of("f salvage 24,751") == read_file("old.cfg")
+    expect output_of("f salvage {hidden.with_commas()}") == read_file("old.cfg")
     expect run_command("f delete new.cfg") == refusal("no live file has that name")
   })
 }
 
-type SectorCell = Int where 0 <= it < 800
+type SectorCell = Int where 0 <= it < capacity
 
 test "space is only called free, or a file absent, if nothing is left there" (
   wiped_to: SectorCell,
   stray_at: SectorCell?,
 ) with scenarios {
-  from = each(0, 150, 180, 280, 400)
+  number = each(1..=5)
   with_gaps(() => {
-    fill_cells(from, max(wiped_to, from + 17), 0xFF)
-    if stray_at is some(at) and at >= from + 17 { flip_bits(at, 1) }
+    from = place_of(number).start
+    fill_cells(from, max(wiped_to, from + header_size), 0xFF)
+    if stray_at is some(at) and at >= from + header_size { flip_bits(at, 1) }
     listing = run_command("f list")
-    if cells(from, 800).all(byte => byte == 0xFF) {
-      expect listing.exit_code == 0 and listing.stdout.ends_with(" {800 - from} free\n")
+    if cells(from, capacity).all(byte => byte == 0xFF) {
+      expect listing.exit_code == 0 and listing.stdout.ends_with(" {capacity - from} free\n")
       expect run_command("f get e") == refusal("no live file has that name")
       expect run_command("f get e -n 5")
         == refusal("the listing has no file with that name and number")
@@ -820,7 +883,7 @@ test "space is only called free, or a file absent, if nothing is left there" (
 
 test "a file with a damaged name can be deleted by its number" with scenarios {
   with_example(() => {
-    flip_bits(8935, 0x80)
+    damage_name(2, from: 'o', to: 'o' | 0x80)
     expect run_command("f verify") == refusal("these files are damaged: \u{FFFD}ld.cfg")
     expect output_of("f delete -n 2")
       == "Deleted \u{FFFD}ld.cfg. It can be restored until the next squeeze.\n"
@@ -828,19 +891,20 @@ test "a file with a damaged name can be deleted by its number" with scenarios {
   })
 }
 
+// A bit of the 600 bytes that the files of `with_gaps` take up.
 type FileBit = Int where 0 <= it < 600 * 8
 
 test "whichever bit flips, delete -n takes a live file that it broke, and no other" (bit: FileBit)
     with scenarios {
   with_gaps(() => {
+    places = List.filled_by(5, index => place_of(index + 1))
     flip_bits(bit / 8, u8(1 << (bit % 8)))
-    starts = [0, 150, 180, 280, 400, 600]
     for number in 0..=6 {
       var expected = cells(0, cell_count)
       outcome = run_command("f delete -n {number}")
-      if number is 1 | 3 | 5 and starts[number - 1] + 17 <= bit / 8 < starts[number] {
+      if number is 1 | 3 | 5 and places[number - 1].name <= bit / 8 < places[number - 1].end {
         expect outcome.exit_code == 0
-        expected[starts[number - 1]] ^= 0b0100
+        expected[places[number - 1].start] ^= deleted_mark
         _ = output_of("f verify")
       } else {
         expect outcome.exit_code == 1 and outcome.stdout == ""
@@ -853,7 +917,7 @@ test "whichever bit flips, delete -n takes a live file that it broke, and no oth
 
 test "delete -n refuses a sound file, a wrong number, a name and a damaged header" with scenarios {
   with_gaps(() => {
-    for address in [170, 200] { flip_bits(address, 1) }
+    for number in [2, 3] { damage_contents(number) }
     expect_no_change(
       "f delete -n 1",
       refusal("that file's checksum is right. Delete it by its name"),
@@ -870,21 +934,21 @@ test "delete -n refuses a sound file, a wrong number, a name and a damaged heade
       expect_misuse("f", input: line)
     }
 
-    flip_bits(405, 1)
-    expect run_command("f delete -n 3") == damage_at(400)
+    damage_header(5)
+    expect run_command("f delete -n 3") == damage_at(place_of(5).start)
   })
 }
 
 test "whatever fails on the host, delete -n happens or doesn't" with scenarios {
   with_deleted_file(() => {
-    flip_bits(200, 1)
+    damage_contents(2)
     check_all_or_nothing("f delete -n 2", reads: ["f list"], ignored_files: ["f"])
   })
 }
 
 test "a squeeze at the same time can't turn delete -n on a sound file" with scenarios {
   with_gaps(() => {
-    flip_bits(200, 1)
+    damage_contents(3)
     check_concurrent("f delete -n 3", "f squeeze")
   })
 }
@@ -896,12 +960,13 @@ fn old_version(number: Int) -> Text {
 test "copy --replace deletes the old version, even a damaged one" with scenarios {
   is_damaged = each(false, true)
   with_deleted_file(() => {
-    if is_damaged { flip_bits(200, 1) }
+    if is_damaged { damage_contents(2) }
     write_file("new", "new")
     expect output_of("f copy new b --replace") == "Copied b, 3 bytes.\n" + old_version(2)
     expect output_of("f copy new a --replace") == "Copied a, 3 bytes.\n"
     expect output_of("f get b") == "new"
-    expect cells(130, 134) == [0xF8, 0xFF, 0xFF, 0xFF]
+    outgoing = place_of(2).start
+    expect cells(outgoing, outgoing + marks_size) == [0xF8, 0xFF, 0xFF, 0xFF]
     _ = output_of("f verify")
   })
 }
@@ -910,7 +975,7 @@ test "a sound file with the same contents is left alone, and needs no room" with
   with_image(() => {
     copy_file("a", 300)
     copy_file("b", 200)
-    flip_bits(400, 1)
+    damage_contents(2)
     expect output_of("f copy b --replace") == "Copied b, 182 bytes.\n" + old_version(2)
     expect run_command("f copy b --replace --cut-after 0").exit_code == 0
     write_file("c", "")
@@ -923,13 +988,13 @@ test "a sound file with the same contents is left alone, and needs no room" with
 test "a replace refuses damage that a cut would be mistaken for" with scenarios {
   with_image(() => {
     for name in ["a", "c", "d"] { copy_file(name, 100) }
-    flip_bits(217, 1)
+    damage_name(3, from: 'd', to: 'e')
     expect_no_change(
       "f copy a e --replace",
       refusal("the live file's name is damaged, so it may be another file. Delete it first"),
     )
 
-    flip_bits(117, 0b0010)
+    damage_name(2, from: 'c', to: 'a')
     for name in ["a", "e"] {
       expect_no_change(
         "f copy a {name} --replace",
@@ -937,8 +1002,8 @@ test "a replace refuses damage that a cut would be mistaken for" with scenarios 
       )
     }
 
-    flip_bits(105, 1)
-    expect_no_change("f copy a --replace", damage_at(100))
+    damage_header(2)
+    expect_no_change("f copy a --replace", damage_at(place_of(2).start))
   })
 }
 
@@ -946,7 +1011,7 @@ test "a cut copy --replace leaves one live version, even if the old one is damag
   cut_after = each(0..6)
   is_damaged = each(false, true)
   with_deleted_file(() => {
-    if is_damaged { flip_bits(200, 1) }
+    if is_damaged { damage_contents(2) }
     expect run_command("f copy a b --replace --cut-after {cut_after}") == power_failure
     expect output_of("f list").count(" live  ") == 1
     if is_damaged and cut_after < 4 {
@@ -980,7 +1045,7 @@ test "restore --replace swaps the versions, and is a plain restore with no live 
     expect output_of("f restore a --replace") == "Restored a.\n" + old_version(1)
     expect output_of("f get a") == "aa"
     _ = output_of("f delete a")
-    flip_bits(299, 1)
+    damage_contents(3)
     expect run_command("f restore a --replace") == may_be_last("a")
     expect output_of("f restore a --replace -n 3") == "Restored a.\n"
   })
@@ -999,20 +1064,17 @@ test "restore --replace refuses all but a sound, deleted version" with scenarios
     )
 
     _ = output_of("f delete b")
-    flip_bits(200, 1)
-    expect_no_change(
-      "f restore a --replace",
-      refusal("a newer deleted file is damaged, and may have had that name. Pick one with -n"),
-    )
+    damage_contents(2)
+    expect_no_change("f restore a --replace", newer_is_damaged)
 
-    flip_bits(50, 1)
+    damage_contents(1)
     expect_no_change(
       "f restore a --replace -n 1",
       refusal("that file is damaged: its checksum is wrong"),
     )
 
-    flip_bits(285, 1)
-    expect_no_change("f restore a --replace", damage_at(280))
+    damage_header(3)
+    expect_no_change("f restore a --replace", damage_at(place_of(3).start))
   })
 }
 
@@ -1028,7 +1090,7 @@ test "a swap needs no room until a file's 15th restore" with scenarios {
       )
     } else {
       expect output_of("f restore a --replace") == "Restored a.\n" + old_version(3)
-      expect output_of("f get a") == output_of("f salvage 300")
+      expect output_of("f get a") == output_of("f salvage {place_of(4).start}")
     }
   })
 }
@@ -1038,7 +1100,7 @@ test "a rollback on a full flash can be tried again after a cut, even at the las
   with_two_versions(() => {
     copy_file("c", 500)
     for _ in 0..26 { _ = output_of("f restore a --replace") }
-    fill_cells(3, 4, 0xC0)  // This is the 14th restore's mark, without the one that follows it.
+    set_mark_count(1, 30)  // This is the 14th restore's mark, without the one that follows it.
     expect output_of("f get a") == "aa"
     expect output_of("f restore a --replace") == "Restored a.\n" + old_version(3)
     expect output_of("f get a") == "a".repeat(112)
@@ -1099,10 +1161,10 @@ test "copy --squeeze doesn't squeeze for a copy that would be refused" with scen
   with_gaps(() => {
     write_file("n", "n".repeat(200))
     expect_no_change("f copy n c --squeeze", refusal("a live file already has that name"))
-    flip_bits(799, 1)
-    expect_no_change("f copy n --squeeze", damage_at(700))
-    flip_bits(799, 1)
-    flip_bits(17, 0b0010)
+    flip_last_free_bit()
+    expect_no_change("f copy n --squeeze", damage_at(last_sector))
+    flip_last_free_bit()
+    damage_name(1, from: 'a', to: 'c')
     expect_no_change(
       "f copy n e --replace --squeeze",
       refusal("the flash is damaged: two live files share a name. Run verify"),
@@ -1321,7 +1383,7 @@ test "delete --prefix clears one bit of each live file whose name starts with th
     copy_files(["ab2", "a", "Ab3", "ab", "cab", "ab1", "ab4"])
     _ = output_of("f delete ab4")
     var expected = cells(0, cell_count)
-    for address in [0, 65, 109] { expected[address] ^= 0b0100 }
+    for number in [1, 4, 6] { expected[place_of(number).start] ^= deleted_mark }
     expect output_of("f delete ab --prefix") == deleted_lines(["ab2", "ab", "ab1"])
     expect cells(0, cell_count) == expected
     for prefix in ["ab", "a*", "?", ".", "b", "cabs"] {
@@ -1343,9 +1405,9 @@ test "delete --prefix refuses a number, no name and a damaged header" with scena
       expect_misuse("f", input: "delete {line}")
     }
 
-    flip_bits(405, 1)
+    damage_header(5)
     for prefix in ["a", "z"] {
-      expect_no_change("f delete {prefix} --prefix", damage_at(400))
+      expect_no_change("f delete {prefix} --prefix", damage_at(place_of(5).start))
     }
   })
 }
@@ -1353,9 +1415,9 @@ test "delete --prefix refuses a number, no name and a damaged header" with scena
 test "after a cut replace, delete --prefix marks the other version only if it takes that name"
     with scenarios {
   with_cut_replace(() => {
-    before = cells(0, 130)
+    before = cells(0, place_of(1).end)
     expect output_of("f delete b --prefix") == deleted_lines(["b"])
-    expect cells(0, 130) == before
+    expect cells(0, place_of(1).end) == before
     expect output_of("f delete a --prefix") == deleted_lines(["a"])
     expect output_of("f list").count(" live  ") == 0
   })
@@ -1364,8 +1426,8 @@ test "after a cut replace, delete --prefix marks the other version only if it ta
 test "delete --prefix takes every live file that damage has given one name" with scenarios {
   with_image(() => {
     copy_files(["a", "c", "e"])
-    flip_bits(19 + 17, 0b0010)
-    flip_bits(38 + 17, 0b0100)
+    damage_name(2, from: 'c', to: 'a')
+    damage_name(3, from: 'e', to: 'a')
     expect output_of("f delete a --prefix") == deleted_lines(["a", "a", "a"])
     expect output_of("f list").count(" live  ") == 0
   })
@@ -1375,7 +1437,7 @@ test "delete --prefix doesn't make another name's two live files pass for a cut 
     with scenarios {
   with_cut_replace(() => {
     copy_files(["c"])
-    flip_bits(300 + 17, 1)  // Now b has two live files as well.
+    damage_name(4, from: 'c', to: 'b')  // Now b has two live files as well.
     expect output_of("f list").count(" live  ") == 4
     expect_no_change(
       "f delete b --prefix",
@@ -1397,9 +1459,10 @@ test "restore --prefix takes each free name's newest file, in the listing's orde
     for prefix in ["a", "A", "b"] { _ = output_of("f delete {prefix} --prefix") }
     copy_files(["a2", "a4"])
     _ = output_of("f delete a2")
+    wanted = [2, 5, 7].map(number => place_of(number).start)
     expect run_command("f copy source a5 --cut-after 3") == power_failure
     var expected = cells(0, cell_count)
-    for address in [21, 82, 124] { expected[address] ^= 0b1000 }
+    for start in wanted { expected[start] ^= restored_mark }
     expect output_of("f restore a --prefix") == restored_lines(["a", "a1", "a2"])
     expect cells(0, cell_count) == expected
     for prefix in ["a", "a4", "a5", "*", "bar"] {
@@ -1415,9 +1478,9 @@ test "restore --prefix refuses a number, --replace, no name and a damaged header
       expect_misuse("f", input: "restore {line}")
     }
 
-    flip_bits(405, 1)
+    damage_header(5)
     for prefix in ["b", "z"] {
-      expect_no_change("f restore {prefix} --prefix", damage_at(400))
+      expect_no_change("f restore {prefix} --prefix", damage_at(place_of(5).start))
     }
   })
 }
@@ -1426,28 +1489,27 @@ test "restore --prefix skips the other version of a cut replace" with scenarios 
   with_cut_replace(() => expect_no_change("f restore a --prefix", no_restorable_match))
 }
 
-// Four deleted files, at 0, 21, 44 and 67. The marks of a22 and a4 have run out.
+// Four deleted files. The marks of a22 and a4 have run out.
 fn with_worn_files(scene: fn()) {
   with_image(() => {
     copy_files(["a1", "a22", "a33", "a4"])
     _ = output_of("f delete a --prefix")
-    for address in [21, 67] {
-      fill_cells(address, address + 3, 0)
-      fill_cells(address + 3, address + 4, 0x80)
-    }
-
+    for number in [2, 4] { set_mark_count(number, 31) }
     scene()
   })
 }
 
 test "a restore --prefix that's refused at a later file changes nothing" with scenarios {
-  (address, outcome) = each(
-    (43, refusal("that file is damaged: its checksum is wrong")),
-    (66, refusal("a newer deleted file is damaged, and may have had that name. Pick one with -n")),
-    (250, damage_at(178)),
-  )
   with_worn_files(() => {
-    copy_file("b", 67)  // Only the second copy, at 178, would end near 250.
+    copy_file("b", 67)
+
+    // The copy of a4 would follow that of a22, and only it would end near the stray bit.
+    second_copy = place_of(5).end + place_of(2).end - place_of(2).start
+    (address, outcome) = each(
+      (place_of(2).end - 1, refusal("that file is damaged: its checksum is wrong")),
+      (place_of(3).end - 1, newer_is_damaged),
+      (second_copy + 72, damage_at(second_copy)),
+    )
     flip_bits(address, 1)
     expect_no_change("f restore a --prefix", outcome)
     expect output_of("f restore a1 --prefix") == restored_lines(["a1"])
@@ -1457,7 +1519,7 @@ test "a restore --prefix that's refused at a later file changes nothing" with sc
 test "restore --prefix needs room for all of its copies" with scenarios {
   free = each(43, 44)
   with_worn_files(() => {
-    copy_file("b", 800 - 88 - free)
+    copy_file("b", capacity - place_of(4).end - free)
     if free == 43 {
       expect_no_change(
         "f restore a --prefix",
@@ -1608,18 +1670,23 @@ fn with_secrets(scene: fn()) {
   })
 }
 
-const first_status = 1328
+type Flip = staged | mark | done
 
 test "a flipped status or mark doesn't cost a file of the same size without a word" with scenarios {
-  (script, address, bits) = each(
-    ("copy r1 cfg; copy r2 cfg --replace; squeeze; copy r3 cfg --replace", first_status, 0b001),
-    ("copy r1; copy r2; copy r3; copy r4; delete r2", 28, 0b100),
-    ("copy b1; copy b2; copy b3; delete b1", first_status, 0b010),
+  (script, flip) = each(
+    ("copy r1 cfg; copy r2 cfg --replace; squeeze; copy r3 cfg --replace", Flip.staged),
+    ("copy r1; copy r2; copy r3; copy r4; delete r2", Flip.mark),
+    ("copy b1; copy b2; copy b3; delete b1", Flip.done),
   )
   with_secrets(() => {
     prepare(script.split(';').list())
     expect run_command("f squeeze --cut-after 2") == power_failure
-    flip_bits(address, u8(bits))
+    match flip {
+      :staged => flip_first_status(staged_bit)
+      :mark => flip_mark(2, deleted_mark)
+      :done => flip_first_status(done_bit)
+    }
+
     expect run_command("f squeeze") == squeeze_warning
     _ = output_of("f list")
   })
@@ -1629,7 +1696,7 @@ test "a cut in erasing the flag doesn't swallow the squeeze's warning" with scen
   with_secrets(() => {
     prepare(["copy r1", "copy r2", "copy r3", "copy r4", "delete r2"])
     expect run_command("f squeeze --cut-after 2") == power_failure
-    flip_bits(28, 0b100)
+    flip_mark(2, deleted_mark)
     expect run_command("f squeeze --cut-after 6") == squeeze_warning
     expect output_of("f squeeze") == "There's nothing to squeeze.\n"
   })
@@ -1640,13 +1707,14 @@ test "a squeeze that an earlier release began can be finished" with scenarios {
   plan: List<u32> = [0x78A2EB3D, 1, 600, 450, 100, 50, 230, 50, 450, 150, 550, 50, 600, 0]
   with_gaps(() => {
     expect run_command("f squeeze --cut-after {each(2..24)}") == power_failure
-    var contents = image_bytes()
-    for index, word in plan { contents.store_le32(32 + 900 + 4 * index, word) }
-    write_file("f", contents)
+    for index, word in plan { set_cells(log_start() + 4 * index, word.le_bytes()) }
     expect output_of("f squeeze").ends_with(": 150 bytes recovered, 350 free.\n")
     expect_gaps_closed()
   })
 }
+
+const newer_is_damaged =
+  refusal("a newer deleted file is damaged, and may have had that name. Pick one with -n")
 
 fn may_be_last(name: Str) -> CommandResult {
   refusal("{name} has an earlier version that may have been deleted last. Pick one with -n")
@@ -1701,11 +1769,8 @@ test "damage that may hide a newer version is reported before the doubt" with sc
   with_secrets(() => {
     prepare(rollback)
     prepare(["copy r3 cfh", "delete cf --prefix"])
-    flip_bits(58 + 20, 1)
-    expect_no_change(
-      "f restore cfg {each("", "--prefix")}",
-      refusal("a newer deleted file is damaged, and may have had that name. Pick one with -n"),
-    )
+    damage_contents(3)
+    expect_no_change("f restore cfg {each("", "--prefix")}", newer_is_damaged)
   })
 }
 
@@ -1721,7 +1786,14 @@ test "versions differ even if they share a checksum, or damage makes them alike"
 
     prepare(rollback)
     _ = output_of("f delete cfg")
-    if is_damaged { flip_bits(20 + 7, '1' ^ '2') } else { expect cells(4, 17) == cells(37, 50) }
+    (first, second) = (place_of(1), place_of(2))
+    if is_damaged {
+      flip_bits(first.contents + "secret ".size, '1' ^ '2')
+    } else {
+      expect cells(first.start + marks_size, first.name)
+        == cells(second.start + marks_size, second.name)
+    }
+
     expect_no_change("f restore cfg", may_be_last("cfg"))
   })
 }
@@ -1766,7 +1838,7 @@ test "a name is stored and found as its bytes, or else refused as not UTF-8" (pi
     write_file(path, "secret 1\n")
     if name.utf8() is some(text) {
       expect run_command(command).exit_code == 0
-      expect cells(17, 17 + name.size + 9) == name + "secret 1\n".bytes
+      expect cells(header_size, header_size + name.size + 9) == name + "secret 1\n".bytes
       expect run_command("f", input: shlex.join(["get", text])).stdout == "secret 1\n"
       for action in ["delete", "restore", "delete --prefix", "restore --prefix"] {
         _ = output_of("f {action} {shlex.join([argument])}")
@@ -1813,7 +1885,7 @@ test "a deletion says that it leaves another name's pair looking like a cut repl
     with scenarios {
   with_secrets(() => {
     prepare(["copy r1 a", "copy r2 a --replace", "copy r3 b", "copy r4 b --replace"])
-    for address in [0, 54] { flip_bits(address, 0b100) }
+    for number in [1, 3] { flip_mark(number, deleted_mark) }
     expect output_of("f delete a") == deleted_lines(["a"]) + also_deleted(3, "b")
     _ = output_of("f restore b --replace -n 3")
     expect output_of("f get b") == "secret 3\n"
@@ -1842,9 +1914,9 @@ test "whatever names and marks have flipped, a deletion names each file that it 
     }
 
     // Most files come back, and a few have a flipped name or flipped contents.
-    for at in 0..20 * count by 20 {
-      if rng.below(6) > 0 { flip_bits(at, 0b100) }
-      if rng.below(4) == 0 { flip_bits(at + 17 + rng.below(2), 0b010) }
+    for number in 1..=count {
+      if rng.below(6) > 0 { flip_mark(number, deleted_mark) }
+      if rng.below(4) == 0 { flip_bits(place_of(number).name + rng.below(2), 'a' ^ 'c') }
     }
 
     while live_rows() is [_, ..] {
