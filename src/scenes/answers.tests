@@ -7,6 +7,8 @@ pub fn refusal(message: Str) -> CommandResult {
 
 pub const power_failure = CommandResult { exit_code: 3, stderr: "squeezer: the power failed\n" }
 
+pub const squeeze_unfinished = refusal("a squeeze was interrupted. Run squeeze to finish it")
+
 const salvage_advice = "Run salvage to find the files that are whole"
 
 pub fn damage_at(address: Int) -> CommandResult {

@@ -1,7 +1,7 @@
 // `format`, and `copy` with and without `--squeeze`.
 import server/scenarios { CommandResult, read_file, read_file_bytes, run_command, write_file }
-import ../main { expect_misuse, expect_no_change, output_of, with_image }
-import ./answers { damage_at, old_version, power_failure, refusal }
+import ../main { expect_misuse, expect_no_change, output_of, with_image, with_machine }
+import ./answers { damage_at, old_version, power_failure, refusal, squeeze_unfinished }
 import ./cells { damage_name, flip_bits, flip_last_free_bit, last_sector, place_of }
 import ./samples { copy_file, with_deleted_file, with_gaps }
 
@@ -131,14 +131,51 @@ test "a cut counts on through the squeeze's 24 operations and the replace's 6" w
     outcome = run_command("f copy n c --replace --squeeze --cut-after {cut_after}")
     expect if cut_after < 30 { outcome == power_failure } else { outcome.exit_code == 0 }
     if 2 <= cut_after < 24 {
-      expect_no_change(
-        "f copy n c --replace --squeeze",
-        refusal("a squeeze was interrupted. Run squeeze to finish it"),
-      )
+      expect_no_change("f copy n c --replace --squeeze", squeeze_unfinished)
       _ = output_of("f squeeze")
     }
 
     expect output_of("f get c") == read_file(if cut_after < 28 { "c" } else { "n" })
     _ = output_of("f verify")
+  })
+}
+
+test "a cut copy is listed, made again and squeezed away, at the console" with scenarios {
+  with_machine(() => {
+    write_file("a", "a".repeat(61) + "\n")
+    expect run_command("f", input: """
+      format --sector-size 64 --sectors 4
+      copy a --cut-after 3
+      """)
+      == CommandResult {
+        ..power_failure,
+        stdout: """
+          Formatted 4 sectors of 64 bytes, with a spare sector and a progress area of 56 bytes.
+
+          """,
+      }
+
+    expect run_command("f", input: """
+      copy a
+      list
+      squeeze
+      get a
+      get a ../out
+      verify
+      """)
+      == CommandResult {
+        ..refusal("the console only reaches files in the working folder or below it"),
+        exit_code: 2,
+        stdout: """
+          Copied a, 62 bytes.
+          #  state       sector  address  size  name
+          1  incomplete       0        0    62
+          2  live             1       80    62  a
+          256 bytes: 80 live, 80 recoverable, 96 free
+          Squeezed with 5 erases: 80 bytes recovered, 176 free.
+          {"a".repeat(61)}
+
+          """,
+      }
   })
 }

@@ -3,7 +3,7 @@ import server/scenarios {
   check_all_or_nothing, main_host, power_loss, read_file, read_file_bytes, run_command, write_file,
 }
 import ../main { output_of, with_image }
-import ./answers { power_failure, refusal }
+import ./answers { power_failure, squeeze_unfinished }
 import ./cells { damage_contents }
 import ./samples {
   copy_file, expect_gaps_closed, with_deleted_file, with_gaps, with_secrets, with_two_versions,
@@ -78,7 +78,7 @@ test "a file that's called unchanged stays so if the host loses power" with scen
     for name in ["a", "b"] { _ = output_of("f copy {name} a --replace") }
     simulate(() => { _ = run_command("f {command}") })
     outcome = run_command("f copy {wanted} a --replace")
-    if outcome == refusal("a squeeze was interrupted. Run squeeze to finish it") { return }
+    if outcome == squeeze_unfinished { return }
     expect outcome.exit_code == 0
     power_loss()
     expect output_of("f get a") == read_file(wanted)

@@ -1,6 +1,6 @@
 // `copy --replace`, and how the other commands read a flash on which one was cut.
 import server/scenarios { CommandResult, read_file, run_command, write_file }
-import ../main { expect_no_change, output_of, with_image, without_change }
+import ../main { expect_no_change, output_of, with_image, with_machine, without_change }
 import ./answers { damage_at, old_version, power_failure, refusal }
 import ./cells {
   cells, damage_contents, damage_header, damage_name, deleted_mark, flip_mark, marks_size, place_of,
@@ -137,5 +137,51 @@ test "a name that flips into another's doesn't pass for a cut replace" with scen
     expect output_of("f squeeze") == "There's nothing to squeeze.\n"
     _ = output_of("f delete -n {number}")
     expect output_of("f get {name}") == read_file(name)
+  })
+}
+
+test "a cut replace is listed and deleted, and its old version restored, at the console"
+    with scenarios {
+  with_machine(() => {
+    for number in 1..=2 { write_file("r{number}", "secret {number}\n") }
+    expect run_command("f", input: """
+      format --sector-size 256 --sectors 4
+      copy r1 cfg
+      copy r2 cfg --replace --cut-after 4
+      """)
+      == CommandResult {
+        ..power_failure,
+        stdout: """
+          Formatted 4 sectors of 256 bytes, with a spare sector and a progress area of 56 bytes.
+          Copied cfg, 9 bytes.
+
+          """,
+      }
+
+    expect run_command("f", input: """
+      list
+      get cfg
+      delete cfg
+      list
+      restore cfg -n 1
+      get cfg
+      """)
+      == CommandResult {
+        stdout: """
+          #  state    sector  address  size  name
+          1  deleted       0        0     9  cfg
+          2  live          0       29     9  cfg
+          1,024 bytes: 29 live, 29 recoverable, 966 free
+          secret 2
+          Deleted cfg. It can be restored until the next squeeze.
+          #  state    sector  address  size  name
+          1  deleted       0        0     9  cfg
+          2  deleted       0       29     9  cfg
+          1,024 bytes: 0 live, 58 recoverable, 966 free
+          Restored cfg.
+          secret 1
+
+          """,
+      }
   })
 }

@@ -1,8 +1,10 @@
 // `restore`: the plain one, a rollback with `--replace`, and the doubts that refuse every kind.
 import crc
 import server/scenarios { CommandResult, read_file_bytes, run_command, write_file }
-import ../main { expect_no_change, output_of, prepare, with_image }
-import ./answers { damage_at, may_be_last, newer_is_damaged, old_version, power_failure, refusal }
+import ../main { expect_no_change, output_of, prepare, with_image, with_machine }
+import ./answers {
+  damage_at, deleted_lines, may_be_last, newer_is_damaged, old_version, power_failure, refusal,
+}
 import ./cells {
   cells, damage_contents, damage_header, damage_name, flip_bits, marks_size, place_of,
   set_mark_count,
@@ -198,5 +200,29 @@ test "versions differ even if they share a checksum, or damage makes them alike"
     }
 
     expect_no_change("f restore cfg", may_be_last("cfg"))
+  })
+}
+
+test "a file's 15th restore appends a copy, at the console" with scenarios {
+  with_machine(() => {
+    write_file("b", "bbbbbbbbbbb\n")
+    rounds = "delete b\nrestore b\n".repeat(15)
+    script = "format --sector-size 64 --sectors 2\ncopy b\n{rounds}list\nget b\n"
+    opening = """
+      Formatted 2 sectors of 64 bytes, with a spare sector and a progress area of 38 bytes.
+      Copied b, 12 bytes.
+
+      """
+    ending = """
+      #  state    sector  address  size  name
+      1  deleted       0        0    12  b
+      2  live          0       30    12  b
+      128 bytes: 30 live, 30 recoverable, 68 free
+      bbbbbbbbbbb
+
+      """
+    expect run_command("f", input: script) == CommandResult {
+      stdout: opening + (deleted_lines(["b"]) + "Restored b.\n").repeat(15) + ending,
+    }
   })
 }

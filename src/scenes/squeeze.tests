@@ -1,7 +1,7 @@
 // `preview` and `squeeze`.
 import server/scenarios { CommandResult, read_file, run_command, write_file }
-import ../main { expect_no_change, output_of, prepare, with_image }
-import ./answers { damage_at, damaged_log, power_failure, refusal }
+import ../main { expect_no_change, output_of, prepare, with_image, with_machine }
+import ./answers { damage_at, damaged_log, power_failure, refusal, squeeze_unfinished }
 import ./cells {
   damage_header, damage_plan, deleted_mark, done_bit, flip_first_status, flip_mark, log_start,
   place_of, set_cells, staged_bit,
@@ -79,10 +79,7 @@ test "until an interrupted squeeze is finished, commands that need the listing r
       "copy a --replace",
       "restore a --replace",
     ] {
-      expect_no_change(
-        "f {command}",
-        refusal("a squeeze was interrupted. Run squeeze to finish it"),
-      )
+      expect_no_change("f {command}", squeeze_unfinished)
     }
 
     expect output_of("f preview") == """
@@ -173,5 +170,82 @@ test "a cut in erasing the flag doesn't swallow the squeeze's warning" with scen
     flip_mark(2, deleted_mark)
     expect run_command("f squeeze --cut-after 6") == squeeze_warning
     expect output_of("f squeeze") == "There's nothing to squeeze.\n"
+  })
+}
+
+test "previews before, during and after a cut squeeze, at the console" with scenarios {
+  with_machine(() => {
+    for (name, size) in [("a", 62), ("b", 12), ("c", 52), ("d", 82), ("e", 72)] {
+      write_file(name, name.repeat(size - 1) + "\n")
+    }
+
+    expect run_command("f", input: """
+      format --sector-size 64 --sectors 8
+      copy a
+      copy b
+      copy c
+      copy d
+      copy e
+      delete b
+      delete d
+      preview
+      squeeze --cut-after 9
+      """)
+      == CommandResult {
+        ..power_failure,
+        stdout: """
+          Formatted 8 sectors of 64 bytes, with a spare sector and a progress area of 92 bytes.
+          Copied a, 62 bytes.
+          Copied b, 12 bytes.
+          Copied c, 52 bytes.
+          Copied d, 82 bytes.
+          Copied e, 72 bytes.
+          Deleted b. It can be restored until the next squeeze.
+          Deleted d. It can be restored until the next squeeze.
+          A squeeze will recover 130 bytes.
+            sector 0     untouched
+            sectors 1-2  rewritten through the spare
+            sector 3     rewritten directly
+            sectors 4-5  erased and freed
+            sectors 6-7  already free
+          It needs 9 erases: 5 of sectors, 2 of the spare and 2 in the progress area.
+
+          """,
+      }
+
+    expect_no_change("f restore b", squeeze_unfinished)
+    expect run_command("f", input: """
+      preview
+      squeeze
+      list
+      get c
+      verify
+      preview
+      squeeze
+      restore b
+      """)
+      == CommandResult {
+        ..refusal("no deleted file has that name"),
+        stdout: """
+          A squeeze was interrupted with 1 of its 5 sectors done. Finishing it will recover 130 bytes.
+            sector 0     untouched
+            sectors 1-2  rewritten through the spare
+            sector 3     rewritten directly
+            sectors 4-5  erased and freed
+            sectors 6-7  already free
+          It needs 6 erases: 4 of sectors, 1 of the spare and 1 in the progress area.
+          Finished the interrupted squeeze with 6 erases: 130 bytes recovered, 272 free.
+          #  state  sector  address  size  name
+          1  live        0        0    62  a
+          2  live        1       80    52  c
+          3  live        2      150    72  e
+          512 bytes: 240 live, 0 recoverable, 272 free
+          {"c".repeat(51)}
+          Checked 3 live files and the free space. Nothing is damaged.
+          There's nothing to squeeze.
+          There's nothing to squeeze.
+
+          """,
+      }
   })
 }
