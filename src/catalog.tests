@@ -1,11 +1,7 @@
 import ./fake_flash { Cut, FakeFlash, Tear, sample_contents }
+import ./layouts { add, delete, restore }
 
 const small = Geometry { sector_size: 64, sector_count: 4 }
-
-fn add(name: Str, contents: [u8]) {
-  var chip = Chip(small)
-  scan(chip).append(edit chip, name, contents)
-}
 
 fn contents_of(name: Str) -> List<u8> {
   read_contents(Chip(small), scan(Chip(small)).only_live_file(name))
@@ -17,32 +13,32 @@ fn states() -> List<header.State> { scan(Chip(small)).entries.map(entry => entry
 fn chip_with_two_files() -> FakeFlash {
   var chip = FakeFlash(small)
   with Flash = edit chip {
-    add("a", "first file")
-    add("b", "other file")
+    add(small, "a", "first file")
+    add(small, "b", "other file")
   }
 
   chip
 }
 
 test "files lie end to end, and read back" with Flash = FakeFlash(small) {
-  add("ios", sample_contents(1, 100))
-  add("empty", [])
-  add("config", "hostname r1")
+  add(small, "ios", sample_contents(1, 100))
+  add(small, "empty", [])
+  add(small, "config", "hostname r1")
   expect scan(Chip(small)).entries.map(entry => Int(entry.at)) == [0, 120, 142]
   expect scan(Chip(small)).free() == 256 - 176
   expect contents_of("ios") == sample_contents(1, 100)
   expect contents_of("empty") == []
   expect contents_of("config") == "hostname r1".bytes
   expect contents_of("conf") fails :no_live_file
-  expect add("ios", []) fails :name_in_use
+  expect add(small, "ios", []) fails :name_in_use
 }
 
 test "a file may fill the flash, but no more" with Flash = FakeFlash(small) {
-  expect add("a", sample_contents(1, 239)) fails :no_room(257, 256)
+  expect add(small, "a", sample_contents(1, 239)) fails :no_room(257, 256)
   left = each(0, 1, 16, 17)
-  add("a", sample_contents(1, 238 - left))
+  add(small, "a", sample_contents(1, 238 - left))
   expect contents_of("a") == sample_contents(1, 238 - left)
-  expect add("b", []) fails :no_room(18, _)
+  expect add(small, "b", []) fails :no_room(18, _)
 }
 
 test "a copy that loses power is whole or absent, and can be made again" {
@@ -50,8 +46,8 @@ test "a copy that loses power is whole or absent, and can be made again" {
   cut = Cut { after: each(0..5), tear: each(Tear.all) }
   chip.cut = cut
   with Flash = edit chip {
-    expect add("c", sample_contents(3, 70)) fails :power_lost
-    if scan(Chip(small)).find_live("c") is none { add("c", sample_contents(3, 70)) }
+    expect add(small, "c", sample_contents(3, 70)) fails :power_lost
+    if scan(Chip(small)).find_live("c") is none { add(small, "c", sample_contents(3, 70)) }
     expect contents_of("c") == sample_contents(3, 70)
     expect contents_of("b") == "other file".bytes
     expect states() == [:live, :live, :live] or states() == [:live, :live, :incomplete, :live]
@@ -72,8 +68,8 @@ test "damaged contents are refused" {
 test "whichever bit flips, a file is read right or refused" {
   var chip = chip_with_two_files()
   with Flash = edit chip {
-    delete("a")
-    add("a", "newer")
+    delete(small, "a")
+    add(small, "a", "newer")
   }
 
   for bit in 0..chip.files().size * 8 {
@@ -94,7 +90,7 @@ test "a damaged or wiped header stops changes, but earlier files can be read" {
   with Flash = edit chip {
     expect contents_of("a") == "first file".bytes
     expect contents_of("b") fails :damaged(28)
-    expect add("c", []) fails :damaged(28)
+    expect add(small, "c", []) fails :damaged(28)
   }
 }
 
@@ -109,11 +105,12 @@ test "a header whose file would pass the end is damage" with Flash = FakeFlash(s
 
 test "a file isn't programmed over flash that isn't erased" with Flash = FakeFlash(small) {
   Flash.program(:files, 200, [0xFE])
-  expect add("a", sample_contents(1, 190)) fails :damaged(192)
+  expect add(small, "a", sample_contents(1, 190)) fails :damaged(192)
   expect states() == []
 }
 
 type FreeAddress = Int where 128 <= it < 256
+
 type NewSize = Int where 0 <= it <= 182
 
 // The flash works before the copy, since its stray bit lies beyond the sectors that a scan checks.
@@ -126,7 +123,7 @@ test "wherever a stray bit is, a copy leaves a flash that can be changed" (
   chip.areas[0][stray_at] ^= 1
   chip.cut = Cut { after: each(0..=5), tear }
   with Flash = edit chip {
-    add("c", sample_contents(3, size)) catch e {
+    add(small, "c", sample_contents(3, size)) catch e {
       // A bit that's well clear of the file is no reason to refuse it.
       if e is Refusal(_) {
         expect stray_at < 56 + 18 + size + header.size + small.sector_size
@@ -135,17 +132,7 @@ test "wherever a stray bit is, a copy leaves a flash that can be changed" (
   }
 
   chip.cut = none
-  with Flash = edit chip { expect delete("b") succeeds }
-}
-
-fn delete(name: Str) {
-  var chip = Chip(small)
-  _ = scan(chip).delete(edit chip, name)
-}
-
-fn restore(name: Str, number: Int? = none) {
-  var chip = Chip(small)
-  scan(chip).restore(edit chip, name, number)
+  with Flash = edit chip { expect delete(small, "b") succeeds }
 }
 
 fn count_zero_bits(chip: FakeFlash) -> Int { chip.files().sum(byte => 8 - Int(byte.count_ones())) }
@@ -155,7 +142,7 @@ test "a deletion or a restore clears one bit, until the marks run out and the fi
   zero_bits = count_zero_bits(chip)
   for change in 1..=29 {
     with Flash = edit chip {
-      if change % 2 == 1 { delete("a") } else { restore("a") }
+      if change % 2 == 1 { delete(small, "a") } else { restore(small, "a") }
       expect states() == [if change % 2 == 1 { :deleted } else { :live }, :live]
     }
 
@@ -163,7 +150,7 @@ test "a deletion or a restore clears one bit, until the marks run out and the fi
   }
 
   with Flash = edit chip {
-    restore("a")
+    restore(small, "a")
     expect states() == [:deleted, :live, :live]
     expect contents_of("a") == "first file".bytes
   }
@@ -172,25 +159,30 @@ test "a deletion or a restore clears one bit, until the marks run out and the fi
 }
 
 test "a restore takes the newest copy, or the numbered one" with Flash = chip_with_two_files() {
-  delete("a")
-  expect delete("a") fails :no_live_file
-  add("a", "newer")
-  expect restore("a", 1) fails :name_in_use
-  delete("a")
-  restore("a")
+  delete(small, "a")
+  expect delete(small, "a") fails :no_live_file
+  add(small, "a", "newer")
+  expect restore(small, "a", 1) fails :name_in_use
+  delete(small, "a")
+  restore(small, "a")
   expect contents_of("a") == "newer".bytes
-  delete("a")
-  for number in [Int.min_value(), 0, 2, 4] { expect restore("a", number) fails :wrong_number }
-  restore("a", 1)
+  delete(small, "a")
+  for number in [Int.min_value(), 0, 2, 4] {
+    expect restore(small, "a", number) fails :wrong_number
+  }
+
+  restore(small, "a", 1)
   expect contents_of("a") == "first file".bytes
-  expect restore("c") fails :no_deleted_file
+  expect restore(small, "c") fails :no_deleted_file
 }
 
 // A deleted file, under a name that's one bit from another's or else of another length.
 data Version { name: VersionName, size: VersionSize }
 
 type VersionName = a | c | ab
+
 type VersionSize = Int where 0 <= it <= 8
+
 type Versions = List<Version> where it.size <= 4
 
 test "whichever bit flips, a restore gives the newest version or none" (versions: Versions) {
@@ -199,8 +191,8 @@ test "whichever bit flips, a restore gives the newest version or none" (versions
     contents = List.filled(version.size, u8(index))
     newest[version.name.name] = contents
     with Flash = edit chip {
-      add(version.name.name, contents)
-      delete(version.name.name)
+      add(small, version.name.name, contents)
+      delete(small, version.name.name)
     }
   }
 
@@ -218,7 +210,7 @@ test "whichever bit flips, a restore gives the newest version or none" (versions
 }
 
 fn restored_contents(name: Str) -> List<u8> {
-  restore(name)
+  restore(small, name)
   contents_of(name)
 }
 
@@ -226,9 +218,9 @@ test "an incomplete copy can't be restored" {
   var chip = chip_with_two_files()
   chip.cut = Cut { after: 4, tear: :nothing }
   with Flash = edit chip {
-    expect add("c", "all but its mark") fails :power_lost
-    expect restore("c") fails :no_deleted_file
-    expect restore("c", 3) fails :wrong_number
+    expect add(small, "c", "all but its mark") fails :power_lost
+    expect restore(small, "c") fails :no_deleted_file
+    expect restore(small, "c", 3) fails :wrong_number
   }
 }
 
@@ -236,8 +228,8 @@ test "a deletion that loses power leaves a file that's live or can be restored" 
   var chip = chip_with_two_files()
   chip.cut = Cut { after: 0, tear: each(Tear.all) }
   with Flash = edit chip {
-    expect delete("a") fails :power_lost
-    if states() == [:deleted, :live] { restore("a") }
+    expect delete(small, "a") fails :power_lost
+    if states() == [:deleted, :live] { restore(small, "a") }
     expect contents_of("a") == "first file".bytes
   }
 }

@@ -1,4 +1,4 @@
-// Builds the tests' chips from lists of files.
+// Puts files on the tests' flashes, one at a time or from a list.
 import ./catalog
 import ./chip { Chip }
 import ./fake_flash { Cut, FakeFlash, sample_contents }
@@ -37,9 +37,20 @@ pub fn stored(files: [File]) -> List<Stored> {
   })
 }
 
-pub fn delete(edit chip: FakeFlash, name: [u8]) {
-  var tracked = Chip(chip.geometry)
-  with Flash = edit chip { _ = catalog.scan(tracked).delete(edit tracked, name) }
+// Each of these is one command, with its own scan of the flash that's in force.
+pub fn add(geometry: Geometry, name: [u8], contents: [u8]) {
+  var chip = Chip(geometry)
+  catalog.scan(chip).append(edit chip, name, contents)
+}
+
+pub fn delete(geometry: Geometry, name: [u8]) {
+  var chip = Chip(geometry)
+  _ = catalog.scan(chip).delete(edit chip, name)
+}
+
+pub fn restore(geometry: Geometry, name: [u8], number: Int? = none) {
+  var chip = Chip(geometry)
+  catalog.scan(chip).restore(edit chip, name, number)
 }
 
 pub fn store(edit chip: FakeFlash, file: Stored) {
@@ -49,15 +60,11 @@ pub fn store(edit chip: FakeFlash, file: Stored) {
     :live | :deleted | :restored => none
   }
 
-  var tracked = Chip(chip.geometry)
+  geometry = chip.geometry
   with Flash = edit chip {
-    catalog.scan(tracked)
-      .append(edit tracked, file.name, file.contents) catch flash.Fault(:power_lost) {}
-    if file.fate is :deleted | :restored {
-      _ = catalog.scan(tracked).delete(edit tracked, file.name)
-    }
-
-    if file.fate is :restored { catalog.scan(tracked).restore(edit tracked, file.name, none) }
+    add(geometry, file.name, file.contents) catch flash.Fault(:power_lost) {}
+    if file.fate is :deleted | :restored { delete(geometry, file.name) }
+    if file.fate is :restored { restore(geometry, file.name) }
   }
 }
 

@@ -1,6 +1,6 @@
 import crc
 import ./fake_flash { FakeFlash }
-import ./layouts
+import ./layouts { add }
 
 const small = Geometry { sector_size: 64, sector_count: 4 }
 
@@ -81,15 +81,10 @@ test "what a cut copy left can't hide the listed file after it" {
   var chip = FakeFlash(small)
   chip.cut = fake_flash.Cut { after: 3, tear: :second_half }
   with Flash = edit chip {
-    expect add("a", concat([".".repeat(18), lookalike[..18]])) fails :power_lost
-    add("b", "kept")
+    expect add(small, "a", concat([".".repeat(18), lookalike[..18]])) fails :power_lost
+    add(small, "b", "kept")
     expect catalog.scan(Chip(small)).live_file("b").at == 54
     expect addresses(small) == [36, 54]
     expect contents_at(Chip(small), 54) == "kept".bytes
   }
-}
-
-fn add(name: Str, contents: [u8]) {
-  var chip = Chip(small)
-  catalog.scan(chip).append(edit chip, name, contents)
 }

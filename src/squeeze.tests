@@ -196,7 +196,7 @@ fn live_through<E>(geometry: Geometry, rounds: [Round], check: fn(FakeFlash, Mod
   for round in rounds {
     for index in 0..files.size {
       if (round.survivors_to_delete >> (index % 16)) % 2 == 0 { continue }
-      layouts.delete(edit chip, files[index].name)
+      with Flash = edit chip { layouts.delete(geometry, files[index].name) }
       files[index].fate = :deleted
     }
 
