@@ -15,15 +15,14 @@ pub fn read_contents(chip: Chip, entry: Entry) -> List<u8> {
   claim if succeeds {
     last Flash.read(area, from, size) returned bytes
       and area is :files
-      and from == entry.at + header.size + entry.name.size
+      and from == entry.contents_start()
       and size == entry.header.contents_size
       and result == bytes
       and crc.crc32(crc.crc32(0, entry.name), result) == entry.header.body_checksum
   }
 
   claim if reads_are_true() and not fails flash.Fault(_) {
-    succeeds == entry.is_intact_in(chip.files)
-      and (fails or appears_at(chip.files, result, entry.at + header.size + entry.name.size))
+    succeeds == entry.is_intact_in(chip.files) and (fails or entry.has_contents(result, chip.files))
   }
 
   // It only refuses a file whose checksum is wrong.

@@ -91,9 +91,7 @@ pub fn Catalog.delete(take self, edit chip: Chip, name: [u8]) -> Deletion {
       and marked is some(entry)
       and entry.is_live()
       and entry.name == name
-      and at == entry.at
-      and entry.header.marks < header.last_mark
-      and bytes == header.encode_marks(entry.header.marks + 1)[..]
+      and entry.is_next_mark(at, bytes)
   }
 
   // Wherever the power fails, it has cleared the live file's one bit or left that file alone.

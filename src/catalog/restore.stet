@@ -2,28 +2,18 @@
 // if it isn't given a number.
 part of catalog
 
-// The deleted file with that number, or else the newest with that name, if the name is free.
+// What `deleted_file` picks, if the name is free.
 fn Catalog.restorable_file(self, name: [u8], number: Int?) -> Entry {
   require 1 <= name.size
 
   claim if succeeds {
-    @entries.has(result) and result.name == name and result.header.state() is :deleted
+    @deleted_file(name, number) returns picked and result == picked
   }
 
-  claim if succeeds and number is some(chosen) { result == @entries[chosen - 1] }
-  claim if succeeds and number is none {
-    every entry in @entries {
-      if entry.name == name { entry.at <= result.at }
-    }
-  }
-
-  // Any deleted file can be picked, unless a live one has taken its name.
-  claim fails
-    == (@is_damaged
-      or (any entry in @entries { entry.is_live() and entry.name == name })
-      or not any i, entry in @entries {
-        entry.name == name and (number is none or number == i + 1)
-      })
+  claim succeeds
+    == (not @is_damaged
+      and (every entry in @entries { not entry.is_live_as(name) })
+      and @deleted_file(name, number) returns _)
 
   @fail_if_damaged()
   if @find_live(name) is not none { fail Refusal.name_in_use }
@@ -117,9 +107,7 @@ pub fn Catalog.restore(take self, edit chip: Chip, name: [u8], number: Int?) {
     area is :files
       and (old self).restorable_file(name, number) returns entry
       and if entry.header.marks < header.last_mark {
-        Flash.program never called
-          and at == entry.at
-          and bytes == header.encode_marks(entry.header.marks + 1)[..]
+        Flash.program never called and entry.is_next_mark(at, bytes)
       } else {
         at >= old @end
       }

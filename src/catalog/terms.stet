@@ -44,29 +44,38 @@ pub spec fn Entry.is_file_of(self, cells: [u8]) -> Bool {
   @has_its_name() and @lies_in(cells) and versions.has_file_at(cells, 0, @at)
 }
 
+// These are all the files that lie in the cells. It takes bare entries, so that a scan can use it
+// before it has a Catalog.
+spec fn are_files_of(entries: [Entry], end: Int, cells: [u8]) -> Bool {
+  lie_end_to_end(entries, end)
+    and (every entry in entries { entry.has_its_name() and entry.lies_in(cells) })
+    and layout.header_at(cells, end) is none
+    and layout.end_of_files(cells, 0) == end
+}
+
 pub spec fn Entry.version_in(self, cells: [u8]) -> versions.Version {
   require @at + @header.span() <= cells.size
 
   versions.version_at(cells, @at, @header)
 }
 
+spec fn Entry.contents_start(self) -> Int { @at + header.size + @name.size }
+
+spec fn Entry.contents_end(self) -> Int { @contents_start() + @header.contents_size }
+
 spec fn Entry.contents_in(self, cells: [u8]) -> [u8] {
-  from = @at + header.size + @name.size
-  to = from + @header.contents_size
-  if to <= cells.size { cells[from..to] } else { [] }
+  if @contents_end() <= cells.size { cells[@contents_start()..@contents_end()] } else { [] }
 }
 
 // The file's name and contents in these cells match its checksum.
 pub spec fn Entry.is_intact_in(self, cells: [u8]) -> Bool {
-  from = @at + header.size + @name.size
-  to = from + @header.contents_size
-  to <= cells.size <= flash.max_capacity
-    and crc.crc32(crc.crc32(0, @name), cells[from..to]) == @header.body_checksum
+  @contents_end() <= cells.size <= flash.max_capacity
+    and crc.crc32(crc.crc32(0, @name), @contents_in(cells)) == @header.body_checksum
 }
 
 // These are the file's contents in those cells, and its checksum is right.
 spec fn Entry.has_contents(self, contents: [u8], cells: [u8]) -> Bool {
-  @is_intact_in(cells) and appears_at(cells, contents, @at + header.size + @name.size)
+  @is_intact_in(cells) and contents == @contents_in(cells)
 }
 
 pub spec fn Entry.with_next_mark(self) -> Entry {
@@ -119,28 +128,21 @@ pub spec fn Entry.as_stored(self, superseded: Entry?) -> Entry {
   if superseded is some(stored) and stored.at == @at { stored } else { self }
 }
 
-// The catalog knows where the free space of these cells starts.
+// A catalog can match the cells in these four ways, each of which is built on the one before. A
+// claim supposes the first that's enough for it.
+
+// It knows where the free space starts. That's enough to check that space, or to append.
 pub spec fn Catalog.ends_in(self, cells: [u8]) -> Bool {
   cells.size == @geometry.capacity() and layout.end_of_files(cells, 0) == @end
 }
 
-// The same, of a catalog that's being made.
-spec fn are_files_of(entries: [Entry], end: Int, cells: [u8]) -> Bool {
-  lie_end_to_end(entries, end)
-    and (every entry in entries { entry.has_its_name() and entry.lies_in(cells) })
-    and layout.header_at(cells, end) is none
-    and layout.end_of_files(cells, 0) == end
-}
-
-// The catalog has every file that lies in these cells, and no other.
+// It has every file too, with just the marks that are in these cells. A squeeze's plan needs that.
 pub spec fn Catalog.describes(self, cells: [u8]) -> Bool {
-  cells.size == @geometry.capacity()
-    and (every entry in @entries { entry.lies_in(cells) })
-    and layout.header_at(cells, @end) is none
-    and layout.end_of_files(cells, 0) == @end
+  @ends_in(cells) and are_files_of(@entries, @end, cells)
 }
 
-// The catalog describes these cells as they'd be if any superseded file had its mark.
+// It's what `scan` gives: it describes the cells as they'd be if any superseded file had its mark.
+// A job that marks a file needs that.
 pub spec fn Catalog.is_scan_of(self, cells: [u8]) -> Bool {
   @ends_in(cells)
     and @describes(versions.settled(cells))
@@ -149,7 +151,8 @@ pub spec fn Catalog.is_scan_of(self, cells: [u8]) -> Bool {
     and if @superseded is some(entry) { @entries.has(entry.with_next_mark()) }
 }
 
-// This is a true scan of cells whose free space is all erased.
+// The reads were true too, and the free space is all erased.
+// A job that both marks and appends needs that.
 spec fn Catalog.is_clean_scan_of(self, cells: [u8]) -> Bool {
   reads_are_true() and @is_scan_of(cells) and layout.is_clean(cells)
 }
