@@ -8,7 +8,7 @@ part lemmas/scan, lemmas/marks, lemmas/append, lemmas/delete, lemmas/replace, le
 import crc
 import ./checksum
 import ./chip { Chip, after_program, reads_are_true }
-import ./flash { Address, Flash, Geometry }
+import ./flash { Address, Extent, Flash, Geometry }
 import ./header { Header, Marks }
 import ./layout
 import ./refusals { Refusal }

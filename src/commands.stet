@@ -5,8 +5,7 @@ import ./catalog { Name }
 import ./chip { Chip }
 import ./copying
 import ./flash { Fault, Flash, Geometry }
-import ./header
-import ./image { Image, NotAnImage }
+import ./image { NotAnImage }
 import ./refusals { Refusal }
 import ./reports
 import ./salvage
@@ -131,24 +130,8 @@ fn copy_in(
   var chip = Chip(device.geometry)
   outcome = with Flash = edit device { copying.run(edit chip, name, contents, options) }
   report = reports.copied(name, contents.size, outcome, device.erase_count)
-
-  // Closing would change the label, if an earlier command was cut.
-  if outcome is :unchanged { settle_name(edit device, name) } else { device.close() }
+  if outcome is :unchanged(grounds) { device.close_unchanged(grounds) } else { device.close() }
   report
-}
-
-// Makes sure that the name's live file is on the host's disk. Only a run's last write can be
-// missing, and contents come before their mark, so that leaves the name's headers and the flag.
-fn settle_name(edit device: Image, name: Name) {
-  if not device.is_unsettled { return }
-  chip = Chip(device.geometry)
-  files = with Flash = edit device { catalog.scan(chip) }
-  var parts: List<(flash.Area, Size, Size)> = [device.geometry.extent_of(:flag)]
-  for entry in files.entries {
-    if entry.name == name.bytes { parts.push((:files, entry.at, header.size)) }
-  }
-
-  device.settle_parts(parts)
 }
 
 fn delete(image_path: Path, name: Name) -> Text {

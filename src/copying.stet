@@ -12,8 +12,11 @@ import ./versions
 
 pub data Options { replace: Bool = false, squeeze: Bool = false }
 
-// `old_number` is the replaced version's number in the listing.
-pub type Outcome = unchanged | copied(squeezed: squeeze.Outcome?, old_number: Int?)
+// `grounds` are the parts of the flash that say that the file is live, and `old_number` is the
+// replaced version's number in the listing.
+pub type Outcome =
+  | unchanged(grounds: List<flash.Extent>)
+  | copied(squeezed: squeeze.Outcome?, old_number: Int?)
 
 // After a squeeze of these cells, nothing would refuse a file of that name and span.
 spec fn is_worth_squeezing(cells: [u8], name: [u8], needed: Int) -> Bool {
@@ -70,7 +73,7 @@ pub fn run(edit chip: Chip, name: [u8], contents: [u8], options: Options) -> Out
 
   // A refused copy changes nothing, so it never costs a deleted file. Nor does one that finds the
   // file unchanged.
-  claim if (reads_are_true() and fails Refusal(_)) or (succeeds and result is :unchanged) {
+  claim if (reads_are_true() and fails Refusal(_)) or (succeeds and result is :unchanged(_)) {
     Flash.program never called and Flash.erase never called
   }
 
@@ -87,7 +90,7 @@ pub fn run(edit chip: Chip, name: [u8], contents: [u8], options: Options) -> Out
       and not flash.is_flag_set(old chip.flag)
       and layout.is_clean(was)
       and not versions.live_versions(was, name).is_empty() {
-    if succeeds and result is :unchanged {
+    if succeeds and result is :unchanged(_) {
       chip.files == was
     } else {
       (fails and is_recoverable(chip, versions.settled(was)))
@@ -109,7 +112,9 @@ pub fn run(edit chip: Chip, name: [u8], contents: [u8], options: Options) -> Out
   }
 
   if is_replace and not options.replace { fail Refusal.name_in_use }
-  if is_replace and files.already_has(chip, name, contents) { return :unchanged }
+  if is_replace and files.already_has(chip, name, contents) {
+    return :unchanged(files.extents_that_decide(name))
+  }
 
   needed = catalog.span_of(name, contents)
   var squeezed: squeeze.Outcome? = none

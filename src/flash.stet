@@ -31,6 +31,9 @@ pub type Area = files | spare | log | flag
 // What can be erased: one sector of the files' area, or the whole of another area.
 pub type Block = sector(SectorNumber) | spare | log | flag
 
+// An area, an address in it and a size.
+pub type Extent = (Area, Size, Size)
+
 pub type Fault = power_lost | image_failed(io.Error)
 
 pub port Flash {
@@ -52,8 +55,7 @@ pub fn Geometry.size_of(self, area: Area) -> Address {
   }
 }
 
-// Returns a block's area, its address there and its size.
-pub fn Geometry.extent_of(self, block: Block) -> (Area, Size, Size) {
+pub fn Geometry.extent_of(self, block: Block) -> Extent {
   match block {
     :sector(number) => (:files, number * @sector_size, @sector_size)
     :spare => (:spare, 0, @size_of(:spare))

@@ -3,7 +3,7 @@
 import crc
 import io
 import system { Disk }
-import ./flash { Area, Block, Fault, Flash, Geometry, SectorCount, SectorSize }
+import ./flash { Area, Block, Extent, Fault, Flash, Geometry, SectorCount, SectorSize }
 
 // The label has the magic, the sector size, the sector count, a CRC-32 of those, and a busy byte.
 const magic = "SQZFLSH1"
@@ -17,16 +17,23 @@ const chunk_size = 1 << 20  // Long runs of the file are handled in pieces, to b
 
 pub type NotAnImage {}
 
+// How far the file can be trusted to be on the host's disk. The label's busy byte is set in the
+// last two.
+type SaveState =
+  | saved
+  // This run is changing it, and syncs each operation.
+  | busy
+  // An earlier run was killed, or its sync failed. It may have left bytes that we can read but that
+  // aren't on the disk, and a later sync needn't save those unless they're written again.
+  | in_doubt
+
 pub type Image {
   file: io.File,
   pub readonly geometry: Geometry,
   pub readonly erase_count: Int = 0,  // Since it was opened.
   // How many more operations the power lasts for, if it's going to fail.
   pub cut_after: Size? = none,
-  is_busy: Bool = false,
-  // A run that was killed, or whose sync failed, may have left bytes that we can read but that
-  // aren't on the disk. A later sync needn't save those, unless they're written again.
-  pub readonly is_unsettled: Bool = false,
+  state: SaveState = :saved,
 }
 
 fn encode_label(geometry: Geometry) -> List<u8> {
@@ -67,12 +74,13 @@ pub fn open_to_read(path: Path) -> Image {
   recognize(file)
 }
 
-// Waits until no other run is using the image. Call `close` when the changes are done.
+// Waits until no other run is using the image. Call `close` or `close_unchanged` when the job is
+// done.
 pub fn open_to_change(path: Path) -> Image {
   file = io.open_to_write(path, create: false)
   file.lock()
   var image = recognize(file)
-  image.is_unsettled = image.read_file(busy_at, 1) != [0]
+  if image.read_file(busy_at, 1) != [0] { image.state = :in_doubt }
   image
 }
 
@@ -85,29 +93,35 @@ fn recognize(take file: io.File) -> Image {
 
 fn Image.write_again(self, at: Int, size: Int) { @file.write_at(at, @read_file(at, size)) }
 
-// Saves the whole file. That's slow, so it waits until a change is about to build on it.
-fn Image.settle(edit self) {
-  if not @is_unsettled { return }
-  end = file_size(@geometry)
-  for at in 0..end by chunk_size { @write_again(at, min(chunk_size, end - at)) }
-  @sync()
-  @is_busy = true
-  @is_unsettled = false
-}
-
-// Saves just these parts, each given by its area, address and size. The label stays as it is.
-pub fn Image.settle_parts(self, parts: [(Area, Size, Size)]) {
-  for (area, at, size) in parts { @write_again(@locate(area, at, size), size) }
-  @sync()
-}
-
-// Records that every write has reached the disk, so that the next run has nothing to settle.
-pub fn Image.close(take self) {
-  @settle()
-  if @is_busy {
-    @file.write_at(busy_at, [0])
-    @sync()
+// Gets ready for a change. Saving the whole file again is slow, so it waits until now.
+fn Image.become_busy(edit self) {
+  match @state {
+    :busy => return
+    :saved => @file.write_at(busy_at, [1])
+    :in_doubt => {
+      end = file_size(@geometry)
+      for at in 0..end by chunk_size { @write_again(at, min(chunk_size, end - at)) }
+    }
   }
+
+  @sync()
+  @state = :busy
+}
+
+// Records that every write has reached the disk, so that the next run has no doubt.
+pub fn Image.close(take self) {
+  if @state is :saved { return }
+  @become_busy()
+  @file.write_at(busy_at, [0])
+  @sync()
+}
+
+// Ends a job that changed nothing, and makes sure that the parts which its answer rests on are on
+// the disk. The file stays just as it is, even its label.
+pub fn Image.close_unchanged(take self, grounds: [Extent]) {
+  if @state is :saved { return }
+  for (area, at, size) in grounds { @write_again(@locate(area, at, size), size) }
+  @sync()
 }
 
 fn Image.read_file(self, at: Int, size: Int) -> List<u8> {
@@ -115,13 +129,7 @@ fn Image.read_file(self, at: Int, size: Int) -> List<u8> {
 }
 
 fn Image.write_file(edit self, at: Int, bytes: [u8]) {
-  @settle()
-  if not @is_busy {
-    @file.write_at(busy_at, [1])
-    @sync()
-    @is_busy = true
-  }
-
+  @become_busy()
   @file.write_at(at, bytes)
 }
 

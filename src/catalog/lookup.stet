@@ -100,3 +100,14 @@ pub fn Catalog.file_to_get(take self, chip: Chip, name: [u8], number: Int?) -> E
     fail refusal
   }
 }
+
+// The parts of the flash that decide which file of this name is live: the flag and the name's
+// headers. Contents aren't among them, since they're there for good before their mark is begun.
+pub fn Catalog.extents_that_decide(self, name: [u8]) -> List<Extent> {
+  var extents: List<Extent> = [@geometry.extent_of(:flag)]
+  for entry in @entries {
+    if entry.name == name { extents.push((:files, entry.at, header.size)) }
+  }
+
+  extents
+}
