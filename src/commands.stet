@@ -1,32 +1,22 @@
-// The commands: each opens the image, does its work, and says what it did.
+// The commands: each opens the image, does its job, and says what it did.
 import io
 import system
 import ./catalog { Name }
+import ./changes { Change }
 import ./chip { Chip }
 import ./copying
 import ./flash { Fault, Flash, Geometry }
 import ./image { NotAnImage }
+import ./queries { Answer, Query }
 import ./refusals { Refusal }
 import ./reports
-import ./salvage
-import ./squeeze
 
-// `copy` is a reserved word, hence `copy_in`.
+// A copy only becomes a Change once its source has been read.
 pub type Action =
   | format(Geometry)
-  | copy_in(source: Path, name: Name, options: copying.Options, cut_after: Size?)
-  | list
-  | get(name: Name, number: Int?, out: Path?)
-  | delete(name: Name)
-  | delete_all(prefix: Name)
-  | delete_damaged(number: Int)
-  | restore(name: Name, number: Int?, replace: Bool, cut_after: Size?)
-  | restore_all(prefix: Name, cut_after: Size?)
-  | preview
-  | squeeze(cut_after: Size?)
-  | verify
-  | list_whole_files
-  | salvage(address: Int, out: Path?)
+  | copy_from(source: Path, name: Name, options: copying.Options, cut_after: Size?)
+  | change(Change, cut_after: Size?)
+  | query(Query, out: Path?)
 
 // Why a command failed, in words for the user.
 pub data Failure { message: Text, exit_code: u8 = 1 }
@@ -59,7 +49,7 @@ fn perform(image_path: Path, action: Action) {
     last catalog.read_contents(_, entry) returned checked
       and contents == checked[..]
       and match action {
-        :get(name, number, _) => last catalog.scan returned files
+        :query(:get(name, number), _) => last catalog.scan returned files
           and entry.name == name.bytes
           and if number is some(chosen) {
             files.entries.get(chosen - 1) == entry
@@ -68,7 +58,7 @@ fn perform(image_path: Path, action: Action) {
               (other.is_live() and other.name == name.bytes) == (other == entry)
             }
           }
-        :salvage(address, _) => entry.at == address
+        :query(:salvage(address), _) => entry.at == address
         else => false
       }
   }
@@ -80,32 +70,22 @@ fn perform(image_path: Path, action: Action) {
       image.create(image_path, geometry)
       io.write_stdout(reports.formatted(geometry))
     }
-    :copy_in(source, name, options, cut_after) => {
+    :copy_from(source, name, options, cut_after) => {
       contents = io.read(source, max_bytes: flash.max_capacity)
-      io.write_stdout(copy_in(image_path, name, contents, options, cut_after))
+      io.write_stdout(change_image(image_path, :copy_in(name, contents, options), cut_after))
     }
-    :list => {
-      files = scan(image_path)
-      io.write_stdout(reports.listing(files))
-      files.fail_if_damaged()
-    }
-    :get(name, number, out) => {
+    :change(change, cut_after) => io.write_stdout(change_image(image_path, change, cut_after))
+    :query(query, out) => {
       fail_if_image(out, image_path)
-      hand_over(get(image_path, name, number), out)
-    }
-    :delete(name) => io.write_stdout(delete(image_path, name))
-    :delete_all(prefix) => io.write_stdout(delete_all(image_path, prefix))
-    :delete_damaged(number) => io.write_stdout(delete_damaged(image_path, number))
-    :restore(name, number, replace, cut_after) =>
-      io.write_stdout(restore(image_path, name, number, replace, cut_after))
-    :restore_all(prefix, cut_after) => io.write_stdout(restore_all(image_path, prefix, cut_after))
-    :preview => io.write_stdout(preview(image_path))
-    :squeeze(cut_after) => io.write_stdout(run_squeeze(image_path, cut_after))
-    :verify => io.write_stdout(verify(image_path))
-    :list_whole_files => io.write_stdout(list_whole_files(image_path))
-    :salvage(address, out) => {
-      fail_if_image(out, image_path)
-      hand_over(salvage_file(image_path, address), out)
+      match query_image(image_path, query) {
+        :report(text) => io.write_stdout(text)
+        :damage(message) => fail Failure { message }
+        :listing(files) => {
+          io.write_stdout(reports.listing(files))
+          files.fail_if_damaged()
+        }
+        :contents(contents) => hand_over(contents, out)
+      }
     }
   }
 }
@@ -118,124 +98,24 @@ fn fail_if_image(out: Path?, image_path: Path) {
 
 fn hand_over(contents: [u8], out: Path?) { io.save_or_print(out, add => add(contents)) }
 
-fn copy_in(
-  image_path: Path,
-  name: Name,
-  contents: [u8],
-  options: copying.Options,
-  cut_after: Size?,
-) -> Text {
+// Returns what to print.
+fn change_image(image_path: Path, change: Change, cut_after: Size?) -> Text {
   var device = image.open_to_change(image_path)
   device.cut_after = cut_after
   var chip = Chip(device.geometry)
-  outcome = with Flash = edit device { copying.run(edit chip, name, contents, options) }
-  report = reports.copied(name, contents.size, outcome, device.erase_count)
-  if outcome is :unchanged(grounds) { device.close_unchanged(grounds) } else { device.close() }
+  done = with Flash = edit device { change.apply(edit chip) }
+  report = done.report(device.erase_count)
+  if done is :copied(_, _, :unchanged(grounds)) {
+    device.close_unchanged(grounds)
+  } else {
+    device.close()
+  }
+
   report
 }
 
-fn delete(image_path: Path, name: Name) -> Text {
-  var device = image.open_to_change(image_path)
-  var chip = Chip(device.geometry)
-  deletion = with Flash = edit device { catalog.scan(chip).delete(edit chip, name) }
-  device.close()
-  reports.deletion(deletion)
-}
-
-fn delete_all(image_path: Path, prefix: Name) -> Text {
-  var device = image.open_to_change(image_path)
-  var chip = Chip(device.geometry)
-  deleted = with Flash = edit device { catalog.scan(chip).delete_all(edit chip, prefix) }
-  device.close()
-  deleted.map(entry => reports.deleted(entry.name)).join("")
-}
-
-fn delete_damaged(image_path: Path, number: Int) -> Text {
-  var device = image.open_to_change(image_path)
-  var chip = Chip(device.geometry)
-  deletion = with Flash = edit device { catalog.scan(chip).delete_damaged(edit chip, number) }
-  device.close()
-  reports.deletion(deletion)
-}
-
-fn restore(image_path: Path, name: Name, number: Int?, replace: Bool, cut_after: Size?) -> Text {
-  var device = image.open_to_change(image_path)
-  device.cut_after = cut_after
-  var chip = Chip(device.geometry)
-  old_number: Int? = with Flash = edit device {
-    files = catalog.scan(chip)
-    if replace and files.find_live(name) is not none {
-      files.roll_back(edit chip, name, number)
-    } else {
-      files.restore(edit chip, name, number)
-      none
-    }
-  }
-
-  device.close()
-  reports.restored(name, old_number)
-}
-
-fn restore_all(image_path: Path, prefix: Name, cut_after: Size?) -> Text {
-  var device = image.open_to_change(image_path)
-  device.cut_after = cut_after
-  var chip = Chip(device.geometry)
-  restored = with Flash = edit device { catalog.scan(chip).restore_all(edit chip, prefix) }
-  device.close()
-  restored.map(entry => reports.restored(entry.name, none)).join("")
-}
-
-fn scan(image_path: Path) -> catalog.Catalog {
+fn query_image(image_path: Path, query: Query) -> Answer {
   device = image.open_to_read(image_path)
   chip = Chip(device.geometry)
-  with Flash = take device { catalog.scan(chip).fully_checked(chip) }
-}
-
-fn get(image_path: Path, name: Name, number: Int?) -> List<u8> {
-  device = image.open_to_read(image_path)
-  chip = Chip(device.geometry)
-  with Flash = take device {
-    entry = catalog.scan(chip).file_to_get(chip, name, number)
-    catalog.read_contents(chip, entry)
-  }
-}
-
-fn preview(image_path: Path) -> Text {
-  device = image.open_to_read(image_path)
-  chip = Chip(device.geometry)
-  reports.preview(with Flash = take device { squeeze.next_job(chip) })
-}
-
-fn run_squeeze(image_path: Path, cut_after: Size?) -> Text {
-  var device = image.open_to_change(image_path)
-  device.cut_after = cut_after
-  var chip = Chip(device.geometry)
-  outcome = with Flash = edit device { squeeze.run(edit chip) }
-  report = reports.squeezed(outcome, device.erase_count)
-  device.close()
-  report
-}
-
-fn verify(image_path: Path) -> Text {
-  device = image.open_to_read(image_path)
-  chip = Chip(device.geometry)
-  with Flash = take device {
-    files = catalog.scan(chip)
-    damaged = files.damaged_files(chip)
-    if not damaged.is_empty() { fail Failure { message: reports.damaged_files(damaged) } }
-    files.check_free_space(chip)
-    reports.verified(files)
-  }
-}
-
-fn list_whole_files(image_path: Path) -> Text {
-  device = image.open_to_read(image_path)
-  chip = Chip(device.geometry)
-  reports.whole_files(with Flash = take device { salvage.whole_files(chip) })
-}
-
-fn salvage_file(image_path: Path, address: Int) -> List<u8> {
-  device = image.open_to_read(image_path)
-  chip = Chip(device.geometry)
-  with Flash = take device { salvage.contents_at(chip, address) }
+  with Flash = take device { query.answer(chip) }
 }

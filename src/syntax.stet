@@ -3,6 +3,7 @@ import cli
 import settings
 import system
 import ./catalog { Name }
+import ./changes { Change }
 import ./commands { Action, Failure }
 import ./copying
 import ./flash { Geometry, SectorCount, SectorSize }
@@ -122,6 +123,25 @@ fn parse_address(text: Str) -> Int? {
   }
 }
 
+fn Deleting.change(self, origin: Origin, word: Text?) -> Change {
+  match (word, @number) {
+    (some(name), none) if @prefix => :delete_all(origin.sought_name(name))
+    _ if @prefix => fail commands.misuse("delete --prefix takes a name, and no -n")
+    (some(name), none) => :delete(origin.sought_name(name))
+    (none, some(number)) => :delete_damaged(number)
+    else => fail commands.misuse("delete takes either a name or -n")
+  }
+}
+
+fn Restoring.change(self, origin: Origin, name: Str) -> Change {
+  if not @prefix { return :restore(origin.sought_name(name), @number, @replace) }
+  if @number is not none or @replace {
+    fail commands.misuse("restore --prefix takes neither -n nor --replace")
+  }
+
+  :restore_all(origin.sought_name(name))
+}
+
 pub fn Command.action(
   self,
   origin: Origin,
@@ -130,39 +150,25 @@ pub fn Command.action(
 ) -> Action {
   match self {
     :format(format) => :format(format.geometry())
-    :copy_in(file, name, how) => :copy_in(
+    :copy_in(file, name, how) => :copy_from(
       path_of(file),
       origin.new_name(name, text_of(file)),
       copying.Options { replace: how.replace, squeeze: how.squeeze },
       how.cut_after,
     )
-    :list => :list
-    :get(name, out, which) => :get(
-      origin.sought_name(name),
-      which.number,
+    :list => :query(:list, none)
+    :get(name, out, which) => :query(
+      :get(origin.sought_name(name), which.number),
       if out is some(file) { path_of(file) } else { none },
     )
-    :delete(some(name), Deleting { number: none, prefix }) => if prefix {
-      :delete_all(origin.sought_name(name))
-    } else {
-      :delete(origin.sought_name(name))
-    }
-    :delete(_, Deleting { prefix: true, .. }) =>
-      fail commands.misuse("delete --prefix takes a name, and no -n")
-    :delete(none, Deleting { number: some(number), .. }) => :delete_damaged(number)
-    :delete(_, _) => fail commands.misuse("delete takes either a name or -n")
-    :restore(name, Restoring { prefix: true, number: none, replace: false, cut_after }) =>
-      :restore_all(origin.sought_name(name), cut_after)
-    :restore(_, Restoring { prefix: true, .. }) =>
-      fail commands.misuse("restore --prefix takes neither -n nor --replace")
-    :restore(name, how) =>
-      :restore(origin.sought_name(name), how.number, how.replace, how.cut_after)
-    :preview => :preview
-    :squeeze(power) => :squeeze(power.cut_after)
-    :verify => :verify
-    :salvage(none, _) => :list_whole_files
-    :salvage(some(text), out) => :salvage(
-      parse_address(text) else fail commands.misuse("ADDRESS has to be a number"),
+    :delete(name, how) => :change(how.change(origin, name), none)
+    :restore(name, how) => :change(how.change(origin, name), how.cut_after)
+    :preview => :query(:preview, none)
+    :squeeze(power) => :change(:squeeze, power.cut_after)
+    :verify => :query(:verify, none)
+    :salvage(none, _) => :query(:list_whole_files, none)
+    :salvage(some(text), out) => :query(
+      :salvage(parse_address(text) else fail commands.misuse("ADDRESS has to be a number")),
       if out is some(file) { path_of(file) } else { none },
     )
   }
