@@ -2,12 +2,12 @@
 // plan, in little-endian numbers, and then a status for each step.
 //
 //      0  CRC-32 of the rest of the plan (4)
-//      4  seal (4), old end (4), new end (4)
+//      4  output checksum (4), old end (4), new end (4)
 //     16  source (4) and run (4) for each step, with room for as many steps as there are sectors
 //      …  status (1) for each step, of which one bit is cleared at a time
 //
 // The room after the last step is erased, which gives the number of steps, and so the first sector.
-// The seal is a checksum of the bytes that the steps have to leave in their sectors. Earlier
+// The output checksum is that of the bytes that the steps have to leave in their sectors. Earlier
 // releases put the first sector in its place, and such a log vouches for any bytes.
 //
 // A squeeze is under way if the flag is set. An interrupted erase can leave anything, such as
@@ -24,7 +24,7 @@ import ./plan { Plan, Step }
 import ./refusals { Refusal }
 
 const checksum_size = 4
-const seal_at = 4
+const output_checksum_at = 4
 const step_size = flash.log_step_size - 1  // The other byte is the step's status.
 
 const pending: u8 = flash.erased_byte
@@ -95,13 +95,13 @@ spec fn has_no_more_steps(log: [u8], plan: Plan) -> Bool {
       and Int(log.load_le32(at)) + Int(log.load_le32(at + 4)) > plan.old_end)
 }
 
-pub spec fn seal_of(log: [u8]) -> u32? {
-  if log.size <= flash.max_capacity { log.le32(seal_at) } else { none }
+pub spec fn output_checksum_of(log: [u8]) -> u32? {
+  if log.size <= flash.max_capacity { log.le32(output_checksum_at) } else { none }
 }
 
-// The log's seal accepts sectors with this checksum.
+// The log accepts sectors with this checksum.
 pub spec fn vouches_for(log: [u8], plan: Plan, checksum: u32) -> Bool {
-  seal_of(log) is some(seal) and (seal == checksum or seal == plan.first_sector)
+  output_checksum_of(log) is some(stored) and (stored == checksum or stored == plan.first_sector)
 }
 
 // The log holds this plan, and says that the first `done` steps are finished and whether the next
@@ -133,18 +133,22 @@ spec fn status_of(plan: Plan, index: Size, done: Int, is_staged: Bool) -> u8 {
   if index == done and is_staged { staged } else { pending }
 }
 
-fn encode_plan(plan: Plan, seal: u32) -> List<u8> {
+fn encode_plan(plan: Plan, output_checksum: u32) -> List<u8> {
   claim if plan.is_well_formed() {
-    result.size == plan_size(plan) and has_plan(result, plan) and seal_of(result) == seal
+    result.size == plan_size(plan)
+      and has_plan(result, plan)
+      and output_checksum_of(result) == output_checksum
   }
 
   var bytes = List.filled(checksum_size, u8(0))
-  bytes.put_le32(seal)
+  bytes.put_le32(output_checksum)
   bytes.put_le32(u32(plan.old_end))
   bytes.put_le32(u32(plan.new_end))
   for index, step in plan.steps {
     invariant bytes.size == flash.log_header_size + step_size * index
-    invariant if plan.is_well_formed() { has_fields(bytes, plan, index) and seal_of(bytes) == seal }
+    invariant if plan.is_well_formed() {
+      has_fields(bytes, plan, index) and output_checksum_of(bytes) == output_checksum
+    }
 
     bytes.put_le32(u32(step.source))
     bytes.put_le32(u32(step.run))
@@ -256,13 +260,13 @@ pub fn load(chip: Chip) -> Progress? {
   decode(chip.geometry, log) else fail Refusal.damaged_log
 }
 
-pub fn begin(edit chip: Chip, plan: Plan, seal: u32) {
+pub fn begin(edit chip: Chip, plan: Plan, output_checksum: u32) {
   proved require plan.geometry == chip.geometry and plan.is_well_formed()
 
   // Wherever the power fails, a restart finds either no squeeze or this plan with nothing done.
   claim if not flash.is_flag_set(old chip.flag) {
     if flash.is_flag_set(chip.flag) {
-      records(chip.log, plan, 0, false) and seal_of(chip.log) == seal
+      records(chip.log, plan, 0, false) and output_checksum_of(chip.log) == output_checksum
     } else {
       fails
     }
@@ -277,9 +281,9 @@ pub fn begin(edit chip: Chip, plan: Plan, seal: u32) {
         last Flash.program(written, from, logged) returned _
           and written is :log
           and from == 0
-          and logged == encode_plan(plan, seal)[..]
+          and logged == encode_plan(plan, output_checksum)[..]
       } else {
-        area is :log and at == 0 and bytes == encode_plan(plan, seal)[..]
+        area is :log and at == 0 and bytes == encode_plan(plan, output_checksum)[..]
       }
   }
 
@@ -290,14 +294,15 @@ pub fn begin(edit chip: Chip, plan: Plan, seal: u32) {
   }
 
   chip.erase(:log)
-  chip.program(:log, 0, encode_plan(plan, seal))
+  chip.program(:log, 0, encode_plan(plan, output_checksum))
   chip.program(:flag, 0, List.filled(plan.geometry.size_of(:flag), u8(0)))
 }
 
 pub fn mark_staged(edit chip: Chip, plan: Plan, index: Size) {
   proved require plan.has_step_on(chip.geometry, index)
 
-  claim chip.only_differs_in(:log, old chip) and seal_of(chip.log) == seal_of(old chip.log)
+  claim chip.only_differs_in(:log, old chip)
+    and output_checksum_of(chip.log) == output_checksum_of(old chip.log)
   claim if records(old chip.log, plan, index, false) and plan.method_of(index) is :through_spare {
     records(chip.log, plan, index, true) or (fails and chip.log == old chip.log)
   }
@@ -308,7 +313,8 @@ pub fn mark_staged(edit chip: Chip, plan: Plan, index: Size) {
 pub fn mark_done(edit chip: Chip, plan: Plan, index: Size) {
   proved require plan.has_step_on(chip.geometry, index)
 
-  claim chip.only_differs_in(:log, old chip) and seal_of(chip.log) == seal_of(old chip.log)
+  claim chip.only_differs_in(:log, old chip)
+    and output_checksum_of(chip.log) == output_checksum_of(old chip.log)
   claim if records(old chip.log, plan, index, plan.method_of(index) is :through_spare) {
     records(chip.log, plan, index + 1, false) or (fails and chip.log == old chip.log)
   }
@@ -317,11 +323,11 @@ pub fn mark_done(edit chip: Chip, plan: Plan, index: Size) {
 }
 
 // Whether sectors with this checksum are what the squeeze that's under way set out to leave.
-pub fn matches_seal(chip: Chip, plan: Plan, checksum: u32) -> Bool {
+pub fn accepts_output(chip: Chip, plan: Plan, checksum: u32) -> Bool {
   claim if succeeds and reads_are_true() { result == vouches_for(chip.log, plan, checksum) }
 
-  seal = chip.read(:log, seal_at, 4).load_le32(0)
-  seal == checksum or seal == plan.first_sector
+  stored = chip.read(:log, output_checksum_at, 4).load_le32(0)
+  stored == checksum or stored == plan.first_sector
 }
 
 pub fn end(edit chip: Chip) {

@@ -64,7 +64,7 @@ pub spec fn is_midway(chip: Chip, was: [u8], plan: Plan, done: Int, is_staged: B
     and if is_staged {
       plan.contents_of(was, done).is_prefix_of(chip.spare)
     } else {
-      is_intact(chip.files, was, plan, done)
+      is_untouched_from(chip.files, was, plan, done)
         or (done < plan.steps.size and plan.method_of(done) is not :through_spare)
     }
 }
@@ -81,11 +81,11 @@ pub spec fn has_moved(files: [u8], was: [u8], plan: Plan, index: Int) -> Bool {
     and (every at in 0..min(start_of(plan, index), files.size) {
       files[at] == layout.squeezed(was)[at]
     })
-    and is_intact(files, was, plan, index + 1)
+    and is_untouched_from(files, was, plan, index + 1)
 }
 
 // This step's sector and those after it are as they were.
-pub spec fn is_intact(files: [u8], was: [u8], plan: Plan, index: Int) -> Bool {
+pub spec fn is_untouched_from(files: [u8], was: [u8], plan: Plan, index: Int) -> Bool {
   opaque
 
   files.size == was.size
@@ -94,7 +94,7 @@ pub spec fn is_intact(files: [u8], was: [u8], plan: Plan, index: Int) -> Bool {
 
 // This step's sector holds what it should in the end, and the next step can start.
 pub spec fn is_rewritten(files: [u8], was: [u8], plan: Plan, index: Int) -> Bool {
-  has_moved(files, was, plan, index + 1) and is_intact(files, was, plan, index + 1)
+  has_moved(files, was, plan, index + 1) and is_untouched_from(files, was, plan, index + 1)
 }
 
 // The step has contents, and the files from its source on are still as they were.

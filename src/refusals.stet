@@ -21,10 +21,12 @@ pub type Refusal =
   | no_room_beside_old(needed: Int, free: Int)
   // A file or the flash is damaged.
   | bad_checksum
-  | shared_name
-  | names_shared
   | name_damaged
   | damaged(at: Int)
+  // Damage has left live files with one name. Either it's the name that was asked for, or else the
+  // change could make them pass for a cut replace.
+  | ambiguous_name
+  | duplicates_block_change
   // A squeeze is under way, or has gone wrong.
   | squeeze_unfinished
   | damaged_log

@@ -171,8 +171,8 @@ pub fn refusal(refusal: Refusal) -> Text {
     :no_room_beside_old(needed, free) =>
       "{no_room(needed, free)}. It would only fit without the old version"
     :bad_checksum => "that file is damaged: its checksum is wrong"
-    :shared_name => "the flash is damaged: two live files have that name. Pick one with -n"
-    :names_shared => "the flash is damaged: two live files share a name. Run verify"
+    :ambiguous_name => "the flash is damaged: two live files have that name. Pick one with -n"
+    :duplicates_block_change => "the flash is damaged: two live files share a name. Run verify"
     :name_damaged => "the live file's name is damaged, so it may be another file. Delete it first"
     :newer_file_damaged =>
       "a newer deleted file is damaged, and may have had that name. Pick one with -n"

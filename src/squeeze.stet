@@ -262,7 +262,7 @@ fn carry_out(edit chip: Chip, job: Job) {
     if job.is_ready(chip, was) {
       versions.settled(was) == was
         and recovery.has_moved(was, was, job.progress.plan, 0)
-        and recovery.is_intact(was, was, job.progress.plan, 0)
+        and recovery.is_untouched_from(was, was, job.progress.plan, 0)
     }
   } by {
     versions.nothing_to_settle(was)
@@ -270,8 +270,8 @@ fn carry_out(edit chip: Chip, job: Job) {
   }
 
   if not job.is_begun {
-    seal = planned_checksum(chip, job.progress.plan)
-    progress.begin(edit chip, job.progress.plan, seal)
+    output_checksum = planned_checksum(chip, job.progress.plan)
+    progress.begin(edit chip, job.progress.plan, output_checksum)
   }
 
   finish(edit chip, job.progress)
@@ -314,14 +314,15 @@ fn finish(edit chip: Chip, so_far: Progress) {
 
   claim if succeeds { last Flash.erase(:flag) returned _ }
 
-  // Whatever has flipped, the log isn't given up without a word unless the sectors match its seal.
+  // Whatever has flipped, the log isn't given up without a word unless it accepts the sectors.
   claim before Flash.erase(block) {
     if block is :flag {
-      last written_checksum returned written and progress.matches_seal(checksum: written) returned _
+      last written_checksum returned written
+        and progress.accepts_output(checksum: written) returned _
     }
   }
 
-  claim if progress.matches_seal returned false { fails Refusal(:damaged_in_squeeze) }
+  claim if progress.accepts_output returned false { fails Refusal(:damaged_in_squeeze) }
 
   claim if succeeds {
     steps = so_far.plan.steps.size
@@ -357,7 +358,7 @@ fn finish(edit chip: Chip, so_far: Progress) {
   }
 
   // A status or a mark that flips looks like a real one, and can lead the steps astray.
-  if not progress.matches_seal(chip, so_far.plan, written_checksum(chip, so_far.plan)) {
+  if not progress.accepts_output(chip, so_far.plan, written_checksum(chip, so_far.plan)) {
     // Even a cut erase may clear the flag, and then no later squeeze could give the warning.
     progress.end(edit chip) catch _ {}
     fail Refusal.damaged_in_squeeze

@@ -22,7 +22,7 @@ pub fn Catalog.only_live_file(self, name: [u8]) -> Entry {
 
   found = @live_file(name)
   if @entries.any(entry => entry.is_live() and entry.name == name and entry.at != found.at) {
-    fail Refusal.shared_name
+    fail Refusal.ambiguous_name
   }
 
   found

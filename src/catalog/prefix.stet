@@ -50,7 +50,7 @@ pub fn Catalog.delete_all(take self, edit chip: Chip, prefix: [u8]) -> List<Entr
   // for a cut replace, and its earlier file would count as deleted.
   others = @entries.filter(entry => not entry.name.starts_with(prefix))
   proof split_keeps_counts(@entries, prefix)
-  if find_superseded(chip, others) is not none { fail Refusal.names_shared }
+  if find_superseded(chip, others) is not none { fail Refusal.duplicates_block_change }
   proof if reads_are_true() and @is_scan_of(was) { no_pair_is_hidden(self, others, prefix, was) }
   proof if @is_scan_of(was) { deletions_can_start(self, picked, prefix, was) }
 
@@ -175,8 +175,8 @@ fn Catalog.check_restores(self, chip: Chip, picked: [Entry]) -> List<List<u8>?> 
     prove copied_span(picked[..index + 1]) <= copied_span(picked)
 
     // The first check for a size of name reads every file that a later one would.
-    if checked_sizes.add(entry.name.size) { @check_is_newest(chip, entry) }
-    if by_name.get(entry.name) is some(namesakes) { check_went_last(chip, entry, namesakes) }
+    if checked_sizes.add(entry.name.size) { @check_no_hidden_newer(chip, entry) }
+    if by_name.get(entry.name) is some(namesakes) { check_has_no_rival(chip, entry, namesakes) }
     if entry.header.marks < header.last_mark {
       copies.push(none)
     } else {

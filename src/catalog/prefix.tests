@@ -115,7 +115,7 @@ fn check_deletion(start: FakeFlash, prefix: Str) {
   if expected is none and model.areas == start.areas {
     expect refusal == :no_live_match
   } else if listing(model).filter(row => not row.name.starts_with(prefix)) != others {
-    expect refusal == :names_shared
+    expect refusal == :duplicates_block_change
   } else {
     expect refusal == expected
   }

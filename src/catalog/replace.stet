@@ -35,7 +35,7 @@ pub fn Catalog.replaceable_file(self, chip: Chip, name: [u8]) -> Entry {
     if not repeats.is_empty() { prove repeats.count_of(repeats[0]) > 0 }
   }
 
-  if not repeats.is_empty() { fail Refusal.names_shared }
+  if not repeats.is_empty() { fail Refusal.duplicates_block_change }
   if has_damaged_name(chip, entry) { fail Refusal.name_damaged }
   entry
 }
@@ -137,7 +137,7 @@ pub fn Catalog.roll_back(take self, edit chip: Chip, name: [u8], number: Int?) -
 
   outgoing = @replaceable_file(chip, name)
   incoming = @deleted_file(name, number)
-  if number is none { @check_choice(chip, incoming) }
+  if number is none { @check_not_in_doubt(chip, incoming) }
   contents = read_contents(chip, incoming)
   proof settling_keeps_versions(was)
 

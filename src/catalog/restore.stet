@@ -30,9 +30,9 @@ spec fn Catalog.may_hide_newer(self, entry: Entry, cells: [u8]) -> Bool {
   }
 }
 
-// A scan doesn't check names, so one that's damaged could hide a newer version of this file. A
-// name's size can be trusted, since the header's own checksum covers it.
-fn Catalog.check_is_newest(self, chip: Chip, entry: Entry) {
+// Refuses a file if a later one is damaged. A scan doesn't check names, so that could be a newer
+// version. A name's size can be trusted, since the header's own checksum covers it.
+fn Catalog.check_no_hidden_newer(self, chip: Chip, entry: Entry) {
   proved require chip.geometry == @geometry
 
   claim if reads_are_true() and not fails flash.Fault(_) {
@@ -66,7 +66,7 @@ spec fn has_rival(files: [Entry], entry: Entry, cells: [u8]) -> Bool {
 
 // The flash doesn't record the order of deletions, so this refuses the newest file of a name if one
 // of these may have been deleted after it.
-fn check_went_last(chip: Chip, entry: Entry, files: [Entry]) {
+fn check_has_no_rival(chip: Chip, entry: Entry, files: [Entry]) {
   proved require entry.fits_on(chip.geometry)
   proved require every other in files { other.fits_on(chip.geometry) }
 
@@ -86,15 +86,16 @@ spec fn Catalog.is_in_doubt(self, entry: Entry, cells: [u8]) -> Bool {
   @may_hide_newer(entry, cells) or has_rival(@entries, entry, cells)
 }
 
-fn Catalog.check_choice(self, chip: Chip, entry: Entry) {
+// Makes both of those checks.
+fn Catalog.check_not_in_doubt(self, chip: Chip, entry: Entry) {
   proved require chip.geometry == @geometry and @entries.has(entry)
 
   claim if reads_are_true() and not fails flash.Fault(_) {
     succeeds == not @is_in_doubt(entry, chip.files)
   }
 
-  @check_is_newest(chip, entry)
-  check_went_last(chip, entry, @entries)
+  @check_no_hidden_newer(chip, entry)
+  check_has_no_rival(chip, entry, @entries)
 }
 
 pub fn Catalog.restore(take self, edit chip: Chip, name: [u8], number: Int?) {
@@ -157,7 +158,7 @@ pub fn Catalog.restore(take self, edit chip: Chip, name: [u8], number: Int?) {
     superseded_has_its_name(self, chip.files, entry)
   }
 
-  if number is none { @check_choice(chip, entry) }
+  if number is none { @check_not_in_doubt(chip, entry) }
   if entry.header.marks < header.last_mark {
     add_mark(edit chip, entry)
   } else {

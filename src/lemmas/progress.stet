@@ -16,7 +16,7 @@ proof fn plan_is_recorded(was: [u8], size: Int, bytes: [u8], plan: Plan) {
   require was.size == size, size == plan.geometry.size_of(:log)
 
   spec now = after_program(after_erase(was, 0, size, []), 0, bytes, [])
-  claim records(now, plan, 0, false) and seal_of(now) == seal_of(bytes)
+  claim records(now, plan, 0, false) and output_checksum_of(now) == output_checksum_of(bytes)
 
   plan_is_kept(bytes, now, plan)
 }

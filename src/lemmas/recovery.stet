@@ -65,7 +65,7 @@ pub proof fn sources_are_kept(files: [u8], was: [u8], plan: Plan, index: Int) {
   require has_moved(files, was, plan, index),
     index < plan.steps.size,
     start_of(plan, index) < plan.new_end
-  require is_intact(files, was, plan, index)
+  require is_untouched_from(files, was, plan, index)
     or plan.steps[index].source >= start_of(plan, index + 1)
 
   claim can_gather(files, was, plan, index)
@@ -82,7 +82,7 @@ pub proof fn midway_is_interrupted(chip: Chip, was: [u8], plan: Plan, done: Int,
 pub proof fn nothing_has_moved(was: [u8], plan: Plan) {
   require plan.fits(was), layout.is_undamaged(was, plan.geometry)
 
-  claim has_moved(was, was, plan, 0) and is_intact(was, was, plan, 0)
+  claim has_moved(was, was, plan, 0) and is_untouched_from(was, was, plan, 0)
 
   layout.squeezed_starts_the_same(was)
 }
@@ -90,7 +90,8 @@ pub proof fn nothing_has_moved(was: [u8], plan: Plan) {
 pub proof fn all_has_moved(files: [u8], was: [u8], plan: Plan) {
   about has_moved(files, was, plan, plan.steps.size)
 
-  require has_moved(files, was, plan, plan.steps.size), is_intact(files, was, plan, plan.steps.size)
+  require has_moved(files, was, plan, plan.steps.size),
+    is_untouched_from(files, was, plan, plan.steps.size)
 
   claim files == layout.squeezed(was)
 }

@@ -110,7 +110,8 @@ test "an old version that a flipped mark brings back isn't taken for the file" w
   })
 }
 
-const shared_name = refusal("the flash is damaged: two live files have that name. Pick one with -n")
+const ambiguous_name =
+  refusal("the flash is damaged: two live files have that name. Pick one with -n")
 
 test "flipped marks that no cut replace could leave are reported" with scenarios {
   with_deleted_file(() => {
@@ -118,7 +119,7 @@ test "flipped marks that no cut replace could leave are reported" with scenarios
     _ = output_of("f delete a")
     copy_file("a", 20)
     for number in [1, 3] { flip_mark(number, deleted_mark) }
-    expect run_command("f get a") == shared_name
+    expect run_command("f get a") == ambiguous_name
     expect run_command("f verify") == refusal("these files are damaged: a, a")
     expect output_of("f get a -n 4") == "aa"
     _ = output_of("f delete a")  // This takes file 1, and the other two then look like a replace.
@@ -132,7 +133,7 @@ test "a name that flips into another's doesn't pass for a cut replace" with scen
   with_image(() => {
     for each_name in ["a", "c"] { copy_file(each_name, 100) }
     damage_name(number, from: own_name[0], to: name[0])
-    expect run_command("f get {name}") == shared_name
+    expect run_command("f get {name}") == ambiguous_name
     expect run_command("f verify").exit_code == 1
     expect output_of("f squeeze") == "There's nothing to squeeze.\n"
     _ = output_of("f delete -n {number}")

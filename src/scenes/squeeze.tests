@@ -107,7 +107,7 @@ test "after a cut replace, a squeeze recovers the other version, wherever it's c
 }
 
 test "a squeeze that an earlier release began can be finished" with scenarios {
-  // That release's plan for this image, with the first sector where the seal now lies.
+  // That release's plan for this image, with the first sector in the output checksum's place.
   plan: List<u32> = [0x78A2EB3D, 1, 600, 450, 100, 50, 230, 50, 450, 150, 550, 50, 600, 0]
   with_gaps(() => {
     expect run_command("f squeeze --cut-after {each(2..24)}") == power_failure
