@@ -10,14 +10,14 @@ fn contents_of(name: Str) -> List<u8> {
 fn states() -> List<header.State> { scan(Chip(small)).entries.map(entry => entry.header.state()) }
 
 // This has "a" at address 0 and "b" at 28, and is erased from 56 on.
-fn chip_with_two_files() -> FakeFlash {
-  var chip = FakeFlash(small)
-  with Flash = edit chip {
+fn flash_with_two_files() -> FakeFlash {
+  var device = FakeFlash(small)
+  with Flash = edit device {
     add(small, "a", "first file")
     add(small, "b", "other file")
   }
 
-  chip
+  device
 }
 
 test "files lie end to end, and read back" with Flash = FakeFlash(small) {
@@ -42,10 +42,10 @@ test "a file may fill the flash, but no more" with Flash = FakeFlash(small) {
 }
 
 test "a copy that loses power is whole or absent, and can be made again" {
-  var chip = chip_with_two_files()
+  var device = flash_with_two_files()
   cut = Cut { after: each(0..5), tear: each(Tear.all) }
-  chip.cut = cut
-  with Flash = edit chip {
+  device.cut = cut
+  with Flash = edit device {
     expect add(small, "c", sample_contents(3, 70)) fails :power_lost
     if scan(Chip(small)).find_live("c") is none { add(small, "c", sample_contents(3, 70)) }
     expect contents_of("c") == sample_contents(3, 70)
@@ -53,27 +53,27 @@ test "a copy that loses power is whole or absent, and can be made again" {
     expect states() == [:live, :live, :live] or states() == [:live, :live, :incomplete, :live]
   }
 
-  expect chip.erased.is_empty()
+  expect device.erased.is_empty()
 }
 
 test "damaged contents are refused" {
-  var chip = chip_with_two_files()
-  chip.areas[0][each(18..28)] ^= 0x10
-  with Flash = edit chip {
+  var device = flash_with_two_files()
+  device.areas[0][each(18..28)] ^= 0x10
+  with Flash = edit device {
     expect contents_of("a") fails :bad_checksum
     expect contents_of("b") == "other file".bytes
   }
 }
 
 test "whichever bit flips, a file is read right or refused" {
-  var chip = chip_with_two_files()
-  with Flash = edit chip {
+  var device = flash_with_two_files()
+  with Flash = edit device {
     delete(small, "a")
     add(small, "a", "newer")
   }
 
-  for bit in 0..chip.files().size * 8 {
-    var flipped = copy chip
+  for bit in 0..device.files().size * 8 {
+    var flipped = copy device
     flipped.areas[0][bit / 8] ^= u8(1 << (bit % 8))
     with Flash = take flipped {
       for (name, contents) in [("a", "newer"), ("b", "other file")] {
@@ -85,9 +85,9 @@ test "whichever bit flips, a file is read right or refused" {
 }
 
 test "a damaged or wiped header stops changes, but earlier files can be read" {
-  var chip = chip_with_two_files()
-  chip.areas[0][28..45].fill(each(0, 0x55, 0xFF))
-  with Flash = edit chip {
+  var device = flash_with_two_files()
+  device.areas[0][28..45].fill(each(0, 0x55, 0xFF))
+  with Flash = edit device {
     expect contents_of("a") == "first file".bytes
     expect contents_of("b") fails :damaged(28)
     expect add(small, "c", []) fails :damaged(28)
@@ -119,10 +119,10 @@ test "wherever a stray bit is, a copy leaves a flash that can be changed" (
   size: NewSize,
   tear: Tear,
 ) {
-  var chip = chip_with_two_files()
-  chip.areas[0][stray_at] ^= 1
-  chip.cut = Cut { after: each(0..=5), tear }
-  with Flash = edit chip {
+  var device = flash_with_two_files()
+  device.areas[0][stray_at] ^= 1
+  device.cut = Cut { after: each(0..=5), tear }
+  with Flash = edit device {
     add(small, "c", sample_contents(3, size)) catch e {
       // A bit that's well clear of the file is no reason to refuse it.
       if e is Refusal(_) {
@@ -131,34 +131,36 @@ test "wherever a stray bit is, a copy leaves a flash that can be changed" (
     }
   }
 
-  chip.cut = none
-  with Flash = edit chip { expect delete(small, "b") succeeds }
+  device.cut = none
+  with Flash = edit device { expect delete(small, "b") succeeds }
 }
 
-fn count_zero_bits(chip: FakeFlash) -> Int { chip.files().sum(byte => 8 - Int(byte.count_ones())) }
+fn count_zero_bits(device: FakeFlash) -> Int {
+  device.files().sum(byte => 8 - Int(byte.count_ones()))
+}
 
 test "a deletion or a restore clears one bit, until the marks run out and the file is copied" {
-  var chip = chip_with_two_files()
-  zero_bits = count_zero_bits(chip)
+  var device = flash_with_two_files()
+  zero_bits = count_zero_bits(device)
   for change in 1..=29 {
-    with Flash = edit chip {
+    with Flash = edit device {
       if change % 2 == 1 { delete(small, "a") } else { restore(small, "a") }
       expect states() == [if change % 2 == 1 { :deleted } else { :live }, :live]
     }
 
-    expect count_zero_bits(chip) == zero_bits + change
+    expect count_zero_bits(device) == zero_bits + change
   }
 
-  with Flash = edit chip {
+  with Flash = edit device {
     restore(small, "a")
     expect states() == [:deleted, :live, :live]
     expect contents_of("a") == "first file".bytes
   }
 
-  expect chip.erased.is_empty()
+  expect device.erased.is_empty()
 }
 
-test "a restore takes the newest copy, or the numbered one" with Flash = chip_with_two_files() {
+test "a restore takes the newest copy, or the numbered one" with Flash = flash_with_two_files() {
   delete(small, "a")
   expect delete(small, "a") fails :no_live_file
   add(small, "a", "newer")
@@ -186,20 +188,20 @@ type VersionSize = Int where 0 <= it <= 8
 type Versions = List<Version> where it.size <= 4
 
 test "whichever bit flips, a restore gives the newest version or none" (versions: Versions) {
-  var chip = FakeFlash(small), newest = Map<Text, List<u8>>()
+  var device = FakeFlash(small), newest = Map<Text, List<u8>>()
   for index, version in versions {
     contents = List.filled(version.size, u8(index))
     newest[version.name.name] = contents
-    with Flash = edit chip {
+    with Flash = edit device {
       add(small, version.name.name, contents)
       delete(small, version.name.name)
     }
   }
 
   for name, contents in newest {
-    with Flash = copy chip { expect restored_contents(name) == contents }
+    with Flash = copy device { expect restored_contents(name) == contents }
     for bit in 0..versions.sum(version => 17 + version.name.name.size + version.size) * 8 {
-      var flipped = copy chip
+      var flipped = copy device
       flipped.areas[0][bit / 8] ^= u8(1 << (bit % 8))
       with Flash = take flipped {
         found = restored_contents(name) catch Refusal(_) { continue }
@@ -215,9 +217,9 @@ fn restored_contents(name: Str) -> List<u8> {
 }
 
 test "an incomplete copy can't be restored" {
-  var chip = chip_with_two_files()
-  chip.cut = Cut { after: 4, tear: :nothing }
-  with Flash = edit chip {
+  var device = flash_with_two_files()
+  device.cut = Cut { after: 4, tear: :nothing }
+  with Flash = edit device {
     expect add(small, "c", "all but its mark") fails :power_lost
     expect restore(small, "c") fails :no_deleted_file
     expect restore(small, "c", 3) fails :wrong_number
@@ -225,9 +227,9 @@ test "an incomplete copy can't be restored" {
 }
 
 test "a deletion that loses power leaves a file that's live or can be restored" {
-  var chip = chip_with_two_files()
-  chip.cut = Cut { after: 0, tear: each(Tear.all) }
-  with Flash = edit chip {
+  var device = flash_with_two_files()
+  device.cut = Cut { after: 0, tear: each(Tear.all) }
+  with Flash = edit device {
     expect delete(small, "a") fails :power_lost
     if states() == [:deleted, :live] { restore(small, "a") }
     expect contents_of("a") == "first file".bytes

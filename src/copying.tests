@@ -15,7 +15,7 @@ type Command =
   | delete(name: List<u8>)
   | squeeze
 
-fn squeeze_chip() {
+fn squeeze_flash() {
   var chip = Chip(geometry)
   _ = squeeze.run(edit chip)
 }
@@ -33,7 +33,7 @@ fn perform(command: Command) {
       }
     }
     :delete(name) => _ = catalog.scan(chip).delete(edit chip, name)
-    :squeeze => squeeze_chip()
+    :squeeze => squeeze_flash()
   }
 }
 
@@ -106,14 +106,14 @@ fn random_command(edit rng: random.Rng) -> Command {
   }
 }
 
-fn check_command(edit chip: FakeFlash, command: Command, cut: Cut?) {
-  before = with Flash = edit chip { checked_rows() }
-  cells = copy chip.areas
-  entries = with Flash = edit chip { catalog.scan(Chip(geometry)).entries }
+fn check_command(edit device: FakeFlash, command: Command, cut: Cut?) {
+  before = with Flash = edit device { checked_rows() }
+  cells = copy device.areas
+  entries = with Flash = edit device { catalog.scan(Chip(geometry)).entries }
   expected = model(before, entries.map(entry => entry.header.marks > 3), command)
   var was_cut = false
-  chip.cut = cut
-  with Flash = edit chip {
+  device.cut = cut
+  with Flash = edit device {
     perform(command) catch e {
       if e is Refusal(_) {
         expect expected is none and Flash.areas == cells
@@ -124,9 +124,9 @@ fn check_command(edit chip: FakeFlash, command: Command, cut: Cut?) {
     }
   }
 
-  chip.cut = none
-  after = with Flash = edit chip {
-    if catalog.is_squeeze_unfinished(Chip(geometry)) { squeeze_chip() }
+  device.cut = none
+  after = with Flash = edit device {
+    if catalog.is_squeeze_unfinished(Chip(geometry)) { squeeze_flash() }
     checked_rows()
   }
 
@@ -137,22 +137,22 @@ fn check_command(edit chip: FakeFlash, command: Command, cut: Cut?) {
 }
 
 test "each command does what the model says, or nothing if it's cut or refused" (seed: u64) {
-  var rng = random.new(seed), chip = FakeFlash(geometry)
+  var rng = random.new(seed), device = FakeFlash(geometry)
   for _ in 0..26 {
     command = random_command(edit rng)
     operations = if command is :copy_in(_, _, _) | :squeeze { 7 + 20 * rng.below(2) } else { 3 }
     cut = Cut { after: rng.below(operations), tear: Tear.all[rng.below(6)] }
-    check_command(edit chip, command, if rng.below(4) > 0 { cut } else { none })
-    chip.cut = none
+    check_command(edit device, command, if rng.below(4) > 0 { cut } else { none })
+    device.cut = none
   }
 }
 
 // Cuts each command in turn at each of its first seven operations, in each way that matters.
-fn check_every_cut(chip: FakeFlash, commands: [Command]) {
+fn check_every_cut(device: FakeFlash, commands: [Command]) {
   command = commands.first() else return
   for after in 0..7 {
     for tear in [Tear.nothing, :everything] {
-      var attempt = copy chip
+      var attempt = copy device
       check_command(edit attempt, command, Cut { after, tear })
       check_every_cut(attempt, commands[1..])
     }
@@ -164,9 +164,9 @@ fn upgrade(name: u8, version: Size) -> Command {
 }
 
 test "any command can follow a cut replace, and be cut too" {
-  var chip = FakeFlash(geometry)
+  var device = FakeFlash(geometry)
   for version in 0..4 {
-    check_command(edit chip, upgrade(u8('a' + version % 2), version), none)
+    check_command(edit device, upgrade(u8('a' + version % 2), version), none)
   }
 
   first = each(upgrade('a', 5), :roll_back(['a'], none))
@@ -180,15 +180,15 @@ test "any command can follow a cut replace, and be cut too" {
     :delete(['b']),
     :squeeze,
   )
-  check_every_cut(chip, [first, second])
+  check_every_cut(device, [first, second])
 }
 
 test "a 15th restore's replace can be cut anywhere" {
-  var chip = FakeFlash(geometry)
-  for version in 0..2 { check_command(edit chip, upgrade('a', version), none) }
-  for _ in 0..28 { check_command(edit chip, :roll_back(['a'], none), none) }
-  chip.cut = Cut { after: each(0..6), tear: each(Tear.all) }
-  with Flash = edit chip {
+  var device = FakeFlash(geometry)
+  for version in 0..2 { check_command(edit device, upgrade('a', version), none) }
+  for _ in 0..28 { check_command(edit device, :roll_back(['a'], none), none) }
+  device.cut = Cut { after: each(0..6), tear: each(Tear.all) }
+  with Flash = edit device {
     expect perform(:roll_back(['a'], none)) fails flash.Fault.power_lost
     live = live_rows(checked_rows()).map(row => row.contents)
     expect live == [sample_contents(0, 20)] or live == [sample_contents(1, 20)]

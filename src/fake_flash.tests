@@ -1,4 +1,5 @@
-// A chip in memory for the tests. It's stricter than the image, and loses power in nastier ways.
+// A flash in memory for the tests. It's stricter than the image, and loses power in nastier ways.
+// The tests call one `device`, and keep `chip` for the Chip through which the code reaches it.
 import random
 import ./flash { Area, Block, Fault, Flash, Geometry }
 

@@ -54,9 +54,9 @@ test "a file with a damaged label or the wrong size isn't an image" {
 }
 
 test "a cut leaves an operation half done" {
-  var chip = new_image()
-  chip.cut_after = 1
-  with Flash = take chip {
+  var device = new_image()
+  device.cut_after = 1
+  with Flash = take device {
     Flash.program(:spare, 0, [0; 64])
     expect Flash.erase(:spare) fails :power_lost
     expect Flash.read(:spare, 30, 4) == [0xFF, 0xFF, 0, 0]

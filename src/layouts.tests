@@ -53,23 +53,23 @@ pub fn restore(geometry: Geometry, name: [u8], number: Int? = none) {
   catalog.scan(chip).restore(edit chip, name, number)
 }
 
-pub fn store(edit chip: FakeFlash, file: Stored) {
-  chip.cut = match file.fate {
+pub fn store(edit device: FakeFlash, file: Stored) {
+  device.cut = match file.fate {
     :unsealed => Cut { after: 0, tear: :second_half }
     :incomplete => Cut { after: 3, tear: :scattered }
     :live | :deleted | :restored => none
   }
 
-  geometry = chip.geometry
-  with Flash = edit chip {
+  geometry = device.geometry
+  with Flash = edit device {
     add(geometry, file.name, file.contents) catch flash.Fault(:power_lost) {}
     if file.fate is :deleted | :restored { delete(geometry, file.name) }
     if file.fate is :restored { restore(geometry, file.name) }
   }
 }
 
-pub fn chip_with(geometry: Geometry, files: [File]) -> FakeFlash {
-  var chip = FakeFlash(geometry)
-  for file in stored(files) { store(edit chip, file) }
-  chip
+pub fn flash_with(geometry: Geometry, files: [File]) -> FakeFlash {
+  var device = FakeFlash(geometry)
+  for file in stored(files) { store(edit device, file) }
+  device
 }

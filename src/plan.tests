@@ -1,11 +1,11 @@
 import ./chip { Chip }
 import ./flash { Flash }
-import ./layouts { File, chip_with, deleted, live }
+import ./layouts { File, deleted, flash_with, live }
 
 const geometry = Geometry { sector_size: 100, sector_count: 8 }
 
 fn plan_for(files: [File]) -> Plan? {
-  with Flash = chip_with(geometry, files) { make(catalog.scan(Chip(geometry))) }
+  with Flash = flash_with(geometry, files) { make(catalog.scan(Chip(geometry))) }
 }
 
 fn methods_for(files: [File]) -> List<Method> {

@@ -41,10 +41,10 @@ test "a file inside another only shows if a flipped bit has broken that one" {
   inner = file_bytes("b", "inner")
   outer = file_bytes("a", concat([inner, "tail"]))
   at = each(0..outer.size)
-  var chip = FakeFlash(small)
-  with Flash = edit chip { Flash.program(:files, 0, outer) }
-  chip.areas[0][at] ^= u8(1 << each(0..8))
-  with Flash = edit chip {
+  var device = FakeFlash(small)
+  with Flash = edit device { Flash.program(:files, 0, outer) }
+  device.areas[0][at] ^= u8(1 << each(0..8))
+  with Flash = edit device {
     if at < 4 {
       expect addresses(small) == [0]
       expect contents_at(Chip(small), 0) == concat([inner, "tail"])
@@ -63,7 +63,7 @@ type Files = List<layouts.File> where it.size <= 8
 
 test "every live and deleted file of an undamaged flash is found" (files: Files) {
   geometry = Geometry { sector_size: 100, sector_count: 16 }
-  with Flash = layouts.chip_with(geometry, files) {
+  with Flash = layouts.flash_with(geometry, files) {
     chip = Chip(geometry)
     found = whole_files(chip).files
     for index, entry in catalog.scan(chip).entries {
@@ -78,9 +78,9 @@ test "every live and deleted file of an undamaged flash is found" (files: Files)
 // writes.
 test "what a cut copy left can't hide the listed file after it" {
   lookalike = file_bytes("x", file_bytes("b", "kept"))
-  var chip = FakeFlash(small)
-  chip.cut = fake_flash.Cut { after: 3, tear: :second_half }
-  with Flash = edit chip {
+  var device = FakeFlash(small)
+  device.cut = fake_flash.Cut { after: 3, tear: :second_half }
+  with Flash = edit device {
     expect add(small, "a", concat([".".repeat(18), lookalike[..18]])) fails :power_lost
     add(small, "b", "kept")
     expect catalog.scan(Chip(small)).live_file("b").at == 54

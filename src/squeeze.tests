@@ -2,22 +2,22 @@ import crc
 import random
 import ./fake_flash { Cut, FakeFlash, Tear, sample_contents }
 import ./flash { Block, Geometry }
-import ./layouts { Fate, File, Stored, chip_with, deleted, live }
+import ./layouts { Fate, File, Stored, deleted, flash_with, live }
 
 type Files = List<File> where it.size <= 8
 
 // What a squeeze has to do, worked out from the sizes of the files alone.
 data Model { after: List<u8>, recovered: Int, untouched_sectors: Int }
 
-fn model_of(chip: FakeFlash, files: [File]) -> Model {
-  model_of_stored(chip, layouts.stored(files))
+fn model_of(device: FakeFlash, files: [File]) -> Model {
+  model_of_stored(device, layouts.stored(files))
 }
 
-fn model_of_stored(chip: FakeFlash, files: [Stored]) -> Model {
-  var after = List<u8>(), at = 0, first_gap = chip.files().size
+fn model_of_stored(device: FakeFlash, files: [Stored]) -> Model {
+  var after = List<u8>(), at = 0, first_gap = device.files().size
   for file in files {
     if file.is_live() {
-      after.extend(chip.files()[at..at + file.span()])
+      after.extend(device.files()[at..at + file.span()])
     } else {
       first_gap = min(first_gap, at)
     }
@@ -26,17 +26,17 @@ fn model_of_stored(chip: FakeFlash, files: [Stored]) -> Model {
   }
 
   recovered = at - after.size
-  after.grow_to(chip.files().size, 0xFF)
-  Model { after, recovered, untouched_sectors: first_gap / chip.geometry.sector_size }
+  after.grow_to(device.files().size, 0xFF)
+  Model { after, recovered, untouched_sectors: first_gap / device.geometry.sector_size }
 }
 
 // The files leave less than a sector free, and the spare and the log hold an earlier squeeze's
 // leftovers.
-fn used_chip(sector_size: flash.SectorSize, files: [File]) -> FakeFlash {
+fn used_flash(sector_size: flash.SectorSize, files: [File]) -> FakeFlash {
   sector_count = max(1, files.sum(file => Int(file.span)).ceil_div(sector_size))
-  var chip = chip_with(Geometry { sector_size, sector_count }, files)
-  for area in [flash.Area.spare, :log] { chip.areas[Int(area)].fill(0) }
-  chip
+  var device = flash_with(Geometry { sector_size, sector_count }, files)
+  for area in [flash.Area.spare, :log] { device.areas[Int(area)].fill(0) }
+  device
 }
 
 fn run_on(geometry: Geometry) -> Outcome? {
@@ -45,16 +45,16 @@ fn run_on(geometry: Geometry) -> Outcome? {
 }
 
 // Returns false if the power failed. Otherwise the squeeze has to do just what its preview said.
-fn try_squeeze(edit chip: FakeFlash, cut: Cut?, model: Model) -> Bool {
-  chip.cut = cut
-  geometry = chip.geometry
-  earlier_erases = chip.erased.size
-  preview = with Flash = edit chip { next_job(Chip(geometry)) }
-  outcome = with Flash = edit chip {
+fn try_squeeze(edit device: FakeFlash, cut: Cut?, model: Model) -> Bool {
+  device.cut = cut
+  geometry = device.geometry
+  earlier_erases = device.erased.size
+  preview = with Flash = edit device { next_job(Chip(geometry)) }
+  outcome = with Flash = edit device {
     run_on(geometry) catch flash.Fault(:power_lost) { return false }
   }
 
-  erased = chip.erased[earlier_erases..]
+  erased = device.erased[earlier_erases..]
   if preview is some(job) {
     expect job.progress.plan.recovered() == model.recovered
       and outcome?.recovered == model.recovered
@@ -70,20 +70,20 @@ fn try_squeeze(edit chip: FakeFlash, cut: Cut?, model: Model) -> Bool {
   true
 }
 
-fn expect_squeezed(chip: FakeFlash, model: Model) {
-  expect chip.files() == model.after
-  expect chip.erased.all(
+fn expect_squeezed(device: FakeFlash, model: Model) {
+  expect device.files() == model.after
+  expect device.erased.all(
     block => block is not :sector(_)
       or (block is :sector(number) and number >= model.untouched_sectors)
   )
-  with Flash = copy chip { expect next_job(Chip(chip.geometry)) is none }
+  with Flash = copy device { expect next_job(Chip(device.geometry)) is none }
 }
 
 // Cuts the power at each operation of a squeeze in turn, and likewise in `cuts - 1` resumed ones.
-fn check_every_cut(chip: FakeFlash, model: Model, tear: Tear, cuts: Int) {
+fn check_every_cut(device: FakeFlash, model: Model, tear: Tear, cuts: Int) {
   var after = 0
   loop {
-    var attempt = copy chip
+    var attempt = copy device
     if try_squeeze(edit attempt, if cuts > 0 { Cut { after, tear } } else { none }, model) {
       return expect_squeezed(attempt, model)
     }
@@ -94,16 +94,16 @@ fn check_every_cut(chip: FakeFlash, model: Model, tear: Tear, cuts: Int) {
 }
 
 test "a squeeze does what the model and the preview say" (files: Files, extra_size: u8) {
-  var chip = used_chip(64 + extra_size, files)
-  model = model_of(chip, files)
-  expect try_squeeze(edit chip, none, model)
-  expect_squeezed(chip, model)
-  expect chip.erased.is_empty() == (model.recovered == 0)
+  var device = used_flash(64 + extra_size, files)
+  model = model_of(device, files)
+  expect try_squeeze(edit device, none, model)
+  expect_squeezed(device, model)
+  expect device.erased.is_empty() == (model.recovered == 0)
 }
 
 test "a squeeze resumes from a cut anywhere" (files: Files, tear: Tear) {
-  chip = used_chip(64, files)
-  check_every_cut(chip, model_of(chip, files), tear, 1)
+  device = used_flash(64, files)
+  check_every_cut(device, model_of(device, files), tear, 1)
 }
 
 // Headers lie across sector boundaries here, both before the squeeze and after it.
@@ -119,15 +119,15 @@ const awkward = [
 ]
 
 test "a resumed squeeze can be cut anywhere too" {
-  chip = used_chip(64, awkward)
-  check_every_cut(chip, model_of(chip, awkward), each(Tear.all), 2)
+  device = used_flash(64, awkward)
+  check_every_cut(device, model_of(device, awkward), each(Tear.all), 2)
 }
 
 // Each attempt lasts for fewer than `patience` operations, and is then torn in a random way.
-fn squeeze_through_cuts(edit chip: FakeFlash, model: Model, seed: u64, patience: Int) {
+fn squeeze_through_cuts(edit device: FakeFlash, model: Model, seed: u64, patience: Int) {
   var rng = random.new(seed), attempts = 0
   while not try_squeeze(
-    edit chip,
+    edit device,
     Cut { after: rng.below(patience), tear: Tear.all[rng.below(6)] },
     model,
   ) {
@@ -135,13 +135,13 @@ fn squeeze_through_cuts(edit chip: FakeFlash, model: Model, seed: u64, patience:
     expect attempts < 1000
   }
 
-  chip.cut = none
-  expect_squeezed(chip, model)
+  device.cut = none
+  expect_squeezed(device, model)
 }
 
 test "a squeeze finishes though the power keeps failing" (files: Files, seed: u64) {
-  var chip = used_chip(64, files)
-  squeeze_through_cuts(edit chip, model_of(chip, files), seed, 6)
+  var device = used_flash(64, files)
+  squeeze_through_cuts(edit device, model_of(device, files), seed, 6)
 }
 
 test "files that end on, just before or just after a sector boundary" {
@@ -152,30 +152,30 @@ test "files that end on, just before or just after a sector boundary" {
     live(each(spans)),
     File { span: 64, fate: each(Fate.live, :deleted) },
   ]
-  chip = used_chip(64, files)
-  check_every_cut(chip, model_of(chip, files), :noise, 1)
+  device = used_flash(64, files)
+  check_every_cut(device, model_of(device, files), :noise, 1)
 }
 
 test "a damaged flash isn't squeezed" {
-  var chip = used_chip(64, [deleted(50), live(50), live(50)])
-  chip.areas[0][105] ^= 1
-  geometry = chip.geometry
-  with Flash = edit chip { expect run_on(geometry) fails Refusal.damaged(100) }
-  expect chip.erased.is_empty()
+  var device = used_flash(64, [deleted(50), live(50), live(50)])
+  device.areas[0][105] ^= 1
+  geometry = device.geometry
+  with Flash = edit device { expect run_on(geometry) fails Refusal.damaged(100) }
+  expect device.erased.is_empty()
 }
 
 test "a flag bit that flips by itself doesn't bring back a plan that's out of date" {
-  var chip = used_chip(64, [deleted(50), live(50), deleted(30), live(40)])
-  chip.cut = Cut { after: 2, tear: :nothing }
-  var tracked = Chip(chip.geometry)
-  with Flash = edit chip {
-    expect run(edit tracked) fails flash.Fault.power_lost
-    catalog.scan(tracked).restore(edit tracked, "a", none)
+  var device = used_flash(64, [deleted(50), live(50), deleted(30), live(40)])
+  device.cut = Cut { after: 2, tear: :nothing }
+  var chip = Chip(device.geometry)
+  with Flash = edit device {
+    expect run(edit chip) fails flash.Fault.power_lost
+    catalog.scan(chip).restore(edit chip, "a", none)
   }
 
-  chip.areas[Int(flash.Area.flag)][each(0..4)] ^= u8(1 << each(0..8))
-  model = model_of(chip, [live(50), live(50), deleted(30), live(40)])
-  check_every_cut(chip, model, :noise, 1)
+  device.areas[Int(flash.Area.flag)][each(0..4)] ^= u8(1 << each(0..8))
+  model = model_of(device, [live(50), live(50), deleted(30), live(40)])
+  check_every_cut(device, model, :noise, 1)
 }
 
 // A chip's life is a few rounds, each of which deletes some of the files that have survived, copies
@@ -192,11 +192,11 @@ type ContentsSize = Int where 0 <= it <= 1200
 
 // Plays the rounds on one chip, and hands it to `check` before each squeeze.
 fn live_through<E>(geometry: Geometry, rounds: [Round], check: fn(FakeFlash, Model) fails E) {
-  var chip = FakeFlash(geometry), files = List<Stored>(), copied = 0
+  var device = FakeFlash(geometry), files = List<Stored>(), copied = 0
   for round in rounds {
     for index in 0..files.size {
       if (round.survivors_to_delete >> (index % 16)) % 2 == 0 { continue }
-      with Flash = edit chip { layouts.delete(geometry, files[index].name) }
+      with Flash = edit device { layouts.delete(geometry, files[index].name) }
       files[index].fate = :deleted
     }
 
@@ -207,24 +207,24 @@ fn live_through<E>(geometry: Geometry, rounds: [Round], check: fn(FakeFlash, Mod
 
       name = List.filled(new.name_size, u8(copied))
       files.push(Stored { name, contents: sample_contents(copied, new.size), fate: new.fate })
-      layouts.store(edit chip, files[files.size - 1])
+      layouts.store(edit device, files[files.size - 1])
       copied += 1
     }
 
-    model = model_of_stored(chip, files)
-    chip.erased.clear()
-    check(chip, model)
-    squeeze_through_cuts(edit chip, model, round.seed, 40)
+    model = model_of_stored(device, files)
+    device.erased.clear()
+    check(device, model)
+    squeeze_through_cuts(edit device, model, round.seed, 40)
     files.retain(file => file.is_live())
-    expect_files(chip, files)
+    expect_files(device, files)
   }
 }
 
-fn expect_files(chip: FakeFlash, files: [Stored]) {
-  with Flash = copy chip {
-    tracked = Chip(chip.geometry)
-    entries = catalog.scan(tracked).entries
-    expect entries.map(entry => (entry.name, catalog.read_contents(tracked, entry)))
+fn expect_files(device: FakeFlash, files: [Stored]) {
+  with Flash = copy device {
+    chip = Chip(device.geometry)
+    entries = catalog.scan(chip).entries
+    expect entries.map(entry => (entry.name, catalog.read_contents(chip, entry)))
       == files.map(file => (file.name, file.contents))
   }
 }
@@ -248,7 +248,7 @@ test "each of a chip's squeezes resumes from a cut anywhere" (
   tear: Tear,
 ) {
   geometry = Geometry { sector_size: 64 + 3 * Int(extra_size), sector_count: 8 }
-  live_through(geometry, rounds, (chip, model) => check_every_cut(chip, model, tear, 1))
+  live_through(geometry, rounds, (device, model) => check_every_cut(device, model, tear, 1))
 }
 
 // Generated lists and numbers are mostly small, so this spreads them over their whole ranges.
@@ -278,7 +278,7 @@ test "each of a busy chip's squeezes resumes from a cut anywhere" (seed: u64, te
   var rng = random.new(seed)
   geometry = Geometry { sector_size: 64 + rng.below(256), sector_count: 1 + rng.below(12) }
   rounds = spread_rounds(edit rng, 300)
-  live_through(geometry, rounds, (chip, model) => check_every_cut(chip, model, tear, 1))
+  live_through(geometry, rounds, (device, model) => check_every_cut(device, model, tear, 1))
 }
 
 fn new_file(name_size: NameSize, size: ContentsSize, fate: Fate) -> NewFile {
@@ -294,15 +294,15 @@ test "a short plan follows a long one, and a long one a short one" {
   ]
   tear = each(Tear.all)
   geometry = Geometry { sector_size: each(97, 128), sector_count: 8 }
-  live_through(geometry, rounds, (chip, model) => {
+  live_through(geometry, rounds, (device, model) => {
     expect model.recovered > 0
-    check_every_cut(chip, model, tear, 1)
+    check_every_cut(device, model, tear, 1)
   })
 }
 
 // Its steps' numbers don't fit in a byte, nor its addresses in two.
 test "a plan of hundreds of steps, over hundreds of files, resumes again and again" {
-  var chip = FakeFlash(Geometry { sector_size: 256, sector_count: 330 }), files = List<Stored>()
+  var device = FakeFlash(Geometry { sector_size: 256, sector_count: 330 }), files = List<Stored>()
   for index in 0..220 {
     fate: Fate = if index % 50 == 9 { :deleted } else { :live }
     files.push(Stored {
@@ -311,12 +311,12 @@ test "a plan of hundreds of steps, over hundreds of files, resumes again and aga
       fate,
     })
 
-    layouts.store(edit chip, files[index])
+    layouts.store(edit device, files[index])
   }
 
   expect files.sum(file => file.span()) > 300 * 256
-  squeeze_through_cuts(edit chip, model_of_stored(chip, files), 7, 60)
-  expect_files(chip, files.filter(file => file.is_live()))
+  squeeze_through_cuts(edit device, model_of_stored(device, files), 7, 60)
+  expect_files(device, files.filter(file => file.is_live()))
 }
 
 // Two to five files of few sizes, so that one can pass for another. Each ends with its own CRC-32,
@@ -333,14 +333,14 @@ fn lookalikes(seed: u64, version: Size) -> List<Stored> {
 }
 
 // The spare and the log are as a squeeze of the files' earlier versions left them.
-fn chip_with_lookalikes(seed: u64) -> FakeFlash {
+fn flash_with_lookalikes(seed: u64) -> FakeFlash {
   geometry = Geometry { sector_size: 64, sector_count: 7 }
-  var chip = FakeFlash(geometry)
-  for file in lookalikes(seed, 1) { layouts.store(edit chip, file) }
-  with Flash = edit chip { _ = run_on(geometry) }
-  chip.areas[0].fill(0xFF)
-  for file in lookalikes(seed, 2) { layouts.store(edit chip, file) }
-  chip
+  var device = FakeFlash(geometry)
+  for file in lookalikes(seed, 1) { layouts.store(edit device, file) }
+  with Flash = edit device { _ = run_on(geometry) }
+  device.areas[0].fill(0xFF)
+  for file in lookalikes(seed, 2) { layouts.store(edit device, file) }
+  device
 }
 
 // Where each file's header lies before the squeeze, and each live one's after it.
@@ -360,19 +360,19 @@ fn header_places(files: [Stored]) -> List<(Int, List<u8>)> {
 
 // Finishes a squeeze, through one more cut, and verifies. Returns the live files by name, or none
 // if either reports damage.
-fn unreported_files(take chip: FakeFlash, cut: Cut?) -> List<(List<u8>, List<u8>)>? {
-  geometry = chip.geometry
-  chip.cut = cut
-  with Flash = take chip {
+fn unreported_files(take device: FakeFlash, cut: Cut?) -> List<(List<u8>, List<u8>)>? {
+  geometry = device.geometry
+  device.cut = cut
+  with Flash = take device {
     {
       _ = run_on(geometry) catch flash.Fault(:power_lost) { run_on(geometry) }
-      tracked = Chip(geometry)
-      files = catalog.scan(tracked)
-      files.check_free_space(tracked)
-      if not files.damaged_files(tracked).is_empty() { return none }
+      chip = Chip(geometry)
+      files = catalog.scan(chip)
+      files.check_free_space(chip)
+      if not files.damaged_files(chip).is_empty() { return none }
       files.entries
         .filter(entry => entry.is_live())
-        .map(entry => (entry.name, catalog.read_contents(tracked, entry)))
+        .map(entry => (entry.name, catalog.read_contents(chip, entry)))
         .sorted()
     } catch Refusal(_) {
       none
@@ -381,19 +381,19 @@ fn unreported_files(take chip: FakeFlash, cut: Cut?) -> List<(List<u8>, List<u8>
 }
 
 // The number of flash operations that finishing the squeeze takes, as far as it gets.
-fn operations_left(take chip: FakeFlash) -> Int {
-  geometry = chip.geometry
-  chip.cut = Cut { after: 1000, tear: :nothing }
-  with Flash = edit chip {
+fn operations_left(take device: FakeFlash) -> Int {
+  geometry = device.geometry
+  device.cut = Cut { after: 1000, tear: :nothing }
+  with Flash = edit device {
     _ = run_on(geometry) catch Refusal(_) { none }
   }
 
-  1000 - (chip.cut?.after else 0)
+  1000 - (device.cut?.after else 0)
 }
 
 // The next squeeze is tried whole, and cut just as its last operation takes effect.
-fn check_flip(chip: FakeFlash, files: [Stored], area: flash.Area, at: Int, bit: Int) {
-  var flipped = copy chip
+fn check_flip(device: FakeFlash, files: [Stored], area: flash.Area, at: Int, bit: Int) {
+  var flipped = copy device
   flipped.areas[Int(area)][at] ^= u8(1 << bit)
 
   // A file's own mark may change its state.
@@ -416,25 +416,25 @@ test "after any flip in a cut squeeze, the other live files are kept or damage i
 ) {
   var rng = random.new(seed)
   files = lookalikes(seed, 2)
-  start = chip_with_lookalikes(seed)
+  start = flash_with_lookalikes(seed)
   geometry = start.geometry
   for after in 0..operations_left(start) {
-    var chip = FakeFlash { ..start, cut: Cut { after, tear } }
-    with Flash = edit chip { expect run_on(geometry) fails flash.Fault.power_lost }
-    if not flash.is_flag_set(chip.areas[Int(flash.Area.flag)]) { continue }
+    var device = FakeFlash { ..start, cut: Cut { after, tear } }
+    with Flash = edit device { expect run_on(geometry) fails flash.Fault.power_lost }
+    if not flash.is_flag_set(device.areas[Int(flash.Area.flag)]) { continue }
 
     // The marks and the statuses have no checksum, so try those that count, and a few of the rest.
     for (at, _) in header_places(files) {
-      for bit in 0..5 { check_flip(chip, files, :files, at, bit) }
+      for bit in 0..5 { check_flip(device, files, :files, at, bit) }
     }
 
     log_size = geometry.size_of(:log)
     for at in log_size - geometry.sector_count..log_size {
-      for bit in 0..2 { check_flip(chip, files, :log, at, bit) }
+      for bit in 0..2 { check_flip(device, files, :log, at, bit) }
     }
 
     for area in flash.Area.all {
-      check_flip(chip, files, area, rng.below(geometry.size_of(area)), rng.below(8))
+      check_flip(device, files, area, rng.below(geometry.size_of(area)), rng.below(8))
     }
   }
 }
