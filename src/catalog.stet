@@ -21,6 +21,9 @@ pub data Entry { at: Address, header: Header, name: List<u8> }
 
 pub fn Entry.is_live(self) -> Bool { @header.state() is :live }
 
+// Its marks have run out, so it's deleted and can only be restored as a copy.
+fn Entry.is_worn_out(self) -> Bool { @header.marks == header.last_mark }
+
 // `end` is the address after the last entry. If the flash is damaged there, the entries are just
 // those that come before the damage.
 pub type Catalog {

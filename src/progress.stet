@@ -7,8 +7,7 @@
 //      …  status (1) for each step, of which one bit is cleared at a time
 //
 // The room after the last step is erased, which gives the number of steps, and so the first sector.
-// The output checksum is that of the bytes that the steps have to leave in their sectors. Earlier
-// releases put the first sector in its place, and such a log vouches for any bytes.
+// The output checksum is that of the bytes that the steps have to leave in their sectors.
 //
 // A squeeze is under way if the flag is set. An interrupted erase can leave anything, such as
 // a plan that has lost its statuses, so each of the two blocks covers for the other. The log is
@@ -25,6 +24,8 @@ import ./refusals { Refusal }
 
 const checksum_size = 4
 const output_checksum_at = 4
+const old_end_at = 8
+const new_end_at = 12
 const step_size = flash.log_step_size - 1  // The other byte is the step's status.
 
 const pending: u8 = flash.erased_byte
@@ -74,8 +75,8 @@ pub spec fn has_plan(log: [u8], plan: Plan) -> Bool {
 spec fn has_fields(log: [u8], plan: Plan, count: Int) -> Bool {
   0 <= count <= plan.steps.size
     and flash.log_header_size + step_size * count <= log.size <= flash.max_capacity
-    and log.load_le32(8) == plan.old_end
-    and log.load_le32(12) == plan.new_end
+    and log.load_le32(old_end_at) == plan.old_end
+    and log.load_le32(new_end_at) == plan.new_end
     and every i in 0..count { has_step(log, i, plan.steps[i]) }
 }
 
@@ -99,7 +100,8 @@ pub spec fn output_checksum_of(log: [u8]) -> u32? {
   if log.size <= flash.max_capacity { log.le32(output_checksum_at) } else { none }
 }
 
-// The log accepts sectors with this checksum.
+// The log accepts sectors with this checksum. One that an earlier release wrote has the first
+// sector in the checksum's place, and accepts any.
 pub spec fn vouches_for(log: [u8], plan: Plan, checksum: u32) -> Bool {
   output_checksum_of(log) is some(stored) and (stored == checksum or stored == plan.first_sector)
 }
@@ -179,8 +181,8 @@ fn decode_plan(geometry: Geometry, log: [u8]) -> Plan? {
     }
   }
 
-  old_end = try address_at(log, 8)
-  new_end = try address_at(log, 12)
+  old_end = try address_at(log, old_end_at)
+  new_end = try address_at(log, new_end_at)
   var steps = List<Step>(), at = flash.log_header_size
   while steps.size < geometry.sector_count and step_at(log, at, old_end) is some(step) {
     invariant at == flash.log_header_size + step_size * steps.size
@@ -322,12 +324,16 @@ pub fn mark_done(edit chip: Chip, plan: Plan, index: Size) {
   chip.program(:log, status_at(plan.geometry, index), [done_status(plan, index)])
 }
 
+// Earlier releases had no output checksum, and stored the plan's first sector in its place. A
+// squeeze that one of them began is finished without the check.
+fn is_from_earlier_release(stored: u32, plan: Plan) -> Bool { stored == plan.first_sector }
+
 // Whether sectors with this checksum are what the squeeze that's under way set out to leave.
 pub fn accepts_output(chip: Chip, plan: Plan, checksum: u32) -> Bool {
   claim if succeeds and reads_are_true() { result == vouches_for(chip.log, plan, checksum) }
 
   stored = chip.read(:log, output_checksum_at, 4).load_le32(0)
-  stored == checksum or stored == plan.first_sector
+  stored == checksum or is_from_earlier_release(stored, plan)
 }
 
 pub fn end(edit chip: Chip) {

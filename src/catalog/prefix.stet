@@ -114,18 +114,14 @@ fn Catalog.restorable_files(self, prefix: [u8]) -> List<Entry> {
 
 // The room that these files need in order to be restored.
 spec fn copied_span(entries: [Entry]) -> Int {
-  entries.sum(entry => if entry.header.marks < header.last_mark {
-    0
-  } else {
-    Int(entry.header.span())
-  })
+  entries.sum(entry => if entry.has_mark_left() { 0 } else { Int(entry.header.span()) })
 }
 
 // A file has a copy just when its marks have run out.
 spec fn Entry.needs(self, copied: List<u8>?) -> Bool {
   match copied {
-    some(contents) => @header.marks == header.last_mark and contents.size == @header.contents_size
-    none => @header.marks < header.last_mark
+    some(contents) => not @has_mark_left() and contents.size == @header.contents_size
+    none => @has_mark_left()
   }
 }
 
@@ -177,13 +173,13 @@ fn Catalog.check_restores(self, chip: Chip, picked: [Entry]) -> List<List<u8>?> 
     // The first check for a size of name reads every file that a later one would.
     if checked_sizes.add(entry.name.size) { @check_no_hidden_newer(chip, entry) }
     if by_name.get(entry.name) is some(namesakes) { check_has_no_rival(chip, entry, namesakes) }
-    if entry.header.marks < header.last_mark {
-      copies.push(none)
-    } else {
+    if entry.is_worn_out() {
       contents = read_contents(chip, entry)
       @check_room(chip, entry.header.span(), reserved)
       reserved += entry.header.span()
       copies.push(contents)
+    } else {
+      copies.push(none)
     }
   }
 
@@ -197,8 +193,7 @@ spec fn Catalog.can_restore(self, picked: [Entry], cells: [u8]) -> Bool {
     and layout.is_clean(cells)
     and copied_span(picked) <= @free()
     and every entry in picked {
-      not @is_in_doubt(entry, cells)
-        and (entry.header.marks < header.last_mark or entry.is_intact_in(cells))
+      not @is_in_doubt(entry, cells) and (entry.has_mark_left() or entry.is_intact_in(cells))
     }
 }
 

@@ -130,7 +130,7 @@ pub fn Catalog.roll_back(take self, edit chip: Chip, name: [u8], number: Int?) -
       and versions.can_replace(was, name)
       and (old self).deleted_file(name, number) returns entry
       and entry.is_intact_in(was)
-      and entry.header.marks < header.last_mark
+      and entry.has_mark_left()
       and (number is not none or not (old self).is_in_doubt(entry, was)) {
     never fails Refusal(_)
   }
@@ -161,7 +161,7 @@ pub fn Catalog.roll_back(take self, edit chip: Chip, name: [u8], number: Int?) -
 
   // A superseded file is still marked live, so trying again after a cut uses up no more restores.
   if @superseded?.at != incoming.at {
-    if incoming.header.marks == header.last_mark { return @replace(edit chip, name, contents) }
+    if incoming.is_worn_out() { return @replace(edit chip, name, contents) }
     mark_superseded(edit chip, @superseded)
     add_mark(edit chip, incoming)
   }

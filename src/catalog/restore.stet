@@ -107,7 +107,7 @@ pub fn Catalog.restore(take self, edit chip: Chip, name: [u8], number: Int?) {
   claim before Flash.program(area, at, bytes) {
     area is :files
       and (old self).restorable_file(name, number) returns entry
-      and if entry.header.marks < header.last_mark {
+      and if entry.has_mark_left() {
         Flash.program never called and entry.is_next_mark(at, bytes)
       } else {
         at >= old @end
@@ -138,7 +138,7 @@ pub fn Catalog.restore(take self, edit chip: Chip, name: [u8], number: Int?) {
 
   // Otherwise, while the file has a mark left, only the chip can make this fail.
   claim if (old self).restorable_file(name, number) returns entry
-      and entry.header.marks < header.last_mark
+      and entry.has_mark_left()
       and (number is not none
         or (reads_are_true() and not (old self).is_in_doubt(entry, old chip.files))) {
     succeeds or fails flash.Fault
@@ -147,7 +147,7 @@ pub fn Catalog.restore(take self, edit chip: Chip, name: [u8], number: Int?) {
   // And wherever the power fails, it has then cleared that one bit or changed nothing.
   claim if (old self).is_scan_of(old chip.files)
       and (old self).restorable_file(name, number) returns entry
-      and entry.header.marks < header.last_mark {
+      and entry.has_mark_left() {
     entry.has_next_mark(old chip.files, chip.files) or (fails and chip.files == old chip.files)
   }
 
@@ -159,10 +159,10 @@ pub fn Catalog.restore(take self, edit chip: Chip, name: [u8], number: Int?) {
   }
 
   if number is none { @check_not_in_doubt(chip, entry) }
-  if entry.header.marks < header.last_mark {
-    add_mark(edit chip, entry)
-  } else {
+  if entry.is_worn_out() {
     contents = read_contents(chip, entry)
     @append(edit chip, name, contents)
+  } else {
+    add_mark(edit chip, entry)
   }
 }

@@ -78,24 +78,25 @@ spec fn Entry.has_contents(self, contents: [u8], cells: [u8]) -> Bool {
   @is_intact_in(cells) and contents == @contents_in(cells)
 }
 
+// The code asks `is_worn_out` instead, so that one slip can't change both it and its claims.
+pub spec fn Entry.has_mark_left(self) -> Bool { @header.marks < header.last_mark }
+
 pub spec fn Entry.with_next_mark(self) -> Entry {
-  require @header.marks < header.last_mark
+  require @has_mark_left()
 
   Entry { ..self, header: Header { ..@header, marks: @header.marks + 1 } }
 }
 
 // Programming these bytes there gives this file its next mark.
 spec fn Entry.is_next_mark(self, at: Int, bytes: [u8]) -> Bool {
-  at == @at
-    and @header.marks < header.last_mark
-    and bytes == header.encode_marks(@header.marks + 1)[..]
+  at == @at and @has_mark_left() and bytes == header.encode_marks(@header.marks + 1)[..]
 }
 
 // The only change is one cleared bit, which gives this file's header its next mark.
 pub spec fn Entry.has_next_mark(self, was: [u8], now: [u8]) -> Bool {
   opaque
 
-  @header.marks < header.last_mark
+  @has_mark_left()
     and layout.header_at(now, @at) == Header { ..@header, marks: @header.marks + 1 }
     and any at in @at..@at + 4 { is_one_bit_cleared(was, now, at) }
 }

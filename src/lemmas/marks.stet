@@ -78,7 +78,7 @@ spec fn Entry.is_toggled(self, was: [u8], now: [u8]) -> Bool {
 proof fn next_mark_is_all_that_changes(entry: Entry, was: [u8], now: [u8]) {
   require entry.lies_in(was), entry.has_next_mark(was, now)
 
-  claim entry.header.marks < header.last_mark
+  claim entry.has_mark_left()
   claim versions.is_remarked(was, now, entry.at, entry.header, entry.header.marks + 1)
 }
 
